@@ -29,10 +29,10 @@ test role {
   '\u{202e}' => :invisible
 }
 
-test "every ligature spells at least two letters" {
-  for code in 0..0x20000 {
+test "a ligature spells at least two letters, and no more than it has bytes" {
+  for code in 0..0x110000 {
     char = Char.of(u32(code)) else continue
-    if role(char) is :ligature(letters) { expect letters.size >= 2 }
+    if role(char) is :ligature(letters) { expect 2 <= letters.size <= char.utf8_size() }
   }
 }
 

@@ -1,0 +1,137 @@
+// The part of a book that the search has in hand: its letters in a row, where its words start, and
+// enough of its text to quote from.
+
+import ./alphabet
+import ./packing { Letter }
+
+// The most characters that are quoted from one letter up to the next. Nothing else limits a gap,
+// so this is what keeps the memory steady.
+const max_piece_chars = 24
+
+// The three lists have an item for each letter.
+pub type Passage {
+  pub readonly letters: List<Letter> = [],
+  starts_word: List<Bool> = [],
+  offsets: List<u32> = [],  // Where in `text` the letter's character starts.
+  text: Text = "",
+  ending: Ending = Ending {},
+}
+
+// What the text so far ends with. A letter that comes next starts a word unless `is_in_word`.
+type Ending { is_letter: Bool = false, is_in_word: Bool = false }
+
+// A character's role, in a form that can be applied without a branch.
+type Step { letter: Letter = 0, is_letter: Bool = false, is_apostrophe: Bool = false }
+
+const ascii_steps: List<Step> = List.filled_by(0x80, code => match alphabet.role(Char(u8(code))) {
+  :letter(letter) => Step { letter, is_letter: true }
+  :apostrophe => Step { is_apostrophe: true }
+  :space | :punctuation => Step {}
+  :ligature(_) | :invisible => panic("ASCII has neither")
+})
+
+pub fn Passage.new() -> Passage { Passage {} }
+
+pub fn Passage.add(edit self, text: Str) {
+  base = @text.size
+  @text.add(text)
+
+  // No character spells more letters than it has bytes.
+  var count: Size = @letters.size, ending = @ending
+  @letters.grow_by(text.size, 0)
+  @starts_word.grow_by(text.size, false)
+  @offsets.grow_by(text.size, 0)
+
+  var at: Size = 0
+  while at < text.size {
+    offset = u32(base + at)
+    if text[at] < 0x80 {
+      @apply(ascii_steps[text[at]], offset, edit count, edit ending)
+      at += 1
+      continue
+    }
+
+    (char, size) = text.bytes.decode_char(at) else panic("a Str is valid UTF-8")
+    at += size
+    match alphabet.role(char) {
+      :letter(letter) => @apply(Step { letter, is_letter: true }, offset, edit count, edit ending)
+      :ligature(letters) => for letter in letters {
+        @apply(Step { letter, is_letter: true }, offset, edit count, edit ending)
+      }
+      :apostrophe => @apply(Step { is_apostrophe: true }, offset, edit count, edit ending)
+      :space | :punctuation => ending = Ending {}
+      :invisible => {}
+    }
+  }
+
+  @letters.truncate(count)
+  @starts_word.truncate(count)
+  @offsets.truncate(count)
+  @ending = ending
+}
+
+// Word lengths are too irregular for a branch to predict, so every character is stored as if it
+// were a letter, and the next one overwrites it if it wasn't.
+inline fn Passage.apply(edit self, step: Step, offset: u32, edit count: Size, edit ending: Ending) {
+  @letters[count] = step.letter
+  @starts_word[count] = not ending.is_in_word
+  @offsets[count] = offset
+  count += Int(step.is_letter)
+  ending = Ending {
+    is_letter: step.is_letter,
+    is_in_word: step.is_letter | (step.is_apostrophe & ending.is_letter),
+  }
+}
+
+// Whether a word starts or ends just before this letter. The passage's end counts as one, which is
+// only right if the book ends there too.
+pub fn Passage.is_boundary(self, at: Size) -> Bool { at == @letters.size or @starts_word[at] }
+
+// Forgets the letters before `first`, so that it becomes letter 0.
+pub fn Passage.keep_from(edit self, first: Size) {
+  var text = "", offsets = List<u32>()
+  for at in first..@letters.size {
+    offsets.push(u32(text.size))
+    add_tidied(@piece(at), edit text)
+  }
+
+  // These are refilled and not replaced, to keep their room for the next read.
+  @text.clear()
+  @text.add(text)
+  @offsets.clear()
+  @offsets.extend(offsets)
+  @letters.remove_range(0, first)
+  @starts_word.remove_range(0, first)
+}
+
+// Returns the letters `from..to` as the book has them, each with the gap after it, on one line.
+pub fn Passage.quote(self, from: Size, to: Size) -> Text {
+  var quoted = ""
+  for at in from..to { add_tidied(@piece(at), edit quoted) }
+  quoted
+}
+
+// The text from a letter up to the next. A ligature is in the piece of its last letter.
+fn Passage.piece(self, at: Size) -> Str {
+  end = if at + 1 < @offsets.size { Int(@offsets[at + 1]) } else { @text.size }
+  @text[@offsets[at]..end]
+}
+
+// Makes a piece short and safe to print. A piece that's tidied, added to and tidied again comes out
+// as if it were tidied once, so a quote doesn't depend on where the reads fell.
+fn add_tidied(piece: Str, edit out: Text) {
+  var shown = 0, follows_space = false
+  for char in piece.chars {
+    is_space = alphabet.role(char) is :space
+    is_left_out = if is_space { follows_space } else { char.is_unsafe_to_print() }
+    if is_left_out { continue }
+    if shown == max_piece_chars {
+      out.add("…")
+      return
+    }
+
+    out.push_char(if is_space { ' ' } else { char })
+    shown += 1
+    follows_space = is_space
+  }
+}

@@ -1,0 +1,129 @@
+import random
+
+// Searches the book in reads of the given sizes, which repeat.
+fn finds_in_reads(book: [u8], answer: Str, sizes: [Int]) -> List<Find> {
+  var search = Search.new(Packing.new(alphabet.letters_of(answer))), finds = List<Find>()
+  var at = 0, turn = 0
+  while at < book.size {
+    end = min(at + sizes[turn % sizes.size], book.size)
+    search.add(book[at..end], find => finds.push(find))
+    (at, turn) = (end, turn + 1)
+  }
+
+  search.finish(find => finds.push(find))
+  finds
+}
+
+fn finds_in(book: [u8], answer: Str) -> List<Find> { finds_in_reads(book, answer, [book.size]) }
+
+fn shown(book: Str, answer: Str) -> Text {
+  finds_in(book, answer).map(find => "{find.before}[{find.phrase}]{find.after}").join(" | ")
+}
+
+test shown {
+  "A dirty\r\n  room, sir.", "dormitory" => "A [dirty room], sir."
+  "Dirty room", "dormitory"              => "[Dirty room]"
+  "dirty rooms", "dormitory"             => ""
+  "undirty room", "dormitory"            => ""
+  "dirty 2 room", "dormitory"            => ""
+  "no on no", "noon"                     => "[no on] no | no [on no]"
+  "I don't nod", "don"                   => "I don't [nod]"
+  "a cafe\u{301}!", "face"               => "a [cafe\u{301}]!"
+  "Æsop’s", "a pose"                     => ""
+  "Æsop’s", "a pose's"                   => "[Æsop’s]"
+  "", "a"                                => ""
+}
+
+test "the context is whole words, up to 24 letters on each side" {
+  six = "zzzzzz"
+  expect shown("b {six} {six} {six} {six} tea {six} {six} {six} {six}!” “b", "eat")
+    == "{six} {six} {six} {six} [tea] {six} {six} {six} {six}!”"
+  expect shown("{"z".repeat(25)} tea, {"z".repeat(25)}", "eat") == "[tea],"
+}
+
+test "a cut at any byte changes nothing" {
+  padding = "and so it went on, and on, and on, and on again. "
+  book =
+    "{padding}“Café’s\r\n{"—".repeat(30)}Æ,” {padding}sea faces; a safe ce".bytes + [0xe2, 0x80]
+  whole = finds_in(book, "a safe ce")
+
+  // The book ends in part of a character, which is read as Windows-1252's â and €.
+  expect whole.map(find => find.phrase) == ["Café’s {"—".repeat(22)}…Æ", "safe ceâ"]
+  for size in 1..book.size { expect finds_in_reads(book, "a safe ce", [size]) == whole }
+}
+
+// Generated books are made of these. There are few letters, so finds and overflows are common.
+table Token   | text: Str                        | spelled: Str {
+  a           | "a"                              | "a"
+  capital_a   | "A"                              | "a"
+  b           | "b"                              | "b"
+  e           | "e"                              | "e"
+  accented    | "É"                              | "e"
+  ligature    | "æ"                              | "ae"
+  digit       | "7"                              | "7"
+  space       | " "                              | " "
+  comma       | ", "                             | " "
+  newline     | "\n"                             | " "
+  paragraph   | "\r\n\r\n"                       | " "
+  dash        | "—"                              | " "
+  rule        | "******************************" | " "
+  apostrophe  | "'"                              | "'"
+  curly       | "’"                              | "'"
+  soft_hyphen | "\u{ad}"                         | ""
+}
+
+table Answer | text: Str {
+  one        | "a"
+  two        | "ab"
+  double     | "aae"
+  three      | "abe"
+  long       | "aabee"
+}
+
+// The plain version. It lists the words, and sorts the letters of every run of them.
+fn plain_finds(tokens: [Token], answer: Str) -> List<Text> {
+  var words = List<Text>(), recent = "  "
+  for token in tokens {
+    if token.spelled is not "" | " " | "'" {
+      joins = recent.ends_with("x") or recent.ends_with("x'")
+      if not joins { words.push("") }
+      words[words.size - 1].add(token.spelled)
+      recent.add("x")
+    } else {
+      recent.add(token.spelled)
+    }
+  }
+
+  var finds = List<Text>()
+  for first in 0..words.size {
+    for last in first..min(first + answer.size, words.size) {
+      run = words[first..last + 1].join("")
+      if run.bytes.sorted() == answer.bytes.sorted() { finds.push(run) }
+    }
+  }
+
+  finds
+}
+
+fn spelled(phrase: Str) -> Text {
+  alphabet.letters_of(phrase).map(letter => "{Char(letter + 'a')}").join("")
+}
+
+test "the finds are those that sorting gives, wherever the reads fall" (
+  seed: u32,
+  answer: Answer,
+  read_size: u8,
+) {
+  var rng = random.new(seed)
+  tokens = List.filled_by(rng.below(600), _ => Token.all[rng.below(Token.all.size)])
+  book = tokens.map(token => token.text).join("")
+
+  finds = finds_in_reads(book, answer.text, [Int(read_size) + 1, 1, 0, rng.below(40)])
+  expect finds.map(find => spelled(find.phrase)) == plain_finds(tokens, answer.text)
+  expect finds == finds_in(book, answer.text)
+}
+
+test "where the reads fall doesn't matter for damaged text either" (book: List<u8>, read_size: u8) {
+  salted = book.flat_map(byte => if byte % 8 == 0 { copy " a ".bytes } else { [byte] })
+  expect finds_in_reads(salted, "a", [Int(read_size) % 5 + 1]) == finds_in(salted, "a")
+}

@@ -1,8 +1,9 @@
 // The part of a book that the search has in hand: its letters in a row, where its words start, and
-// enough of its text to quote from.
+// enough of its text to quote from and to tell places by.
 
 import ./alphabet
 import ./packing { Letter }
+import ./place { Place }
 
 // The most characters that are quoted from one letter up to the next. Nothing else limits a gap,
 // so this is what keeps the memory steady.
@@ -15,7 +16,16 @@ pub type Passage {
   offsets: List<u32> = [],  // Where in `text` the letter's character starts.
   text: Text = "",
   ending: Ending = Ending {},
+
+  // The text of letters that were kept from earlier reads has been tidied, so it can't be counted.
+  // They have their places here, and the text after them is just as the book has it.
+  kept_places: List<Place> = [],
+  untidied: Mark = Mark {},
+  last_asked: Mark = Mark {},
 }
+
+// An offset in the text, and its place in the book.
+type Mark { offset: Size = 0, place: Place = Place {} }
 
 // What the text so far ends with. A letter that comes next starts a word unless `is_in_word`.
 type Ending { is_letter: Bool = false, is_in_word: Bool = false }
@@ -87,13 +97,29 @@ inline fn Passage.apply(edit self, step: Step, offset: u32, edit count: Size, ed
 // only right if the book ends there too.
 pub fn Passage.is_boundary(self, at: Size) -> Bool { at == @letters.size or @starts_word[at] }
 
+// Counts on from the letter that was last asked about, so it's quickest to ask in the book's order.
+pub fn Passage.place(edit self, at: Size) -> Place {
+  if at < @kept_places.size { @kept_places[at] } else { @place_of_offset(@offsets[at]) }
+}
+
+fn Passage.place_of_offset(edit self, offset: Size) -> Place {
+  from = if @last_asked.offset <= offset { @last_asked } else { @untidied }
+  @last_asked = Mark { offset, place: from.place.after(@text[from.offset..offset]) }
+  @last_asked.place
+}
+
 // Forgets the letters before `first`, so that it becomes letter 0.
 pub fn Passage.keep_from(edit self, first: Size) {
-  var text = "", offsets = List<u32>()
+  var text = "", offsets = List<u32>(), places = List<Place>()
   for at in first..@letters.size {
+    places.push(@place(at))
     offsets.push(u32(text.size))
     add_tidied(@piece(at), edit text)
   }
+
+  @untidied = Mark { offset: text.size, place: @place_of_offset(@text.size) }
+  @last_asked = @untidied
+  @kept_places = places
 
   // These are refilled and not replaced, to keep their room for the next read.
   @text.clear()

@@ -4,12 +4,13 @@ import unicode
 import ./alphabet
 import ./packing { Packing }
 import ./passage { Passage }
+import ./place { Place }
 
 // A find is quoted with as many whole words on each side as fit in this many letters.
 const context_letters = 24
 
-// The three texts follow one another in the book.
-pub data Find { before: Text, phrase: Text, after: Text }
+// The three texts follow one another in the book. The place is that of the phrase's first letter.
+pub data Find { place: Place, before: Text, phrase: Text, after: Text }
 
 pub type Search {
   packing: Packing,
@@ -61,7 +62,7 @@ fn Search.search_up_to<E>(edit self, limit: Int, report: fn(Find) fails E) {
   @next_start = limit - size + 1
 }
 
-fn Search.find_at(self, start: Size, end: Size) -> Find {
+fn Search.find_at(edit self, start: Size, end: Size) -> Find {
   var first = max(start - context_letters, 0)
   var last = min(end + context_letters, @passage.letters.size)
   while not @passage.is_boundary(first) { first += 1 }
@@ -74,7 +75,8 @@ fn Search.find_at(self, start: Size, end: Size) -> Find {
   // Punctuation after a space, such as an opening quote, belongs to a word that isn't shown.
   (words, last_gap) = cut_after_last_word(following)
   (closing, _) = last_gap.cut(' ')
-  Find { before: @passage.quote(first, start), phrase, after: "{words}{closing}" }
+  place = @passage.place(start)
+  Find { place, before: @passage.quote(first, start), phrase, after: "{words}{closing}" }
 }
 
 // Returns the text up to its last letter and any accents on that, and then the rest.

@@ -41,6 +41,11 @@ test "the context is whole words, up to 24 letters on each side" {
   expect shown("{"z".repeat(25)} tea, {"z".repeat(25)}", "eat") == "[tea],"
 }
 
+test "a place counts lines and characters, even after a gap too long to quote" {
+  book = "tea\r\n“é” ate{"\n-".repeat(1000)} eat {"z".repeat(30)}"
+  expect finds_in_reads(book, "eat", [7]).map(find => "{find.place}") == ["1:1", "2:5", "1002:3"]
+}
+
 test "a cut at any byte changes nothing" {
   padding = "and so it went on, and on, and on, and on again. "
   book =
@@ -80,33 +85,42 @@ table Answer | text: Str {
   long       | "aabee"
 }
 
+data Run { line: Int, column: Int, letters: Text }
+
 // The plain version. It lists the words, and sorts the letters of every run of them.
-fn plain_finds(tokens: [Token], answer: Str) -> List<Text> {
-  var words = List<Text>(), recent = "  "
+fn plain_finds(tokens: [Token], answer: Str) -> List<Run> {
+  var words = List<Run>(), recent = "", line = 1, column = 1
   for token in tokens {
     if token.spelled is not "" | " " | "'" {
       joins = recent.ends_with("x") or recent.ends_with("x'")
-      if not joins { words.push("") }
-      words[words.size - 1].add(token.spelled)
+      if not joins { words.push(Run { line, column, letters: "" }) }
+      words[words.size - 1].letters.add(token.spelled)
       recent.add("x")
     } else {
       recent.add(token.spelled)
     }
+
+    for char in token.text.chars {
+      (line, column) = if char == '\n' { (line + 1, 1) } else { (line, column + 1) }
+    }
   }
 
-  var finds = List<Text>()
+  var finds = List<Run>()
   for first in 0..words.size {
     for last in first..min(first + answer.size, words.size) {
-      run = words[first..last + 1].join("")
-      if run.bytes.sorted() == answer.bytes.sorted() { finds.push(run) }
+      letters = words[first..last + 1].map(word => word.letters).join("")
+      if letters.bytes.sorted() == answer.bytes.sorted() {
+        finds.push(Run { ..words[first], letters })
+      }
     }
   }
 
   finds
 }
 
-fn spelled(phrase: Str) -> Text {
-  alphabet.letters_of(phrase).map(letter => "{Char(letter + 'a')}").join("")
+fn run_of(find: Find) -> Run {
+  letters = alphabet.letters_of(find.phrase).map(letter => "{Char(letter + 'a')}").join("")
+  Run { line: find.place.line, column: find.place.column, letters }
 }
 
 test "the finds are those that sorting gives, wherever the reads fall" (
@@ -119,7 +133,7 @@ test "the finds are those that sorting gives, wherever the reads fall" (
   book = tokens.map(token => token.text).join("")
 
   finds = finds_in_reads(book, answer.text, [Int(read_size) + 1, 1, 0, rng.below(40)])
-  expect finds.map(find => spelled(find.phrase)) == plain_finds(tokens, answer.text)
+  expect finds.map(run_of) == plain_finds(tokens, answer.text)
   expect finds == finds_in(book, answer.text)
 }
 

@@ -17,6 +17,7 @@ pub type Search {
   passage: Passage,
   next_start: Size = 0,      // The first letter of the passage that no window has started at.
   undecoded: List<u8> = [],  // The start of a character that the last read cut in two.
+  forgotten: Int = 0,        // How many of the book's letters came before the passage.
 }
 
 pub fn Search.new(packing: Packing) -> Search { Search { packing, passage: Passage.new() } }
@@ -32,6 +33,7 @@ pub fn Search.add<E>(edit self, bytes: [u8], report: fn(Find) fails E) {
   first_kept = max(@next_start - context_letters, 0)
   @passage.keep_from(first_kept)
   @next_start -= first_kept
+  @forgotten += first_kept
 }
 
 // Reports the finds that were waiting for more of the book.
@@ -39,6 +41,8 @@ pub fn Search.finish<E>(edit self, report: fn(Find) fails E) {
   @decode(@undecoded.size)
   @search_up_to(@passage.letters.size, report)
 }
+
+pub fn Search.letter_count(self) -> Int { @forgotten + @passage.letters.size }
 
 fn Search.decode(edit self, size: Size) {
   var text = ""

@@ -2,19 +2,45 @@
 
 import cli
 import io
-import printf
+import settings
 import system
 import ./alphabet
+import ./book { Book, Unreadable }
 import ./packing { Packing, Refusal }
+import ./prose
 import ./search { Find, Search }
 
 // Searches books for runs of whole words that are anagrams of a crossword answer.
 data Options {
-  answer: Text,                 // the word or phrase to find anagrams of
+  answer: Text?,                // the word or phrase to find anagrams of
   books: List<cli.FileOrDash>,  // text files to search, or else standard input
+  invent: LetterCount?,         // search this much made-up prose, or print it if there's no answer
+  seed: Int = 1,                // which prose to make up
+} where answer is not none or invent is not none, "give an answer to search for"
+
+Options is cli.Cli {
+  answer as "ANSWER", books as "BOOK", invent as "--invent LETTERS"
 }
 
-Options is cli.Cli { answer as "ANSWER", books as "BOOK" }
+type LetterCount { count: Int }
+
+LetterCount is Shown {
+  fn text(self) -> Text { "{@count}" }
+}
+
+LetterCount is FromText {
+  misfit = "must be a number of letters, such as 5000 or 100M"
+
+  fn read(text: Str) -> LetterCount? {
+    LetterCount { count: try settings.SizeBase.decimal.parse_size(text) }
+  }
+}
+
+fn Options.books_to_search(self) -> List<Book> {
+  var books = @books.map(named => if named.file() is some(file) { Book.file(file) } else { :stdin })
+  if @invent is some(letters) { books.push(:invented(letters.count, @seed)) }
+  if books.is_empty() { [:stdin] } else { books }
+}
 
 // These are grep's.
 table Outcome | exit_code: u8 {
@@ -35,23 +61,28 @@ fn Tally.summary(self) -> Text {
   "{found}, but {@unread_books.with_noun("book", "books")} couldn't be read"
 }
 
-type Unreadable { reason: Text }
-
 fn main() -> u8 {
   options = cli.read<Options>("ferret") catch e { return cli.report(e) }
-  packing = Packing.new(alphabet.letters_of(options.answer)) catch refusal {
-    return complain(explain(refusal))
+  run(options) catch e {
+    match e {
+      Refusal(refusal) => complain(explain(refusal))
+      io.Error(error) => complain("the output is incomplete: {error}")
+    }
+  }
+}
+
+fn run(options: Options) -> u8 {
+  if options.answer is none and options.invent is some(letters) {
+    io.with_stdout(print => prose.invent(letters.count, options.seed, print))
+    return 0
   }
 
+  answer = options.answer else panic("the options have an answer or prose to invent")
+  packing = Packing.new(alphabet.letters_of(answer))
   var tally = Tally {}
   io.with_stdout(print => {
-    if options.books.is_empty() { search_book(none, "-", packing, edit tally, print) }
-    for book in options.books {
-      search_book(book.path(), book.text(), packing, edit tally, print)
-    }
-  }) catch e {
-    return complain("the output is incomplete: {e}")
-  }
+    for book in options.books_to_search() { search_book(book, packing, edit tally, print) }
+  })
 
   io.print_error(tally.summary())
   tally.outcome().exit_code
@@ -70,59 +101,22 @@ fn explain(refusal: Refusal) -> Text {
   }
 }
 
-// Reads standard input if there's no path. A book that can't be read is reported and counted, and
-// doesn't stop the others from being searched.
-fn search_book(
-  path: Path?,
-  name: Str,
-  packing: Packing,
-  edit tally: Tally,
-  print: fn([u8]) fails io.Error,
-) {
-  safe_name = printf.replace_control_chars(name)
+// A book that can't be read is reported and counted, and doesn't stop the search of the others.
+fn search_book(book: Book, packing: Packing, edit tally: Tally, print: fn([u8]) fails io.Error) {
+  label = book.label()
   var search = Search.new(packing)
   {
-    read_book(
-      path,
-      bytes => search.add(bytes, find => print_find(safe_name, find, edit tally, print)),
-    )
-    search.finish(find => print_find(safe_name, find, edit tally, print))
+    book.read(bytes => search.add(bytes, find => print_find(label, find, edit tally, print)))
+    search.finish(find => print_find(label, find, edit tally, print))
   } catch Unreadable(problem) {
-    _ = complain("{safe_name}: {problem.reason}")
+    _ = complain("{label}: {problem.reason}")
     tally.unread_books += 1
   }
 
   tally.letters += search.letter_count()
 }
 
-fn read_book<E>(path: Path?, handle: fn([u8]) fails E) {
-  var reader = open_book(path) catch io.Error(e) { fail Unreadable { reason: "{e.reason}" } }
-  loop {
-    size = reader.fill(1) catch e { fail Unreadable { reason: "{e.reason}" } }
-    if size == 0 { break }
-    handle(reader.buffered())
-    reader.skip(reader.buffered().size)
-  }
-}
-
-// Returns a reader that's past any byte-order mark.
-fn open_book(path: Path?) -> io.Reader {
-  var reader = io.reader_or_stdin(path)
-  _ = reader.fill(3)
-  match reader.buffered() {
-    [0xef, 0xbb, 0xbf, ..] => reader.skip(3)
-
-    // Its zero bytes would make a word of every letter, and so give false finds.
-    [0xff, 0xfe, ..] | [0xfe, 0xff, ..] => fail Unreadable {
-      reason: "it's in UTF-16, so save it as UTF-8",
-    }
-    else => {}
-  }
-
-  reader
-}
-
-fn print_find(book: Str, find: Find, edit tally: Tally, print: fn([u8]) fails io.Error) {
-  print("{book}:{find.place}: {find.before}[{find.phrase}]{find.after}\n")
+fn print_find(label: Str, find: Find, edit tally: Tally, print: fn([u8]) fails io.Error) {
+  print("{label}:{find.place}: {find.before}[{find.phrase}]{find.after}\n")
   tally.finds += 1
 }

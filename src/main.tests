@@ -62,6 +62,18 @@ test "a byte-order mark takes no column" with scenarios {
   })
 }
 
+test "searching made-up prose gives the finds of the same prose, printed" with scenarios {
+  with_books(() => {
+    printed = run_command("--invent 20k --seed 7")
+    expect printed.exit_code == 0 and printed.stdout != run_command("--invent 20k").stdout
+
+    write_file("invented", printed.stdout)
+    searched = run_command("listen --invent 20k --seed 7")
+    expect searched.exit_code == 0 and searched == run_command("listen invented")
+    for bad in ["lots", "-5", "1.5"] { expect run_command("--invent {bad}").exit_code == 2 }
+  })
+}
+
 test "a reader that goes away ends the tool with 141" with scenarios {
   with_books(() => {
     process = start_command("dormitory inn")

@@ -1,6 +1,7 @@
 // The part of a book that the search has in hand: its letters in a row, where its words start, and
 // enough of its text to quote from and to tell places by.
 
+import hint
 import ./alphabet
 import ./packing { Letter }
 import ./place { Place }
@@ -43,7 +44,7 @@ const ascii_steps: List<Step> = List.filled_by(0x80, code => match alphabet.role
 pub fn Passage.new() -> Passage { Passage {} }
 
 pub fn Passage.add(edit self, text: Str) {
-  base = @text.size
+  var at: Size = @text.size
   @text.add(text)
 
   // No character spells more letters than it has bytes.
@@ -52,16 +53,14 @@ pub fn Passage.add(edit self, text: Str) {
   @starts_word.grow_by(text.size, false)
   @offsets.grow_by(text.size, 0)
 
-  var at: Size = 0
-  while at < text.size {
-    offset = u32(base + at)
-    if text[at] < 0x80 {
-      @apply(ascii_steps[text[at]], offset, edit count, edit ending)
-      at += 1
+  while at < @text.size {
+    if @text[at] < 0x80 {
+      at = @add_ascii(at, edit count, edit ending)
       continue
     }
 
-    (char, size) = text.bytes.decode_char(at) else panic("a Str is valid UTF-8")
+    offset = u32(at)
+    (char, size) = @text.bytes.decode_char(at) else panic("a Str is valid UTF-8")
     at += size
     match alphabet.role(char) {
       :letter(letter) => @apply(Step { letter, is_letter: true }, offset, edit count, edit ending)
@@ -78,6 +77,24 @@ pub fn Passage.add(edit self, text: Str) {
   @starts_word.truncate(count)
   @offsets.truncate(count)
   @ending = ending
+}
+
+// Takes the run of ASCII that starts at this offset, and returns where it ends. Most of a search's
+// time is spent here, and it's kept apart so that its variables all fit in registers.
+fn Passage.add_ascii(edit self, from: Size, edit count: Size, edit ending: Ending) -> Size {
+  require @starts_word.size == @letters.size, @offsets.size == @letters.size
+  require @text.size <= u32.max_value(), count + (@text.size - from) <= @letters.size
+
+  hint.no_inline()
+
+  var new_count = count, new_ending = ending, at = from
+  while at < @text.size and @text[at] < 0x80 {
+    @apply(ascii_steps[@text[at]], u32(at), edit new_count, edit new_ending)
+    at += 1
+  }
+
+  (count, ending) = (new_count, new_ending)
+  at
 }
 
 // Word lengths are too irregular for a branch to predict, so every character is stored as if it

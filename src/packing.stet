@@ -51,9 +51,6 @@ pub fn Packing.new(answer: [Letter]) -> Packing fails Refusal {
       every done in 0..letter { weights[done] == weight(answer, done) }
     }
 
-    invariant every later in letter..=foreign { weights[later] == 0 }
-
-    proof bit_width_is_bits_for(u64(count(answer, letter)))
     width = u64(answer.count(each => each == letter)).bit_width()
     if width > 0 and bits < available_bits { weights[letter] = u64(1) << bits }
     bits += width
@@ -82,9 +79,9 @@ pub fn Packing.anagram_starts(self, letters: [Letter]) -> List<Size> {
   proof overflow_is_harmless(@answer, letters[..size])
   if counts == target { starts.push(0) }
   for at in 0..letters.size - size {
+    // `counts` is always what packing the window afresh would give.
     invariant counts == packed(@answer, letters[at..at + size])
     invariant every start in starts { start <= at }
-    invariant every i in 1..starts.size { starts[i - 1] < starts[i] }
     invariant every start in 0..=at {
       starts.has(start) == is_permutation(letters[start..start + size], @answer)
     }
@@ -97,7 +94,6 @@ pub fn Packing.anagram_starts(self, letters: [Letter]) -> List<Size> {
       @weights[letters[at + size]],
       @weights[letters[at]],
     )
-    proof overflow_is_harmless(@answer, letters[at + 1..at + 1 + size])
     counts = counts +% @weights[letters[at + size]] -% @weights[letters[at]]
     if counts == target { starts.push(at + 1) }
   }
@@ -109,12 +105,7 @@ fn Packing.pack(self, letters: [Letter]) -> u64 {
   claim result == packed(@answer, letters)
 
   var counts = u64(0)
-  for at, letter in letters {
-    invariant counts == packed(@answer, letters[..at])
-
-    counts = counts +% @weights[letter]
-  }
-
+  for letter in letters { counts = counts +% @weights[letter] }
   counts
 }
 

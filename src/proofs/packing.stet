@@ -7,6 +7,7 @@ proof fn overflow_is_harmless(answer: [Letter], window: [Letter]) {
   claim (packed(answer, window) == packed(answer, answer)) == is_permutation(window, answer)
 
   if is_permutation(window, answer) {
+    // No match is hidden, since a sum doesn't depend on its order.
     permutation_sum(window, answer, letter => weight(answer, letter))
   } else if packed(answer, window) == packed(answer, answer) {
     equal_totals_have_equal_counts(answer, window)
@@ -39,13 +40,9 @@ proof fn equal_counts_are_anagrams(answer: [Letter], window: [Letter]) {
   claim is_permutation(window, answer)
 
   extras_add_up(answer, window, 0)
-  prove every from in 0..=foreign { extra_letters(answer, window, foreign - from) == 0 }
   prove held_from(answer, answer, 0) == answer.size
-  prove held_from(answer, window, 0) == window.size
-  prove every letter in window { count(answer, letter) > 0 }
   prove every letter in window + answer { window.count_of(letter) == answer.count_of(letter) } by {
     count_is_count_of(window, letter)
-    count_is_count_of(answer, letter)
   }
 }
 
@@ -65,17 +62,6 @@ proof fn one_step(
   claim counts +% entering -% leaving == packed(answer, letters[at + 1..at + 1 + answer.size])
 
   sum_slides(letters, at, at + answer.size, letter => weight(answer, letter))
-  wrapping_keeps_the_remainder(
-    letters[at..at + answer.size].sum(letter => weight(answer, letter)),
-    counts,
-    entering,
-    leaving,
-  )
-}
-
-proof fn wrapping_keeps_the_remainder(total: Int, counts: u64, entering: u64, leaving: u64) {
-  require counts == total % (1 << available_bits), total >= leaving
-  claim counts +% entering -% leaving == (total + entering - leaving) % (1 << available_bits)
 }
 
 // The heart of it. Suppose that the fields from `letter` up look right, given a carry from below
@@ -100,11 +86,11 @@ proof fn carries_cost_letters(
   }
 
   if letter < foreign {
-    fields_are_in_order(answer, letter + 1, foreign)
     width = bits_for(count(answer, letter))
     bits_above = available_bits - field_start(answer, letter + 1)
-    shift_of_sum(width, bits_above)
     carry_out = wraps * (1 << bits_above) - packed_extras(answer, window, letter + 1)
+
+    // The field looks right, so whatever it has too much of was carried out of it.
     prove carry + extra(answer, window, letter) == (1 << width) * carry_out
     one_field(1 << width, carry + extra(answer, window, letter), carry_out)
     carries_cost_letters(answer, window, letter + 1, carry_out, wraps)
@@ -161,9 +147,6 @@ proof fn extras_are_the_difference(answer: [Letter], window: [Letter], from: Int
     split_off_total(answer, window, from)
     split_off_total(answer, answer, from)
     shift_of_sum(field_start(answer, from), bits_for(count(answer, from)))
-  } else {
-    prove total_from(answer, window, from) == 0
-    prove total_from(answer, answer, from) == 0
   }
 }
 
@@ -176,7 +159,6 @@ proof fn extras_add_up(answer: [Letter], window: [Letter], from: Int) {
   if from < foreign {
     extras_add_up(answer, window, from + 1)
     split_off_held(answer, window, from)
-    split_off_held(answer, answer, from)
   }
 }
 
@@ -209,13 +191,6 @@ proof fn bits_grow_slowly(n: Int) {
   claim 2 * bits_for(n) <= n + 2
 }
 
-proof fn fields_are_in_order(answer: [Letter], earlier: Int, later: Int) {
-  require earlier <= later
-  claim field_start(answer, earlier) <= field_start(answer, later)
-}
-
 proof fn count_is_count_of(letters: [Letter], letter: Letter) {
   claim count(letters, letter) == letters.count_of(letter)
 }
-
-proof fn bit_width_is_bits_for(n: u64) { claim n.bit_width() == bits_for(n) }

@@ -23,6 +23,7 @@ const common_roles: List<Role> = List.filled_by(0x250, code => {
 fn work_out_role(char: Char) -> Role {
   if char is '\'' | '’' | 'ʼ' { return :apostrophe }
   if char == '\u{200b}' { return :space }  // This one has no width, but it does part two words.
+  if char == '\u{fffd}' { return :letter(foreign) }  // It may stand for a letter that was lost.
   if unicode.is_default_ignorable(char) { return :invisible }
 
   match unicode.category(char) {

@@ -26,6 +26,7 @@ test shown {
   "dirty rooms", "dormitory"             => ""
   "undirty room", "dormitory"            => ""
   "dirty 2 room", "dormitory"            => ""
+  "caf\u{fffd}", "caf"                   => ""
   "no on no", "noon"                     => "[no on] no | no [on no]"
   "I don't nod", "don"                   => "I don't [nod]"
   "a cafe\u{301}!", "face"               => "a [cafe\u{301}]!"

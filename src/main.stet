@@ -78,7 +78,7 @@ fn run(options: Options) -> u8 {
   }
 
   answer = options.answer else panic("the options have an answer or prose to invent")
-  packing = Packing.new(alphabet.letters_of(answer))
+  packing = pack_answer(answer)
   var tally = Tally {}
   io.with_stdout(print => {
     for book in options.books_to_search() { search_book(book, packing, edit tally, print) }
@@ -86,6 +86,13 @@ fn run(options: Options) -> u8 {
 
   io.print_error(tally.summary())
   tally.outcome().exit_code
+}
+
+// The answer is read as a book is, or an accented letter that isn't in UTF-8 would be left out.
+fn pack_answer(argument: Str) -> Packing {
+  var answer = ""
+  alphabet.decode(system.raw_name_bytes(argument), edit answer)
+  Packing.new(alphabet.letters_of(answer))
 }
 
 fn complain(message: Str) -> u8 {

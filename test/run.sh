@@ -22,6 +22,11 @@ printf 'A dirty\nroom.\n' > book
 expect_exit 0 "$PROGRAM" dormitory book
 echo 'book:1:3: A [dirty room].' | diff - out
 
+# An answer that's typed in Latin-1 keeps its accented letter.
+echo 'caf, face' > accents
+expect_exit 0 "$PROGRAM" "$(printf 'caf\351')" accents
+echo 'accents:1:6: caf, [face]' | diff - out
+
 expect_exit 1 "$PROGRAM" astronomer book
 diff /dev/null out
 

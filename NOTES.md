@@ -13,3 +13,15 @@
 5. A find's place is where its first letter really is.
 6. Memory stays small and steady, however long the book, or a line, a word or a gap in it.
 7. A book that couldn't be read is never passed off as a book with no finds.
+
+## Other rules
+- Finds may overlap, and are printed in the order that they start. A phrase may cross a sentence or a paragraph, but not from one book into the next.
+- A word that's hyphenated at the end of a line counts as two words. A soft hyphen or another invisible character doesn't split a word.
+- Æ, œ, þ, ß and ligatures such as ﬁ count as the letters that spell them (ae, oe, th, ss, fi). Ø, ł, ð, đ, ħ and ı count as o, l, d, d, h and i.
+- The replacement character (U+FFFD) may stand for a lost letter, so it spoils a phrase as a digit does.
+- Books and answers are read as UTF-8, and any bytes that aren't UTF-8 as Windows-1252. A book that starts with UTF-16's byte-order mark is refused.
+- A line ends at a line feed. Columns count characters from 1, and a byte-order mark takes none.
+- The context is as many whole words as fit in 24 letters on each side. A run of spaces, line breaks or control characters is shown as one space, and a gap of more than 23 characters is cut short with "…".
+- A book that can't be read is reported, and the others are still searched. If it fails partway, the finds that were already printed stand.
+- `-` names standard input, both as a book and in a find's place.
+- Made-up prose is called `invented`, and is searched after any books. It stops at the end of the paragraph that brings it to enough letters, and a seed always gives the same prose. The seed is 1 unless it's given.

@@ -1,7 +1,6 @@
 // The part of a book that the search has in hand: its letters in a row, where its words start, and
 // enough of its text to quote from and to tell places by.
 
-import hint
 import ./alphabet
 import ./packing { Letter }
 import ./place { Place }
@@ -80,12 +79,10 @@ pub fn Passage.add(edit self, text: Str) {
 }
 
 // Takes the run of ASCII that starts at this offset, and returns where it ends. Most of a search's
-// time is spent here, and it's kept apart so that its variables all fit in registers.
+// time is spent here, and it's a loop of its own so that its variables all fit in registers.
 fn Passage.add_ascii(edit self, from: Size, edit count: Size, edit ending: Ending) -> Size {
   require @starts_word.size == @letters.size, @offsets.size == @letters.size
   require @text.size <= u32.max_value(), count + (@text.size - from) <= @letters.size
-
-  hint.no_inline()
 
   var new_count = count, new_ending = ending, at = from
   while at < @text.size and @text[at] < 0x80 {

@@ -92,10 +92,15 @@ pub fn decode(bytes: [u8], edit text: Text) {
 
   var at: Size = 0
   while at < bytes.size {
-    (char, size) = bytes.decode_char(at) else (from_windows_1252(bytes[at]), 1)
+    (char, size) = char_at(bytes, at)
     text.push_char(char)
     at += size
   }
+}
+
+// Returns the character that `decode` reads at this offset, and its size in bytes.
+pub inline fn char_at(bytes: [u8], at: Size) -> (Char, Size) {
+  bytes.decode_char(at) else (from_windows_1252(bytes[at]), 1)
 }
 
 const windows_1252_from_0x80 =

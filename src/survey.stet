@@ -1,0 +1,174 @@
+// Says what every byte of a text is to the search, as a few sets of bits.
+//
+// Vectors sort out ASCII and the commonest punctuation beyond it, 64 bytes at a time. What's left
+// is called odd, and is looked up a character at a time.
+
+import masks
+import ./alphabet
+import ./bits { Bits, block_bytes }
+import ./packing { Letter, foreign }
+
+// What the answer makes of each letter. An ASCII letter's low five bits are its place in `flags`.
+pub type Interest { flags: [u8; 32] }
+
+const unwanted_flag: u8 = 0x80
+const rare_flags: [u8; 3] = [0x40, 0x20, 0x10]
+const rarest_first = "zqjxkvbpygfwmucldrhsnioate"
+
+pub fn Interest.new(answer: [Letter]) -> Interest {
+  require not answer.is_empty(), not answer.has(foreign)
+
+  var flags = [unwanted_flag; 32]
+  for letter in answer { flags[letter + 1] = 0 }
+
+  // An answer with too few different letters uses one again.
+  held = rarest_first.bytes.filter(byte => flags[byte & 31] == 0)
+  for rank, flag in rare_flags { flags[held[rank % held.size] & 31] |= flag }
+  Interest { flags }
+}
+
+// A letter has its bits set for all of its bytes. `unwanted` and `rare` mean nothing for a byte
+// that isn't a letter's, and may take a digit for the letter that has the same low bits.
+pub type Survey {
+  pub readonly letter_count: Int = 0,
+  pub readonly letters: Bits = Bits {},
+  pub readonly unwanted: Bits = Bits {},  // It isn't in the answer.
+  pub readonly rare: (Bits, Bits, Bits) = (Bits {}, Bits {}, Bits {}),  // The answer's rarest.
+  pub readonly breaks: Bits = Bits {},  // Line feeds.
+  pub readonly trailing: Bits = Bits {},  // A character's bytes after its first.
+  pub readonly odd: Bits = Bits {},
+  marks: Bits = Bits {},  // The first byte of U+2010 to U+2027: curly quotes, dashes and the like.
+  odd_blocks: List<Size> = [],
+}
+
+pub fn Survey.new() -> Survey { Survey {} }
+
+// Surveys the text, in place of the last one. The offset just past its end has bits too, all clear.
+pub fn Survey.redo(edit self, text: [u8], interest: Interest) {
+  blocks = text.size / block_bytes + 1
+  @letters.resize(blocks)
+  @unwanted.resize(blocks)
+  @rare.0.resize(blocks)
+  @rare.1.resize(blocks)
+  @rare.2.resize(blocks)
+  @breaks.resize(blocks)
+  @trailing.resize(blocks)
+  @odd.resize(blocks)
+  @marks.resize(blocks)
+
+  // The last bytes are copied, so that the vectors have zeros to run on into.
+  whole = max(text.size - lookahead, 0) / block_bytes
+  rest = text[whole * block_bytes..]
+  var padded = [u8(0); 2 * block_bytes + lookahead]
+  padded[..rest.size].copy_from(rest)
+  @classify(text, 0, whole, interest)
+  @classify(padded, whole, blocks - whole, interest)
+
+  @letter_count = @letters.count(0, text.size)
+  @account_for_marks()
+  @look_up_odd(text, interest)
+}
+
+// A mark's first byte is known by the two after it.
+const lookahead = 2
+
+// A byte is an ASCII letter or digit if, read as signed, it's above the floor for its low six bits.
+const floors: [i8; 64] = work_out_floors()
+
+fn work_out_floors() -> [i8; 64] {
+  var lowest = [i8(127); 64]
+  for code in reverse 0..0x80 {
+    if alphabet.role(Char(u8(code))) is :letter(_) { lowest[code % 64] = i8(code - 1) }
+  }
+
+  lowest
+}
+
+// Fills in `count` blocks from the block `first` on, which is where `text` starts. Every byte that
+// isn't ASCII is taken to be odd for now.
+simd fn Survey.classify(edit self, text: [u8], first: Size, count: Size, interest: Interest) {
+  require count == 0 or text.size >= count * block_bytes + lookahead
+
+  (start, end) = (first + 1, first + 1 + count)
+  edit letters = @letters.words[start..end]
+  edit unwanted = @unwanted.words[start..end]
+  edit rare0 = @rare.0.words[start..end]
+  edit rare1 = @rare.1.words[start..end]
+  edit rare2 = @rare.2.words[start..end]
+  edit breaks = @breaks.words[start..end]
+  edit odd = @odd.words[start..end]
+  edit marks = @marks.words[start..end]
+  flags_of = interest.flags
+  for block in 0..count {
+    at = block * block_bytes
+    var row = [u8(0); 64], floor = [i8(0); 64], flags = [u8(0); 64], misfit = [u8(0); 64]
+    for k in 0..64 { row[k] = text[at + k] }
+    for k in 0..64 { floor[k] = floors[Int(row[k] & 63)] }
+    for k in 0..64 { flags[k] = flags_of[Int(row[k] & 31)] }
+    for k in 0..64 { misfit[k] = (row[k] ^ 0xe2) | (text[at + k + 1] ^ 0x80) }
+
+    letters[block] = masks.bitmask_x64(k => i8.wrap(row[k]) > floor[k])
+    unwanted[block] = masks.bitmask_x64(k => i8.wrap(flags[k]) < 0)
+    rare0[block] = masks.bitmask_x64(k => flags[k] & rare_flags[0] != 0)
+    rare1[block] = masks.bitmask_x64(k => flags[k] & rare_flags[1] != 0)
+    rare2[block] = masks.bitmask_x64(k => flags[k] & rare_flags[2] != 0)
+    breaks[block] = masks.bitmask_x64(k => row[k] == '\n')
+    odd[block] = masks.bitmask_x64(k => i8.wrap(row[k]) < 0)
+    marks[block] = masks.bitmask_x64(k => (misfit[k] == 0) & (text[at + k + 2] -% 0x90 < 0x18))
+  }
+}
+
+// A mark's three bytes aren't odd, and the last two are trailing.
+simd fn Survey.account_for_marks(edit self) {
+  for first in 0..@marks.blocks by 8 {
+    marks = @marks.words[first..first + 9]
+    edit trailing = @trailing.words[first + 1..first + 9]
+    edit odd = @odd.words[first + 1..first + 9]
+    var row = [u64(0); 8]
+    for k in 0..8 {
+      (earlier, word) = (marks[k], marks[k + 1])
+      row[k] = ((word <<% 1) | (earlier >> 63)) | ((word <<% 2) | (earlier >> 62))
+    }
+
+    for k in 0..8 { trailing[k] = row[k] }
+    for k in 0..8 { odd[k] &= ~(row[k] | marks[k + 1]) }
+  }
+}
+
+fn Survey.look_up_odd(edit self, text: [u8], interest: Interest) {
+  @odd.list_busy_blocks(edit @odd_blocks)
+  var done: Size = 0
+  for i in 0..@odd_blocks.size {
+    block = @odd_blocks[i]
+    var odd = @odd.words[block + 1]
+    while odd != 0 {
+      at = block * block_bytes + masks.first_set_bit(odd)
+      odd = masks.clear_first_set_bit(odd)
+      if at < done { continue }
+
+      (char, size) = alphabet.char_at(text, at)
+      done = at + size
+      for later in at + 1..done { @trailing.put(later, true) }
+      match alphabet.role(char) {
+        :letter(letter) => @add_letters([letter], at, done, interest)
+        :ligature(letters) => @add_letters(letters, at, done, interest)
+        :apostrophe | :invisible | :space | :punctuation => {}
+      }
+    }
+  }
+}
+
+// Records that the character at `start..end` spells these letters.
+fn Survey.add_letters(edit self, letters: [Letter], start: Size, end: Size, interest: Interest) {
+  var flags = u8(0)
+  for letter in letters { flags |= interest.flags[letter + 1] }
+
+  @letter_count += letters.size
+  for at in start..end {
+    @letters.put(at, true)
+    @unwanted.put(at, flags & unwanted_flag != 0)
+    @rare.0.put(at, flags & rare_flags[0] != 0)
+    @rare.1.put(at, flags & rare_flags[1] != 0)
+    @rare.2.put(at, flags & rare_flags[2] != 0)
+  }
+}

@@ -69,6 +69,18 @@ pub fn Survey.redo(edit self, text: [u8], interest: Interest) {
   @look_up_odd(text, interest)
 }
 
+// The offset just after the last unwanted letter in `start..end`, or else `start`.
+pub inline fn Survey.after_last_unwanted(self, start: Size, end: Size) -> Size {
+  var at: Int = end
+  while at > start {
+    found = @unwanted.before(at) & @letters.before(at)
+    if found != 0 { return max(at - found.leading_zeros(), start) }
+    at -= 64
+  }
+
+  start
+}
+
 // A mark's first byte is known by the two after it.
 const lookahead = 2
 

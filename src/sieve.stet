@@ -1,0 +1,178 @@
+// Picks out the stretches of a text that could hold a phrase, and slides the window along those.
+//
+// A word with a letter that isn't in the answer can't be part of a find, and most words have one.
+// So a phrase can only end where a word ends, after enough bytes with no such word, and only if the
+// answer's rarest letters have all come since the last one. That rules out nearly all of a novel.
+// It never decides that something is an anagram, which is left to the window.
+
+import masks
+import ./alphabet
+import ./bits { Bits, block_bytes }
+import ./packing { Letter, Packing, foreign }
+import ./survey { Survey }
+
+// The bytes `start..end` of a text.
+pub data Span { start: Size, end: Size }
+
+type Shift = Int where 0 <= it <= 16
+
+pub type Sieve {
+  packing: Packing,
+  shifts: [Shift; 5],  // Together these spread a bit over as many more as the answer has letters.
+
+  // The rest is kept only for its room.
+  ends: Bits = Bits {},
+  busy_blocks: List<Size> = [],
+  row: List<Letter> = [],   // The stretches' letters, with a foreign one before and after each.
+  offsets: List<u32> = [],  // Where each of those letters' characters starts in the text.
+}
+
+// This is the offset of a letter in the row that only parts two stretches.
+const nowhere = u32.max_value()
+
+pub fn Sieve.new(packing: Packing) -> Sieve {
+  var shifts: [Shift; 5] = [0; 5], covered = 1
+  for edit shift in shifts {
+    shift = min(covered, packing.answer.size + 1 - covered)
+    covered += shift
+  }
+
+  Sieve { packing, shifts }
+}
+
+// Returns anagrams of the answer in order, each from its first letter through its last. They
+// include every one that's a run of whole words and ends after `done` and by `limit`, but may cut a
+// word.
+pub fn Sieve.anagrams(
+  edit self,
+  text: [u8],
+  survey: Survey,
+  done: Size,
+  limit: Size,
+) -> List<Span> {
+  @mark_ends(survey)
+  @gather(text, survey, done, limit)
+
+  var spans = List<Span>()
+  for first in @packing.anagram_starts(@row) {
+    last = first + @packing.answer.size - 1
+    cuts_ligature = @offsets[first - 1] == @offsets[first] or @offsets[last] == @offsets[last + 1]
+    end = Int(@offsets[last]) + alphabet.char_at(text, @offsets[last]).1
+    if end > done and not cuts_ligature { spans.push(Span { start: @offsets[first], end }) }
+  }
+
+  spans
+}
+
+// Sets a bit just after each word that a phrase could end with.
+//
+// No sum carries from one lane to the next. Each half of a block is judged along with the 32 bytes
+// before it instead, and anything earlier is given the benefit of the doubt.
+simd fn Sieve.mark_ends(edit self, survey: Survey) {
+  @ends.resize(survey.letters.blocks)
+  shifts = @shifts
+  for first in 0..@ends.blocks by 8 {
+    letters = survey.letters.words[first..first + 9]
+    unwanted = survey.unwanted.words[first..first + 9]
+    rare0 = survey.rare.0.words[first..first + 9]
+    rare1 = survey.rare.1.words[first..first + 9]
+    rare2 = survey.rare.2.words[first..first + 9]
+    var row = [u64(0); 8]
+    for k in 0..8 {
+      early = ends_in(
+        straddle(letters, k),
+        straddle(unwanted, k),
+        [straddle(rare0, k), straddle(rare1, k), straddle(rare2, k)],
+        shifts,
+      )
+      late =
+        ends_in(letters[k + 1], unwanted[k + 1], [rare0[k + 1], rare1[k + 1], rare2[k + 1]], shifts)
+      row[k] = (early >> 32) | (late & 0xffff_ffff_0000_0000)
+    }
+
+    edit ends = @ends.words[first + 1..first + 9]
+    for k in 0..8 { ends[k] = row[k] }
+  }
+}
+
+// The top half of one word, and then the bottom half of the next.
+inline fn straddle(words: [u64], at: Size) -> u64 { (words[at] >> 32) | (words[at + 1] <<% 32) }
+
+// Adding a bit to a run of ones carries it to the run's end, which does most of the work here.
+inline fn ends_in(letters: u64, unwanted: u64, rare: [u64; 3], shifts: [Shift; 5]) -> u64 {
+  // A word is spoiled from its first unwanted letter through the byte after its end.
+  spoilers = unwanted & letters
+  spoiled = ((letters +% spoilers) ^ letters) | spoilers
+
+  // No character spells more letters than it has bytes, so a phrase is at least as long as this.
+  var too_soon = spoiled
+  for i in 0..5 { too_soon |= too_soon <<% shifts[i] }
+
+  // The lowest bit stands for any rare letters that came before these bytes.
+  var ends = (letters <<% 1) & ~letters & ~too_soon
+  for i in 0..3 {
+    ends &= ~(~spoiled +% (((rare[i] & letters) | 1) & ~spoiled))
+  }
+
+  ends
+}
+
+// Makes a row of the letters that lead up to each possible end, from the last unwanted one.
+fn Sieve.gather(edit self, text: [u8], survey: Survey, done: Size, limit: Size) {
+  @row.clear()
+  @offsets.clear()
+  @add_parting()
+  @ends.list_busy_blocks(edit @busy_blocks)
+
+  var gathered: Size = 0
+  for i in 0..@busy_blocks.size {
+    block = @busy_blocks[i]
+    var ends = @ends.words[block + 1]
+    while ends != 0 {
+      end = block * block_bytes + masks.first_set_bit(ends)
+      ends = masks.clear_first_set_bit(ends)
+      if end <= done or end > limit { continue }
+
+      start = survey.after_last_unwanted(gathered, end)
+      if start > gathered { @add_parting() }
+      @add_letters(text, survey, start, end)
+      gathered = end
+    }
+  }
+
+  @add_parting()
+}
+
+inline fn Sieve.add(edit self, letter: Letter, offset: u32) {
+  @row.push(letter)
+  @offsets.push(offset)
+}
+
+inline fn Sieve.add_parting(edit self) { @add(foreign, nowhere) }
+
+const ascii_letters: List<Letter> = List.filled_by(0x80, code => {
+  if alphabet.role(Char(u8(code))) is :letter(letter) { letter } else { foreign }
+})
+
+inline fn Sieve.add_letters(edit self, text: [u8], survey: Survey, start: Size, end: Size) {
+  for from in start..end by 32 {
+    var letters = bits.lowest(survey.letters.from(from), min(end - from, 32))
+    while letters != 0 {
+      at = from + masks.first_set_bit(letters)
+      letters = masks.clear_first_set_bit(letters)
+      if text[at] < 0x80 {
+        @add(ascii_letters[text[at]], u32(at))
+      } else if not survey.trailing.has(at) {
+        @add_odd(text, at)
+      }
+    }
+  }
+}
+
+fn Sieve.add_odd(edit self, text: [u8], at: Size) {
+  match alphabet.role(alphabet.char_at(text, at).0) {
+    :letter(letter) => @add(letter, u32(at))
+    :ligature(letters) => for letter in letters { @add(letter, u32(at)) }
+    :apostrophe | :invisible | :space | :punctuation => panic("the survey found a letter here")
+  }
+}

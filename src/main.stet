@@ -8,7 +8,7 @@ import ./alphabet
 import ./book { Book, Unreadable }
 import ./packing { Packing, Refusal }
 import ./prose
-import ./search { Find, Search }
+import ./search { Search }
 
 // Searches books for runs of whole words that are anagrams of a crossword answer.
 data Options {
@@ -111,19 +111,19 @@ fn explain(refusal: Refusal) -> Text {
 // A book that can't be read is reported and counted, and doesn't stop the search of the others.
 fn search_book(book: Book, packing: Packing, edit tally: Tally, print: fn([u8]) fails io.Error) {
   label = book.label()
-  var search = Search.new(packing)
+  var search = Search.new(packing, label)
   {
-    book.read(bytes => search.add(bytes, find => print_find(label, find, edit tally, print)))
-    search.finish(find => print_find(label, find, edit tally, print))
+    book.read(bytes => search.add(bytes, line => print_find(line, edit tally, print)))
+    search.finish(line => print_find(line, edit tally, print))
   } catch Unreadable(problem) {
     _ = complain("{label}: {problem.reason}")
     tally.unread_books += 1
   }
 
-  tally.letters += search.letter_count()
+  tally.letters += search.letter_count
 }
 
-fn print_find(label: Str, find: Find, edit tally: Tally, print: fn([u8]) fails io.Error) {
-  print("{label}:{find.place}: {find.before}[{find.phrase}]{find.after}\n")
+fn print_find(line: [u8], edit tally: Tally, print: fn([u8]) fails io.Error) {
+  print(line)
   tally.finds += 1
 }

@@ -1,177 +1,217 @@
-// The part of a book that the search has in hand: its letters in a row, where its words start, and
-// enough of its text to quote from and to tell places by.
+// The part of a book that the search has in hand: its bytes, their survey, and their places.
 
-import ./alphabet
-import ./packing { Letter }
+import ./alphabet { Role }
 import ./place { Place }
+import ./survey { Interest, Survey }
 
-// The most characters that are quoted from one letter up to the next. Nothing else limits a gap,
-// so this is what keeps the memory steady.
+// The most characters that are quoted from one letter up to the next.
 const max_piece_chars = 24
 
-// The three lists have an item for each letter.
-pub type Passage {
-  pub readonly letters: List<Letter> = [],
-  starts_word: List<Bool> = [],
-  offsets: List<u32> = [],  // Where in `text` the letter's character starts.
-  text: Text = "",
-  ending: Ending = Ending {},
+// A gap of more bytes than this is squeezed when it's kept for the next read. Nothing else limits a
+// gap, so this is what keeps the memory steady.
+const max_gap_bytes = 128
 
-  // The text of letters that were kept from earlier reads has been tidied, so it can't be counted.
-  // They have their places here, and the text after them is just as the book has it.
-  kept_places: List<Place> = [],
-  untidied: Mark = Mark {},
+pub type Passage {
+  interest: Interest,
+  pub readonly survey: Survey,
+  buffer: List<u8> = [],
+  pub readonly size: Size = 0,  // How much of the buffer is text.
+  filled: Size = 0,             // That, and the start of a character that a read cut in two.
+
+  // The text that was kept from earlier reads may have been squeezed, so it can't be counted. Each
+  // of its words has a mark, and so does its end.
+  marks: List<Mark> = [Mark {}],
   last_asked: Mark = Mark {},
 }
 
 // An offset in the text, and its place in the book.
 type Mark { offset: Size = 0, place: Place = Place {} }
 
-// What the text so far ends with. A letter that comes next starts a word unless `is_in_word`.
-type Ending { is_letter: Bool = false, is_in_word: Bool = false }
+pub fn Passage.new(interest: Interest) -> Passage { Passage { interest, survey: Survey.new() } }
 
-// A character's role, in a form that can be applied without a branch.
-type Step { letter: Letter = 0, is_letter: Bool = false, is_apostrophe: Bool = false }
+pub inline fn Passage.text(self) -> [u8] { @buffer[..@size] }
 
-const ascii_steps: List<Step> = List.filled_by(0x80, code => match alphabet.role(Char(u8(code))) {
-  :letter(letter) => Step { letter, is_letter: true }
-  :apostrophe => Step { is_apostrophe: true }
-  :space | :punctuation => Step {}
-  :ligature(_) | :invisible => panic("ASCII has neither")
-})
+// Takes the book's next bytes, which may end anywhere.
+pub fn Passage.add(edit self, bytes: [u8]) {
+  @buffer.grow_to(@filled + bytes.size, 0)
+  @buffer[@filled..@filled + bytes.size].copy_from(bytes)
+  @filled += bytes.size
+  @take_in(@buffer[..@filled].trim_partial_char().size)
+}
 
-pub fn Passage.new() -> Passage { Passage {} }
+// Says that the book has ended, so that no character is waiting for the rest of its bytes.
+pub fn Passage.finish(edit self) { @take_in(@filled) }
 
-pub fn Passage.add(edit self, text: Str) {
-  var at: Size = @text.size
-  @text.add(text)
+fn Passage.take_in(edit self, size: Size) {
+  @size = size
+  @survey.redo(@buffer[..size], @interest)
+}
 
-  // No character spells more letters than it has bytes.
-  var count: Size = @letters.size, ending = @ending
-  @letters.grow_by(text.size, 0)
-  @starts_word.grow_by(text.size, false)
-  @offsets.grow_by(text.size, 0)
+// Where the character that ends at this offset starts.
+pub inline fn Passage.char_before(self, end: Size) -> Size {
+  var start = end - 1
+  while @survey.trailing.has(start) { start -= 1 }
+  start
+}
 
-  while at < @text.size {
-    if @text[at] < 0x80 {
-      at = @add_ascii(at, edit count, edit ending)
-      continue
-    }
+inline fn Passage.role_at(self, at: Size) -> Role { alphabet.role(alphabet.char_at(@text(), at).0) }
 
-    offset = u32(at)
-    (char, size) = @text.bytes.decode_char(at) else panic("a Str is valid UTF-8")
-    at += size
-    match alphabet.role(char) {
-      :letter(letter) => @apply(Step { letter, is_letter: true }, offset, edit count, edit ending)
-      :ligature(letters) => for letter in letters {
-        @apply(Step { letter, is_letter: true }, offset, edit count, edit ending)
-      }
-      :apostrophe => @apply(Step { is_apostrophe: true }, offset, edit count, edit ending)
-      :space | :punctuation => ending = Ending {}
+// The first letter from this offset on, or the end of the text.
+pub inline fn Passage.next_letter(self, from: Size) -> Size {
+  @survey.letters.next_set(from, @size)
+}
+
+// The letter after the one at this offset, or the end of the text.
+pub fn Passage.letter_after(self, letter: Size) -> Size {
+  @next_letter(letter + alphabet.char_at(@text(), letter).1)
+}
+
+pub inline fn Passage.letter_before(self, end: Size) -> Size? {
+  after = @survey.letters.after_last_set(0, end)
+  if after == 0 { none } else { @char_before(after) }
+}
+
+// How many letters the letter or ligature at this offset spells.
+pub inline fn Passage.letters_in(self, at: Size) -> Size {
+  if @buffer[at] >= 0x80 and @role_at(at) is :ligature(letters) { letters.size } else { 1 }
+}
+
+// Goes back from `end` by at least `count` letters, or to the first. Returns where it stops, and
+// how many letters it passed.
+pub fn Passage.back(self, end: Size, count: Size) -> (Size, Size) {
+  var at = end, passed: Size = 0
+  while passed < count and @letter_before(at) is some(letter) {
+    (at, passed) = (letter, passed + @letters_in(letter))
+  }
+
+  (at, passed)
+}
+
+// Whether a word starts or ends just before the letter at this offset. The passage's two ends
+// count, which is only right if they're the book's too.
+pub fn Passage.is_boundary(self, letter: Size) -> Bool {
+  if letter == @size { return true }
+
+  var at = letter, has_apostrophe = false
+  while at > 0 {
+    if @buffer[at - 1] == ' ' { return true }
+    at = @char_before(at)
+    match @role_at(at) {
+      :letter(_) | :ligature(_) => return false
+      :space | :punctuation => return true
+      :apostrophe if has_apostrophe => return true
+      :apostrophe => has_apostrophe = true
       :invisible => {}
     }
   }
 
-  @letters.truncate(count)
-  @starts_word.truncate(count)
-  @offsets.truncate(count)
-  @ending = ending
+  true
 }
 
-// Takes the run of ASCII that starts at this offset, and returns where it ends. Most of a search's
-// time is spent here, and it's a loop of its own so that its variables all fit in registers.
-fn Passage.add_ascii(edit self, from: Size, edit count: Size, edit ending: Ending) -> Size {
-  require @starts_word.size == @letters.size, @offsets.size == @letters.size
-  require @text.size <= u32.max_value(), count + (@text.size - from) <= @letters.size
-
-  var new_count = count, new_ending = ending, at = from
-  while at < @text.size and @text[at] < 0x80 {
-    @apply(ascii_steps[@text[at]], u32(at), edit new_count, edit new_ending)
-    at += 1
+// The offset is a letter's, or the text's end. This counts on from the one that was last asked
+// about, so it's quickest to ask in the book's order.
+pub fn Passage.place(edit self, offset: Size) -> Place {
+  last_mark = @marks[@marks.size - 1]
+  mark = if last_mark.offset <= offset {
+    last_mark
+  } else {
+    @marks[@marks.partition_point(each => each.offset <= offset) - 1]
   }
 
-  (count, ending) = (new_count, new_ending)
-  at
-}
-
-// Word lengths are too irregular for a branch to predict, so every character is stored as if it
-// were a letter, and the next one overwrites it if it wasn't.
-inline fn Passage.apply(edit self, step: Step, offset: u32, edit count: Size, edit ending: Ending) {
-  @letters[count] = step.letter
-  @starts_word[count] = not ending.is_in_word
-  @offsets[count] = offset
-  count += Int(step.is_letter)
-  ending = Ending {
-    is_letter: step.is_letter,
-    is_in_word: step.is_letter | (step.is_apostrophe & ending.is_letter),
+  from = if mark.offset < @last_asked.offset <= offset { @last_asked } else { mark }
+  lines = @survey.breaks.count(from.offset, offset)
+  (start, column) = if lines == 0 {
+    (from.offset, from.place.column)
+  } else {
+    (@survey.breaks.after_last_set(from.offset, offset), 1)
   }
-}
 
-// Whether a word starts or ends just before this letter. The passage's end counts as one, which is
-// only right if the book ends there too.
-pub fn Passage.is_boundary(self, at: Size) -> Bool { at == @letters.size or @starts_word[at] }
+  chars = offset - start - @survey.trailing.count(start, offset)
+  @last_asked = Mark {
+    offset,
+    place: Place { line: from.place.line + lines, column: column + chars },
+  }
 
-// Counts on from the letter that was last asked about, so it's quickest to ask in the book's order.
-pub fn Passage.place(edit self, at: Size) -> Place {
-  if at < @kept_places.size { @kept_places[at] } else { @place_of_offset(@offsets[at]) }
-}
-
-fn Passage.place_of_offset(edit self, offset: Size) -> Place {
-  from = if @last_asked.offset <= offset { @last_asked } else { @untidied }
-  @last_asked = Mark { offset, place: from.place.after(@text[from.offset..offset]) }
   @last_asked.place
 }
 
-// Forgets the letters before `first`, so that it becomes letter 0.
-pub fn Passage.keep_from(edit self, first: Size) {
-  var text = "", offsets = List<u32>(), places = List<Place>()
-  for at in first..@letters.size {
-    places.push(@place(at))
-    offsets.push(u32(text.size))
-    add_tidied(@piece(at), edit text)
+// Forgets the text before the letter at `first`, and returns what becomes of the later letter's
+// offset `held`. The passage can't be asked anything more until it's added to or finished.
+pub fn Passage.keep_from(edit self, first: Size, held: Size) -> Size {
+  var kept = List<u8>(), marks = List<Mark>(), at = first, new_held: Size = 0
+  while at < @size {
+    gap = @survey.letters.next_clear(at)
+    next = @next_letter(gap)
+    marks.push(Mark { offset: kept.size, place: @place(at) })
+    if at <= held < gap { new_held = kept.size + (held - at) }
+    kept.extend(@buffer[at..gap])
+    if next - gap > max_gap_bytes {
+      kept.extend(squeezed(@buffer[gap..next]))
+    } else {
+      kept.extend(@buffer[gap..next])
+    }
+
+    at = next
   }
 
-  @untidied = Mark { offset: text.size, place: @place_of_offset(@text.size) }
-  @last_asked = @untidied
-  @kept_places = places
+  marks.push(Mark { offset: kept.size, place: @place(@size) })
+  @marks = marks
+  @last_asked = Mark {}
 
-  // These are refilled and not replaced, to keep their room for the next read.
-  @text.clear()
-  @text.add(text)
-  @offsets.clear()
-  @offsets.extend(offsets)
-  @letters.remove_range(0, first)
-  @starts_word.remove_range(0, first)
+  kept.extend(@buffer[@size..@filled])
+  @buffer[..kept.size].copy_from(kept)
+  (@size, @filled) = (0, kept.size)
+  new_held
 }
 
-// Returns the letters `from..to` as the book has them, each with the gap after it, on one line.
-pub fn Passage.quote(self, from: Size, to: Size) -> Text {
-  var quoted = ""
-  for at in from..to { add_tidied(@piece(at), edit quoted) }
+// Returns a short gap that's quoted as this one is, and parts words as it does, whatever follows.
+// It's never empty, or two Windows-1252 letters could run together into one character of UTF-8.
+fn squeezed(gap: [u8]) -> Text {
+  var kept = "", tidier = Tidier {}, apostrophes = 0, parts_words = false, at: Size = 0
+  while at < gap.size and not (tidier.is_cut_short() and parts_words) {
+    (char, size) = alphabet.char_at(gap, at)
+    role = alphabet.role(char)
+    is_shown = not tidier.is_cut_short() and tidier.show(char) is not none
+    if at == 0 or is_shown or (not parts_words and role is not :invisible) { kept.push_char(char) }
+    if role is :apostrophe { apostrophes += 1 }
+    parts_words = parts_words or apostrophes > 1 or role is :space | :punctuation
+    at += size
+  }
+
+  kept
+}
+
+// Returns the letters in `start..end` as the book has them, each with the gap after it, on one
+// line.
+pub fn Passage.quote(self, start: Size, end: Size) -> Text {
+  var quoted = "", at = start
+  while at < end {
+    next = @letter_after(at)
+    var tidier = Tidier {}
+    while at < next and not tidier.is_cut_short() {
+      (char, size) = alphabet.char_at(@text(), at)
+      if tidier.show(char) is some(shown) { quoted.push_char(shown) }
+      at += size
+    }
+
+    at = next
+  }
+
   quoted
 }
 
-// The text from a letter up to the next. A ligature is in the piece of its last letter.
-fn Passage.piece(self, at: Size) -> Str {
-  end = if at + 1 < @offsets.size { Int(@offsets[at + 1]) } else { @text.size }
-  @text[@offsets[at]..end]
+// Makes a piece of text, from one letter up to the next, short and safe to print.
+type Tidier { shown: Size = 0, follows_space: Bool = false }
+
+// Returns what to show for the piece's next character, if anything.
+inline fn Tidier.show(edit self, char: Char) -> Char? {
+  is_space = alphabet.role(char) is :space
+  is_left_out = if is_space { @follows_space } else { char.is_unsafe_to_print() }
+  if is_left_out { return none }
+
+  @shown += 1
+  @follows_space = is_space
+  if @is_cut_short() { '…' } else if is_space { ' ' } else { char }
 }
 
-// Makes a piece short and safe to print. A piece that's tidied, added to and tidied again comes out
-// as if it were tidied once, so a quote doesn't depend on where the reads fell.
-fn add_tidied(piece: Str, edit out: Text) {
-  var shown = 0, follows_space = false
-  for char in piece.chars {
-    is_space = alphabet.role(char) is :space
-    is_left_out = if is_space { follows_space } else { char.is_unsafe_to_print() }
-    if is_left_out { continue }
-    if shown == max_piece_chars {
-      out.add("…")
-      return
-    }
-
-    out.push_char(if is_space { ' ' } else { char })
-    shown += 1
-    follows_space = is_space
-  }
-}
+inline fn Tidier.is_cut_short(self) -> Bool { @shown > max_piece_chars }

@@ -1,18 +1,34 @@
 import random
+import ./alphabet
+import ./plain/search as plain { Find }
+import ./prose
 
-// Searches the book in reads of the given sizes, which repeat.
+// Searches the book in reads of the given sizes, which repeat. After each read, the search has to
+// have printed and counted just what the plain version has, whose finds are returned.
 fn finds_in_reads(book: [u8], answer: Str, sizes: [Int]) -> List<Find> {
-  var search = Search.new(Packing.new(alphabet.letters_of(answer))), finds = List<Find>()
+  packing = Packing.new(alphabet.letters_of(answer))
+  var search = Search.new(packing, "book"), lines = List<Text>()
+  var model = plain.Search.new(packing), finds = List<Find>()
   var at = 0, turn = 0
   while at < book.size {
     end = min(at + sizes[turn % sizes.size], book.size)
-    search.add(book[at..end], find => finds.push(find))
+    search.add(book[at..end], line => lines.push(text_of(line)))
+    model.add(book[at..end], find => finds.push(find))
+    expect (lines.size, search.letter_count) == (finds.size, model.letter_count())
     (at, turn) = (end, turn + 1)
   }
 
-  search.finish(find => finds.push(find))
+  search.finish(line => lines.push(text_of(line)))
+  model.finish(find => finds.push(find))
+  expect search.letter_count == model.letter_count()
+  expect lines
+    == finds.map(find => "book:{place_of(find)}: {find.before}[{find.phrase}]{find.after}\n")
   finds
 }
+
+fn place_of(find: Find) -> Text { "{find.place.line}:{find.place.column}" }
+
+fn text_of(line: [u8]) -> Text { line.utf8() else panic("a line isn't UTF-8") }
 
 fn finds_in(book: [u8], answer: Str) -> List<Find> { finds_in_reads(book, answer, [book.size]) }
 
@@ -44,7 +60,7 @@ test "the context is whole words, up to 24 letters on each side" {
 
 test "a place counts lines and characters, even after a gap too long to quote" {
   book = "tea\r\n“é” ate{"\n-".repeat(1000)} eat {"z".repeat(30)}"
-  expect finds_in_reads(book, "eat", [7]).map(find => "{find.place}") == ["1:1", "2:5", "1002:3"]
+  expect finds_in_reads(book, "eat", [7]).map(find => place_of(find)) == ["1:1", "2:5", "1002:3"]
 }
 
 test "a cut at any byte changes nothing" {
@@ -141,4 +157,38 @@ test "the finds are those that sorting gives, wherever the reads fall" (
 test "where the reads fall doesn't matter for damaged text either" (book: List<u8>, read_size: u8) {
   salted = book.flat_map(byte => if byte % 8 == 0 { copy " a ".bytes } else { [byte] })
   expect finds_in_reads(salted, "a", [Int(read_size) % 5 + 1]) == finds_in(salted, "a")
+}
+
+test "made-up prose gives the plain version's finds" {
+  var book = List<u8>()
+  prose.invent(30_000, 1, batch => book.extend(batch))
+  for answer in ["a", "listen", "and the"] {
+    expect not finds_in_reads(book, answer, [20_000, 3000]).is_empty()
+  }
+}
+
+// Each of these is treated in some way of its own, and the last few aren't UTF-8.
+const oddities: List<List<u8>> = "'’ʼ“—…\t\r\n\u{7f}\u{a0}\u{ad}\u{301}\u{2003}\u{200b}\u{2028}\u{202e}\u{10ff80}×éæﬃя7𐐀".char_list()
+    .map(char => copy "{char}".bytes)
+  + [[0x80], [0x92], [0x9c], [0xa0], [0xad], [0xd7], [0xe9], [0xe2, 0x80]]
+
+test "odd characters, alone and in long runs, give the plain version's finds" (
+  seed: u32,
+  answer: Answer,
+) {
+  var rng = random.new(seed), book = List<u8>()
+  rarity = [2, 8, 40][rng.below(3)]
+  for _ in 0..rng.below(300) {
+    book.extend(["a", "b", "e", "A", "ab", "zzz", " ", " ", " ", ", ", "\r\n"][rng.below(11)])
+    while rng.below(rarity) == 0 {
+      book.extend(oddities[rng.below(oddities.size)].repeat([1, 1, 1, 2, 23, 70][rng.below(6)]))
+    }
+  }
+
+  _ = finds_in_reads(book, answer.text, [rng.below(900) + 1, rng.below(200), rng.below(9)])
+}
+
+test "a long gap that shows nothing still keeps two Windows-1252 letters apart" {
+  book = [u8(0xc3)].list() + "\u{202e}".repeat(100).bytes + [0x9c]
+  expect finds_in_reads(book, "aoe", [200]).map(find => find.phrase) == ["Ãœ"]
 }

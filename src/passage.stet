@@ -5,7 +5,7 @@ import ./place { Place }
 import ./survey { Interest, Survey }
 
 // The most characters that are quoted from one letter up to the next.
-const max_piece_chars = 24
+pub const max_piece_chars = 24
 
 // A gap of more bytes than this is squeezed when it's kept for the next read. Nothing else limits a
 // gap, so this is what keeps the memory steady.

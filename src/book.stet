@@ -41,12 +41,56 @@ fn read_file<E>(path: Path?, handle: fn([u8]) fails E) {
 fn open(path: Path?) -> io.Reader {
   var reader = io.reader_or_stdin(path)
   _ = reader.fill(3)
+  reader.skip(byte_order_mark_size(reader.buffered()))
+  reader
+}
 
+// Takes a book's first three bytes or more, unless it has fewer.
+fn byte_order_mark_size(start: [u8]) -> Size {
   // UTF-16's zero bytes would make a word of every letter, and so give false finds.
-  if reader.buffered() is [0xff, 0xfe, ..] | [0xfe, 0xff, ..] {
+  if start is [0xff, 0xfe, ..] | [0xfe, 0xff, ..] {
     fail Unreadable { reason: "it's in UTF-16, so save it as UTF-8" }
   }
 
-  if reader.buffered() is [0xef, 0xbb, 0xbf, ..] { reader.skip(3) }
-  reader
+  if start is [0xef, 0xbb, 0xbf, ..] { 3 } else { 0 }
+}
+
+// An ordinary file, which can be read straight into the search's own buffer. As with an io.Reader,
+// reading stops at the size that it had at first, and fails if it has shrunk.
+pub type OrdinaryFile { file: io.File, size: Size, at: Size }
+
+// Returns none for any other book, which is left for `read` to read or to explain. That includes a
+// file that says it's empty, since one in /proc may not be.
+pub fn Book.open_ordinary(self) -> OrdinaryFile? {
+  :file(named) = self else return none
+
+  // Look before opening, since to open a named pipe and close it again could end its writer.
+  stat = try (io.stat(named.path()) catch _ { none })
+  if stat.kind != :file or stat.size == 0 { return none }
+
+  {
+    file = io.open(named.path())
+    var start = [u8(0); 3]
+    size = file.read_at(0, edit start)
+    OrdinaryFile { file, size: stat.size, at: byte_order_mark_size(start[..size]) }
+  } catch io.Error(e) {
+    fail Unreadable { reason: "{e.reason}" }
+  }
+}
+
+pub fn OrdinaryFile.has_more(self) -> Bool { @at < @size }
+
+// Fills as much of the room as it can, and returns how much that is.
+pub fn OrdinaryFile.read_into(edit self, edit room: [u8]) -> Size {
+  wanted = min(room.size, @size - @at)
+  {
+    size = @file.read_at(@at, edit room[..wanted])
+
+    // A file in /sys ends sooner than it says, and hasn't shrunk.
+    if size < wanted and @file.size() < @size { fail @file.error(:busy) }
+    @at = if size < wanted { @size } else { @at + size }
+    size
+  } catch e {
+    fail Unreadable { reason: "{e.reason}" }
+  }
 }

@@ -1,3 +1,5 @@
+import system { FakeDisk }
+
 // Gives one byte at each read, and then ends or fails.
 shared type Trickle { bytes: List<u8>, breaks: Bool }
 
@@ -37,4 +39,27 @@ test "a byte-order mark is dropped even if it comes in pieces"
 test "a read that fails partway isn't taken for the book's end"
     with Stdin = Trickle { bytes: "dirty room".bytes, breaks: true } {
   expect read_stdin() fails Unreadable { .. }
+}
+
+// Reads a file that holds `later` after the first read.
+fn read_changing(later: Str) -> Text {
+  io.save("book", "dirty room")
+  var file = OrdinaryFile { file: io.open("book"), size: 10, at: 0 }
+  var room = [u8(0); 4], all = List<u8>()
+  while file.has_more() {
+    size = file.read_into(edit room)
+    all.extend(room[..size])
+    writer = io.open_to_write("book")
+    writer.write_at(0, later)
+    writer.resize(later.size)
+  }
+
+  all.utf8_lossy()
+}
+
+test "a file is read up to the size that it had, and one that shrinks isn't taken to have ended"
+    with Fs, Disk, FileInfo, FileControl = FakeDisk.new() {
+  expect read_changing("dirty room") == "dirty room"
+  expect read_changing("dirty rooms") == "dirty room"
+  expect read_changing("dirty") fails Unreadable { .. }
 }

@@ -113,7 +113,18 @@ fn search_book(book: Book, packing: Packing, edit tally: Tally, print: fn([u8]) 
   label = book.label()
   var search = Search.new(packing, label)
   {
-    book.read(bytes => search.add(bytes, line => print_find(line, edit tally, print)))
+    if book.open_ordinary() is some(opened) {
+      var file = opened
+      while file.has_more() {
+        search.read_from(
+          (edit room) => file.read_into(edit room),
+          line => print_find(line, edit tally, print),
+        )
+      }
+    } else {
+      book.read(bytes => search.add(bytes, line => print_find(line, edit tally, print)))
+    }
+
     search.finish(line => print_find(line, edit tally, print))
   } catch Unreadable(problem) {
     _ = complain("{label}: {problem.reason}")

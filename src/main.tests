@@ -59,6 +59,8 @@ test "a book that can't be read is reported, and the others are still searched" 
 test "a byte-order mark takes no column" with scenarios {
   with_books(() => {
     expect run_command("eat", input: "\u{feff}Tea").stdout == "-:1:1: [Tea]\n"
+    write_file("marked", "\u{feff}Tea")
+    expect run_command("eat marked").stdout == "marked:1:1: [Tea]\n"
   })
 }
 
@@ -79,5 +81,16 @@ test "a reader that goes away ends the tool with 141" with scenarios {
     process = start_command("dormitory inn")
     process.close_output()
     expect process.wait_for_exit(1m) == 141
+  })
+}
+
+test "a file gives the finds of the same bytes on standard input" with scenarios {
+  with_books(() => {
+    for book in ["", "\u{feff}", "a", "{"—".repeat(21_840)}{inn.repeat(9)}"] {
+      write_file("book", book)
+      piped = run_command("dormitory", input: book)
+      expect run_command("dormitory book")
+        == CommandResult { ..piped, stdout: piped.stdout.replace("-:", "book:") }
+    }
   })
 }

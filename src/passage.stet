@@ -11,6 +11,9 @@ pub const max_piece_chars = 24
 // gap, so this is what keeps the memory steady.
 const max_gap_bytes = 128
 
+// This makes few system calls, and leaves the text and its survey in the processor's cache.
+const buffer_bytes = 1 << 16
+
 pub type Passage {
   interest: Interest,
   pub readonly survey: Survey,
@@ -35,7 +38,18 @@ pub inline fn Passage.text(self) -> [u8] { @buffer[..@size] }
 pub fn Passage.add(edit self, bytes: [u8]) {
   @buffer.grow_to(@filled + bytes.size, 0)
   @buffer[@filled..@filled + bytes.size].copy_from(bytes)
-  @filled += bytes.size
+  @take_more(bytes.size)
+}
+
+// Does the same with no copy. `read` fills the start of some room, and returns how much it filled.
+pub fn Passage.read_from<E>(edit self, read: fn(edit [u8]) -> Size fails E) {
+  @buffer.grow_to(max(buffer_bytes, 2 * @filled), 0)
+  size = read(edit @buffer[@filled..])
+  @take_more(size)
+}
+
+fn Passage.take_more(edit self, size: Size) {
+  @filled += size
   @take_in(@buffer[..@filled].trim_partial_char().size)
 }
 

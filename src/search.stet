@@ -31,7 +31,20 @@ pub fn Search.new(packing: Packing, label: Str) -> Search {
 // as the line to print.
 pub fn Search.add<E>(edit self, bytes: [u8], report: fn([u8]) fails E) {
   @passage.add(bytes)
+  @search_new_text(report)
+}
 
+// Does the same with no copy. `read` fills the start of some room, and returns how much it filled.
+pub fn Search.read_from<E>(
+  edit self,
+  read: fn(edit [u8]) -> Size fails E,
+  report: fn([u8]) fails E,
+) {
+  @passage.read_from(read)
+  @search_new_text(report)
+}
+
+fn Search.search_new_text<E>(edit self, report: fn([u8]) fails E) {
   // The last letters have to wait. Their word may go on, and a find needs its context.
   (limit, waiting) = @passage.back(@passage.size, context_letters + 1)
   @search_up_to(limit, report)

@@ -5,10 +5,10 @@ import io
 import settings
 import system
 import ./alphabet
-import ./book { Book, Unreadable }
+import ./book { Book }
 import ./packing { Packing, Refusal }
 import ./prose
-import ./search { Search }
+import ./shelf { Tally }
 
 // Searches books for runs of whole words that are anagrams of a crossword answer.
 data Options {
@@ -49,25 +49,26 @@ table Outcome | exit_code: u8 {
   trouble     | 2
 }
 
-type Tally { finds: Int = 0, letters: Int = 0, unread_books: Int = 0 }
-
-fn Tally.outcome(self) -> Outcome {
-  if @unread_books > 0 { :trouble } else if @finds > 0 { :found } else { :not_found }
+fn outcome(tally: Tally) -> Outcome {
+  if tally.unread_books > 0 { :trouble } else if tally.finds > 0 { :found } else { :not_found }
 }
 
-fn Tally.summary(self) -> Text {
-  found = "{@finds.with_noun("find", "finds")} in {@letters.with_noun("letter", "letters")}"
-  if @unread_books == 0 { return found }
-  "{found}, but {@unread_books.with_noun("book", "books")} couldn't be read"
+fn summary(tally: Tally) -> Text {
+  found =
+    "{tally.finds.with_noun("find", "finds")} in {tally.letters.with_noun("letter", "letters")}"
+  if tally.unread_books == 0 { return found }
+  "{found}, but {tally.unread_books.with_noun("book", "books")} couldn't be read"
 }
 
 fn main() -> u8 {
   options = cli.read<Options>("ferret") catch e { return cli.report(e) }
   run(options) catch e {
     match e {
-      Refusal(refusal) => complain(explain(refusal))
-      io.Error(error) => complain("the output is incomplete: {error}")
+      Refusal(refusal) => shelf.complain(explain(refusal))
+      io.Error(error) => shelf.complain("the output is incomplete: {error}")
     }
+
+    Outcome.trouble.exit_code
   }
 }
 
@@ -78,14 +79,9 @@ fn run(options: Options) -> u8 {
   }
 
   answer = options.answer else panic("the options have an answer or prose to invent")
-  packing = pack_answer(answer)
-  var tally = Tally {}
-  io.with_stdout(print => {
-    for book in options.books_to_search() { search_book(book, packing, edit tally, print) }
-  })
-
-  io.print_error(tally.summary())
-  tally.outcome().exit_code
+  tally = shelf.search_all(options.books_to_search(), pack_answer(answer))
+  io.print_error(summary(tally))
+  outcome(tally).exit_code
 }
 
 // The answer is read as a book is, or an accented letter that isn't in UTF-8 would be left out.
@@ -95,10 +91,6 @@ fn pack_answer(argument: Str) -> Packing {
   Packing.new(alphabet.letters_of(answer))
 }
 
-fn complain(message: Str) -> u8 {
-  io.report(Outcome.trouble.exit_code, "ferret: {system.unquoted_line(message)}")
-}
-
 fn explain(refusal: Refusal) -> Text {
   match refusal {
     :no_letters => "the answer has no letters"
@@ -106,35 +98,4 @@ fn explain(refusal: Refusal) -> Text {
     :too_wide(bits) =>
       "the answer is too long: its counts take {bits} bits, and only {packing.available_bits} fit"
   }
-}
-
-// A book that can't be read is reported and counted, and doesn't stop the search of the others.
-fn search_book(book: Book, packing: Packing, edit tally: Tally, print: fn([u8]) fails io.Error) {
-  label = book.label()
-  var search = Search.new(packing, label)
-  {
-    if book.open_ordinary() is some(opened) {
-      var file = opened
-      while file.has_more() {
-        search.read_from(
-          (edit room) => file.read_into(edit room),
-          line => print_find(line, edit tally, print),
-        )
-      }
-    } else {
-      book.read(bytes => search.add(bytes, line => print_find(line, edit tally, print)))
-    }
-
-    search.finish(line => print_find(line, edit tally, print))
-  } catch Unreadable(problem) {
-    _ = complain("{label}: {problem.reason}")
-    tally.unread_books += 1
-  }
-
-  tally.letters += search.letter_count
-}
-
-fn print_find(line: [u8], edit tally: Tally, print: fn([u8]) fails io.Error) {
-  print(line)
-  tally.finds += 1
 }

@@ -94,3 +94,19 @@ test "a file gives the finds of the same bytes on standard input" with scenarios
     }
   })
 }
+
+test "books that are searched at once are printed in the order they're named" with scenarios {
+  with_books(() => {
+    // This has more finds than are held for a book that's searched ahead of its turn.
+    write_file("crowded", "room dirty, ".repeat(2000))
+    names = ["inn", "crowded", "first", "-", "inn", "lost", "crowded", "inn"]
+    alone = names.map(name => run_command("dormitory {name}", input: inn).stdout)
+    expect alone[1].size > 256 << 10
+    expect run_command("dormitory {names.join(" ")}", input: inn) == CommandResult {
+      exit_code: 2,
+      stdout: alone.join(""),
+      stderr: "ferret: lost: no such file or folder\n"
+        + "8,002 finds in 36,175 letters, but 1 book couldn't be read\n",
+    }
+  })
+}

@@ -12,6 +12,7 @@ pub type Search {
   passage: Passage,
   sieve: Sieve,
   done: Size = 0,  // Every find that ends by this offset in the passage has been reported.
+  pub readonly find_count: Int = 0,
   pub readonly letter_count: Int = 0,
   kept_letters: Int = 0,  // How many of those the passage kept from earlier reads.
   line: List<u8> = [],    // This is kept only for its room.
@@ -69,6 +70,7 @@ fn Search.search_up_to<E>(edit self, limit: Size, report: fn([u8]) fails E) {
     if @passage.is_boundary(span.start) and @passage.is_boundary(@passage.next_letter(span.end)) {
       @describe(span)
       report(@line)
+      @find_count += 1
     }
   }
 }

@@ -1,0 +1,87 @@
+// Searches many books on all cores, and prints just what searching them one by one would.
+//
+// An ordinary file is searched ahead of its turn, and its finds are held until then. Any other book
+// waits for its turn, and so does a file that turns out to be unreadable or to have too many finds.
+
+import cores
+import io
+import system
+import ./book { Book, OrdinaryFile, Unreadable }
+import ./packing { Packing }
+import ./search { Search }
+
+// The most that's held for one book. At most four books for each core are held at a time.
+const max_held_bytes = 256 << 10
+
+pub data Tally { finds: Int = 0, letters: Int = 0, unread_books: Int = 0 }
+
+type Turn = searched(lines: List<u8>, finds: Int, letters: Int) | to_search(Book)
+type TooManyFinds {}
+
+pub fn search_all(books: [Book], packing: Packing) -> Tally {
+  if books is [only] {
+    var tally = Tally {}
+    take_turn(:to_search(only), packing, edit tally)
+    return tally
+  }
+
+  cores.fold(
+    books,
+    :in_order,
+    Tally {},
+    book => search_ahead(book, packing) catch _ { :to_search(book) },
+    (edit tally, take turn) => take_turn(turn, packing, edit tally),
+  )
+}
+
+fn search_ahead(book: Book, packing: Packing) -> Turn {
+  file = book.open_ordinary() else return :to_search(book)
+  var search = Search.new(packing, book.label()), lines = List<u8>()
+  search_file(file, edit search, line => {
+    if lines.size + line.size > max_held_bytes { fail TooManyFinds {} }
+    lines.extend(line)
+  })
+
+  :searched(lines, search.find_count, search.letter_count)
+}
+
+fn take_turn(turn: Turn, packing: Packing, edit tally: Tally) {
+  match turn {
+    :searched(lines, finds, letters) => {
+      if finds > 0 { io.with_stdout(print => print(lines)) }
+      tally.finds += finds
+      tally.letters += letters
+    }
+    :to_search(book) => io.with_stdout(print => search_book(book, packing, edit tally, print))
+  }
+}
+
+// A book that can't be read is reported and counted, and doesn't stop the search of the others.
+fn search_book(book: Book, packing: Packing, edit tally: Tally, print: fn([u8]) fails io.Error) {
+  label = book.label()
+  var search = Search.new(packing, label)
+  {
+    if book.open_ordinary() is some(file) {
+      search_file(file, edit search, print)
+    } else {
+      book.read(bytes => search.add(bytes, print))
+      search.finish(print)
+    }
+  } catch Unreadable(problem) {
+    complain("{label}: {problem.reason}")
+    tally.unread_books += 1
+  }
+
+  tally.finds += search.find_count
+  tally.letters += search.letter_count
+}
+
+fn search_file<E>(take file: OrdinaryFile, edit search: Search, report: fn([u8]) fails E) {
+  while file.has_more() {
+    search.read_from((edit room) => file.read_into(edit room), report)
+  }
+
+  search.finish(report)
+}
+
+pub fn complain(message: Str) { Log.line("ferret: {system.unquoted_line(message)}") }

@@ -11,14 +11,23 @@ pub type Role =
   | space
   | punctuation
 
-pub fn role(char: Char) -> Role {
-  if Int(char) < common_roles.size { common_roles[Int(char)] } else { work_out_role(char) }
+pub inline fn role(char: Char) -> Role {
+  code = Int(char)
+  if code < common_roles.size { return common_roles[code] }
+  if code is 0x2000..=0x203f { punctuation_roles[code - 0x2000] } else { work_out_role(char) }
 }
 
 // ASCII and the accented letters of Europe, which would be slow to work out each time.
-const common_roles: List<Role> = List.filled_by(0x250, code => {
-  work_out_role(Char.of(u32(code)) else panic("every code this low is a character"))
-})
+const common_roles = roles_from(0, 0x250)
+
+// Curly quotes, dashes and the like.
+const punctuation_roles = roles_from(0x2000, 0x40)
+
+fn roles_from(first: Int, count: Size) -> List<Role> {
+  List.filled_by(count, i => {
+    work_out_role(Char.of(u32(first + i)) else panic("every code this low is a character"))
+  })
+}
 
 fn work_out_role(char: Char) -> Role {
   if char is '\'' | '’' | 'ʼ' { return :apostrophe }

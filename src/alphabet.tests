@@ -47,3 +47,10 @@ test "bytes that aren't UTF-8 are read as Windows-1252" {
   expect decoded([0x93, 'c', 'a', 'f', 0xe9, 0x94]) == "“café”"
   expect decoded([0xc3, 0xa9, 0x80, 0x9f, 0xc3]) == "é€ŸÃ"
 }
+
+test "the tables give the roles that are worked out" {
+  for code in 0..0x2100 {
+    char = Char.of(u32(code)) else continue
+    expect role(char) == work_out_role(char)
+  }
+}

@@ -81,7 +81,16 @@ pub simd fn Bits.list_busy_blocks(self, edit found: List<Size>) {
   found.clear()
   for first in 0..@blocks by 64 {
     words = @words[first + 1..first + 65]
-    var busy = masks.bitmask_x64(k => words[k] != 0)
+    var busy = u64(0)
+    for row in 0..8 {
+      var in_row = u8(0)
+      for k in 0..8 {
+        in_row |= if words[8 * row + k] != 0 { u8(1) << k } else { 0 }
+      }
+
+      busy |= u64(in_row) << (8 * row)
+    }
+
     while busy != 0 {
       found.push(first + masks.first_set_bit(busy))
       busy = masks.clear_first_set_bit(busy)
@@ -94,4 +103,13 @@ pub inline fn lowest(word: u64, count: Int) -> u64 {
   require 0 <= count < 64
 
   word & ((u64(1) << count) - 1)
+}
+
+// How many of the word's top bits it takes to hold `n` that are set. It's 65 if there are too few.
+pub inline fn top_bits_holding(word: u64, n: Int) -> Int {
+  require n >= 1
+
+  var rest = word.reverse_bits()
+  for _ in 1..n { rest = masks.clear_first_set_bit(rest) }
+  masks.first_set_bit(rest) + 1
 }

@@ -1,6 +1,7 @@
 // The part of a book that the search has in hand: its bytes, their survey, and their places.
 
 import ./alphabet { Role }
+import ./bits
 import ./place { Place }
 import ./survey { Interest, Survey }
 
@@ -21,8 +22,8 @@ pub type Passage {
   pub readonly size: Size = 0,  // How much of the buffer is text.
   filled: Size = 0,             // That, and the start of a character that a read cut in two.
 
-  // The text that was kept from earlier reads may have been squeezed, so it can't be counted. Each
-  // of its words has a mark, and so does its end.
+  // Places are counted on from these. Text that may have been squeezed can't be counted, so each of
+  // its words has a mark, and so does its end.
   marks: List<Mark> = [Mark {}],
   last_asked: Mark = Mark {},
 }
@@ -96,6 +97,12 @@ pub fn Passage.back(self, end: Size, count: Size) -> (Size, Size) {
   var at = end, passed: Size = 0
   while passed < count and @letter_before(at) is some(letter) {
     (at, passed) = (letter, passed + @letters_in(letter))
+
+    // Where nothing is odd, each bit is a letter.
+    letters = @survey.letters.before(at)
+    if passed >= count or letters == 0 or @survey.odd.before(at) != 0 { continue }
+    more = min(letters.count_ones(), count - passed)
+    (at, passed) = (at - bits.top_bits_holding(letters, more), passed + more)
   }
 
   (at, passed)
@@ -152,6 +159,21 @@ pub fn Passage.place(edit self, offset: Size) -> Place {
 // Forgets the text before the letter at `first`, and returns what becomes of the later letter's
 // offset `held`. The passage can't be asked anything more until it's added to or finished.
 pub fn Passage.keep_from(edit self, first: Size, held: Size) -> Size {
+  if @size - first > max_gap_bytes or @marks[@marks.size - 1].offset > first {
+    return @squeeze_from(first, held)
+  }
+
+  place = @place(first)
+  @marks.truncate(1)
+  @marks[0] = Mark { place }
+  @last_asked = Mark {}
+  @buffer.copy_items(first, 0, @filled - first)
+  (@size, @filled) = (0, @filled - first)
+  held - first
+}
+
+// Does that where a gap may be too long, or has been squeezed already.
+fn Passage.squeeze_from(edit self, first: Size, held: Size) -> Size {
   var kept = List<u8>(), marks = List<Mark>(), at = first, new_held: Size = 0
   while at < @size {
     gap = @survey.letters.next_clear(at)

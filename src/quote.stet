@@ -24,10 +24,10 @@ simd fn add_ordinary_quote(passage: Passage, phrase: Span, edit line: List<u8>) 
   (start, end) = (phrase.start, phrase.end)
 
   // Find the farthest letter that could be shown before, and the nearest that couldn't after.
-  var earlier = survey.letters.before(start).reverse_bits(), later = survey.letters.from(end)
-  for _ in 0..context_letters - 1 { earlier = masks.clear_first_set_bit(earlier) }
+  back = bits.top_bits_holding(survey.letters.before(start), context_letters)
+  var later = survey.letters.from(end)
   for _ in 0..context_letters { later = masks.clear_first_set_bit(later) }
-  (back, ahead) = (masks.first_set_bit(earlier) + 1, masks.first_set_bit(later))
+  ahead = masks.first_set_bit(later)
   if max(back, ahead) - context_letters >= max_piece_chars { return false }
   if end - start >= row_bytes or end + ahead + row_bytes > text.size { return false }
   if end - start - survey.letters.count(start, end) >= max_piece_chars { return false }

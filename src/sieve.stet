@@ -117,7 +117,7 @@ inline fn ends_in(letters: u64, unwanted: u64, rare: [u64; 3], shifts: [Shift; 5
   ends
 }
 
-// Makes a row of the letters that lead up to each possible end, from the last unwanted one.
+// Makes a row of the letters that lead up to each possible end.
 fn Sieve.gather(edit self, text: [u8], survey: Survey, done: Size, limit: Size) {
   @row.clear()
   @offsets.clear()
@@ -133,7 +133,7 @@ fn Sieve.gather(edit self, text: [u8], survey: Survey, done: Size, limit: Size) 
       ends = masks.clear_first_set_bit(ends)
       if end <= done or end > limit { continue }
 
-      start = survey.after_last_unwanted(gathered, end)
+      start = @earliest_start(survey, gathered, end) else continue
       if start > gathered { @add_parting() }
       @add_letters(text, survey, start, end)
       gathered = end
@@ -141,6 +141,21 @@ fn Sieve.gather(edit self, text: [u8], survey: Survey, done: Size, limit: Size) 
   }
 
   @add_parting()
+}
+
+// Where a phrase that ends at `end` could start, though not before `floor`, or none if it can't.
+inline fn Sieve.earliest_start(self, survey: Survey, floor: Size, end: Size) -> Size? {
+  size = @packing.answer.size
+  letters = survey.letters.before(end)
+  if letters.count_ones() <= size or survey.odd.before(end) != 0 {
+    return survey.after_last_unwanted(floor, end)
+  }
+
+  // Each bit is a letter, so count back to the first. It has to start a run of wanted ones.
+  back = bits.top_bits_holding(letters, size)
+  fits = ((letters >> (63 - back)) & 1 == 0)
+    & ((letters & survey.unwanted.before(end)) >> (64 - back) == 0)
+  if fits { max(end - back, floor) } else { none }
 }
 
 inline fn Sieve.add(edit self, letter: Letter, offset: u32) {

@@ -37,7 +37,6 @@ pub type Survey {
   pub readonly breaks: Bits = Bits {},  // Line feeds.
   pub readonly trailing: Bits = Bits {},  // A character's bytes after its first.
   pub readonly odd: Bits = Bits {},
-  marks: Bits = Bits {},  // The first byte of U+2010 to U+2027: curly quotes, dashes and the like.
   odd_blocks: List<Size> = [],
 }
 
@@ -54,18 +53,16 @@ pub fn Survey.redo(edit self, text: [u8], interest: Interest) {
   @breaks.resize(blocks)
   @trailing.resize(blocks)
   @odd.resize(blocks)
-  @marks.resize(blocks)
 
   // The last bytes are copied, so that the vectors have zeros to run on into.
   whole = max(text.size - lookahead, 0) / block_bytes
   rest = text[whole * block_bytes..]
   var padded = [u8(0); 2 * block_bytes + lookahead]
   padded[..rest.size].copy_from(rest)
-  @classify(text, 0, whole, interest)
-  @classify(padded, whole, blocks - whole, interest)
+  last_marks = @classify(text, 0, whole, interest, 0)
+  _ = @classify(padded, whole, blocks - whole, interest, last_marks)
 
   @letter_count = @letters.count(0, text.size)
-  @account_for_marks()
   @look_up_odd(text, interest)
 }
 
@@ -81,7 +78,8 @@ pub inline fn Survey.after_last_unwanted(self, start: Size, end: Size) -> Size {
   start
 }
 
-// A mark's first byte is known by the two after it.
+// A mark is one of U+2010 to U+2027, which are curly quotes, dashes and the like. Its first byte is
+// known by the two after it.
 const lookahead = 2
 
 // A byte is an ASCII letter or digit if, read as signed, it's above the floor for its low six bits.
@@ -96,9 +94,17 @@ fn work_out_floors() -> [i8; 64] {
   lowest
 }
 
-// Fills in `count` blocks from the block `first` on, which is where `text` starts. Every byte that
-// isn't ASCII is taken to be odd for now.
-simd fn Survey.classify(edit self, text: [u8], first: Size, count: Size, interest: Interest) {
+// Fills in `count` blocks from the block `first` on, which is where `text` starts. A mark may run
+// on into the next block, so this takes where the block before has marks, and returns that for its
+// last.
+simd fn Survey.classify(
+  edit self,
+  text: [u8],
+  first: Size,
+  count: Size,
+  interest: Interest,
+  earlier_marks: u64,
+) -> u64 {
   require count == 0 or text.size >= count * block_bytes + lookahead
 
   (start, end) = (first + 1, first + 1 + count)
@@ -109,8 +115,9 @@ simd fn Survey.classify(edit self, text: [u8], first: Size, count: Size, interes
   edit rare2 = @rare.2.words[start..end]
   edit breaks = @breaks.words[start..end]
   edit odd = @odd.words[start..end]
-  edit marks = @marks.words[start..end]
+  edit trailing = @trailing.words[start..end]
   flags_of = interest.flags
+  var earlier = earlier_marks
   for block in 0..count {
     at = block * block_bytes
     var row = [u8(0); 64], floor = [i8(0); 64], flags = [u8(0); 64], misfit = [u8(0); 64]
@@ -125,26 +132,14 @@ simd fn Survey.classify(edit self, text: [u8], first: Size, count: Size, interes
     rare1[block] = masks.bitmask_x64(k => flags[k] & rare_flags[1] != 0)
     rare2[block] = masks.bitmask_x64(k => flags[k] & rare_flags[2] != 0)
     breaks[block] = masks.bitmask_x64(k => row[k] == '\n')
-    odd[block] = masks.bitmask_x64(k => i8.wrap(row[k]) < 0)
-    marks[block] = masks.bitmask_x64(k => (misfit[k] == 0) & (text[at + k + 2] -% 0x90 < 0x18))
-  }
-}
 
-// A mark's three bytes aren't odd, and the last two are trailing.
-simd fn Survey.account_for_marks(edit self) {
-  for first in 0..@marks.blocks by 8 {
-    marks = @marks.words[first..first + 9]
-    edit trailing = @trailing.words[first + 1..first + 9]
-    edit odd = @odd.words[first + 1..first + 9]
-    var row = [u64(0); 8]
-    for k in 0..8 {
-      (earlier, word) = (marks[k], marks[k + 1])
-      row[k] = ((word <<% 1) | (earlier >> 63)) | ((word <<% 2) | (earlier >> 62))
-    }
-
-    for k in 0..8 { trailing[k] = row[k] }
-    for k in 0..8 { odd[k] &= ~(row[k] | marks[k + 1]) }
+    marks = masks.bitmask_x64(k => (misfit[k] == 0) & (text[at + k + 2] -% 0x90 < 0x18))
+    rest_of_marks = (marks *% 0b110) | ((earlier >> 62) | (earlier >> 63))
+    unknown = masks.bitmask_x64(k => i8.wrap(row[k]) < 0) & ~(marks | rest_of_marks)
+    (trailing[block], odd[block], earlier) = (rest_of_marks, unknown, marks)
   }
+
+  earlier
 }
 
 fn Survey.look_up_odd(edit self, text: [u8], interest: Interest) {

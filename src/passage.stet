@@ -33,6 +33,12 @@ type Mark { offset: Size = 0, place: Place = Place {} }
 
 pub fn Passage.new(interest: Interest) -> Passage { Passage { interest, survey: Survey.new() } }
 
+// Goes back to the start of a book, and keeps only the room.
+pub fn Passage.clear(edit self) {
+  (@size, @filled) = (0, 0)
+  (@marks, @last_asked) = ([Mark {}], Mark {})
+}
+
 pub inline fn Passage.text(self) -> [u8] { @buffer[..@size] }
 
 // Takes the book's next bytes, which may end anywhere.

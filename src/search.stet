@@ -28,6 +28,13 @@ pub fn Search.new(packing: Packing, label: Str) -> Search {
   }
 }
 
+// Starts on another book, with the same answer.
+pub fn Search.restart(edit self, label: Str) {
+  @label = label
+  @passage.clear()
+  (@done, @find_count, @letter_count, @kept_letters) = (0, 0, 0, 0)
+}
+
 // Takes the book's next bytes, which may end anywhere. It reports finds in the book's order, each
 // as the line to print.
 pub fn Search.add<E>(edit self, bytes: [u8], report: fn([u8]) fails E) {

@@ -18,6 +18,14 @@ pub data Tally { finds: Int = 0, letters: Int = 0, unread_books: Int = 0 }
 type Turn = searched(lines: List<u8>, finds: Int, letters: Int) | to_search(Book)
 type TooManyFinds {}
 
+// Searches that have finished, whose buffers are quicker to use again than to make afresh.
+type SpareSearches { searches: List<Search> = [] }
+
+fn SpareSearches.take_one(edit self) -> Search? { @searches.pop() }
+fn SpareSearches.put_back(edit self, take search: Search) { @searches.push(search) }
+
+locked port Spares = SpareSearches { take_one, put_back }
+
 pub fn search_all(books: [Book], packing: Packing) -> Tally {
   if books is [only] {
     var tally = Tally {}
@@ -25,24 +33,29 @@ pub fn search_all(books: [Book], packing: Packing) -> Tally {
     return tally
   }
 
-  cores.fold(
-    books,
-    :in_order,
-    Tally {},
-    book => search_ahead(book, packing) catch _ { :to_search(book) },
-    (edit tally, take turn) => take_turn(turn, packing, edit tally),
-  )
+  with Spares = SpareSearches {} {
+    cores.fold(
+      books,
+      :in_order,
+      Tally {},
+      book => search_ahead(book, packing) catch _ { :to_search(book) },
+      (edit tally, take turn) => take_turn(turn, packing, edit tally),
+    )
+  }
 }
 
 fn search_ahead(book: Book, packing: Packing) -> Turn {
   file = book.open_ordinary() else return :to_search(book)
-  var search = Search.new(packing, book.label()), lines = List<u8>()
+  var search = Spares.take_one() else Search.new(packing, ""), lines = List<u8>()
+  search.restart(book.label())
   search_file(file, edit search, line => {
     if lines.size + line.size > max_held_bytes { fail TooManyFinds {} }
     lines.extend(line)
   })
 
-  :searched(lines, search.find_count, search.letter_count)
+  turn = Turn.searched(lines, search.find_count, search.letter_count)
+  Spares.put_back(search)
+  turn
 }
 
 fn take_turn(turn: Turn, packing: Packing, edit tally: Tally) {

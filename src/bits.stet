@@ -64,16 +64,21 @@ pub inline fn Bits.after_last_set(self, start: Size, end: Size) -> Size {
 
 // How many bits are set in `start..end`.
 pub inline fn Bits.count(self, start: Size, end: Size) -> Int {
-  (first, last) = (start / 64 + 1, end / 64 + 1)
-  edges =
-    lowest(@words[last], end % 64).count_ones() - lowest(@words[first], start % 64).count_ones()
-  if first == last { edges } else { edges + count_in(@words[first..last]) }
+  if end - start > 2 * 63 { return @count_many(start, end) }
+
+  // This covers a line of prose without a branch.
+  middle = min(start + 63, end)
+  lowest(@from(start), middle - start).count_ones()
+    + lowest(@from(middle), end - middle).count_ones()
 }
 
-simd fn count_in(words: [u64]) -> Int {
+simd fn Bits.count_many(self, start: Size, end: Size) -> Int {
+  (first, last) = (start / 64 + 1, end / 64 + 1)
   var count = 0
-  for word in words { count += word.count_ones() }
+  for word in @words[first..last] { count += word.count_ones() }
   count
+    + lowest(@words[last], end % 64).count_ones()
+    - lowest(@words[first], start % 64).count_ones()
 }
 
 // Replaces `found` with the blocks that have any bit set, in order. It's quick if few have.

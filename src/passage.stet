@@ -116,12 +116,18 @@ pub fn Passage.back(self, end: Size, count: Size) -> (Size, Size) {
 
 // Whether a word starts or ends just before the letter at this offset. The passage's two ends
 // count, which is only right if they're the book's too.
-pub fn Passage.is_boundary(self, letter: Size) -> Bool {
-  if letter == @size { return true }
+pub inline fn Passage.is_boundary(self, letter: Size) -> Bool {
+  letter == 0 or letter == @size or is_parting[@buffer[letter - 1]] or @starts_word(letter)
+}
 
+// The bytes that part two words, whatever comes before them.
+const is_parting: List<Bool> = List.filled_by(256, code => {
+  code < 0x80 and alphabet.role(Char(u8(code))) is :space | :punctuation
+})
+
+fn Passage.starts_word(self, letter: Size) -> Bool {
   var at = letter, has_apostrophe = false
   while at > 0 {
-    if @buffer[at - 1] == ' ' { return true }
     at = @char_before(at)
     match @role_at(at) {
       :letter(_) | :ligature(_) => return false

@@ -170,21 +170,38 @@ const ascii_letters: List<Letter> = List.filled_by(0x80, code => {
 })
 
 inline fn Sieve.add_letters(edit self, text: [u8], survey: Survey, start: Size, end: Size) {
-  for from in start..end by 32 {
-    var letters = bits.lowest(survey.letters.from(from), min(end - from, 32))
+  for from in start..end by 63 {
+    size = min(end - from, 63)
+    var letters = bits.lowest(survey.letters.from(from), size)
+    if bits.lowest(survey.odd.from(from), size) == 0 {
+      @add_ascii(text, from, letters)
+      continue
+    }
+
     while letters != 0 {
       at = from + masks.first_set_bit(letters)
       letters = masks.clear_first_set_bit(letters)
-      if text[at] < 0x80 {
-        @add(ascii_letters[text[at]], u32(at))
-      } else if not survey.trailing.has(at) {
-        @add_odd(text, at)
-      }
+      if not survey.trailing.has(at) { @add_char(text, at) }
     }
   }
 }
 
-fn Sieve.add_odd(edit self, text: [u8], at: Size) {
+// `letters` has a bit for each byte to add, counting from the offset `from`.
+inline fn Sieve.add_ascii(edit self, text: [u8], from: Size, letters: u64) {
+  (size, count) = (@row.size, letters.count_ones())
+  @row.grow_by(count, foreign)
+  @offsets.grow_by(count, nowhere)
+  edit row = @row[size..size + count]
+  edit offsets = @offsets[size..size + count]
+  var rest = letters
+  for i in 0..count {
+    at = from + masks.first_set_bit(rest)
+    rest = masks.clear_first_set_bit(rest)
+    (row[i], offsets[i]) = (ascii_letters[text[at]], u32(at))
+  }
+}
+
+fn Sieve.add_char(edit self, text: [u8], at: Size) {
   match alphabet.role(alphabet.char_at(text, at).0) {
     :letter(letter) => @add(letter, u32(at))
     :ligature(letters) => for letter in letters { @add(letter, u32(at)) }

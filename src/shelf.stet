@@ -50,6 +50,9 @@ fn search_ahead(book: Book, packing: Packing) -> Turn {
   search.restart(book.label())
   search_file(file, edit search, line => {
     if lines.size + line.size > max_held_bytes { fail TooManyFinds {} }
+
+    // Room that isn't written takes no memory, unlike the smaller lists that growing leaves behind.
+    if lines.is_empty() { lines.reserve(max_held_bytes) }
     lines.extend(line)
   })
 

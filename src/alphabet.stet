@@ -17,8 +17,9 @@ pub inline fn role(char: Char) -> Role {
   if code is 0x2000..=0x203f { punctuation_roles[code - 0x2000] } else { work_out_role(char) }
 }
 
-// ASCII and the accented letters of Europe, which would be slow to work out each time.
-const common_roles = roles_from(0, 0x250)
+// ASCII, the accented letters of Europe, Greek and Cyrillic, which would be slow to work out each
+// time.
+const common_roles = roles_from(0, 0x530)
 
 // Curly quotes, dashes and the like.
 const punctuation_roles = roles_from(0x2000, 0x40)

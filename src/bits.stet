@@ -20,9 +20,19 @@ pub fn Bits.resize(edit self, blocks: Size) {
 
 pub inline fn Bits.has(self, at: Size) -> Bool { (@words[at / 64 + 1] >> (at % 64)) & 1 != 0 }
 
-pub inline fn Bits.put(edit self, at: Size, is_set: Bool) {
-  edit word = @words[at / 64 + 1]
-  word = (word & ~(u64(1) << (at % 64))) | (u64(Int(is_set)) << (at % 64))
+// Sets or clears the bits `start..end`, which are a character's or fewer.
+pub inline fn Bits.put(edit self, start: Size, end: Size, is_set: Bool) {
+  require 0 <= end - start <= 4
+
+  run = lowest(u64.max_value(), end - start)
+  put_in(edit @words[start / 64 + 1], run <<% (start % 64), is_set)
+  if start % 64 > 60 {
+    put_in(edit @words[start / 64 + 2], run >> (64 - start % 64), is_set)
+  }
+}
+
+inline fn put_in(edit word: u64, run: u64, is_set: Bool) {
+  word = (word & ~run) | (if is_set { run } else { 0 })
 }
 
 // The 64 bits that end just before `end`. Those before the text's start are clear.

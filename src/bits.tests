@@ -9,9 +9,9 @@ test "bits answer as a list of Bools does" (seed: u32) {
   // The bits start out longer and all set, as an earlier read may leave them.
   var bits = Bits {}
   bits.resize(size / 64 + 9)
-  for at in 0..64 * bits.blocks { bits.put(at, true) }
+  for at in 0..64 * bits.blocks { bits.put(at, at + 1, true) }
   bits.resize(size / 64 + 1)
-  for at in 0..64 * bits.blocks { bits.put(at, flags.get(at) == true) }
+  for at in 0..64 * bits.blocks { bits.put(at, at + 1, flags.get(at) == true) }
 
   end = rng.below(size + 1)
   start = rng.below(end + 1)
@@ -33,4 +33,17 @@ test "bits answer as a list of Bools does" (seed: u32) {
   }
 
   expect busy == expected
+}
+
+test "a run of bits may lie across two words" {
+  for start in 56..68 {
+    for size in 0..=4 {
+      var bits = Bits {}
+      bits.resize(2)
+      bits.put(start, start + size, true)
+      expect (bits.from(start), bits.count(0, 128)) == ((u64(1) << size) - 1, size)
+      bits.put(start, start + size, false)
+      expect bits.count(0, 128) == 0
+    }
+  }
 }

@@ -219,11 +219,11 @@ fn squeezed(gap: [u8]) -> Text {
   while at < gap.size and not (tidier.is_cut_short() and parts_words) {
     (char, size) = alphabet.char_at(gap, at)
     role = alphabet.role(char)
-    is_shown = not tidier.is_cut_short() and tidier.show(char) is not none
+    is_shown = not tidier.is_cut_short() and tidier.show(char, role) is not none
     if at == 0 or is_shown or (not parts_words and role is not :invisible) { kept.push_char(char) }
     if role is :apostrophe { apostrophes += 1 }
     parts_words = parts_words or apostrophes > 1 or role is :space | :punctuation
-    at += size
+    at = tidier.skip_spaces(gap, at + size)
   }
 
   kept
@@ -238,8 +238,8 @@ pub fn Passage.quote(self, start: Size, end: Size) -> Text {
     var tidier = Tidier {}
     while at < next and not tidier.is_cut_short() {
       (char, size) = alphabet.char_at(@text(), at)
-      if tidier.show(char) is some(shown) { quoted.push_char(shown) }
-      at += size
+      if tidier.show(char, alphabet.role(char)) is some(shown) { quoted.push_char(shown) }
+      at = tidier.skip_spaces(@text(), at + size)
     }
 
     at = next
@@ -252,8 +252,8 @@ pub fn Passage.quote(self, start: Size, end: Size) -> Text {
 type Tidier { shown: Size = 0, follows_space: Bool = false }
 
 // Returns what to show for the piece's next character, if anything.
-inline fn Tidier.show(edit self, char: Char) -> Char? {
-  is_space = alphabet.role(char) is :space
+inline fn Tidier.show(edit self, char: Char, role: Role) -> Char? {
+  is_space = role is :space
   is_left_out = if is_space { @follows_space } else { char.is_unsafe_to_print() }
   if is_left_out { return none }
 
@@ -263,3 +263,10 @@ inline fn Tidier.show(edit self, char: Char) -> Char? {
 }
 
 inline fn Tidier.is_cut_short(self) -> Bool { @shown > max_piece_chars }
+
+const ascii_spaces = ascii_set(" \t\r\n")
+
+// Passes quickly over spaces that would be left out.
+inline fn Tidier.skip_spaces(self, text: [u8], at: Size) -> Size {
+  if @follows_space { text.skip(at, ascii_spaces) } else { at }
+}

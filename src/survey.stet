@@ -155,7 +155,7 @@ fn Survey.look_up_odd(edit self, text: [u8], interest: Interest) {
 
       (char, size) = alphabet.char_at(text, at)
       done = at + size
-      for later in at + 1..done { @trailing.put(later, true) }
+      @trailing.put(at + 1, done, true)
       match alphabet.role(char) {
         :letter(letter) => @add_letters([letter], at, done, interest)
         :ligature(letters) => @add_letters(letters, at, done, interest)
@@ -171,11 +171,9 @@ fn Survey.add_letters(edit self, letters: [Letter], start: Size, end: Size, inte
   for letter in letters { flags |= interest.flags[letter + 1] }
 
   @letter_count += letters.size
-  for at in start..end {
-    @letters.put(at, true)
-    @unwanted.put(at, flags & unwanted_flag != 0)
-    @rare.0.put(at, flags & rare_flags[0] != 0)
-    @rare.1.put(at, flags & rare_flags[1] != 0)
-    @rare.2.put(at, flags & rare_flags[2] != 0)
-  }
+  @letters.put(start, end, true)
+  @unwanted.put(start, end, flags & unwanted_flag != 0)
+  @rare.0.put(start, end, flags & rare_flags[0] != 0)
+  @rare.1.put(start, end, flags & rare_flags[1] != 0)
+  @rare.2.put(start, end, flags & rare_flags[2] != 0)
 }

@@ -192,3 +192,31 @@ test "a long gap that shows nothing still keeps two Windows-1252 letters apart" 
   book = [u8(0xc3)].list() + "\u{202e}".repeat(100).bytes + [0x9c]
   expect finds_in_reads(book, "aoe", [200]).map(find => find.phrase) == ["Ãœ"]
 }
+
+// Returns what a search prints for the book, if it reads that into its own buffer.
+fn printed_by(edit search: Search, book: [u8]) -> Text {
+  var printed = "", at = 0
+  while at < book.size {
+    search.read_from(
+      (edit room) => {
+        size = min(room.size, book.size - at)
+        room[..size].copy_from(book[at..at + size])
+        at += size
+        size
+      },
+      line => printed.add(text_of(line)),
+    )
+  }
+
+  search.finish(line => printed.add(text_of(line)))
+  printed
+}
+
+test "a search that's used again remembers nothing of its last book" {
+  packing = Packing.new(alphabet.letters_of("eat"))
+  var search = Search.new(packing, "first")
+  _ = printed_by(edit search, "tea\n{"x\n".repeat(40_000)}{"-".repeat(200)} at".bytes + [0xc3])
+  search.restart("second")
+  expect printed_by(edit search, "e, ate") == "second:1:4: e, [ate]\n"
+  expect (search.find_count, search.letter_count) == (1, 4)
+}

@@ -54,3 +54,7 @@ test "the tables give the roles that are worked out" {
     expect role(char) == work_out_role(char)
   }
 }
+
+test "a byte of Windows-1252 spells at most two letters" {
+  for code in 0..256 { expect letters_of(decoded([u8(code)])).size <= 2 }
+}

@@ -170,7 +170,7 @@ test "made-up prose gives the plain version's finds" {
 // Each of these is treated in some way of its own, and the last few aren't UTF-8.
 const oddities: List<List<u8>> = "'’ʼ“—…\t\r\n\u{7f}\u{a0}\u{ad}\u{301}\u{2003}\u{200b}\u{2028}\u{202e}\u{10ff80}×éæﬃя7𐐀".char_list()
     .map(char => copy "{char}".bytes)
-  + [[0x80], [0x92], [0x9c], [0xa0], [0xad], [0xd7], [0xe9], [0xe2, 0x80]]
+  + [[0x80], [0x92], [0x9c], [0xa0], [0xad], [0xd7], [0xe6], [0xe9], [0xe2, 0x80]]
 
 test "odd characters, alone and in long runs, give the plain version's finds" (
   seed: u32,
@@ -219,4 +219,11 @@ test "a search that's used again remembers nothing of its last book" {
   search.restart("second")
   expect printed_by(edit search, "e, ate") == "second:1:4: e, [ate]\n"
   expect (search.find_count, search.letter_count) == (1, 4)
+}
+
+test "a phrase may have fewer bytes than letters, if its ligatures are in Windows-1252" {
+  for count in 1..20 {
+    book = concat(["xyz ", [u8(0xe6)].repeat(count), " xyz"])
+    expect finds_in(book, "ae".repeat(count)).map(find => find.phrase) == ["æ".repeat(count)]
+  }
 }

@@ -18,7 +18,6 @@ type Shift = Int where 0 <= it <= 16
 
 pub type Sieve {
   packing: Packing,
-  shifts: [Shift; 5],  // Together these spread a bit over as many more as the answer has letters.
 
   // The rest is kept only for its room.
   ends: Bits = Bits {},
@@ -30,14 +29,17 @@ pub type Sieve {
 // This is the offset of a letter in the row that only parts two stretches.
 const nowhere = u32.max_value()
 
-pub fn Sieve.new(packing: Packing) -> Sieve {
+pub fn Sieve.new(packing: Packing) -> Sieve { Sieve { packing } }
+
+// Together these spread a bit over the next `count`, or over 31 if that's fewer.
+fn shifts_to_cover(count: Size) -> [Shift; 5] {
   var shifts: [Shift; 5] = [0; 5], covered = 1
   for edit shift in shifts {
-    shift = min(covered, packing.answer.size + 1 - covered)
+    shift = min(covered, count + 1 - covered)
     covered += shift
   }
 
-  Sieve { packing, shifts }
+  shifts
 }
 
 // Returns anagrams of the answer in order, each from its first letter through its last. They
@@ -70,7 +72,8 @@ pub fn Sieve.anagrams(
 // before it instead, and anything earlier is given the benefit of the doubt.
 simd fn Sieve.mark_ends(edit self, survey: Survey) {
   @ends.resize(survey.letters.blocks)
-  shifts = @shifts
+  size = @packing.answer.size
+  shifts = shifts_to_cover(if survey.has_crowded_bytes { size.ceil_div(2) } else { size })
   for first in 0..@ends.blocks by 8 {
     letters = survey.letters.words[first..first + 9]
     unwanted = survey.unwanted.words[first..first + 9]
@@ -104,7 +107,7 @@ inline fn ends_in(letters: u64, unwanted: u64, rare: [u64; 3], shifts: [Shift; 5
   spoilers = unwanted & letters
   spoiled = ((letters +% spoilers) ^ letters) | spoilers
 
-  // No character spells more letters than it has bytes, so a phrase is at least as long as this.
+  // The shifts cover the fewest bytes that a phrase could take.
   var too_soon = spoiled
   for i in 0..5 { too_soon |= too_soon <<% shifts[i] }
 

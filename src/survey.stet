@@ -31,6 +31,11 @@ pub fn Interest.new(answer: [Letter]) -> Interest {
 // that isn't a letter's, and may take a digit for the letter that has the same low bits.
 pub type Survey {
   pub readonly letter_count: Int = 0,
+
+  // Whether a character spells more letters than it has bytes. Only Windows-1252's ligatures do,
+  // with two in one.
+  pub readonly has_crowded_bytes: Bool = false,
+
   pub readonly letters: Bits = Bits {},
   pub readonly unwanted: Bits = Bits {},  // It isn't in the answer.
   pub readonly rare: (Bits, Bits, Bits) = (Bits {}, Bits {}, Bits {}),  // The answer's rarest.
@@ -63,6 +68,7 @@ pub fn Survey.redo(edit self, text: [u8], interest: Interest) {
   _ = @classify(padded, whole, blocks - whole, interest, last_marks)
 
   @letter_count = @letters.count(0, text.size)
+  @has_crowded_bytes = false
   @look_up_odd(text, interest)
 }
 
@@ -171,6 +177,7 @@ fn Survey.add_letters(edit self, letters: [Letter], start: Size, end: Size, inte
   for letter in letters { flags |= interest.flags[letter + 1] }
 
   @letter_count += letters.size
+  if letters.size > end - start { @has_crowded_bytes = true }
   @letters.put(start, end, true)
   @unwanted.put(start, end, flags & unwanted_flag != 0)
   @rare.0.put(start, end, flags & rare_flags[0] != 0)

@@ -72,7 +72,7 @@ pub fn Book.open_ordinary(self) -> OrdinaryFile? {
     file = io.open(named.path())
     var start = [u8(0); 3]
     size = file.read_at(0, edit start)
-    OrdinaryFile { file, size: stat.size, at: byte_order_mark_size(start[..size]) }
+    OrdinaryFile { file, size: file.size(), at: byte_order_mark_size(start[..size]) }
   } catch io.Error(e) {
     fail Unreadable { reason: "{e.reason}" }
   }

@@ -4,6 +4,7 @@
 - **What is a whole word?** SPEC.md doesn't say. Here an apostrophe between two letters doesn't split a word, so "don't" never offers "don" or "t". A hyphen does split one, so "ill-lit" offers "ill", "lit" and both.
 - **Are digits ignored?** SPEC.md ignores only case, spaces and punctuation. So here a digit is part of a word, and spoils any phrase that has it: "dirty 2 room" isn't a find. The same goes for a letter of another alphabet.
 - **Is the answer itself a find?** Sorting its letters says so, so "listen" in a book is a find for LISTEN.
+- **Does the window have to slide along every letter?** SPEC.md says that it slides along the letters. Here it decides every find, but is spared the words that can't be in one, such as those with a letter that the answer lacks. The finds are the same.
 
 ## Rules that must always hold
 1. Every find is a run of whole words with exactly the answer's letters.
@@ -13,6 +14,7 @@
 5. A find's place is where its first letter really is.
 6. Memory stays small and steady, however long the book, or a line, a word or a gap in it.
 7. A book that couldn't be read is never passed off as a book with no finds.
+8. Finds and complaints come in the order that the books were named, on any number of cores.
 
 ## Other rules
 - Finds may overlap, and are printed in the order that they start. A phrase may cross a sentence or a paragraph, but not from one book into the next.
@@ -23,5 +25,6 @@
 - A line ends at a line feed. Columns count characters from 1, and a byte-order mark takes none.
 - The context is as many whole words as fit in 24 letters on each side. A run of spaces, line breaks or control characters is shown as one space, and a gap of more than 23 characters is cut short with "…".
 - A book that can't be read is reported, and the others are still searched. If it fails partway, the finds that were already printed stand.
+- An ordinary file may be read before the books ahead of it have been printed. Standard input and pipes are only read in their turn. A file is read up to the size that it had when it was opened, and can't be read if it shrinks.
 - `-` names standard input, both as a book and in a find's place.
 - Made-up prose is called `invented`, and is searched after any books. It stops at the end of the paragraph that brings it to enough letters, and a seed always gives the same prose. The seed is 1 unless it's given.

@@ -6,12 +6,16 @@
 import cores
 import io
 import system
+import unix { Process }
 import ./book { Book, OrdinaryFile, Unreadable }
 import ./packing { Packing }
 import ./search { Search }
 
 // The most that's held for one book. At most four books for each core are held at a time.
 const max_held_bytes = 256 << 10
+
+// A core has two file descriptors to wait with, one for its book, and one to follow a link.
+const descriptors_per_core = 4
 
 pub data Tally { finds: Int = 0, letters: Int = 0, unread_books: Int = 0 }
 
@@ -33,6 +37,8 @@ pub fn search_all(books: [Book], packing: Packing) -> Tally {
     return tally
   }
 
+  // The runtime would stop the whole program if a core couldn't get its descriptors.
+  if Process.resource_limit(:files) is :ok(limit, _) { cores.at_most(cores_that_fit(limit)) }
   with Spares = SpareSearches {} {
     cores.fold(
       books,
@@ -42,6 +48,15 @@ pub fn search_all(books: [Book], packing: Packing) -> Tally {
       (edit tally, take turn) => take_turn(turn, packing, edit tally),
     )
   }
+}
+
+// Half of the descriptors are left for the standard streams and any others that were inherited.
+fn cores_that_fit(descriptors: Int) -> Int {
+  claim result >= 1
+  claim result == 1 or result * descriptors_per_core <= descriptors / 2
+  claim (result + 1) * descriptors_per_core > descriptors / 2
+
+  max(descriptors / 2 / descriptors_per_core, 1)
 }
 
 fn search_ahead(book: Book, packing: Packing) -> Turn {

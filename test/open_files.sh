@@ -1,0 +1,22 @@
+#!/bin/sh
+# Searches a long shelf with the built program, $PROGRAM, where few files may be open at once.
+set -eu
+
+"$PROGRAM" --invent 30k > book
+mkdir folder
+ln -s ../book folder/link  # It takes one more descriptor to follow this.
+books=$(for _ in $(seq 400); do echo book folder/link; done)
+echo silent | STET_CORES=1 "$PROGRAM" listen $books - > expected 2>&1
+
+for cores in 4 128; do
+  for limit in 7 8 12 15 16 24 32 64 256 1024; do
+    echo silent | STET_CORES=$cores timeout 40 \
+      sh -c 'ulimit -n "$0" && exec "$@"' $limit "$PROGRAM" listen $books - > out 2>&1 || true
+    cmp out expected || { echo "$cores cores and $limit files: $(tail -n 1 out)"; exit 1; }
+  done
+done
+
+# With no descriptor to spare, the books are reported and not passed off as having no finds.
+sh -c 'ulimit -n 5 && exec "$@"' - "$PROGRAM" listen book book > out 2> err && code=0 || code=$?
+test $code = 2
+grep -q "2 books couldn't be read" err

@@ -46,6 +46,7 @@ These are about src/packing.stet, which works on a row of letters that has alrea
 - That every line and letter count is that of the plain search in src/plain, which slides the window along every letter. They're compared on made-up prose, and on generated books with odd characters, long gaps and bytes that aren't UTF-8.
 - That books which are searched at once print just what they would one by one.
 - The context, the messages, the exit codes and the made-up prose.
-- Gaps, words and lines of 100 MB are run through the built program. Its memory on those was measured by hand.
+- Gaps, words and lines of 100 MB are run through the built program.
+- That memory stays small and steady. test/memory.py reads the built program's peak on long gaps, words and lines, on a long shelf, and with millions of finds behind a slow book.
 
 NOTES.md has the open questions, and the smaller rules about words, accents and encodings.

@@ -1,0 +1,119 @@
+#!/usr/bin/env python3
+"""Checks that the built program's memory stays small and steady, however much it's given.
+
+Each case is run at two sizes, the second ten times the first. Standard input is always the last
+book, and is held open until the program's peak memory has been read from /proc.
+"""
+import os
+import pathlib
+import re
+import subprocess
+import sys
+import threading
+import time
+
+PROGRAM = os.environ["PROGRAM"]
+MB = 1 << 20
+
+# Four cores may hold sixteen books' finds, of 256 KB each.
+MOST_FOR_ONE_BOOK = 8 * MB
+MOST_FOR_A_SHELF = 16 * MB
+
+# This is more than a pipe holds, so it can't be written until standard input's turn has come.
+LAST_BYTES = b" " * MB
+
+
+def search(answer, books, pieces=(), meanwhile=lambda: None):
+    """Returns the peak memory, and the number of finds."""
+    child = subprocess.Popen(
+        [PROGRAM, answer, *books, "-"],
+        stdin=subprocess.PIPE,
+        stdout=subprocess.DEVNULL,
+        stderr=subprocess.PIPE,
+        env={**os.environ, "STET_CORES": "4"},
+    )
+    timer = threading.Timer(40, child.kill)
+    timer.daemon = True
+    timer.start()
+    meanwhile()
+    for piece in [*pieces, LAST_BYTES]:
+        child.stdin.write(piece)
+    child.stdin.flush()
+    status = pathlib.Path(f"/proc/{child.pid}/status").read_text()
+    summary = child.communicate()[1].decode()
+    timer.cancel()
+    finds = re.fullmatch(r"([\d,]+) finds? in [\d,]+ letters\n", summary)
+    assert finds, summary
+    return int(re.search(r"VmHWM:\s*(\d+) kB", status)[1]) << 10, int(finds[1].replace(",", ""))
+
+
+def expect_steady(name, most, run):
+    small, large = run(1), run(10)
+    print(f"{name}: {small / MB:.1f} MB, then {large / MB:.1f} MB")
+    assert large <= most, f"the memory isn't small for {name}"
+    assert large <= small + most / 4, f"the memory isn't steady for {name}"
+
+
+def one_book(filler, scale):
+    """The filler is repeated for millions of bytes, and only the phrase around it is a find."""
+    piece = filler * (4 * MB // len(filler))
+    peak, finds = search("dormitory", [], [b"dirty room ", *[piece] * scale, b" dirty room"])
+    assert finds >= 2
+    return peak
+
+
+def one_file(scale):
+    pathlib.Path("long").write_bytes(PROSE * 10 * scale)
+    return search("listen", ["long"])[0]
+
+
+def long_shelf(scale):
+    peak, finds = search("listen", ["prose"] * 200 * scale)
+    assert finds == PROSE_FINDS * 200 * scale
+    return peak
+
+
+def finds_behind_a_slow_book(scale):
+    """While a pipe keeps everything waiting, the books after it have millions of finds to print."""
+
+    def write_slowly():
+        with open("slow", "wb") as pipe:
+            time.sleep(1)
+            pipe.write(b"tea")
+
+    pathlib.Path("crowded").write_bytes(b"tea " * 300_000 * scale)
+    pathlib.Path("held").write_bytes(b"tea " * 2500)  # Its finds are nearly all that may be held.
+    peak, finds = search("eat", ["slow", "crowded", *["held"] * 40 * scale], meanwhile=write_slowly)
+    assert finds == 1 + 400_000 * scale
+    return peak
+
+
+if not os.path.exists("/proc/self/status"):
+    pathlib.Path(os.environ["SKIP_FILE"]).write_text("there's no /proc to read the memory from")
+    sys.exit()
+
+PROSE = subprocess.run([PROGRAM, "--invent", "300k"], capture_output=True, check=True).stdout
+pathlib.Path("prose").write_bytes(PROSE)
+PROSE_FINDS = search("listen", ["prose"])[1]
+os.mkfifo("slow")
+
+FILLERS = {
+    "prose": PROSE,
+    "one line": PROSE.replace(b"\n", b" "),
+    "a word that could be in a find": b"o",
+    "a word of accents": "ö".encode(),
+    "a gap of spaces": b" ",
+    "a gap of line breaks": b"\n",
+    "a gap of dashes": "—".encode(),
+    "a gap of soft hyphens": "\u00ad".encode(),
+    "a gap that shows nothing": "\u202e".encode(),
+    "a gap that isn't UTF-8": b"\x85",
+    "long gaps between letters": b"o" + b"-" * 100_000,
+    "nothing but finds": b"dirty room ",
+}
+for name, filler in FILLERS.items():
+    expect_steady(name, MOST_FOR_ONE_BOOK, lambda scale: one_book(filler, scale))
+
+expect_steady("a long file", MOST_FOR_A_SHELF, one_file)
+expect_steady("a long shelf", MOST_FOR_A_SHELF, long_shelf)
+expect_steady("finds behind a slow book", MOST_FOR_A_SHELF, finds_behind_a_slow_book)

@@ -5,11 +5,13 @@ import ./packing { Letter, foreign }
 
 pub type Role =
   | letter(Letter)
-  | ligature(List<Letter>)  // One character that spells several letters, such as æ or ß.
-  | apostrophe              // Joins the letters on either side of it into one word.
-  | invisible               // Isn't there at all, such as a separate accent or a soft hyphen.
+  | ligature(Ligature)  // One character that spells several letters, such as æ or ß.
+  | apostrophe          // Joins the letters on either side of it into one word.
+  | invisible           // Isn't there at all, such as a separate accent or a soft hyphen.
   | space
   | punctuation
+
+pub type Ligature = List<Letter> where it.size >= 2
 
 pub inline fn role(char: Char) -> Role {
   code = Int(char)

@@ -1,0 +1,242 @@
+// How a text's bytes, characters and letters line up.
+
+part of reading
+
+// Whether no character lies across this offset.
+pub spec fn is_between_chars(text: [u8], at: Int) -> Bool {
+  0 <= at <= text.size and char_start(text, at) == at
+}
+
+// The letters of the character that has this byte.
+pub spec fn spelling_around(text: [u8], at: Int) -> [Letter] {
+  if 0 <= at < text.size { spelling(char_from(text, char_start(text, at))) } else { [] }
+}
+
+// Whether this is any of a letter's bytes.
+pub spec fn is_letter(text: [u8], at: Int) -> Bool {
+  opaque
+
+  claim if result { 0 <= at < text.size }
+
+  spelling_around(text, at).size > 0
+}
+
+pub spec fn starts_letter(text: [u8], at: Int) -> Bool {
+  is_letter(text, at) and char_start(text, at) == at
+}
+
+pub spec fn ends_letter(text: [u8], end: Int) -> Bool {
+  is_letter(text, end - 1) and char_start(text, end) == end
+}
+
+pub proof fn chars_follow_on(text: [u8], at: Int) {
+  require 0 <= at < text.size
+
+  spec start = char_start(text, at)
+  spec end = start + char_size(text, start)
+  claim 0 <= start <= at < end <= text.size
+  claim every byte in start..end { char_start(text, byte) == start }
+  claim char_start(text, end) == end
+}
+
+pub proof fn text_ends_between_chars(text: [u8]) {
+  claim is_between_chars(text, 0), is_between_chars(text, text.size)
+}
+
+// All of a character's bytes are a letter's, or none are.
+pub proof fn whole_char(text: [u8], at: Int) {
+  require 0 <= at < text.size
+
+  spec start = char_start(text, at)
+  spec end = start + char_size(text, start)
+  claim 0 <= start <= at < end <= text.size, char_start(text, end) == end
+  claim is_letter(text, at) == (spelling(char_from(text, start)).size > 0)
+  claim every byte in start..end {
+    char_start(text, byte) == start and is_letter(text, byte) == is_letter(text, at)
+  }
+
+  chars_follow_on(text, at)
+}
+
+// A run of letters' bytes can only start or end between two characters.
+pub proof fn edge_of_letters(text: [u8], at: Int) {
+  require is_letter(text, at - 1) != is_letter(text, at)
+  claim is_between_chars(text, at)
+
+  text_ends_between_chars(text)
+  if 0 <= at < text.size { whole_char(text, at) }
+}
+
+pub proof fn decodes(text: [u8], at: Size) {
+  require at < text.size
+  claim alphabet.char_at(text, at).0 == char_from(text, at)
+  claim alphabet.char_at(text, at).1 == char_size(text, at)
+}
+
+pub proof fn ascii_stands_alone(text: [u8], at: Int) {
+  require 0 <= at < text.size, text[at] < 0x80
+  claim char_start(text, at) == at, char_size(text, at) == 1, char_start(text, at + 1) == at + 1
+  claim char_from(text, at) == Char(text[at])
+}
+
+pub spec fn is_ascii_letter(byte: u8) -> Bool { byte is 'a'..='z' | 'A'..='Z' | '0'..='9' }
+
+pub spec fn ascii_letter(byte: u8) -> Letter {
+  if byte is 'a'..='z' {
+    byte - 'a'
+  } else if byte is 'A'..='Z' {
+    byte - 'A'
+  } else {
+    packing.foreign
+  }
+}
+
+pub proof fn ascii_spelling(byte: u8) {
+  require byte < 0x80
+  claim spelling(Char(byte)).size == if is_ascii_letter(byte) { 1 } else { 0 }
+  claim if is_ascii_letter(byte) { spelling(Char(byte))[0] == ascii_letter(byte) }
+}
+
+pub proof fn ascii_byte(text: [u8], at: Int) {
+  require 0 <= at < text.size, text[at] < 0x80
+  claim char_start(text, at) == at, char_size(text, at) == 1, char_start(text, at + 1) == at + 1
+  claim is_letter(text, at) == is_ascii_letter(text[at])
+  claim if is_letter(text, at) { spelling(char_from(text, at)) == [ascii_letter(text[at])] }
+
+  ascii_stands_alone(text, at)
+  ascii_spelling(text[at])
+}
+
+pub proof fn line_feeds(text: [u8], at: Int) {
+  require 0 <= at < text.size
+  claim (char_starting(text, at) == '\n') == (text[at] == '\n')
+
+  if text[at] < 0x80 { ascii_stands_alone(text, at) }
+}
+
+// How things stand after the characters that start before this offset.
+pub spec fn reading_to(text: [u8], end: Int) -> Reading {
+  opaque
+  Reading {}.after(chars_of(text)[..end.clamp(0, text.size)])
+}
+
+// How many letters those characters spell.
+pub spec fn rank(text: [u8], end: Int) -> Int { reading_to(text, end).letters.size }
+
+pub spec fn letters_of(text: [u8]) -> [BookLetter] { reading_of(text).letters }
+
+pub proof fn reading_ends(text: [u8]) {
+  claim reading_to(text, 0) == Reading {}, reading_to(text, text.size) == reading_of(text)
+}
+
+pub proof fn reads_on(text: [u8], at: Int) {
+  require 0 <= at < text.size
+  claim reading_to(text, at + 1) == reading_to(text, at).step(char_starting(text, at))
+
+  spec chars = chars_of(text)[..at + 1]
+  prove chars[at] == char_starting(text, at)
+  prove chars[..at] == chars_of(text)[..at]
+  unfold Reading {}.after(chars)
+}
+
+pub proof fn rank_steps(text: [u8], at: Int) {
+  require 0 <= at < text.size
+  claim rank(text, at + 1)
+    == rank(text, at) + if starts_letter(text, at) { spelling(char_from(text, at)).size } else { 0 }
+  claim if starts_letter(text, at) { rank(text, at + 1) > rank(text, at) }
+
+  reads_on(text, at)
+  whole_char(text, at)
+}
+
+pub proof fn rank_grows(text: [u8], start: Int, end: Int) {
+  require 0 <= start <= end <= text.size
+  decreases end - start
+  claim rank(text, start) <= rank(text, end)
+  claim every i in 0..rank(text, start) {
+    reading_to(text, start).letters[i] == reading_to(text, end).letters[i]
+  }
+
+  if start < end {
+    rank_grows(text, start, end - 1)
+    reads_on(text, end - 1)
+  }
+}
+
+pub proof fn ranks_are_ordered(text: [u8], a: Int, b: Int) {
+  require 0 <= a <= text.size, 0 <= b <= text.size
+  claim if a <= b { rank(text, a) <= rank(text, b) } else { rank(text, b) <= rank(text, a) }
+  claim rank(text, a) <= letters_of(text).size, rank(text, b) <= letters_of(text).size
+
+  rank_grows(text, min(a, b), max(a, b))
+  rank_grows(text, max(a, b), text.size)
+  reading_ends(text)
+}
+
+pub proof fn no_letter_starts(text: [u8], start: Int, end: Int) {
+  require 0 <= start <= end <= text.size, every at in start..end { not starts_letter(text, at) }
+  decreases end - start
+  claim rank(text, start) == rank(text, end)
+
+  if start < end {
+    no_letter_starts(text, start, end - 1)
+    rank_steps(text, end - 1)
+  }
+}
+
+// The letters that the character at this offset adds to the text's.
+pub proof fn letter_at(text: [u8], at: Int) {
+  require starts_letter(text, at)
+
+  spec before = reading_to(text, at)
+  spec char = char_from(text, at)
+  spec end = at + char_size(text, at)
+  claim ends_letter(text, end), end <= text.size, char_start(text, end - 1) == at
+  claim rank(text, at) < rank(text, end) <= letters_of(text).size
+  claim rank(text, end) == rank(text, at + 1),
+    rank(text, end) == rank(text, at) + spelling(char).size
+  claim every i in rank(text, at)..rank(text, end) {
+    letters_of(text)[i] == book_letters(char, before.joint, before.spot)[i - rank(text, at)]
+  }
+
+  whole_char(text, at)
+  reads_on(text, at)
+  no_letter_starts(text, at + 1, end)
+  rank_grows(text, at + 1, text.size)
+  reading_ends(text)
+}
+
+// Where the character that spells the text's letter `i` starts.
+pub spec fn offset_of(text: [u8], i: Int) -> Int {
+  opaque
+  last_with_rank(text, i, text.size)
+}
+
+spec fn last_with_rank(text: [u8], i: Int, at: Int) -> Int {
+  claim if at >= 0 { 0 <= result <= at }
+  claim result == at or rank(text, result + 1) > i
+  claim result <= 0 or rank(text, result) <= i
+
+  if at <= 0 or rank(text, at) <= i { at } else { last_with_rank(text, i, at - 1) }
+}
+
+pub proof fn letter_has_offset(text: [u8], i: Int) {
+  require 0 <= i < letters_of(text).size
+
+  spec at = offset_of(text, i)
+  claim starts_letter(text, at), rank(text, at) <= i < rank(text, at + 1)
+
+  reading_ends(text)
+  prove 0 <= at < text.size and rank(text, at) <= i < rank(text, at + 1)
+  rank_steps(text, at)
+}
+
+pub proof fn offset_is(text: [u8], i: Int, at: Int) {
+  require 0 <= at < text.size, rank(text, at) <= i < rank(text, at + 1)
+  claim offset_of(text, i) == at, i < letters_of(text).size
+
+  ranks_are_ordered(text, at, at + 1)
+  letter_has_offset(text, i)
+  ranks_are_ordered(text, at + 1, offset_of(text, i))
+  ranks_are_ordered(text, at, offset_of(text, i) + 1)
+}

@@ -47,14 +47,18 @@ pub inline fn Bits.has(self, at: Size) -> Bool {
 // Sets or clears the bits `start..end`, which are a character's or fewer.
 pub inline fn Bits.put(edit self, start: Size, end: Size, is_set: Bool) {
   require 0 <= end - start <= 4
-  claim every at: Int {
-    @bit(at) == if start <= at < end { is_set } else { (old self).bit(at) }
-  }
+  claim @has_put(old self, start, end, is_set)
 
   run = lowest(u64.max_value(), end - start)
   put_in(edit @words[start / 64 + 1], run <<% (start % 64), is_set)
   if start % 64 > 60 {
     put_in(edit @words[start / 64 + 2], run >> (64 - start % 64), is_set)
+  }
+}
+
+pub spec fn Bits.has_put(self, was: Bits, start: Int, end: Int, is_set: Bool) -> Bool {
+  @blocks == was.blocks and @words.size == was.words.size and every at: Int {
+    @bit(at) == if start <= at < end { is_set } else { was.bit(at) }
   }
 }
 

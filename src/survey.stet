@@ -3,10 +3,15 @@
 // Vectors sort out ASCII and the commonest punctuation beyond it, 64 bytes at a time. What's left
 // is called odd, and is looked up a character at a time.
 
+part proofs/survey
+
 import masks
 import ./alphabet
 import ./bits { Bits, block_bytes }
 import ./packing { Letter, foreign }
+import ./reading {
+  ascii_letter, char_size, char_start, is_ascii_letter, is_letter, spelling_around,
+}
 
 // What the answer makes of each letter. An ASCII letter's low five bits are its place in `flags`.
 pub type Interest { flags: [u8; 32] }
@@ -17,14 +22,51 @@ const rarest_first = "zqjxkvbpygfwmucldrhsnioate"
 
 pub fn Interest.new(answer: [Letter]) -> Interest {
   require not answer.is_empty(), not answer.has(foreign)
+  claim result.suits(answer)
 
   var flags = [unwanted_flag; 32]
-  for letter in answer { flags[letter + 1] = 0 }
+  for done, letter in answer {
+    invariant every i in 0..32 {
+      flags[i] == if 1 <= i <= 26 and answer[..done].has(u8(i - 1)) { 0 } else { unwanted_flag }
+    }
+
+    flags[letter + 1] = 0
+  }
 
   // An answer with too few different letters uses one again.
   held = rarest_first.bytes.filter(byte => flags[byte & 31] == 0)
-  for rank, flag in rare_flags { flags[held[rank % held.size] & 31] |= flag }
+  proof every_letter_is_ranked(answer[0])
+  prove held.size > 0 and every byte in held { answer.has((byte & 31) - 1) }
+  spec var rare: List<Letter> = []
+  for rank, flag in rare_flags {
+    invariant every letter in answer { flags[letter + 1] & unwanted_flag == 0 }
+    invariant rare.size == rank and every done, letter in rare {
+      answer.has(letter) and flags[letter + 1] & rare_flags[done] != 0
+    }
+
+    spec rare = rare + [(held[rank % held.size] & 31) - 1]
+    flags[held[rank % held.size] & 31] |= flag
+  }
+
+  prove every rank in 0..3 {
+    Interest { flags }.flags_letter(rare[rank], rare_flags[rank])
+  }
+
   Interest { flags }
+}
+
+// None of the answer's letters is unwanted, and each kind of rare letter is one that it has.
+pub spec fn Interest.suits(self, answer: [Letter]) -> Bool {
+  opaque
+  not answer.has(foreign)
+    and (every letter in answer { not @flags_letter(letter, unwanted_flag) })
+    and every rank in 0..3 {
+      any letter in answer { @flags_letter(letter, rare_flags[rank]) }
+    }
+}
+
+spec fn Interest.flags_letter(self, letter: Letter, flag: u8) -> Bool {
+  @flags[letter + 1] & flag != 0
 }
 
 // A letter has its bits set for all of its bytes. `unwanted` and `rare` mean nothing for a byte
@@ -43,12 +85,51 @@ pub type Survey {
   pub readonly trailing: Bits = Bits {},  // A character's bytes after its first.
   pub readonly odd: Bits = Bits {},
   odd_blocks: List<Size> = [],
+  interest: ProofOnly<Interest> = proof_only(Interest { flags: [0; 32] }),  // What it was made for.
+}
+
+// Whether every bit is right for this text, as src/reading.stet reads it.
+pub spec fn Survey.is_of(self, text: [u8]) -> Bool { @describes(text, @interest) }
+
+pub spec fn Survey.is_for(self, answer: [Letter]) -> Bool { @interest.suits(answer) }
+
+spec fn Survey.describes(self, text: [u8], interest: Interest) -> Bool {
+  opaque
+  @letters.blocks == text.size / block_bytes + 1 and every at: Int {
+    @is_right_at(text, interest, at)
+      and @odd.bit(at) == is_odd(text, at)
+      and @breaks.bit(at) == (text.get(at) == '\n')
+  }
+}
+
+spec fn Survey.is_right_at(self, text: [u8], interest: Interest, at: Int) -> Bool {
+  opaque
+  spelled = spelling_around(text, at)
+  most_letters = char_size(text, char_start(text, at)) * if @has_crowded_bytes { 2 } else { 1 }
+  @letters.bit(at) == is_letter(text, at)
+    and @trailing.bit(at) == (char_start(text, at) != at)
+    and spelled.size <= most_letters
+    and if is_letter(text, at) and not spelled.has(foreign) {
+      @unwanted.bit(at) == interest.flags_any(spelled, unwanted_flag)
+        and @rare.0.bit(at) == interest.flags_any(spelled, rare_flags[0])
+        and @rare.1.bit(at) == interest.flags_any(spelled, rare_flags[1])
+        and @rare.2.bit(at) == interest.flags_any(spelled, rare_flags[2])
+    } else {
+      true
+    }
+}
+
+spec fn Interest.flags_any(self, letters: [Letter], flag: u8) -> Bool {
+  any letter in letters { @flags_letter(letter, flag) }
 }
 
 pub fn Survey.new() -> Survey { Survey {} }
 
 // Surveys the text, in place of the last one. The offset just past its end has bits too, all clear.
 pub fn Survey.redo(edit self, text: [u8], interest: Interest) {
+  claim @is_of(text), @interest == interest
+
+  @interest = proof_only(interest)
   blocks = text.size / block_bytes + 1
   @letters.resize(blocks)
   @unwanted.resize(blocks)
@@ -64,19 +145,24 @@ pub fn Survey.redo(edit self, text: [u8], interest: Interest) {
   rest = text[whole * block_bytes..]
   var padded = [u8(0); 2 * block_bytes + lookahead]
   padded[..rest.size].copy_from(rest)
-  last_marks = @classify(text, 0, whole, interest, 0)
-  _ = @classify(padded, whole, blocks - whole, interest, last_marks)
+  last_marks = @classify(text, 0, whole, interest, 0, proof_only(text))
+  _ = @classify(padded, whole, blocks - whole, interest, last_marks, proof_only(text))
 
   @letter_count = @letters.count(0, text.size)
   @has_crowded_bytes = false
+  proof words_give_bits(self, text, interest)
   @look_up_odd(text, interest)
 }
 
 // The offset just after the last unwanted letter in `start..end`, or else `start`.
 pub inline fn Survey.after_last_unwanted(self, start: Size, end: Size) -> Size {
+  claim start <= result <= max(start, end)
+  claim result == start or (@unwanted.bit(result - 1) and @letters.bit(result - 1))
+
   var at: Int = end
   while at > start {
     found = @unwanted.before(at) & @letters.before(at)
+    proof if found != 0 { top_bit_of_both(@unwanted.before(at), @letters.before(at)) }
     if found != 0 { return max(at - found.leading_zeros(), start) }
     at -= 64
   }
@@ -110,8 +196,15 @@ simd fn Survey.classify(
   count: Size,
   interest: Interest,
   earlier_marks: u64,
+  whole_text: ProofOnly<[u8]>,
 ) -> u64 {
   require count == 0 or text.size >= count * block_bytes + lookahead
+  proved require count == 0 or is_part_of(text, count, whole_text, first)
+  proved require @has_blocks(whole_text.size / 64 + 1), first + count <= whole_text.size / 64 + 1
+  proved require @is_classified(whole_text, interest, first)
+  proved require shows(earlier_marks, whole_text, interest, :mark, first - 1)
+  claim @has_blocks(whole_text.size / 64 + 1), @is_classified(whole_text, interest, first + count)
+  claim shows(result, whole_text, interest, :mark, first + count - 1)
 
   (start, end) = (first + 1, first + 1 + count)
   edit letters = @letters.words[start..end]
@@ -125,6 +218,18 @@ simd fn Survey.classify(
   flags_of = interest.flags
   var earlier = earlier_marks
   for block in 0..count {
+    invariant shows(earlier, whole_text, interest, :mark, first + block - 1)
+    invariant every done in 0..block {
+      shows(letters[done], whole_text, interest, :letter, first + done)
+        and shows(unwanted[done], whole_text, interest, :flag(unwanted_flag), first + done)
+        and shows(rare0[done], whole_text, interest, :flag(rare_flags[0]), first + done)
+        and shows(rare1[done], whole_text, interest, :flag(rare_flags[1]), first + done)
+        and shows(rare2[done], whole_text, interest, :flag(rare_flags[2]), first + done)
+        and shows(breaks[done], whole_text, interest, :line_feed, first + done)
+        and shows(trailing[done], whole_text, interest, :rest_of_mark, first + done)
+        and shows(odd[done], whole_text, interest, :odd, first + done)
+    }
+
     at = block * block_bytes
     var row = [u8(0); 64], floor = [i8(0); 64], flags = [u8(0); 64], misfit = [u8(0); 64]
     for k in 0..64 { row[k] = text[at + k] }
@@ -142,6 +247,28 @@ simd fn Survey.classify(
     marks = masks.bitmask_x64(k => (misfit[k] == 0) & (text[at + k + 2] -% 0x90 < 0x18))
     rest_of_marks = (marks *% 0b110) | ((earlier >> 62) | (earlier >> 63))
     unknown = masks.bitmask_x64(k => i8.wrap(row[k]) < 0) & ~(marks | rest_of_marks)
+    proof {
+      b = first + block
+      prove every k in 0..66 { text[at + k] == byte_at(whole_text, 64 * b + k) }
+      prove every k in 0..64 { row[k] == byte_at(whole_text, 64 * b + k) }
+      floors_are_right()
+      prove shows(letters[block], whole_text, interest, :letter, b)
+      prove shows(unwanted[block], whole_text, interest, :flag(unwanted_flag), b)
+      prove shows(rare0[block], whole_text, interest, :flag(rare_flags[0]), b)
+      prove shows(rare1[block], whole_text, interest, :flag(rare_flags[1]), b)
+      prove shows(rare2[block], whole_text, interest, :flag(rare_flags[2]), b)
+      prove shows(breaks[block], whole_text, interest, :line_feed, b)
+      prove every k in 0..64 { has_bit(marks, k) == is_mark(whole_text, 64 * b + k) } by {
+        spots_a_mark(row[k], text[at + k + 1], text[at + k + 2])
+        prove text[at + k + 1] == byte_at(whole_text, 64 * b + k + 1)
+        prove text[at + k + 2] == byte_at(whole_text, 64 * b + k + 2)
+      }
+
+      prove shows(marks, whole_text, interest, :mark, b)
+      marks_run_on(marks, earlier, whole_text, interest, b)
+      prove shows(unknown, whole_text, interest, :odd, b)
+    }
+
     (trailing[block], odd[block], earlier) = (rest_of_marks, unknown, marks)
   }
 
@@ -149,32 +276,90 @@ simd fn Survey.classify(
 }
 
 fn Survey.look_up_odd(edit self, text: [u8], interest: Interest) {
+  proved require @is_settled_to(text, interest, 0)
+  claim @describes(text, interest)
+
   @odd.list_busy_blocks(edit @odd_blocks)
   var done: Size = 0
+  spec busy = @odd_blocks
+  spec odd_bits = @odd
+  spec var from = 0
+  proof reading.text_ends_between_chars(text)
   for i in 0..@odd_blocks.size {
+    invariant @odd_blocks == busy and @odd == odd_bits and @is_settled_to(text, interest, done)
+    invariant reading.is_between_chars(text, done) and odd_bits.is_clear(done, min(from, text.size))
+    invariant from == if i == 0 { 0 } else { 64 * busy[i - 1] + 64 }
+
     block = @odd_blocks[i]
     var odd = @odd.words[block + 1]
+    proof bits.clear_between_busy(odd_bits, busy, i)
+    proof bits.bits_of_block(odd_bits, block)
+    spec from = 64 * block
     while odd != 0 {
+      invariant @odd_blocks == busy and @odd == odd_bits and @is_settled_to(text, interest, done)
+      invariant reading.is_between_chars(text, done)
+        and odd_bits.is_clear(done, min(from, text.size))
+      invariant odd_bits.are_left(odd, 64 * block, from, 64 * block + 64)
+
+      proof bits.next_left(odd_bits, odd, 64 * block, from, 64 * block + 64)
       at = block * block_bytes + masks.first_set_bit(odd)
       odd = masks.clear_first_set_bit(odd)
-      if at < done { continue }
-
-      (char, size) = alphabet.char_at(text, at)
-      done = at + size
-      @trailing.put(at + 1, done, true)
-      match alphabet.role(char) {
-        :letter(letter) => @add_letters([letter], at, done, interest)
-        :ligature(letters) => @add_letters(letters, at, done, interest)
-        :apostrophe | :invisible | :space | :punctuation => {}
-      }
+      spec from = at + 1
+      if at >= done { done = @look_up(text, interest, at, proof_only(done)) }
     }
+
+    proof bits.none_left(odd_bits, 64 * block, from, 64 * block + 64)
+    spec from = 64 * block + 64
   }
+
+  proof bits.clear_between_busy(odd_bits, busy, busy.size)
+  proof all_settled(self, text, interest, done)
+}
+
+// Records the odd character at this offset, which is the first since `done`, and returns its end.
+inline fn Survey.look_up(
+  edit self,
+  text: [u8],
+  interest: Interest,
+  at: Size,
+  done: ProofOnly<Int>,
+) -> Size {
+  proved require @is_settled_to(text, interest, done), reading.is_between_chars(text, done)
+  proved require done <= at, @odd.is_clear(done, at), @odd.bit(at)
+  claim @is_settled_to(text, interest, result), reading.is_between_chars(text, result), result > at
+  claim @odd == old @odd, @odd_blocks == old @odd_blocks
+
+  proof odd_char_starts(self, text, interest, done, at)
+  proof reading.decodes(text, at)
+  proof reading.whole_char(text, at)
+  (char, size) = alphabet.char_at(text, at)
+  end = at + size
+  @trailing.put(at + 1, end, true)
+  match alphabet.role(char) {
+    :letter(letter) => @add_letters([letter], at, end, interest)
+    :ligature(letters) => @add_letters(letters, at, end, interest)
+    :apostrophe | :invisible | :space | :punctuation => {}
+  }
+
+  proof settles(old self, self, text, interest, done, at, end)
+  end
 }
 
 // Records that the character at `start..end` spells these letters.
 fn Survey.add_letters(edit self, letters: [Letter], start: Size, end: Size, interest: Interest) {
+  require letters.size <= 2 * (end - start)
+  claim @has_added(old self, letters, start, end, interest), @trailing == old @trailing
+  claim @odd == old @odd, @breaks == old @breaks, @odd_blocks == old @odd_blocks
+
   var flags = u8(0)
-  for letter in letters { flags |= interest.flags[letter + 1] }
+  for done, letter in letters {
+    invariant (flags & unwanted_flag != 0) == interest.flags_any(letters[..done], unwanted_flag)
+    invariant every rank in 0..3 {
+      (flags & rare_flags[rank] != 0) == interest.flags_any(letters[..done], rare_flags[rank])
+    }
+
+    flags |= interest.flags[letter + 1]
+  }
 
   @letter_count += letters.size
   if letters.size > end - start { @has_crowded_bytes = true }

@@ -1,4 +1,4 @@
-// What counting a word's ones says about the bits that it was taken from.
+// What a word says about the bits that it was taken from, as they're counted or visited.
 
 part of bits
 
@@ -72,4 +72,47 @@ proof fn next_from_top(word: u64, rest: u64, passed: Int) {
 
   prove ones_in(word, 64 - next, 64 - passed) == 0
   prove ones_in(word, 64 - next, 64) == ones_in(word, 64 - passed, 64)
+}
+
+pub spec fn Bits.is_clear(self, start: Int, end: Int) -> Bool {
+  every at in start..end { not @bit(at) }
+}
+
+// Whether the word starts at the offset `base`, and has just the bits of `from..end`.
+pub spec fn Bits.are_left(self, word: u64, base: Int, from: Int, end: Int) -> Bool {
+  base <= from <= end <= base + 64 and every k in 0..64 {
+    has_bit(word, k) == (from <= base + k < end and @bit(base + k))
+  }
+}
+
+pub proof fn next_left(bits: Bits, word: u64, base: Int, from: Int, end: Int) {
+  require bits.are_left(word, base, from, end), word != 0
+
+  spec at = base + masks.first_set_bit(word)
+  claim from <= at < end, bits.bit(at), bits.is_clear(from, at)
+  claim bits.are_left(masks.clear_first_set_bit(word), base, at + 1, end)
+
+  prove has_bit(word, at - base)
+  prove every clear in from..at { not bits.bit(clear) } by { prove not has_bit(word, clear - base) }
+}
+
+pub proof fn none_left(bits: Bits, base: Int, from: Int, end: Int) {
+  require bits.are_left(0, base, from, end)
+  claim bits.is_clear(from, end)
+
+  prove every clear in from..end { not bits.bit(clear) } by { prove not has_bit(0, clear - base) }
+}
+
+// No bit is set between the busy block `i` and the one before it.
+pub proof fn clear_between_busy(bits: Bits, busy: [Size], i: Int) {
+  require bits.are_busy(busy, bits.blocks), 0 <= i <= busy.size
+
+  spec start = if i == 0 { 0 } else { 64 * busy[i - 1] + 64 }
+  spec end = 64 * if i == busy.size { bits.blocks } else { min(busy[i], bits.blocks) }
+  claim bits.is_clear(start, end)
+
+  prove every at in start..end { not bits.bit(at) } by {
+    prove not busy.has(at / 64)
+    prove at / 64 >= bits.words.size - 1 or bits.words[at / 64 + 1] == 0
+  }
 }

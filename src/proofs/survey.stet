@@ -1,0 +1,334 @@
+// Why the survey is right. The vectors take a first look at each byte, which is right unless the
+// byte is odd, and the odd characters are then settled from left to right.
+
+part of survey
+
+spec type Look = letter | flag(u8) | line_feed | mark | rest_of_mark | odd
+
+// What the vectors make of the byte at any offset, as if the text had zeros all around it.
+spec fn first_look(text: [u8], interest: Interest, look: Look, at: Int) -> Bool {
+  byte = byte_at(text, at)
+  match look {
+    :letter => is_ascii_letter(byte)
+    :flag(flag) => interest.flags[byte & 31] & flag != 0
+    :line_feed => byte == '\n'
+    :mark => is_mark(text, at)
+    :rest_of_mark => is_mark(text, at - 1) or is_mark(text, at - 2)
+    :odd => is_odd(text, at)
+  }
+}
+
+spec fn byte_at(text: [u8], at: Int) -> u8 {
+  if 0 <= at < text.size { text[at] } else { 0 }
+}
+
+spec fn is_mark(text: [u8], at: Int) -> Bool {
+  byte_at(text, at) == 0xe2
+    and byte_at(text, at + 1) == 0x80
+    and 0x90 <= byte_at(text, at + 2) < 0xa8
+}
+
+spec fn is_odd(text: [u8], at: Int) -> Bool {
+  byte_at(text, at) >= 0x80
+    and not (is_mark(text, at) or is_mark(text, at - 1) or is_mark(text, at - 2))
+}
+
+// Whether the word has that look's bits for this block.
+spec fn shows(word: u64, text: [u8], interest: Interest, look: Look, block: Int) -> Bool {
+  opaque
+  every k in 0..64 {
+    has_bit(word, k) == first_look(text, interest, look, 64 * block + k)
+  }
+}
+
+// Whether `part` starts with `count` of the text's blocks from `first` on, and the bytes after
+// them.
+spec fn is_part_of(part: [u8], count: Int, text: [u8], first: Int) -> Bool {
+  part.size >= 64 * count + lookahead
+    and every i in 0..64 * count + lookahead { part[i] == byte_at(text, 64 * first + i) }
+}
+
+spec fn Survey.has_blocks(self, blocks: Int) -> Bool {
+  @letters.has_blocks(blocks)
+    and @unwanted.has_blocks(blocks)
+    and @rare.0.has_blocks(blocks)
+    and @rare.1.has_blocks(blocks)
+    and @rare.2.has_blocks(blocks)
+    and @breaks.has_blocks(blocks)
+    and @trailing.has_blocks(blocks)
+    and @odd.has_blocks(blocks)
+}
+
+spec fn Survey.is_classified(self, text: [u8], interest: Interest, blocks: Int) -> Bool {
+  all_show(@letters, text, interest, :letter, blocks)
+    and all_show(@unwanted, text, interest, :flag(unwanted_flag), blocks)
+    and all_show(@rare.0, text, interest, :flag(rare_flags[0]), blocks)
+    and all_show(@rare.1, text, interest, :flag(rare_flags[1]), blocks)
+    and all_show(@rare.2, text, interest, :flag(rare_flags[2]), blocks)
+    and all_show(@breaks, text, interest, :line_feed, blocks)
+    and all_show(@trailing, text, interest, :rest_of_mark, blocks)
+    and all_show(@odd, text, interest, :odd, blocks)
+}
+
+spec fn all_show(bits: Bits, text: [u8], interest: Interest, look: Look, blocks: Int) -> Bool {
+  blocks < bits.words.size
+    and every i in 1..blocks + 1 { shows(bits.words[i], text, interest, look, i - 1) }
+}
+
+proof fn every_letter_is_ranked(letter: Letter) {
+  require letter != foreign
+  claim any byte in rarest_first.bytes { byte & 31 == letter + 1 } by { cases letter }
+}
+
+proof fn top_bit_of_both(a: u64, b: u64) {
+  require a & b != 0
+  claim has_bit(a, 63 - (a & b).leading_zeros()), has_bit(b, 63 - (a & b).leading_zeros())
+
+  prove has_bit(a & b, 63 - (a & b).leading_zeros())
+}
+
+proof fn spots_a_mark(a: u8, b: u8, c: u8) {
+  claim (((a ^ 0xe2) | (b ^ 0x80) == 0) & (c -% 0x90 < 0x18))
+    == (a == 0xe2 and b == 0x80 and 0x90 <= c < 0xa8)
+}
+
+proof fn floors_are_right() {
+  claim every byte: u8 {
+    (i8.wrap(byte) > floors[Int(byte & 63)]) == is_ascii_letter(byte)
+  }
+}
+
+// Marks can't overlap, so multiplying by 0b110 spreads each over the next two bits with no carry.
+proof fn marks_run_on(marks: u64, earlier: u64, text: [u8], interest: Interest, block: Int) {
+  require shows(marks, text, interest, :mark, block),
+    shows(earlier, text, interest, :mark, block - 1)
+
+  spec rest = (marks *% 0b110) | ((earlier >> 62) | (earlier >> 63))
+  claim shows(rest, text, interest, :rest_of_mark, block)
+
+  prove every k in 0..63 { not (has_bit(marks, k) and has_bit(marks, k + 1)) }
+  spreads(marks, earlier)
+  prove has_bit(earlier, 62) == is_mark(text, 64 * block - 2)
+  prove has_bit(earlier, 63) == is_mark(text, 64 * block - 1)
+  prove every k in 0..64 {
+    has_bit(rest, k) == (is_mark(text, 64 * block + k - 1) or is_mark(text, 64 * block + k - 2))
+  }
+}
+
+proof fn spreads(marks: u64, earlier: u64) {
+  require every k in 0..63 { not (has_bit(marks, k) and has_bit(marks, k + 1)) }
+
+  spec rest = (marks *% 0b110) | ((earlier >> 62) | (earlier >> 63))
+  claim has_bit(rest, 0) == (has_bit(earlier, 62) or has_bit(earlier, 63)) by bits
+  claim has_bit(rest, 1) == (has_bit(marks, 0) or has_bit(earlier, 63)) by bits
+  claim every k in 2..64 {
+    has_bit(rest, k) == (has_bit(marks, k - 1) or has_bit(marks, k - 2))
+  } by bits
+}
+
+// Whether every byte is right, but for the odd ones from `done` on, which are still blank.
+spec fn Survey.is_settled_to(self, text: [u8], interest: Interest, done: Int) -> Bool {
+  opaque
+  @letters.blocks == text.size / 64 + 1
+    and @odd.blocks == text.size / 64 + 1
+    and every at: Int { @is_settled_at(text, interest, done, at) }
+}
+
+spec fn Survey.is_settled_at(self, text: [u8], interest: Interest, done: Int, at: Int) -> Bool {
+  @odd.bit(at) == is_odd(text, at)
+    and @breaks.bit(at) == (text.get(at) == '\n')
+    and if at >= done and is_odd(text, at) {
+      not @letters.bit(at) and not @trailing.bit(at)
+    } else {
+      @is_right_at(text, interest, at)
+    }
+}
+
+proof fn words_give_bits(survey: Survey, text: [u8], interest: Interest) {
+  require survey.has_blocks(text.size / 64 + 1)
+  require survey.is_classified(text, interest, text.size / 64 + 1)
+  claim survey.is_settled_to(text, interest, 0)
+
+  prove every at: Int { survey.is_settled_at(text, interest, 0, at) } by {
+    word_gives_bit(survey.letters, text, interest, :letter, at)
+    word_gives_bit(survey.unwanted, text, interest, :flag(unwanted_flag), at)
+    word_gives_bit(survey.rare.0, text, interest, :flag(rare_flags[0]), at)
+    word_gives_bit(survey.rare.1, text, interest, :flag(rare_flags[1]), at)
+    word_gives_bit(survey.rare.2, text, interest, :flag(rare_flags[2]), at)
+    word_gives_bit(survey.breaks, text, interest, :line_feed, at)
+    word_gives_bit(survey.trailing, text, interest, :rest_of_mark, at)
+    word_gives_bit(survey.odd, text, interest, :odd, at)
+    if not is_odd(text, at) { first_look_is_right(survey, text, interest, at) }
+  }
+}
+
+proof fn word_gives_bit(found: Bits, text: [u8], interest: Interest, look: Look, at: Int) {
+  require found.has_blocks(text.size / 64 + 1)
+  require all_show(found, text, interest, look, text.size / 64 + 1)
+  claim if 0 <= at < text.size or look is not :flag(_) {
+    found.bit(at) == first_look(text, interest, look, at)
+  }
+
+  if -64 <= at < 64 * (found.words.size - 1) {
+    spec i = (at + 64) / 64
+    prove found.bit(at) == has_bit(found.words[i], (at + 64) % 64)
+    if 1 <= i <= found.blocks {
+      prove shows(found.words[i], text, interest, look, i - 1)
+    } else {
+      prove found.words[i] == 0
+    }
+  }
+}
+
+proof fn first_look_is_right(survey: Survey, text: [u8], interest: Interest, at: Int) {
+  require not is_odd(text, at)
+  require survey.letters.bit(at) == first_look(text, interest, :letter, at)
+  require survey.trailing.bit(at) == first_look(text, interest, :rest_of_mark, at)
+  require if 0 <= at < text.size {
+    survey.unwanted.bit(at) == first_look(text, interest, :flag(unwanted_flag), at)
+      and survey.rare.0.bit(at) == first_look(text, interest, :flag(rare_flags[0]), at)
+      and survey.rare.1.bit(at) == first_look(text, interest, :flag(rare_flags[1]), at)
+      and survey.rare.2.bit(at) == first_look(text, interest, :flag(rare_flags[2]), at)
+  }
+
+  claim survey.is_right_at(text, interest, at)
+
+  if 0 <= at < text.size {
+    if text[at] < 0x80 {
+      reading.ascii_byte(text, at)
+      if is_letter(text, at) and ascii_letter(text[at]) != foreign {
+        prove text[at] & 31 == ascii_letter(text[at]) + 1
+        prove spelling_around(text, at) == [ascii_letter(text[at])]
+        prove spelling_around(text, at)[0] == ascii_letter(text[at])
+      }
+    } else {
+      spec start = if is_mark(text, at) {
+        at
+      } else if is_mark(text, at - 1) {
+        at - 1
+      } else {
+        at - 2
+      }
+
+      mark_is_no_letter(text, start)
+      prove char_start(text, at) == start
+      prove not is_letter(text, at)
+    }
+  } else {
+    prove char_start(text, at) == at
+  }
+}
+
+proof fn mark_is_no_letter(text: [u8], at: Int) {
+  require is_mark(text, at)
+  claim char_size(text, at) == 3, every byte in at..at + 3 { char_start(text, byte) == at }
+  claim reading.spelling(reading.char_from(text, at)).size == 0
+
+  prove char_size(text, at) == 3
+  prove char_start(text, at) == at
+
+  reading.chars_follow_on(text, at)
+  prove 0x2010 <= Int(reading.char_from(text, at)) < 0x2028
+  marks_spell_nothing(reading.char_from(text, at))
+}
+
+proof fn marks_spell_nothing(char: Char) {
+  require 0x2010 <= Int(char) < 0x2028
+  claim reading.spelling(char).size == 0
+}
+
+// If a character has an odd byte, all of its bytes are.
+proof fn odd_char(text: [u8], at: Int) {
+  require is_odd(text, at)
+
+  spec start = char_start(text, at)
+  claim every byte in start..start + char_size(text, start) { is_odd(text, byte) }
+
+  reading.chars_follow_on(text, at)
+  prove every byte in start..start + char_size(text, start) { is_odd(text, byte) } by {
+    prove char_start(text, byte) == start
+    if text[byte] < 0x80 { reading.ascii_stands_alone(text, byte) }
+    if is_mark(text, byte) { mark_is_no_letter(text, byte) }
+    if is_mark(text, byte - 1) { mark_is_no_letter(text, byte - 1) }
+    if is_mark(text, byte - 2) { mark_is_no_letter(text, byte - 2) }
+  }
+}
+
+proof fn odd_char_starts(survey: Survey, text: [u8], interest: Interest, done: Int, at: Size) {
+  require survey.is_settled_to(text, interest, done), reading.is_between_chars(text, done)
+  require done <= at, survey.odd.is_clear(done, at), survey.odd.bit(at)
+  claim is_odd(text, at), char_start(text, at) == at
+
+  spec start = char_start(text, at)
+  prove survey.is_settled_at(text, interest, done, at)
+  odd_char(text, at)
+  reading.chars_follow_on(text, at)
+  prove survey.is_settled_at(text, interest, done, start)
+}
+
+// Whether it's the survey that it was, with a character at `start..end` that spells these letters.
+spec fn Survey.has_added(
+  self,
+  was: Survey,
+  letters: [Letter],
+  start: Int,
+  end: Int,
+  interest: Interest,
+) -> Bool {
+  letters.size <= 2 * (end - start)
+    and @has_crowded_bytes == (was.has_crowded_bytes or letters.size > end - start)
+    and @letters.has_put(was.letters, start, end, true)
+    and @unwanted.has_put(was.unwanted, start, end, interest.flags_any(letters, unwanted_flag))
+    and @rare.0.has_put(was.rare.0, start, end, interest.flags_any(letters, rare_flags[0]))
+    and @rare.1.has_put(was.rare.1, start, end, interest.flags_any(letters, rare_flags[1]))
+    and @rare.2.has_put(was.rare.2, start, end, interest.flags_any(letters, rare_flags[2]))
+}
+
+proof fn settles(
+  was: Survey,
+  now: Survey,
+  text: [u8],
+  interest: Interest,
+  done: Int,
+  start: Size,
+  end: Size,
+) {
+  spec letters = reading.spelling(reading.char_from(text, start))
+
+  require was.is_settled_to(text, interest, done), done <= start, was.odd.is_clear(done, start)
+  require is_odd(text, start),
+    char_start(text, start) == start,
+    end == start + char_size(text, start)
+  require now.odd == was.odd, now.breaks == was.breaks
+  require now.trailing.has_put(was.trailing, start + 1, end, true)
+  require if letters.size > 0 {
+    now.has_added(was, letters, start, end, interest)
+  } else {
+    now == Survey { ..was, trailing: now.trailing }
+  }
+
+  claim now.is_settled_to(text, interest, end)
+
+  odd_char(text, start)
+  reading.whole_char(text, start)
+  prove every at: Int { now.is_settled_at(text, interest, end, at) } by {
+    prove was.is_settled_at(text, interest, done, at)
+    if start <= at < end {
+      prove char_start(text, at) == start and is_odd(text, at)
+      prove spelling_around(text, at) == letters
+      prove now.is_right_at(text, interest, at)
+    } else if at < start or not is_odd(text, at) {
+      prove was.is_right_at(text, interest, at)
+      prove now.is_right_at(text, interest, at)
+    }
+  }
+}
+
+proof fn all_settled(survey: Survey, text: [u8], interest: Interest, done: Int) {
+  require survey.is_settled_to(text, interest, done), survey.odd.is_clear(done, text.size)
+  claim survey.describes(text, interest)
+
+  prove every at: Int {
+    survey.is_settled_at(text, interest, done, at) and survey.is_right_at(text, interest, at)
+  }
+}

@@ -5,6 +5,8 @@
 // answer's rarest letters have all come since the last one. That rules out nearly all of a novel.
 // It never decides that something is an anagram, which is left to the window.
 
+part proofs/sieve
+
 import masks
 import ./alphabet
 import ./bits { Bits, block_bytes }
@@ -33,6 +35,8 @@ pub fn Sieve.new(packing: Packing) -> Sieve { Sieve { packing } }
 
 // Together these spread a bit over the next `count`, or over 31 if that's fewer.
 fn shifts_to_cover(count: Size) -> [Shift; 5] {
+  claim reach(result) <= count
+
   var shifts: [Shift; 5] = [0; 5], covered = 1
   for edit shift in shifts {
     shift = min(covered, count + 1 - covered)
@@ -71,10 +75,15 @@ pub fn Sieve.anagrams(
 // No sum carries from one lane to the next. Each half of a block is judged along with the 32 bytes
 // before it instead, and anything earlier is given the benefit of the doubt.
 simd fn Sieve.mark_ends(edit self, survey: Survey) {
+  claim @ends.blocks == survey.letters.blocks
+  claim keeps_ends(@ends, survey, @packing.answer.size, @ends.blocks)
+
   @ends.resize(survey.letters.blocks)
   size = @packing.answer.size
   shifts = shifts_to_cover(if survey.has_crowded_bytes { size.ceil_div(2) } else { size })
   for first in 0..@ends.blocks by 8 {
+    invariant keeps_ends(@ends, survey, size, first)
+
     letters = survey.letters.words[first..first + 9]
     unwanted = survey.unwanted.words[first..first + 9]
     rare0 = survey.rare.0.words[first..first + 9]
@@ -82,6 +91,8 @@ simd fn Sieve.mark_ends(edit self, survey: Survey) {
     rare2 = survey.rare.2.words[first..first + 9]
     var row = [u64(0); 8]
     for k in 0..8 {
+      invariant every done in 0..k { word_keeps_ends(row[done], survey, size, first + done) }
+
       early = ends_in(
         straddle(letters, k),
         straddle(unwanted, k),
@@ -91,6 +102,7 @@ simd fn Sieve.mark_ends(edit self, survey: Survey) {
       late =
         ends_in(letters[k + 1], unwanted[k + 1], [rare0[k + 1], rare1[k + 1], rare2[k + 1]], shifts)
       row[k] = (early >> 32) | (late & 0xffff_ffff_0000_0000)
+      proof halves_keep_ends(survey, size, shifts, first + k, early, late)
     }
 
     edit ends = @ends.words[first + 1..first + 9]

@@ -3,7 +3,7 @@
 part of bits
 
 // The word has the first `size` bits from `start` on, and no others.
-proof fn word_counts(bits: Bits, start: Int, size: Int, word: u64) {
+pub proof fn word_counts(bits: Bits, start: Int, size: Int, word: u64) {
   require 0 <= size <= 64
   require every k in 0..64 { has_bit(word, k) == (k < size and bits.bit(start + k)) }
   claim word.count_ones() == bits.bits_in(start, start + size)
@@ -15,7 +15,7 @@ proof fn word_counts(bits: Bits, start: Int, size: Int, word: u64) {
 
 proof fn counts_every_bit(word: u64) { claim word.count_ones() == ones_in(word, 0, 64) }
 
-proof fn ones_are_bits(bits: Bits, start: Int, word: u64, from: Int, to: Int) {
+pub proof fn ones_are_bits(bits: Bits, start: Int, word: u64, from: Int, to: Int) {
   require from <= to, every k in from..to { has_bit(word, k) == bits.bit(start + k) }
   decreases to - from
   claim ones_in(word, from, to) == bits.bits_in(start + from, start + to)

@@ -125,6 +125,15 @@ pub spec fn rank(text: [u8], end: Int) -> Int { reading_to(text, end).letters.si
 
 pub spec fn letters_of(text: [u8]) -> [BookLetter] { reading_of(text).letters }
 
+pub spec fn spelled(text: [u8]) -> [Letter] {
+  opaque
+
+  claim result.size == letters_of(text).size
+  claim every i in 0..result.size { result[i] == letters_of(text)[i].letter }
+
+  letters_of(text).map(each => each.letter)
+}
+
 pub proof fn reading_ends(text: [u8]) {
   claim reading_to(text, 0) == Reading {}, reading_to(text, text.size) == reading_of(text)
 }
@@ -239,4 +248,147 @@ pub proof fn offset_is(text: [u8], i: Int, at: Int) {
   letter_has_offset(text, i)
   ranks_are_ordered(text, at + 1, offset_of(text, i))
   ranks_are_ordered(text, at, offset_of(text, i) + 1)
+}
+
+// Whether the text's letter `i` is the first of its character's, or is just past the last letter.
+pub spec fn starts_char(text: [u8], i: Int) -> Bool {
+  opaque
+  i == letters_of(text).size
+    or 0 <= i < letters_of(text).size and rank(text, offset_of(text, i)) == i
+}
+
+pub proof fn rank_starts_char(text: [u8], at: Int) {
+  require 0 <= at <= text.size
+  claim starts_char(text, rank(text, at))
+
+  ranks_are_ordered(text, at, at)
+  if rank(text, at) < letters_of(text).size {
+    spec offset = offset_of(text, rank(text, at))
+    letter_has_offset(text, rank(text, at))
+    ranks_are_ordered(text, at, offset)
+    ranks_are_ordered(text, at, offset + 1)
+  }
+}
+
+pub proof fn neighbours(text: [u8], i: Int) {
+  require 0 < i < letters_of(text).size
+  claim starts_char(text, i) == (offset_of(text, i - 1) != offset_of(text, i))
+
+  letter_has_offset(text, i - 1)
+  letter_has_offset(text, i)
+  if rank(text, offset_of(text, i)) < i { offset_is(text, i - 1, offset_of(text, i)) }
+}
+
+// Where the character that spells the letter `i` ends.
+pub spec fn end_of(text: [u8], i: Int) -> Int {
+  offset_of(text, i) + char_size(text, offset_of(text, i))
+}
+
+pub proof fn first_letter(text: [u8], start: Int) {
+  require starts_letter(text, start)
+  claim offset_of(text, rank(text, start)) == start, rank(text, start) < letters_of(text).size
+
+  rank_steps(text, start)
+  offset_is(text, rank(text, start), start)
+}
+
+pub proof fn last_letter(text: [u8], end: Int) {
+  require ends_letter(text, end)
+  claim 0 < rank(text, end) <= letters_of(text).size, end_of(text, rank(text, end) - 1) == end
+
+  spec start = char_start(text, end - 1)
+  whole_char(text, end - 1)
+  letter_at(text, start)
+  offset_is(text, rank(text, end) - 1, start)
+}
+
+// The letters `first..end` are whole characters, and so have a span of bytes.
+pub proof fn letters_have_span(text: [u8], answer: [Letter], first: Int, end: Int) {
+  require 0 <= first < end <= letters_of(text).size, end == first + answer.size
+  require starts_char(text, first), starts_char(text, end)
+  require is_permutation(spelled(text)[first..end], answer)
+  claim is_anagram(text, answer, offset_of(text, first), end_of(text, end - 1))
+  claim rank(text, offset_of(text, first)) == first
+
+  spec last = offset_of(text, end - 1)
+  letter_has_offset(text, first)
+  letter_has_offset(text, end - 1)
+  letter_at(text, last)
+  prove rank(text, offset_of(text, first)) == first
+  if rank(text, last + 1) > end { offset_is(text, end, last) }
+  prove rank(text, end_of(text, end - 1)) == end
+  ranks_are_ordered(text, offset_of(text, first), end_of(text, end - 1))
+}
+
+// Between characters, an offset is before a letter's end just when its rank is.
+pub proof fn before_end_of_letter(text: [u8], at: Int, end: Int) {
+  require is_between_chars(text, at), ends_letter(text, end)
+  claim (at < end) == (rank(text, at) < rank(text, end))
+
+  spec start = char_start(text, end - 1)
+  whole_char(text, end - 1)
+  letter_at(text, start)
+  ranks_are_ordered(text, at, start)
+  ranks_are_ordered(text, at, end)
+}
+
+pub proof fn after_start_of_letter(text: [u8], at: Int, start: Int) {
+  require 0 <= at <= text.size, starts_letter(text, start)
+  claim (start < at) == (rank(text, start) < rank(text, at))
+
+  rank_steps(text, start)
+  ranks_are_ordered(text, at, start)
+  ranks_are_ordered(text, at, start + 1)
+}
+
+pub proof fn anagram_has_only_the_answer(
+  text: [u8],
+  answer: [Letter],
+  start: Int,
+  end: Int,
+  at: Int,
+) {
+  require is_anagram(text, answer, start, end), start <= at < end
+  claim every letter in spelling_around(text, at) { answer.has(letter) }
+
+  spec char = char_start(text, at)
+  spec window = spelled(text)[rank(text, start)..rank(text, end)]
+  whole_char(text, at)
+  if is_letter(text, at) {
+    letter_at(text, char)
+    ranks_are_ordered(text, start, char)
+    ranks_are_ordered(text, char + 1, end)
+    prove is_permutation(window, answer)
+    prove every k, letter in spelling_around(text, at) { answer.has(letter) } by {
+      prove spelled(text)[rank(text, char) + k] == letter
+      prove window[rank(text, char) - rank(text, start) + k] == letter
+      prove window.has(letter)
+    }
+  }
+}
+
+pub proof fn anagram_has_all_the_answer(
+  text: [u8],
+  answer: [Letter],
+  start: Int,
+  end: Int,
+  letter: Letter,
+) {
+  require is_anagram(text, answer, start, end), answer.has(letter)
+  claim any at in start..end { spelling_around(text, at).has(letter) }
+
+  spec window = spelled(text)[rank(text, start)..rank(text, end)]
+  prove is_permutation(window, answer)
+  prove window.has(letter)
+  if window.find(letter) is some(k) {
+    spec i = rank(text, start) + k
+    spec at = offset_of(text, i)
+    letter_has_offset(text, i)
+    letter_at(text, at)
+    ranks_are_ordered(text, start, at + 1)
+    ranks_are_ordered(text, end, at)
+    prove spelled(text)[i] == letter
+    prove spelling_around(text, at)[i - rank(text, at)] == letter
+    prove start <= at < end and spelling_around(text, at).has(letter)
+  }
 }

@@ -332,3 +332,169 @@ proof fn all_settled(survey: Survey, text: [u8], interest: Interest, done: Int) 
     survey.is_settled_at(text, interest, done, at) and survey.is_right_at(text, interest, at)
   }
 }
+
+pub proof fn bits_at(survey: Survey, text: [u8], at: Int) {
+  require survey.is_of(text), -1000 <= at <= 1 << 60
+  claim survey.letters.bit(at) == is_letter(text, at)
+  claim survey.trailing.bit(at) == (char_start(text, at) != at)
+  claim survey.breaks.bit(at) == (text.get(at) == '\n')
+  claim if is_letter(text, at) and not survey.odd.bit(at) { text[at] < 0x80 }
+  claim survey.is_right_at(text, survey.interest, at)
+
+  prove survey.is_right_at(text, survey.interest, at) and survey.odd.bit(at) == is_odd(text, at)
+
+  if 0 <= at < text.size and text[at] >= 0x80 and not is_odd(text, at) {
+    mark_is_no_letter(
+      text,
+      if is_mark(text, at) { at } else if is_mark(text, at - 1) { at - 1 } else { at - 2 },
+    )
+  }
+}
+
+pub proof fn letter_bits(survey: Survey, text: [u8]) {
+  require survey.is_of(text), text.size <= 1 << 48
+  claim every at in -64..text.size + 256 { survey.letters.bit(at) == is_letter(text, at) } by {
+    bits_at(survey, text, at)
+  }
+
+  claim survey.letters.blocks == text.size / 64 + 1
+}
+
+// Where nothing is odd, each bit is a letter.
+pub proof fn plain_letters_count(survey: Survey, text: [u8], start: Size, end: Size) {
+  require survey.is_of(text), start <= end <= text.size, survey.odd.is_clear(start, end)
+  decreases end - start
+  claim survey.letters.bits_in(start, end) == reading.rank(text, end) - reading.rank(text, start)
+
+  if start < end {
+    plain_letters_count(survey, text, start, end - 1)
+    bits.counts_add_up(survey.letters, start, end - 1, end)
+    bits_at(survey, text, end - 1)
+    reading.rank_steps(text, end - 1)
+    if is_letter(text, end - 1) { reading.ascii_byte(text, end - 1) }
+  }
+}
+
+// So counting bits back from `end` goes back by that many letters.
+pub proof fn counts_back(survey: Survey, text: [u8], end: Size, count: Int) {
+  spec letters = survey.letters.before(end)
+
+  require survey.is_of(text), end <= text.size, end / 64 + 1 < survey.letters.words.size
+  require survey.odd.is_clear(end - 64, end), 1 <= count <= letters.count_ones()
+
+  spec start = end - bits.top_bits_holding(letters, count)
+  claim end - 64 <= start < end, reading.starts_letter(text, start)
+  claim reading.rank(text, end) - reading.rank(text, start) == count
+  claim reading.rank(text, start + 1) == reading.rank(text, start) + 1
+
+  prove has_bit(letters, start - end + 64) and survey.letters.bit(start)
+  bits_at(survey, text, start)
+  reading.ascii_byte(text, start)
+  reading.rank_steps(text, start)
+  bits.ones_are_bits(survey.letters, end - 64, letters, start - end + 64, 64)
+  plain_letters_count(survey, text, start, end)
+}
+
+// The bytes that a phrase takes, if no character spells more letters than it has bytes, or than
+// twice.
+pub spec fn Survey.has_room(self, letters: Int, bytes: Int) -> Bool {
+  letters <= if @has_crowded_bytes { 2 * bytes } else { bytes }
+}
+
+proof fn letters_take_room(survey: Survey, text: [u8], start: Size, end: Size) {
+  require survey.is_of(text), start <= end
+  require reading.is_between_chars(text, start), reading.is_between_chars(text, end)
+  decreases end - start
+  claim survey.has_room(reading.rank(text, end) - reading.rank(text, start), end - start)
+
+  if start < end {
+    spec next = start + char_size(text, start)
+    reading.whole_char(text, start)
+    bits_at(survey, text, start)
+    if is_letter(text, start) {
+      reading.letter_at(text, start)
+    } else {
+      reading.no_letter_starts(text, start, next)
+    }
+
+    prove survey.has_room(reading.rank(text, next) - reading.rank(text, start), next - start)
+    letters_take_room(survey, text, next, end)
+  }
+}
+
+// What the survey shows wherever there's a lone anagram, which is all that the sieve goes by.
+pub spec fn Survey.could_be_phrase(self, size: Int, start: Int, end: Int) -> Bool {
+  0 <= start < end
+    and @letters.bit(end - 1)
+    and not @letters.bit(start - 1)
+    and not @letters.bit(end)
+    and @has_room(size, end - start)
+    and (every at in start..end { not (@unwanted.bit(at) and @letters.bit(at)) })
+    and @has_rare(@rare.0, start, end)
+    and @has_rare(@rare.1, start, end)
+    and @has_rare(@rare.2, start, end)
+}
+
+pub spec fn Survey.has_rare(self, rare: Bits, start: Int, end: Int) -> Bool {
+  opaque
+  any at in start..end { rare.bit(at) and @letters.bit(at) }
+}
+
+pub proof fn anagram_shows(survey: Survey, text: [u8], answer: [Letter], start: Size, end: Size) {
+  require survey.is_of(text),
+    survey.is_for(answer),
+    reading.is_lone_anagram(text, answer, start, end)
+  claim survey.could_be_phrase(answer.size, start, end)
+
+  bits_at(survey, text, start - 1)
+  bits_at(survey, text, end - 1)
+  bits_at(survey, text, end)
+  letters_take_room(survey, text, start, end)
+  prove not answer.has(foreign)
+  prove every at in start..end { not (survey.unwanted.bit(at) and survey.letters.bit(at)) } by {
+    bits_at(survey, text, at)
+    reading.anagram_has_only_the_answer(text, answer, start, end, at)
+    prove not survey.interest.flags_any(spelling_around(text, at), unwanted_flag)
+  }
+
+  rare_letter_shows(survey, text, answer, start, end, 0)
+  rare_letter_shows(survey, text, answer, start, end, 1)
+  rare_letter_shows(survey, text, answer, start, end, 2)
+}
+
+proof fn rare_letter_shows(
+  survey: Survey,
+  text: [u8],
+  answer: [Letter],
+  start: Size,
+  end: Size,
+  rank: Int,
+) {
+  require survey.is_of(text), survey.is_for(answer), reading.is_anagram(text, answer, start, end)
+  require 0 <= rank < 3
+
+  spec rare = if rank == 0 {
+    survey.rare.0
+  } else if rank == 1 {
+    survey.rare.1
+  } else {
+    survey.rare.2
+  }
+
+  claim survey.has_rare(rare, start, end)
+
+  prove not answer.has(foreign)
+  prove any letter in answer { survey.interest.flags_letter(letter, rare_flags[rank]) }
+  if answer.first_where(each => survey.interest.flags_letter(each, rare_flags[rank]))
+      is some(letter) {
+    reading.anagram_has_all_the_answer(text, answer, start, end, letter)
+    prove every at in start..end {
+      if spelling_around(text, at).has(letter) { rare.bit(at) and survey.letters.bit(at) }
+    } by {
+      bits_at(survey, text, at)
+      reading.anagram_has_only_the_answer(text, answer, start, end, at)
+      prove survey.interest.flags_any(spelling_around(text, at), rare_flags[rank])
+      prove is_letter(text, at) and not spelling_around(text, at).has(foreign)
+    }
+  }
+}

@@ -5,13 +5,16 @@
 // answer's rarest letters have all come since the last one. That rules out nearly all of a novel.
 // It never decides that something is an anagram, which is left to the window.
 
-part proofs/sieve
+part proofs/ends, proofs/row
 
 import masks
 import ./alphabet
 import ./bits { Bits, block_bytes }
 import ./packing { Letter, Packing, foreign }
-import ./survey { Survey }
+import ./reading { is_anagram, is_between_chars, is_lone_anagram, rank }
+import ./survey {
+  Survey, anagram_shows, bits_at, counts_back, gap_has_no_letters, letter_bits, plain_letters_count,
+}
 
 // The bytes `start..end` of a text.
 pub data Span { start: Size, end: Size }
@@ -19,7 +22,7 @@ pub data Span { start: Size, end: Size }
 type Shift = Int where 0 <= it <= 16
 
 pub type Sieve {
-  packing: Packing,
+  pub readonly packing: Packing,
 
   // The rest is kept only for its room.
   ends: Bits = Bits {},
@@ -56,18 +59,64 @@ pub fn Sieve.anagrams(
   done: Size,
   limit: Size,
 ) -> List<Span> {
+  require text.size < nowhere
+  spec answer = old @packing.answer
+  proved require survey.is_of(text), survey.is_for(answer)
+  proved require is_between_chars(text, done), is_between_chars(text, limit)
+  claim are_anagrams(result, text, answer, done, limit)
+  claim has_every_lone_anagram(result, text, answer, done, limit)
+
   @mark_ends(survey)
-  @gather(text, survey, done, limit)
+  proof marks_every_end(@ends, survey, text, answer)
+  row = @gather(text, survey, done, limit)
 
   var spans = List<Span>()
-  for first in @packing.anagram_starts(@row) {
+  firsts = @packing.anagram_starts(@row)
+  proof are_the_windows(firsts, @packing, @row)
+  for i, first in firsts {
+    invariant has_spans_for(spans, text, answer, row.ranks, firsts, i, done, limit)
+
     last = first + @packing.answer.size - 1
     cuts_ligature = @offsets[first - 1] == @offsets[first] or @offsets[last] == @offsets[last + 1]
     end = Int(@offsets[last]) + alphabet.char_at(text, @offsets[last]).1
+    spec earlier = spans
     if end > done and not cuts_ligature { spans.push(Span { start: @offsets[first], end }) }
+    proof takes_window(self, text, row.ranks, firsts, i, earlier, spans, done, limit)
   }
 
+  proof took_every_window(self, text, row.ranks, firsts, spans, done, limit)
   spans
+}
+
+// Each span is an anagram that ends after `done` and by `limit`, and starts after the one before.
+pub spec fn are_anagrams(
+  spans: [Span],
+  text: [u8],
+  answer: [Letter],
+  done: Int,
+  limit: Int,
+) -> Bool {
+  every j, span in spans {
+    is_anagram(text, answer, span.start, span.end)
+      and done < span.end <= limit
+      and every i in 0..j { spans[i].start < span.start }
+  }
+}
+
+pub spec fn has_every_lone_anagram(
+  spans: [Span],
+  text: [u8],
+  answer: [Letter],
+  done: Int,
+  limit: Int,
+) -> Bool {
+  every end in done + 1..limit + 1 {
+    every start in 0..end {
+      if is_lone_anagram(text, answer, start, end) {
+        any span in spans { span.start == start and span.end == end }
+      }
+    }
+  }
 }
 
 // Sets a bit just after each word that a phrase could end with.
@@ -133,43 +182,110 @@ inline fn ends_in(letters: u64, unwanted: u64, rare: [u64; 3], shifts: [Shift; 5
 }
 
 // Makes a row of the letters that lead up to each possible end.
-fn Sieve.gather(edit self, text: [u8], survey: Survey, done: Size, limit: Size) {
+fn Sieve.gather(edit self, text: [u8], survey: Survey, done: Size, limit: Size) -> ProofOnly<Row> {
+  spec answer = old @packing.answer
+  spec marked = old @ends
+  proved require survey.is_of(text), survey.is_for(answer), limit <= text.size
+  proved require has_every_end(marked, text, answer)
+  claim @is_finished_row(text, result.ranks, done, limit)
+
   @row.clear()
   @offsets.clear()
   @add_parting()
   @ends.list_busy_blocks(edit @busy_blocks)
 
   var gathered: Size = 0
+  spec busy = @busy_blocks
+  spec var row = Row {}
+  spec var from = 0
+  proof row_starts(self, text, done, limit)
   for i in 0..@busy_blocks.size {
+    invariant spells(@row, @offsets, text, row.ranks) and row.gathered == gathered
+    invariant row.is_on_track(text, answer, done, limit, from)
+    invariant from == if i == 0 { 0 } else { 64 * busy[i - 1] + 64 }
+
     block = @busy_blocks[i]
     var ends = @ends.words[block + 1]
+    proof {
+      bits.clear_between_busy(marked, busy, i)
+      bits.bits_of_block(marked, block)
+      passes_clear(row, marked, text, answer, done, limit, from, 64 * block)
+    }
+
+    spec from = 64 * block
     while ends != 0 {
+      invariant spells(@row, @offsets, text, row.ranks) and row.gathered == gathered
+      invariant row.is_on_track(text, answer, done, limit, from)
+      invariant marked.are_left(ends, 64 * block, from, 64 * block + 64)
+
+      proof bits.next_left(marked, ends, 64 * block, from, 64 * block + 64)
       end = block * block_bytes + masks.first_set_bit(ends)
       ends = masks.clear_first_set_bit(ends)
+      proof passes_clear(row, marked, text, answer, done, limit, from, end)
+      proof passes_end(row, text, answer, done, limit, end)
+      spec from = end + 1
       if end <= done or end > limit { continue }
 
-      start = @earliest_start(survey, gathered, end) else continue
+      start = @earliest_start(survey, gathered, end, proof_only(text)) else continue
       if start > gathered { @add_parting() }
+      spec parted = self
       @add_letters(text, survey, start, end)
+      proof takes_stretch(row, text, answer, done, limit, start, end)
+      proof spells_stretch(parted, self, row, text, start, end)
+      spec row = row.with_stretch(text, start, end)
       gathered = end
     }
+
+    proof bits.none_left(marked, 64 * block, from, 64 * block + 64)
+    proof passes_clear(row, marked, text, answer, done, limit, from, 64 * block + 64)
+    spec from = 64 * block + 64
   }
 
+  proof bits.clear_between_busy(marked, busy, busy.size)
+  proof passes_clear(row, marked, text, answer, done, limit, from, max(from, 64 * marked.blocks))
+  proof row_ends(row, text, answer, done, limit, max(from, 64 * marked.blocks))
   @add_parting()
+  proof_only(Row { ..row, ranks: row.ranks + [parting] })
 }
 
 // Where a phrase that ends at `end` could start, though not before `floor`, or none if it can't.
-inline fn Sieve.earliest_start(self, survey: Survey, floor: Size, end: Size) -> Size? {
+inline fn Sieve.earliest_start(
+  self,
+  survey: Survey,
+  floor: Size,
+  end: Size,
+  text: ProofOnly<[u8]>,
+) -> Size? {
+  proved require survey.is_of(text),
+    survey.is_for(@packing.answer),
+    floor <= end <= text.size <= 1 << 48
+  claim if result is some(start) {
+    floor <= start <= end and is_early_enough(text, @packing.answer, floor, start, end)
+  } else {
+    is_no_end(text, @packing.answer, end)
+  }
+
   size = @packing.answer.size
   letters = survey.letters.before(end)
   if letters.count_ones() <= size or survey.odd.before(end) != 0 {
-    return survey.after_last_unwanted(floor, end)
+    start = survey.after_last_unwanted(floor, end)
+    proof starts_after_unwanted(survey, text, @packing.answer, floor, start, end)
+    return start
   }
 
   // Each bit is a letter, so count back to the first. It has to start a run of wanted ones.
   back = bits.top_bits_holding(letters, size)
   fits = ((letters >> (63 - back)) & 1 == 0)
     & ((letters & survey.unwanted.before(end)) >> (64 - back) == 0)
+  proof {
+    bits.none_left(survey.odd, end - 64, end - 64, end)
+    counts_back(survey, text, end, size)
+    starts_by_counting(text, @packing.answer, floor, end - back, end)
+    if not fits {
+      misfits(survey, text, @packing.answer, letters, survey.unwanted.before(end), back, end)
+    }
+  }
+
   if fits { max(end - back, floor) } else { none }
 }
 
@@ -185,41 +301,96 @@ const ascii_letters: List<Letter> = List.filled_by(0x80, code => {
 })
 
 inline fn Sieve.add_letters(edit self, text: [u8], survey: Survey, start: Size, end: Size) {
+  proved require survey.is_of(text), start <= end <= text.size, @row.size == @offsets.size
+  claim @has_added(old self, text, start, end)
+
+  proof adds_nothing(self, text, start)
   for from in start..end by 63 {
+    invariant @has_added(old self, text, start, min(from, end))
+
     size = min(end - from, 63)
     var letters = bits.lowest(survey.letters.from(from), size)
     if bits.lowest(survey.odd.from(from), size) == 0 {
-      @add_ascii(text, from, letters)
+      proof bits.none_left(survey.odd, from, from, from + size)
+      spec was = self
+      @add_ascii(text, from, letters, proof_only(survey), proof_only(from + size))
+      proof adds_more(old self, was, self, text, start, from, from + size)
       continue
     }
 
+    spec var next = from
     while letters != 0 {
+      invariant @has_added(old self, text, start, next)
+      invariant survey.letters.are_left(letters, from, next, from + size)
+
+      proof bits.next_left(survey.letters, letters, from, next, from + size)
       at = from + masks.first_set_bit(letters)
       letters = masks.clear_first_set_bit(letters)
+      proof bits_at(survey, text, at)
+      proof passes_gap(old self, self, survey, text, start, next, at)
+      spec was = self
       if not survey.trailing.has(at) { @add_char(text, at) }
+      proof if survey.trailing.bit(at) { adds_nothing(self, text, at) }
+      proof adds_more(old self, was, self, text, start, at, at + 1)
+      spec next = at + 1
     }
+
+    proof bits.none_left(survey.letters, from, next, from + size)
+    proof passes_gap(old self, self, survey, text, start, next, from + size)
   }
 }
 
 // `letters` has a bit for each byte to add, counting from the offset `from`.
-inline fn Sieve.add_ascii(edit self, text: [u8], from: Size, letters: u64) {
+inline fn Sieve.add_ascii(
+  edit self,
+  text: [u8],
+  from: Size,
+  letters: u64,
+  survey: ProofOnly<Survey>,
+  end: ProofOnly<Size>,
+) {
+  proved require survey.is_of(text), end <= text.size, @row.size == @offsets.size
+  proved require survey.letters.are_left(letters, from, from, end), survey.odd.is_clear(from, end)
+  claim @has_added(old self, text, from, end)
+
+  proof bits.word_counts(survey.letters, from, end - from, letters)
+  proof plain_letters_count(survey, text, from, end)
   (size, count) = (@row.size, letters.count_ones())
   @row.grow_by(count, foreign)
   @offsets.grow_by(count, nowhere)
   edit row = @row[size..size + count]
   edit offsets = @offsets[size..size + count]
   var rest = letters
+  spec var next = from
   for i in 0..count {
+    invariant survey.letters.are_left(rest, from, next, end)
+      and rank(text, next) == rank(text, from) + i
+    invariant every done in 0..i {
+      is_entry(text, rank(text, from) + done, row[done], offsets[done])
+    }
+
+    proof next_ascii(survey, text, rest, from, next, end)
     at = from + masks.first_set_bit(rest)
     rest = masks.clear_first_set_bit(rest)
+    spec next = at + 1
     (row[i], offsets[i]) = (ascii_letters[text[at]], u32(at))
   }
 }
 
 fn Sieve.add_char(edit self, text: [u8], at: Size) {
+  proved require reading.starts_letter(text, at), @row.size == @offsets.size
+  claim @has_added(old self, text, at, at + 1)
+
+  proof reading.decodes(text, at)
+  proof char_entries(text, at)
   match alphabet.role(alphabet.char_at(text, at).0) {
     :letter(letter) => @add(letter, u32(at))
-    :ligature(letters) => for letter in letters { @add(letter, u32(at)) }
+    :ligature(letters) => for i, letter in letters {
+      invariant @row == old @row + letters[..i] and @offsets.size == @row.size
+      invariant every j in 0..@offsets.size { @offsets[j] == ((old @offsets).get(j) else u32(at)) }
+
+      @add(letter, u32(at))
+    }
     :apostrophe | :invisible | :space | :punctuation => panic("the survey found a letter here")
   }
 }

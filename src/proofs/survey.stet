@@ -360,6 +360,16 @@ pub proof fn letter_bits(survey: Survey, text: [u8]) {
   claim survey.letters.blocks == text.size / 64 + 1
 }
 
+pub proof fn gap_has_no_letters(survey: Survey, text: [u8], start: Size, end: Size) {
+  require survey.is_of(text), start <= end <= text.size, survey.letters.is_clear(start, end)
+  claim reading.rank(text, start) == reading.rank(text, end)
+  claim every at in start..end { not is_letter(text, at) }
+
+  prove every at in start..end { not is_letter(text, at) } by { bits_at(survey, text, at) }
+
+  reading.no_letter_starts(text, start, end)
+}
+
 // Where nothing is odd, each bit is a letter.
 pub proof fn plain_letters_count(survey: Survey, text: [u8], start: Size, end: Size) {
   require survey.is_of(text), start <= end <= text.size, survey.odd.is_clear(start, end)

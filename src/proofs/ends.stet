@@ -1,4 +1,4 @@
-// Why the sieve drops no anagram that could be a find, and makes none up.
+// Why the sieve marks the end of every anagram that could be a find.
 
 part of sieve
 
@@ -307,5 +307,36 @@ proof fn joins_halves(early: u64, late: u64) {
   claim every k in 0..64 {
     has_bit((early >> 32) | (late & 0xffff_ffff_0000_0000), k)
       == if k < 32 { has_bit(early, k + 32) } else { has_bit(late, k) }
+  }
+}
+
+spec fn has_every_end(ends: Bits, text: [u8], answer: [Letter]) -> Bool {
+  opaque
+
+  claim if result { ends.blocks == text.size / 64 + 1 }
+
+  ends.blocks == text.size / 64 + 1
+    and every end in 0..text.size + 1 { ends.bit(end) or is_no_end(text, answer, end) }
+}
+
+spec fn is_no_end(text: [u8], answer: [Letter], end: Int) -> Bool {
+  every start in 0..end { not is_lone_anagram(text, answer, start, end) }
+}
+
+proof fn marks_every_end(ends: Bits, survey: Survey, text: [u8], answer: [Letter]) {
+  require survey.is_of(text), survey.is_for(answer), text.size <= 1 << 48
+  require ends.blocks == survey.letters.blocks, keeps_ends(ends, survey, answer.size, ends.blocks)
+  claim has_every_end(ends, text, answer)
+
+  letter_bits(survey, text)
+  prove every end in 0..text.size + 1 {
+    every start in 0..end {
+      if is_lone_anagram(text, answer, start, end) { ends.bit(end) }
+    }
+  } by {
+    anagram_shows(survey, text, answer, start, end)
+    bits.bits_of_block(ends, end / 64)
+    prove word_keeps_ends(ends.words[end / 64 + 1], survey, answer.size, end / 64)
+    prove has_bit(ends.words[end / 64 + 1], end - 64 * (end / 64))
   }
 }

@@ -1,9 +1,12 @@
 // The part of a book that the search has in hand: its bytes, their survey, and their places.
 
+part proofs/passage
+
 import ./alphabet { Role }
 import ./bits
 import ./place { Place }
-import ./survey { Interest, Survey }
+import ./reading { char_start, is_between_chars, is_letter, is_parted, rank, starts_letter }
+import ./survey { Interest, Survey, bits_at, counts_back, gap_has_no_letters }
 
 // The most characters that are quoted from one letter up to the next.
 pub const max_piece_chars = 24
@@ -41,6 +44,14 @@ pub fn Passage.clear(edit self) {
 
 pub inline fn Passage.text(self) -> [u8] { @buffer[..@size] }
 
+// The same, for claims.
+pub spec fn Passage.bytes(self) -> [u8] { @buffer[..min(@size, @buffer.size)] }
+
+// Whether the passage can be asked about its text.
+pub spec fn Passage.is_surveyed(self) -> Bool {
+  @size <= @buffer.size and @survey.is_of(@bytes()) and @survey.interest == @interest
+}
+
 // Takes the book's next bytes, which may end anywhere.
 pub fn Passage.add(edit self, bytes: [u8]) {
   @buffer.grow_to(@filled + bytes.size, 0)
@@ -70,8 +81,19 @@ fn Passage.take_in(edit self, size: Size) {
 
 // Where the character that ends at this offset starts.
 pub inline fn Passage.char_before(self, end: Size) -> Size {
+  claim if @is_surveyed() and 0 < end <= @size { result == char_start(@bytes(), end - 1) }
+
   var start = end - 1
-  while @survey.trailing.has(start) { start -= 1 }
+  while @survey.trailing.has(start) {
+    invariant if @is_surveyed() and 0 < end <= @size {
+      char_start(@bytes(), end - 1) <= start < end
+    }
+
+    proof if @is_surveyed() and 0 < end <= @size { in_char(@survey, @bytes(), start, end - 1) }
+    start -= 1
+  }
+
+  proof if @is_surveyed() and 0 < end <= @size { in_char(@survey, @bytes(), start, end - 1) }
   start
 }
 
@@ -79,7 +101,23 @@ inline fn Passage.role_at(self, at: Size) -> Role { alphabet.role(alphabet.char_
 
 // The first letter from this offset on, or the end of the text.
 pub inline fn Passage.next_letter(self, from: Size) -> Size {
-  @survey.letters.next_set(from, @size)
+  claim if @is_surveyed() and is_between_chars(@bytes(), from) {
+    is_next_letter(@bytes(), from, result)
+  }
+
+  next = @survey.letters.next_set(from, @size)
+  proof if @is_surveyed() and is_between_chars(@bytes(), from) {
+    finds_next_letter(@survey, @bytes(), from, next)
+  }
+
+  next
+}
+
+pub spec fn is_next_letter(text: [u8], from: Int, next: Int) -> Bool {
+  from <= next <= text.size
+    and (next == text.size or starts_letter(text, next))
+    and rank(text, next) == rank(text, from)
+    and every at in from..next { not is_letter(text, at) }
 }
 
 // The letter after the one at this offset, or the end of the text.
@@ -88,35 +126,75 @@ pub fn Passage.letter_after(self, letter: Size) -> Size {
 }
 
 pub inline fn Passage.letter_before(self, end: Size) -> Size? {
+  claim if @is_surveyed() and is_between_chars(@bytes(), end) {
+    if result is some(letter) {
+      starts_letter(@bytes(), letter)
+        and letter < end
+        and rank(@bytes(), letter + 1) == rank(@bytes(), end)
+    } else {
+      rank(@bytes(), end) == 0
+    }
+  }
+
   after = @survey.letters.after_last_set(0, end)
+  proof if @is_surveyed() and is_between_chars(@bytes(), end) {
+    finds_last_letter(@survey, @bytes(), after, end)
+  }
+
   if after == 0 { none } else { @char_before(after) }
 }
 
 // How many letters the letter or ligature at this offset spells.
 pub inline fn Passage.letters_in(self, at: Size) -> Size {
+  claim if @is_surveyed() and starts_letter(@bytes(), at) {
+    result == rank(@bytes(), at + 1) - rank(@bytes(), at) > 0
+  }
+
+  proof if @is_surveyed() and starts_letter(@bytes(), at) { letters_of_char(@bytes(), at) }
   if @buffer[at] >= 0x80 and @role_at(at) is :ligature(letters) { letters.size } else { 1 }
 }
 
 // Goes back from `end` by at least `count` letters, or to the first. Returns where it stops, and
 // how many letters it passed.
 pub fn Passage.back(self, end: Size, count: Size) -> (Size, Size) {
+  spec text = @bytes()
+  proved require @is_surveyed(), is_between_chars(text, end), count > 0
+  claim has_gone_back(text, end, count, result.0, result.1)
+  claim result.1 >= count or rank(text, result.0) == 0
+
   var at = end, passed: Size = 0
   while passed < count and @letter_before(at) is some(letter) {
+    invariant has_gone_back(text, end, count, at, passed)
+
     (at, passed) = (letter, passed + @letters_in(letter))
 
     // Where nothing is odd, each bit is a letter.
     letters = @survey.letters.before(at)
     if passed >= count or letters == 0 or @survey.odd.before(at) != 0 { continue }
     more = min(letters.count_ones(), count - passed)
+    proof bits.none_left(@survey.odd, at - 64, at - 64, at)
+    proof counts_back(@survey, text, at, more)
     (at, passed) = (at - bits.top_bits_holding(letters, more), passed + more)
   }
 
   (at, passed)
 }
 
+// Whether `at` is so many letters before `end`, and is a letter that it took to pass `count`.
+pub spec fn has_gone_back(text: [u8], end: Int, count: Int, at: Int, passed: Int) -> Bool {
+  passed == rank(text, end) - rank(text, at)
+    and (at == end
+      or at < end and starts_letter(text, at) and rank(text, end) - rank(text, at + 1) < count)
+}
+
 // Whether a word starts or ends just before the letter at this offset. The passage's two ends
 // count, which is only right if they're the book's too.
 pub inline fn Passage.is_boundary(self, letter: Size) -> Bool {
+  claim if @is_surveyed() and is_between_chars(@bytes(), letter) {
+    result == (letter == @size or is_parted(@bytes(), letter))
+  }
+
+  proof if @is_surveyed() and is_between_chars(@bytes(), letter) { parts_at_once(@bytes(), letter) }
   letter == 0 or letter == @size or is_parting[@buffer[letter - 1]] or @starts_word(letter)
 }
 
@@ -126,9 +204,26 @@ const is_parting: List<Bool> = List.filled_by(256, code => {
 })
 
 fn Passage.starts_word(self, letter: Size) -> Bool {
+  spec text = @bytes()
+  spec is_fair = @is_surveyed() and is_between_chars(text, letter)
+  claim if is_fair { result == is_parted(text, letter) }
+
   var at = letter, has_apostrophe = false
+  proof reading.reading_ends(text)
   while at > 0 {
+    invariant if is_fair {
+      is_between_chars(text, at)
+        and is_parted(text, letter)
+          == if has_apostrophe {
+            reading.reading_to(text, at).joint is not :letter
+          } else {
+            is_parted(text, at)
+          }
+    }
+
+    proof if is_fair { reading.reads_char_before(text, at) }
     at = @char_before(at)
+    proof if is_fair { reading.decodes(text, at) }
     match @role_at(at) {
       :letter(_) | :ligature(_) => return false
       :space | :punctuation => return true

@@ -85,7 +85,8 @@ pub type Survey {
   pub readonly trailing: Bits = Bits {},  // A character's bytes after its first.
   pub readonly odd: Bits = Bits {},
   odd_blocks: List<Size> = [],
-  interest: ProofOnly<Interest> = proof_only(Interest { flags: [0; 32] }),  // What it was made for.
+  // What it was made for.
+  pub readonly interest: ProofOnly<Interest> = proof_only(Interest { flags: [0; 32] }),
 }
 
 // Whether every bit is right for this text, as src/reading.stet reads it.

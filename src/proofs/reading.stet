@@ -392,3 +392,86 @@ pub proof fn anagram_has_all_the_answer(
     prove start <= at < end and spelling_around(text, at).has(letter)
   }
 }
+
+// Whether a letter at this offset would start a word.
+pub spec fn is_parted(text: [u8], at: Int) -> Bool { reading_to(text, at).joint is :nothing }
+
+proof fn later_bytes_add_nothing(text: [u8], start: Int, end: Int) {
+  require 0 <= start <= end <= text.size, every at in start..end { char_start(text, at) != at }
+  decreases end - start
+  claim reading_to(text, start) == reading_to(text, end)
+
+  if start < end {
+    later_bytes_add_nothing(text, start, end - 1)
+    reads_on(text, end - 1)
+  }
+}
+
+pub proof fn reads_char_before(text: [u8], end: Int) {
+  require is_between_chars(text, end), end > 0
+
+  spec start = char_start(text, end - 1)
+  claim is_between_chars(text, start), start + char_size(text, start) == end
+  claim reading_to(text, end) == reading_to(text, start).step(char_from(text, start))
+  claim is_letter(text, end - 1) == is_letter(text, start)
+  claim is_letter(text, start) == (reading_to(text, end).letters.size > rank(text, start))
+  claim if is_letter(text, start) { not is_parted(text, end) }
+
+  whole_char(text, end - 1)
+  reads_on(text, start)
+  later_bytes_add_nothing(text, start + 1, end)
+}
+
+// A find has no letter right next to it.
+pub proof fn find_is_lone(text: [u8], answer: [Letter], first: Int) {
+  require is_find(letters_of(text), answer, first)
+
+  spec start = offset_of(text, first)
+  spec end = end_of(text, first + answer.size - 1)
+  claim is_lone_anagram(text, answer, start, end), rank(text, start) == first
+
+  spec after = first + answer.size
+  prove 0 <= first < after <= letters_of(text).size
+  word_start(text, first)
+  if after < letters_of(text).size { word_start(text, after) }
+  spelled_part(text, first, after)
+  letters_have_span(text, answer, first, after)
+  if start > 0 { reads_char_before(text, start) }
+  if is_letter(text, end) {
+    first_letter(text, end)
+    reads_char_before(text, end)
+  }
+}
+
+proof fn word_start(text: [u8], i: Int) {
+  require 0 <= i < letters_of(text).size, letters_of(text)[i].starts_word
+  claim starts_char(text, i), is_parted(text, offset_of(text, i))
+
+  letter_has_offset(text, i)
+  letter_at(text, offset_of(text, i))
+}
+
+proof fn spelled_part(text: [u8], first: Int, end: Int) {
+  require 0 <= first <= end <= letters_of(text).size
+  claim letters_of(text)[first..end].map(each => each.letter) == spelled(text)[first..end]
+}
+
+// An anagram is a find just when a word starts with it, and another with the `next` letter.
+pub proof fn anagram_is_find(text: [u8], answer: [Letter], start: Int, end: Int, next: Int) {
+  require is_anagram(text, answer, start, end), rank(text, next) == rank(text, end)
+  require next == text.size or starts_letter(text, next)
+  claim is_find(letters_of(text), answer, rank(text, start))
+    == (is_parted(text, start) and (next == text.size or is_parted(text, next)))
+
+  reading_ends(text)
+  letter_at(text, start)
+  ranks_are_ordered(text, start + 1, end)
+  prove letters_of(text)[rank(text, start)].starts_word == is_parted(text, start)
+  if next < text.size {
+    letter_at(text, next)
+    prove letters_of(text)[rank(text, next)].starts_word == is_parted(text, next)
+  }
+
+  spelled_part(text, rank(text, start), rank(text, end))
+  prove is_permutation(spelled(text)[rank(text, start)..rank(text, end)], answer)
+}

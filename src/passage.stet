@@ -5,7 +5,9 @@ part proofs/passage
 import ./alphabet { Role }
 import ./bits
 import ./place { Place }
-import ./reading { char_start, is_between_chars, is_letter, is_parted, rank, starts_letter }
+import ./reading {
+  char_start, is_between_chars, is_gap, joint_in_gap, is_letter, is_parted, rank, starts_letter,
+}
 import ./survey { Interest, Survey, bits_at, counts_back, gap_has_no_letters }
 
 // The most characters that are quoted from one letter up to the next.
@@ -68,7 +70,31 @@ pub fn Passage.read_from<E>(edit self, read: fn(edit [u8]) -> Size fails E) {
 
 fn Passage.take_more(edit self, size: Size) {
   @filled += size
-  @take_in(@buffer[..@filled].trim_partial_char().size)
+  @take_in(whole_size(@buffer[..@filled]))
+}
+
+// How many of the bytes can be read yet. Any others start a character that more bytes could finish.
+fn whole_size(bytes: [u8]) -> Size {
+  claim reading.is_firm(bytes, result)
+  claim every at in result + 1..bytes.size + 1 { not reading.is_firm(bytes, at) }
+
+  match bytes {
+    [.., 0xc2..=0xf4] => bytes.size - 1
+    [.., lead, second] if lead >= 0xe0 and starts_utf8(lead, second) => bytes.size - 2
+    [.., lead, second, 0x80..=0xbf] if lead >= 0xf0 and starts_utf8(lead, second) => bytes.size - 3
+    else => bytes.size
+  }
+}
+
+// Whether a character of three or four bytes can start with these two.
+table starts_utf8(lead: u8, second: u8) -> Bool {
+  0xe0                       | 0xa0..=0xbf => true
+  0xe1..=0xec or 0xee..=0xef | 0x80..=0xbf => true
+  0xed                       | 0x80..=0x9f => true
+  0xf0                       | 0x90..=0xbf => true
+  0xf1..=0xf3                | 0x80..=0xbf => true
+  0xf4                       | 0x80..=0x8f => true
+  _                          | _           => false
 }
 
 // Says that the book has ended, so that no character is waiting for the rest of its bytes.
@@ -310,17 +336,41 @@ fn Passage.squeeze_from(edit self, first: Size, held: Size) -> Size {
 // Returns a short gap that's quoted as this one is, and parts words as it does, whatever follows.
 // It's never empty, or two Windows-1252 letters could run together into one character of UTF-8.
 fn squeezed(gap: [u8]) -> Text {
+  proved require is_gap(gap), gap.size > 0
+  claim is_gap(result.bytes), reading.is_sealed(result.bytes)
+  claim joint_in_gap(result.bytes, result.size) == joint_in_gap(gap, gap.size)
+
   var kept = "", tidier = Tidier {}, apostrophes = 0, parts_words = false, at: Size = 0
+  proof gaps_start_joined(gap, kept.bytes)
   while at < gap.size and not (tidier.is_cut_short() and parts_words) {
+    invariant is_between_chars(gap, at) and is_gap(kept.bytes)
+    invariant if at == 0 {
+      kept.size == 0 and not parts_words
+    } else {
+      reading.is_sealed(kept.bytes)
+    }
+
+    invariant joint_in_gap(kept.bytes, kept.size) == joint_in_gap(gap, at)
+    invariant is_joint(joint_in_gap(gap, at), apostrophes, parts_words)
+    invariant parts_words or not tidier.follows_space
+
+    proof reading.decodes(gap, at)
+    proof reading.joint_after_char(gap, at)
     (char, size) = alphabet.char_at(gap, at)
     role = alphabet.role(char)
     is_shown = not tidier.is_cut_short() and tidier.show(char, role) is not none
+    proof reading.gap_grows(kept.bytes, char)
+    proof reading.seals(kept.bytes, char)
+    prove role == reading.role_of(char)
     if at == 0 or is_shown or (not parts_words and role is not :invisible) { kept.push_char(char) }
     if role is :apostrophe { apostrophes += 1 }
     parts_words = parts_words or apostrophes > 1 or role is :space | :punctuation
+    spec after = at + size
     at = tidier.skip_spaces(gap, at + size)
+    proof if at > after { skips_spaces(gap, after, at) }
   }
 
+  proof reading.joint_stays(gap, at, gap.size)
   kept
 }
 

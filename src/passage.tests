@@ -29,3 +29,19 @@ test "a squeezed gap still parts words, even if what parts them is past the cut"
   expect squeezed("{hyphens}'{hyphens}'{hyphens}, ") == "{"\u{ad}".repeat(25)}''"
   expect squeezed(" \n\t*".repeat(100)) == "{" *".repeat(12)} "
 }
+
+test "a read's last bytes are held back just where std would trim them" {
+  edges: List<u8> = [
+    'a', 0x80, 0x8f, 0x90, 0x9f, 0xa0, 0xbf, 0xc1, 0xc2, 0xe0, 0xe2, 0xed, 0xf0, 0xf4, 0xf5,
+  ]
+  for a in edges {
+    for b in edges {
+      for c in edges {
+        for start in 0..=3 {
+          bytes = [a, b, c]
+          expect whole_size(bytes[start..]) == bytes[start..].trim_partial_char().size
+        }
+      }
+    }
+  }
+}

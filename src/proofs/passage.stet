@@ -69,3 +69,26 @@ proof fn parting_bytes(byte: u8) {
   require is_parting[byte]
   claim byte < 0x80, reading.role_of(Char(byte)) is :space | :punctuation
 }
+
+spec fn is_joint(joint: reading.Joint, apostrophes: Int, parts_words: Bool) -> Bool {
+  match joint {
+    :nothing => parts_words
+    :letter => not parts_words and apostrophes == 0
+    :apostrophe => not parts_words and apostrophes == 1
+  }
+}
+
+proof fn gaps_start_joined(gap: [u8], other: [u8]) {
+  claim joint_in_gap(gap, 0) is :letter, joint_in_gap(other, 0) is :letter, is_between_chars(gap, 0)
+
+  reading.text_ends_between_chars(gap)
+}
+
+proof fn skips_spaces(gap: [u8], start: Int, end: Int) {
+  require is_gap(gap), 0 <= start < end <= gap.size, gap[end - 1] < 0x80
+  require joint_in_gap(gap, start) is :nothing
+  claim is_between_chars(gap, end), joint_in_gap(gap, end) is :nothing
+
+  reading.ascii_stands_alone(gap, end - 1)
+  reading.joint_stays(gap, start, end)
+}

@@ -1,12 +1,13 @@
 // The part of a book that the search has in hand: its bytes, their survey, and their places.
 
-part proofs/passage
+part proofs/passage, proofs/history
 
 import ./alphabet { Role }
 import ./bits
 import ./place { Place }
 import ./reading {
-  char_start, is_between_chars, is_gap, joint_in_gap, is_letter, is_parted, rank, starts_letter,
+  BookLetter, Reading, Spot, char_start, is_firm, spot_of, is_between_chars, is_gap, joint_in_gap,
+  is_letter, is_parted, rank, starts_letter,
 }
 import ./survey { Interest, Survey, bits_at, counts_back, gap_has_no_letters }
 
@@ -21,7 +22,7 @@ const max_gap_bytes = 128
 const buffer_bytes = 1 << 16
 
 pub type Passage {
-  interest: Interest,
+  pub readonly interest: Interest,
   pub readonly survey: Survey,
   buffer: List<u8> = [],
   pub readonly size: Size = 0,  // How much of the buffer is text.
@@ -31,17 +32,40 @@ pub type Passage {
   // its words has a mark, and so does its end.
   marks: List<Mark> = [Mark {}],
   last_asked: Mark = Mark {},
+  history: ProofOnly<History> = proof_only(History {}),
 }
+
+// All the bytes that the passage has been given since the start of the book.
+pub spec fn Passage.book(self) -> [u8] { @history.settled + @unsettled() }
+
+// The letters of all but those bytes that are waiting for the rest of their character.
+pub spec fn Passage.book_letters(self) -> [BookLetter] { reading.letters_of(@history.settled) }
+
+// How many of those letters came before the passage's text.
+pub spec fn Passage.forgotten(self) -> Int { @history.state(0).letters.size }
+
+// Where in the book an offset in the text is.
+pub spec fn Passage.spot_at(self, offset: Int) -> Spot { @history.state(offset).spot }
 
 // An offset in the text, and its place in the book.
 type Mark { offset: Size = 0, place: Place = Place {} }
 
-pub fn Passage.new(interest: Interest) -> Passage { Passage { interest, survey: Survey.new() } }
+pub fn Passage.new(interest: Interest) -> Passage {
+  claim result.is_at_start(), result.interest == interest
+
+  passage = Passage { interest, survey: Survey.new() }
+  proof history_starts(passage)
+  passage
+}
 
 // Goes back to the start of a book, and keeps only the room.
 pub fn Passage.clear(edit self) {
+  claim @is_at_start()
+
   (@size, @filled) = (0, 0)
   (@marks, @last_asked) = ([Mark {}], Mark {})
+  @history = proof_only(History {})
+  proof history_starts(self)
 }
 
 pub inline fn Passage.text(self) -> [u8] { @buffer[..@size] }
@@ -56,20 +80,39 @@ pub spec fn Passage.is_surveyed(self) -> Bool {
 
 // Takes the book's next bytes, which may end anywhere.
 pub fn Passage.add(edit self, bytes: [u8]) {
+  proved require @is_open()
+  claim @is_open(), @has_grown_from(old self), @book() == (old self).book() + bytes
+
   @buffer.grow_to(@filled + bytes.size, 0)
   @buffer[@filled..@filled + bytes.size].copy_from(bytes)
+  prove @has_same_bytes(old self) and @buffer[@filled..@filled + bytes.size] == bytes
   @take_more(bytes.size)
 }
 
 // Does the same with no copy. `read` fills the start of some room, and returns how much it filled.
 pub fn Passage.read_from<E>(edit self, read: fn(edit [u8]) -> Size fails E) {
+  proved require @is_open()
+  claim if succeeds { @is_open() and @has_grown_from(old self) }
+
   @buffer.grow_to(max(buffer_bytes, 2 * @filled), 0)
   size = read(edit @buffer[@filled..])
+  prove @has_same_bytes(old self)
   @take_more(size)
 }
 
 fn Passage.take_more(edit self, size: Size) {
+  require @filled + size <= @buffer.size
+  spec more = (old @buffer)[old @filled..old @filled + size]
+  proved require @is_open()
+  claim @is_open(), @has_grown_from(old self), @book() == (old self).book() + more
+
   @filled += size
+  proof {
+    prove @taken() == (old self).taken() + more and @book() == (old self).book() + more
+    reading.firm_stays((old self).taken(), more, @size)
+    reading.firm_stays((old self).book(), more, @history.settled.size)
+  }
+
   @take_in(whole_size(@buffer[..@filled]))
 }
 
@@ -98,11 +141,27 @@ table starts_utf8(lead: u8, second: u8) -> Bool {
 }
 
 // Says that the book has ended, so that no character is waiting for the rest of its bytes.
-pub fn Passage.finish(edit self) { @take_in(@filled) }
+pub fn Passage.finish(edit self) {
+  proved require @is_open()
+  claim @has_grown_from(old self), @book() == (old self).book()
+  claim @book_letters() == reading.letters_of(@book())
+
+  @take_in(@filled)
+  prove @book() == @history.settled
+}
 
 fn Passage.take_in(edit self, size: Size) {
+  proved require @is_open(), @size <= size <= @filled
+  claim @has_grown_from(old self),
+    @book() == (old self).book(),
+    @size == size,
+    @filled == old @filled
+  claim if is_firm((old self).taken(), size) { @is_open() }
+
+  @history = proof_only(@history.with_bytes(@buffer[@size..size]))
   @size = size
   @survey.redo(@buffer[..size], @interest)
+  proof takes_in(old self, self)
 }
 
 // Where the character that ends at this offset starts.
@@ -265,6 +324,11 @@ fn Passage.starts_word(self, letter: Size) -> Bool {
 // The offset is a letter's, or the text's end. This counts on from the one that was last asked
 // about, so it's quickest to ask in the book's order.
 pub fn Passage.place(edit self, offset: Size) -> Place {
+  proved require @is_traced(), @is_surveyed(), offset <= @size
+  claim spot_of(result) == @spot_at(offset), @is_traced()
+  claim @is_like(old self)
+
+  proof marks_are_sorted(@history.states, @bytes(), @marks)
   last_mark = @marks[@marks.size - 1]
   mark = if last_mark.offset <= offset {
     last_mark
@@ -272,6 +336,7 @@ pub fn Passage.place(edit self, offset: Size) -> Place {
     @marks[@marks.partition_point(each => each.offset <= offset) - 1]
   }
 
+  prove @marks.has(mark) and mark.offset <= offset and has_no_mark(@marks, mark.offset, offset)
   from = if mark.offset < @last_asked.offset <= offset { @last_asked } else { mark }
   lines = @survey.breaks.count(from.offset, offset)
   (start, column) = if lines == 0 {
@@ -280,6 +345,7 @@ pub fn Passage.place(edit self, offset: Size) -> Place {
     (@survey.breaks.after_last_set(from.offset, offset), 1)
   }
 
+  proof counts_places(@history.states, @bytes(), @marks, @survey, from.offset, start, offset)
   chars = offset - start - @survey.trailing.count(start, offset)
   @last_asked = Mark {
     offset,
@@ -292,6 +358,9 @@ pub fn Passage.place(edit self, offset: Size) -> Place {
 // Forgets the text before the letter at `first`, and returns what becomes of the later letter's
 // offset `held`. The passage can't be asked anything more until it's added to or finished.
 pub fn Passage.keep_from(edit self, first: Size, held: Size) -> Size {
+  proved require @is_open(), @is_surveyed(), can_keep(@bytes(), first, held)
+  claim @has_kept(old self, first, held, result)
+
   if @size - first > max_gap_bytes or @marks[@marks.size - 1].offset > first {
     return @squeeze_from(first, held)
   }
@@ -301,35 +370,79 @@ pub fn Passage.keep_from(edit self, first: Size, held: Size) -> Size {
   @marks[0] = Mark { place }
   @last_asked = Mark {}
   @buffer.copy_items(first, 0, @filled - first)
-  (@size, @filled) = (0, @filled - first)
+  (@size, @filled) = (@size - first, @filled - first)
+  @history = proof_only(History { ..@history, states: @history.states[first..] })
+  prove @taken() == (old self).taken()[first..]
+  proof keeps_suffix(old self, self, first, held)
   held - first
 }
 
 // Does that where a gap may be too long, or has been squeezed already.
 fn Passage.squeeze_from(edit self, first: Size, held: Size) -> Size {
+  spec was = old self
+  proved require @is_open(), @is_surveyed(), can_keep(@bytes(), first, held)
+  claim @has_kept(was, first, held, result)
+
   var kept = List<u8>(), marks = List<Mark>(), at = first, new_held: Size = 0
+  spec var states: List<Reading> = [was.history.state(first)]
+  proof squeeze_starts(was, first, held)
   while at < @size {
+    invariant @is_like(was) and @is_traced()
+    invariant is_squeezed_to(was, first, at, states, kept, marks)
+    invariant held >= at or is_kept_as(was, held, states, kept, new_held)
+    invariant held < at or new_held == 0
+
     gap = @survey.letters.next_clear(at)
+    proof finds_word(@survey, @bytes(), at, gap)
     next = @next_letter(gap)
+    proof finds_gap(@bytes(), gap, next)
+    prove @buffer[at..gap] == was.bytes()[at..gap] and @buffer[gap..next] == was.bytes()[gap..next]
+    spec (earlier, earlier_marks, earlier_held) = (kept, marks, new_held)
     marks.push(Mark { offset: kept.size, place: @place(at) })
     if at <= held < gap { new_held = kept.size + (held - at) }
     kept.extend(@buffer[at..gap])
+    spec var piece = was.bytes()[gap..next]
     if next - gap > max_gap_bytes {
-      kept.extend(squeezed(@buffer[gap..next]))
+      short = squeezed(@buffer[gap..next])
+      spec piece = short.bytes
+      kept.extend(short)
     } else {
       kept.extend(@buffer[gap..next])
     }
 
+    prove kept == earlier + was.bytes()[at..gap] + piece
+    proof keeps_word(
+      was,
+      first,
+      at,
+      gap,
+      next,
+      piece,
+      states,
+      earlier,
+      earlier_marks,
+      marks[marks.size - 1],
+      held,
+      earlier_held,
+    )
+    spec states =
+      extended(extended(jumped(states, was.history.state(at)), was.bytes()[at..gap]), piece)
     at = next
   }
 
+  spec earlier_marks = marks
   marks.push(Mark { offset: kept.size, place: @place(@size) })
   @marks = marks
   @last_asked = Mark {}
+  @history = proof_only(History { ..@history, states: jumped(states, was.history.state(@size)) })
 
+  spec text = kept
+  size = kept.size
   kept.extend(@buffer[@size..@filled])
   @buffer[..kept.size].copy_from(kept)
-  (@size, @filled) = (0, kept.size)
+  (@size, @filled) = (size, kept.size)
+  prove @taken() == text + was.unsettled() and @bytes() == text
+  proof squeeze_ends(was, self, first, held, new_held, states, earlier_marks)
   new_held
 }
 

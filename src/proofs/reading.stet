@@ -415,7 +415,7 @@ pub proof fn reads_char_before(text: [u8], end: Int) {
   claim reading_to(text, end) == reading_to(text, start).step(char_from(text, start))
   claim is_letter(text, end - 1) == is_letter(text, start)
   claim is_letter(text, start) == (reading_to(text, end).letters.size > rank(text, start))
-  claim if is_letter(text, start) { not is_parted(text, end) }
+  claim if is_letter(text, start) { reading_to(text, end).joint is :letter }
 
   whole_char(text, end - 1)
   reads_on(text, start)

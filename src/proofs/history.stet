@@ -1,0 +1,719 @@
+// Why the passage stays true to its book, as it takes reads, forgets its start and squeezes its
+// gaps.
+//
+// Each offset in the text has a state, which is the reading of the whole book up to the place that
+// the offset stands for. Each state follows from the one before it by the text's own character. The
+// one exception is that the place may jump at a mark that follows a gap.
+
+part of passage
+
+pub spec data History { settled: List<u8> = [], states: List<Reading> = [Reading {}] }
+
+spec fn History.state(self, offset: Int) -> Reading { @states.get(offset) else Reading {} }
+
+spec fn History.with_bytes(self, bytes: [u8]) -> History {
+  History { settled: @settled + bytes, states: extended(@states, bytes) }
+}
+
+spec fn Passage.taken(self) -> [u8] { @buffer[..min(@filled, @buffer.size)] }
+spec fn Passage.unsettled(self) -> [u8] { @taken()[min(@size, @taken().size)..] }
+
+spec fn Passage.has_same_bytes(self, was: Passage) -> Bool {
+  @taken() == was.taken() and @bytes() == was.bytes() and @unsettled() == was.unsettled()
+}
+
+// Whether the states fit the text, and end where the book's settled bytes do.
+pub spec fn Passage.is_traced(self) -> Bool {
+  @size <= @filled <= @buffer.size
+    and is_trace(@history.states, @bytes(), @marks)
+    and @marks.size > 0
+    and @marks[0].offset == 0
+    and (@last_asked.offset == 0 or is_true(@last_asked, @history.states))
+    and @history.state(@size) == reading.reading_of(@history.settled)
+}
+
+// Whether it can also take more bytes.
+pub spec fn Passage.is_open(self) -> Bool {
+  @is_traced() and is_firm(@taken(), @size) and is_firm(@book(), @history.settled.size)
+}
+
+// Whether it has at most been asked about places since.
+pub spec fn Passage.is_like(self, was: Passage) -> Bool {
+  self == Passage { ..was, last_asked: @last_asked }
+}
+
+pub spec fn Passage.is_at_start(self) -> Bool {
+  @is_open() and @book().size == 0 and @bytes().size == 0 and @forgotten() == 0
+}
+
+pub spec fn Passage.has_grown_from(self, was: Passage) -> Bool {
+  @is_traced()
+    and @is_surveyed()
+    and @forgotten() == was.forgotten()
+    and was.book_letters().is_prefix_of(@book_letters())
+    and goes_on_from(@bytes(), was.bytes())
+}
+
+pub spec fn goes_on_from(text: [u8], start: [u8]) -> Bool {
+  start.size <= text.size and every at in 0..start.size + 1 {
+    rank(text, at) == rank(start, at)
+      and (is_between_chars(text, at) or not is_between_chars(start, at))
+  }
+}
+
+pub spec fn can_keep(text: [u8], first: Int, held: Int) -> Bool {
+  first <= held
+    and (first == held == text.size or starts_letter(text, first) and starts_letter(text, held))
+}
+
+pub spec fn Passage.has_kept(self, was: Passage, first: Int, held: Int, new_held: Int) -> Bool {
+  @is_open()
+    and @book() == was.book()
+    and @book_letters() == was.book_letters()
+    and @forgotten() == was.forgotten() + rank(was.bytes(), first)
+    and is_between_chars(@bytes(), new_held)
+    and rank(@bytes(), new_held) == rank(was.bytes(), held) - rank(was.bytes(), first)
+}
+
+spec fn is_trace(states: [Reading], text: [u8], marks: [Mark]) -> Bool {
+  opaque
+
+  claim if result { states.size == text.size + 1 }
+
+  states.size == text.size + 1
+    and (states[0].letters.size > 0 or states[0].joint is :nothing)
+    and (every at in 0..text.size { follows(states[at], states[at + 1], text, marks, at) })
+    and every j, mark in marks {
+      is_true(mark, states) and every i in 0..j { marks[i].offset < mark.offset }
+    }
+}
+
+spec fn follows(state: Reading, later: Reading, text: [u8], marks: [Mark], at: Int) -> Bool {
+  opaque
+  next = state.step(reading.char_starting(text, at))
+  later.letters == next.letters
+    and later.joint == next.joint
+    and (later.spot == next.spot or not is_letter(text, at) and not has_no_mark(marks, at, at + 1))
+}
+
+spec fn is_true(mark: Mark, states: [Reading]) -> Bool {
+  mark.offset < states.size and states[mark.offset].spot == spot_of(mark.place)
+}
+
+// Whether no mark is after `start` and by `end`.
+spec fn has_no_mark(marks: [Mark], start: Int, end: Int) -> Bool {
+  every mark in marks { not (start < mark.offset <= end) }
+}
+
+spec fn last_of(states: [Reading]) -> Reading { states.last() else Reading {} }
+
+// The states, and one more for each of these bytes.
+spec fn extended(states: [Reading], bytes: [u8]) -> [Reading] {
+  opaque
+
+  claim result.size == states.size + bytes.size
+  claim every at in 0..result.size {
+    result[at]
+      == if at < states.size {
+        states[at]
+      } else {
+        last_of(states).after(reading.chars_of(bytes)[..at + 1 - states.size])
+      }
+  }
+
+  states
+    + range_list(0, bytes.size).map(k => last_of(states).after(reading.chars_of(bytes)[..k + 1]))
+}
+
+spec fn jumped(states: [Reading], last: Reading) -> [Reading] {
+  states[..max(states.size - 1, 0)] + [last]
+}
+
+proof fn history_starts(passage: Passage) {
+  require passage.size == 0, passage.filled == 0, passage.last_asked.offset == 0
+  require passage.marks.size == 1, passage.marks[0] == Mark {}
+  require passage.history.settled.size == 0, passage.history.states.size == 1
+  require passage.history.states[0] == Reading {}
+  claim passage.is_at_start()
+
+  reading.reading_ends(passage.history.settled)
+  prove is_trace(passage.history.states, passage.bytes(), passage.marks)
+  prove is_firm(passage.taken(), 0) and is_firm(passage.book(), 0)
+}
+
+proof fn marks_are_sorted(states: [Reading], text: [u8], marks: [Mark]) {
+  require is_trace(states, text, marks)
+  claim every j, mark in marks {
+    is_true(mark, states) and every i in 0..j { marks[i].offset < mark.offset }
+  }
+}
+
+proof fn steps(states: [Reading], text: [u8], marks: [Mark], at: Int) {
+  require is_trace(states, text, marks), 0 <= at < text.size
+
+  spec next = states[at].step(reading.char_starting(text, at))
+  claim states[at + 1].letters == next.letters, states[at + 1].joint == next.joint
+  claim if is_letter(text, at) or has_no_mark(marks, at, at + 1) { states[at + 1] == next }
+  claim follows(states[at], states[at + 1], text, marks, at)
+
+  prove follows(states[at], states[at + 1], text, marks, at)
+}
+
+// The text by itself has the book's letters and words, though its first letter may not start one.
+proof fn states_agree(states: [Reading], text: [u8], marks: [Mark], at: Int) {
+  require is_trace(states, text, marks), 0 <= at <= text.size
+  decreases at
+  claim states[at].letters.size == states[0].letters.size + rank(text, at)
+  claim if rank(text, at) > 0 or states[0].letters.size == 0 {
+    states[at].joint == reading.reading_to(text, at).joint
+  }
+
+  claim states[at].letters.size > 0 or states[at].joint is :nothing
+
+  reading.reading_ends(text)
+  if at > 0 {
+    states_agree(states, text, marks, at - 1)
+    steps(states, text, marks, at - 1)
+    reading.reads_on(text, at - 1)
+  }
+}
+
+proof fn states_keep_letters(states: [Reading], text: [u8], marks: [Mark], start: Int, end: Int) {
+  require is_trace(states, text, marks), 0 <= start <= end <= text.size
+  decreases end - start
+  claim states[start].letters.size <= states[end].letters.size
+  claim every i, letter in states[start].letters { states[end].letters[i] == letter }
+
+  if start < end {
+    states_keep_letters(states, text, marks, start, end - 1)
+    steps(states, text, marks, end - 1)
+  }
+}
+
+pub proof fn has_the_last_letters(passage: Passage) {
+  require passage.is_traced()
+  claim passage.book_letters().size
+    == passage.forgotten() + reading.letters_of(passage.bytes()).size
+  claim rank(passage.bytes(), passage.size) == reading.letters_of(passage.bytes()).size
+
+  states_agree(passage.history.states, passage.bytes(), passage.marks, passage.size)
+  reading.reading_ends(passage.bytes())
+}
+
+pub proof fn has_book_letter(passage: Passage, i: Int) {
+  spec text = passage.bytes()
+
+  require passage.is_traced(), 0 <= i < reading.letters_of(text).size
+
+  claim passage.book_letters().get(passage.forgotten() + i) is some(in_book)
+    and in_book.letter == reading.letters_of(text)[i].letter
+    and in_book.spot == passage.spot_at(reading.offset_of(text, i))
+    and (i == 0 < passage.forgotten()
+      or in_book.starts_word == reading.letters_of(text)[i].starts_word)
+
+  spec at = reading.offset_of(text, i)
+  spec states = passage.history.states
+  reading.letter_has_offset(text, i)
+  reading.letter_at(text, at)
+  states_agree(states, text, passage.marks, at)
+  steps(states, text, passage.marks, at)
+  states_keep_letters(states, text, passage.marks, at + 1, text.size)
+  prove states[at + 1].letters[passage.forgotten() + i]
+    == reading.book_letters(reading.char_from(text, at), states[at].joint, states[at].spot)[i
+      - rank(text, at)]
+}
+
+proof fn trace_extends(states: [Reading], text: [u8], marks: [Mark], bytes: [u8]) {
+  require is_trace(states, text, marks), is_between_chars(text + bytes, text.size)
+
+  spec longer = extended(states, bytes)
+  claim is_trace(longer, text + bytes, marks)
+  claim last_of(longer) == last_of(states).after(reading.chars_of(bytes))
+  claim goes_on_from(text + bytes, text)
+
+  spec last = last_of(states)
+  spec chars = reading.chars_of(bytes)
+  reading.joined_reads_alike(text, bytes)
+  marks_are_sorted(states, text, marks)
+  prove last.after(chars[..0]) == last by { unfold last.after(chars[..0]) }
+  prove chars[..bytes.size] == chars
+  prove every at in 0..text.size + bytes.size {
+    follows(longer[at], longer[at + 1], text + bytes, marks, at)
+  } by {
+    if at < text.size {
+      steps(states, text, marks, at)
+      prove reading.char_starting(text + bytes, at) == reading.char_starting(text, at)
+      prove is_letter(text + bytes, at) == is_letter(text, at)
+    } else {
+      reading.reads_one_more(last, bytes, at - text.size)
+      prove reading.char_starting(text + bytes, at) == reading.char_starting(bytes, at - text.size)
+      prove longer[at] == last.after(chars[..at - text.size])
+      prove longer[at + 1] == longer[at].step(reading.char_starting(text + bytes, at))
+    }
+  }
+
+  prove longer[0] == states[0]
+  prove is_trace(longer, text + bytes, marks)
+  prove every at in 0..text.size + 1 { rank(text + bytes, at) == rank(text, at) } by {
+    states_agree(states, text, marks, at)
+    states_agree(longer, text + bytes, marks, at)
+  }
+}
+
+proof fn takes_in(was: Passage, now: Passage) {
+  require was.is_open(), was.size <= now.size <= was.filled, now.is_surveyed()
+
+  spec more = was.buffer[was.size..now.size]
+
+  require now.history == was.history.with_bytes(more),
+    now.buffer == was.buffer,
+    now.filled == was.filled
+  require now.marks == was.marks, now.last_asked == was.last_asked
+
+  claim now.has_grown_from(was), now.book() == was.book()
+  claim if is_firm(was.taken(), now.size) { now.is_open() }
+
+  spec settled = was.history.settled
+  prove was.taken() == was.bytes() + was.unsettled() and was.unsettled()[..more.size] == more
+  prove now.bytes() == was.bytes() + more and was.unsettled() == more + now.unsettled()
+  prove now.book() == was.book()
+  reading.cut_is_between(was.bytes(), was.unsettled(), more.size)
+  reading.cut_is_between(settled, was.unsettled(), more.size)
+  trace_extends(was.history.states, was.bytes(), was.marks, more)
+  reading.reads_joined(settled, more)
+  reading.letters_stay(reading.reading_of(settled), reading.chars_of(more))
+  reading.firm_after(was.bytes(), was.unsettled(), more.size)
+  reading.firm_after(settled, was.unsettled(), more.size)
+  prove now.is_traced()
+}
+
+// With no mark in between, a place is counted on by the line feeds and the characters' first bytes.
+proof fn counts_on(
+  states: [Reading],
+  text: [u8],
+  marks: [Mark],
+  survey: Survey,
+  start: Size,
+  end: Size,
+) {
+  require is_trace(states, text, marks), survey.is_of(text), start <= end <= text.size
+  require has_no_mark(marks, start, end)
+  decreases end - start
+
+  spec lines = survey.breaks.bits_in(start, end)
+  claim states[end].spot.line == states[start].spot.line + lines
+  claim (lines == 0) == survey.breaks.is_clear(start, end), lines >= 0
+  claim if lines == 0 {
+    states[end].spot.column
+      == states[start].spot.column + end - start - survey.trailing.bits_in(start, end)
+  }
+
+  claim if start < end and survey.breaks.bit(end - 1) { states[end].spot.column == 1 }
+
+  if start < end {
+    counts_on(states, text, marks, survey, start, end - 1)
+    steps(states, text, marks, end - 1)
+    bits_at(survey, text, end - 1)
+    reading.line_feeds(text, end - 1)
+    bits.counts_add_up(survey.breaks, start, end - 1, end)
+    bits.counts_add_up(survey.trailing, start, end - 1, end)
+    prove survey.breaks.bits_in(end - 1, end) == if survey.breaks.bit(end - 1) { 1 } else { 0 }
+    prove survey.trailing.bits_in(end - 1, end) == if survey.trailing.bit(end - 1) { 1 } else { 0 }
+  }
+}
+
+proof fn counts_places(
+  states: [Reading],
+  text: [u8],
+  marks: [Mark],
+  survey: Survey,
+  from: Size,
+  start: Size,
+  end: Size,
+) {
+  require is_trace(states, text, marks), survey.is_of(text), from <= start <= end <= text.size
+  require has_no_mark(marks, from, end)
+
+  spec lines = survey.breaks.bits_in(from, end)
+
+  require if lines == 0 {
+    start == from
+  } else {
+    survey.breaks.is_clear(start, end) and (start == from or survey.breaks.bit(start - 1))
+  }
+
+  claim states[end].spot.line == states[from].spot.line + lines
+  claim states[end].spot.column
+    == (if lines == 0 { states[from].spot.column } else { 1 })
+      + end
+      - start
+      - survey.trailing.bits_in(start, end)
+
+  counts_on(states, text, marks, survey, from, end)
+  counts_on(states, text, marks, survey, from, start)
+  counts_on(states, text, marks, survey, start, end)
+}
+
+// What's left of the bytes from an offset between characters on reads, and ends, as it did.
+proof fn rest_is_firm(passage: Passage, at: Int) {
+  require passage.is_open(), is_between_chars(passage.bytes(), at)
+
+  spec rest = passage.taken()[at..]
+  claim is_firm(passage.taken(), at)
+  claim every end in at..passage.size + 1 {
+    if is_between_chars(passage.bytes(), end) { is_firm(rest, end - at) }
+  } by {
+    prove passage.taken()[..passage.size] == passage.bytes()
+      and passage.taken()[..at] + rest == passage.taken()
+    reading.firm_before(passage.taken(), passage.size, at)
+    reading.firm_before(passage.taken(), passage.size, end)
+    reading.firm_after(passage.taken()[..at], rest, end - at)
+  }
+
+  prove passage.taken()[..passage.size] == passage.bytes()
+  reading.firm_before(passage.taken(), passage.size, at)
+}
+
+proof fn keeps_suffix(was: Passage, now: Passage, first: Size, held: Size) {
+  spec text = was.bytes()
+  spec states = was.history.states
+
+  require was.is_open(), can_keep(text, first, held), was.marks[was.marks.size - 1].offset <= first
+  require now.history == History { ..was.history, states: states[first..] }
+  require now.size == was.size - first,
+    now.filled == was.filled - first,
+    now.filled <= now.buffer.size
+  require now.taken() == was.taken()[first..], now.last_asked.offset == 0
+  require now.marks.size == 1,
+    now.marks[0].offset == 0,
+    spot_of(now.marks[0].place) == was.spot_at(first)
+
+  claim now.has_kept(was, first, held, held - first)
+
+  spec later = now.history.states
+  reading.text_ends_between_chars(text)
+  prove now.bytes() == now.taken()[..now.size] and now.bytes() == text[first..text.size]
+  prove now.unsettled() == was.unsettled()
+  reading.part_reads_alike(text, first, text.size)
+  reading.text_ends_between_chars(now.bytes())
+  marks_are_sorted(states, text, was.marks)
+  states_agree(states, text, was.marks, first)
+  states_agree(states, text, was.marks, held)
+  prove every at in 0..now.size {
+    follows(later[at], later[at + 1], now.bytes(), now.marks, at)
+  } by {
+    prove has_no_mark(was.marks, first + at, first + at + 1)
+    steps(states, text, was.marks, first + at)
+    prove reading.char_starting(text, first + at) == reading.char_starting(now.bytes(), at)
+  }
+
+  prove is_trace(later, now.bytes(), now.marks)
+  states_agree(later, now.bytes(), now.marks, held - first)
+  rest_is_firm(was, first)
+  prove is_between_chars(text, was.size) and is_firm(now.taken(), now.size)
+  prove now.is_open()
+}
+
+// Whether `kept` stands for the passage's text from `first` up to `at`, and only needs a mark
+// there.
+spec fn is_squeezed_to(
+  was: Passage,
+  first: Int,
+  at: Int,
+  states: [Reading],
+  kept: [u8],
+  marks: [Mark],
+) -> Bool {
+  last = last_of(states)
+  state = was.history.state(at)
+  first <= at
+    and (at == was.size or starts_letter(was.bytes(), at))
+    and is_trace(states, kept, marks)
+    and states[0].letters == was.history.state(first).letters
+    and (every mark in marks { mark.offset < kept.size })
+    and (if marks.size == 0 { kept.size == 0 } else { marks[0].offset == 0 })
+    and (at > first or kept.size == 0)
+    and last.letters == state.letters
+    and last.joint == state.joint
+    and (last.spot == state.spot or not is_letter(kept, kept.size - 1))
+    and 0 <= at <= was.taken().size
+    and is_firm(kept + was.taken()[at..], kept.size)
+}
+
+spec fn is_kept_as(was: Passage, held: Int, states: [Reading], kept: [u8], new_held: Int) -> Bool {
+  is_between_chars(kept, new_held)
+    and new_held < states.size
+    and states[new_held].letters == was.history.state(held).letters
+}
+
+proof fn squeeze_starts(was: Passage, first: Size, held: Size) {
+  require was.is_open(), can_keep(was.bytes(), first, held)
+  claim is_squeezed_to(was, first, first, [was.history.state(first)], [], [])
+
+  states_agree(was.history.states, was.bytes(), was.marks, first)
+  prove is_trace([was.history.state(first)], [], [])
+  prove is_firm([] + was.taken()[first..], 0)
+}
+
+spec fn is_word(text: [u8], start: Int, end: Int) -> Bool {
+  start < end
+    and is_between_chars(text, end)
+    and not is_letter(text, end)
+    and every at in start..end { is_letter(text, at) }
+}
+
+proof fn finds_word(survey: Survey, text: [u8], start: Size, end: Size) {
+  require survey.is_of(text), starts_letter(text, start), start <= end
+  require not survey.letters.bit(end), every at in start..end { survey.letters.bit(at) }
+  claim is_word(text, start, end)
+
+  bits_at(survey, text, start)
+  bits_at(survey, text, end)
+  prove every at in start..end { is_letter(text, at) } by { bits_at(survey, text, at) }
+  prove is_letter(text, end - 1)
+  reading.edge_of_letters(text, end)
+}
+
+proof fn finds_gap(text: [u8], start: Int, end: Int) {
+  require is_between_chars(text, start), is_next_letter(text, start, end)
+  claim is_between_chars(text, end),
+    reading.reads_like(text, start, text[start..end]),
+    is_gap(text[start..end])
+
+  reading.text_ends_between_chars(text)
+  reading.part_reads_alike(text, start, end)
+  prove every at in 0..end - start { not is_letter(text[start..end], at) } by {
+    prove not is_letter(text, start + at)
+  }
+}
+
+proof fn trace_jumps(states: [Reading], text: [u8], marks: [Mark], last: Reading, mark: Mark) {
+  require is_trace(states, text, marks), every earlier in marks { earlier.offset < text.size }
+  require mark.offset == text.size, spot_of(mark.place) == last.spot
+  require last_of(states).letters == last.letters, last_of(states).joint == last.joint
+  require last_of(states).spot == last.spot or not is_letter(text, text.size - 1)
+
+  spec later = jumped(states, last)
+  claim is_trace(later, text, marks + [mark])
+
+  marks_are_sorted(states, text, marks)
+  prove every at in 0..text.size {
+    follows(later[at], later[at + 1], text, marks + [mark], at)
+  } by {
+    steps(states, text, marks, at)
+    prove (marks + [mark])[marks.size] == mark
+    prove has_no_mark(marks, at, at + 1) or not has_no_mark(marks + [mark], at, at + 1)
+  }
+}
+
+// Within a word, the states are those that reading it gives.
+proof fn word_states(
+  states: [Reading],
+  text: [u8],
+  marks: [Mark],
+  start: Int,
+  word: [u8],
+  size: Int,
+) {
+  require is_trace(states, text, marks),
+    reading.reads_like(text, start, word),
+    0 <= size <= word.size
+  require every at in start..start + word.size { is_letter(text, at) }
+  decreases size
+  claim states[start + size] == states[start].after(reading.chars_of(word)[..size])
+
+  if size > 0 {
+    word_states(states, text, marks, start, word, size - 1)
+    steps(states, text, marks, start + size - 1)
+    reading.reads_one_more(states[start], word, size - 1)
+  } else {
+    unfold states[start].after(reading.chars_of(word)[..size])
+  }
+}
+
+proof fn gap_states(
+  states: [Reading],
+  text: [u8],
+  marks: [Mark],
+  start: Int,
+  gap: [u8],
+  size: Int,
+) {
+  require is_trace(states, text, marks), reading.reads_like(text, start, gap), 0 <= size <= gap.size
+  require is_gap(gap), states[start].joint is :letter
+  decreases size
+  claim states[start + size].letters == states[start].letters
+  claim states[start + size].joint == joint_in_gap(gap, size)
+
+  unfold joint_in_gap(gap, size)
+  if size > 0 {
+    gap_states(states, text, marks, start, gap, size - 1)
+    steps(states, text, marks, start + size - 1)
+    reading.whole_char(gap, size - 1)
+  }
+}
+
+// Whether the piece is the gap itself, or does for it.
+spec fn stands_for(piece: [u8], gap: [u8]) -> Bool {
+  piece == gap
+    or reading.is_sealed(piece)
+      and is_gap(piece)
+      and joint_in_gap(piece, piece.size) == joint_in_gap(gap, gap.size)
+}
+
+proof fn joins_firmly(was: Passage, at: Int, gap: Int, next: Int, piece: [u8], kept: [u8]) {
+  spec text = was.bytes()
+
+  require was.is_open(), at <= gap <= next
+  require is_between_chars(text, at), is_between_chars(text, gap), is_between_chars(text, next)
+  require is_firm(kept + was.taken()[at..], kept.size), stands_for(piece, text[gap..next])
+
+  spec word = text[at..gap]
+  claim is_between_chars(kept + word, kept.size)
+  claim is_between_chars(kept + word + piece, kept.size + word.size)
+  claim is_firm(kept + word + piece + was.taken()[next..], kept.size + word.size + piece.size)
+
+  spec rest = was.taken()[next..]
+  prove was.taken()[at..][..word.size] == word
+  reading.cut_is_between(kept, was.taken()[at..], word.size)
+  if piece == text[gap..next] {
+    rest_is_firm(was, at)
+    rest_is_firm(was, gap)
+    prove is_firm(was.taken()[at..], word.size) and is_firm(piece + rest, piece.size) by {
+      prove was.taken()[gap..] == piece + rest
+    }
+
+    reading.firm_after(kept, was.taken()[at..], word.size)
+    prove kept + was.taken()[at..] == kept + word + (piece + rest)
+  } else {
+    reading.sealed_is_firm(kept + word, piece, rest)
+  }
+
+  prove is_firm(kept + word + (piece + rest), kept.size + word.size)
+  prove (piece + rest)[..piece.size] == piece
+    and kept + word + (piece + rest) == kept + word + piece + rest
+  reading.cut_is_between(kept + word, piece + rest, piece.size)
+  reading.firm_after(kept + word, piece + rest, piece.size)
+}
+
+proof fn keeps_word(
+  was: Passage,
+  first: Int,
+  at: Int,
+  gap: Int,
+  next: Int,
+  piece: [u8],
+  states: [Reading],
+  kept: [u8],
+  marks: [Mark],
+  mark: Mark,
+  held: Int,
+  new_held: Int,
+) {
+  spec text = was.bytes()
+
+  require was.is_open(), is_squeezed_to(was, first, at, states, kept, marks), at < was.size
+  require is_word(text, at, gap),
+    is_next_letter(text, gap, next),
+    stands_for(piece, text[gap..next])
+  require mark.offset == kept.size, spot_of(mark.place) == was.spot_at(at)
+  require starts_letter(text, held), held >= at or is_kept_as(was, held, states, kept, new_held)
+
+  spec word = text[at..gap]
+  spec marked = jumped(states, was.history.state(at))
+  spec after_word = extended(marked, word)
+  spec after_gap = extended(after_word, piece)
+  spec longer = kept + word + piece
+  claim is_squeezed_to(was, first, next, after_gap, longer, marks + [mark])
+  claim held >= next
+    or is_kept_as(
+      was,
+      held,
+      after_gap,
+      longer,
+      if held >= at { kept.size + held - at } else { new_held },
+    )
+
+  spec old_states = was.history.states
+  finds_gap(text, gap, next)
+  joins_firmly(was, at, gap, next, piece, kept)
+  trace_jumps(states, kept, marks, old_states[at], mark)
+  trace_extends(marked, kept, marks + [mark], word)
+  trace_extends(after_word, kept + word, marks + [mark], piece)
+
+  reading.part_reads_alike(text, at, gap)
+  word_states(old_states, text, was.marks, at, word, word.size)
+  prove reading.chars_of(word)[..word.size] == reading.chars_of(word)
+  prove last_of(after_word) == old_states[gap]
+
+  prove is_letter(text, gap - 1)
+  reading.reads_char_before(text, gap)
+  states_agree(old_states, text, was.marks, gap)
+  gap_states(old_states, text, was.marks, gap, text[gap..next], next - gap)
+  reading.reads_gap(old_states[gap], piece, piece.size)
+  prove reading.chars_of(piece)[..piece.size] == reading.chars_of(piece)
+  prove last_of(after_gap).letters == old_states[next].letters
+    and last_of(after_gap).joint == old_states[next].joint
+
+  reading.joined_reads_alike(kept + word, piece)
+  if piece.size > 0 {
+    prove not is_letter(piece, piece.size - 1) and not is_letter(longer, longer.size - 1)
+  } else {
+    if piece != text[gap..next] { reading.sealed_is_firm([], piece, []) }
+    prove next == gap and last_of(after_gap) == old_states[next]
+  }
+
+  prove after_gap[0].letters == states[0].letters
+  if at <= held < next {
+    prove held < gap
+    reading.joined_reads_alike(kept, word)
+    word_states(old_states, text, was.marks, at, word, held - at)
+    prove char_start(word, held - at) == held - at
+    prove is_between_chars(kept + word, kept.size + held - at)
+    prove after_gap[kept.size + held - at] == old_states[held]
+  } else if held < at {
+    prove is_between_chars(kept + word, new_held)
+    prove after_gap[new_held].letters == states[new_held].letters
+  }
+}
+
+proof fn squeeze_ends(
+  was: Passage,
+  now: Passage,
+  first: Size,
+  held: Size,
+  new_held: Size,
+  states: [Reading],
+  marks: [Mark],
+) {
+  spec kept = now.bytes()
+
+  require was.is_open(), can_keep(was.bytes(), first, held)
+  require is_squeezed_to(was, first, was.size, states, kept, marks)
+  require if held < was.size {
+    is_kept_as(was, held, states, kept, new_held)
+  } else {
+    new_held == 0
+  }
+
+  require now.history
+    == History { ..was.history, states: jumped(states, was.history.state(was.size)) }
+  require now.size <= now.filled <= now.buffer.size, now.taken() == kept + was.unsettled()
+  require now.marks.size > 0, now.last_asked.offset == 0
+
+  spec mark = now.marks[now.marks.size - 1]
+
+  require now.marks == marks + [mark],
+    mark.offset == kept.size,
+    spot_of(mark.place) == was.spot_at(was.size)
+
+  claim now.has_kept(was, first, held, new_held)
+
+  trace_jumps(states, kept, marks, was.history.state(was.size), mark)
+  reading.text_ends_between_chars(kept)
+  prove now.unsettled() == was.unsettled()
+  prove now.is_open()
+  states_agree(was.history.states, was.bytes(), was.marks, first)
+  states_agree(was.history.states, was.bytes(), was.marks, held)
+  states_agree(now.history.states, kept, now.marks, new_held)
+}

@@ -11,6 +11,8 @@ import ./sieve { Span }
 pub const context_letters = 24
 
 pub fn add_quote(passage: Passage, phrase: Span, edit line: List<u8>) {
+  claim (old line).is_prefix_of(line)
+
   if not add_ordinary_quote(passage, phrase, edit line) {
     add_any_quote(passage, phrase, edit line)
   }
@@ -19,6 +21,8 @@ pub fn add_quote(passage: Passage, phrase: Span, edit line: List<u8>) {
 // Quotes a find that has no odd characters and no long gaps nearby. A letter is then one byte, and
 // only spaces need tidying. Returns false, and adds nothing, if it isn't sure of that.
 simd fn add_ordinary_quote(passage: Passage, phrase: Span, edit line: List<u8>) -> Bool {
+  claim (old line).is_prefix_of(line)
+
   survey = passage.survey
   text = passage.text()
   (start, end) = (phrase.start, phrase.end)
@@ -76,8 +80,12 @@ inline fn spaces_at(text: [u8], at: Size) -> u64 {
 
 // Adds `start..end`, which is shorter than a row, with one space for each run of them.
 inline fn add_tidied(text: [u8], start: Size, end: Size, edit line: List<u8>) {
+  claim (old line).is_prefix_of(line)
+
   var at = start
   while at < end {
+    invariant (old line).is_prefix_of(line)
+
     source = text[at..at + row_bytes]
     var row = [u8(0); row_bytes]
     for k in 0..row_bytes {
@@ -94,6 +102,8 @@ inline fn add_tidied(text: [u8], start: Size, end: Size, edit line: List<u8>) {
 }
 
 fn add_any_quote(passage: Passage, phrase: Span, edit line: List<u8>) {
+  claim (old line).is_prefix_of(line)
+
   next = passage.next_letter(phrase.end)
   with_gap = passage.quote(phrase.start, next)
   (shown, gap) = cut_after_last_word(with_gap)

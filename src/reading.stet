@@ -9,9 +9,25 @@ import ./alphabet { Role }
 import ./packing { Letter }
 import ./place { Place }
 
+// The place of every find in the book, in order.
+pub spec fn finds_in(book: [u8], answer: [Letter]) -> [Spot] {
+  finds_before(letters_of(book), answer, letters_of(book).size)
+}
+
+// The place of every find that starts before the letter `end`.
+pub spec fn finds_before(letters: [BookLetter], answer: [Letter], end: Int) -> [Spot] {
+  opaque
+  if end <= 0 { return [] }
+  earlier = finds_before(letters, answer, end - 1)
+  if is_find(letters, answer, end - 1) { earlier + [letters[end - 1].spot] } else { earlier }
+}
+
 // Whether the answer's letters, in some order, are a run of whole words from the letter `first` on.
 pub spec fn is_find(letters: [BookLetter], answer: [Letter], first: Int) -> Bool {
   opaque
+
+  claim if result { 0 <= first < first + answer.size <= letters.size }
+
   end = first + answer.size
   0 <= first < end <= letters.size
     and letters[first].starts_word

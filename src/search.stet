@@ -1,13 +1,16 @@
 // Searches one book for runs of whole words that are anagrams of the answer, a read at a time.
 
-import ./packing { Packing }
+part proofs/search
+
+import ./packing { Letter, Packing }
 import ./passage { Passage }
 import ./quote { context_letters }
+import ./reading { BookLetter, Spot, finds_before, is_between_chars, is_find, rank }
 import ./sieve { Sieve, Span }
 import ./survey { Interest }
 
 pub type Search {
-  label: Text,
+  pub readonly label: Text,
   answer_size: Size,
   passage: Passage,
   sieve: Sieve,
@@ -15,30 +18,70 @@ pub type Search {
   pub readonly find_count: Int = 0,
   pub readonly letter_count: Int = 0,
   kept_letters: Int = 0,  // How many of those the passage kept from earlier reads.
-  line: List<u8> = [],    // This is kept only for its room.
+  line: List<u8> = [],  // This is kept only for its room.
+  reported: ProofOnly<List<List<u8>>> = proof_only([]),  // Each line that `report` has been given.
+}
+  claim @answer_size == @sieve.packing.answer.size
+  claim @passage.interest.suits(@sieve.packing.answer)
+
+pub spec fn Search.answer(self) -> [Letter] { @sieve.packing.answer }
+
+// All the bytes that the search has been given since it started on this book.
+pub spec fn Search.book(self) -> [u8] { @passage.book() }
+
+// Whether it has reported each of the book's finds once, in order, and nothing else.
+pub spec fn Search.is_complete(self) -> Bool { @has_reported(reading.finds_in(@book(), @answer())) }
+
+spec fn Search.has_reported(self, finds: [Spot]) -> Bool {
+  @find_count == finds.size and are_lines_for(@reported, @label.bytes, finds)
+}
+
+spec fn are_lines_for(lines: [List<u8>], label: [u8], finds: [Spot]) -> Bool {
+  opaque
+  lines.size == finds.size
+    and every i, spot in finds { heading(label, spot).is_prefix_of(lines[i]) }
+}
+
+spec fn heading(label: [u8], spot: Spot) -> [u8] {
+  opaque
+  label + [':'] + signed_decimal(spot.line) + [':'] + signed_decimal(spot.column) + [':', ' ']
 }
 
 // The label names the book in each find.
 pub fn Search.new(packing: Packing, label: Str) -> Search {
-  Search {
+  claim result.is_on_track(), result.book().size == 0
+  claim result.answer() == packing.answer, result.label == label
+
+  search = Search {
     label,
     answer_size: packing.answer.size,
     passage: Passage.new(Interest.new(packing.answer)),
     sieve: Sieve.new(packing),
   }
+
+  proof starts_on_track(search)
+  search
 }
 
 // Starts on another book, with the same answer.
 pub fn Search.restart(edit self, label: Str) {
+  claim @is_on_track(), @book().size == 0, @answer() == (old self).answer(), @label == label
+
   @label = label
   @passage.clear()
   (@done, @find_count, @letter_count, @kept_letters) = (0, 0, 0, 0)
+  @reported = proof_only([])
+  proof starts_on_track(self)
 }
 
 // Takes the book's next bytes, which may end anywhere. It reports finds in the book's order, each
 // as the line to print.
 pub fn Search.add<E>(edit self, bytes: [u8], report: fn([u8]) fails E) {
+  proved require @is_on_track()
+  claim if succeeds { @is_on_track() and @book() == (old self).book() + bytes }
+
   @passage.add(bytes)
+  proof stays_caught_up(old self, self)
   @search_new_text(report)
 }
 
@@ -48,41 +91,101 @@ pub fn Search.read_from<E>(
   read: fn(edit [u8]) -> Size fails E,
   report: fn([u8]) fails E,
 ) {
+  proved require @is_on_track()
+  claim if succeeds { @is_on_track() }
+
   @passage.read_from(read)
+  proof stays_caught_up(old self, self)
   @search_new_text(report)
 }
 
 fn Search.search_new_text<E>(edit self, report: fn([u8]) fails E) {
+  proved require @is_on_track(), @passage.is_surveyed()
+  claim if succeeds { @is_on_track() and @book() == (old self).book() }
+
+  proof reading.text_ends_between_chars(@passage.bytes())
+
   // The last letters have to wait. Their word may go on, and a find needs its context.
   (limit, waiting) = @passage.back(@passage.size, context_letters + 1)
+  proof limit_moves_on(self, limit, waiting)
   @search_up_to(limit, report)
 
   // A find that ends with the first of those needs its other letters, the context before it, and a
   // letter before that to tell whether the context starts a word.
   (first, earlier) = @passage.back(limit, @answer_size + context_letters)
+  spec searched = self
+  proof if first < limit {
+    reading.after_start_of_letter(@passage.bytes(), limit, first)
+  }
+
   @done = @passage.keep_from(first, limit)
   @kept_letters = earlier + waiting
+  proof keeps_enough(searched, self, first, limit)
 }
 
 // Reports the finds that were waiting for more of the book.
 pub fn Search.finish<E>(edit self, report: fn([u8]) fails E) {
+  proved require @is_on_track()
+  claim if succeeds { @is_complete() and @book() == (old self).book() }
+
   @passage.finish()
+  proof stays_caught_up(old self, self)
+  proof reading.text_ends_between_chars(@passage.bytes())
+  proof reading.ranks_are_ordered(@passage.bytes(), @done, @passage.size)
   @search_up_to(@passage.size, report)
+  proof reaches_the_end(self)
 }
 
 // Counts the passage's new letters, and reports its new finds that end by the offset `limit`.
 fn Search.search_up_to<E>(edit self, limit: Size, report: fn([u8]) fails E) {
+  spec was = old self
+  proved require was.can_search_up_to(limit)
+  claim if succeeds {
+    @is_like(was) and @has_reported_before(was.first_ending_after(limit))
+  }
+
   @letter_count += @passage.survey.letter_count - @kept_letters
-  for span in @sieve.anagrams(@passage.text(), @passage.survey, @done, limit) {
-    if @passage.is_boundary(span.start) and @passage.is_boundary(@passage.next_letter(span.end)) {
-      @describe(span)
-      report(@line)
-      @find_count += 1
+  spans = @sieve.anagrams(@passage.text(), @passage.survey, @done, limit)
+  for i, span in spans {
+    invariant @is_like(was) and @has_reported_before(was.first_after(spans, i))
+
+    next = @passage.next_letter(span.end)
+    proof skips_to(was, spans, i, limit)
+    proof decides(was, spans, i, limit, next)
+    spec earlier = self
+    if @passage.is_boundary(span.start) and @passage.is_boundary(next) {
+      @report_find(span, report)
+      proof reports_one_more(
+        earlier,
+        self,
+        was.finds_before(was.first_after(spans, i)),
+        was.passage.spot_at(span.start),
+      )
     }
   }
+
+  proof skips_to(was, spans, spans.size, limit)
+}
+
+// This is the one place that reports a line.
+fn Search.report_find<E>(edit self, phrase: Span, report: fn([u8]) fails E) {
+  spec was = old self
+  proved require @passage.is_traced(), @passage.is_surveyed(), phrase.start <= @passage.size
+  claim if succeeds {
+    @is_like(was) and @has_one_more_than(was, was.passage.spot_at(phrase.start))
+  }
+
+  @describe(phrase)
+  report(@line)
+  @reported = proof_only(@reported + [@line])
+  @find_count += 1
 }
 
 fn Search.describe(edit self, phrase: Span) {
+  spec was = old self
+  proved require @passage.is_traced(), @passage.is_surveyed(), phrase.start <= @passage.size
+  claim @is_like(was), heading(@label.bytes, was.passage.spot_at(phrase.start)).is_prefix_of(@line)
+
   place = @passage.place(phrase.start)
   @line.clear()
   @line.extend(@label)
@@ -91,6 +194,7 @@ fn Search.describe(edit self, phrase: Span) {
   @line.push(':')
   @line.extend_number(place.column, 10)
   @line.extend(": ")
+  prove @line == heading(@label.bytes, reading.spot_of(place))
   quote.add_quote(@passage, phrase, edit @line)
   @line.push('\n')
 }

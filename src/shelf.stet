@@ -95,8 +95,7 @@ fn search_book(book: Book, packing: Packing, edit tally: Tally, print: fn([u8]) 
     if book.open_ordinary() is some(file) {
       search_file(file, edit search, print)
     } else {
-      book.read(bytes => search.add(bytes, print))
-      search.finish(print)
+      search_stream(book, edit search, print)
     }
   } catch Unreadable(problem) {
     complain("{label}: {problem.reason}")
@@ -107,8 +106,26 @@ fn search_book(book: Book, packing: Packing, edit tally: Tally, print: fn([u8]) 
   tally.letters += search.letter_count
 }
 
+fn search_stream<E>(book: Book, edit search: Search, report: fn([u8]) fails E) {
+  proved require search.is_on_track()
+  claim if succeeds { search.is_complete() }
+
+  book.read(bytes => {
+    invariant search.is_on_track()
+
+    search.add(bytes, report)
+  })
+
+  search.finish(report)
+}
+
 fn search_file<E>(take file: OrdinaryFile, edit search: Search, report: fn([u8]) fails E) {
+  proved require search.is_on_track()
+  claim if succeeds { search.is_complete() }
+
   while file.has_more() {
+    invariant search.is_on_track()
+
     search.read_from((edit room) => file.read_into(edit room), report)
   }
 

@@ -82,6 +82,13 @@ pub fn OrdinaryFile.has_more(self) -> Bool { @at < @size }
 
 // Fills as much of the room as it can, and returns how much that is.
 pub fn OrdinaryFile.read_into(edit self, edit room: [u8]) -> Size {
+  claim never uses files except [files.read]
+  claim every contents: List<u8> {
+    if succeeds and io.holds(@file.name, contents) and old @at <= contents.size == old @size {
+      @at == old @at + result <= contents.size and room[..result] == contents[old @at..@at]
+    }
+  }
+
   wanted = min(room.size, @size - @at)
   {
     size = @file.read_at(@at, edit room[..wanted])

@@ -50,6 +50,10 @@ table Outcome | exit_code: u8 {
 }
 
 fn outcome(tally: Tally) -> Outcome {
+  // A book that couldn't be read is never passed off as one with no finds, or hidden by others'.
+  claim (result.exit_code == 2) == (tally.unread_books > 0)
+  claim (result.exit_code == 1) == (tally.unread_books <= 0 and tally.finds <= 0)
+
   if tally.unread_books > 0 { :trouble } else if tally.finds > 0 { :found } else { :not_found }
 }
 

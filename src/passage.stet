@@ -93,11 +93,21 @@ pub fn Passage.add(edit self, bytes: [u8]) {
 pub fn Passage.read_from<E>(edit self, read: fn(edit [u8]) -> Size fails E) {
   proved require @is_open()
   claim if succeeds { @is_open() and @has_grown_from(old self) }
+  claim if succeeds { has_read((old self).book(), @book()) }
 
   @buffer.grow_to(max(buffer_bytes, 2 * @filled), 0)
-  size = read(edit @buffer[@filled..])
+  size = fill(edit @buffer[@filled..], read)
   prove @has_same_bytes(old self)
   @take_more(size)
+}
+
+// A claim can't ask about the calls of a parameter, but it can about this.
+fn fill<E>(edit room: [u8], read: fn(edit [u8]) -> Size fails E) -> Size { read(edit room) }
+
+// Whether the book has gained just what a read left in the room.
+pub spec fn has_read(earlier: [u8], book: [u8]) -> Bool {
+  fill.calls.size == 1
+    and any fill(room, _) returned size { size <= room.size and book == earlier + room[..size] }
 }
 
 fn Passage.take_more(edit self, size: Size) {

@@ -23,6 +23,9 @@ pub type Search {
 }
   claim @answer_size == @sieve.packing.answer.size
   claim @passage.interest.suits(@sieve.packing.answer)
+  claim every pub method except [restart] {
+    @label == old @label and @answer() == (old self).answer()
+  }
 
 pub spec fn Search.answer(self) -> [Letter] { @sieve.packing.answer }
 
@@ -92,7 +95,9 @@ pub fn Search.read_from<E>(
   report: fn([u8]) fails E,
 ) {
   proved require @is_on_track()
-  claim if succeeds { @is_on_track() }
+  claim if succeeds {
+    @is_on_track() and passage.has_read((old self).book(), @book())
+  }
 
   @passage.read_from(read)
   proof stays_caught_up(old self, self)

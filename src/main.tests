@@ -1,5 +1,5 @@
 // These tests run the real main on a simulated machine.
-import server/scenarios { CommandResult, run_command, start_command, write_file }
+import server/scenarios { CommandResult, run_command, main_host, start_command, write_file }
 
 const inn = "The Inn\n\nShe was shown to a dirty\nroom, and left at once.\n"
 const inn_find = "3:20: The Inn She was shown to a [dirty room], and left at once.\n"
@@ -108,5 +108,35 @@ test "books that are searched at once are printed in the order they're named" wi
       stderr: "ferret: lost: no such file or folder\n"
         + "8,002 finds in 36,175 letters, but 1 book couldn't be read\n",
     }
+  })
+}
+
+fn lines_about(book: Str, output: Str) -> List<Str> {
+  output.lines().filter(line => line.starts_with("{book}:"))
+}
+
+test "whichever calls on the disk fail, each book is searched in full or reported" with scenarios {
+  names = each("long", "long inn")
+  (books, command) = (names.words().list(), "dormitory {names}")
+  with_books(() => {
+    write_file("long", "{inn}{" ".repeat(70_000)}{inn}")  // This takes two reads.
+    whole = run_command(command)
+    var reported = 0
+    for passing in 0..24 {
+      // A book that fails once ahead of its turn is tried again, unless the disk stays broken.
+      for failing in [1, 50] {
+        main_host().edit_disk(disk => disk.failing_calls = [passing] + List.filled(failing - 1, 0))
+        run = run_command(command)
+        unread = books.filter(book => run.stderr.contains("ferret: {book}: "))
+        reported += unread.size
+        if unread.is_empty() { expect run == whole } else { expect run.exit_code == 2 }
+        for book in books {
+          (printed, all) = (lines_about(book, run.stdout), lines_about(book, whole.stdout))
+          expect printed == if unread.has(book) { all.first_items(printed.size) } else { all }
+        }
+      }
+    }
+
+    expect reported > 0
   })
 }

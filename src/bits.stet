@@ -148,7 +148,8 @@ pub inline fn Bits.count(self, start: Size, end: Size) -> Int {
 }
 
 simd fn Bits.count_many(self, start: Size, end: Size) -> Int {
-  claim if start <= end { result == @bits_in(start, end) }
+  require start <= end
+  claim result == @bits_in(start, end)
 
   (first, last) = (start / 64 + 1, end / 64 + 1)
   var count = 0
@@ -160,7 +161,7 @@ simd fn Bits.count_many(self, start: Size, end: Size) -> Int {
     count += word.count_ones()
   }
 
-  proof if start <= end and last < @words.size {
+  proof if last < @words.size {
     start_of_block_counts(self, start)
     start_of_block_counts(self, end)
     counts_add_up(self, start / 64 * 64, end / 64 * 64, end)

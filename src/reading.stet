@@ -35,32 +35,6 @@ pub spec fn is_find(letters: [BookLetter], answer: [Letter], first: Int) -> Bool
     and is_permutation(letters[first..end].map(each => each.letter), answer)
 }
 
-// Whether the bytes `start..end` run from a letter through a letter, and spell an anagram.
-pub spec fn is_anagram(text: [u8], answer: [Letter], start: Int, end: Int) -> Bool {
-  opaque
-
-  claim if result {
-    0 <= start < end <= text.size and starts_letter(text, start) and ends_letter(text, end)
-  }
-
-  claim if result {
-    rank(text, end) == rank(text, start) + answer.size <= spelled(text).size
-  }
-
-  starts_letter(text, start)
-    and ends_letter(text, end)
-    and start < end
-    and rank(text, end) == rank(text, start) + answer.size <= spelled(text).size
-    and is_permutation(spelled(text)[rank(text, start)..rank(text, end)], answer)
-}
-
-// Whether they have no letter right next to them either, as is true of any run of whole words.
-pub spec fn is_lone_anagram(text: [u8], answer: [Letter], start: Int, end: Int) -> Bool {
-  is_anagram(text, answer, start, end)
-    and not is_letter(text, start - 1)
-    and not is_letter(text, end)
-}
-
 pub spec data BookLetter { letter: Letter, starts_word: Bool, spot: Spot }
 
 // A place, in a book of any size.
@@ -90,6 +64,8 @@ pub spec data Reading {
   joint: Joint = :nothing,
   spot: Spot = Spot {},
 }
+
+pub spec fn letters_of(text: [u8]) -> [BookLetter] { reading_of(text).letters }
 
 pub spec fn reading_of(text: [u8]) -> Reading {
   opaque

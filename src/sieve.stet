@@ -13,7 +13,7 @@ import ./bits { Bits, block_bytes }
 import ./packing { Letter, Packing, foreign }
 import ./reading { is_anagram, is_between_chars, is_lone_anagram, rank }
 import ./survey {
-  Survey, anagram_shows, bits_at, counts_back, gap_has_no_letters, letter_bits, plain_letters_count,
+  Survey, anagram_shows, bits_at, counts_back, gap_has_no_letters, plain_letters_count,
 }
 
 // The bytes `start..end` of a text.

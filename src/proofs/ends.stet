@@ -328,7 +328,7 @@ proof fn marks_every_end(ends: Bits, survey: Survey, text: [u8], answer: [Letter
   require ends.blocks == survey.letters.blocks, keeps_ends(ends, survey, answer.size, ends.blocks)
   claim has_every_end(ends, text, answer)
 
-  letter_bits(survey, text)
+  prove survey.letters.blocks == text.size / 64 + 1
   prove every end in 0..text.size + 1 {
     every start in 0..end {
       if is_lone_anagram(text, answer, start, end) { ends.bit(end) }

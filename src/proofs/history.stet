@@ -7,7 +7,7 @@
 
 part of passage
 
-pub spec data History { settled: List<u8> = [], states: List<Reading> = [Reading {}] }
+spec data History { settled: List<u8> = [], states: List<Reading> = [Reading {}] }
 
 spec fn History.state(self, offset: Int) -> Reading { @states.get(offset) else Reading {} }
 

@@ -123,8 +123,6 @@ pub spec fn reading_to(text: [u8], end: Int) -> Reading {
 // How many letters those characters spell.
 pub spec fn rank(text: [u8], end: Int) -> Int { reading_to(text, end).letters.size }
 
-pub spec fn letters_of(text: [u8]) -> [BookLetter] { reading_of(text).letters }
-
 pub spec fn spelled(text: [u8]) -> [Letter] {
   opaque
 
@@ -248,6 +246,32 @@ pub proof fn offset_is(text: [u8], i: Int, at: Int) {
   letter_has_offset(text, i)
   ranks_are_ordered(text, at + 1, offset_of(text, i))
   ranks_are_ordered(text, at, offset_of(text, i) + 1)
+}
+
+// Whether the bytes `start..end` run from a letter through a letter, and spell an anagram.
+pub spec fn is_anagram(text: [u8], answer: [Letter], start: Int, end: Int) -> Bool {
+  opaque
+
+  claim if result {
+    0 <= start < end <= text.size and starts_letter(text, start) and ends_letter(text, end)
+  }
+
+  claim if result {
+    rank(text, end) == rank(text, start) + answer.size <= spelled(text).size
+  }
+
+  starts_letter(text, start)
+    and ends_letter(text, end)
+    and start < end
+    and rank(text, end) == rank(text, start) + answer.size <= spelled(text).size
+    and is_permutation(spelled(text)[rank(text, start)..rank(text, end)], answer)
+}
+
+// Whether they have no letter right next to them either, as is true of any run of whole words.
+pub spec fn is_lone_anagram(text: [u8], answer: [Letter], start: Int, end: Int) -> Bool {
+  is_anagram(text, answer, start, end)
+    and not is_letter(text, start - 1)
+    and not is_letter(text, end)
 }
 
 // Whether the text's letter `i` is the first of its character's, or is just past the last letter.

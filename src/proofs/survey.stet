@@ -334,7 +334,7 @@ proof fn all_settled(survey: Survey, text: [u8], interest: Interest, done: Int) 
 }
 
 pub proof fn bits_at(survey: Survey, text: [u8], at: Int) {
-  require survey.is_of(text), -1000 <= at <= 1 << 60
+  require survey.is_of(text), Int.min_value() <= at <= Int.max_value()
   claim survey.letters.bit(at) == is_letter(text, at)
   claim survey.trailing.bit(at) == (char_start(text, at) != at)
   claim survey.breaks.bit(at) == (text.get(at) == '\n')
@@ -349,15 +349,6 @@ pub proof fn bits_at(survey: Survey, text: [u8], at: Int) {
       if is_mark(text, at) { at } else if is_mark(text, at - 1) { at - 1 } else { at - 2 },
     )
   }
-}
-
-pub proof fn letter_bits(survey: Survey, text: [u8]) {
-  require survey.is_of(text), text.size <= 1 << 48
-  claim every at in -64..text.size + 256 { survey.letters.bit(at) == is_letter(text, at) } by {
-    bits_at(survey, text, at)
-  }
-
-  claim survey.letters.blocks == text.size / 64 + 1
 }
 
 pub proof fn gap_has_no_letters(survey: Survey, text: [u8], start: Size, end: Size) {

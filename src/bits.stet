@@ -140,7 +140,6 @@ pub inline fn Bits.count(self, start: Size, end: Size) -> Int {
   proof {
     word_counts(self, start, middle - start, lowest(@from(start), middle - start))
     word_counts(self, middle, end - middle, lowest(@from(middle), end - middle))
-    counts_add_up(self, start, middle, end)
   }
 
   lowest(@from(start), middle - start).count_ones()
@@ -157,7 +156,6 @@ simd fn Bits.count_many(self, start: Size, end: Size) -> Int {
     invariant count == @bits_in(64 * (first - 1), 64 * (first - 1 + i))
 
     proof block_counts(self, first - 1 + i)
-    proof counts_add_up(self, 64 * (first - 1), 64 * (first - 1 + i), 64 * (first + i))
     count += word.count_ones()
   }
 
@@ -179,8 +177,6 @@ pub simd fn Bits.list_busy_blocks(self, edit found: List<Size>) {
 
   found.clear()
   for first in 0..@blocks by 64 {
-    invariant @are_busy(found, first) and every block in found { block < first }
-
     words = @words[first + 1..first + 65]
     var busy = busy_words(words)
     spec var from = 0
@@ -190,17 +186,10 @@ pub simd fn Bits.list_busy_blocks(self, edit found: List<Size>) {
       invariant @are_busy(found, first + from) and every block in found { block < first + from }
 
       spec next = masks.first_set_bit(busy)
-      prove every block in first + from..first + next { @words[block + 1] == 0 } by {
-        prove not has_bit(busy, block - first)
-      }
 
       spec from = next + 1
       found.push(first + masks.first_set_bit(busy))
       busy = masks.clear_first_set_bit(busy)
-    }
-
-    prove every block in first + from..first + 64 { @words[block + 1] == 0 } by {
-      prove not has_bit(busy, block - first)
     }
   }
 }

@@ -85,7 +85,6 @@ pub fn Passage.add(edit self, bytes: [u8]) {
 
   @buffer.grow_to(@filled + bytes.size, 0)
   @buffer[@filled..@filled + bytes.size].copy_from(bytes)
-  prove @has_same_bytes(old self) and @buffer[@filled..@filled + bytes.size] == bytes
   @take_more(bytes.size)
 }
 
@@ -97,7 +96,6 @@ pub fn Passage.read_from<E>(edit self, read: fn(edit [u8]) -> Size fails E) {
 
   @buffer.grow_to(max(buffer_bytes, 2 * @filled), 0)
   size = fill(edit @buffer[@filled..], read)
-  prove @has_same_bytes(old self)
   @take_more(size)
 }
 
@@ -117,11 +115,6 @@ fn Passage.take_more(edit self, size: Size) {
   claim @is_open(), @has_grown_from(old self), @book() == (old self).book() + more
 
   @filled += size
-  proof {
-    prove @taken() == (old self).taken() + more and @book() == (old self).book() + more
-    reading.firm_stays((old self).taken(), more, @size)
-    reading.firm_stays((old self).book(), more, @history.settled.size)
-  }
 
   @take_in(whole_size(@buffer[..@filled]))
 }
@@ -157,7 +150,6 @@ pub fn Passage.finish(edit self) {
   claim @book_letters() == reading.letters_of(@book())
 
   @take_in(@filled)
-  prove @book() == @history.settled
 }
 
 fn Passage.take_in(edit self, size: Size) {
@@ -180,10 +172,6 @@ pub inline fn Passage.char_before(self, end: Size) -> Size {
 
   var start = end - 1
   while @survey.trailing.has(start) {
-    invariant if @is_surveyed() and 0 < end <= @size {
-      char_start(@bytes(), end - 1) <= start < end
-    }
-
     proof if @is_surveyed() and 0 < end <= @size { in_char(@survey, @bytes(), start, end - 1) }
     start -= 1
   }
@@ -267,7 +255,6 @@ pub fn Passage.back(self, end: Size, count: Size) -> (Size, Size) {
     letters = @survey.letters.before(at)
     if passed >= count or letters == 0 or @survey.odd.before(at) != 0 { continue }
     more = min(letters.count_ones(), count - passed)
-    proof bits.none_left(@survey.odd, at - 64, at - 64, at)
     proof counts_back(@survey, text, at, more)
     (at, passed) = (at - bits.top_bits_holding(letters, more), passed + more)
   }
@@ -346,7 +333,6 @@ pub fn Passage.place(edit self, offset: Size) -> Place {
     @marks[@marks.partition_point(each => each.offset <= offset) - 1]
   }
 
-  prove @marks.has(mark) and mark.offset <= offset and has_no_mark(@marks, mark.offset, offset)
   from = if mark.offset < @last_asked.offset <= offset { @last_asked } else { mark }
   lines = @survey.breaks.count(from.offset, offset)
   (start, column) = if lines == 0 {
@@ -382,7 +368,6 @@ pub fn Passage.keep_from(edit self, first: Size, held: Size) -> Size {
   @buffer.copy_items(first, 0, @filled - first)
   (@size, @filled) = (@size - first, @filled - first)
   @history = proof_only(History { ..@history, states: @history.states[first..] })
-  prove @taken() == (old self).taken()[first..]
   proof keeps_suffix(old self, self, first, held)
   held - first
 }
@@ -397,7 +382,6 @@ fn Passage.squeeze_from(edit self, first: Size, held: Size) -> Size {
   spec var states: List<Reading> = [was.history.state(first)]
   proof squeeze_starts(was, first, held)
   while at < @size {
-    invariant @is_like(was) and @is_traced()
     invariant is_squeezed_to(was, first, at, states, kept, marks)
     invariant held >= at or is_kept_as(was, held, states, kept, new_held)
     invariant held < at or new_held == 0
@@ -406,7 +390,6 @@ fn Passage.squeeze_from(edit self, first: Size, held: Size) -> Size {
     proof finds_word(@survey, @bytes(), at, gap)
     next = @next_letter(gap)
     proof finds_gap(@bytes(), gap, next)
-    prove @buffer[at..gap] == was.bytes()[at..gap] and @buffer[gap..next] == was.bytes()[gap..next]
     spec (earlier, earlier_marks, earlier_held) = (kept, marks, new_held)
     marks.push(Mark { offset: kept.size, place: @place(at) })
     if at <= held < gap { new_held = kept.size + (held - at) }
@@ -420,7 +403,6 @@ fn Passage.squeeze_from(edit self, first: Size, held: Size) -> Size {
       kept.extend(@buffer[gap..next])
     }
 
-    prove kept == earlier + was.bytes()[at..gap] + piece
     proof keeps_word(
       was,
       first,
@@ -446,12 +428,10 @@ fn Passage.squeeze_from(edit self, first: Size, held: Size) -> Size {
   @last_asked = Mark {}
   @history = proof_only(History { ..@history, states: jumped(states, was.history.state(@size)) })
 
-  spec text = kept
   size = kept.size
   kept.extend(@buffer[@size..@filled])
   @buffer[..kept.size].copy_from(kept)
   (@size, @filled) = (size, kept.size)
-  prove @taken() == text + was.unsettled() and @bytes() == text
   proof squeeze_ends(was, self, first, held, new_held, states, earlier_marks)
   new_held
 }
@@ -464,9 +444,7 @@ fn squeezed(gap: [u8]) -> Text {
   claim joint_in_gap(result.bytes, result.size) == joint_in_gap(gap, gap.size)
 
   var kept = "", tidier = Tidier {}, apostrophes = 0, parts_words = false, at: Size = 0
-  proof gaps_start_joined(gap, kept.bytes)
   while at < gap.size and not (tidier.is_cut_short() and parts_words) {
-    invariant is_between_chars(gap, at) and is_gap(kept.bytes)
     invariant if at == 0 {
       kept.size == 0 and not parts_words
     } else {

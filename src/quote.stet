@@ -84,8 +84,6 @@ inline fn add_tidied(text: [u8], start: Size, end: Size, edit line: List<u8>) {
 
   var at = start
   while at < end {
-    invariant (old line).is_prefix_of(line)
-
     source = text[at..at + row_bytes]
     var row = [u8(0); row_bytes]
     for k in 0..row_bytes {

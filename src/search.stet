@@ -108,8 +108,6 @@ fn Search.search_new_text<E>(edit self, report: fn([u8]) fails E) {
   proved require @is_on_track(), @passage.is_surveyed()
   claim if succeeds { @is_on_track() and @book() == (old self).book() }
 
-  proof reading.text_ends_between_chars(@passage.bytes())
-
   // The last letters have to wait. Their word may go on, and a find needs its context.
   (limit, waiting) = @passage.back(@passage.size, context_letters + 1)
   proof limit_moves_on(self, limit, waiting)
@@ -136,7 +134,6 @@ pub fn Search.finish<E>(edit self, report: fn([u8]) fails E) {
   @passage.finish()
   proof stays_caught_up(old self, self)
   proof reading.text_ends_between_chars(@passage.bytes())
-  proof reading.ranks_are_ordered(@passage.bytes(), @done, @passage.size)
   @search_up_to(@passage.size, report)
   proof reaches_the_end(self)
 }
@@ -199,7 +196,6 @@ fn Search.describe(edit self, phrase: Span) {
   @line.push(':')
   @line.extend_number(place.column, 10)
   @line.extend(": ")
-  prove @line == heading(@label.bytes, reading.spot_of(place))
   quote.add_quote(@passage, phrase, edit @line)
   @line.push('\n')
 }

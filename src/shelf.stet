@@ -124,6 +124,7 @@ fn search_file<E>(take file: OrdinaryFile, edit search: Search, report: fn([u8])
   claim if succeeds { search.is_complete() }
 
   while file.has_more() {
+    // Every find has been reported, but for those that are waiting for more of the book.
     invariant search.is_on_track()
 
     search.read_from((edit room) => file.read_into(edit room), report)

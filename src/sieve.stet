@@ -72,8 +72,8 @@ pub fn Sieve.anagrams(
 
   var spans = List<Span>()
   firsts = @packing.anagram_starts(@row)
-  proof are_the_windows(firsts, @packing, @row)
   for i, first in firsts {
+    // Each window so far has its span, unless it cuts a ligature or ended by `done`.
     invariant has_spans_for(spans, text, answer, row.ranks, firsts, i, done, limit)
 
     last = first + @packing.answer.size - 1
@@ -131,8 +131,6 @@ simd fn Sieve.mark_ends(edit self, survey: Survey) {
   size = @packing.answer.size
   shifts = shifts_to_cover(if survey.has_crowded_bytes { size.ceil_div(2) } else { size })
   for first in 0..@ends.blocks by 8 {
-    invariant keeps_ends(@ends, survey, size, first)
-
     letters = survey.letters.words[first..first + 9]
     unwanted = survey.unwanted.words[first..first + 9]
     rare0 = survey.rare.0.words[first..first + 9]
@@ -198,7 +196,6 @@ fn Sieve.gather(edit self, text: [u8], survey: Survey, done: Size, limit: Size) 
   spec busy = @busy_blocks
   spec var row = Row {}
   spec var from = 0
-  proof row_starts(self, text, done, limit)
   for i in 0..@busy_blocks.size {
     invariant spells(@row, @offsets, text, row.ranks) and row.gathered == gathered
     invariant row.is_on_track(text, answer, done, limit, from)
@@ -208,7 +205,6 @@ fn Sieve.gather(edit self, text: [u8], survey: Survey, done: Size, limit: Size) 
     var ends = @ends.words[block + 1]
     proof {
       bits.clear_between_busy(marked, busy, i)
-      bits.bits_of_block(marked, block)
       passes_clear(row, marked, text, answer, done, limit, from, 64 * block)
     }
 
@@ -218,7 +214,6 @@ fn Sieve.gather(edit self, text: [u8], survey: Survey, done: Size, limit: Size) 
       invariant row.is_on_track(text, answer, done, limit, from)
       invariant marked.are_left(ends, 64 * block, from, 64 * block + 64)
 
-      proof bits.next_left(marked, ends, 64 * block, from, 64 * block + 64)
       end = block * block_bytes + masks.first_set_bit(ends)
       ends = masks.clear_first_set_bit(ends)
       proof passes_clear(row, marked, text, answer, done, limit, from, end)
@@ -228,21 +223,16 @@ fn Sieve.gather(edit self, text: [u8], survey: Survey, done: Size, limit: Size) 
 
       start = @earliest_start(survey, gathered, end, proof_only(text)) else continue
       if start > gathered { @add_parting() }
-      spec parted = self
       @add_letters(text, survey, start, end)
       proof takes_stretch(row, text, answer, done, limit, start, end)
-      proof spells_stretch(parted, self, row, text, start, end)
       spec row = row.with_stretch(text, start, end)
       gathered = end
     }
 
-    proof bits.none_left(marked, 64 * block, from, 64 * block + 64)
-    proof passes_clear(row, marked, text, answer, done, limit, from, 64 * block + 64)
     spec from = 64 * block + 64
   }
 
   proof bits.clear_between_busy(marked, busy, busy.size)
-  proof passes_clear(row, marked, text, answer, done, limit, from, max(from, 64 * marked.blocks))
   proof row_ends(row, text, answer, done, limit, max(from, 64 * marked.blocks))
   @add_parting()
   proof_only(Row { ..row, ranks: row.ranks + [parting] })
@@ -278,7 +268,6 @@ inline fn Sieve.earliest_start(
   fits = ((letters >> (63 - back)) & 1 == 0)
     & ((letters & survey.unwanted.before(end)) >> (64 - back) == 0)
   proof {
-    bits.none_left(survey.odd, end - 64, end - 64, end)
     counts_back(survey, text, end, size)
     starts_by_counting(text, @packing.answer, floor, end - back, end)
     if not fits {
@@ -304,26 +293,18 @@ inline fn Sieve.add_letters(edit self, text: [u8], survey: Survey, start: Size, 
   proved require survey.is_of(text), start <= end <= text.size, @row.size == @offsets.size
   claim @has_added(old self, text, start, end)
 
-  proof adds_nothing(self, text, start)
   for from in start..end by 63 {
-    invariant @has_added(old self, text, start, min(from, end))
-
     size = min(end - from, 63)
     var letters = bits.lowest(survey.letters.from(from), size)
     if bits.lowest(survey.odd.from(from), size) == 0 {
-      proof bits.none_left(survey.odd, from, from, from + size)
-      spec was = self
       @add_ascii(text, from, letters, proof_only(survey), proof_only(from + size))
-      proof adds_more(old self, was, self, text, start, from, from + size)
       continue
     }
 
     spec var next = from
     while letters != 0 {
-      invariant @has_added(old self, text, start, next)
       invariant survey.letters.are_left(letters, from, next, from + size)
 
-      proof bits.next_left(survey.letters, letters, from, next, from + size)
       at = from + masks.first_set_bit(letters)
       letters = masks.clear_first_set_bit(letters)
       proof bits_at(survey, text, at)
@@ -335,7 +316,6 @@ inline fn Sieve.add_letters(edit self, text: [u8], survey: Survey, start: Size, 
       spec next = at + 1
     }
 
-    proof bits.none_left(survey.letters, from, next, from + size)
     proof passes_gap(old self, self, survey, text, start, next, from + size)
   }
 }
@@ -365,9 +345,6 @@ inline fn Sieve.add_ascii(
   for i in 0..count {
     invariant survey.letters.are_left(rest, from, next, end)
       and rank(text, next) == rank(text, from) + i
-    invariant every done in 0..i {
-      is_entry(text, rank(text, from) + done, row[done], offsets[done])
-    }
 
     proof next_ascii(survey, text, rest, from, next, end)
     at = from + masks.first_set_bit(rest)
@@ -385,8 +362,7 @@ fn Sieve.add_char(edit self, text: [u8], at: Size) {
   proof char_entries(text, at)
   match alphabet.role(alphabet.char_at(text, at).0) {
     :letter(letter) => @add(letter, u32(at))
-    :ligature(letters) => for i, letter in letters {
-      invariant @row == old @row + letters[..i] and @offsets.size == @row.size
+    :ligature(letters) => for letter in letters {
       invariant every j in 0..@offsets.size { @offsets[j] == ((old @offsets).get(j) else u32(at)) }
 
       @add(letter, u32(at))

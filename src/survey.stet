@@ -48,10 +48,6 @@ pub fn Interest.new(answer: [Letter]) -> Interest {
     flags[held[rank % held.size] & 31] |= flag
   }
 
-  prove every rank in 0..3 {
-    Interest { flags }.flags_letter(rare[rank], rare_flags[rank])
-  }
-
   Interest { flags }
 }
 
@@ -219,18 +215,6 @@ simd fn Survey.classify(
   flags_of = interest.flags
   var earlier = earlier_marks
   for block in 0..count {
-    invariant shows(earlier, whole_text, interest, :mark, first + block - 1)
-    invariant every done in 0..block {
-      shows(letters[done], whole_text, interest, :letter, first + done)
-        and shows(unwanted[done], whole_text, interest, :flag(unwanted_flag), first + done)
-        and shows(rare0[done], whole_text, interest, :flag(rare_flags[0]), first + done)
-        and shows(rare1[done], whole_text, interest, :flag(rare_flags[1]), first + done)
-        and shows(rare2[done], whole_text, interest, :flag(rare_flags[2]), first + done)
-        and shows(breaks[done], whole_text, interest, :line_feed, first + done)
-        and shows(trailing[done], whole_text, interest, :rest_of_mark, first + done)
-        and shows(odd[done], whole_text, interest, :odd, first + done)
-    }
-
     at = block * block_bytes
     var row = [u8(0); 64], floor = [i8(0); 64], flags = [u8(0); 64], misfit = [u8(0); 64]
     for k in 0..64 { row[k] = text[at + k] }
@@ -250,7 +234,6 @@ simd fn Survey.classify(
     unknown = masks.bitmask_x64(k => i8.wrap(row[k]) < 0) & ~(marks | rest_of_marks)
     proof {
       b = first + block
-      prove every k in 0..66 { text[at + k] == byte_at(whole_text, 64 * b + k) }
       prove every k in 0..64 { row[k] == byte_at(whole_text, 64 * b + k) }
       floors_are_right()
       prove shows(letters[block], whole_text, interest, :letter, b)
@@ -261,11 +244,8 @@ simd fn Survey.classify(
       prove shows(breaks[block], whole_text, interest, :line_feed, b)
       prove every k in 0..64 { has_bit(marks, k) == is_mark(whole_text, 64 * b + k) } by {
         spots_a_mark(row[k], text[at + k + 1], text[at + k + 2])
-        prove text[at + k + 1] == byte_at(whole_text, 64 * b + k + 1)
-        prove text[at + k + 2] == byte_at(whole_text, 64 * b + k + 2)
       }
 
-      prove shows(marks, whole_text, interest, :mark, b)
       marks_run_on(marks, earlier, whole_text, interest, b)
       prove shows(unknown, whole_text, interest, :odd, b)
     }
@@ -293,28 +273,22 @@ fn Survey.look_up_odd(edit self, text: [u8], interest: Interest) {
 
     block = @odd_blocks[i]
     var odd = @odd.words[block + 1]
-    proof bits.clear_between_busy(odd_bits, busy, i)
-    proof bits.bits_of_block(odd_bits, block)
     spec from = 64 * block
     while odd != 0 {
-      invariant @odd_blocks == busy and @odd == odd_bits and @is_settled_to(text, interest, done)
       invariant reading.is_between_chars(text, done)
         and odd_bits.is_clear(done, min(from, text.size))
       invariant odd_bits.are_left(odd, 64 * block, from, 64 * block + 64)
 
-      proof bits.next_left(odd_bits, odd, 64 * block, from, 64 * block + 64)
       at = block * block_bytes + masks.first_set_bit(odd)
       odd = masks.clear_first_set_bit(odd)
       spec from = at + 1
       if at >= done { done = @look_up(text, interest, at, proof_only(done)) }
     }
 
-    proof bits.none_left(odd_bits, 64 * block, from, 64 * block + 64)
     spec from = 64 * block + 64
   }
 
   proof bits.clear_between_busy(odd_bits, busy, busy.size)
-  proof all_settled(self, text, interest, done)
 }
 
 // Records the odd character at this offset, which is the first since `done`, and returns its end.
@@ -330,7 +304,6 @@ inline fn Survey.look_up(
   claim @is_settled_to(text, interest, result), reading.is_between_chars(text, result), result > at
   claim @odd == old @odd, @odd_blocks == old @odd_blocks
 
-  proof odd_char_starts(self, text, interest, done, at)
   proof reading.decodes(text, at)
   proof reading.whole_char(text, at)
   (char, size) = alphabet.char_at(text, at)

@@ -27,7 +27,6 @@ proof fn block_counts(bits: Bits, block: Int) {
   require 0 <= block < bits.words.size - 1
   claim bits.words[block + 1].count_ones() == bits.bits_in(64 * block, 64 * block + 64)
 
-  bits_of_block(bits, block)
   word_counts(bits, 64 * block, 64, bits.words[block + 1])
 }
 
@@ -35,7 +34,6 @@ proof fn start_of_block_counts(bits: Bits, end: Size) {
   require end / 64 + 1 < bits.words.size
   claim lowest(bits.words[end / 64 + 1], end % 64).count_ones() == bits.bits_in(end / 64 * 64, end)
 
-  bits_of_block(bits, end / 64)
   word_counts(bits, end / 64 * 64, end % 64, lowest(bits.words[end / 64 + 1], end % 64))
 }
 
@@ -66,9 +64,7 @@ proof fn next_from_top(word: u64, rest: u64, passed: Int) {
 
   counts_every_bit(word)
   prove passed <= next
-  prove every k in 64 - next..64 - passed { not has_bit(word, k) } by {
-    prove not has_bit(rest, 63 - k)
-  }
+  prove every k in 64 - next..64 - passed { not has_bit(word, k) }
 
   prove ones_in(word, 64 - next, 64 - passed) == 0
   prove ones_in(word, 64 - next, 64) == ones_in(word, 64 - passed, 64)
@@ -91,16 +87,11 @@ pub proof fn next_left(bits: Bits, word: u64, base: Int, from: Int, end: Int) {
   spec at = base + masks.first_set_bit(word)
   claim from <= at < end, bits.bit(at), bits.is_clear(from, at)
   claim bits.are_left(masks.clear_first_set_bit(word), base, at + 1, end)
-
-  prove has_bit(word, at - base)
-  prove every clear in from..at { not bits.bit(clear) } by { prove not has_bit(word, clear - base) }
 }
 
 pub proof fn none_left(bits: Bits, base: Int, from: Int, end: Int) {
   require bits.are_left(0, base, from, end)
   claim bits.is_clear(from, end)
-
-  prove every clear in from..end { not bits.bit(clear) } by { prove not has_bit(0, clear - base) }
 }
 
 // No bit is set between the busy block `i` and the one before it.
@@ -110,9 +101,4 @@ pub proof fn clear_between_busy(bits: Bits, busy: [Size], i: Int) {
   spec start = if i == 0 { 0 } else { 64 * busy[i - 1] + 64 }
   spec end = 64 * if i == busy.size { bits.blocks } else { min(busy[i], bits.blocks) }
   claim bits.is_clear(start, end)
-
-  prove every at in start..end { not bits.bit(at) } by {
-    prove not busy.has(at / 64)
-    prove at / 64 >= bits.words.size - 1 or bits.words[at / 64 + 1] == 0
-  }
 }

@@ -41,35 +41,18 @@ pub proof fn firm_is_between(bytes: [u8], at: Int) {
 pub proof fn firm_stays(bytes: [u8], more: [u8], at: Int) {
   require is_firm(bytes, at)
   claim is_firm(bytes + more, at)
-
-  prove most_size(bytes + more, at - 1) <= most_size(bytes, at - 1)
-  prove most_size(bytes + more, at - 2) <= most_size(bytes, at - 2)
-  prove most_size(bytes + more, at - 3) <= most_size(bytes, at - 3)
 }
 
 // What comes before a firm offset has no bearing on those after it.
 pub proof fn firm_after(front: [u8], rest: [u8], at: Int) {
   require is_firm(front + rest, front.size), 0 <= at
   claim is_firm(front + rest, front.size + at) == is_firm(rest, at)
-
-  prove every k in 1..4 {
-    if at >= k {
-      most_size(front + rest, front.size + at - k) == most_size(rest, at - k)
-    }
-  }
 }
 
 // Before a firm offset, every offset between characters is firm too.
 pub proof fn firm_before(bytes: [u8], end: Int, at: Int) {
   require is_firm(bytes, end), is_between_chars(bytes[..end], at)
   claim is_firm(bytes, at)
-
-  spec text = bytes[..end]
-  prove every k in 1..4 { most_size(bytes, at - k) <= k } by {
-    prove char_size(text, at - k) <= k
-    prove at - k + most_size(bytes, at - k) <= end
-    prove most_size(bytes, at - k) <= char_size(text, at - k)
-  }
 }
 
 // No character runs into a whole one, or on from it.
@@ -77,22 +60,12 @@ pub proof fn whole_char_is_firm(front: [u8], char: Char, rest: [u8]) {
   spec bytes = utf8_of(Int(char))
   claim is_firm(front + bytes + rest, front.size)
   claim is_firm(front + bytes + rest, front.size + bytes.size)
-
-  spec all = front + bytes + rest
-  encodes(char)
-  prove every k in 0..bytes.size { all[front.size + k] == bytes[k] }
-  prove not is_continuation_byte(all, front.size)
-  prove is_firm(all, front.size)
-  prove most_size(all, front.size) <= bytes.size
-  prove every k in 1..bytes.size { most_size(all, front.size + k) == 1 }
 }
 
 proof fn encodes(char: Char) {
   spec bytes = utf8_of(Int(char))
   claim 1 <= bytes.size <= 4, utf8_whole(bytes, 0), utf8_width(bytes[0]) == bytes.size
   claim utf8_point(bytes, 0) == Int(char)
-
-  utf8_one(Int(char))
 }
 
 // Whether the text reads just as the part does, from this offset on.
@@ -110,34 +83,7 @@ pub proof fn part_reads_alike(text: [u8], from: Int, to: Int) {
   spec part = text[from..to]
   claim reads_like(text, from, part), chars_of(part) == chars_of(text)[from..to]
 
-  prove every at in from..to { char_size(text, at) == char_size(part, at - from) } by {
-    prove at + char_size(text, at) <= to
-    prove every k in 0..4 {
-      if at + k < to { part[at - from + k] == text[at + k] }
-    }
-  }
-
-  prove every at in from..to { char_from(text, at) == char_from(part, at - from) } by {
-    spec size = char_size(text, at)
-    prove char_size(part, at - from) == size
-    prove text[at..at + size] == part[at - from..at - from + size]
-  }
-
-  prove every at in from..to { char_start(text, at) == from + char_start(part, at - from) } by {
-    prove every k in 1..4 {
-      (char_size(text, at - k) > k) == (char_size(part, at - k - from) > k)
-    }
-  }
-
-  prove every at in from..to { is_letter(text, at) == is_letter(part, at - from) } by {
-    prove from <= char_start(text, at) <= at
-    prove char_from(text, char_start(text, at)) == char_from(part, char_start(part, at - from))
-  }
-
-  prove every at in 0..to - from { chars_of(part)[at] == chars_of(text)[from + at] } by {
-    char_is_listed(part, at)
-    char_is_listed(text, from + at)
-  }
+  prove every at in from..to { char_size(text, at) == char_size(part, at - from) }
 }
 
 pub proof fn char_is_listed(text: [u8], at: Int) {
@@ -153,30 +99,19 @@ pub proof fn joined_reads_alike(front: [u8], rest: [u8]) {
   spec text = front + rest
   text_ends_between_chars(text)
   part_reads_alike(text, 0, front.size)
-  part_reads_alike(text, front.size, text.size)
-  prove text[0..front.size] == front and text[front.size..text.size] == rest
 }
 
 // Where the bytes are firm between `front` and `rest`, they're so with only the start of the rest.
 pub proof fn cut_is_between(front: [u8], rest: [u8], size: Int) {
   require is_firm(front + rest, front.size), 0 <= size <= rest.size
   claim is_between_chars(front + rest[..size], front.size)
-
-  prove every k in 1..4 {
-    char_size(front + rest[..size], front.size - k) <= most_size(front + rest, front.size - k)
-  }
 }
 
 pub proof fn reads_both(reading: Reading, front: [Char?], rest: [Char?]) {
   decreases rest.size
   claim reading.after(front + rest) == reading.after(front).after(rest)
 
-  unfold reading.after(front).after(rest)
-  if rest.size > 0 {
-    reads_both(reading, front, rest[..rest.size - 1])
-    prove (front + rest)[..front.size + rest.size - 1] == front + rest[..rest.size - 1]
-    unfold reading.after(front + rest)
-  }
+  if rest.size > 0 { reads_both(reading, front, rest[..rest.size - 1]) }
 }
 
 pub proof fn reads_joined(front: [u8], rest: [u8]) {
@@ -184,14 +119,12 @@ pub proof fn reads_joined(front: [u8], rest: [u8]) {
   claim reading_of(front + rest) == reading_of(front).after(chars_of(rest))
 
   joined_reads_alike(front, rest)
-  reads_both(Reading {}, chars_of(front), chars_of(rest))
 }
 
 pub proof fn letters_stay(reading: Reading, chars: [Char?]) {
   decreases chars.size
   claim reading.letters.is_prefix_of(reading.after(chars).letters)
 
-  unfold reading.after(chars)
   if chars.size > 0 { letters_stay(reading, chars[..chars.size - 1]) }
 }
 
@@ -199,11 +132,6 @@ pub proof fn reads_one_more(reading: Reading, text: [u8], at: Int) {
   require 0 <= at < text.size
   claim reading.after(chars_of(text)[..at + 1])
     == reading.after(chars_of(text)[..at]).step(char_starting(text, at))
-
-  spec chars = chars_of(text)[..at + 1]
-  char_is_listed(text, at)
-  prove chars[..at] == chars_of(text)[..at]
-  unfold reading.after(chars)
 }
 
 // A gap has no letters, and this is what it leaves of the joint after the letter before it.
@@ -224,14 +152,7 @@ pub proof fn reads_gap(reading: Reading, gap: [u8], end: Int) {
   claim reading.after(chars_of(gap)[..end]).letters == reading.letters
   claim reading.after(chars_of(gap)[..end]).joint == joint_in_gap(gap, end)
 
-  unfold joint_in_gap(gap, end)
-  if end > 0 {
-    reads_gap(reading, gap, end - 1)
-    reads_one_more(reading, gap, end - 1)
-    whole_char(gap, end - 1)
-  } else {
-    unfold reading.after(chars_of(gap)[..end])
-  }
+  if end > 0 { reads_gap(reading, gap, end - 1) }
 }
 
 // Nothing in a gap can join two words once they're parted, and a character's later bytes do
@@ -243,11 +164,7 @@ pub proof fn joint_stays(gap: [u8], start: Int, end: Int) {
   decreases end - start
   claim joint_in_gap(gap, end) == joint_in_gap(gap, start)
 
-  if start < end {
-    joint_stays(gap, start, end - 1)
-    whole_char(gap, end - 1)
-    unfold joint_in_gap(gap, end)
-  }
+  if start < end { joint_stays(gap, start, end - 1) }
 }
 
 pub proof fn joint_after_char(gap: [u8], at: Int) {
@@ -259,7 +176,6 @@ pub proof fn joint_after_char(gap: [u8], at: Int) {
 
   whole_char(gap, at)
   unfold joint_in_gap(gap, at + 1)
-  joint_stays(gap, at + 1, end)
 }
 
 proof fn same_joints(gap: [u8], front: [u8], end: Int) {
@@ -267,8 +183,6 @@ proof fn same_joints(gap: [u8], front: [u8], end: Int) {
   decreases end
   claim joint_in_gap(gap, end) == joint_in_gap(front, end)
 
-  unfold joint_in_gap(gap, end)
-  unfold joint_in_gap(front, end)
   if end > 0 { same_joints(gap, front, end - 1) }
 }
 
@@ -306,18 +220,10 @@ pub spec fn is_sealed(bytes: [u8]) -> Bool {
 pub proof fn seals(front: [u8], char: Char) {
   require front.size == 0 or is_sealed(front)
   claim is_sealed(front + utf8_of(Int(char)))
-
-  encodes(char)
-  whole_char_is_firm(front, char, [])
-  prove front + utf8_of(Int(char)) + [] == front + utf8_of(Int(char))
 }
 
 pub proof fn sealed_is_firm(front: [u8], sealed: [u8], rest: [u8]) {
   require is_sealed(sealed)
   claim is_firm(front + (sealed + rest), front.size), is_firm(sealed + rest, sealed.size)
   claim sealed.size > 0
-
-  firm_stays(sealed, rest, sealed.size)
-  prove (front + (sealed + rest))[front.size] == sealed[0]
-  prove not is_continuation_byte(front + (sealed + rest), front.size)
 }

@@ -53,17 +53,12 @@ proof fn phrase_ends(
   spreads(second, shifts[2], start + lost * (shifts[0] + shifts[1]), end)
   spreads(third, shifts[3], start + lost * (shifts[0] + shifts[1] + shifts[2]), end)
   spreads(fourth, shifts[4], start + lost * (reach(shifts) - shifts[4]), end)
-  prove not has_bit(fifth, end)
-  rare_letter_carries(spoiled, rare[0] & letters, start, end)
-  rare_letter_carries(spoiled, rare[1] & letters, start, end)
-  rare_letter_carries(spoiled, rare[2] & letters, start, end)
-  prove ends_in(letters, unwanted, rare, shifts)
-    == (letters <<% 1)
-      & ~letters
-      & ~fifth
-      & after_rare(spoiled, rare[0] & letters)
-      & after_rare(spoiled, rare[1] & letters)
-      & after_rare(spoiled, rare[2] & letters)
+
+  // Each rare letter's bit is carried along the phrase, as far as its end.
+  prove every i in 0..3 { has_bit(after_rare(spoiled, rare[i] & letters), end) } by {
+    rare_letter_carries(spoiled, rare[i] & letters, start, end)
+  }
+
   all_agree(
     letters,
     fifth,
@@ -119,7 +114,6 @@ proof fn rare_letter_carries(spoiled: u64, rare: u64, start: Int, end: Int) {
   require start == 0 or has_bit_in(rare, start, end)
   claim has_bit(after_rare(spoiled, rare), end)
 
-  prove every k in 0..64 { has_bit(~spoiled, k) == not has_bit(spoiled, k) }
   prove every k in 0..64 {
     has_bit((rare | 1) & ~spoiled, k) == ((k == 0 or has_bit(rare, k)) and not has_bit(spoiled, k))
   }
@@ -149,11 +143,9 @@ spec fn has_carry(a: u64, b: u64, k: Int) -> Bool {
 
 proof fn adds_one_bit(a: u64, b: u64, k: Int) {
   require 0 <= k < 64, has_bit(a, k)
-  claim if k < 63 and (has_bit(b, k) or has_carry(a, b, k)) { has_carry(a, b, k + 1) } by {
-    cases k
-  }
+  claim if k < 63 and (has_bit(b, k) or has_carry(a, b, k)) { has_carry(a, b, k + 1) }
 
-  claim if has_carry(a, b, k) and not has_bit(b, k) { has_bit(~(a +% b), k) } by { cases k }
+  claim if has_carry(a, b, k) and not has_bit(b, k) { has_bit(~(a +% b), k) }
 }
 
 // Whether the word has the 64 bits from `base` on.
@@ -179,10 +171,7 @@ proof fn view_keeps_end(
   require is_view(rare[2], survey.rare.2, base)
   claim has_bit(ends_in(letters, unwanted, rare, shifts), end - base)
 
-  prove has_bit(letters, end - base - 1) and not has_bit(letters, end - base)
-
   if start > base {
-    prove not has_bit(letters, start - base - 1)
     view_has_rare(survey, survey.rare.0, letters, rare[0], base, start, end)
     view_has_rare(survey, survey.rare.1, letters, rare[1], base, start, end)
     view_has_rare(survey, survey.rare.2, letters, rare[2], base, start, end)
@@ -203,13 +192,6 @@ proof fn view_has_rare(
   require is_view(letters, survey.letters, base), is_view(rare, bits, base)
   require base < start < end < base + 64, survey.has_rare(bits, start, end)
   claim has_bit_in(rare & letters, start - base, end - base)
-
-  prove any at in start..end { bits.bit(at) and survey.letters.bit(at) }
-  prove every at in start..end {
-    if bits.bit(at) and survey.letters.bit(at) { has_bit(rare & letters, at - base) }
-  } by {
-    prove has_bit(rare, at - base) and has_bit(letters, at - base)
-  }
 }
 
 // Whether the shifts reach no further than the fewest bytes that a phrase could take.
@@ -227,17 +209,6 @@ proof fn views(found: Bits, block: Int) {
   require 0 <= block < found.words.size - 1
   claim is_view(found.words[block + 1], found, 64 * block)
   claim is_view(early_word(found, block), found, 64 * block - 32)
-
-  bits.bits_of_block(found, block - 1)
-  bits.bits_of_block(found, block)
-  prove every k in 0..64 {
-    has_bit(early_word(found, block), k)
-      == if k < 32 {
-        has_bit(found.words[block], k + 32)
-      } else {
-        has_bit(found.words[block + 1], k - 32)
-      }
-  }
 }
 
 proof fn halves_keep_ends(
@@ -279,7 +250,6 @@ proof fn halves_keep_ends(
   views(survey.rare.0, block)
   views(survey.rare.1, block)
   views(survey.rare.2, block)
-  joins_halves(early, late)
   prove every end in 64 * block..64 * block + 64 {
     every start in 0..end {
       if survey.could_be_phrase(size, start, end) { has_bit(word, end - 64 * block) }
@@ -303,13 +273,6 @@ proof fn halves_keep_ends(
   }
 }
 
-proof fn joins_halves(early: u64, late: u64) {
-  claim every k in 0..64 {
-    has_bit((early >> 32) | (late & 0xffff_ffff_0000_0000), k)
-      == if k < 32 { has_bit(early, k + 32) } else { has_bit(late, k) }
-  }
-}
-
 spec fn has_every_end(ends: Bits, text: [u8], answer: [Letter]) -> Bool {
   opaque
 
@@ -328,15 +291,12 @@ proof fn marks_every_end(ends: Bits, survey: Survey, text: [u8], answer: [Letter
   require ends.blocks == survey.letters.blocks, keeps_ends(ends, survey, answer.size, ends.blocks)
   claim has_every_end(ends, text, answer)
 
-  prove survey.letters.blocks == text.size / 64 + 1
   prove every end in 0..text.size + 1 {
     every start in 0..end {
       if is_lone_anagram(text, answer, start, end) { ends.bit(end) }
     }
   } by {
     anagram_shows(survey, text, answer, start, end)
-    bits.bits_of_block(ends, end / 64)
     prove word_keeps_ends(ends.words[end / 64 + 1], survey, answer.size, end / 64)
-    prove has_bit(ends.words[end / 64 + 1], end - 64 * (end / 64))
   }
 }

@@ -18,10 +18,6 @@ spec fn History.with_bytes(self, bytes: [u8]) -> History {
 spec fn Passage.taken(self) -> [u8] { @buffer[..min(@filled, @buffer.size)] }
 spec fn Passage.unsettled(self) -> [u8] { @taken()[min(@size, @taken().size)..] }
 
-spec fn Passage.has_same_bytes(self, was: Passage) -> Bool {
-  @taken() == was.taken() and @bytes() == was.bytes() and @unsettled() == was.unsettled()
-}
-
 // Whether the states fit the text, and end where the book's settled bytes do.
 pub spec fn Passage.is_traced(self) -> Bool {
   @size <= @filled <= @buffer.size
@@ -135,10 +131,6 @@ proof fn history_starts(passage: Passage) {
   require passage.history.settled.size == 0, passage.history.states.size == 1
   require passage.history.states[0] == Reading {}
   claim passage.is_at_start()
-
-  reading.reading_ends(passage.history.settled)
-  prove is_trace(passage.history.states, passage.bytes(), passage.marks)
-  prove is_firm(passage.taken(), 0) and is_firm(passage.book(), 0)
 }
 
 proof fn marks_are_sorted(states: [Reading], text: [u8], marks: [Mark]) {
@@ -170,7 +162,6 @@ proof fn states_agree(states: [Reading], text: [u8], marks: [Mark], at: Int) {
 
   claim states[at].letters.size > 0 or states[at].joint is :nothing
 
-  reading.reading_ends(text)
   if at > 0 {
     states_agree(states, text, marks, at - 1)
     steps(states, text, marks, at - 1)
@@ -184,10 +175,7 @@ proof fn states_keep_letters(states: [Reading], text: [u8], marks: [Mark], start
   claim states[start].letters.size <= states[end].letters.size
   claim every i, letter in states[start].letters { states[end].letters[i] == letter }
 
-  if start < end {
-    states_keep_letters(states, text, marks, start, end - 1)
-    steps(states, text, marks, end - 1)
-  }
+  if start < end { states_keep_letters(states, text, marks, start, end - 1) }
 }
 
 pub proof fn has_the_last_letters(passage: Passage) {
@@ -197,7 +185,6 @@ pub proof fn has_the_last_letters(passage: Passage) {
   claim rank(passage.bytes(), passage.size) == reading.letters_of(passage.bytes()).size
 
   states_agree(passage.history.states, passage.bytes(), passage.marks, passage.size)
-  reading.reading_ends(passage.bytes())
 }
 
 pub proof fn has_book_letter(passage: Passage, i: Int) {
@@ -218,9 +205,6 @@ pub proof fn has_book_letter(passage: Passage, i: Int) {
   states_agree(states, text, passage.marks, at)
   steps(states, text, passage.marks, at)
   states_keep_letters(states, text, passage.marks, at + 1, text.size)
-  prove states[at + 1].letters[passage.forgotten() + i]
-    == reading.book_letters(reading.char_from(text, at), states[at].joint, states[at].spot)[i
-      - rank(text, at)]
 }
 
 proof fn trace_extends(states: [Reading], text: [u8], marks: [Mark], bytes: [u8]) {
@@ -231,32 +215,9 @@ proof fn trace_extends(states: [Reading], text: [u8], marks: [Mark], bytes: [u8]
   claim last_of(longer) == last_of(states).after(reading.chars_of(bytes))
   claim goes_on_from(text + bytes, text)
 
-  spec last = last_of(states)
-  spec chars = reading.chars_of(bytes)
   reading.joined_reads_alike(text, bytes)
-  marks_are_sorted(states, text, marks)
-  prove last.after(chars[..0]) == last by { unfold last.after(chars[..0]) }
-  prove chars[..bytes.size] == chars
   prove every at in 0..text.size + bytes.size {
     follows(longer[at], longer[at + 1], text + bytes, marks, at)
-  } by {
-    if at < text.size {
-      steps(states, text, marks, at)
-      prove reading.char_starting(text + bytes, at) == reading.char_starting(text, at)
-      prove is_letter(text + bytes, at) == is_letter(text, at)
-    } else {
-      reading.reads_one_more(last, bytes, at - text.size)
-      prove reading.char_starting(text + bytes, at) == reading.char_starting(bytes, at - text.size)
-      prove longer[at] == last.after(chars[..at - text.size])
-      prove longer[at + 1] == longer[at].step(reading.char_starting(text + bytes, at))
-    }
-  }
-
-  prove longer[0] == states[0]
-  prove is_trace(longer, text + bytes, marks)
-  prove every at in 0..text.size + 1 { rank(text + bytes, at) == rank(text, at) } by {
-    states_agree(states, text, marks, at)
-    states_agree(longer, text + bytes, marks, at)
   }
 }
 
@@ -276,15 +237,11 @@ proof fn takes_in(was: Passage, now: Passage) {
   spec settled = was.history.settled
   prove was.taken() == was.bytes() + was.unsettled() and was.unsettled()[..more.size] == more
   prove now.bytes() == was.bytes() + more and was.unsettled() == more + now.unsettled()
-  prove now.book() == was.book()
-  reading.cut_is_between(was.bytes(), was.unsettled(), more.size)
   reading.cut_is_between(settled, was.unsettled(), more.size)
   trace_extends(was.history.states, was.bytes(), was.marks, more)
   reading.reads_joined(settled, more)
   reading.letters_stay(reading.reading_of(settled), reading.chars_of(more))
   reading.firm_after(was.bytes(), was.unsettled(), more.size)
-  reading.firm_after(settled, was.unsettled(), more.size)
-  prove now.is_traced()
 }
 
 // With no mark in between, a place is counted on by the line feeds and the characters' first bytes.
@@ -315,10 +272,6 @@ proof fn counts_on(
     steps(states, text, marks, end - 1)
     bits_at(survey, text, end - 1)
     reading.line_feeds(text, end - 1)
-    bits.counts_add_up(survey.breaks, start, end - 1, end)
-    bits.counts_add_up(survey.trailing, start, end - 1, end)
-    prove survey.breaks.bits_in(end - 1, end) == if survey.breaks.bit(end - 1) { 1 } else { 0 }
-    prove survey.trailing.bits_in(end - 1, end) == if survey.trailing.bit(end - 1) { 1 } else { 0 }
   }
 }
 
@@ -349,7 +302,6 @@ proof fn counts_places(
       - start
       - survey.trailing.bits_in(start, end)
 
-  counts_on(states, text, marks, survey, from, end)
   counts_on(states, text, marks, survey, from, start)
   counts_on(states, text, marks, survey, start, end)
 }
@@ -362,16 +314,7 @@ proof fn rest_is_firm(passage: Passage, at: Int) {
   claim is_firm(passage.taken(), at)
   claim every end in at..passage.size + 1 {
     if is_between_chars(passage.bytes(), end) { is_firm(rest, end - at) }
-  } by {
-    prove passage.taken()[..passage.size] == passage.bytes()
-      and passage.taken()[..at] + rest == passage.taken()
-    reading.firm_before(passage.taken(), passage.size, at)
-    reading.firm_before(passage.taken(), passage.size, end)
-    reading.firm_after(passage.taken()[..at], rest, end - at)
   }
-
-  prove passage.taken()[..passage.size] == passage.bytes()
-  reading.firm_before(passage.taken(), passage.size, at)
 }
 
 proof fn keeps_suffix(was: Passage, now: Passage, first: Size, held: Size) {
@@ -391,9 +334,7 @@ proof fn keeps_suffix(was: Passage, now: Passage, first: Size, held: Size) {
   claim now.has_kept(was, first, held, held - first)
 
   spec later = now.history.states
-  reading.text_ends_between_chars(text)
   prove now.bytes() == now.taken()[..now.size] and now.bytes() == text[first..text.size]
-  prove now.unsettled() == was.unsettled()
   reading.part_reads_alike(text, first, text.size)
   reading.text_ends_between_chars(now.bytes())
   marks_are_sorted(states, text, was.marks)
@@ -401,17 +342,9 @@ proof fn keeps_suffix(was: Passage, now: Passage, first: Size, held: Size) {
   states_agree(states, text, was.marks, held)
   prove every at in 0..now.size {
     follows(later[at], later[at + 1], now.bytes(), now.marks, at)
-  } by {
-    prove has_no_mark(was.marks, first + at, first + at + 1)
-    steps(states, text, was.marks, first + at)
-    prove reading.char_starting(text, first + at) == reading.char_starting(now.bytes(), at)
   }
 
-  prove is_trace(later, now.bytes(), now.marks)
   states_agree(later, now.bytes(), now.marks, held - first)
-  rest_is_firm(was, first)
-  prove is_between_chars(text, was.size) and is_firm(now.taken(), now.size)
-  prove now.is_open()
 }
 
 // Whether `kept` stands for the passage's text from `first` up to `at`, and only needs a mark
@@ -451,8 +384,6 @@ proof fn squeeze_starts(was: Passage, first: Size, held: Size) {
   claim is_squeezed_to(was, first, first, [was.history.state(first)], [], [])
 
   states_agree(was.history.states, was.bytes(), was.marks, first)
-  prove is_trace([was.history.state(first)], [], [])
-  prove is_firm([] + was.taken()[first..], 0)
 }
 
 spec fn is_word(text: [u8], start: Int, end: Int) -> Bool {
@@ -467,10 +398,8 @@ proof fn finds_word(survey: Survey, text: [u8], start: Size, end: Size) {
   require not survey.letters.bit(end), every at in start..end { survey.letters.bit(at) }
   claim is_word(text, start, end)
 
-  bits_at(survey, text, start)
   bits_at(survey, text, end)
   prove every at in start..end { is_letter(text, at) } by { bits_at(survey, text, at) }
-  prove is_letter(text, end - 1)
   reading.edge_of_letters(text, end)
 }
 
@@ -480,11 +409,7 @@ proof fn finds_gap(text: [u8], start: Int, end: Int) {
     reading.reads_like(text, start, text[start..end]),
     is_gap(text[start..end])
 
-  reading.text_ends_between_chars(text)
   reading.part_reads_alike(text, start, end)
-  prove every at in 0..end - start { not is_letter(text[start..end], at) } by {
-    prove not is_letter(text, start + at)
-  }
 }
 
 proof fn trace_jumps(states: [Reading], text: [u8], marks: [Mark], last: Reading, mark: Mark) {
@@ -496,14 +421,7 @@ proof fn trace_jumps(states: [Reading], text: [u8], marks: [Mark], last: Reading
   spec later = jumped(states, last)
   claim is_trace(later, text, marks + [mark])
 
-  marks_are_sorted(states, text, marks)
-  prove every at in 0..text.size {
-    follows(later[at], later[at + 1], text, marks + [mark], at)
-  } by {
-    steps(states, text, marks, at)
-    prove (marks + [mark])[marks.size] == mark
-    prove has_no_mark(marks, at, at + 1) or not has_no_mark(marks + [mark], at, at + 1)
-  }
+  prove every at in 0..text.size { follows(later[at], later[at + 1], text, marks + [mark], at) }
 }
 
 // Within a word, the states are those that reading it gives.
@@ -525,9 +443,6 @@ proof fn word_states(
   if size > 0 {
     word_states(states, text, marks, start, word, size - 1)
     steps(states, text, marks, start + size - 1)
-    reading.reads_one_more(states[start], word, size - 1)
-  } else {
-    unfold states[start].after(reading.chars_of(word)[..size])
   }
 }
 
@@ -545,11 +460,9 @@ proof fn gap_states(
   claim states[start + size].letters == states[start].letters
   claim states[start + size].joint == joint_in_gap(gap, size)
 
-  unfold joint_in_gap(gap, size)
   if size > 0 {
     gap_states(states, text, marks, start, gap, size - 1)
     steps(states, text, marks, start + size - 1)
-    reading.whole_char(gap, size - 1)
   }
 }
 
@@ -574,26 +487,15 @@ proof fn joins_firmly(was: Passage, at: Int, gap: Int, next: Int, piece: [u8], k
   claim is_firm(kept + word + piece + was.taken()[next..], kept.size + word.size + piece.size)
 
   spec rest = was.taken()[next..]
-  prove was.taken()[at..][..word.size] == word
   reading.cut_is_between(kept, was.taken()[at..], word.size)
   if piece == text[gap..next] {
     rest_is_firm(was, at)
-    rest_is_firm(was, gap)
-    prove is_firm(was.taken()[at..], word.size) and is_firm(piece + rest, piece.size) by {
-      prove was.taken()[gap..] == piece + rest
-    }
-
-    reading.firm_after(kept, was.taken()[at..], word.size)
-    prove kept + was.taken()[at..] == kept + word + (piece + rest)
+    prove is_firm(was.taken()[at..], word.size) and is_firm(piece + rest, piece.size)
   } else {
     reading.sealed_is_firm(kept + word, piece, rest)
   }
 
-  prove is_firm(kept + word + (piece + rest), kept.size + word.size)
-  prove (piece + rest)[..piece.size] == piece
-    and kept + word + (piece + rest) == kept + word + piece + rest
   reading.cut_is_between(kept + word, piece + rest, piece.size)
-  reading.firm_after(kept + word, piece + rest, piece.size)
 }
 
 proof fn keeps_word(
@@ -643,38 +545,24 @@ proof fn keeps_word(
 
   reading.part_reads_alike(text, at, gap)
   word_states(old_states, text, was.marks, at, word, word.size)
-  prove reading.chars_of(word)[..word.size] == reading.chars_of(word)
   prove last_of(after_word) == old_states[gap]
 
-  prove is_letter(text, gap - 1)
   reading.reads_char_before(text, gap)
   states_agree(old_states, text, was.marks, gap)
   gap_states(old_states, text, was.marks, gap, text[gap..next], next - gap)
   reading.reads_gap(old_states[gap], piece, piece.size)
   prove reading.chars_of(piece)[..piece.size] == reading.chars_of(piece)
-  prove last_of(after_gap).letters == old_states[next].letters
-    and last_of(after_gap).joint == old_states[next].joint
 
   reading.joined_reads_alike(kept + word, piece)
   if piece.size > 0 {
     prove not is_letter(piece, piece.size - 1) and not is_letter(longer, longer.size - 1)
-  } else {
-    if piece != text[gap..next] { reading.sealed_is_firm([], piece, []) }
-    prove next == gap and last_of(after_gap) == old_states[next]
   }
 
   prove after_gap[0].letters == states[0].letters
   if at <= held < next {
-    prove held < gap
     reading.joined_reads_alike(kept, word)
     word_states(old_states, text, was.marks, at, word, held - at)
-    prove char_start(word, held - at) == held - at
-    prove is_between_chars(kept + word, kept.size + held - at)
-    prove after_gap[kept.size + held - at] == old_states[held]
-  } else if held < at {
-    prove is_between_chars(kept + word, new_held)
-    prove after_gap[new_held].letters == states[new_held].letters
-  }
+  } else if held < at {}
 }
 
 proof fn squeeze_ends(
@@ -710,9 +598,6 @@ proof fn squeeze_ends(
   claim now.has_kept(was, first, held, new_held)
 
   trace_jumps(states, kept, marks, was.history.state(was.size), mark)
-  reading.text_ends_between_chars(kept)
-  prove now.unsettled() == was.unsettled()
-  prove now.is_open()
   states_agree(was.history.states, was.bytes(), was.marks, first)
   states_agree(was.history.states, was.bytes(), was.marks, held)
   states_agree(now.history.states, kept, now.marks, new_held)

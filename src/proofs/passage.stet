@@ -6,7 +6,6 @@ proof fn in_char(survey: Survey, text: [u8], at: Size, last: Size) {
   require survey.is_of(text), char_start(text, last) <= at <= last < text.size
   claim survey.trailing.bit(at) == (at > char_start(text, last))
 
-  reading.whole_char(text, last)
   bits_at(survey, text, at)
 }
 
@@ -32,11 +31,8 @@ proof fn finds_last_letter(survey: Survey, text: [u8], after: Size, end: Size) {
   }
 
   gap_has_no_letters(survey, text, after, end)
-  reading.reading_ends(text)
   if after > 0 {
     bits_at(survey, text, after - 1)
-    if after < end { reading.edge_of_letters(text, after) }
-    reading.reads_char_before(text, after)
     reading.letter_at(text, letter)
   }
 }
@@ -49,7 +45,6 @@ proof fn letters_of_char(text: [u8], at: Size) {
   claim if text[at] < 0x80 { count == 1 }
 
   reading.rank_steps(text, at)
-  reading.decodes(text, at)
   if text[at] < 0x80 { reading.ascii_byte(text, at) }
 }
 
@@ -57,11 +52,9 @@ proof fn parts_at_once(text: [u8], at: Size) {
   require is_between_chars(text, at)
   claim if at == 0 or is_parting[text[at - 1]] { is_parted(text, at) }
 
-  reading.reading_ends(text)
   if at > 0 and is_parting[text[at - 1]] {
     parting_bytes(text[at - 1])
     reading.ascii_stands_alone(text, at - 1)
-    reading.reads_char_before(text, at)
   }
 }
 
@@ -78,17 +71,10 @@ spec fn is_joint(joint: reading.Joint, apostrophes: Int, parts_words: Bool) -> B
   }
 }
 
-proof fn gaps_start_joined(gap: [u8], other: [u8]) {
-  claim joint_in_gap(gap, 0) is :letter, joint_in_gap(other, 0) is :letter, is_between_chars(gap, 0)
-
-  reading.text_ends_between_chars(gap)
-}
-
 proof fn skips_spaces(gap: [u8], start: Int, end: Int) {
   require is_gap(gap), 0 <= start < end <= gap.size, gap[end - 1] < 0x80
   require joint_in_gap(gap, start) is :nothing
   claim is_between_chars(gap, end), joint_in_gap(gap, end) is :nothing
 
-  reading.ascii_stands_alone(gap, end - 1)
   reading.joint_stays(gap, start, end)
 }

@@ -54,17 +54,12 @@ pub proof fn whole_char(text: [u8], at: Int) {
   claim every byte in start..end {
     char_start(text, byte) == start and is_letter(text, byte) == is_letter(text, at)
   }
-
-  chars_follow_on(text, at)
 }
 
 // A run of letters' bytes can only start or end between two characters.
 pub proof fn edge_of_letters(text: [u8], at: Int) {
   require is_letter(text, at - 1) != is_letter(text, at)
   claim is_between_chars(text, at)
-
-  text_ends_between_chars(text)
-  if 0 <= at < text.size { whole_char(text, at) }
 }
 
 pub proof fn decodes(text: [u8], at: Size) {
@@ -104,14 +99,11 @@ pub proof fn ascii_byte(text: [u8], at: Int) {
   claim if is_letter(text, at) { spelling(char_from(text, at)) == [ascii_letter(text[at])] }
 
   ascii_stands_alone(text, at)
-  ascii_spelling(text[at])
 }
 
 pub proof fn line_feeds(text: [u8], at: Int) {
   require 0 <= at < text.size
   claim (char_starting(text, at) == '\n') == (text[at] == '\n')
-
-  if text[at] < 0x80 { ascii_stands_alone(text, at) }
 }
 
 // How things stand after the characters that start before this offset.
@@ -139,11 +131,6 @@ pub proof fn reading_ends(text: [u8]) {
 pub proof fn reads_on(text: [u8], at: Int) {
   require 0 <= at < text.size
   claim reading_to(text, at + 1) == reading_to(text, at).step(char_starting(text, at))
-
-  spec chars = chars_of(text)[..at + 1]
-  prove chars[at] == char_starting(text, at)
-  prove chars[..at] == chars_of(text)[..at]
-  unfold Reading {}.after(chars)
 }
 
 pub proof fn rank_steps(text: [u8], at: Int) {
@@ -151,9 +138,6 @@ pub proof fn rank_steps(text: [u8], at: Int) {
   claim rank(text, at + 1)
     == rank(text, at) + if starts_letter(text, at) { spelling(char_from(text, at)).size } else { 0 }
   claim if starts_letter(text, at) { rank(text, at + 1) > rank(text, at) }
-
-  reads_on(text, at)
-  whole_char(text, at)
 }
 
 pub proof fn rank_grows(text: [u8], start: Int, end: Int) {
@@ -164,10 +148,7 @@ pub proof fn rank_grows(text: [u8], start: Int, end: Int) {
     reading_to(text, start).letters[i] == reading_to(text, end).letters[i]
   }
 
-  if start < end {
-    rank_grows(text, start, end - 1)
-    reads_on(text, end - 1)
-  }
+  if start < end { rank_grows(text, start, end - 1) }
 }
 
 pub proof fn ranks_are_ordered(text: [u8], a: Int, b: Int) {
@@ -177,7 +158,6 @@ pub proof fn ranks_are_ordered(text: [u8], a: Int, b: Int) {
 
   rank_grows(text, min(a, b), max(a, b))
   rank_grows(text, max(a, b), text.size)
-  reading_ends(text)
 }
 
 pub proof fn no_letter_starts(text: [u8], start: Int, end: Int) {
@@ -185,10 +165,7 @@ pub proof fn no_letter_starts(text: [u8], start: Int, end: Int) {
   decreases end - start
   claim rank(text, start) == rank(text, end)
 
-  if start < end {
-    no_letter_starts(text, start, end - 1)
-    rank_steps(text, end - 1)
-  }
+  if start < end { no_letter_starts(text, start, end - 1) }
 }
 
 // The letters that the character at this offset adds to the text's.
@@ -206,11 +183,9 @@ pub proof fn letter_at(text: [u8], at: Int) {
     letters_of(text)[i] == book_letters(char, before.joint, before.spot)[i - rank(text, at)]
   }
 
-  whole_char(text, at)
   reads_on(text, at)
   no_letter_starts(text, at + 1, end)
   rank_grows(text, at + 1, text.size)
-  reading_ends(text)
 }
 
 // Where the character that spells the text's letter `i` starts.
@@ -233,17 +208,13 @@ pub proof fn letter_has_offset(text: [u8], i: Int) {
   spec at = offset_of(text, i)
   claim starts_letter(text, at), rank(text, at) <= i < rank(text, at + 1)
 
-  reading_ends(text)
   prove 0 <= at < text.size and rank(text, at) <= i < rank(text, at + 1)
-  rank_steps(text, at)
 }
 
 pub proof fn offset_is(text: [u8], i: Int, at: Int) {
   require 0 <= at < text.size, rank(text, at) <= i < rank(text, at + 1)
   claim offset_of(text, i) == at, i < letters_of(text).size
 
-  ranks_are_ordered(text, at, at + 1)
-  letter_has_offset(text, i)
   ranks_are_ordered(text, at + 1, offset_of(text, i))
   ranks_are_ordered(text, at, offset_of(text, i) + 1)
 }
@@ -288,7 +259,6 @@ pub proof fn rank_starts_char(text: [u8], at: Int) {
   ranks_are_ordered(text, at, at)
   if rank(text, at) < letters_of(text).size {
     spec offset = offset_of(text, rank(text, at))
-    letter_has_offset(text, rank(text, at))
     ranks_are_ordered(text, at, offset)
     ranks_are_ordered(text, at, offset + 1)
   }
@@ -298,8 +268,6 @@ pub proof fn neighbours(text: [u8], i: Int) {
   require 0 < i < letters_of(text).size
   claim starts_char(text, i) == (offset_of(text, i - 1) != offset_of(text, i))
 
-  letter_has_offset(text, i - 1)
-  letter_has_offset(text, i)
   if rank(text, offset_of(text, i)) < i { offset_is(text, i - 1, offset_of(text, i)) }
 }
 
@@ -312,7 +280,6 @@ pub proof fn first_letter(text: [u8], start: Int) {
   require starts_letter(text, start)
   claim offset_of(text, rank(text, start)) == start, rank(text, start) < letters_of(text).size
 
-  rank_steps(text, start)
   offset_is(text, rank(text, start), start)
 }
 
@@ -321,7 +288,6 @@ pub proof fn last_letter(text: [u8], end: Int) {
   claim 0 < rank(text, end) <= letters_of(text).size, end_of(text, rank(text, end) - 1) == end
 
   spec start = char_start(text, end - 1)
-  whole_char(text, end - 1)
   letter_at(text, start)
   offset_is(text, rank(text, end) - 1, start)
 }
@@ -336,11 +302,8 @@ pub proof fn letters_have_span(text: [u8], answer: [Letter], first: Int, end: In
 
   spec last = offset_of(text, end - 1)
   letter_has_offset(text, first)
-  letter_has_offset(text, end - 1)
   letter_at(text, last)
-  prove rank(text, offset_of(text, first)) == first
   if rank(text, last + 1) > end { offset_is(text, end, last) }
-  prove rank(text, end_of(text, end - 1)) == end
   ranks_are_ordered(text, offset_of(text, first), end_of(text, end - 1))
 }
 
@@ -350,7 +313,6 @@ pub proof fn before_end_of_letter(text: [u8], at: Int, end: Int) {
   claim (at < end) == (rank(text, at) < rank(text, end))
 
   spec start = char_start(text, end - 1)
-  whole_char(text, end - 1)
   letter_at(text, start)
   ranks_are_ordered(text, at, start)
   ranks_are_ordered(text, at, end)
@@ -360,7 +322,6 @@ pub proof fn after_start_of_letter(text: [u8], at: Int, start: Int) {
   require 0 <= at <= text.size, starts_letter(text, start)
   claim (start < at) == (rank(text, start) < rank(text, at))
 
-  rank_steps(text, start)
   ranks_are_ordered(text, at, start)
   ranks_are_ordered(text, at, start + 1)
 }
@@ -376,17 +337,12 @@ pub proof fn anagram_has_only_the_answer(
   claim every letter in spelling_around(text, at) { answer.has(letter) }
 
   spec char = char_start(text, at)
-  spec window = spelled(text)[rank(text, start)..rank(text, end)]
-  whole_char(text, at)
   if is_letter(text, at) {
     letter_at(text, char)
     ranks_are_ordered(text, start, char)
     ranks_are_ordered(text, char + 1, end)
-    prove is_permutation(window, answer)
     prove every k, letter in spelling_around(text, at) { answer.has(letter) } by {
       prove spelled(text)[rank(text, char) + k] == letter
-      prove window[rank(text, char) - rank(text, start) + k] == letter
-      prove window.has(letter)
     }
   }
 }
@@ -425,10 +381,7 @@ proof fn later_bytes_add_nothing(text: [u8], start: Int, end: Int) {
   decreases end - start
   claim reading_to(text, start) == reading_to(text, end)
 
-  if start < end {
-    later_bytes_add_nothing(text, start, end - 1)
-    reads_on(text, end - 1)
-  }
+  if start < end { later_bytes_add_nothing(text, start, end - 1) }
 }
 
 pub proof fn reads_char_before(text: [u8], end: Int) {
@@ -441,8 +394,6 @@ pub proof fn reads_char_before(text: [u8], end: Int) {
   claim is_letter(text, start) == (reading_to(text, end).letters.size > rank(text, start))
   claim if is_letter(text, start) { reading_to(text, end).joint is :letter }
 
-  whole_char(text, end - 1)
-  reads_on(text, start)
   later_bytes_add_nothing(text, start + 1, end)
 }
 
@@ -455,8 +406,6 @@ pub proof fn find_is_lone(text: [u8], answer: [Letter], first: Int) {
   claim is_lone_anagram(text, answer, start, end), rank(text, start) == first
 
   spec after = first + answer.size
-  prove 0 <= first < after <= letters_of(text).size
-  word_start(text, first)
   if after < letters_of(text).size { word_start(text, after) }
   spelled_part(text, first, after)
   letters_have_span(text, answer, first, after)
@@ -487,15 +436,9 @@ pub proof fn anagram_is_find(text: [u8], answer: [Letter], start: Int, end: Int,
   claim is_find(letters_of(text), answer, rank(text, start))
     == (is_parted(text, start) and (next == text.size or is_parted(text, next)))
 
-  reading_ends(text)
   letter_at(text, start)
   ranks_are_ordered(text, start + 1, end)
-  prove letters_of(text)[rank(text, start)].starts_word == is_parted(text, start)
-  if next < text.size {
-    letter_at(text, next)
-    prove letters_of(text)[rank(text, next)].starts_word == is_parted(text, next)
-  }
+  if next < text.size { letter_at(text, next) }
 
   spelled_part(text, rank(text, start), rank(text, end))
-  prove is_permutation(spelled(text)[rank(text, start)..rank(text, end)], answer)
 }

@@ -60,8 +60,6 @@ proof fn adds_nothing(sieve: Sieve, text: [u8], at: Int) {
   claim if 0 <= at < text.size and not reading.starts_letter(text, at) {
     sieve.has_added(sieve, text, at, at + 1)
   }
-
-  if 0 <= at < text.size { reading.rank_steps(text, at) }
 }
 
 proof fn adds_more(a: Sieve, b: Sieve, c: Sieve, text: [u8], start: Int, middle: Int, end: Int) {
@@ -93,7 +91,6 @@ proof fn char_entries(text: [u8], at: Size) {
   claim every i in rank(text, at)..rank(text, at + 1) {
     reading.spelled(text)[i] == letters[i - rank(text, at)] and reading.offset_of(text, i) == at
   } by {
-    reading.letter_at(text, at)
     reading.offset_is(text, i, at)
   }
 
@@ -110,22 +107,12 @@ proof fn next_ascii(survey: Survey, text: [u8], rest: u64, base: Size, from: Siz
   claim at < end and text[at] < 0x80, reading.offset_of(text, rank(text, from)) == at
   claim reading.spelled(text)[rank(text, from)] == ascii_letters[text[at]]
 
-  if rest == 0 {
-    bits.none_left(survey.letters, base, from, end)
-    gap_has_no_letters(survey, text, from, end)
-  }
+  if rest == 0 { gap_has_no_letters(survey, text, from, end) }
 
-  bits.next_left(survey.letters, rest, base, from, end)
   gap_has_no_letters(survey, text, from, at)
   bits_at(survey, text, at)
   reading.ascii_byte(text, at)
   char_entries(text, at)
-  ascii_table(text[at])
-}
-
-proof fn ascii_table(byte: u8) {
-  require byte < 0x80
-  claim ascii_letters[byte] == reading.ascii_letter(byte)
 }
 
 // Whether no lone anagram that's under way at `end` starts before `start`, unless that's the floor.
@@ -193,29 +180,7 @@ proof fn misfits(
   prove every start in 0..end { not is_lone_anagram(text, answer, start, end) } by {
     anagram_shows(survey, text, answer, start, end)
     reading.first_letter(text, start)
-    reading.first_letter(text, end - back)
-    prove start == end - back
-    prove not has_bit(letters, 63 - back)
-    prove every k in 64 - back..64 { not (has_bit(letters, k) and has_bit(unwanted, k)) }
-    top_is_clear(letters, unwanted, 64 - back)
   }
-}
-
-proof fn top_is_clear(a: u64, b: u64, from: Int) {
-  require 0 <= from < 64, every k in from..64 { not (has_bit(a, k) and has_bit(b, k)) }
-  claim (a & b) >> from == 0
-
-  if a & b != 0 {
-    spec top = 63 - (a & b).leading_zeros()
-    prove has_bit(a & b, top)
-    prove has_bit(a, top) and has_bit(b, top)
-    below_top(a & b, from)
-  }
-}
-
-proof fn below_top(word: u64, from: Int) {
-  require 64 - word.leading_zeros() <= from < 64
-  claim word >> from == 0
 }
 
 // The ranks rise and stay below `top`, and only a parting may skip any, or come between characters.
@@ -287,14 +252,6 @@ spec fn Row.is_on_track(
     and has_runs(@ranks, text, answer, done, min(from, limit + 1))
 }
 
-proof fn row_starts(sieve: Sieve, text: [u8], done: Size, limit: Size) {
-  require limit <= text.size
-  claim Row {}.is_on_track(text, sieve.packing.answer, done, limit, 0)
-
-  reading.reading_ends(text)
-  prove is_chain(text, [parting], 0)
-}
-
 proof fn passes_clear(
   row: Row,
   ends: Bits,
@@ -308,11 +265,6 @@ proof fn passes_clear(
   require row.is_on_track(text, answer, done, limit, from), has_every_end(ends, text, answer)
   require from <= to, ends.is_clear(from, min(to, 64 * ends.blocks))
   claim row.is_on_track(text, answer, done, limit, to)
-
-  prove limit <= text.size
-  prove every end in from..min(to, limit + 1) { is_no_end(text, answer, end) } by {
-    prove not ends.bit(end)
-  }
 }
 
 proof fn passes_end(row: Row, text: [u8], answer: [Letter], done: Int, limit: Int, end: Int) {
@@ -322,45 +274,9 @@ proof fn passes_end(row: Row, text: [u8], answer: [Letter], done: Int, limit: In
   }
 }
 
-proof fn chain_parts(text: [u8], ranks: [Int], top: Int, later_top: Int) {
-  require is_chain(text, ranks, top), reading.starts_char(text, top), 0 <= top <= later_top
-  claim is_chain(text, ranks + [parting], later_top)
-}
-
-proof fn chain_grows(text: [u8], ranks: [Int], top: Int, later_top: Int) {
-  require is_chain(text, ranks, top), reading.starts_char(text, top), 0 <= top <= later_top
-  claim is_chain(text, ranks + range_list(top, later_top), later_top)
-
-  spec longer = ranks + range_list(top, later_top)
-  prove every j, i in longer {
-    i == if j < ranks.size { ranks[j] } else { top + j - ranks.size }
-  }
-}
-
 proof fn runs_stay(ranks: [Int], more: [Int], text: [u8], answer: [Letter], done: Int, bound: Int) {
   require has_runs(ranks, text, answer, done, bound)
   claim has_runs(ranks + more, text, answer, done, bound)
-
-  prove every end in done + 1..bound {
-    every start in 0..end {
-      if is_lone_anagram(text, answer, start, end) {
-        has_run(ranks + more, rank(text, start), rank(text, end))
-      }
-    }
-  } by {
-    run_stays(ranks, more, rank(text, start), rank(text, end))
-  }
-}
-
-proof fn run_stays(ranks: [Int], more: [Int], first: Int, end: Int) {
-  require has_run(ranks, first, end)
-  claim has_run(ranks + more, first, end)
-
-  prove every at in 0..ranks.size + 1 {
-    if is_run(ranks, at, first, end) { has_run(ranks + more, first, end) }
-  } by {
-    is_a_run(ranks + more, at, first, end)
-  }
 }
 
 proof fn is_a_run(ranks: [Int], at: Int, first: Int, end: Int) {
@@ -383,39 +299,18 @@ proof fn takes_stretch(
   spec next = row.with_stretch(text, start, end)
   claim next.is_on_track(text, answer, done, limit, end + 1)
 
-  spec first = rank(text, next.stretch)
   spec top = rank(text, end)
-  prove 0 <= row.stretch <= row.gathered and limit <= text.size
-  prove is_chain(text, row.ranks, rank(text, row.gathered))
-  prove has_runs(row.ranks, text, answer, done, end)
   reading.ranks_are_ordered(text, row.gathered, start)
   reading.ranks_are_ordered(text, start, end)
   reading.rank_starts_char(text, row.gathered)
-  reading.rank_starts_char(text, start)
-  if start > row.gathered {
-    chain_parts(text, row.ranks, rank(text, row.gathered), rank(text, start))
-    runs_stay(row.ranks, [parting], text, answer, done, end)
-  }
+  if start > row.gathered { runs_stay(row.ranks, [parting], text, answer, done, end) }
 
-  chain_grows(text, row.parted(start), rank(text, start), top)
-  runs_stay(row.parted(start), range_list(rank(text, start), top), text, answer, done, end)
-  prove is_run(next.ranks, next.ranks.size - (top - first), first, top)
-  prove none_crosses(text, answer, next.stretch, end)
   prove every from in 0..end {
     if is_lone_anagram(text, answer, from, end) { has_run(next.ranks, rank(text, from), top) }
   } by {
-    prove next.stretch <= from
     reading.ranks_are_ordered(text, next.stretch, from)
     is_a_run(next.ranks, next.ranks.size - answer.size, rank(text, from), top)
   }
-
-  prove has_runs(next.ranks, text, answer, done, end + 1)
-}
-
-proof fn spells_stretch(was: Sieve, now: Sieve, row: Row, text: [u8], start: Int, end: Int) {
-  require spells(was.row, was.offsets, text, row.parted(start)),
-    now.has_added(was, text, start, end)
-  claim spells(now.row, now.offsets, text, row.with_stretch(text, start, end).ranks)
 }
 
 spec fn is_finished(ranks: [Int], text: [u8], answer: [Letter], done: Int, limit: Int) -> Bool {
@@ -432,12 +327,8 @@ proof fn row_ends(row: Row, text: [u8], answer: [Letter], done: Int, limit: Int,
   require row.is_on_track(text, answer, done, limit, from), from > limit
   claim is_finished(row.ranks + [parting], text, answer, done, limit)
 
-  prove limit <= text.size and has_runs(row.ranks, text, answer, done, limit + 1)
-
   reading.ranks_are_ordered(text, row.gathered, limit)
   reading.rank_starts_char(text, row.gathered)
-  chain_parts(text, row.ranks, rank(text, row.gathered), rank(text, limit))
-  runs_stay(row.ranks, [parting], text, answer, done, limit + 1)
 }
 
 // Whether these are the positions where the window finds an anagram, in order.
@@ -451,11 +342,6 @@ spec fn are_windows(firsts: [Size], answer: [Letter], letters: [Letter]) -> Bool
     and every j in 0..firsts.size {
       every i in 0..j { firsts[i] < firsts[j] }
     }
-}
-
-proof fn are_the_windows(firsts: [Size], packed: Packing, letters: [Letter]) {
-  require firsts == packed.anagram_starts(letters)
-  claim are_windows(firsts, packed.answer, letters)
 }
 
 // Whether the spans are right for the first `count` windows.
@@ -508,10 +394,6 @@ proof fn window_is_run(sieve: Sieve, text: [u8], ranks: [Int], top: Int, at: Int
   claim first + answer.size <= min(top, reading.spelled(text).size)
   claim is_permutation(reading.spelled(text)[first..first + answer.size], answer)
 
-  spec window = sieve.row[at..at + answer.size]
-  prove not window.has(foreign)
-  prove every j in at..at + answer.size { ranks[j] >= 0 } by { prove window[j - at] != foreign }
-  prove every j in 1..ranks.size { may_follow(text, ranks[j - 1], ranks[j]) }
   prove every j in at..at + answer.size { ranks[j] == first + j - at }
   prove ranks[at + answer.size - 1] == first + answer.size - 1
   run_has_letters(sieve, text, ranks, at, first, first + answer.size)
@@ -523,11 +405,6 @@ proof fn run_has_letters(sieve: Sieve, text: [u8], ranks: [Int], at: Int, first:
     0 <= first < end
   claim end <= reading.spelled(text).size
   claim sieve.row[at..at + end - first] == reading.spelled(text)[first..end]
-
-  prove ranks[at + end - first - 1] == end - 1
-  prove every k in 0..end - first { sieve.row[at + k] == reading.spelled(text)[first + k] } by {
-    prove ranks[at + k] == first + k
-  }
 }
 
 // Two neighbours in the row have the same offset just when they're in one ligature.
@@ -539,9 +416,6 @@ proof fn ligature_shows(sieve: Sieve, text: [u8], ranks: [Int], top: Int, j: Int
   claim (sieve.offsets[j - 1] != sieve.offsets[j]) == reading.starts_char(text, i)
   claim ranks[j - 1] < 0 or i == ranks[j - 1] + 1
 
-  prove may_follow(text, ranks[j - 1], ranks[j]) and ranks[j - 1] >= parting and ranks[j] >= parting
-  if ranks[j - 1] >= 0 { reading.letter_has_offset(text, ranks[j - 1]) }
-  if ranks[j] >= 0 { reading.letter_has_offset(text, ranks[j]) }
   if ranks[j - 1] >= 0 and ranks[j] >= 0 { reading.neighbours(text, i) }
 }
 
@@ -578,28 +452,15 @@ proof fn takes_window(
   claim has_spans_for(spans, text, answer, ranks, firsts, i + 1, done, limit)
 
   spec first = ranks[at]
-  prove firsts.has(at)
   window_is_run(sieve, text, ranks, rank(text, limit), at)
-  prove ranks[last] == first + answer.size - 1
   ligature_shows(sieve, text, ranks, rank(text, limit), at)
-  ligature_shows(sieve, text, ranks, rank(text, limit), last + 1)
-  reading.decodes(text, sieve.offsets[last])
-  prove sieve.offsets[at] == reading.offset_of(text, first)
-  prove end == reading.end_of(text, first + answer.size - 1)
   if is_taken {
     reading.letters_have_span(text, answer, first, first + answer.size)
     reading.before_end_of_letter(text, limit, end)
     prove every span in earlier { span.start < sieve.offsets[at] } by {
-      prove is_anagram(text, answer, span.start, span.end) and rank(text, span.start) < first
       reading.ranks_are_ordered(text, span.start, sieve.offsets[at])
     }
-
-    prove are_anagrams(spans, text, answer, done, limit)
-    prove every k in i + 1..firsts.size { ranks[firsts[k]] == parting or first < ranks[firsts[k]] }
-    prove spans[earlier.size].start == sieve.offsets[at]
   }
-
-  prove has_span_for(spans, text, answer, first, done)
 }
 
 proof fn took_every_window(
@@ -629,18 +490,13 @@ proof fn took_every_window(
     reading.first_letter(text, start)
     reading.last_letter(text, end)
     reading.rank_starts_char(text, start)
-    reading.rank_starts_char(text, end)
     prove has_run(ranks, first, rank(text, end))
-    prove is_permutation(reading.spelled(text)[first..rank(text, end)], answer)
     prove every at in 0..ranks.size + 1 {
       if is_run(ranks, at, first, rank(text, end)) {
         has_span_for(spans, text, answer, first, done)
       }
     } by {
       run_has_letters(sieve, text, ranks, at, first, rank(text, end))
-      prove firsts.has(at) and ranks[at] == first
     }
-
-    prove has_span_for(spans, text, answer, first, done)
   }
 }

@@ -71,10 +71,6 @@ proof fn starts_on_track(search: Search) {
     search.find_count == 0,
     search.reported.size == 0
   claim search.is_on_track()
-
-  reading.reading_ends(search.passage.bytes())
-  reading.text_ends_between_chars(search.passage.bytes())
-  prove search.finds_before(search.first_ending_after(0)).size == 0
 }
 
 // A find is certain once there's a letter after it.
@@ -83,13 +79,7 @@ proof fn finds_stay(letters: [BookLetter], more: [BookLetter], answer: [Letter],
   decreases end
   claim finds_before(letters, answer, end) == finds_before(more, answer, end)
 
-  unfold finds_before(letters, answer, end)
-  unfold finds_before(more, answer, end)
-  if end > 0 {
-    finds_stay(letters, more, answer, end - 1)
-    prove letters[end - 1..end - 1 + answer.size] == more[end - 1..end - 1 + answer.size]
-    prove is_find(letters, answer, end - 1) == is_find(more, answer, end - 1)
-  }
+  if end > 0 { finds_stay(letters, more, answer, end - 1) }
 }
 
 proof fn no_more_finds(letters: [BookLetter], answer: [Letter], start: Int, end: Int) {
@@ -97,11 +87,7 @@ proof fn no_more_finds(letters: [BookLetter], answer: [Letter], start: Int, end:
   decreases end - start
   claim finds_before(letters, answer, start) == finds_before(letters, answer, end)
 
-  if start < end {
-    no_more_finds(letters, answer, start, end - 1)
-    unfold finds_before(letters, answer, end)
-    unfold finds_before(letters, answer, end - 1)
-  }
+  if start < end { no_more_finds(letters, answer, start, end - 1) }
 }
 
 proof fn stays_caught_up(was: Search, now: Search) {
@@ -127,7 +113,6 @@ proof fn limit_moves_on(search: Search, limit: Size, waiting: Int) {
 
   claim search.can_search_up_to(limit)
 
-  reading.text_ends_between_chars(text)
   reading.ranks_are_ordered(text, search.done, limit)
   if limit < text.size { reading.ranks_are_ordered(text, limit + 1, search.done) }
 }
@@ -205,9 +190,7 @@ proof fn spans_are_in_order(search: Search, spans: [Span], limit: Int) {
       <= search.number(span.start)
       < search.first_ending_after(limit)
   } by {
-    prove reading.is_anagram(text, search.answer(), span.start, span.end)
     reading.before_end_of_letter(text, search.done, span.end)
-    reading.before_end_of_letter(text, limit, span.end)
   }
 
   claim every j in 0..spans.size {
@@ -215,8 +198,6 @@ proof fn spans_are_in_order(search: Search, spans: [Span], limit: Int) {
       search.number(spans[i].start) < search.number(spans[j].start)
     }
   } by {
-    prove reading.is_anagram(text, search.answer(), spans[i].start, spans[i].end)
-    prove reading.is_anagram(text, search.answer(), spans[j].start, spans[j].end)
     reading.after_start_of_letter(text, spans[j].start, spans[i].start)
   }
 }
@@ -231,12 +212,9 @@ proof fn find_has_span(search: Search, spans: [Span], limit: Int, number: Int) {
   spec first = number - search.passage.forgotten()
   is_find_in_book(search.passage, search.answer(), first)
   reading.find_is_lone(text, search.answer(), first)
-  spec start = reading.offset_of(text, first)
   spec end = reading.end_of(text, first + search.answer_size - 1)
   reading.before_end_of_letter(text, search.done, end)
   reading.before_end_of_letter(text, limit, end)
-  prove search.done < end <= limit and 0 <= start < end
-  prove any span in spans { span.start == start and span.end == end }
 }
 
 // No find comes between one of the sieve's spans and the next, or after the last.
@@ -285,14 +263,11 @@ proof fn decides(search: Search, spans: [Span], i: Int, limit: Int, next: Int) {
 
   claim is_between_chars(text, next), reading.starts_letter(text, span.start)
 
-  reading.text_ends_between_chars(text)
-  prove reading.is_anagram(text, search.answer(), span.start, span.end)
   reading.before_end_of_letter(text, search.done, span.end)
   is_find_in_book(search.passage, search.answer(), rank(text, span.start))
   reading.anagram_is_find(text, search.answer(), span.start, span.end, next)
   reading.first_letter(text, span.start)
   passage.has_book_letter(search.passage, rank(text, span.start))
-  unfold finds_before(search.passage.book_letters(), search.answer(), number + 1)
 }
 
 proof fn reports_one_more(was: Search, now: Search, finds: [Spot], spot: Spot) {

@@ -77,14 +77,12 @@ spec fn all_show(bits: Bits, text: [u8], interest: Interest, look: Look, blocks:
 
 proof fn every_letter_is_ranked(letter: Letter) {
   require letter != foreign
-  claim any byte in rarest_first.bytes { byte & 31 == letter + 1 } by { cases letter }
+  claim any byte in rarest_first.bytes { byte & 31 == letter + 1 }
 }
 
 proof fn top_bit_of_both(a: u64, b: u64) {
   require a & b != 0
   claim has_bit(a, 63 - (a & b).leading_zeros()), has_bit(b, 63 - (a & b).leading_zeros())
-
-  prove has_bit(a & b, 63 - (a & b).leading_zeros())
 }
 
 proof fn spots_a_mark(a: u8, b: u8, c: u8) {
@@ -106,13 +104,8 @@ proof fn marks_run_on(marks: u64, earlier: u64, text: [u8], interest: Interest, 
   spec rest = (marks *% 0b110) | ((earlier >> 62) | (earlier >> 63))
   claim shows(rest, text, interest, :rest_of_mark, block)
 
-  prove every k in 0..63 { not (has_bit(marks, k) and has_bit(marks, k + 1)) }
   spreads(marks, earlier)
-  prove has_bit(earlier, 62) == is_mark(text, 64 * block - 2)
   prove has_bit(earlier, 63) == is_mark(text, 64 * block - 1)
-  prove every k in 0..64 {
-    has_bit(rest, k) == (is_mark(text, 64 * block + k - 1) or is_mark(text, 64 * block + k - 2))
-  }
 }
 
 proof fn spreads(marks: u64, earlier: u64) {
@@ -150,33 +143,7 @@ proof fn words_give_bits(survey: Survey, text: [u8], interest: Interest) {
   claim survey.is_settled_to(text, interest, 0)
 
   prove every at: Int { survey.is_settled_at(text, interest, 0, at) } by {
-    word_gives_bit(survey.letters, text, interest, :letter, at)
-    word_gives_bit(survey.unwanted, text, interest, :flag(unwanted_flag), at)
-    word_gives_bit(survey.rare.0, text, interest, :flag(rare_flags[0]), at)
-    word_gives_bit(survey.rare.1, text, interest, :flag(rare_flags[1]), at)
-    word_gives_bit(survey.rare.2, text, interest, :flag(rare_flags[2]), at)
-    word_gives_bit(survey.breaks, text, interest, :line_feed, at)
-    word_gives_bit(survey.trailing, text, interest, :rest_of_mark, at)
-    word_gives_bit(survey.odd, text, interest, :odd, at)
     if not is_odd(text, at) { first_look_is_right(survey, text, interest, at) }
-  }
-}
-
-proof fn word_gives_bit(found: Bits, text: [u8], interest: Interest, look: Look, at: Int) {
-  require found.has_blocks(text.size / 64 + 1)
-  require all_show(found, text, interest, look, text.size / 64 + 1)
-  claim if 0 <= at < text.size or look is not :flag(_) {
-    found.bit(at) == first_look(text, interest, look, at)
-  }
-
-  if -64 <= at < 64 * (found.words.size - 1) {
-    spec i = (at + 64) / 64
-    prove found.bit(at) == has_bit(found.words[i], (at + 64) % 64)
-    if 1 <= i <= found.blocks {
-      prove shows(found.words[i], text, interest, look, i - 1)
-    } else {
-      prove found.words[i] == 0
-    }
   }
 }
 
@@ -197,25 +164,10 @@ proof fn first_look_is_right(survey: Survey, text: [u8], interest: Interest, at:
     if text[at] < 0x80 {
       reading.ascii_byte(text, at)
       if is_letter(text, at) and ascii_letter(text[at]) != foreign {
-        prove text[at] & 31 == ascii_letter(text[at]) + 1
         prove spelling_around(text, at) == [ascii_letter(text[at])]
         prove spelling_around(text, at)[0] == ascii_letter(text[at])
       }
-    } else {
-      spec start = if is_mark(text, at) {
-        at
-      } else if is_mark(text, at - 1) {
-        at - 1
-      } else {
-        at - 2
-      }
-
-      mark_is_no_letter(text, start)
-      prove char_start(text, at) == start
-      prove not is_letter(text, at)
     }
-  } else {
-    prove char_start(text, at) == at
   }
 }
 
@@ -223,47 +175,6 @@ proof fn mark_is_no_letter(text: [u8], at: Int) {
   require is_mark(text, at)
   claim char_size(text, at) == 3, every byte in at..at + 3 { char_start(text, byte) == at }
   claim reading.spelling(reading.char_from(text, at)).size == 0
-
-  prove char_size(text, at) == 3
-  prove char_start(text, at) == at
-
-  reading.chars_follow_on(text, at)
-  prove 0x2010 <= Int(reading.char_from(text, at)) < 0x2028
-  marks_spell_nothing(reading.char_from(text, at))
-}
-
-proof fn marks_spell_nothing(char: Char) {
-  require 0x2010 <= Int(char) < 0x2028
-  claim reading.spelling(char).size == 0
-}
-
-// If a character has an odd byte, all of its bytes are.
-proof fn odd_char(text: [u8], at: Int) {
-  require is_odd(text, at)
-
-  spec start = char_start(text, at)
-  claim every byte in start..start + char_size(text, start) { is_odd(text, byte) }
-
-  reading.chars_follow_on(text, at)
-  prove every byte in start..start + char_size(text, start) { is_odd(text, byte) } by {
-    prove char_start(text, byte) == start
-    if text[byte] < 0x80 { reading.ascii_stands_alone(text, byte) }
-    if is_mark(text, byte) { mark_is_no_letter(text, byte) }
-    if is_mark(text, byte - 1) { mark_is_no_letter(text, byte - 1) }
-    if is_mark(text, byte - 2) { mark_is_no_letter(text, byte - 2) }
-  }
-}
-
-proof fn odd_char_starts(survey: Survey, text: [u8], interest: Interest, done: Int, at: Size) {
-  require survey.is_settled_to(text, interest, done), reading.is_between_chars(text, done)
-  require done <= at, survey.odd.is_clear(done, at), survey.odd.bit(at)
-  claim is_odd(text, at), char_start(text, at) == at
-
-  spec start = char_start(text, at)
-  prove survey.is_settled_at(text, interest, done, at)
-  odd_char(text, at)
-  reading.chars_follow_on(text, at)
-  prove survey.is_settled_at(text, interest, done, start)
 }
 
 // Whether it's the survey that it was, with a character at `start..end` that spells these letters.
@@ -309,27 +220,11 @@ proof fn settles(
 
   claim now.is_settled_to(text, interest, end)
 
-  odd_char(text, start)
   reading.whole_char(text, start)
   prove every at: Int { now.is_settled_at(text, interest, end, at) } by {
-    prove was.is_settled_at(text, interest, done, at)
     if start <= at < end {
-      prove char_start(text, at) == start and is_odd(text, at)
       prove spelling_around(text, at) == letters
-      prove now.is_right_at(text, interest, at)
-    } else if at < start or not is_odd(text, at) {
-      prove was.is_right_at(text, interest, at)
-      prove now.is_right_at(text, interest, at)
-    }
-  }
-}
-
-proof fn all_settled(survey: Survey, text: [u8], interest: Interest, done: Int) {
-  require survey.is_settled_to(text, interest, done), survey.odd.is_clear(done, text.size)
-  claim survey.describes(text, interest)
-
-  prove every at: Int {
-    survey.is_settled_at(text, interest, done, at) and survey.is_right_at(text, interest, at)
+    } else if at < start or not is_odd(text, at) {}
   }
 }
 
@@ -340,8 +235,6 @@ pub proof fn bits_at(survey: Survey, text: [u8], at: Int) {
   claim survey.breaks.bit(at) == (text.get(at) == '\n')
   claim if is_letter(text, at) and not survey.odd.bit(at) { text[at] < 0x80 }
   claim survey.is_right_at(text, survey.interest, at)
-
-  prove survey.is_right_at(text, survey.interest, at) and survey.odd.bit(at) == is_odd(text, at)
 
   if 0 <= at < text.size and text[at] >= 0x80 and not is_odd(text, at) {
     mark_is_no_letter(
@@ -356,8 +249,6 @@ pub proof fn gap_has_no_letters(survey: Survey, text: [u8], start: Size, end: Si
   claim reading.rank(text, start) == reading.rank(text, end)
   claim every at in start..end { not is_letter(text, at) }
 
-  prove every at in start..end { not is_letter(text, at) } by { bits_at(survey, text, at) }
-
   reading.no_letter_starts(text, start, end)
 }
 
@@ -369,7 +260,6 @@ pub proof fn plain_letters_count(survey: Survey, text: [u8], start: Size, end: S
 
   if start < end {
     plain_letters_count(survey, text, start, end - 1)
-    bits.counts_add_up(survey.letters, start, end - 1, end)
     bits_at(survey, text, end - 1)
     reading.rank_steps(text, end - 1)
     if is_letter(text, end - 1) { reading.ascii_byte(text, end - 1) }
@@ -388,7 +278,6 @@ pub proof fn counts_back(survey: Survey, text: [u8], end: Size, count: Int) {
   claim reading.rank(text, end) - reading.rank(text, start) == count
   claim reading.rank(text, start + 1) == reading.rank(text, start) + 1
 
-  prove has_bit(letters, start - end + 64) and survey.letters.bit(start)
   bits_at(survey, text, start)
   reading.ascii_byte(text, start)
   reading.rank_steps(text, start)
@@ -418,7 +307,6 @@ proof fn letters_take_room(survey: Survey, text: [u8], start: Size, end: Size) {
       reading.no_letter_starts(text, start, next)
     }
 
-    prove survey.has_room(reading.rank(text, next) - reading.rank(text, start), next - start)
     letters_take_room(survey, text, next, end)
   }
 }
@@ -448,10 +336,8 @@ pub proof fn anagram_shows(survey: Survey, text: [u8], answer: [Letter], start: 
   claim survey.could_be_phrase(answer.size, start, end)
 
   bits_at(survey, text, start - 1)
-  bits_at(survey, text, end - 1)
   bits_at(survey, text, end)
   letters_take_room(survey, text, start, end)
-  prove not answer.has(foreign)
   prove every at in start..end { not (survey.unwanted.bit(at) and survey.letters.bit(at)) } by {
     bits_at(survey, text, at)
     reading.anagram_has_only_the_answer(text, answer, start, end, at)
@@ -484,7 +370,6 @@ proof fn rare_letter_shows(
 
   claim survey.has_rare(rare, start, end)
 
-  prove not answer.has(foreign)
   prove any letter in answer { survey.interest.flags_letter(letter, rare_flags[rank]) }
   if answer.first_where(each => survey.interest.flags_letter(each, rare_flags[rank]))
       is some(letter) {
@@ -494,8 +379,6 @@ proof fn rare_letter_shows(
     } by {
       bits_at(survey, text, at)
       reading.anagram_has_only_the_answer(text, answer, start, end, at)
-      prove survey.interest.flags_any(spelling_around(text, at), rare_flags[rank])
-      prove is_letter(text, at) and not spelling_around(text, at).has(foreign)
     }
   }
 }

@@ -35,18 +35,31 @@ A window as long as the answer slides along the letters, with its counts side by
 An answer is refused if its fields need more than 64 bits, if it has no letters, or if it has a digit or a letter that can't be spelled in A to Z.
 
 ## What's proved
-These are about src/packing.stet, which works on a row of letters that has already been picked out of the text.
+**A search reports every find in the bytes that it's given, once each and in order, and nothing else.** Each line that it reports starts with the book's name and the line and column of the find's first letter. That holds for any bytes, UTF-8 or not, and any answer that's accepted, wherever the reads fall and however long the gaps are. It covers the survey, the sieve, the window, the edges of words, and all that's carried from one read to the next.
 
-- The window reports exactly the stretches of a row that are rearrangements of the answer, each once and in order. So no overflow creates or hides a match, even one out of the top bit.
+src/reading.stet is the short definition that this is proved against. It reads a whole book a character at a time, and says that a find is a run of whole words whose letters are a rearrangement of the answer. The claim is on `Search.finish`, and the lemmas are in src/proofs.
+
+Also:
+- The window reports exactly the stretches of a row that are rearrangements of the answer. So no overflow creates or hides a match, even one out of the top bit.
 - An answer is refused in just the cases above, and is otherwise searched for whole. Every answer of 1 to 77 letters from A to Z is accepted.
 - Neither packing an answer nor sliding the window can panic, short of running out of memory.
+- Each read of an ordinary file gives its next bytes, if nothing changes the file meanwhile, and the search takes in just what a read gives it.
+- Once a book has been counted as unreadable, the exit code that's chosen is 2. Counting it is only tested.
+
+Where the proofs stop:
+- The definition and the search share src/alphabet.stet, which decodes a character and says whether it's a letter, and which. For ASCII, which characters are letters and what they spell is proved. The rest of it is only tested.
+- They're about a search that runs to its end. Outside src/packing.stet, nothing proves that it can't panic or hang.
+- They end where a line is handed over to be printed, and say nothing of the quote that follows its place.
+
+## What's checked as it runs
+That a ligature spells at least two letters, that no character spells more than two for each of its bytes, and that the text in hand is under 4 GB. The proofs rely on those, and the program would panic if one failed. A test tries the first two on every character.
 
 ## What's only tested
-- Turning text into letters, that the sieve drops nothing that's part of a find, telling where words begin and end, carrying a phrase from one read to the next, and each find's place. These are compared with sorting the letters of every run of words: on generated books that are cut into reads of many sizes, and by a separate Python program on a million letters of prose.
-- That every line and letter count is that of the plain search in src/plain, which slides the window along every letter. They're compared on made-up prose, and on generated books with odd characters, long gaps and bytes that aren't UTF-8.
-- That books which are searched at once print just what they would one by one.
-- The context, the messages, the exit codes and the made-up prose.
-- Gaps, words and lines of 100 MB are run through the built program.
+- Reading the answer, opening a book, dropping its byte-order mark, passing each of its reads to the search, and printing the lines. A separate Python program checks the built program's finds by sorting the letters of every run of words, on a million letters of prose.
+- The quoted phrase, its context and the count of letters. They're compared with the plain search in src/plain, on made-up prose and on generated books with odd characters, long gaps and bytes that aren't UTF-8.
+- That books which are searched at once print just what they would one by one, even with 128 cores and as few as 7 open files.
+- That a book is either searched in full or reported, whichever calls on the disk fail.
 - That memory stays small and steady. test/memory.py reads the built program's peak on long gaps, words and lines, on a long shelf, and with millions of finds behind a slow book.
+- The messages, the other exit codes and the made-up prose.
 
 NOTES.md has the open questions, and the smaller rules about words, accents and encodings.

@@ -43,13 +43,13 @@ Also:
 - The window reports exactly the stretches of a row that are rearrangements of the answer. So no overflow creates or hides a match, even one out of the top bit.
 - An answer is refused in just the cases above, and is otherwise searched for whole. Every answer of 1 to 77 letters from A to Z is accepted.
 - Neither packing an answer nor sliding the window can panic, short of running out of memory.
-- Each read of an ordinary file gives its next bytes, if nothing changes the file meanwhile, and the search takes in just what a read gives it.
+- A read of an ordinary file skips and alters no byte, if nothing changes the file meanwhile, and the search takes in just what a read gives it.
 - Once a book has been counted as unreadable, the exit code that's chosen is 2. Counting it is only tested.
 
 Where the proofs stop:
 - The definition and the search share src/alphabet.stet, which decodes a character and says whether it's a letter, and which. For ASCII, which characters are letters and what they spell is proved. The rest of it is only tested.
 - They're about a search that runs to its end. Outside src/packing.stet, nothing proves that it can't panic or hang.
-- They end where a line is handed over to be printed, and say nothing of the quote that follows its place.
+- They end at `Search.report_find`, which notes each line for the proof as it hands it over to be printed. They say nothing of the printing, or of the quote that follows a line's place.
 
 ## What's checked as it runs
 That a ligature spells at least two letters, that no character spells more than two for each of its bytes, and that the text in hand is under 4 GB. The proofs rely on those, and the program would panic if one failed. A test tries the first two on every character.

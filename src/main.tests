@@ -1,4 +1,5 @@
 // These tests run the real main on a simulated machine.
+import codec
 import server/scenarios { CommandResult, run_command, main_host, start_command, write_file }
 
 const inn = "The Inn\n\nShe was shown to a dirty\nroom, and left at once.\n"
@@ -52,6 +53,23 @@ test "a book that can't be read is reported, and the others are still searched" 
       stderr: "ferret: lost: no such file or folder\n"
         + "ferret: wide: it's in UTF-16, so save it as UTF-8\n"
         + "1 find in 42 letters, but 2 books couldn't be read\n",
+    }
+  })
+}
+
+test "a book that isn't plain text is reported, and not searched as if it were" with scenarios {
+  with_books(() => {
+    // This is "dirty room", as `gzip -n` packs it.
+    packed = codec.from_hex("1f8b08000000000000034bc92c2aa95428cacfcf0500dc6423830a000000")
+    write_file("packed", packed else panic("it's hex"))
+    write_file("wide", "dirty room".bytes.flat_map(byte => [byte, 0].list()))
+
+    for (answer, book) in [("dormitory", "packed"), ("rid", "wide")] {
+      expect run_command("{answer} {book}") == CommandResult {
+        exit_code: 2,
+        stderr: "ferret: {book}: it isn't plain text, so save it as text in UTF-8\n"
+          + "0 finds in 0 letters, but 1 book couldn't be read\n",
+      }
     }
   })
 }

@@ -23,6 +23,7 @@
 - Æ, œ, þ, ß and ligatures such as ﬁ count as the letters that spell them (ae, oe, th, ss, fi). Ø, ł, ð, đ, ħ and ı count as o, l, d, d, h and i.
 - The replacement character (U+FFFD) may stand for a lost letter, so it spoils a phrase as a digit does.
 - Books and answers are read as UTF-8, and any bytes that aren't UTF-8 as Windows-1252. A book that starts with UTF-16's byte-order mark is refused.
+- A book with a zero byte in its first 4,096 isn't plain text, and is refused. That catches EPUB, DOCX, archives and UTF-16 without its mark. A later zero byte counts as a space.
 - A line ends at a line feed. Columns count characters from 1, and a byte-order mark takes none.
 - The context is as many whole words as fit in 24 letters on each side. A run of spaces, line breaks or control characters is shown as one space, and a gap of more than 23 characters is cut short with "…".
 - A book that can't be read is reported, and the others are still searched. If it fails partway, the finds that were already printed stand.

@@ -32,6 +32,7 @@ fn read_file<E>(path: Path?, handle: fn([u8]) fails E) {
   loop {
     size = reader.fill(1) catch e { fail Unreadable { reason: "{e.reason}" } }
     if size == 0 { break }
+    check_is_text(reader.buffered(), reader.position())
     handle(reader.buffered())
     reader.skip(reader.buffered().size)
   }
@@ -55,6 +56,17 @@ fn byte_order_mark_size(start: [u8]) -> Size {
   if start is [0xef, 0xbb, 0xbf, ..] { 3 } else { 0 }
 }
 
+// How much of a book's start has to look like text.
+const checked_bytes = 4096
+
+// Takes the bytes from the offset `at` on. Text has no zero bytes, whereas an e-book, an archive or
+// UTF-16 without its mark soon has one. Searching those would miss finds and make up others.
+fn check_is_text(bytes: [u8], at: Int) {
+  if at < checked_bytes and bytes.first_items(checked_bytes - at).has(0) {
+    fail Unreadable { reason: "it isn't plain text, so save it as text in UTF-8" }
+  }
+}
+
 // An ordinary file, which can be read straight into the search's own buffer. As with an io.Reader,
 // reading stops at the size that it had at first, and fails if it has shrunk.
 pub type OrdinaryFile { file: io.File, size: Size, at: Size }
@@ -70,9 +82,11 @@ pub fn Book.open_ordinary(self) -> OrdinaryFile? {
 
   {
     file = io.open(named.path())
-    var start = [u8(0); 3]
+    var start = [u8(0); checked_bytes]
     size = file.read_at(0, edit start)
-    OrdinaryFile { file, size: file.size(), at: byte_order_mark_size(start[..size]) }
+    at = byte_order_mark_size(start[..size])
+    check_is_text(start[..size], 0)
+    OrdinaryFile { file, size: file.size(), at }
   } catch io.Error(e) {
     fail Unreadable { reason: "{e.reason}" }
   }

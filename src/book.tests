@@ -36,6 +36,11 @@ test "a byte-order mark is dropped even if it comes in pieces"
   expect read_stdin() == "tea".bytes
 }
 
+test "a zero byte is noticed even if it isn't in the first read"
+    with Stdin = Trickle { bytes: "dirty\u{0}room".bytes, breaks: false } {
+  expect read_stdin() fails Unreadable { .. }
+}
+
 test "a read that fails partway isn't taken for the book's end"
     with Stdin = Trickle { bytes: "dirty room".bytes, breaks: true } {
   expect read_stdin() fails Unreadable { .. }

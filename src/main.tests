@@ -74,6 +74,18 @@ test "a book that isn't plain text is reported, and not searched as if it were" 
   })
 }
 
+test "only a zero byte in the first 4,096 has a book refused, as a file or not" with scenarios {
+  with_books(() => {
+    for (offset, exit_code) in [(4095, u8(2)), (4096, u8(0))] {
+      book = "{"\u{feff}tea".pad_end(offset - 2)}\u{0}"
+      expect book.find(0) == offset
+      write_file("book", book)
+      expect run_command("eat book").exit_code == exit_code
+      expect run_command("eat", input: book).exit_code == exit_code
+    }
+  })
+}
+
 test "a byte-order mark takes no column" with scenarios {
   with_books(() => {
     expect run_command("eat", input: "\u{feff}Tea").stdout == "-:1:1: [Tea]\n"

@@ -40,3 +40,10 @@ expect_exit 2 sh -c '"$PROGRAM" dormitory book > /dev/full'
 
 expect_exit 0 "$PROGRAM" --help
 expect_text out usage
+
+# The second time that this command is run, the last run's finds are among the books.
+cp book book.txt
+: > finds.txt
+expect_exit 2 sh -c '"$PROGRAM" dormitory *.txt > finds.txt'
+echo 'book.txt:1:3: A [dirty room].' | diff - finds.txt
+expect_text err "ferret: finds.txt: it's where the output is going"

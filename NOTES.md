@@ -16,6 +16,7 @@
 7. A book that couldn't be read is never passed off as a book with no finds.
 8. Finds and complaints come in the order that the books were named, on any number of cores.
 9. A low limit on open files makes the search use fewer cores, and doesn't stop it partway.
+10. The program's own output is never searched as a book.
 
 ## Other rules
 - Finds may overlap, and are printed in the order that they start. A phrase may cross a sentence or a paragraph, but not from one book into the next.
@@ -29,5 +30,6 @@
 - A book that can't be read is reported, and the others are still searched. If it fails partway, the finds that were already printed stand.
 - An ordinary file may be read before the books ahead of it have been printed. Standard input and pipes are only read in their turn. A file is read up to the size that it had when it was opened, and can't be read if it shrinks.
 - Where few files may be open at once, fewer cores are used: one for each 8 that `ulimit -n` allows. It takes 6 to read a book, or 7 if a link leads to it, and with fewer the book may be reported as unreadable. Descriptors that the program inherits, with its standard streams, may take up to half of the limit.
+- A book that's the file which standard output or standard error is going to is refused, as in `ferret listen *.txt > finds.txt`. Telling that takes /dev/fd and a limit of 7 open files.
 - `-` names standard input, both as a book and in a find's place.
 - Made-up prose is called `invented`, and is searched after any books. It stops at the end of the paragraph that brings it to enough letters, and a seed always gives the same prose. The seed is 1 unless it's given.

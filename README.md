@@ -59,6 +59,7 @@ That a ligature spells at least two letters, that no character spells more than 
 - The quoted phrase, its context and the count of letters. They're compared with the plain search in src/plain, on made-up prose and on generated books with odd characters, long gaps and bytes that aren't UTF-8.
 - That books which are searched at once print just what they would one by one, even with 128 cores and as few as 7 open files.
 - That a book is either searched in full or reported, whichever calls on the disk fail, and that one in UTF-16, UTF-32 or an archive is reported.
+- That the file which the output is going to isn't searched, by any name.
 - That memory stays small and steady. test/memory.py reads the built program's peak on long gaps, words and lines, on a long shelf, and with millions of finds behind a slow book.
 - The messages, the other exit codes and the made-up prose.
 

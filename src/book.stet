@@ -3,9 +3,14 @@
 import cli
 import io
 import printf
+import system { Stdin }
 import ./prose
 
-pub type Book = stdin | file(cli.File) | invented(letters: Int, seed: Int)
+pub type Book =
+  | stdin
+  | file(cli.File)
+  | invented(letters: Int, seed: Int)
+  | own_output(label: Text)  // Reading this would turn the finds in other books into more finds.
 
 pub data Unreadable { reason: Text }
 
@@ -14,6 +19,25 @@ pub fn Book.label(self) -> Text {
     :stdin => "-"
     :file(file) => printf.replace_control_chars(file.text())
     :invented(_, _) => "invented"
+    :own_output(label) => label
+  }
+}
+
+// Returns the book, or `own_output` in its place if it's one of these files.
+pub fn Book.unless_among(take self, outputs: [io.Stat]) -> Book {
+  if outputs.any(output => @stat() is some(stat) and stat.is_same_file(output)) {
+    :own_output(@label())
+  } else {
+    self
+  }
+}
+
+// Any trouble is left for `read` to explain.
+fn Book.stat(self) -> io.Stat? {
+  match self {
+    :stdin => if Stdin.stat_file() is :ok(stat) { stat } else { none }
+    :file(file) => io.stat(file.path()) catch _ { none }
+    :invented(_, _) | :own_output(_) => none
   }
 }
 
@@ -23,6 +47,7 @@ pub fn Book.read<E>(self, handle: fn([u8]) fails E) {
     :stdin => read_file(none, handle)
     :file(file) => read_file(file.path(), handle)
     :invented(letters, seed) => prose.invent(letters, seed, handle)
+    :own_output(_) => fail Unreadable { reason: "it's where the output is going" }
   }
 }
 
@@ -77,7 +102,7 @@ pub fn Book.open_ordinary(self) -> OrdinaryFile? {
   :file(named) = self else return none
 
   // Look before opening, since to open a named pipe and close it again could end its writer.
-  stat = try (io.stat(named.path()) catch _ { none })
+  stat = try @stat()
   if stat.kind != :file or stat.size == 0 { return none }
 
   {

@@ -6,6 +6,7 @@ import settings
 import system
 import ./alphabet
 import ./book { Book }
+import ./descriptors
 import ./packing { Packing, Refusal }
 import ./prose
 import ./shelf { Tally }
@@ -39,7 +40,10 @@ LetterCount is FromText {
 fn Options.books_to_search(self) -> List<Book> {
   var books = @books.map(named => if named.file() is some(file) { Book.file(file) } else { :stdin })
   if @invent is some(letters) { books.push(:invented(letters.count, @seed)) }
-  if books.is_empty() { [:stdin] } else { books }
+  if books.is_empty() { books.push(:stdin) }
+
+  outputs = descriptors.output_files()
+  books.map(each => each.unless_among(outputs))
 }
 
 // These are grep's.

@@ -152,7 +152,7 @@ test "whichever calls on the disk fail, each book is searched in full or reporte
     write_file("long", "{inn}{" ".repeat(70_000)}{inn}")  // This takes two reads.
     whole = run_command(command)
     var reported = 0
-    for passing in 0..24 {
+    for passing in 0..32 {
       // A book that fails once ahead of its turn is tried again, unless the disk stays broken.
       for failing in [1, 50] {
         main_host().edit_disk(disk => disk.failing_calls = [passing] + List.filled(failing - 1, 0))

@@ -6,8 +6,8 @@
 import cores
 import io
 import system
-import unix { Process }
 import ./book { Book, OrdinaryFile, Unreadable }
+import ./descriptors
 import ./packing { Packing }
 import ./search { Search }
 
@@ -38,7 +38,7 @@ pub fn search_all(books: [Book], packing: Packing) -> Tally {
   }
 
   // The runtime would stop the whole program if a core couldn't get its descriptors.
-  if Process.resource_limit(:files) is :ok(limit, _) { cores.at_most(cores_that_fit(limit)) }
+  cores.at_most(cores_that_fit(descriptors.limit()))
   with Spares = SpareSearches {} {
     cores.fold(
       books,
@@ -51,12 +51,12 @@ pub fn search_all(books: [Book], packing: Packing) -> Tally {
 }
 
 // Half of the descriptors are left for the standard streams and any others that were inherited.
-fn cores_that_fit(descriptors: Int) -> Int {
+fn cores_that_fit(allowed: Int) -> Int {
   claim result >= 1
-  claim result == 1 or result * descriptors_per_core <= descriptors / 2
-  claim (result + 1) * descriptors_per_core > descriptors / 2
+  claim result == 1 or result * descriptors_per_core <= allowed / 2
+  claim (result + 1) * descriptors_per_core > allowed / 2
 
-  max(descriptors / 2 / descriptors_per_core, 1)
+  max(allowed / 2 / descriptors_per_core, 1)
 }
 
 fn search_ahead(book: Book, packing: Packing) -> Turn {

@@ -16,6 +16,10 @@ for cores in 4 128; do
   done
 done
 
+# Six are enough to read a book, with no complaint.
+"$PROGRAM" listen book > expected 2>&1
+sh -c 'ulimit -n 6 && exec "$@"' - "$PROGRAM" listen book 2>&1 | cmp - expected
+
 # With no descriptor to spare, the books are reported and not passed off as having no finds.
 sh -c 'ulimit -n 5 && exec "$@"' - "$PROGRAM" listen book book > out 2> err && code=0 || code=$?
 test $code = 2

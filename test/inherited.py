@@ -32,5 +32,13 @@ os.symlink("../book", "folder/link")  # It takes one more descriptor to follow t
 
 expected = search(cores=1, limit=256, free=253)
 assert expected[0] == 0
-found = search(cores=4, limit=32, free=5)
-assert found == expected, found[:2]
+
+# Four free descriptors are enough for one core, and so have to be enough for any number.
+wrong = [
+    (cores, limit, free)
+    for cores in [1, 4, 128]
+    for limit in [32, 256]
+    for free in [4, 5, 7, 9, 13, 16, 24, 53, 128]
+    if free <= limit - 3 and search(cores, limit, free) != expected
+]
+assert not wrong, f"the search differs with these (cores, limit, free): {wrong}"

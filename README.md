@@ -57,7 +57,7 @@ That a ligature spells at least two letters, that no character spells more than 
 ## What's only tested
 - Reading the answer, opening a book, dropping its byte-order mark, passing each of its reads to the search, and printing the lines. A separate Python program checks the built program's finds by sorting the letters of every run of words, on a million letters of prose.
 - The quoted phrase, its context and the count of letters. They're compared with the plain search in src/plain, on made-up prose and on generated books with odd characters, long gaps and bytes that aren't UTF-8.
-- That books which are searched at once print just what they would one by one, even with 128 cores and as few as 7 open files.
+- That books which are searched at once print just what they would one by one, even with 128 cores and as few as 4 free file descriptors.
 - That a book is either searched in full or reported, whichever calls on the disk fail, and that one in UTF-16, UTF-32 or an archive is reported.
 - That the file which the output is going to isn't searched, by any name.
 - That memory stays small and steady. test/memory.py reads the built program's peak on long gaps, words and lines, on a long shelf, and with millions of finds behind a slow book.

@@ -38,7 +38,7 @@ pub fn search_all(books: [Book], packing: Packing) -> Tally {
   }
 
   // The runtime would stop the whole program if a core couldn't get its descriptors.
-  cores.at_most(cores_that_fit(descriptors.limit()))
+  cores.at_most(cores_that_fit(descriptors.free()))
   with Spares = SpareSearches {} {
     cores.fold(
       books,
@@ -50,13 +50,13 @@ pub fn search_all(books: [Book], packing: Packing) -> Tally {
   }
 }
 
-// Half of the descriptors are left for the standard streams and any others that were inherited.
-fn cores_that_fit(allowed: Int) -> Int {
+// Half of the free descriptors are left over, since those in use can't always be counted.
+fn cores_that_fit(free: Int) -> Int {
   claim result >= 1
-  claim result == 1 or result * descriptors_per_core <= allowed / 2
-  claim (result + 1) * descriptors_per_core > allowed / 2
+  claim result == 1 or result * descriptors_per_core <= free / 2
+  claim (result + 1) * descriptors_per_core > free / 2
 
-  max(allowed / 2 / descriptors_per_core, 1)
+  max(free / 2 / descriptors_per_core, 1)
 }
 
 fn search_ahead(book: Book, packing: Packing) -> Turn {

@@ -43,7 +43,7 @@ Also:
 - The window reports exactly the stretches of a row that are rearrangements of the answer. So no overflow creates or hides a match, even one out of the top bit.
 - An answer is refused in just the cases above, and is otherwise searched for whole. Every answer of 1 to 77 letters from A to Z is accepted.
 - Neither packing an answer nor sliding the window can panic, short of running out of memory.
-- A read of an ordinary file skips and alters no byte, if nothing changes the file meanwhile, and the search takes in just what a read gives it.
+- A read of an ordinary file gives its next bytes, as many as fit, and the file is only taken to have ended after its last byte. That's if the read succeeds and nothing changes the file meanwhile. The search takes in just what a read gives it.
 - Once a book has been counted as unreadable, the exit code that's chosen is 2. Counting it is only tested.
 
 Where the proofs stop:

@@ -124,7 +124,10 @@ pub fn OrdinaryFile.read_into(edit self, edit room: [u8]) -> Size {
   claim never uses files except [files.read]
   claim every contents: List<u8> {
     if succeeds and io.holds(@file.name, contents) and old @at <= contents.size == old @size {
-      @at == old @at + result <= contents.size and room[..result] == contents[old @at..@at]
+      result == min(room.size, contents.size - old @at)
+        and @at == old @at + result
+        and room[..result] == contents[old @at..@at]
+        and @has_more() == (@at < contents.size)
     }
   }
 

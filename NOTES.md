@@ -1,10 +1,13 @@
 # Notes
 
 ## Open questions
-- **What is a whole word?** SPEC.md doesn't say. Here an apostrophe between two letters doesn't split a word, so "don't" never offers "don" or "t". A hyphen does split one, so "ill-lit" offers "ill", "lit" and both.
-- **Are digits ignored?** SPEC.md ignores only case, spaces and punctuation. So here a digit is part of a word, and spoils any phrase that has it: "dirty 2 room" isn't a find. The same goes for a letter of another alphabet.
+- **What is a whole word?** SPEC.md doesn't say. Here an apostrophe between two letters doesn't split a word, so "don't" never offers "don" or "t". A hyphen does split one, so "ill-lit" offers "ill", "lit" and both. Only ', ’ and ʼ are apostrophes, so "M‘Gregor" offers "Gregor" and "don´t" offers "don", while the ʻ in "Hawaiʻi" is a letter of another alphabet.
+- **Are digits ignored?** SPEC.md ignores only case, spaces and punctuation. So here a digit is part of a word, and spoils any phrase that has it: "dirty 2 room" isn't a find. The same goes for a letter of another alphabet. Symbols such as &, £, ½ and ² are ignored as punctuation is, so "dirty & room" is a find.
 - **Is the answer itself a find?** Sorting its letters says so, so "listen" in a book is a find for LISTEN.
 - **Does the window have to slide along every letter?** SPEC.md says that it slides along the letters. Here it decides every find, but is spared the words that can't be in one, such as those with a letter that the answer lacks. The finds are the same.
+- **Should a book have just one encoding?** Here each character is read as UTF-8 if it can be. So in a Windows-1252 book, an accented letter and the punctuation after it can be taken for one other character, with no warning. “café…”, „Gruß“ and « café » with no-break spaces are then missed, and “AQUÍ” is a false find for QUA. Switching to Windows-1252 at a book's first bad byte would mend most of those, but would garble the rest of a UTF-8 book with one damaged byte. An option that names the encoding would mend them all.
+- **Should a book that changes while it's being searched be reported?** Here that's only noticed if it has become too short. One that's overwritten in place by a book at least as long gives the old one's finds and then the new one's, with no warning. Reporting any change would also refuse a book that's only being added to.
+- **Should HTML, RTF and PDF be refused?** Here they're searched as they stand, unless they have an early zero byte. Their markup counts as words, so `dirty</p><p>room` isn't a find.
 
 ## Rules that must always hold
 1. Every find is a run of whole words with exactly the answer's letters.
@@ -25,11 +28,11 @@
 - The replacement character (U+FFFD) may stand for a lost letter, so it spoils a phrase as a digit does.
 - Books and answers are read as UTF-8, and any bytes that aren't UTF-8 as Windows-1252. A book that starts with UTF-16's byte-order mark is refused.
 - A book with a zero byte in its first 4,096 isn't plain text, and is refused. That catches EPUB, DOCX, archives and UTF-16 without its mark. A later zero byte counts as a space.
-- A line ends at a line feed. Columns count characters from 1, and a byte-order mark takes none.
+- A line ends at a line feed. Columns count characters from 1, and a byte-order mark that starts the book takes none.
 - The context is as many whole words as fit in 24 letters on each side. A run of spaces, line breaks or control characters is shown as one space, and a gap of more than 23 characters is cut short with "…".
 - A book that can't be read is reported, and the others are still searched. If it fails partway, the finds that were already printed stand.
-- An ordinary file may be read before the books ahead of it have been printed. Standard input and pipes are only read in their turn. A file is read up to the size that it had when it was opened, and can't be read if it shrinks.
+- An ordinary file may be read before the books ahead of it have been printed. Standard input and pipes are only read in their turn. A file is read up to the size that it had when it was opened, and can't be read if it turns out to be shorter.
 - Where few files may be open at once, fewer cores are used: one for each 8 that `ulimit -n` allows and that aren't in use already. It takes 3 free descriptors to read a book, or 4 if a link leads to it, and with fewer the book may be reported as unreadable. On a system with no /dev/fd, those in use can't be counted, and may take up to half of the limit.
 - A book that's the file which standard output or standard error is going to is refused, as in `ferret listen *.txt > finds.txt`. Telling that takes /dev/fd and a limit of 7 open files.
 - `-` names standard input, both as a book and in a find's place.
-- Made-up prose is called `invented`, and is searched after any books. It stops at the end of the paragraph that brings it to enough letters, and a seed always gives the same prose. The seed is 1 unless it's given.
+- Made-up prose is called `invented`, and is searched after any books. It stops at the end of the paragraph that brings it to enough letters, and a seed always gives the same prose. The seed is 1 unless it's given. The number of letters is written as a file's size is, so a billion is `1G`, and `1B` is one.

@@ -9,7 +9,7 @@ Searches whole novels for runs of ordinary words that are exact anagrams of a cr
     inn.txt:1:20: She was shown to a [dirty room], and left.
     1 find in 30 letters
 
-Each find has its book, line and column, and the phrase is in brackets. The last line goes to standard error. Name as many books as you like, or none to search standard input, and put quotes around an answer of several words. The exit code is 0 if there are finds, 1 if there are none, and 2 for trouble, such as a refused answer or a book that can't be read.
+Each find has its book, line and column, and the phrase is in brackets. The last line goes to standard error. Books have to be plain text. Name as many as you like, or none to search standard input, and put quotes around an answer of several words. The exit code is 0 if there are finds, 1 if there are none, and 2 for trouble, such as a refused answer or a book that can't be read.
 
 It can also make up its own prose:
 
@@ -41,13 +41,14 @@ src/reading.stet is the short definition that this is proved against. It reads a
 
 Also:
 - The window reports exactly the stretches of a row that are rearrangements of the answer. So no overflow creates or hides a match, even one out of the top bit.
-- An answer is refused in just the cases above, and is otherwise searched for whole. Every answer of 1 to 77 letters from A to Z is accepted.
+- Given an answer's letters, it's refused in just the cases above, and is otherwise searched for whole. Every answer of 1 to 77 letters from A to Z is accepted. Getting those letters from what was typed is only tested.
 - Neither packing an answer nor sliding the window can panic, short of running out of memory.
 - A read of an ordinary file gives its next bytes, as many as fit, and the file is only taken to have ended after its last byte. That's if the read succeeds and nothing changes the file meanwhile. The search takes in just what a read gives it.
 - Once a book has been counted as unreadable, the exit code that's chosen is 2. Counting it is only tested.
 
 Where the proofs stop:
-- The definition and the search share src/alphabet.stet, which decodes a character and says whether it's a letter, and which. For ASCII, which characters are letters and what they spell is proved. The rest of it is only tested.
+- The definition and the search share src/alphabet.stet, which decodes a character and says whether it's a letter, and which. For ASCII, which characters are letters and what they spell is proved. The rest of it is only tested, including which characters are apostrophes.
+- "Any bytes" means that the search reads them as the definition does, which may not be how the book was written. NOTES.md has the cases where a book in Windows-1252 is misread.
 - They're about a search that runs to its end. Outside src/packing.stet, nothing proves that it can't panic or hang.
 - They end at `Search.report_find`, which notes each line for the proof as it hands it over to be printed. They say nothing of the printing, or of the quote that follows a line's place.
 

@@ -1,7 +1,7 @@
 #!/usr/bin/env python3
 """Checks that the built program's memory stays small and steady, however much it's given.
 
-Each case is run at two sizes, the second ten times the first. Standard input is always the last
+Most cases are run at two sizes, the second ten times the first. Standard input is always the last
 book, and is held open until the program's peak memory has been read from /proc.
 """
 import os
@@ -19,18 +19,26 @@ MB = 1 << 20
 MOST_FOR_ONE_BOOK = 8 * MB
 MOST_FOR_A_SHELF = 16 * MB
 
+# Waste in each core's heap is plainer with more cores. Each may hold four books' finds, and has
+# 0.75 MB for searching. The program and the names of its books have 4 MB.
+MANY_CORES = 16
+MOST_FOR_MANY_CORES = MANY_CORES * 1.75 * MB + 4 * MB
+
+# The lines for this many finds come to just over 200 KB.
+NEARLY_ALL_THAT_IS_HELD = 2500
+
 # This is more than a pipe holds, so it can't be written until standard input's turn has come.
 LAST_BYTES = b" " * MB
 
 
-def search(answer, books, pieces=(), meanwhile=lambda: None):
+def search(answer, books, pieces=(), meanwhile=lambda: None, cores=4):
     """Returns the peak memory, and the number of finds."""
     child = subprocess.Popen(
         [PROGRAM, answer, *books, "-"],
         stdin=subprocess.PIPE,
         stdout=subprocess.DEVNULL,
         stderr=subprocess.PIPE,
-        env={**os.environ, "STET_CORES": "4"},
+        env={**os.environ, "STET_CORES": str(cores)},
     )
     timer = threading.Timer(40, child.kill)
     timer.daemon = True
@@ -73,19 +81,30 @@ def long_shelf(scale):
     return peak
 
 
+def write_slowly():
+    with open("slow", "wb") as pipe:
+        time.sleep(1)
+        pipe.write(b"tea")
+
+
 def finds_behind_a_slow_book(scale):
     """While a pipe keeps everything waiting, the books after it have millions of finds to print."""
-
-    def write_slowly():
-        with open("slow", "wb") as pipe:
-            time.sleep(1)
-            pipe.write(b"tea")
-
     pathlib.Path("crowded").write_bytes(b"tea " * 300_000 * scale)
-    pathlib.Path("held").write_bytes(b"tea " * 2500)  # Its finds are nearly all that may be held.
+    pathlib.Path("held").write_bytes(b"tea " * NEARLY_ALL_THAT_IS_HELD)
     peak, finds = search("eat", ["slow", "crowded", *["held"] * 40 * scale], meanwhile=write_slowly)
     assert finds == 1 + 400_000 * scale
     return peak
+
+
+def expect_only_held_finds(name, find_counts):
+    """However many books have had their finds held, only those held at one time take memory."""
+    for count in set(find_counts):
+        pathlib.Path(f"{count:04}").write_bytes(b"toe " + b"tea " * count)
+    books = ["slow", *(f"{count:04}" for count in find_counts)]
+    peak, finds = search("eat", books, meanwhile=write_slowly, cores=MANY_CORES)
+    print(f"{name}: {peak / MB:.1f} MB")
+    assert finds == 1 + sum(find_counts)
+    assert peak <= MOST_FOR_MANY_CORES, f"the memory isn't small for {name}"
 
 
 if not os.path.exists("/proc/self/status"):
@@ -117,3 +136,4 @@ for name, filler in FILLERS.items():
 expect_steady("a long file", MOST_FOR_A_SHELF, one_file)
 expect_steady("a long shelf", MOST_FOR_A_SHELF, long_shelf)
 expect_steady("finds behind a slow book", MOST_FOR_A_SHELF, finds_behind_a_slow_book)
+expect_only_held_finds("a long shelf of held books", [NEARLY_ALL_THAT_IS_HELD] * 2000)

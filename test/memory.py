@@ -6,6 +6,7 @@ book, and is held open until the program's peak memory has been read from /proc.
 """
 import os
 import pathlib
+import random
 import re
 import subprocess
 import sys
@@ -26,6 +27,7 @@ MOST_FOR_MANY_CORES = MANY_CORES * 1.75 * MB + 4 * MB
 
 # The lines for this many finds come to just over 200 KB.
 NEARLY_ALL_THAT_IS_HELD = 2500
+TOO_MANY_TO_HOLD = 4000
 
 # This is more than a pipe holds, so it can't be written until standard input's turn has come.
 LAST_BYTES = b" " * MB
@@ -107,6 +109,13 @@ def expect_only_held_finds(name, find_counts):
     assert peak <= MOST_FOR_MANY_CORES, f"the memory isn't small for {name}"
 
 
+def drawn_shelf(seed):
+    """Returns each book's number of finds. Most are held, and the rest take the other ways out."""
+    draw = random.Random(seed)
+    counts = [NEARLY_ALL_THAT_IS_HELD, TOO_MANY_TO_HOLD, 0, draw.randrange(TOO_MANY_TO_HOLD)]
+    return draw.choices(counts, weights=[12, *(draw.randint(1, 4) for _ in range(3))], k=2000)
+
+
 if not os.path.exists("/proc/self/status"):
     pathlib.Path(os.environ["SKIP_FILE"]).write_text("there's no /proc to read the memory from")
     sys.exit()
@@ -137,3 +146,5 @@ expect_steady("a long file", MOST_FOR_A_SHELF, one_file)
 expect_steady("a long shelf", MOST_FOR_A_SHELF, long_shelf)
 expect_steady("finds behind a slow book", MOST_FOR_A_SHELF, finds_behind_a_slow_book)
 expect_only_held_finds("a long shelf of held books", [NEARLY_ALL_THAT_IS_HELD] * 2000)
+for seed in range(3):
+    expect_only_held_finds(f"mixed shelf {seed}", drawn_shelf(seed))

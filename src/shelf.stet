@@ -22,29 +22,31 @@ pub data Tally { finds: Int = 0, letters: Int = 0, unread_books: Int = 0 }
 type Turn = searched(lines: List<u8>, finds: Int, letters: Int) | to_search(Book)
 type TooManyFinds {}
 
-// Searches that have finished, whose buffers are quicker to use again than to make afresh.
-type SpareSearches { searches: List<Search> = [] }
+// Buffers that are free to be used again. Each core has its own heap, and keeps the memory that it
+// once needed. So buffers that were dropped and made afresh would come to take room in every heap.
+type Spares<T> { items: List<T> = [] }
 
-fn SpareSearches.take_one(edit self) -> Search? { @searches.pop() }
-fn SpareSearches.put_back(edit self, take search: Search) { @searches.push(search) }
+fn Spares.take_one(edit self) -> T? { @items.pop() }
+fn Spares.put_back(edit self, take item: T) { @items.push(item) }
 
-locked port Spares = SpareSearches { take_one, put_back }
+locked port SpareSearches = Spares<Search> { take_one, put_back }
+locked port SpareLines = Spares<List<u8>> { take_one, put_back }
 
 pub fn search_all(books: [Book], packing: Packing) -> Tally {
-  if books is [only] {
-    var tally = Tally {}
-    take_turn(:to_search(only), packing, edit tally)
-    return tally
-  }
+  with SpareSearches = Spares<Search> {}, SpareLines = Spares<List<u8>> {} {
+    if books is [only] {
+      var tally = Tally {}
+      take_turn(:to_search(only), packing, edit tally)
+      return tally
+    }
 
-  // The runtime would stop the whole program if a core couldn't get its descriptors.
-  cores.at_most(cores_that_fit(descriptors.free()))
-  with Spares = SpareSearches {} {
+    // The runtime would stop the whole program if a core couldn't get its descriptors.
+    cores.at_most(cores_that_fit(descriptors.free()))
     cores.fold(
       books,
       :in_order,
       Tally {},
-      book => search_ahead(book, packing) catch _ { :to_search(book) },
+      book => search_ahead(book, packing),
       (edit tally, take turn) => take_turn(turn, packing, edit tally),
     )
   }
@@ -59,29 +61,47 @@ fn cores_that_fit(free: Int) -> Int {
   max(free / 2 / descriptors_per_core, 1)
 }
 
+fn start_search(packing: Packing, label: Str) -> Search {
+  claim result.is_on_track()
+
+  var search = SpareSearches.take_one() else Search.new(packing, "")
+  search.restart(label)
+  search
+}
+
 fn search_ahead(book: Book, packing: Packing) -> Turn {
-  file = book.open_ordinary() else return :to_search(book)
-  var search = Spares.take_one() else Search.new(packing, ""), lines = List<u8>()
-  search.restart(book.label())
-  search_file(file, edit search, line => {
-    if lines.size + line.size > max_held_bytes { fail TooManyFinds {} }
+  file = (book.open_ordinary() catch _ { none }) else return :to_search(book)
+  var search = start_search(packing, book.label())
+  var lines = SpareLines.take_one() else List<u8>()
+  lines.clear()
 
-    // Room that isn't written takes no memory, unlike the smaller lists that growing leaves behind.
-    if lines.is_empty() { lines.reserve(max_held_bytes) }
-    lines.extend(line)
-  })
+  turn: Turn = {
+    search_file(file, edit search, line => hold(line, edit lines))
+    :searched(lines, search.find_count, search.letter_count)
+  } catch _ {
+    SpareLines.put_back(lines)
+    :to_search(book)
+  }
 
-  turn = Turn.searched(lines, search.find_count, search.letter_count)
-  Spares.put_back(search)
+  SpareSearches.put_back(search)
   turn
 }
 
-fn take_turn(turn: Turn, packing: Packing, edit tally: Tally) {
-  match turn {
+fn hold(line: [u8], edit lines: List<u8>) {
+  if lines.size + line.size > max_held_bytes { fail TooManyFinds {} }
+
+  // Room that isn't written takes no memory, unlike the smaller lists that growing leaves behind.
+  if lines.is_empty() { lines.reserve(max_held_bytes) }
+  lines.extend(line)
+}
+
+fn take_turn(take turn: Turn, packing: Packing, edit tally: Tally) {
+  match take turn {
     :searched(lines, finds, letters) => {
       if finds > 0 { io.with_stdout(print => print(lines)) }
       tally.finds += finds
       tally.letters += letters
+      SpareLines.put_back(lines)
     }
     :to_search(book) => io.with_stdout(print => search_book(book, packing, edit tally, print))
   }
@@ -90,7 +110,7 @@ fn take_turn(turn: Turn, packing: Packing, edit tally: Tally) {
 // A book that can't be read is reported and counted, and doesn't stop the search of the others.
 fn search_book(book: Book, packing: Packing, edit tally: Tally, print: fn([u8]) fails io.Error) {
   label = book.label()
-  var search = Search.new(packing, label)
+  var search = start_search(packing, label)
   {
     if book.open_ordinary() is some(file) {
       search_file(file, edit search, print)
@@ -104,6 +124,7 @@ fn search_book(book: Book, packing: Packing, edit tally: Tally, print: fn([u8]) 
 
   tally.finds += search.find_count
   tally.letters += search.letter_count
+  SpareSearches.put_back(search)
 }
 
 fn search_stream<E>(book: Book, edit search: Search, report: fn([u8]) fails E) {

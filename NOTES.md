@@ -15,7 +15,7 @@
 3. A count that overflows into its neighbour never creates or hides a find.
 4. An answer that the packing can't hold is refused, and never searched for in part.
 5. A find's place is where its first letter really is.
-6. Memory stays small and steady, however long the book, or a line, a word or a gap in it.
+6. Memory stays small and steady, however long the book, or a line, a word or a gap in it. On a shelf it grows only with the number of cores and the list of names.
 7. A book that couldn't be read is never passed off as a book with no finds.
 8. Finds and complaints come in the order that the books were named, on any number of cores.
 9. A low limit on open files makes the search use fewer cores, and doesn't stop it partway.

@@ -27,7 +27,7 @@ Each read of a book goes through these steps:
 3. The window slides along the letters that are left, and decides what's an anagram.
 4. src/search.stet keeps those that are whole words, and src/quote.stet adds their context.
 
-src/shelf.stet searches several files at once, and prints their finds in the order that they were named. A book with more than 256 KB of finds to print is searched in its turn instead, on one core.
+src/shelf.stet searches several files at once, and prints their finds in the order that they were named. A book with more than 256 KB of finds to print is searched in its turn instead, on one core. However many finds there are, a core takes under 2 MB of memory for its searches and the finds that it holds. Each book that's named takes about half a kilobyte.
 
 ## The packing
 A window as long as the answer slides along the letters, with its counts side by side in one 64-bit integer, so a step is one addition, one subtraction and a comparison. Each letter's field is only as wide as the answer's own count of it needs. Counts do overflow, but a carry trades several letters for one, so a window that has overflowed is too short of letters to reach the answer's total. src/packing.stet has the details.
@@ -61,7 +61,7 @@ That a ligature spells at least two letters, that no character spells more than 
 - That books which are searched at once print just what they would one by one, even with 128 cores and as few as 4 free file descriptors.
 - That a book is either searched in full or reported, whichever calls on the disk fail, and that one in UTF-16, UTF-32 or an archive is reported.
 - That the file which the output is going to isn't searched, by any name.
-- That memory stays small and steady. test/memory.py reads the built program's peak on long gaps, words and lines, on a long shelf, and with millions of finds behind a slow book.
+- That memory stays small and steady. test/memory.py reads the built program's peak on long gaps, words and lines, on a long shelf, with millions of finds behind a slow book, and on drawn shelves of 2,000 books with sixteen cores.
 - The messages, the other exit codes and the made-up prose.
 
 NOTES.md has the open questions, and the smaller rules about words, accents and encodings.

@@ -170,3 +170,38 @@ test "whichever calls on the disk fail, each book is searched in full or reporte
     expect reported > 0
   })
 }
+
+// In Windows-1252, each of these has a letter and punctuation that pass for a character of UTF-8.
+const sign = concat(["The sign read ", [0x93], "CAF", [0xc9, 0x94], " in gold."])
+const trailing_off = concat([[0x93], "caf", [0xe9, 0x85, 0x94]])
+const spanish = concat([[0x93], "AQU", [0xcd, 0x94]])
+
+test "a book is read as Windows-1252 if that's named" with scenarios {
+  with_books(() => {
+    write_file("sign", sign)
+    expect run_command("--encoding windows-1252 face sign") == CommandResult {
+      stdout: "sign:1:16: The sign read “[CAFÉ]” in gold.\n",
+      stderr: "1 find in 21 letters\n",
+    }
+
+    expect run_command("--encoding Windows-1252 café", input: trailing_off)
+      == CommandResult { stdout: "-:1:2: [café]…”\n", stderr: "1 find in 4 letters\n" }
+    expect run_command("--encoding WINDOWS-1252 qua", input: spanish)
+      == CommandResult { exit_code: 1, stderr: "0 finds in 4 letters\n" }
+  })
+}
+
+fn warning(book: Str) -> Text {
+  "ferret: {book}: its encoding is unclear, so try --encoding windows-1252\n"
+}
+
+test "a book that may have been misread gets a warning, unless UTF-8 is named" with scenarios {
+  with_books(() => {
+    for book in [sign, trailing_off, spanish] {
+      run = run_command("qua", input: book)
+      expect run.stderr.starts_with(warning("-"))
+      expect run_command("--encoding UTF-8 qua", input: book)
+        == CommandResult { ..run, stderr: run.stderr.trim_prefix(warning("-")) }
+    }
+  })
+}

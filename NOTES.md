@@ -5,7 +5,6 @@
 - **Are digits ignored?** SPEC.md ignores only case, spaces and punctuation. So here a digit is part of a word, and spoils any phrase that has it: "dirty 2 room" isn't a find. The same goes for a letter of another alphabet. Symbols such as &, £, ½ and ² are ignored as punctuation is, so "dirty & room" is a find.
 - **Is the answer itself a find?** Sorting its letters says so, so "listen" in a book is a find for LISTEN.
 - **Does the window have to slide along every letter?** SPEC.md says that it slides along the letters. Here it decides every find, but is spared the words that can't be in one, such as those with a letter that the answer lacks. The finds are the same.
-- **Should a book have just one encoding?** Here each character is read as UTF-8 if it can be. So in a Windows-1252 book, an accented letter and the punctuation after it can be taken for one other character, with no warning. “café…”, „Gruß“ and « café » with no-break spaces are then missed, and “AQUÍ” is a false find for QUA. Switching to Windows-1252 at a book's first bad byte would mend most of those, but would garble the rest of a UTF-8 book with one damaged byte. An option that names the encoding would mend them all.
 - **Should a book that changes while it's being searched be reported?** Here that's only noticed if it has become too short. One that's overwritten in place by a book at least as long gives the old one's finds and then the new one's, with no warning. Reporting any change would also refuse a book that's only being added to.
 - **Should HTML, RTF and PDF be refused?** Here they're searched as they stand, unless they have an early zero byte. Their markup counts as words, so `dirty</p><p>room` isn't a find.
 
@@ -15,18 +14,20 @@
 3. A count that overflows into its neighbour never creates or hides a find.
 4. An answer that the packing can't hold is refused, and never searched for in part.
 5. A find's place is where its first letter really is.
-6. Memory stays small and steady, however long the book, or a line, a word or a gap in it. On a shelf it grows only with the number of cores and the list of names.
+6. Memory stays small and steady in either encoding, however long the book, or a line, a word or a gap in it. On a shelf it grows only with the number of cores and the list of names.
 7. A book that couldn't be read is never passed off as a book with no finds.
 8. Finds and complaints come in the order that the books were named, on any number of cores.
 9. A low limit on open files makes the search use fewer cores, and doesn't stop it partway.
 10. The program's own output is never searched as a book.
+11. With `--encoding windows-1252`, a book in that encoding gives exactly the finds, places, quotes and count of letters that the same text gives in UTF-8.
 
 ## Other rules
 - Finds may overlap, and are printed in the order that they start. A phrase may cross a sentence or a paragraph, but not from one book into the next.
 - A word that's hyphenated at the end of a line counts as two words. A soft hyphen or another invisible character doesn't split a word.
 - Æ, œ, þ, ß and ligatures such as ﬁ count as the letters that spell them (ae, oe, th, ss, fi). Ø, ł, ð, đ, ħ and ı count as o, l, d, d, h and i.
 - The replacement character (U+FFFD) may stand for a lost letter, so it spoils a phrase as a digit does.
-- Books and answers are read as UTF-8, and any bytes that aren't UTF-8 as Windows-1252. A book that starts with UTF-16's byte-order mark is refused.
+- Answers are read as UTF-8, and any bytes that aren't UTF-8 as Windows-1252, whatever `--encoding` says. Nor does that option change made-up prose, or which books are refused. Its name may be in any case, and any but the two is refused before the search.
+- A book that starts with UTF-8's byte-order mark is always read as `--encoding utf-8` would read it. One that starts with UTF-16's is refused.
 - A book with a zero byte in its first 4,096 isn't plain text, and is refused. That catches EPUB, DOCX, archives and UTF-16 without its mark. A later zero byte counts as a space.
 - A line ends at a line feed. Columns count characters from 1, and a byte-order mark that starts the book takes none.
 - The context is as many whole words as fit in 24 letters on each side. A run of spaces, line breaks or control characters is shown as one space, and a gap of more than 23 characters is cut short with "…".

@@ -16,6 +16,14 @@ It can also make up its own prose:
     ./ferret astronomer --invent 100M     # searches a hundred million letters of it
     ./ferret --invent 2000 --seed 7       # with no answer, prints it
 
+## Encodings and formats
+Books are read as UTF-8, and any bytes that aren't UTF-8 as Windows-1252. That can misread a book in Windows-1252, where an accented letter and the punctuation after it, as in “CAFÉ”, can pass for one character of UTF-8. So you can say what all the books of a run are written in:
+
+    ./ferret face old.txt --encoding windows-1252   # reads every byte as one character
+    ./ferret face new.txt --encoding utf-8          # reads as above
+
+The output is always UTF-8.
+
 ## Speed
 On four cores of a server, a shelf of novels with a billion letters in all takes about 0.13 seconds and 4.5 MB of memory, or 0.16 seconds and 5.3 MB if each book has 200 finds. Most of that time goes to reading the files and glancing at each byte. Without AVX-512 it takes nearly twice as long. `STET_CORES=1` keeps it to one core, where it takes 0.45 to 0.7 seconds.
 

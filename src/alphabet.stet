@@ -118,6 +118,6 @@ pub inline fn char_at(bytes: [u8], at: Size) -> (Char, Size) {
 const windows_1252_from_0x80 =
   "€\u{81}‚ƒ„…†‡ˆ‰Š‹Œ\u{8d}Ž\u{8f}\u{90}‘’“”•–—˜™š›œ\u{9d}žŸ".char_list()
 
-fn from_windows_1252(byte: u8) -> Char {
+pub fn from_windows_1252(byte: u8) -> Char {
   if byte is 0x80..=0x9f { windows_1252_from_0x80[byte - 0x80] } else { Char(byte) }
 }

@@ -4,6 +4,7 @@ import cli
 import io
 import printf
 import system { Stdin }
+import ./encoding { Encoding, max_growth }
 import ./prose
 
 pub type Book =
@@ -41,24 +42,33 @@ fn Book.stat(self) -> io.Stat? {
   }
 }
 
-// Passes on the book's bytes, a read at a time.
-pub fn Book.read<E>(self, handle: fn([u8]) fails E) {
+// Passes on the book's text, a read at a time. That's its bytes, unless they're converted.
+pub fn Book.read<E>(self, chosen: Encoding?, handle: fn([u8]) fails E) {
   match self {
-    :stdin => read_file(none, handle)
-    :file(file) => read_file(file.path(), handle)
+    :stdin => read_file(none, chosen, handle)
+    :file(file) => read_file(file.path(), chosen, handle)
     :invented(letters, seed) => prose.invent(letters, seed, handle)
     :own_output(_) => fail Unreadable { reason: "it's where the output is going" }
   }
 }
 
 // Reads standard input if there's no path.
-fn read_file<E>(path: Path?, handle: fn([u8]) fails E) {
+fn read_file<E>(path: Path?, chosen: Encoding?, handle: fn([u8]) fails E) {
   var reader = open(path) catch io.Error(e) { fail Unreadable { reason: "{e.reason}" } }
+  known = known_encoding(reader.position(), chosen)
+  var converted = List<u8>()
   loop {
     size = reader.fill(1) catch e { fail Unreadable { reason: "{e.reason}" } }
     if size == 0 { break }
     check_is_text(reader.buffered(), reader.position())
-    handle(reader.buffered())
+    if known == :windows_1252 {
+      converted.grow_to(max_growth * size, 0)
+      filled = encoding.convert(reader.buffered(), edit converted)
+      handle(converted[..filled])
+    } else {
+      handle(reader.buffered())
+    }
+
     reader.skip(reader.buffered().size)
   }
 }
@@ -81,6 +91,11 @@ fn byte_order_mark_size(start: [u8]) -> Size {
   if start is [0xef, 0xbb, 0xbf, ..] { 3 } else { 0 }
 }
 
+// A byte-order mark outranks the encoding that the user chose.
+fn known_encoding(mark_size: Int, chosen: Encoding?) -> Encoding? {
+  if mark_size > 0 { :utf8 } else { chosen }
+}
+
 // How much of a book's start has to look like text.
 const checked_bytes = 4096
 
@@ -94,11 +109,11 @@ fn check_is_text(bytes: [u8], at: Int) {
 
 // An ordinary file, which can be read straight into the search's own buffer. As with an io.Reader,
 // reading stops at the size that it had at first, and fails if it has shrunk.
-pub type OrdinaryFile { file: io.File, size: Size, at: Size }
+pub type OrdinaryFile { file: io.File, size: Size, at: Size, encoding: Encoding? = none }
 
 // Returns none for any other book, which is left for `read` to read or to explain. That includes a
 // file that says it's empty, since one in /proc may not be.
-pub fn Book.open_ordinary(self) -> OrdinaryFile? {
+pub fn Book.open_ordinary(self, chosen: Encoding?) -> OrdinaryFile? {
   :file(named) = self else return none
 
   // Look before opening, since to open a named pipe and close it again could end its writer.
@@ -111,7 +126,7 @@ pub fn Book.open_ordinary(self) -> OrdinaryFile? {
     size = file.read_at(0, edit start)
     at = byte_order_mark_size(start[..size])
     check_is_text(start[..size], 0)
-    OrdinaryFile { file, size: file.size(), at }
+    OrdinaryFile { file, size: file.size(), at, encoding: known_encoding(at, chosen) }
   } catch io.Error(e) {
     fail Unreadable { reason: "{e.reason}" }
   }
@@ -119,8 +134,22 @@ pub fn Book.open_ordinary(self) -> OrdinaryFile? {
 
 pub fn OrdinaryFile.has_more(self) -> Bool { @at < @size }
 
-// Fills as much of the room as it can, and returns how much that is.
-pub fn OrdinaryFile.read_into(edit self, edit room: [u8]) -> Size {
+// The most that's read at a time from a file that has to be converted.
+const converted_bytes = 16 << 10
+
+// Puts the file's next text at the start of the room, and returns how much of it that fills.
+pub fn OrdinaryFile.read_text_into(edit self, edit room: [u8]) -> Size {
+  require room.size >= max_growth
+
+  if @encoding != :windows_1252 { return @read_into(edit room) }
+
+  var bytes = [u8(0); converted_bytes]
+  size = @read_into(edit bytes[..min(converted_bytes, room.size / max_growth)])
+  encoding.convert(bytes[..size], edit room)
+}
+
+// Fills as much of the room as it can with the file's bytes, and returns how much that is.
+fn OrdinaryFile.read_into(edit self, edit room: [u8]) -> Size {
   claim never uses files except [files.read]
   claim every contents: List<u8> {
     if succeeds and io.holds(@file.name, contents) and old @at <= contents.size == old @size {

@@ -7,6 +7,7 @@ import system
 import ./alphabet
 import ./book { Book }
 import ./descriptors
+import ./encoding { Encoding }
 import ./packing { Packing, Refusal }
 import ./prose
 import ./shelf { Tally }
@@ -15,12 +16,13 @@ import ./shelf { Tally }
 data Options {
   answer: Text?,                // the word or phrase to find anagrams of
   books: List<cli.FileOrDash>,  // text files to search, or else standard input
+  encoding: Encoding?,          // what the books are written in: utf-8 or windows-1252
   invent: LetterCount?,         // search this much made-up prose, or print it if there's no answer
   seed: Int = 1,                // which prose to make up
 } where answer is not none or invent is not none, "give an answer to search for"
 
 Options is cli.Cli {
-  answer as "ANSWER", books as "BOOK", invent as "--invent LETTERS"
+  answer as "ANSWER", books as "BOOK", encoding as "--encoding NAME", invent as "--invent LETTERS"
 }
 
 type LetterCount { count: Int }
@@ -87,7 +89,7 @@ fn run(options: Options) -> u8 {
   }
 
   answer = options.answer else panic("the options have an answer or prose to invent")
-  tally = shelf.search_all(options.books_to_search(), pack_answer(answer))
+  tally = shelf.search_all(options.books_to_search(), options.encoding, pack_answer(answer))
   io.print_error(summary(tally))
   outcome(tally).exit_code
 }

@@ -191,6 +191,42 @@ test "a book is read as Windows-1252 if that's named" with scenarios {
   })
 }
 
+test "a book that passes wholly for UTF-8 is read as it's named, unless it has a mark"
+    with scenarios {
+  with_books(() => {
+    write_file("a", "Meet me at the caf\u{9154} she said.\n")
+    expect run_command("--encoding windows-1252 face a").stdout
+      == "a:1:16: Meet me at the [café]…” she said.\n"
+    expect run_command("--encoding windows-1252 qua", input: "VEN AQU\u{354}\n").exit_code == 1
+
+    write_file("old", "JOS\u{252}S face fell.\n")
+    write_file("marked", "\u{feff}The café shut.\n")
+    expect run_command("--encoding Windows-1252 café old marked").stdout
+      == "old:1:8: JOSÉ’S [face] fell.\nmarked:1:5: The [café] shut.\n"
+    expect run_command("--encoding UTF-8 face", input: "José’s café shut.\n").stdout
+      == "-:1:8: José’s [café] shut.\n"
+  })
+}
+
+test "any other encoding is refused" with scenarios {
+  with_books(() => {
+    for name in ["utf-16", "utf8", "windows_1252", "''"] {
+      expect run_command("--encoding {name} dormitory inn")
+        == refused("--encoding must be utf-8 or windows-1252 (see --help)")
+    }
+  })
+}
+
+test "the encoding changes nothing about made-up prose, or which books are refused" with scenarios {
+  with_books(() => {
+    write_file("wide", [0xff, 0xfe, 'a', 'b'])
+    write_file("zero", concat([[u8(0x85)].repeat(4095), [0]]))
+    for command in ["--invent 9k", "listen --invent 20k", "a wide zero"] {
+      expect run_command("{command} --encoding windows-1252") == run_command(command)
+    }
+  })
+}
+
 fn warning(book: Str) -> Text {
   "ferret: {book}: its encoding is unclear, so try --encoding windows-1252\n"
 }

@@ -8,6 +8,7 @@ import io
 import system
 import ./book { Book, OrdinaryFile, Unreadable }
 import ./descriptors
+import ./encoding { Encoding }
 import ./packing { Packing }
 import ./search { Search }
 
@@ -32,11 +33,11 @@ fn Spares.put_back(edit self, take item: T) { @items.push(item) }
 locked port SpareSearches = Spares<Search> { take_one, put_back }
 locked port SpareLines = Spares<List<u8>> { take_one, put_back }
 
-pub fn search_all(books: [Book], packing: Packing) -> Tally {
+pub fn search_all(books: [Book], chosen: Encoding?, packing: Packing) -> Tally {
   with SpareSearches = Spares<Search> {}, SpareLines = Spares<List<u8>> {} {
     if books is [only] {
       var tally = Tally {}
-      take_turn(:to_search(only), packing, edit tally)
+      take_turn(:to_search(only), chosen, packing, edit tally)
       return tally
     }
 
@@ -46,8 +47,8 @@ pub fn search_all(books: [Book], packing: Packing) -> Tally {
       books,
       :in_order,
       Tally {},
-      book => search_ahead(book, packing),
-      (edit tally, take turn) => take_turn(turn, packing, edit tally),
+      book => search_ahead(book, chosen, packing),
+      (edit tally, take turn) => take_turn(turn, chosen, packing, edit tally),
     )
   }
 }
@@ -69,8 +70,8 @@ fn start_search(packing: Packing, label: Str) -> Search {
   search
 }
 
-fn search_ahead(book: Book, packing: Packing) -> Turn {
-  file = (book.open_ordinary() catch _ { none }) else return :to_search(book)
+fn search_ahead(book: Book, chosen: Encoding?, packing: Packing) -> Turn {
+  file = (book.open_ordinary(chosen) catch _ { none }) else return :to_search(book)
   var search = start_search(packing, book.label())
   var lines = SpareLines.take_one() else List<u8>()
   lines.clear()
@@ -95,7 +96,7 @@ fn hold(line: [u8], edit lines: List<u8>) {
   lines.extend(line)
 }
 
-fn take_turn(take turn: Turn, packing: Packing, edit tally: Tally) {
+fn take_turn(take turn: Turn, chosen: Encoding?, packing: Packing, edit tally: Tally) {
   match take turn {
     :searched(lines, finds, letters) => {
       if finds > 0 { io.with_stdout(print => print(lines)) }
@@ -103,19 +104,26 @@ fn take_turn(take turn: Turn, packing: Packing, edit tally: Tally) {
       tally.letters += letters
       SpareLines.put_back(lines)
     }
-    :to_search(book) => io.with_stdout(print => search_book(book, packing, edit tally, print))
+    :to_search(book) =>
+      io.with_stdout(print => search_book(book, chosen, packing, edit tally, print))
   }
 }
 
 // A book that can't be read is reported and counted, and doesn't stop the search of the others.
-fn search_book(book: Book, packing: Packing, edit tally: Tally, print: fn([u8]) fails io.Error) {
+fn search_book(
+  book: Book,
+  chosen: Encoding?,
+  packing: Packing,
+  edit tally: Tally,
+  print: fn([u8]) fails io.Error,
+) {
   label = book.label()
   var search = start_search(packing, label)
   {
-    if book.open_ordinary() is some(file) {
+    if book.open_ordinary(chosen) is some(file) {
       search_file(file, edit search, print)
     } else {
-      search_stream(book, edit search, print)
+      search_stream(book, chosen, edit search, print)
     }
   } catch Unreadable(problem) {
     complain("{label}: {problem.reason}")
@@ -127,11 +135,11 @@ fn search_book(book: Book, packing: Packing, edit tally: Tally, print: fn([u8]) 
   SpareSearches.put_back(search)
 }
 
-fn search_stream<E>(book: Book, edit search: Search, report: fn([u8]) fails E) {
+fn search_stream<E>(book: Book, chosen: Encoding?, edit search: Search, report: fn([u8]) fails E) {
   proved require search.is_on_track()
   claim if succeeds { search.is_complete() }
 
-  book.read(bytes => {
+  book.read(chosen, bytes => {
     invariant search.is_on_track()
 
     search.add(bytes, report)
@@ -148,7 +156,7 @@ fn search_file<E>(take file: OrdinaryFile, edit search: Search, report: fn([u8])
     // Every find has been reported, but for those that are waiting for more of the book.
     invariant search.is_on_track()
 
-    search.read_from((edit room) => file.read_into(edit room), report)
+    search.read_from((edit room) => file.read_text_into(edit room), report)
   }
 
   search.finish(report)

@@ -32,11 +32,13 @@ TOO_MANY_TO_HOLD = 4000
 # This is more than a pipe holds, so it can't be written until standard input's turn has come.
 LAST_BYTES = b" " * MB
 
+WINDOWS_1252 = ["--encoding", "windows-1252"]
 
-def search(answer, books, pieces=(), meanwhile=lambda: None, cores=4):
+
+def search(answer, books, pieces=(), meanwhile=lambda: None, cores=4, options=()):
     """Returns the peak memory, and the number of finds."""
     child = subprocess.Popen(
-        [PROGRAM, answer, *books, "-"],
+        [PROGRAM, *options, answer, *books, "-"],
         stdin=subprocess.PIPE,
         stdout=subprocess.DEVNULL,
         stderr=subprocess.PIPE,
@@ -64,10 +66,11 @@ def expect_steady(name, most, run):
     assert large <= small + most / 4, f"the memory isn't steady for {name}"
 
 
-def one_book(filler, scale):
+def one_book(filler, scale, options=()):
     """The filler is repeated for millions of bytes, and only the phrase around it is a find."""
     piece = filler * (4 * MB // len(filler))
-    peak, finds = search("dormitory", [], [b"dirty room ", *[piece] * scale, b" dirty room"])
+    pieces = [b"dirty room ", *[piece] * scale, b" dirty room"]
+    peak, finds = search("dormitory", [], pieces, options=options)
     assert finds >= 2
     return peak
 
@@ -80,6 +83,14 @@ def one_file(scale):
 def long_shelf(scale):
     peak, finds = search("listen", ["prose"] * 200 * scale)
     assert finds == PROSE_FINDS * 200 * scale
+    return peak
+
+
+def converted_shelf(scale):
+    """Each dash takes three times the room once it's in UTF-8."""
+    pathlib.Path("dashes").write_bytes(("tea" + "—" * 70_000).encode("cp1252"))
+    peak, finds = search("eat", ["dashes"] * 100 * scale, options=WINDOWS_1252)
+    assert finds == 100 * scale
     return peak
 
 
@@ -142,6 +153,10 @@ FILLERS = {
 for name, filler in FILLERS.items():
     expect_steady(name, MOST_FOR_ONE_BOOK, lambda scale: one_book(filler, scale))
 
+for name, filler in {"a converted gap": b"\x85", "a converted word": b"\xf6"}.items():
+    expect_steady(name, MOST_FOR_ONE_BOOK, lambda scale: one_book(filler, scale, WINDOWS_1252))
+
+expect_steady("a converted shelf", MOST_FOR_A_SHELF, converted_shelf)
 expect_steady("a long file", MOST_FOR_A_SHELF, one_file)
 expect_steady("a long shelf", MOST_FOR_A_SHELF, long_shelf)
 expect_steady("finds behind a slow book", MOST_FOR_A_SHELF, finds_behind_a_slow_book)

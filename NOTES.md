@@ -16,10 +16,11 @@
 5. A find's place is where its first letter really is.
 6. Memory stays small and steady in either encoding, however long the book, or a line, a word or a gap in it. On a shelf it grows only with the number of cores and the list of names.
 7. A book that couldn't be read is never passed off as a book with no finds.
-8. Finds and complaints come in the order that the books were named, on any number of cores.
+8. Finds, warnings and complaints come in the order that the books were named, on any number of cores.
 9. A low limit on open files makes the search use fewer cores, and doesn't stop it partway.
 10. The program's own output is never searched as a book.
 11. With `--encoding windows-1252`, a book in that encoding gives exactly the finds, places, quotes and count of letters that the same text gives in UTF-8.
+12. Whether a book is warned about or refused never depends on where the reads fall, whether it's piped, or how many cores there are.
 
 ## Other rules
 - Finds may overlap, and are printed in the order that they start. A phrase may cross a sentence or a paragraph, but not from one book into the next.
@@ -27,7 +28,8 @@
 - Æ, œ, þ, ß and ligatures such as ﬁ count as the letters that spell them (ae, oe, th, ss, fi). Ø, ł, ð, đ, ħ and ı count as o, l, d, d, h and i.
 - The replacement character (U+FFFD) may stand for a lost letter, so it spoils a phrase as a digit does.
 - Answers are read as UTF-8, and any bytes that aren't UTF-8 as Windows-1252, whatever `--encoding` says. Nor does that option change made-up prose, or which books are refused. Its name may be in any case, and any but the two is refused before the search.
-- A book that starts with UTF-8's byte-order mark is always read as `--encoding utf-8` would read it. One that starts with UTF-16's is refused.
+- A book that starts with UTF-8's byte-order mark is always read as `--encoding utf-8` would read it, with no warning. One that starts with UTF-16's is refused.
+- The warning about a book's encoding comes after its finds, and doesn't change the exit code. A book that's reported as unreadable doesn't get it.
 - A book with a zero byte in its first 4,096 isn't plain text, and is refused. That catches EPUB, DOCX, archives and UTF-16 without its mark. A later zero byte counts as a space.
 - A line ends at a line feed. Columns count characters from 1, and a byte-order mark that starts the book takes none.
 - The context is as many whole words as fit in 24 letters on each side. A run of spaces, line breaks or control characters is shown as one space, and a gap of more than 23 characters is cut short with "…".

@@ -22,7 +22,11 @@ Books are read as UTF-8, and any bytes that aren't UTF-8 as Windows-1252. That c
     ./ferret face old.txt --encoding windows-1252   # reads every byte as one character
     ./ferret face new.txt --encoding utf-8          # reads as above
 
-The output is always UTF-8.
+The output is always UTF-8. Without the option, a book that has both a byte that isn't UTF-8 and a UTF-8 character of several bytes gets a warning on standard error:
+
+    ferret: old.txt: its encoding is unclear, so try --encoding windows-1252
+
+A book in Windows-1252 that passes wholly for UTF-8 gets no warning.
 
 ## Speed
 On four cores of a server, a shelf of novels with a billion letters in all takes about 0.13 seconds and 4.5 MB of memory, or 0.16 seconds and 5.3 MB if each book has 200 finds. Most of that time goes to reading the files and glancing at each byte. Without AVX-512 it takes nearly twice as long. `STET_CORES=1` keeps it to one core, where it takes 0.45 to 0.7 seconds.

@@ -43,23 +43,27 @@ fn Book.stat(self) -> io.Stat? {
 }
 
 // Passes on the book's text, a read at a time. That's its bytes, unless they're converted.
-pub fn Book.read<E>(self, chosen: Encoding?, handle: fn([u8]) fails E) {
+// Returns the book's encoding, if that's known.
+pub fn Book.read<E>(self, chosen: Encoding?, handle: fn([u8]) fails E) -> Encoding? {
   match self {
     :stdin => read_file(none, chosen, handle)
     :file(file) => read_file(file.path(), chosen, handle)
-    :invented(letters, seed) => prose.invent(letters, seed, handle)
+    :invented(letters, seed) => {
+      prose.invent(letters, seed, handle)
+      :utf8
+    }
     :own_output(_) => fail Unreadable { reason: "it's where the output is going" }
   }
 }
 
 // Reads standard input if there's no path.
-fn read_file<E>(path: Path?, chosen: Encoding?, handle: fn([u8]) fails E) {
+fn read_file<E>(path: Path?, chosen: Encoding?, handle: fn([u8]) fails E) -> Encoding? {
   var reader = open(path) catch io.Error(e) { fail Unreadable { reason: "{e.reason}" } }
   known = known_encoding(reader.position(), chosen)
   var converted = List<u8>()
   loop {
     size = reader.fill(1) catch e { fail Unreadable { reason: "{e.reason}" } }
-    if size == 0 { break }
+    if size == 0 { return known }
     check_is_text(reader.buffered(), reader.position())
     if known == :windows_1252 {
       converted.grow_to(max_growth * size, 0)
@@ -109,7 +113,12 @@ fn check_is_text(bytes: [u8], at: Int) {
 
 // An ordinary file, which can be read straight into the search's own buffer. As with an io.Reader,
 // reading stops at the size that it had at first, and fails if it has shrunk.
-pub type OrdinaryFile { file: io.File, size: Size, at: Size, encoding: Encoding? = none }
+pub type OrdinaryFile {
+  file: io.File,
+  size: Size,
+  at: Size,
+  pub readonly encoding: Encoding? = none,
+}
 
 // Returns none for any other book, which is left for `read` to read or to explain. That includes a
 // file that says it's empty, since one in /proc may not be.

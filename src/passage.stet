@@ -28,6 +28,10 @@ pub type Passage {
   pub readonly size: Size = 0,  // How much of the buffer is text.
   filled: Size = 0,             // That, and the start of a character that a read cut in two.
 
+  // Whether the book has had a byte that isn't UTF-8, and a character of several bytes that is.
+  has_stray_byte: Bool = false,
+  has_multibyte_char: Bool = false,
+
   // Places are counted on from these. Text that may have been squeezed can't be counted, so each of
   // its words has a mark, and so does its end.
   marks: List<Mark> = [Mark {}],
@@ -63,6 +67,7 @@ pub fn Passage.clear(edit self) {
   claim @is_at_start()
 
   (@size, @filled) = (0, 0)
+  (@has_stray_byte, @has_multibyte_char) = (false, false)
   (@marks, @last_asked) = ([Mark {}], Mark {})
   @history = proof_only(History {})
   proof history_starts(self)
@@ -161,10 +166,17 @@ fn Passage.take_in(edit self, size: Size) {
   claim if is_firm((old self).taken(), size) { @is_open() }
 
   @history = proof_only(@history.with_bytes(@buffer[@size..size]))
-  @size = size
   @survey.redo(@buffer[..size], @interest)
+
+  // Only the new text counts, since a gap that was squeezed has been rewritten in UTF-8.
+  @has_stray_byte = @has_stray_byte or @survey.strays_end > @size
+  @has_multibyte_char = @has_multibyte_char or @survey.trailing.count(@size, size) > 0
+  @size = size
   proof takes_in(old self, self)
 }
+
+// Whether the book so far has been read partly as UTF-8, and partly as Windows-1252.
+pub fn Passage.mixes_encodings(self) -> Bool { @has_stray_byte and @has_multibyte_char }
 
 // Where the character that ends at this offset starts.
 pub inline fn Passage.char_before(self, end: Size) -> Size {

@@ -138,6 +138,8 @@ pub fn Search.finish<E>(edit self, report: fn([u8]) fails E) {
   proof reaches_the_end(self)
 }
 
+pub fn Search.mixes_encodings(self) -> Bool { @passage.mixes_encodings() }
+
 // Counts the passage's new letters, and reports its new finds that end by the offset `limit`.
 fn Search.search_up_to<E>(edit self, limit: Size, report: fn([u8]) fails E) {
   spec was = old self

@@ -227,3 +227,29 @@ test "a phrase may have fewer bytes than letters, if its ligatures are in Window
     expect finds_in(book, "ae".repeat(count)).map(find => find.phrase) == ["æ".repeat(count)]
   }
 }
+
+test "a book mixes encodings or it doesn't, wherever the reads fall" {
+  // A long gap is squeezed, which turns its stray bytes into characters of UTF-8.
+  strays = concat(["a ", [u8(0x85)].repeat(140), " a"])
+  cases: List<(List<u8>, Bool)> = [
+    (concat([strays, "’"]), true),
+    (strays, false),
+    (concat(["é", strays]), true),
+    (concat(["é ’ \u{fffd} 𐐀"]), false),
+    (concat(["𐐀 ", [0xe2, 0x80]]), true),
+    (concat(["a ", [0xe2, 0x80]]), false),
+  ]
+
+  var search = Search.new(Packing.new(alphabet.letters_of("eat")), "")
+  for size in [1, 2, 3, 7, 135, 200] {
+    for (book, is_mixed) in cases {
+      search.restart("book")
+      for piece in book.chunks(size) {
+        search.add(piece, _ => {})
+      }
+
+      search.finish(_ => {})
+      expect search.mixes_encodings() == is_mixed
+    }
+  }
+}

@@ -20,7 +20,15 @@ const descriptors_per_core = 4
 
 pub data Tally { finds: Int = 0, letters: Int = 0, unread_books: Int = 0 }
 
-type Turn = searched(lines: List<u8>, finds: Int, letters: Int) | to_search(Book)
+// How a book's search ended. It's unclear if the book may have been read in the wrong encoding.
+type Ending = clear | unclear | unreadable(Unreadable)
+type Summary { label: Text, finds: Int, letters: Int, ending: Ending }
+
+fn summary_of(search: Search, take ending: Ending) -> Summary {
+  Summary { label: search.label, finds: search.find_count, letters: search.letter_count, ending }
+}
+
+type Turn = searched(lines: List<u8>, summary: Summary) | to_search(Book)
 type TooManyFinds {}
 
 // Buffers that are free to be used again. Each core has its own heap, and keeps the memory that it
@@ -77,8 +85,8 @@ fn search_ahead(book: Book, chosen: Encoding?, packing: Packing) -> Turn {
   lines.clear()
 
   turn: Turn = {
-    search_file(file, edit search, line => hold(line, edit lines))
-    :searched(lines, search.find_count, search.letter_count)
+    ending = search_file(file, edit search, line => hold(line, edit lines))
+    :searched(lines, summary_of(search, ending))
   } catch _ {
     SpareLines.put_back(lines)
     :to_search(book)
@@ -98,10 +106,9 @@ fn hold(line: [u8], edit lines: List<u8>) {
 
 fn take_turn(take turn: Turn, chosen: Encoding?, packing: Packing, edit tally: Tally) {
   match take turn {
-    :searched(lines, finds, letters) => {
-      if finds > 0 { io.with_stdout(print => print(lines)) }
-      tally.finds += finds
-      tally.letters += letters
+    :searched(lines, summary) => {
+      if summary.finds > 0 { io.with_stdout(print => print(lines)) }
+      wrap_up(summary, edit tally)
       SpareLines.put_back(lines)
     }
     :to_search(book) =>
@@ -109,7 +116,6 @@ fn take_turn(take turn: Turn, chosen: Encoding?, packing: Packing, edit tally: T
   }
 }
 
-// A book that can't be read is reported and counted, and doesn't stop the search of the others.
 fn search_book(
   book: Book,
   chosen: Encoding?,
@@ -117,38 +123,59 @@ fn search_book(
   edit tally: Tally,
   print: fn([u8]) fails io.Error,
 ) {
-  label = book.label()
-  var search = start_search(packing, label)
-  {
+  var search = start_search(packing, book.label())
+  ending: Ending = {
     if book.open_ordinary(chosen) is some(file) {
       search_file(file, edit search, print)
     } else {
       search_stream(book, chosen, edit search, print)
     }
   } catch Unreadable(problem) {
-    complain("{label}: {problem.reason}")
-    tally.unread_books += 1
+    :unreadable(problem)
   }
 
-  tally.finds += search.find_count
-  tally.letters += search.letter_count
+  wrap_up(summary_of(search, ending), edit tally)
   SpareSearches.put_back(search)
 }
 
-fn search_stream<E>(book: Book, chosen: Encoding?, edit search: Search, report: fn([u8]) fails E) {
+// A book that can't be read is reported and counted, and doesn't stop the search of the others.
+fn wrap_up(summary: Summary, edit tally: Tally) {
+  tally.finds += summary.finds
+  tally.letters += summary.letters
+  match summary.ending {
+    :clear => {}
+    :unclear => complain("{summary.label}: its encoding is unclear, so try --encoding windows-1252")
+    :unreadable(problem) => {
+      complain("{summary.label}: {problem.reason}")
+      tally.unread_books += 1
+    }
+  }
+}
+
+fn search_stream<E>(
+  book: Book,
+  chosen: Encoding?,
+  edit search: Search,
+  report: fn([u8]) fails E,
+) -> Ending {
   proved require search.is_on_track()
   claim if succeeds { search.is_complete() }
 
-  book.read(chosen, bytes => {
+  known = book.read(chosen, bytes => {
     invariant search.is_on_track()
 
     search.add(bytes, report)
   })
 
   search.finish(report)
+  ending_of(search, known)
 }
 
-fn search_file<E>(take file: OrdinaryFile, edit search: Search, report: fn([u8]) fails E) {
+fn search_file<E>(
+  take file: OrdinaryFile,
+  edit search: Search,
+  report: fn([u8]) fails E,
+) -> Ending {
   proved require search.is_on_track()
   claim if succeeds { search.is_complete() }
 
@@ -160,6 +187,11 @@ fn search_file<E>(take file: OrdinaryFile, edit search: Search, report: fn([u8])
   }
 
   search.finish(report)
+  ending_of(search, file.encoding)
+}
+
+fn ending_of(search: Search, known: Encoding?) -> Ending {
+  if known is none and search.mixes_encodings() { :unclear } else { :clear }
 }
 
 pub fn complain(message: Str) { Log.line("ferret: {system.unquoted_line(message)}") }

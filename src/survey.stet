@@ -74,6 +74,9 @@ pub type Survey {
   // with two in one.
   pub readonly has_crowded_bytes: Bool = false,
 
+  // The offset just after the last byte that isn't UTF-8, or else 0.
+  pub readonly strays_end: Size = 0,
+
   pub readonly letters: Bits = Bits {},
   pub readonly unwanted: Bits = Bits {},  // It isn't in the answer.
   pub readonly rare: (Bits, Bits, Bits) = (Bits {}, Bits {}, Bits {}),  // The answer's rarest.
@@ -147,6 +150,7 @@ pub fn Survey.redo(edit self, text: [u8], interest: Interest) {
 
   @letter_count = @letters.count(0, text.size)
   @has_crowded_bytes = false
+  @strays_end = 0
   proof words_give_bits(self, text, interest)
   @look_up_odd(text, interest)
 }
@@ -309,6 +313,7 @@ inline fn Survey.look_up(
   (char, size) = alphabet.char_at(text, at)
   end = at + size
   @trailing.put(at + 1, end, true)
+  if size == 1 { @strays_end = end }
   match alphabet.role(char) {
     :letter(letter) => @add_letters([letter], at, end, interest)
     :ligature(letters) => @add_letters(letters, at, end, interest)

@@ -74,6 +74,25 @@ test "a book that isn't plain text is reported, and not searched as if it were" 
   })
 }
 
+test "a PDF or an RTF is reported, but a book may mention one" with scenarios {
+  with_books(() => {
+    for book in ["%PDF-1.4\n(dirty) Tj (room) Tj", `{\rtf1 dirty\par room}`] {
+      write_file("book", book)
+      for (name, option) in [("book", ""), ("-", "--encoding windows-1252")] {
+        expect run_command("dormitory {name} {option}", input: book) == CommandResult {
+          exit_code: 2,
+          stderr: "ferret: {name}: it isn't plain text, so save it as text in UTF-8\n"
+            + "0 finds in 0 letters, but 1 book couldn't be read\n",
+        }
+      }
+    }
+
+    write_file("mention", "See %PDF- in a dirty room.\n")
+    run = run_command("dormitory book mention")
+    expect run.exit_code == 2 and run.stdout == "mention:1:16: See %PDF- in a [dirty room].\n"
+  })
+}
+
 test "only a zero byte in the first 4,096 has a book refused, as a file or not" with scenarios {
   with_books(() => {
     for (offset, exit_code) in [(4095, u8(2)), (4096, u8(0))] {

@@ -93,6 +93,37 @@ test "a PDF or an RTF is reported, but a book may mention one" with scenarios {
   })
 }
 
+// Gives the command its input a byte at a time, and returns its exit code.
+fn run_slowly(command: Str, input: [u8]) -> Int? {
+  process = start_command(command)
+  for byte in input {
+    if process.exit_code() is none { process.type_bytes([byte]) }
+    _ = process.wait_for_exit(10ms)
+  }
+
+  if process.exit_code() is none { process.close_input() }
+  process.wait_for_exit(1m)
+}
+
+test "just the books that start as a document does are refused, however they come" with scenarios {
+  signature = each("%PDF-", `{\rtf`)
+  before = each("", " ", "\u{feff}", "12345")
+  with_books(() => {
+    for start in [signature, signature[..4], signature.lower_ascii(), signature.upper_ascii()] {
+      for after in ["", " tea"] {
+        book = "{before}{start}{after}"
+        exit_code = if book.starts_with(signature) { 2 } else if after == "" { 1 } else { 0 }
+        write_file("book", book)
+        for books in ["book", "book inn", "-"] {
+          expect run_command("eat {books}", input: book).exit_code == exit_code
+        }
+
+        expect run_slowly("eat", book) == exit_code
+      }
+    }
+  })
+}
+
 test "only a zero byte in the first 4,096 has a book refused, as a file or not" with scenarios {
   with_books(() => {
     for (offset, exit_code) in [(4095, u8(2)), (4096, u8(0))] {

@@ -6,7 +6,6 @@
 - **Is the answer itself a find?** Sorting its letters says so, so "listen" in a book is a find for LISTEN.
 - **Does the window have to slide along every letter?** SPEC.md says that it slides along the letters. Here it decides every find, but is spared the words that can't be in one, such as those with a letter that the answer lacks. The finds are the same.
 - **Should a book that changes while it's being searched be reported?** Here that's only noticed if it has become too short. One that's overwritten in place by a book at least as long gives the old one's finds and then the new one's, with no warning. Reporting any change would also refuse a book that's only being added to.
-- **Should HTML, RTF and PDF be refused?** Here they're searched as they stand, unless they have an early zero byte. Their markup counts as words, so `dirty</p><p>room` isn't a find.
 
 ## Rules that must always hold
 1. Every find is a run of whole words with exactly the answer's letters.
@@ -31,6 +30,7 @@
 - A book that starts with UTF-8's byte-order mark is always read as `--encoding utf-8` would read it, with no warning. One that starts with UTF-16's is refused.
 - The warning about a book's encoding comes after its finds, and doesn't change the exit code. A book that's reported as unreadable doesn't get it.
 - A book with a zero byte in its first 4,096 isn't plain text, and is refused. That catches EPUB, DOCX, archives and UTF-16 without its mark. A later zero byte counts as a space.
+- Nor is a book whose very first bytes are `%PDF-` or `{\rtf` plain text. Anywhere later, even just after a byte-order mark, those characters are ordinary text.
 - A line ends at a line feed. Columns count characters from 1, and a byte-order mark that starts the book takes none.
 - The context is as many whole words as fit in 24 letters on each side. A run of spaces, line breaks or control characters is shown as one space, and a gap of more than 23 characters is cut short with "…".
 - A book that can't be read is reported, and the others are still searched. If it fails partway, the finds that were already printed stand.

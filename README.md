@@ -28,6 +28,8 @@ The output is always UTF-8. Without the option, a book that has both a byte that
 
 A book in Windows-1252 that passes wholly for UTF-8 gets no warning.
 
+An EPUB, a PDF or an RTF is reported as not plain text. HTML is searched with its markup, which counts as words, so `dirty</p><p>room` isn't a find.
+
 ## Speed
 On four cores of a server, a shelf of novels with a billion letters in all takes about 0.13 seconds and 4.5 MB of memory, or 0.16 seconds and 5.3 MB if each book has 200 finds. Most of that time goes to reading the files and glancing at each byte. Without AVX-512 it takes nearly twice as long. `STET_CORES=1` keeps it to one core, where it takes 0.45 to 0.7 seconds.
 

@@ -77,10 +77,10 @@ fn read_file<E>(path: Path?, chosen: Encoding?, handle: fn([u8]) fails E) -> Enc
   }
 }
 
-// Returns a reader that's past any byte-order mark.
+// Returns a reader that's past any byte-order mark, and has the whole of any signature in hand.
 fn open(path: Path?) -> io.Reader {
   var reader = io.reader_or_stdin(path)
-  _ = reader.fill(3)
+  _ = reader.fill(signature_bytes)
   reader.skip(byte_order_mark_size(reader.buffered()))
   reader
 }
@@ -103,10 +103,16 @@ fn known_encoding(mark_size: Int, chosen: Encoding?) -> Encoding? {
 // How much of a book's start has to look like text.
 const checked_bytes = 4096
 
+// A PDF or an RTF starts with one of these, and may have no zero byte.
+const document_signatures: List<Text> = ["%PDF-", `{\rtf`]
+const signature_bytes = 5
+
 // Takes the bytes from the offset `at` on. Text has no zero bytes, whereas an e-book, an archive or
 // UTF-16 without its mark soon has one. Searching those would miss finds and make up others.
 fn check_is_text(bytes: [u8], at: Int) {
-  if at < checked_bytes and bytes.first_items(checked_bytes - at).has(0) {
+  is_document = at == 0 and document_signatures.any(signature => bytes.starts_with(signature))
+  has_early_zero = at < checked_bytes and bytes.first_items(checked_bytes - at).has(0)
+  if is_document or has_early_zero {
     fail Unreadable { reason: "it isn't plain text, so save it as text in UTF-8" }
   }
 }

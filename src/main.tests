@@ -156,6 +156,13 @@ test "searching made-up prose gives the finds of the same prose, printed" with s
   })
 }
 
+test "1B isn't taken for one letter" with scenarios {
+  with_books(() => {
+    expect run_command("astronomer --invent 1B")
+      == refused("--invent must be a number of letters, such as 5000 or 100M (see --help)")
+  })
+}
+
 test "a reader that goes away ends the tool with 141" with scenarios {
   with_books(() => {
     process = start_command("dormitory inn")

@@ -38,4 +38,4 @@
 - Where few files may be open at once, fewer cores are used: one for each 8 that `ulimit -n` allows and that aren't in use already. It takes 3 free descriptors to read a book, or 4 if a link leads to it, and with fewer the book may be reported as unreadable. On a system with no /dev/fd, those in use can't be counted, and may take up to half of the limit.
 - A book that's the file which standard output or standard error is going to is refused, as in `ferret listen *.txt > finds.txt`. Telling that takes /dev/fd and a limit of 7 open files.
 - `-` names standard input, both as a book and in a find's place.
-- Made-up prose is called `invented`, and is searched after any books. It stops at the end of the paragraph that brings it to enough letters, and a seed always gives the same prose. The seed is 1 unless it's given. The number of letters is written as a file's size is, so a billion is `1G`, and `1B` is one.
+- Made-up prose is called `invented`, and is searched after any books. It stops at the end of the paragraph that brings it to enough letters, and a seed always gives the same prose. The seed is 1 unless it's given. The number of letters is written as a file's size is, so a billion is `1G` or `1GB`. A number that's followed by `B` or `b` alone, as in `1B` or `1 b`, is refused.

@@ -35,6 +35,9 @@ LetterCount is FromText {
   misfit = "must be a number of letters, such as 5000 or 100M"
 
   fn read(text: Str) -> LetterCount? {
+    // In a size, B by itself means bytes, but here it would be meant as a billion.
+    if text.bytes is [.., before, 'B' | 'b'] and not before.is_letter() { return none }
+
     LetterCount { count: try settings.SizeBase.decimal.parse_size(text) }
   }
 }

@@ -66,5 +66,7 @@ test "a file is read up to the size that it had, and one that shrinks isn't take
     with Fs, Disk, FileInfo, FileControl = FakeDisk.new() {
   expect read_changing("dirty room") == "dirty room"
   expect read_changing("dirty rooms") == "dirty room"
-  expect read_changing("dirty") fails Unreadable { .. }
+  expect read_changing("dirty") fails Unreadable {
+    reason: "it got shorter while it was being read",
+  }
 }

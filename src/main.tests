@@ -1,5 +1,6 @@
 // These tests run the real main on a simulated machine.
 import codec
+import sim
 import server/scenarios { CommandResult, run_command, main_host, start_command, write_file }
 
 const inn = "The Inn\n\nShe was shown to a dirty\nroom, and left at once.\n"
@@ -242,6 +243,42 @@ test "whichever calls on the disk fail, each book is searched in full or reporte
     }
 
     expect reported > 0
+  })
+}
+
+test "whenever a book shrinks during its search, that's reported, alone or on a shelf"
+    with scenarios {
+  command = each("dormitory long", "dormitory long inn")
+  with_books(() => {
+    long = "{inn}{" ".repeat(70_000)}{inn}"
+    write_file("long", inn)
+    short_run = run_command(command)
+    write_file("long", long)
+    long_run = run_command(command)
+
+    var outcomes = List<Str>()
+    for operation in 1..=40 {
+      write_file("long", long)
+      (run, _) = sim.pause_at_file_operation(
+        operation,
+        1m,
+        () => run_command(command),
+        _ => write_file("long", inn),
+      )
+
+      if run == short_run {
+        outcomes.push("before")
+      } else if run == long_run {
+        outcomes.push("after")
+      } else {
+        expect run.exit_code == 2 and run.stdout.lines().all(line => long_run.stdout.contains(line))
+        expect run.stderr.lines()[0] == "ferret: long: it got shorter while it was being read"
+        outcomes.push("during")
+      }
+    }
+
+    outcomes.dedup()
+    expect outcomes == ["before", "during", "after"]
   })
 }
 

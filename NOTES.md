@@ -34,7 +34,7 @@
 - A line ends at a line feed. Columns count characters from 1, and a byte-order mark that starts the book takes none.
 - The context is as many whole words as fit in 24 letters on each side. A run of spaces, line breaks or control characters is shown as one space, and a gap of more than 23 characters is cut short with "…".
 - A book that can't be read is reported, and the others are still searched. If it fails partway, the finds that were already printed stand.
-- An ordinary file may be read before the books ahead of it have been printed. Standard input and pipes are only read in their turn. A file is read up to the size that it had when it was opened, and can't be read if it turns out to be shorter.
+- An ordinary file may be read before the books ahead of it have been printed. Standard input and pipes are only read in their turn. A file is read up to the size that it had when it was opened, and is reported with "it got shorter while it was being read" if it ends sooner. That holds on a shelf too, and for a file that standard input comes from.
 - Where few files may be open at once, fewer cores are used: one for each 8 that `ulimit -n` allows and that aren't in use already. It takes 3 free descriptors to read a book, or 4 if a link leads to it, and with fewer the book may be reported as unreadable. On a system with no /dev/fd, those in use can't be counted, and may take up to half of the limit.
 - A book that's the file which standard output or standard error is going to is refused, as in `ferret listen *.txt > finds.txt`. Telling that takes /dev/fd and a limit of 7 open files.
 - `-` names standard input, both as a book and in a find's place.

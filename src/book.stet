@@ -13,7 +13,11 @@ pub type Book =
   | invented(letters: Int, seed: Int)
   | own_output(label: Text)  // Reading this would turn the finds in other books into more finds.
 
-pub data Unreadable { reason: Text }
+pub data Unreadable { reason: Text, has_shrunk: Bool = false }
+
+fn shrunk() -> Unreadable {
+  Unreadable { reason: "it got shorter while it was being read", has_shrunk: true }
+}
 
 pub fn Book.label(self) -> Text {
   match self {
@@ -62,7 +66,7 @@ fn read_file<E>(path: Path?, chosen: Encoding?, handle: fn([u8]) fails E) -> Enc
   known = known_encoding(reader.position(), chosen)
   var converted = List<u8>()
   loop {
-    size = reader.fill(1) catch e { fail Unreadable { reason: "{e.reason}" } }
+    size = fill(edit reader, 1)
     if size == 0 { return known }
     check_is_text(reader.buffered(), reader.position())
     if known == :windows_1252 {
@@ -80,9 +84,17 @@ fn read_file<E>(path: Path?, chosen: Encoding?, handle: fn([u8]) fails E) -> Enc
 // Returns a reader that's past any byte-order mark, and has the whole of any signature in hand.
 fn open(path: Path?) -> io.Reader {
   var reader = io.reader_or_stdin(path)
-  _ = reader.fill(signature_bytes)
+  _ = fill(edit reader, signature_bytes)
   reader.skip(byte_order_mark_size(reader.buffered()))
   reader
+}
+
+fn fill(edit reader: io.Reader, size: Int) -> Int {
+  reader.fill(size) catch e {
+    // This is how a reader says that its file has shrunk. A pipe has no size.
+    if e.reason is :busy and reader.size() is not none { fail shrunk() }
+    fail Unreadable { reason: "{e.reason}" }
+  }
 }
 
 // Takes a book's first three bytes or more, unless it has fewer.
@@ -137,11 +149,12 @@ pub fn Book.open_ordinary(self, chosen: Encoding?) -> OrdinaryFile? {
 
   {
     file = io.open(named.path())
+    size = file.size()
     var start = [u8(0); checked_bytes]
-    size = file.read_at(0, edit start)
-    at = byte_order_mark_size(start[..size])
-    check_is_text(start[..size], 0)
-    OrdinaryFile { file, size: file.size(), at, encoding: known_encoding(at, chosen) }
+    filled = file.read_at(0, edit start)
+    at = byte_order_mark_size(start[..filled])
+    check_is_text(start[..filled], 0)
+    OrdinaryFile { file, size, at, encoding: known_encoding(at, chosen) }
   } catch io.Error(e) {
     fail Unreadable { reason: "{e.reason}" }
   }
@@ -180,10 +193,10 @@ fn OrdinaryFile.read_into(edit self, edit room: [u8]) -> Size {
     size = @file.read_at(@at, edit room[..wanted])
 
     // A file in /sys ends sooner than it says, and hasn't shrunk.
-    if size < wanted and @file.size() < @size { fail @file.error(:busy) }
+    if size < wanted and @file.size() < @size { fail shrunk() }
     @at = if size < wanted { @size } else { @at + size }
     size
-  } catch e {
+  } catch io.Error(e) {
     fail Unreadable { reason: "{e.reason}" }
   }
 }

@@ -1,7 +1,7 @@
 // Searches many books on all cores, and prints just what searching them one by one would.
 //
 // An ordinary file is searched ahead of its turn, and its finds are held until then. Any other book
-// waits for its turn, and so does a file that turns out to be unreadable or to have too many finds.
+// waits for its turn, and so does a file that has too many finds, or is worth trying to read again.
 
 import cores
 import io
@@ -85,7 +85,16 @@ fn search_ahead(book: Book, chosen: Encoding?, packing: Packing) -> Turn {
   lines.clear()
 
   turn: Turn = {
-    ending = search_file(file, edit search, line => hold(line, edit lines))
+    ending = search_file(
+      file,
+      edit search,
+      line => hold(line, edit lines),
+    ) catch Unreadable(problem) {
+      // To try again would pass off what's left of the book as the whole of it.
+      if not problem.has_shrunk { fail problem }
+      Ending.unreadable(problem)
+    }
+
     :searched(lines, summary_of(search, ending))
   } catch _ {
     SpareLines.put_back(lines)

@@ -215,7 +215,7 @@ proof fn settles(
   require if letters.size > 0 {
     now.has_added(was, letters, start, end, interest)
   } else {
-    now == Survey { ..was, trailing: now.trailing }
+    now == Survey { ..was, trailing: now.trailing, strays_end: now.strays_end }
   }
 
   claim now.is_settled_to(text, interest, end)

@@ -1,11 +1,7 @@
 # Notes
 
 ## Open questions
-- **What is a whole word?** SPEC.md doesn't say. Here an apostrophe between two letters doesn't split a word, so "don't" never offers "don" or "t". A hyphen does split one, so "ill-lit" offers "ill", "lit" and both. Only ', ’ and ʼ are apostrophes, so "M‘Gregor" offers "Gregor" and "don´t" offers "don", while the ʻ in "Hawaiʻi" is a letter of another alphabet.
-- **Are digits ignored?** SPEC.md ignores only case, spaces and punctuation. So here a digit is part of a word, and spoils any phrase that has it: "dirty 2 room" isn't a find. The same goes for a letter of another alphabet. Symbols such as &, £, ½ and ² are ignored as punctuation is, so "dirty & room" is a find.
-- **Is the answer itself a find?** Sorting its letters says so, so "listen" in a book is a find for LISTEN.
-- **Does the window have to slide along every letter?** SPEC.md says that it slides along the letters. Here it decides every find, but is spared the words that can't be in one, such as those with a letter that the answer lacks. The finds are the same.
-- **Should a book that changes while it's being searched be reported?** Here that's only noticed if it has become too short. One that's overwritten in place by a book at least as long gives the old one's finds and then the new one's, with no warning. Reporting any change would also refuse a book that's only being added to.
+None.
 
 ## Rules that must always hold
 1. Every find is a run of whole words with exactly the answer's letters.
@@ -22,6 +18,11 @@
 12. Whether a book is warned about or refused never depends on where the reads fall, whether it's piped, or how many cores there are.
 
 ## Other rules
+- An apostrophe between two letters doesn't split a word, so "don't" never offers "don" or "t". A hyphen does split one, so "ill-lit" offers "ill", "lit" and both. Only ', ’ and ʼ are apostrophes, so "M‘Gregor" offers "Gregor" and "don´t" offers "don", while the ʻ in "Hawaiʻi" is a letter of another alphabet.
+- A digit is part of a word, and spoils any phrase that has it: "dirty 2 room" isn't a find. The same goes for a letter of another alphabet. Symbols such as &, £, ½ and ² are ignored as punctuation is, so "dirty & room" is a find.
+- The answer itself is a find, so "listen" in a book is one for LISTEN.
+- The window decides every find, but may skip the words that can't be in one.
+- HTML is searched with its markup, and a book that's overwritten during the search needn't be noticed.
 - Finds may overlap, and are printed in the order that they start. A phrase may cross a sentence or a paragraph, but not from one book into the next.
 - A word that's hyphenated at the end of a line counts as two words. A soft hyphen or another invisible character doesn't split a word.
 - Æ, œ, þ, ß and ligatures such as ﬁ count as the letters that spell them (ae, oe, th, ss, fi). Ø, ł, ð, đ, ħ and ı count as o, l, d, d, h and i.

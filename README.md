@@ -30,10 +30,12 @@ A book in Windows-1252 that passes wholly for UTF-8 gets no warning.
 
 An EPUB, a PDF or an RTF is reported as not plain text. HTML is searched with its markup, which counts as words, so `dirty</p><p>room` isn't a find.
 
+A book that gets shorter while it's being read is reported. One that's overwritten by a book at least as long isn't noticed, and may give finds from both.
+
 ## Speed
 On four cores of a server, a shelf of novels with a billion letters in all takes about 0.13 seconds and 4.5 MB of memory, or 0.16 seconds and 5.3 MB if each book has 200 finds. Most of that time goes to reading the files and glancing at each byte. Without AVX-512 it takes nearly twice as long. `STET_CORES=1` keeps it to one core, where it takes 0.45 to 0.7 seconds.
 
-A single book is searched on one core, and a hundred million letters take 0.04 seconds and under 3 MB. Making that many up takes half a second. bench/ has scripts that write a shelf of stand-in novels and time builds on it.
+A single book is searched on one core, and a hundred million letters take 0.04 seconds and under 3 MB. Making that many up takes half a second, and so does reading them as Windows-1252. bench/ has scripts that write a shelf of stand-in novels and time builds on it.
 
 Each read of a book goes through these steps:
 1. src/survey.stet sorts out its bytes with vectors, as a bit for each: which are letters, which aren't in the answer, and so on.
@@ -57,12 +59,13 @@ Also:
 - The window reports exactly the stretches of a row that are rearrangements of the answer. So no overflow creates or hides a match, even one out of the top bit.
 - Given an answer's letters, it's refused in just the cases above, and is otherwise searched for whole. Every answer of 1 to 77 letters from A to Z is accepted. Getting those letters from what was typed is only tested.
 - Neither packing an answer nor sliding the window can panic, short of running out of memory.
-- A read of an ordinary file gives its next bytes, as many as fit, and the file is only taken to have ended after its last byte. That's if the read succeeds and nothing changes the file meanwhile. The search takes in just what a read gives it.
+- A read of an ordinary file gives its next bytes, as many as fit, and the file is only taken to have ended after its last byte. That's if the read succeeds and nothing changes the file meanwhile. The search takes in just the text that's put in its buffer.
+- Converting from Windows-1252 gives the UTF-8 of one character for each byte, in order, whatever is next to it. Which character that is, and which books are converted, are only tested.
 - Once a book has been counted as unreadable, the exit code that's chosen is 2. Counting it is only tested.
 
 Where the proofs stop:
 - The definition and the search share src/alphabet.stet, which decodes a character and says whether it's a letter, and which. For ASCII, which characters are letters and what they spell is proved. The rest of it is only tested, including which characters are apostrophes.
-- "Any bytes" means that the search reads them as the definition does, which may not be how the book was written. NOTES.md has the cases where a book in Windows-1252 is misread.
+- "Any bytes" means that the search reads them as the definition does, which may not be how the book was written. "Encodings and formats" above says when a book in Windows-1252 is misread.
 - They're about a search that runs to its end. Outside src/packing.stet, nothing proves that it can't panic or hang.
 - They end at `Search.report_find`, which notes each line for the proof as it hands it over to be printed. They say nothing of the printing, or of the quote that follows a line's place.
 
@@ -74,8 +77,10 @@ That a ligature spells at least two letters, that no character spells more than 
 - The quoted phrase, its context and the count of letters. They're compared with the plain search in src/plain, on made-up prose and on generated books with odd characters, long gaps and bytes that aren't UTF-8.
 - That books which are searched at once print just what they would one by one, even with 128 cores and as few as 4 free file descriptors.
 - That a book is either searched in full or reported, whichever calls on the disk fail, and that one in UTF-16, UTF-32 or an archive is reported.
+- That a book in Windows-1252 gives just what its text does in UTF-8, and which books get the warning. test/decoding.py checks both against Python's codecs, for files, pipes and shelves.
+- That a PDF, an RTF or a book that shrinks is reported, with the right reason.
 - That the file which the output is going to isn't searched, by any name.
-- That memory stays small and steady. test/memory.py reads the built program's peak on long gaps, words and lines, on a long shelf, with millions of finds behind a slow book, and on drawn shelves of 2,000 books with sixteen cores.
+- That memory stays small and steady, in either encoding. test/memory.py reads the built program's peak on long gaps, words and lines, on a long shelf, with millions of finds behind a slow book, and on drawn shelves of 2,000 books with sixteen cores.
 - The messages, the other exit codes and the made-up prose.
 
-NOTES.md has the open questions, and the smaller rules about words, accents and encodings.
+NOTES.md has the smaller rules about words, accents and encodings.

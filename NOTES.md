@@ -1,7 +1,7 @@
 # Notes
 
 ## Open questions
-None.
+- A pipe with a zero byte in its first 4,096 is refused, but if it comes slowly, a plain search prints some finds before it sees that byte. A digest can't both count those and be the same wherever the reads fall. It counts nothing of a book that isn't plain text, as with a file. Should a plain search hold those finds back too?
 
 ## Rules that must always hold
 1. Every find is a run of whole words with exactly the answer's letters.
@@ -9,18 +9,20 @@ None.
 3. A count that overflows into its neighbour never creates or hides a find.
 4. An answer that the packing can't hold is refused, and never searched for in part.
 5. A find's place is where its first letter really is.
-6. Memory stays small and steady in either encoding, however long the book, or a line, a word or a gap in it. On a shelf it grows only with the number of cores and the list of names.
+6. Memory stays small and steady in either encoding, however long the book, or a line, a word or a gap in it. On a shelf it grows only with the number of cores and the list of names. A digest's may also grow with the number of answers and of different phrases, but never with repeated finds, giveaways or the length of the books.
 7. A book that couldn't be read is never passed off as a book with no finds.
 8. Finds, warnings and complaints come in the order that the books were named, on any number of cores.
 9. A low limit on open files makes the search use fewer cores, and doesn't stop it partway.
 10. The program's own output is never searched as a book.
 11. With `--encoding windows-1252`, a book in that encoding gives exactly the finds, places, quotes and count of letters that the same text gives in UTF-8.
 12. Whether a book is warned about or refused never depends on where the reads fall, whether it's piped, or how many cores there are.
+13. Every find that a plain search for an answer prints is counted exactly once in its digest, under its phrase or as a giveaway, and nothing else is.
+14. An answer's digest never depends on the other answers, where the reads fall, or how many cores there are.
 
 ## Other rules
 - An apostrophe between two letters doesn't split a word, so "don't" never offers "don" or "t". A hyphen does split one, so "ill-lit" offers "ill", "lit" and both. Only ', ’ and ʼ are apostrophes, so "M‘Gregor" offers "Gregor" and "don´t" offers "don", while the ʻ in "Hawaiʻi" is a letter of another alphabet.
 - A digit is part of a word, and spoils any phrase that has it: "dirty 2 room" isn't a find. The same goes for a letter of another alphabet. Symbols such as &, £, ½ and ² are ignored as punctuation is, so "dirty & room" is a find.
-- The answer itself is a find, so "listen" in a book is one for LISTEN.
+- The answer itself is a find, so "listen" in a book is one for LISTEN. A digest counts it as a giveaway.
 - The window decides every find, but may skip the words that can't be in one.
 - HTML is searched with its markup, and a book that's overwritten during the search needn't be noticed.
 - Finds may overlap, and are printed in the order that they start. A phrase may cross a sentence or a paragraph, but not from one book into the next.
@@ -29,7 +31,7 @@ None.
 - The replacement character (U+FFFD) may stand for a lost letter, so it spoils a phrase as a digit does.
 - Answers are read as UTF-8, and any bytes that aren't UTF-8 as Windows-1252, whatever `--encoding` says. Nor does that option change made-up prose, or which books are refused. Its name may be in any case, and any but the two is refused before the search.
 - A book that starts with UTF-8's byte-order mark is always read as `--encoding utf-8` would read it, with no warning. One that starts with UTF-16's is refused.
-- The warning about a book's encoding comes after its finds, and doesn't change the exit code. A book that's reported as unreadable doesn't get it.
+- The warning about a book's encoding comes after its finds, or before the digests, and doesn't change the exit code. A book that's reported as unreadable doesn't get it.
 - A book with a zero byte in its first 4,096 isn't plain text, and is refused. That catches EPUB, DOCX, archives and UTF-16 without its mark. A later zero byte counts as a space.
 - Nor is a book whose very first bytes are `%PDF-` or `{\rtf` plain text. Anywhere later, even just after a byte-order mark, those characters are ordinary text.
 - A line ends at a line feed. Columns count characters from 1, and a byte-order mark that starts the book takes none.
@@ -40,3 +42,9 @@ None.
 - A book that's the file which standard output or standard error is going to is refused, as in `ferret listen *.txt > finds.txt`. Telling that takes /dev/fd and a limit of 7 open files.
 - `-` names standard input, both as a book and in a find's place.
 - Made-up prose is called `invented`, and is searched after any books. It stops at the end of the paragraph that brings it to enough letters, and a seed always gives the same prose. The seed is 1 unless it's given. The number of letters is written as a file's size is, so a billion is `1G` or `1GB`. A number that's followed by `B` or `b` alone, as in `1B` or `1 b`, is refused.
+- A digest splits an answer into words as a book is, so ILL-SET has two and IT'S has one. Words are compared by their letters alone. A giveaway has the answer's letters in their own order, or its words in any order. Other finds are the same phrase if they have the same words in the same order.
+- A digest's phrases come commonest first, and ties go by first find. A book that's named twice counts twice, and one that fails partway counts as far as it was read. The closing line and the exit code leave giveaways out, and each book's letters, warning or complaint come once, however many answers there are.
+- Every line of a list that isn't blank gets its own digest, in order, even if it repeats another. A blank line has only spaces and invisible characters. A carriage return is dropped wherever it is, so it neither ends a line nor parts two words.
+- One enumeration may end a line of a list, with or without spaces around it. It's round brackets that hold only 0 to 9, commas, `-` and ordinary spaces, so `(3–3)` with a dash is refused for its digits. A line that's only an enumeration is refused for having no letters. A typed answer can't have one.
+- If any answer in a list is refused, each is reported with its line's number, and nothing is searched. A list is itself refused if it can't be read, has no answers, is `-`, or isn't plain text by the rules for a book.
+- A list takes no longer than its answers' separate runs.

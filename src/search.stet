@@ -2,10 +2,12 @@
 
 part proofs/search
 
+import ./find { Find }
 import ./packing { Letter, Packing }
 import ./passage { Passage }
+import ./place { Place }
 import ./quote { context_letters }
-import ./reading { BookLetter, Spot, finds_before, is_between_chars, is_find, rank }
+import ./reading { BookLetter, Spot, finds_before, is_between_chars, is_find, rank, spot_of }
 import ./sieve { Sieve, Span }
 import ./survey { Interest }
 
@@ -18,8 +20,9 @@ pub type Search {
   pub readonly find_count: Int = 0,
   pub readonly letter_count: Int = 0,
   kept_letters: Int = 0,  // How many of those the passage kept from earlier reads.
-  line: List<u8> = [],  // This is kept only for its room.
-  reported: ProofOnly<List<List<u8>>> = proof_only([]),  // Each line that `report` has been given.
+
+  // The label and place of each find that `report` has been given.
+  reported: ProofOnly<List<(Text, Place)>> = proof_only([]),
 }
   claim @answer_size == @sieve.packing.answer.size
   claim @passage.interest.suits(@sieve.packing.answer)
@@ -36,18 +39,13 @@ pub spec fn Search.book(self) -> [u8] { @passage.book() }
 pub spec fn Search.is_complete(self) -> Bool { @has_reported(reading.finds_in(@book(), @answer())) }
 
 spec fn Search.has_reported(self, finds: [Spot]) -> Bool {
-  @find_count == finds.size and are_lines_for(@reported, @label.bytes, finds)
+  @find_count == finds.size and are_reports_of(@reported, @label, finds)
 }
 
-spec fn are_lines_for(lines: [List<u8>], label: [u8], finds: [Spot]) -> Bool {
+spec fn are_reports_of(reports: [(Text, Place)], label: Str, finds: [Spot]) -> Bool {
   opaque
-  lines.size == finds.size
-    and every i, spot in finds { heading(label, spot).is_prefix_of(lines[i]) }
-}
-
-spec fn heading(label: [u8], spot: Spot) -> [u8] {
-  opaque
-  label + [':'] + signed_decimal(spot.line) + [':'] + signed_decimal(spot.column) + [':', ' ']
+  reports.size == finds.size
+    and every i, spot in finds { reports[i].0 == label and spot_of(reports[i].1) == spot }
 }
 
 // The label names the book in each find.
@@ -77,9 +75,8 @@ pub fn Search.restart(edit self, label: Str) {
   proof starts_on_track(self)
 }
 
-// Takes the book's next bytes, which may end anywhere. It reports finds in the book's order, each
-// as the line to print.
-pub fn Search.add<E>(edit self, bytes: [u8], report: fn([u8]) fails E) {
+// Takes the book's next bytes, which may end anywhere. It reports finds in the book's order.
+pub fn Search.add<E>(edit self, bytes: [u8], report: fn(Find) fails E) {
   proved require @is_on_track()
   claim if succeeds { @is_on_track() and @book() == (old self).book() + bytes }
 
@@ -92,7 +89,7 @@ pub fn Search.add<E>(edit self, bytes: [u8], report: fn([u8]) fails E) {
 pub fn Search.read_from<E>(
   edit self,
   read: fn(edit [u8]) -> Size fails E,
-  report: fn([u8]) fails E,
+  report: fn(Find) fails E,
 ) {
   proved require @is_on_track()
   claim if succeeds {
@@ -104,7 +101,7 @@ pub fn Search.read_from<E>(
   @search_new_text(report)
 }
 
-fn Search.search_new_text<E>(edit self, report: fn([u8]) fails E) {
+fn Search.search_new_text<E>(edit self, report: fn(Find) fails E) {
   proved require @is_on_track(), @passage.is_surveyed()
   claim if succeeds { @is_on_track() and @book() == (old self).book() }
 
@@ -127,7 +124,7 @@ fn Search.search_new_text<E>(edit self, report: fn([u8]) fails E) {
 }
 
 // Reports the finds that were waiting for more of the book.
-pub fn Search.finish<E>(edit self, report: fn([u8]) fails E) {
+pub fn Search.finish<E>(edit self, report: fn(Find) fails E) {
   proved require @is_on_track()
   claim if succeeds { @is_complete() and @book() == (old self).book() }
 
@@ -141,7 +138,7 @@ pub fn Search.finish<E>(edit self, report: fn([u8]) fails E) {
 pub fn Search.mixes_encodings(self) -> Bool { @passage.mixes_encodings() }
 
 // Counts the passage's new letters, and reports its new finds that end by the offset `limit`.
-fn Search.search_up_to<E>(edit self, limit: Size, report: fn([u8]) fails E) {
+fn Search.search_up_to<E>(edit self, limit: Size, report: fn(Find) fails E) {
   spec was = old self
   proved require was.can_search_up_to(limit)
   claim if succeeds {
@@ -171,33 +168,17 @@ fn Search.search_up_to<E>(edit self, limit: Size, report: fn([u8]) fails E) {
   proof skips_to(was, spans, spans.size, limit)
 }
 
-// This is the one place that reports a line.
-fn Search.report_find<E>(edit self, phrase: Span, report: fn([u8]) fails E) {
+// This is the one place that reports a find.
+fn Search.report_find<E>(edit self, phrase: Span, report: fn(Find) fails E) {
   spec was = old self
   proved require @passage.is_traced(), @passage.is_surveyed(), phrase.start <= @passage.size
   claim if succeeds {
     @is_like(was) and @has_one_more_than(was, was.passage.spot_at(phrase.start))
   }
 
-  @describe(phrase)
-  report(@line)
-  @reported = proof_only(@reported + [@line])
-  @find_count += 1
-}
-
-fn Search.describe(edit self, phrase: Span) {
-  spec was = old self
-  proved require @passage.is_traced(), @passage.is_surveyed(), phrase.start <= @passage.size
-  claim @is_like(was), heading(@label.bytes, was.passage.spot_at(phrase.start)).is_prefix_of(@line)
-
   place = @passage.place(phrase.start)
-  @line.clear()
-  @line.extend(@label)
-  @line.push(':')
-  @line.extend_number(place.line, 10)
-  @line.push(':')
-  @line.extend_number(place.column, 10)
-  @line.extend(": ")
-  quote.add_quote(@passage, phrase, edit @line)
-  @line.push('\n')
+  found = Find { label: @label, place, passage: @passage, phrase }
+  report(found)
+  @reported = proof_only(@reported + [(found.label, found.place)])
+  @find_count += 1
 }

@@ -1,24 +1,24 @@
 import random
 import ./alphabet
-import ./plain/search as plain { Find }
+import ./plain/search as plain
 import ./prose
 
 // Searches the book in reads of the given sizes, which repeat. After each read, the search has to
 // have printed and counted just what the plain version has, whose finds are returned.
-fn finds_in_reads(book: [u8], answer: Str, sizes: [Int]) -> List<Find> {
+fn finds_in_reads(book: [u8], answer: Str, sizes: [Int]) -> List<plain.Find> {
   packing = Packing.new(alphabet.letters_of(answer))
   var search = Search.new(packing, "book"), lines = List<Text>()
-  var model = plain.Search.new(packing), finds = List<Find>()
+  var model = plain.Search.new(packing), finds = List<plain.Find>()
   var at = 0, turn = 0
   while at < book.size {
     end = min(at + sizes[turn % sizes.size], book.size)
-    search.add(book[at..end], line => lines.push(text_of(line)))
+    search.add(book[at..end], found => lines.push(line_of(found)))
     model.add(book[at..end], find => finds.push(find))
     expect (lines.size, search.letter_count) == (finds.size, model.letter_count())
     (at, turn) = (end, turn + 1)
   }
 
-  search.finish(line => lines.push(text_of(line)))
+  search.finish(found => lines.push(line_of(found)))
   model.finish(find => finds.push(find))
   expect search.letter_count == model.letter_count()
   expect lines
@@ -26,11 +26,17 @@ fn finds_in_reads(book: [u8], answer: Str, sizes: [Int]) -> List<Find> {
   finds
 }
 
-fn place_of(find: Find) -> Text { "{find.place.line}:{find.place.column}" }
+fn place_of(find: plain.Find) -> Text { "{find.place.line}:{find.place.column}" }
 
-fn text_of(line: [u8]) -> Text { line.utf8() else panic("a line isn't UTF-8") }
+fn line_of(found: Find) -> Text {
+  var line = List<u8>()
+  found.describe(edit line)
+  line.utf8() else panic("a line isn't UTF-8")
+}
 
-fn finds_in(book: [u8], answer: Str) -> List<Find> { finds_in_reads(book, answer, [book.size]) }
+fn finds_in(book: [u8], answer: Str) -> List<plain.Find> {
+  finds_in_reads(book, answer, [book.size])
+}
 
 fn shown(book: Str, answer: Str) -> Text {
   finds_in(book, answer).map(find => "{find.before}[{find.phrase}]{find.after}").join(" | ")
@@ -135,7 +141,7 @@ fn plain_finds(tokens: [Token], answer: Str) -> List<Run> {
   finds
 }
 
-fn run_of(find: Find) -> Run {
+fn run_of(find: plain.Find) -> Run {
   letters = alphabet.letters_of(find.phrase).map(letter => "{Char(letter + 'a')}").join("")
   Run { line: find.place.line, column: find.place.column, letters }
 }
@@ -204,11 +210,11 @@ fn printed_by(edit search: Search, book: [u8]) -> Text {
         at += size
         size
       },
-      line => printed.add(text_of(line)),
+      found => printed.add(line_of(found)),
     )
   }
 
-  search.finish(line => printed.add(text_of(line)))
+  search.finish(found => printed.add(line_of(found)))
   printed
 }
 

@@ -9,6 +9,7 @@ import system
 import ./book { Book, OrdinaryFile, Unreadable }
 import ./descriptors
 import ./encoding { Encoding }
+import ./find { Find }
 import ./packing { Packing }
 import ./search { Search }
 
@@ -170,13 +171,14 @@ fn search_stream<E>(
   proved require search.is_on_track()
   claim if succeeds { search.is_complete() }
 
+  var line = List<u8>()
   known = book.read(chosen, bytes => {
     invariant search.is_on_track()
 
-    search.add(bytes, report)
+    search.add(bytes, found => report_line(found, edit line, report))
   })
 
-  search.finish(report)
+  search.finish(found => report_line(found, edit line, report))
   ending_of(search, known)
 }
 
@@ -188,15 +190,25 @@ fn search_file<E>(
   proved require search.is_on_track()
   claim if succeeds { search.is_complete() }
 
+  var line = List<u8>()
   while file.has_more() {
     // Every find has been reported, but for those that are waiting for more of the book.
     invariant search.is_on_track()
 
-    search.read_from((edit room) => file.read_text_into(edit room), report)
+    search.read_from(
+      (edit room) => file.read_text_into(edit room),
+      found => report_line(found, edit line, report),
+    )
   }
 
-  search.finish(report)
+  search.finish(found => report_line(found, edit line, report))
   ending_of(search, file.encoding)
+}
+
+// The line is kept only for its room.
+fn report_line<E>(found: Find, edit line: List<u8>, report: fn([u8]) fails E) {
+  found.describe(edit line)
+  report(line)
 }
 
 fn ending_of(search: Search, known: Encoding?) -> Ending {

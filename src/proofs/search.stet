@@ -53,8 +53,10 @@ spec fn Search.is_like(self, was: Search) -> Bool {
 
 spec fn Search.has_one_more_than(self, was: Search, spot: Spot) -> Bool {
   @find_count == was.find_count + 1
-    and @reported == was.reported + [@line]
-    and heading(@label.bytes, spot).is_prefix_of(@line)
+    and @reported.last() is some((label, place))
+    and @reported == was.reported + [(label, place)]
+    and label == @label
+    and spot_of(place) == spot
 }
 
 spec fn Search.can_search_up_to(self, limit: Int) -> Bool {

@@ -4,11 +4,11 @@ import cli
 import io
 import settings
 import system
-import ./alphabet
+import ./answer { Answer }
 import ./book { Book }
 import ./descriptors
 import ./encoding { Encoding }
-import ./packing { Packing, Refusal }
+import ./packing { Refusal }
 import ./prose
 import ./shelf { Tally }
 
@@ -91,17 +91,11 @@ fn run(options: Options) -> u8 {
     return 0
   }
 
-  answer = options.answer else panic("the options have an answer or prose to invent")
-  tally = shelf.search_all(options.books_to_search(), options.encoding, pack_answer(answer))
+  typed = options.answer else panic("the options have an answer or prose to invent")
+  packing = Answer.new(system.raw_name_bytes(typed)).packing
+  tally = shelf.search_all(options.books_to_search(), options.encoding, packing)
   io.print_error(summary(tally))
   outcome(tally).exit_code
-}
-
-// The answer is read as a book is, or an accented letter that isn't in UTF-8 would be left out.
-fn pack_answer(argument: Str) -> Packing {
-  var answer = ""
-  alphabet.decode(system.raw_name_bytes(argument), edit answer)
-  Packing.new(alphabet.letters_of(answer))
 }
 
 fn explain(refusal: Refusal) -> Text {

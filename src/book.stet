@@ -13,7 +13,7 @@ pub type Book =
   | invented(letters: Int, seed: Int)
   | own_output(label: Text)  // Reading this would turn the finds in other books into more finds.
 
-pub data Unreadable { reason: Text, has_shrunk: Bool = false }
+pub data Unreadable { reason: Text, has_shrunk: Bool = false, is_not_text: Bool = false }
 
 fn shrunk() -> Unreadable {
   Unreadable { reason: "it got shorter while it was being read", has_shrunk: true }
@@ -125,7 +125,10 @@ fn check_is_text(bytes: [u8], at: Int) {
   is_document = at == 0 and document_signatures.any(signature => bytes.starts_with(signature))
   has_early_zero = at < checked_bytes and bytes.first_items(checked_bytes - at).has(0)
   if is_document or has_early_zero {
-    fail Unreadable { reason: "it isn't plain text, so save it as text in UTF-8" }
+    fail Unreadable {
+      reason: "it isn't plain text, so save it as text in UTF-8",
+      is_not_text: true,
+    }
   }
 }
 
@@ -161,6 +164,18 @@ pub fn Book.open_ordinary(self, chosen: Encoding?) -> OrdinaryFile? {
 }
 
 pub fn OrdinaryFile.has_more(self) -> Bool { @at < @size }
+
+// Does what `Book.read` does, in this room.
+pub fn OrdinaryFile.read(take self, edit room: [u8], handle: fn([u8])) -> Encoding? {
+  require room.size >= max_growth
+
+  while @has_more() {
+    size = @read_text_into(edit room)
+    handle(room[..size])
+  }
+
+  @encoding
+}
 
 // The most that's read at a time from a file that has to be converted.
 const converted_bytes = 16 << 10

@@ -69,5 +69,6 @@ test "a file is read up to the size that it had, and one that shrinks isn't take
   expect read_changing("dirty") fails Unreadable {
     reason: "it got shorter while it was being read",
     has_shrunk: true,
+    is_not_text: false,
   }
 }

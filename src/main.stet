@@ -8,6 +8,7 @@ import ./answer { Answer }
 import ./book { Book }
 import ./descriptors
 import ./encoding { Encoding }
+import ./grid
 import ./packing { Refusal }
 import ./prose
 import ./shelf { Tally }
@@ -16,10 +17,11 @@ import ./shelf { Tally }
 data Options {
   answer: Text?,                // the word or phrase to find anagrams of
   books: List<cli.FileOrDash>,  // text files to search, or else standard input
+  digest: Bool,                 // count the finds by phrase, in place of printing each one
   encoding: Encoding?,          // what the books are written in: utf-8 or windows-1252
   invent: LetterCount?,         // search this much made-up prose, or print it if there's no answer
   seed: Int = 1,                // which prose to make up
-} where answer is not none or invent is not none, "give an answer to search for"
+} where answer is not none or (invent is not none and not digest), "give an answer to search for"
 
 Options is cli.Cli {
   answer as "ANSWER", books as "BOOK", encoding as "--encoding NAME", invent as "--invent LETTERS"
@@ -92,10 +94,28 @@ fn run(options: Options) -> u8 {
   }
 
   typed = options.answer else panic("the options have an answer or prose to invent")
-  packing = Answer.new(system.raw_name_bytes(typed)).packing
-  tally = shelf.search_all(options.books_to_search(), options.encoding, packing)
+  answer = Answer.new(system.raw_name_bytes(typed))
+  books = options.books_to_search()
+  tally = if options.digest {
+    print_digests(books, options.encoding, [answer])
+  } else {
+    shelf.search_all(books, options.encoding, answer.packing)
+  }
+
   io.print_error(summary(tally))
   outcome(tally).exit_code
+}
+
+fn print_digests(books: [Book], chosen: Encoding?, answers: [Answer]) -> Tally {
+  results = grid.search_all(books, chosen, answers)
+  io.with_stdout(
+    print => for i, digest in results.digests {
+      if i > 0 { print("\n") }
+      digest.write(answers[i], print)
+    }
+  )
+
+  results.tally
 }
 
 fn explain(refusal: Refusal) -> Text {

@@ -352,3 +352,66 @@ test "a book that may have been misread gets a warning, unless UTF-8 is named" w
     }
   })
 }
+
+test "a digest is printed in place of the finds" with scenarios {
+  with_books(() => {
+    write_file("a.txt", "I saw it once.\n")
+    write_file(
+      "b.txt",
+      "Once; it was.\nNobody but a fool would say it is not ice, for ONCE\nIT froze.\n",
+    )
+    expect run_command("--digest notice a.txt b.txt") == CommandResult {
+      stdout: "NOTICE: 2 phrases, 1 giveaway\n"
+        + "  2 b.txt:1:1: [Once; it] was. Nobody but a fool would\n"
+        + "  1 a.txt:1:7: I saw [it once].\n",
+      stderr: "3 finds in 65 letters\n",
+    }
+
+    expect run_command("--digest eat", input: "I ate. {"Tea! ".repeat(1001)}Eat.\n")
+      == CommandResult {
+        stdout: "EAT: 2 phrases, 1 giveaway\n"
+          + "  1,001 -:1:8: I ate. [Tea]! Tea! Tea! Tea! Tea! Tea! Tea! Tea! Tea!\n"
+          + "  1 -:1:3: I [ate]. Tea! Tea! Tea! Tea! Tea! Tea! Tea! Tea!\n",
+        stderr: "1,002 finds in 3,010 letters\n",
+      }
+  })
+}
+
+test "giveaways don't count as finds for the closing line or the exit code" with scenarios {
+  with_books(() => {
+    write_file("a.txt", "Another day, an other way.\n")
+    expect run_command("--digest another a.txt") == CommandResult {
+      exit_code: 1,
+      stdout: "ANOTHER: 0 phrases, 2 giveaways\n",
+      stderr: "0 finds in 20 letters\n",
+    }
+  })
+}
+
+test "a digest needs an answer that's accepted" with scenarios {
+  with_books(() => {
+    for command in ["--digest", "--digest --invent 100"] {
+      expect run_command(command) == refused("give an answer to search for (see --help)")
+    }
+
+    expect run_command("--digest '?!' inn") == refused("the answer has no letters")
+    expect run_command("--digest 'dormitory (9)' inn") == run_command("'dormitory (9)' inn")
+  })
+}
+
+test "a digest counts nothing of a book that isn't plain text, however it comes" with scenarios {
+  with_books(() => {
+    (start, rest) = ("tea {"z".repeat(30)}", "\u{0}")
+    write_file("book", start + rest)
+    from_file = run_command("--digest eat book")
+    expect from_file.stdout == "EAT: 0 phrases, 0 giveaways\n"
+
+    process = start_command("--digest eat")
+    process.type_bytes(start)
+    expect process.wait_for_exit(1s) is none
+    process.type_bytes(rest)
+    expect process.wait_for_exit(1m) == 2
+    expect process.stdout() == from_file.stdout
+    expect process.stderr() == from_file.stderr.replace("book: ", "-: ")
+  })
+}

@@ -22,8 +22,8 @@ const descriptors_per_core = 4
 pub data Tally { finds: Int = 0, letters: Int = 0, unread_books: Int = 0 }
 
 // How a book's search ended. It's unclear if the book may have been read in the wrong encoding.
-type Ending = clear | unclear | unreadable(Unreadable)
-type Summary { label: Text, finds: Int, letters: Int, ending: Ending }
+pub type Ending = clear | unclear | unreadable(Unreadable)
+pub data Summary { label: Text, finds: Int, letters: Int, ending: Ending }
 
 fn summary_of(search: Search, take ending: Ending) -> Summary {
   Summary { label: search.label, finds: search.find_count, letters: search.letter_count, ending }
@@ -34,10 +34,10 @@ type TooManyFinds {}
 
 // Buffers that are free to be used again. Each core has its own heap, and keeps the memory that it
 // once needed. So buffers that were dropped and made afresh would come to take room in every heap.
-type Spares<T> { items: List<T> = [] }
+pub data Spares<T> { items: List<T> = [] }
 
-fn Spares.take_one(edit self) -> T? { @items.pop() }
-fn Spares.put_back(edit self, take item: T) { @items.push(item) }
+pub fn Spares.take_one(edit self) -> T? { @items.pop() }
+pub fn Spares.put_back(edit self, take item: T) { @items.push(item) }
 
 locked port SpareSearches = Spares<Search> { take_one, put_back }
 locked port SpareLines = Spares<List<u8>> { take_one, put_back }
@@ -50,8 +50,7 @@ pub fn search_all(books: [Book], chosen: Encoding?, packing: Packing) -> Tally {
       return tally
     }
 
-    // The runtime would stop the whole program if a core couldn't get its descriptors.
-    cores.at_most(cores_that_fit(descriptors.free()))
+    limit_cores()
     cores.fold(
       books,
       :in_order,
@@ -61,6 +60,9 @@ pub fn search_all(books: [Book], chosen: Encoding?, packing: Packing) -> Tally {
     )
   }
 }
+
+// The runtime would stop the whole program if a core couldn't get its descriptors.
+pub fn limit_cores() { cores.at_most(cores_that_fit(descriptors.free())) }
 
 // Half of the free descriptors are left over, since those in use can't always be counted.
 fn cores_that_fit(free: Int) -> Int {
@@ -149,7 +151,7 @@ fn search_book(
 }
 
 // A book that can't be read is reported and counted, and doesn't stop the search of the others.
-fn wrap_up(summary: Summary, edit tally: Tally) {
+pub fn wrap_up(summary: Summary, edit tally: Tally) {
   tally.finds += summary.finds
   tally.letters += summary.letters
   match summary.ending {
@@ -211,7 +213,7 @@ fn report_line<E>(found: Find, edit line: List<u8>, report: fn([u8]) fails E) {
   report(line)
 }
 
-fn ending_of(search: Search, known: Encoding?) -> Ending {
+pub fn ending_of(search: Search, known: Encoding?) -> Ending {
   if known is none and search.mixes_encodings() { :unclear } else { :clear }
 }
 

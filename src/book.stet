@@ -1,6 +1,5 @@
 // Where the text to search comes from.
 
-import cli
 import io
 import printf
 import system { Stdin }
@@ -9,7 +8,7 @@ import ./prose
 
 pub type Book =
   | stdin
-  | file(cli.File)
+  | file(path: Path, name: Text)
   | invented(letters: Int, seed: Int)
   | own_output(label: Text)  // Reading this would turn the finds in other books into more finds.
 
@@ -22,7 +21,7 @@ fn shrunk() -> Unreadable {
 pub fn Book.label(self) -> Text {
   match self {
     :stdin => "-"
-    :file(file) => printf.replace_control_chars(file.text())
+    :file(_, name) => printf.replace_control_chars(name)
     :invented(_, _) => "invented"
     :own_output(label) => label
   }
@@ -41,7 +40,7 @@ pub fn Book.unless_among(take self, outputs: [io.Stat]) -> Book {
 fn Book.stat(self) -> io.Stat? {
   match self {
     :stdin => if Stdin.stat_file() is :ok(stat) { stat } else { none }
-    :file(file) => io.stat(file.path()) catch _ { none }
+    :file(path, _) => io.stat(path) catch _ { none }
     :invented(_, _) | :own_output(_) => none
   }
 }
@@ -51,7 +50,7 @@ fn Book.stat(self) -> io.Stat? {
 pub fn Book.read<E>(self, chosen: Encoding?, handle: fn([u8]) fails E) -> Encoding? {
   match self {
     :stdin => read_file(none, chosen, handle)
-    :file(file) => read_file(file.path(), chosen, handle)
+    :file(path, _) => read_file(path, chosen, handle)
     :invented(letters, seed) => {
       prose.invent(letters, seed, handle)
       :utf8
@@ -144,14 +143,14 @@ pub type OrdinaryFile {
 // Returns none for any other book, which is left for `read` to read or to explain. That includes a
 // file that says it's empty, since one in /proc may not be.
 pub fn Book.open_ordinary(self, chosen: Encoding?) -> OrdinaryFile? {
-  :file(named) = self else return none
+  :file(path, _) = self else return none
 
   // Look before opening, since to open a named pipe and close it again could end its writer.
   stat = try @stat()
   if stat.kind != :file or stat.size == 0 { return none }
 
   {
-    file = io.open(named.path())
+    file = io.open(path)
     size = file.size()
     var start = [u8(0); checked_bytes]
     filled = file.read_at(0, edit start)

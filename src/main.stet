@@ -5,7 +5,8 @@ import io
 import settings
 import system
 import ./answer { Answer }
-import ./book { Book }
+import ./answer_list
+import ./book { Book, Unreadable }
 import ./descriptors
 import ./encoding { Encoding }
 import ./grid
@@ -15,16 +16,23 @@ import ./shelf { Tally }
 
 // Searches books for runs of whole words that are anagrams of a crossword answer.
 data Options {
-  answer: Text?,                // the word or phrase to find anagrams of
+  answer: cli.Setting?,         // the word or phrase to find anagrams of
   books: List<cli.FileOrDash>,  // text files to search, or else standard input
+  answers: cli.FileOrDash?,     // give a digest for each answer in this file, with no ANSWER
   digest: Bool,                 // count the finds by phrase, in place of printing each one
   encoding: Encoding?,          // what the books are written in: utf-8 or windows-1252
   invent: LetterCount?,         // search this much made-up prose, or print it if there's no answer
   seed: Int = 1,                // which prose to make up
-} where answer is not none or (invent is not none and not digest), "give an answer to search for"
+}
+  where answer is not none or answers is not none or (invent is not none and not digest),
+    "give an answer to search for"
 
 Options is cli.Cli {
-  answer as "ANSWER", books as "BOOK", encoding as "--encoding NAME", invent as "--invent LETTERS"
+  answer as "ANSWER",
+  books as "BOOK",
+  answers as "--answers LIST",
+  encoding as "--encoding NAME",
+  invent as "--invent LETTERS"
 }
 
 type LetterCount { count: Int }
@@ -44,8 +52,21 @@ LetterCount is FromText {
   }
 }
 
+fn book_named(named: cli.FileOrDash) -> Book {
+  if named.path() is some(path) { :file(path, named.text()) } else { :stdin }
+}
+
 fn Options.books_to_search(self) -> List<Book> {
-  var books = @books.map(named => if named.file() is some(file) { Book.file(file) } else { :stdin })
+  var books = @books.map(book_named)
+
+  // With a list of answers, the first argument is a book too.
+  if @answers is not none and @answer is some(first) {
+    books.insert(
+      0,
+      if first.text() == "-" { :stdin } else { :file("{first.setting()}", first.text()) },
+    )
+  }
+
   if @invent is some(letters) { books.push(:invented(letters.count, @seed)) }
   if books.is_empty() { books.push(:stdin) }
 
@@ -88,22 +109,41 @@ fn main() -> u8 {
 }
 
 fn run(options: Options) -> u8 {
-  if options.answer is none and options.invent is some(letters) {
+  tally = if options.answers is some(list) {
+    answers = read_answers(book_named(list)) else return Outcome.trouble.exit_code
+    print_digests(options.books_to_search(), options.encoding, answers)
+  } else if options.answer is some(typed) {
+    answer = Answer.new(system.raw_name_bytes(typed.text()))
+    if options.digest {
+      print_digests(options.books_to_search(), options.encoding, [answer])
+    } else {
+      shelf.search_all(options.books_to_search(), options.encoding, answer.packing)
+    }
+  } else {
+    letters = options.invent else panic("the options have an answer or prose to invent")
     io.with_stdout(print => prose.invent(letters.count, options.seed, print))
     return 0
   }
 
-  typed = options.answer else panic("the options have an answer or prose to invent")
-  answer = Answer.new(system.raw_name_bytes(typed))
-  books = options.books_to_search()
-  tally = if options.digest {
-    print_digests(books, options.encoding, [answer])
-  } else {
-    shelf.search_all(books, options.encoding, answer.packing)
-  }
-
   io.print_error(summary(tally))
   outcome(tally).exit_code
+}
+
+// Returns none if the list or any answer in it is refused, once it has reported them all.
+fn read_answers(list: Book) -> List<Answer>? {
+  entries = answer_list.read(list) catch Unreadable(problem) {
+    shelf.complain("{list.label()}: {problem.reason}")
+    return none
+  }
+
+  var answers = List<Answer>()
+  for entry in entries {
+    answers.push(Answer.new(entry.answer)) catch refusal {
+      shelf.complain("{list.label()}:{entry.line}: {explain(refusal)}")
+    }
+  }
+
+  if answers.size == entries.size { answers } else { none }
 }
 
 fn print_digests(books: [Book], chosen: Encoding?, answers: [Answer]) -> Tally {

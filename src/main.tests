@@ -415,3 +415,123 @@ test "a digest counts nothing of a book that isn't plain text, however it comes"
     expect process.stderr() == from_file.stderr.replace("book: ", "-: ")
   })
 }
+
+test "a list's answers all get their digests from one pipe" with scenarios {
+  with_books(() => {
+    write_file("grid.txt", "\u{feff}dormitory (9)\r\n\r\nIn order (2,5)\r\ncarthorse\r\n")
+    book = "Keep order in the dirty room.\nA red iron stood by, and all was in order.\n"
+    for command in ["--answers grid.txt", "--answers=grid.txt -", "- --digest --answers grid.txt"] {
+      expect run_command(command, input: book) == CommandResult {
+        stdout: "DORMITORY: 1 phrase, 0 giveaways\n"
+          + "  1 -:1:19: Keep order in the [dirty room]. A red iron stood by, and all was\n\n"
+          + "IN ORDER: 1 phrase, 2 giveaways\n"
+          + "  1 -:2:3: Keep order in the dirty room. A [red iron] stood by, and all was in order.\n\n"
+          + "CARTHORSE: 0 phrases, 0 giveaways\n",
+        stderr: "2 finds in 54 letters\n",
+      }
+    }
+  })
+}
+
+test "an answer gets its own digest, even if another has the same letters" with scenarios {
+  with_books(() => {
+    write_file("grid.txt", "silent\nlisten\nSilent")
+    write_file("a.txt", "Tinsel hung. Listen, be silent, and listen.\n")
+    tinsel = "  1 a.txt:1:1: [Tinsel] hung. Listen, be silent, and\n"
+    silent = "SILENT: 2 phrases, 1 giveaway\n"
+      + "  2 a.txt:1:14: Tinsel hung. [Listen], be silent, and listen.\n{tinsel}"
+    listen = "LISTEN: 2 phrases, 2 giveaways\n{tinsel}"
+      + "  1 a.txt:1:25: Tinsel hung. Listen, be [silent], and listen.\n"
+    expect run_command("--answers grid.txt a.txt")
+      == CommandResult { stdout: "{silent}\n{listen}\n{silent}", stderr: "8 finds in 33 letters\n" }
+  })
+}
+
+test "a book that's named twice counts twice in each digest" with scenarios {
+  with_books(() => {
+    write_file("grid.txt", "Façe\nsit\nill-set (3-3)\n")
+    write_file("a.txt", "It’s a CAFE, and its café is still, e’en so. Set ill, it lets ill pass.\n")
+    expect run_command("--answers grid.txt --digest a.txt a.txt") == CommandResult {
+      stdout: "FACE: 1 phrase, 0 giveaways\n"
+        + "  4 a.txt:1:8: It’s a [CAFE], and its café is still, e’en so.\n\n"
+        + "SIT: 1 phrase, 0 giveaways\n"
+        + "  4 a.txt:1:1: [It’s] a CAFE, and its café is still,\n\n"
+        + "ILL SET: 0 phrases, 2 giveaways\n",
+      stderr: "8 finds in 98 letters\n",
+    }
+  })
+}
+
+test "each refused answer in a list is reported, and nothing is searched" with scenarios {
+  with_books(() => {
+    digit = "the answer has a digit, or a letter that can't be spelled in A to Z"
+    write_file("grid.txt", "dormitory\n\ncatch 22 (5,2)\nlisten\n")
+    expect run_command("--answers grid.txt inn") == refused("grid.txt:3: {digit}")
+
+    write_file("grid.txt", "(5)\ntea\n{"abcdefghijklmnopqrstuvwxyz".repeat(4)}\n1")
+    expect run_command("--answers grid.txt lost") == CommandResult {
+      exit_code: 2,
+      stderr: "ferret: grid.txt:1: the answer has no letters\n"
+        + "ferret: grid.txt:3: the answer is too long: its counts take 78 bits, and only 64 fit\n"
+        + "ferret: grid.txt:4: {digit}\n",
+    }
+  })
+}
+
+test "a list that can't be used is refused by name" with scenarios {
+  with_books(() => {
+    expect run_command("--answers lost inn") == refused("lost: no such file or folder")
+    expect run_command("--answers - inn", input: "dormitory")
+      == refused("-: a list of answers can't be standard input")
+
+    not_text = "it isn't plain text, so save it as text in UTF-8"
+    lists: List<(List<u8>, Str)> = [
+      ([], "it has no answers"),
+      (concat(["\u{feff} \r\n\n"]), "it has no answers"),
+      (concat(["%PDF-\ntea"]), not_text),
+      (concat(["tea\n\u{0}"]), not_text),
+      ([0xff, 0xfe, 'a', 0], "it's in UTF-16, so save it as UTF-8"),
+    ]
+
+    for (list, reason) in lists {
+      write_file("list", list)
+      expect run_command("--answers list inn") == refused("list: {reason}")
+    }
+  })
+}
+
+test "the encoding is that of the books, and never of a list" with scenarios {
+  with_books(() => {
+    write_file("list", concat(["façe\nfa", [0xe7], "e\n"]))
+    write_file("sign", sign)
+    digest = "FACE: 1 phrase, 0 giveaways\n  1 sign:1:16: The sign read “[CAFÉ]” in gold.\n"
+    expect run_command("--answers list --encoding windows-1252 sign")
+      == CommandResult { stdout: "{digest}\n{digest}", stderr: "2 finds in 21 letters\n" }
+  })
+}
+
+test "a warning or a complaint comes once, and the digests still print" with scenarios {
+  with_books(() => {
+    write_file("grid.txt", "dormitory\neat\n")
+    write_file("a.pdf", "%PDF-1.4\n(dirty room) Tj\n")
+    write_file("b.txt", "Tea in a dirty room.\n")
+    write_file("unclear", concat(["… ", [0x85]]))
+    expect run_command("--answers grid.txt a.pdf unclear b.txt") == CommandResult {
+      exit_code: 2,
+      stdout: "DORMITORY: 1 phrase, 0 giveaways\n  1 b.txt:1:10: Tea in a [dirty room].\n\n"
+        + "EAT: 1 phrase, 0 giveaways\n  1 b.txt:1:1: [Tea] in a dirty room.\n",
+      stderr: "ferret: a.pdf: it isn't plain text, so save it as text in UTF-8\n"
+        + warning("unclear")
+        + "2 finds in 15 letters, but 1 book couldn't be read\n",
+    }
+  })
+}
+
+test "a list is searched for in made-up prose, as in the same prose printed" with scenarios {
+  with_books(() => {
+    write_file("list", "listen\neat\n")
+    write_file("invented", run_command("--invent 20k --seed 7").stdout)
+    searched = run_command("--answers list --invent 20k --seed 7")
+    expect searched.exit_code == 0 and searched == run_command("--answers list invented")
+  })
+}

@@ -1,0 +1,41 @@
+// Reads a file of answers, one to a line.
+
+import unicode
+import ./alphabet
+import ./book { Book, Unreadable }
+
+// Lines count from 1. The answer is what's left of one without its enumeration.
+pub data Entry { line: Int, answer: Text }
+
+// A list has to be plain text, as a book does.
+pub fn read(list: Book) -> List<Entry> fails Unreadable {
+  if list is :stdin {
+    fail Unreadable { reason: "a list of answers can't be standard input" }
+  }
+
+  var bytes = List<u8>(), text = ""
+  _ = list.read(none, more => bytes.extend(more))
+  alphabet.decode(bytes, edit text)
+  entries = entries_in(text)
+  if entries.is_empty() { fail Unreadable { reason: "it has no answers" } }
+  entries
+}
+
+fn entries_in(text: Str) -> List<Entry> {
+  var entries = List<Entry>()
+  for index, line in text.replace("\r", "").lines() {
+    (shown, _) =
+      unicode.split_suffix_where(line, char => alphabet.role(char) is :space | :invisible)
+    if shown.is_empty() { continue }
+    entries.push(Entry { line: index + 1, answer: without_enumeration(shown) })
+  }
+
+  entries
+}
+
+const enumeration_bytes = ascii_set("0123456789,- ")
+
+fn without_enumeration(line: Str) -> Str {
+  (before, some(rest)) = line.cut_last('(') else return line
+  if rest[rest.skip(0, enumeration_bytes)..] == ")" { before } else { line }
+}

@@ -18,7 +18,7 @@ import ./shelf { Tally }
 data Options {
   answer: cli.Setting?,         // the word or phrase to find anagrams of
   books: List<cli.FileOrDash>,  // text files to search, or else standard input
-  answers: cli.FileOrDash?,     // give a digest for each answer in this file, with no ANSWER
+  answers: cli.Setting?,        // give a digest for each answer in this file, with no ANSWER
   digest: Bool,                 // count the finds by phrase, in place of printing each one
   encoding: Encoding?,          // what the books are written in: utf-8 or windows-1252
   invent: LetterCount?,         // search this much made-up prose, or print it if there's no answer
@@ -52,21 +52,17 @@ LetterCount is FromText {
   }
 }
 
-fn book_named(named: cli.FileOrDash) -> Book {
-  if named.path() is some(path) { :file(path, named.text()) } else { :stdin }
+fn book_named(name: cli.Setting) -> Book {
+  if name.text() == "-" { :stdin } else { :file("{name.setting()}", name.text()) }
 }
 
 fn Options.books_to_search(self) -> List<Book> {
-  var books = @books.map(book_named)
+  var books = @books.map(named => {
+    if named.path() is some(path) { Book.file(path, named.text()) } else { :stdin }
+  })
 
   // With a list of answers, the first argument is a book too.
-  if @answers is not none and @answer is some(first) {
-    books.insert(
-      0,
-      if first.text() == "-" { :stdin } else { :file("{first.setting()}", first.text()) },
-    )
-  }
-
+  if @answers is not none and @answer is some(first) { books.insert(0, book_named(first)) }
   if @invent is some(letters) { books.push(:invented(letters.count, @seed)) }
   if books.is_empty() { books.push(:stdin) }
 

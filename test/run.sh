@@ -47,3 +47,20 @@ cp book book.txt
 expect_exit 2 sh -c '"$PROGRAM" dormitory *.txt > finds.txt'
 echo 'book.txt:1:3: A [dirty room].' | diff - finds.txt
 expect_text err "ferret: finds.txt: it's where the output is going"
+
+# A list and its books may be links to other folders, and a list may be a pipe.
+mkdir here
+echo 'Dormitory (9)' > list
+ln -s ../list ../book here
+printf 'DORMITORY: 1 phrase, 0 giveaways\n  1 book:1:3: A [dirty room].\n' > digest
+for command in '--answers list book' 'book --answers=list' '--answers /dev/stdin book'; do
+  expect_exit 0 sh -c "cd here && cat list | \"\$PROGRAM\" $command"
+  diff digest out
+done
+
+expect_exit 2 sh -c '"$PROGRAM" --answers list finds.txt book > finds.txt'
+diff digest finds.txt
+expect_text err "ferret: finds.txt: it's where the output is going"
+
+expect_exit 2 sh -c '"$PROGRAM" --answers list book > /dev/full'
+expect_text err 'the output is incomplete'

@@ -164,18 +164,6 @@ pub fn Book.open_ordinary(self, chosen: Encoding?) -> OrdinaryFile? {
 
 pub fn OrdinaryFile.has_more(self) -> Bool { @at < @size }
 
-// Does what `Book.read` does, in this room.
-pub fn OrdinaryFile.read(take self, edit room: [u8], handle: fn([u8])) -> Encoding? {
-  require room.size >= max_growth
-
-  while @has_more() {
-    size = @read_text_into(edit room)
-    handle(room[..size])
-  }
-
-  @encoding
-}
-
 // The most that's read at a time from a file that has to be converted.
 const converted_bytes = 16 << 10
 

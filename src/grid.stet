@@ -14,10 +14,7 @@ import ./search { Search }
 import ./shelf { Ending, Spares, Summary, Tally }
 import ./words
 
-const read_bytes = 64 << 10
-
-// The searches take turns at pieces of this size, so that more of them fit in the processor's
-// cache.
+// A search is given this much at a time, which keeps each answer's buffers small.
 const piece_bytes = 16 << 10
 
 // There's a digest for each answer, in order. The tally leaves out the giveaways.
@@ -25,15 +22,18 @@ pub data Results { digests: List<Digest>, tally: Tally = Tally {} }
 
 type Turn = searched(digests: List<Digest>, summary: Summary) | to_search(Book)
 
-// A search for each answer, and room to read into.
-type Kit { searches: List<Search>, room: List<u8> }
+// One answer's search of one book.
+type Hunt { search: Search, counter: Counter }
 
-locked port SpareKits = Spares<Kit> { take_one, put_back }
+// `spelled` is kept only for its room.
+type Counter { answer: Answer, digest: Digest = Digest.new(), spelled: List<u8> = [] }
+
+locked port SpareHunts = Spares<List<Hunt>> { take_one, put_back }
 
 pub fn search_all(books: [Book], chosen: Encoding?, answers: [Answer]) -> Results {
   require not answers.is_empty()
 
-  with SpareKits = Spares<Kit> {} {
+  with SpareHunts = Spares<List<Hunt>> {} {
     var results = Results { digests: answers.map(_ => Digest.new()) }
     if books is [only] {
       take_turn(:to_search(only), chosen, answers, edit results)
@@ -53,7 +53,9 @@ pub fn search_all(books: [Book], chosen: Encoding?, answers: [Answer]) -> Result
 
 fn search_ahead(book: Book, chosen: Encoding?, answers: [Answer]) -> Turn {
   file = (book.open_ordinary(chosen) catch _ { none }) else return :to_search(book)
-  (digests, summary) = search_book(book, file, chosen, answers)
+  var hunts = start_hunts(answers, book.label())
+  ending: Ending = search_file(file, edit hunts) catch problem { :unreadable(problem) }
+  (digests, summary) = end_hunts(hunts, ending)
 
   // To try again would pass off what's left of a book that has shrunk as the whole of it.
   if summary.ending is :unreadable(problem) and not problem.has_shrunk { return :to_search(book) }
@@ -63,63 +65,91 @@ fn search_ahead(book: Book, chosen: Encoding?, answers: [Answer]) -> Turn {
 fn take_turn(take turn: Turn, chosen: Encoding?, answers: [Answer], edit results: Results) {
   (digests, summary) = match take turn {
     :searched(digests, summary) => (digests, summary)
-    :to_search(book) =>
-      search_book(book, book.open_ordinary(chosen) catch _ { none }, chosen, answers)
+    :to_search(book) => search_book(book, chosen, answers)
   }
 
   for i, digest in digests { results.digests[i].add(digest) }
   shelf.wrap_up(summary, edit results.tally)
 }
 
-// Reads the file, if the book has been opened as one. Otherwise it's left to `Book.read`.
-fn search_book(
-  book: Book,
-  take file: OrdinaryFile?,
-  chosen: Encoding?,
-  answers: [Answer],
-) -> (List<Digest>, Summary) {
-  label = book.label()
-  var kit = SpareKits.take_one() else Kit {
-    searches: answers.map(answer => Search.new(answer.packing, "")),
-    room: List.filled(read_bytes, 0),
-  }
-
-  for edit search in kit.searches { search.restart(label) }
-  var counter = Counter { answers, digests: answers.map(_ => Digest.new()) }
+fn search_book(book: Book, chosen: Encoding?, answers: [Answer]) -> (List<Digest>, Summary) {
+  var hunts = start_hunts(answers, book.label())
   ending: Ending = {
-    known = match take file {
-      some(opened) => opened.read(edit kit.room, text => add(text, edit kit.searches, edit counter))
-      none => book.read(chosen, text => add(text, edit kit.searches, edit counter))
+    if book.open_ordinary(chosen) is some(file) {
+      search_file(file, edit hunts)
+    } else {
+      search_stream(book, chosen, edit hunts)
     }
-
-    for i, edit search in kit.searches { search.finish(found => counter.count(i, found)) }
-    shelf.ending_of(kit.searches[0], known)
   } catch Unreadable(problem) {
     :unreadable(problem)
   }
 
-  var digests = take counter.digests, letters = kit.searches[0].letter_count
-  SpareKits.put_back(kit)
+  end_hunts(hunts, ending)
+}
+
+fn start_hunts(answers: [Answer], label: Str) -> List<Hunt> {
+  var hunts = SpareHunts.take_one() else answers.map(answer => {
+    Hunt { search: Search.new(answer.packing, ""), counter: Counter { answer } }
+  })
+
+  for edit hunt in hunts { hunt.search.restart(label) }
+  hunts
+}
+
+fn end_hunts(take hunts: List<Hunt>, take ending: Ending) -> (List<Digest>, Summary) {
+  var digests = List<Digest>(), letters = hunts[0].search.letter_count
+  for edit hunt in hunts {
+    digests.push(replace(edit hunt.counter.digest, Digest.new()))
+  }
 
   // How much of a pipe is searched before it's refused depends on where the reads fall.
   if ending is :unreadable(problem) and problem.is_not_text {
-    (digests, letters) = (answers.map(_ => Digest.new()), 0)
+    (digests, letters) = (hunts.map(_ => Digest.new()), 0)
   }
 
   finds = digests.sum(digest => digest.listed_finds())
-  (digests, Summary { label, finds, letters, ending })
+  summary = Summary { label: hunts[0].search.label, finds, letters, ending }
+  SpareHunts.put_back(hunts)
+  (digests, summary)
 }
 
-fn add(text: [u8], edit searches: [Search], edit counter: Counter) {
-  for piece in text.chunks(piece_bytes) {
-    for i, edit search in searches { search.add(piece, found => counter.count(i, found)) }
+fn search_stream(book: Book, chosen: Encoding?, edit hunts: [Hunt]) -> Ending {
+  known = book.read(chosen, text => add(text, edit hunts))
+  finish(known, edit hunts)
+}
+
+fn search_file(take file: OrdinaryFile, edit hunts: [Hunt]) -> Ending {
+  while file.has_more() { read_more(edit file, edit hunts[0], edit hunts[1..]) }
+  finish(file.encoding, edit hunts)
+}
+
+// The file is read straight into the first search's buffer, so that one answer takes no longer than
+// it does in a plain search.
+fn read_more(edit file: OrdinaryFile, edit first: Hunt, edit others: [Hunt]) {
+  first.search.read_from(
+    (edit room) => {
+      size = file.read_text_into(edit room)
+      add(room[..size], edit others)
+      size
+    },
+    found => first.counter.count(found),
+  )
+}
+
+fn add(text: [u8], edit hunts: [Hunt]) {
+  for edit hunt in hunts {
+    for piece in text.chunks(piece_bytes) {
+      hunt.search.add(piece, found => hunt.counter.count(found))
+    }
   }
 }
 
-// One book's digests so far. `spelled` is kept only for its room.
-type Counter { answers: [Answer], digests: List<Digest>, spelled: List<u8> = [] }
+fn finish(known: Encoding?, edit hunts: [Hunt]) -> Ending {
+  for edit hunt in hunts { hunt.search.finish(found => hunt.counter.count(found)) }
+  shelf.ending_of(hunts[0].search, known)
+}
 
-fn Counter.count(edit self, answer: Size, found: Find) {
+fn Counter.count(edit self, found: Find) {
   words.spell(found.passage, found.phrase, edit @spelled)
-  @digests[answer].count(@answers[answer], @spelled, found)
+  @digest.count(@answer, @spelled, found)
 }

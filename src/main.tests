@@ -535,3 +535,85 @@ test "a list is searched for in made-up prose, as in the same prose printed" wit
     expect searched.exit_code == 0 and searched == run_command("--answers list invented")
   })
 }
+
+// What a digest should be, if a plain search printed these finds of one phrase.
+fn digest_of_one_phrase(answer: Str, finds: [Str]) -> Text {
+  first = finds.first() else return "{answer}: 0 phrases, 0 giveaways\n"
+  "{answer}: 1 phrase, 0 giveaways\n  {finds.size.with_commas()} {first}\n"
+}
+
+test "whichever calls on the disk fail, a digest counts just what a plain search prints"
+    with scenarios {
+  set_time_limit(120s)
+  books = each("long", "long inn")
+  with_books(() => {
+    // The finds crowd around the ends of the first two reads.
+    crowd = "dirty room, tea; ".repeat(30)
+    write_file("long", "{crowd.pad_start(65_536 + 200)}{crowd.pad_start(65_536)}")
+    write_file("list", "dormitory\neat")
+
+    var partial_runs = 0
+    for failing in [1, 50] {
+      // A list takes some calls of its own, so runs are matched up by the letters that they read.
+      var expected = Map<Text, Set<Text>>(), digested = Map<Text, Set<Text>>()
+      for passing in 0..40 {
+        runs = ["dormitory", "eat", "--answers list"].map(start => {
+          main_host()
+            .edit_disk(disk => disk.failing_calls = [passing] + List.filled(failing - 1, 0))
+          run_command("{start} {books}")
+        })
+
+        expected.get_or_insert(closing_of(runs[0]), Set()).add(
+          digest_of_one_phrase("DORMITORY", runs[0].stdout.lines())
+            + "\n"
+            + digest_of_one_phrase("EAT", runs[1].stdout.lines())
+        )
+        if runs[2].stderr.starts_with("ferret: list: ") {
+          expect runs[2].exit_code == 2 and runs[2].stdout == ""
+          continue
+        }
+
+        expect runs[2].exit_code == if runs[2].stderr.contains("ferret: ") { 2 } else { 0 }
+        digested.get_or_insert(closing_of(runs[2]), Set()).add(runs[2].stdout)
+        if runs[2].stderr.contains("long: ") and runs[2].stdout.contains("long:") {
+          partial_runs += 1
+        }
+      }
+
+      expect digested == expected
+    }
+
+    // On a shelf, the book is tried again, and is then read whole or can't be opened.
+    expect (partial_runs > 0) == (books == "long")
+  })
+}
+
+// The closing line, from its count of letters on.
+fn closing_of(run: CommandResult) -> Text {
+  run.stderr.lines().last()?.cut_text(" in ").1 else panic("there's no closing line")
+}
+
+test "whenever a book shrinks during a digest, that's reported, alone or on a shelf"
+    with scenarios {
+  command = each("--digest dormitory long", "--digest dormitory long first")
+  with_books(() => {
+    var outputs = List<Text>()
+    for operation in 1..=40 {
+      write_file("long", "{inn.repeat(3)}{" ".repeat(70_000)}{inn}")
+      (run, _) = sim.pause_at_file_operation(
+        operation,
+        1m,
+        () => run_command(command),
+        _ => write_file("long", inn),
+      )
+
+      has_shrunk = run.stderr.starts_with("ferret: long: it got shorter while it was being read\n")
+      expect run.exit_code == if has_shrunk { 2 } else { 0 }
+      finds = run.stdout.lines().get(1)?.first_bytes(3).trim() else "0"
+      outputs.push(if has_shrunk { "{finds}, then shorter" } else { finds })
+    }
+
+    outputs.dedup()
+    expect outputs == ["1", "0, then shorter", "2, then shorter", "4"]
+  })
+}

@@ -18,8 +18,9 @@ pub const max_piece_chars = 24
 // gap, so this is what keeps the memory steady.
 const max_gap_bytes = 128
 
-// This makes few system calls, and leaves the text and its survey in the processor's cache.
-const buffer_bytes = 1 << 16
+// This makes few system calls, and leaves the text and its survey in the processor's cache. It's
+// the same however much is kept, so a file that fails has been read equally far for any answer.
+const read_bytes = 1 << 16
 
 pub type Passage {
   pub readonly interest: Interest,
@@ -99,8 +100,8 @@ pub fn Passage.read_from<E>(edit self, read: fn(edit [u8]) -> Size fails E) {
   claim if succeeds { @is_open() and @has_grown_from(old self) }
   claim if succeeds { has_read((old self).book(), @book()) }
 
-  @buffer.grow_to(max(buffer_bytes, 2 * @filled), 0)
-  size = fill(edit @buffer[@filled..], read)
+  @buffer.grow_to(@filled + read_bytes, 0)
+  size = fill(edit @buffer[@filled..@filled + read_bytes], read)
   @take_more(size)
 }
 

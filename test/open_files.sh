@@ -24,3 +24,11 @@ sh -c 'ulimit -n 6 && exec "$@"' - "$PROGRAM" listen book 2>&1 | cmp - expected
 sh -c 'ulimit -n 5 && exec "$@"' - "$PROGRAM" listen book book > out 2> err && code=0 || code=$?
 test $code = 2
 grep -q "2 books couldn't be read" err
+
+# A list needs no more of them than one answer does.
+printf 'listen\neat\n' > list
+STET_CORES=1 "$PROGRAM" --answers list $books > expected 2>&1
+for limit in 7 16 256; do
+  STET_CORES=128 timeout 40 \
+    sh -c 'ulimit -n "$0" && exec "$@"' $limit "$PROGRAM" --answers list $books 2>&1 | cmp - expected
+done

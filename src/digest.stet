@@ -9,10 +9,43 @@ pub type Digest { phrases: Map<List<u8>, Phrase> = Map(), giveaways: Int = 0 }
 
 type Phrase { finds: Int, first_line: List<u8> }
 
+spec fn Digest.finds_of(self, words: [u8]) -> Int { @phrases.get(words)?.finds else 0 }
+
+spec fn Digest.all_finds(self) -> Int { @phrases.values().sum(each => each.finds) + @giveaways }
+
+spec fn Digest.lists_no_giveaway(self, answer: Answer) -> Bool {
+  every words, _ in @phrases { not answer.is_given_away_by(words) }
+}
+
+// Whether the earlier digest's phrases still come first, with the same first finds.
+spec fn Digest.keeps_firsts(self, earlier: Digest) -> Bool {
+  earlier.phrases.keys().is_prefix_of(@phrases.keys()) and every words, phrase in earlier.phrases {
+    @phrases.get(words)?.first_line == phrase.first_line
+  }
+}
+
 pub fn Digest.new() -> Digest { Digest {} }
 
 // Counts a find that has these words.
 pub fn Digest.count(edit self, answer: Answer, words: [u8], found: Find) {
+  // It's counted once, and in the right place.
+  claim @all_finds() == (old self).all_finds() + 1
+  claim if (old self).lists_no_giveaway(answer) {
+    @lists_no_giveaway(answer)
+      and @giveaways == old @giveaways + if answer.is_given_away_by(words) { 1 } else { 0 }
+  }
+
+  claim every other: List<u8> {
+    other == words or @finds_of(other) == (old self).finds_of(other)
+  }
+
+  claim @keeps_firsts(old self)
+
+  // A find that repeats a phrase or gives the answer away adds nothing to be stored.
+  claim if (old @phrases).has(words) or answer.is_given_away_by(words) {
+    @phrases.size == old @phrases.size
+  }
+
   if edit @phrases.get(words) is some(phrase) {
     phrase.finds += 1
   } else if answer.is_given_away_by(words) {
@@ -26,6 +59,17 @@ pub fn Digest.count(edit self, answer: Answer, words: [u8], found: Find) {
 
 // Takes in the digest of a later book.
 pub fn Digest.add(edit self, later: Digest) {
+  claim @giveaways == old @giveaways + later.giveaways
+  claim every words: List<u8> {
+    @finds_of(words) == (old self).finds_of(words) + later.finds_of(words)
+  }
+
+  claim every words: List<u8> {
+    @phrases.has(words) == ((old @phrases).has(words) or later.phrases.has(words))
+  }
+
+  claim @keeps_firsts(old self)
+
   @giveaways += later.giveaways
   for words, phrase in later.phrases {
     if edit @phrases.get(words) is some(earlier) {

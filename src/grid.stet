@@ -87,7 +87,17 @@ fn search_book(book: Book, chosen: Encoding?, answers: [Answer]) -> (List<Digest
   end_hunts(hunts, ending)
 }
 
+spec fn are_on_track(hunts: [Hunt]) -> Bool {
+  every hunt in hunts { hunt.search.is_on_track() }
+}
+
+spec fn are_complete(hunts: [Hunt]) -> Bool {
+  every hunt in hunts { hunt.search.is_complete() }
+}
+
 fn start_hunts(answers: [Answer], label: Str) -> List<Hunt> {
+  claim are_on_track(result)
+
   var hunts = SpareHunts.take_one() else answers.map(answer => {
     Hunt { search: Search.new(answer.packing, ""), counter: Counter { answer } }
   })
@@ -114,29 +124,45 @@ fn end_hunts(take hunts: List<Hunt>, take ending: Ending) -> (List<Digest>, Summ
 }
 
 fn search_stream(book: Book, chosen: Encoding?, edit hunts: [Hunt]) -> Ending {
+  proved require are_on_track(hunts)
+  claim if succeeds { are_complete(hunts) }
+
   known = book.read(chosen, text => add(text, edit hunts))
   finish(known, edit hunts)
 }
 
+// The file is read straight into the first search's buffer, so that one answer takes no longer than
+// it does in a plain search. Any others are given a copy.
 fn search_file(take file: OrdinaryFile, edit hunts: [Hunt]) -> Ending {
-  while file.has_more() { read_more(edit file, edit hunts[0], edit hunts[1..]) }
+  proved require are_on_track(hunts)
+  claim if succeeds { are_complete(hunts) }
+
+  has_others = hunts.size > 1
+  var text = List<u8>()
+  while file.has_more() {
+    invariant are_on_track(hunts)
+
+    text.clear()
+    edit first = hunts[0]
+    first.search.read_from(
+      (edit room) => {
+        size = file.read_text_into(edit room)
+        if has_others { text.extend(room[..size]) }
+        size
+      },
+      found => first.counter.count(found),
+    )
+
+    add(text, edit hunts[1..])
+  }
+
   finish(file.encoding, edit hunts)
 }
 
-// The file is read straight into the first search's buffer, so that one answer takes no longer than
-// it does in a plain search.
-fn read_more(edit file: OrdinaryFile, edit first: Hunt, edit others: [Hunt]) {
-  first.search.read_from(
-    (edit room) => {
-      size = file.read_text_into(edit room)
-      add(room[..size], edit others)
-      size
-    },
-    found => first.counter.count(found),
-  )
-}
-
 fn add(text: [u8], edit hunts: [Hunt]) {
+  proved require are_on_track(hunts)
+  claim are_on_track(hunts)
+
   for edit hunt in hunts {
     for piece in text.chunks(piece_bytes) {
       hunt.search.add(piece, found => hunt.counter.count(found))
@@ -145,6 +171,9 @@ fn add(text: [u8], edit hunts: [Hunt]) {
 }
 
 fn finish(known: Encoding?, edit hunts: [Hunt]) -> Ending {
+  proved require are_on_track(hunts)
+  claim are_complete(hunts)
+
   for edit hunt in hunts { hunt.search.finish(found => hunt.counter.count(found)) }
   shelf.ending_of(hunts[0].search, known)
 }

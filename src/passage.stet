@@ -102,6 +102,7 @@ pub fn Passage.read_from<E>(edit self, read: fn(edit [u8]) -> Size fails E) {
 
   @buffer.grow_to(@filled + read_bytes, 0)
   size = fill(edit @buffer[@filled..@filled + read_bytes], read)
+  if size > read_bytes { panic("a read fills no more than its room") }
   @take_more(size)
 }
 

@@ -4,6 +4,7 @@ import io
 import printf
 import system { Stdin }
 import ./encoding { Encoding, max_growth }
+import ./passage { read_bytes }
 import ./prose
 
 pub type Book =
@@ -138,6 +139,7 @@ pub type OrdinaryFile {
   size: Size,
   at: Size,
   pub readonly encoding: Encoding? = none,
+  problem: Unreadable? = none,  // This waits until the text before it has been searched.
 }
 
 // Returns none for any other book, which is left for `read` to read or to explain. That includes a
@@ -168,7 +170,25 @@ pub fn OrdinaryFile.has_more(self) -> Bool { @at < @size }
 const converted_bytes = 16 << 10
 
 // Puts the file's next text at the start of the room, and returns how much of it that fills.
+// Each read is the same size, so a file that fails has been read equally far whatever the room.
 pub fn OrdinaryFile.read_text_into(edit self, edit room: [u8]) -> Size {
+  require room.size >= read_bytes
+
+  if @problem is some(problem) { fail problem }
+  var filled: Size = 0
+  while @has_more() and room.size - filled >= read_bytes {
+    size = @read_text_once(edit room[filled..filled + read_bytes]) catch problem {
+      @problem = problem
+      break
+    }
+
+    filled += size
+  }
+
+  filled
+}
+
+fn OrdinaryFile.read_text_once(edit self, edit room: [u8]) -> Size {
   require room.size >= max_growth
 
   if @encoding != :windows_1252 { return @read_into(edit room) }

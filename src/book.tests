@@ -72,3 +72,19 @@ test "a file is read up to the size that it had, and one that shrinks isn't take
     is_not_text: false,
   }
 }
+
+test "a file that fails has been read equally far, whatever the room"
+    with Fs, Disk, FileInfo, FileControl = FakeDisk.new() {
+  io.save("book", "a".repeat(3 * read_bytes + 100))
+  encoding = each(Encoding.utf8, Encoding.windows_1252)
+  var file = OrdinaryFile { file: io.open("book"), size: 9 * read_bytes, at: 0, encoding }
+  var room = List.filled(each(1, 2, 3, 5) * read_bytes + each(0, 50), u8(0)), total = 0
+  problem: Unreadable? = {
+    while file.has_more() { total += file.read_text_into(edit room) }
+    none
+  } catch e {
+    e
+  }
+
+  expect problem == shrunk() and total == 3 * read_bytes
+}

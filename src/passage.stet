@@ -18,9 +18,8 @@ pub const max_piece_chars = 24
 // gap, so this is what keeps the memory steady.
 const max_gap_bytes = 128
 
-// This makes few system calls, and leaves the text and its survey in the processor's cache. It's
-// the same however much is kept, so a file that fails has been read equally far for any answer.
-const read_bytes = 1 << 16
+// This makes few system calls, and leaves the text and its survey in the processor's cache.
+pub const read_bytes = 1 << 16
 
 pub type Passage {
   pub readonly interest: Interest,
@@ -100,9 +99,9 @@ pub fn Passage.read_from<E>(edit self, read: fn(edit [u8]) -> Size fails E) {
   claim if succeeds { @is_open() and @has_grown_from(old self) }
   claim if succeeds { has_read((old self).book(), @book()) }
 
-  @buffer.grow_to(@filled + read_bytes, 0)
-  size = fill(edit @buffer[@filled..@filled + read_bytes], read)
-  if size > read_bytes { panic("a read fills no more than its room") }
+  // What's kept is surveyed again each time, so the room grows with it.
+  @buffer.grow_to(2 * @filled + read_bytes, 0)
+  size = fill(edit @buffer[@filled..], read)
   @take_more(size)
 }
 

@@ -14,9 +14,6 @@ import ./search { Search }
 import ./shelf { Ending, Spares, Summary, Tally }
 import ./words
 
-// A search is given this much at a time, which keeps each answer's buffers small.
-const piece_bytes = 16 << 10
-
 // There's a digest for each answer, in order. The tally leaves out the giveaways.
 pub data Results { digests: List<Digest>, tally: Tally = Tally {} }
 
@@ -131,29 +128,31 @@ fn search_stream(book: Book, chosen: Encoding?, edit hunts: [Hunt]) -> Ending {
   finish(known, edit hunts)
 }
 
-// The file is read straight into the first search's buffer, so that one answer takes no longer than
-// it does in a plain search. Any others are given a copy.
+// The file is read straight into the buffer of the search that wants the most at a time, so that
+// one answer takes no longer than it does in a plain search. Any others are given a copy.
 fn search_file(take file: OrdinaryFile, edit hunts: [Hunt]) -> Ending {
   proved require are_on_track(hunts)
   claim if succeeds { are_complete(hunts) }
 
+  lead = hunts.find_max_by(hunt => hunt.piece_bytes()) else panic("there's always an answer")
   has_others = hunts.size > 1
   var text = List<u8>()
   while file.has_more() {
     invariant are_on_track(hunts)
 
     text.clear()
-    edit first = hunts[0]
-    first.search.read_from(
+    edit leader = hunts[lead]
+    leader.search.read_from(
       (edit room) => {
         size = file.read_text_into(edit room)
         if has_others { text.extend(room[..size]) }
         size
       },
-      found => first.counter.count(found),
+      found => leader.counter.count(found),
     )
 
-    add(text, edit hunts[1..])
+    add(text, edit hunts[..lead])
+    add(text, edit hunts[lead + 1..])
   }
 
   finish(file.encoding, edit hunts)
@@ -164,11 +163,15 @@ fn add(text: [u8], edit hunts: [Hunt]) {
   claim are_on_track(hunts)
 
   for edit hunt in hunts {
-    for piece in text.chunks(piece_bytes) {
+    for piece in text.chunks(hunt.piece_bytes()) {
       hunt.search.add(piece, found => hunt.counter.count(found))
     }
   }
 }
+
+// A search is given this much at a time, which keeps each answer's buffers small. A very long
+// answer gets more, since what it keeps is surveyed again with each piece.
+fn Hunt.piece_bytes(self) -> Int { max(16 << 10, 256 * @counter.answer.packing.answer.size) }
 
 fn finish(known: Encoding?, edit hunts: [Hunt]) -> Ending {
   proved require are_on_track(hunts)

@@ -5,6 +5,7 @@ A find's words are read from the book, at the place that its line gives. The boo
 few letters, so they have many phrases, giveaways and ties, and most take several reads.
 """
 import collections
+import itertools
 import os
 import pathlib
 import random
@@ -102,3 +103,13 @@ for names in [["long"], ["-"], ["long", "tiny", "empty", "-", "short", "long", *
         pathlib.Path("list").write_bytes("\n".join(typed for typed, _ in answers).encode())
         run = ferret(["--answers", "list", *names], cores)
         assert run == expected_run([expected[answer] for answer in answers]), (cores, answers, names)
+
+# A very long answer changes how much is read at a time, wherever it is in the list.
+LONG = "ab" * 50_000
+pathlib.Path("wide").write_text(f"tea {'ba' * 50_000} eta, ate z " * 9)
+alone = {typed: ferret(["--digest", typed, "wide", "long"])[1] for typed in ["eat", LONG, "tea"]}
+assert alone[LONG].startswith(f"{LONG.upper()}: 1 phrase, 0 giveaways\n  9 wide:1:5: tea [baba")
+for answers in itertools.permutations(alone):
+    pathlib.Path("list").write_text("\n".join(answers))
+    output = ferret(["--answers", "list", "wide", "long"])[1]
+    assert output == "\n".join(alone[typed] for typed in answers), list(map(len, answers))

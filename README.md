@@ -16,6 +16,26 @@ It can also make up its own prose:
     ./ferret astronomer --invent 100M     # searches a hundred million letters of it
     ./ferret --invent 2000 --seed 7       # with no answer, prints it
 
+## Digests
+`--digest` counts an answer's finds by phrase, and shows each phrase's first find, commonest first:
+
+    $ printf 'I saw it once.\n' > a.txt
+    $ printf 'Once; it was not ice. Once it was.\n' > b.txt
+    $ ./ferret --digest notice a.txt b.txt
+    NOTICE: 2 phrases, 1 giveaway
+      2 b.txt:1:1: [Once; it] was not ice. Once it was.
+      1 a.txt:1:7: I saw [it once].
+    3 finds in 34 letters
+
+Finds are the same phrase if they have the same words in the same order, whatever their case, accents and punctuation. A giveaway has the answer's letters in their own order, as "not ice" does, or its words in any order. Giveaways are counted but not listed, and the closing line and the exit code leave them out.
+
+`--answers` gives a digest for each answer in a file, and reads the books once for all of them:
+
+    $ printf 'dormitory (9)\nin order (2,5)\n' > grid.txt
+    $ ./ferret --answers grid.txt novels/*.txt
+
+The list has one answer a line. Blank lines are ignored, and so is an enumeration at the end of a line. If any answer is refused, it's reported with its line's number, and nothing is searched.
+
 ## Encodings and formats
 Books are read as UTF-8, and any bytes that aren't UTF-8 as Windows-1252. That can misread a book in Windows-1252, where an accented letter and the punctuation after it, as in “CAFÉ”, can pass for one character of UTF-8. So you can say what all the books of a run are written in:
 
@@ -45,15 +65,17 @@ Each read of a book goes through these steps:
 
 src/shelf.stet searches several files at once, and prints their finds in the order that they were named. A book with more than 256 KB of finds to print is searched in its turn instead, on one core. However many finds there are, a core takes under 2 MB of memory for its searches and the finds that it holds. Each book that's named takes about half a kilobyte.
 
+src/grid.stet does the same for digests, and gives each read to a search for every answer. Thirty answers take about 3 seconds and 16 MB on the shelf of a billion letters, which is under half the time of their separate runs. Each answer takes about 80 KB on each core, as well as the room for its different phrases.
+
 ## The packing
 A window as long as the answer slides along the letters, with its counts side by side in one 64-bit integer, so a step is one addition, one subtraction and a comparison. Each letter's field is only as wide as the answer's own count of it needs. Counts do overflow, but a carry trades several letters for one, so a window that has overflowed is too short of letters to reach the answer's total. src/packing.stet has the details.
 
 An answer is refused if its fields need more than 64 bits, if it has no letters, or if it has a digit or a letter that can't be spelled in A to Z.
 
 ## What's proved
-**A search reports every find in the bytes that it's given, once each and in order, and nothing else.** Each line that it reports starts with the book's name and the line and column of the find's first letter. That holds for any bytes, UTF-8 or not, and any answer that's accepted, wherever the reads fall and however long the gaps are. It covers the survey, the sieve, the window, the edges of words, and all that's carried from one read to the next.
+**A search reports every find in the bytes that it's given, once each and in order, and nothing else.** It reports each with the book's name and the line and column of its first letter, and a find's line starts with those. That holds for any bytes, UTF-8 or not, and any answer that's accepted, wherever the reads fall and however long the gaps are. It covers the survey, the sieve, the window, the edges of words, and all that's carried from one read to the next.
 
-src/reading.stet is the short definition that this is proved against. It reads a whole book a character at a time, and says that a find is a run of whole words whose letters are a rearrangement of the answer. The claim is on `Search.finish`, and the lemmas are in src/proofs.
+src/reading.stet is the short definition that this is proved against. It reads a whole book a character at a time, and says that a find is a run of whole words whose letters are a rearrangement of the answer. The claims are on `Search.finish` and `Find.describe`, and the lemmas are in src/proofs.
 
 Also:
 - The window reports exactly the stretches of a row that are rearrangements of the answer. So no overflow creates or hides a match, even one out of the top bit.
@@ -62,12 +84,15 @@ Also:
 - A read of an ordinary file gives its next bytes, as many as fit, and the file is only taken to have ended after its last byte. That's if the read succeeds and nothing changes the file meanwhile. The search takes in just the text that's put in its buffer.
 - Converting from Windows-1252 gives the UTF-8 of one character for each byte, in order, whatever is next to it. Which character that is, and which books are converted, are only tested.
 - Once a book has been counted as unreadable, the exit code that's chosen is 2. Counting it is only tested.
+- A find that's given to a digest is counted exactly once, under its own words or as a giveaway. No other phrase's count changes, and every phrase keeps its first find. A giveaway or a repeat adds no phrase. Spelling a find's words, and which words give an answer away, are only tested.
+- Adding a later book's digest adds up the giveaways and each phrase's finds, and keeps the earlier first finds.
+- With a list, every answer's search reports just the finds in the bytes that it's given, as a plain search does. Giving each the whole book, and passing its finds to the right digest, are only tested.
 
 Where the proofs stop:
 - The definition and the search share src/alphabet.stet, which decodes a character and says whether it's a letter, and which. For ASCII, which characters are letters and what they spell is proved. The rest of it is only tested, including which characters are apostrophes.
 - "Any bytes" means that the search reads them as the definition does, which may not be how the book was written. "Encodings and formats" above says when a book in Windows-1252 is misread.
 - They're about a search that runs to its end. Outside src/packing.stet, nothing proves that it can't panic or hang.
-- They end at `Search.report_find`, which notes each line for the proof as it hands it over to be printed. They say nothing of the printing, or of the quote that follows a line's place.
+- The search's proofs end at `Search.report_find`, which notes each find for the proof as it hands it over to be printed or counted. They say nothing of the printing, or of the quote that follows a line's place.
 
 ## What's checked as it runs
 That a ligature spells at least two letters, that no character spells more than two for each of its bytes, and that the text in hand is under 4 GB. The proofs rely on those, and the program would panic if one failed. A test tries the first two on every character.
@@ -81,6 +106,9 @@ That a ligature spells at least two letters, that no character spells more than 
 - That a PDF, an RTF or a book that shrinks is reported, with the right reason.
 - That the file which the output is going to isn't searched, by any name.
 - That memory stays small and steady, in either encoding. test/memory.py reads the built program's peak on long gaps, words and lines, on a long shelf, with millions of finds behind a slow book, and on drawn shelves of 2,000 books with sixteen cores.
+- Reading a list, and sorting and printing the digests. test/digests.py works out digests from the lines of plain searches, and compares the built program's, for answers alone and in shuffled lists, from files and pipes, on 1 to 16 cores.
+- That a digest counts just what a plain search prints of a book that fails partway.
+- That a digest's memory doesn't grow with repeated finds, giveaways or the length of the books, in test/digest_memory.py. That a list takes no longer than its separate runs was only timed by hand.
 - The messages, the other exit codes and the made-up prose.
 
 NOTES.md has the smaller rules about words, accents and encodings.

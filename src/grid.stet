@@ -138,6 +138,7 @@ fn search_file(take file: OrdinaryFile, edit hunts: [Hunt]) -> Ending {
   has_others = hunts.size > 1
   var text = List<u8>()
   while file.has_more() {
+    // Each search has reported every find, but for those that are waiting for more of the book.
     invariant are_on_track(hunts)
 
     text.clear()

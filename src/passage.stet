@@ -474,7 +474,6 @@ fn squeezed(gap: [u8]) -> Text {
     role = alphabet.role(char)
     is_shown = not tidier.is_cut_short() and tidier.show(char, role) is not none
     proof reading.gap_grows(kept.bytes, char)
-    proof reading.seals(kept.bytes, char)
     prove role == reading.role_of(char)
     if at == 0 or is_shown or (not parts_words and role is not :invisible) { kept.push_char(char) }
     if role is :apostrophe { apostrophes += 1 }

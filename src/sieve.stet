@@ -197,16 +197,12 @@ fn Sieve.gather(edit self, text: [u8], survey: Survey, done: Size, limit: Size) 
   spec var row = Row {}
   spec var from = 0
   for i in 0..@busy_blocks.size {
-    invariant spells(@row, @offsets, text, row.ranks) and row.gathered == gathered
     invariant row.is_on_track(text, answer, done, limit, from)
     invariant from == if i == 0 { 0 } else { 64 * busy[i - 1] + 64 }
 
     block = @busy_blocks[i]
     var ends = @ends.words[block + 1]
-    proof {
-      bits.clear_between_busy(marked, busy, i)
-      passes_clear(row, marked, text, answer, done, limit, from, 64 * block)
-    }
+    proof { bits.clear_between_busy(marked, busy, i) }
 
     spec from = 64 * block
     while ends != 0 {

@@ -272,7 +272,6 @@ fn Survey.look_up_odd(edit self, text: [u8], interest: Interest) {
   proof reading.text_ends_between_chars(text)
   for i in 0..@odd_blocks.size {
     invariant @odd_blocks == busy and @odd == odd_bits and @is_settled_to(text, interest, done)
-    invariant reading.is_between_chars(text, done) and odd_bits.is_clear(done, min(from, text.size))
     invariant from == if i == 0 { 0 } else { 64 * busy[i - 1] + 64 }
 
     block = @odd_blocks[i]

@@ -114,15 +114,10 @@ proof fn rare_letter_carries(spoiled: u64, rare: u64, start: Int, end: Int) {
   require start == 0 or has_bit_in(rare, start, end)
   claim has_bit(after_rare(spoiled, rare), end)
 
-  prove every k in 0..64 {
-    has_bit((rare | 1) & ~spoiled, k) == ((k == 0 or has_bit(rare, k)) and not has_bit(spoiled, k))
-  }
-
   prove every k in start..end {
     if k == 0 or has_bit(rare, k) { has_bit(after_rare(spoiled, rare), end) }
   } by {
     carries(~spoiled, (rare | 1) & ~spoiled, k, end)
-    adds_one_bit(~spoiled, (rare | 1) & ~spoiled, end)
   }
 }
 

@@ -216,9 +216,6 @@ proof fn trace_extends(states: [Reading], text: [u8], marks: [Mark], bytes: [u8]
   claim goes_on_from(text + bytes, text)
 
   reading.joined_reads_alike(text, bytes)
-  prove every at in 0..text.size + bytes.size {
-    follows(longer[at], longer[at + 1], text + bytes, marks, at)
-  }
 }
 
 proof fn takes_in(was: Passage, now: Passage) {
@@ -336,8 +333,6 @@ proof fn keeps_suffix(was: Passage, now: Passage, first: Size, held: Size) {
   spec later = now.history.states
   prove now.bytes() == now.taken()[..now.size] and now.bytes() == text[first..text.size]
   reading.part_reads_alike(text, first, text.size)
-  reading.text_ends_between_chars(now.bytes())
-  marks_are_sorted(states, text, was.marks)
   states_agree(states, text, was.marks, first)
   states_agree(states, text, was.marks, held)
   prove every at in 0..now.size {
@@ -399,7 +394,7 @@ proof fn finds_word(survey: Survey, text: [u8], start: Size, end: Size) {
   claim is_word(text, start, end)
 
   bits_at(survey, text, end)
-  prove every at in start..end { is_letter(text, at) } by { bits_at(survey, text, at) }
+  prove every at in start..end { is_letter(text, at) }
   reading.edge_of_letters(text, end)
 }
 
@@ -554,9 +549,6 @@ proof fn keeps_word(
   prove reading.chars_of(piece)[..piece.size] == reading.chars_of(piece)
 
   reading.joined_reads_alike(kept + word, piece)
-  if piece.size > 0 {
-    prove not is_letter(piece, piece.size - 1) and not is_letter(longer, longer.size - 1)
-  }
 
   prove after_gap[0].letters == states[0].letters
   if at <= held < next {

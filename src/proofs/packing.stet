@@ -61,6 +61,7 @@ proof fn one_step(
     leaving == weight(answer, letters[at])
   claim counts +% entering -% leaving == packed(answer, letters[at + 1..at + 1 + answer.size])
 
+  // The two windows share all but the letter that leaves and the one that enters.
   sum_slides(letters, at, at + answer.size, letter => weight(answer, letter))
 }
 
@@ -92,6 +93,8 @@ proof fn carries_cost_letters(
 
     // The field looks right, so whatever it has too much of was carried out of it.
     prove carry + extra(answer, window, letter) == (1 << width) * carry_out
+
+    // That carry cost letters, and the fields above can't win them back.
     one_field(1 << width, carry + extra(answer, window, letter), carry_out)
     carries_cost_letters(answer, window, letter + 1, carry_out, wraps)
   }
@@ -145,7 +148,6 @@ proof fn extras_are_the_difference(answer: [Letter], window: [Letter], from: Int
   if from < foreign {
     extras_are_the_difference(answer, window, from + 1)
     split_off_total(answer, window, from)
-    split_off_total(answer, answer, from)
     shift_of_sum(field_start(answer, from), bits_for(count(answer, from)))
   }
 }

@@ -52,10 +52,7 @@ proof fn parts_at_once(text: [u8], at: Size) {
   require is_between_chars(text, at)
   claim if at == 0 or is_parting[text[at - 1]] { is_parted(text, at) }
 
-  if at > 0 and is_parting[text[at - 1]] {
-    parting_bytes(text[at - 1])
-    reading.ascii_stands_alone(text, at - 1)
-  }
+  if at > 0 and is_parting[text[at - 1]] { parting_bytes(text[at - 1]) }
 }
 
 proof fn parting_bytes(byte: u8) {

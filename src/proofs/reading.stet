@@ -216,7 +216,6 @@ pub proof fn offset_is(text: [u8], i: Int, at: Int) {
   claim offset_of(text, i) == at, i < letters_of(text).size
 
   ranks_are_ordered(text, at + 1, offset_of(text, i))
-  ranks_are_ordered(text, at, offset_of(text, i) + 1)
 }
 
 // Whether the bytes `start..end` run from a letter through a letter, and spell an anagram.

@@ -1,11 +1,11 @@
 # Notes
 
 ## Open questions
-- A pipe with a zero byte in its first 4,096 is refused, but if it comes slowly, a plain search prints some finds before it sees that byte. A digest can't both count those and be the same wherever the reads fall. It counts nothing of a book that isn't plain text, as with a file. Should a plain search hold those finds back too?
+None.
 
 ## Rules that must always hold
 1. Every find is a run of whole words with exactly the answer's letters.
-2. No such run is missed or printed twice, even if it crosses a line break or falls between two reads.
+2. No such run is missed or printed twice, even if it crosses a line break or falls between two reads. The only ones left out are broken finds, with `--unbroken`.
 3. A count that overflows into its neighbour never creates or hides a find.
 4. An answer that the packing can't hold is refused, and never searched for in part.
 5. A find's place is where its first letter really is.
@@ -16,8 +16,10 @@
 10. The program's own output is never searched as a book.
 11. With `--encoding windows-1252`, a book in that encoding gives exactly the finds, places, quotes and count of letters that the same text gives in UTF-8.
 12. Whether a book is warned about or refused never depends on where the reads fall, whether it's piped, or how many cores there are.
-13. Every find that a plain search for an answer prints is counted exactly once in its digest, under its phrase or as a giveaway, and nothing else is.
+13. Every find that a plain search for an answer prints is counted exactly once in its digest, under its phrase or as a giveaway, and nothing else is. That holds with `--unbroken` on both, too. The one exception is a pipe that's refused as not plain text: a plain search may have printed some of its finds by then, and a digest counts none of them.
 14. An answer's digest never depends on the other answers, where the reads fall, or how many cores there are.
+15. With `--unbroken`, a search prints exactly the lines that it prints without it, in the same order, less those of broken finds.
+16. `--unbroken` costs a search that doesn't use it nothing in speed.
 
 ## Other rules
 - An apostrophe between two letters doesn't split a word, so "don't" never offers "don" or "t". A hyphen does split one, so "ill-lit" offers "ill", "lit" and both. Only ', ’ and ʼ are apostrophes, so "M‘Gregor" offers "Gregor" and "don´t" offers "don", while the ʻ in "Hawaiʻi" is a letter of another alphabet.
@@ -25,7 +27,10 @@
 - The answer itself is a find, so "listen" in a book is one for LISTEN. A digest counts it as a giveaway.
 - The window decides every find, but may skip the words that can't be in one.
 - HTML is searched with its markup, and a book that's overwritten during the search needn't be noticed.
-- Finds may overlap, and are printed in the order that they start. A phrase may cross a sentence or a paragraph, but not from one book into the next.
+- Finds may overlap, and are printed in the order that they start. A phrase may cross a sentence or a paragraph, unless `--unbroken` is given, but never from one book into the next.
+- A find is broken if the book has a stop or a paragraph break between its first letter and its last. The stops are `.` `!` `?` `;` `:` and `…`, and a paragraph break is two or more line feeds between one word and the next, whatever else is there. Stops in the answer are ignored.
+- It's the book that breaks a find, and not its quote. A stop counts even in the part of a long gap that isn't shown, and the "…" that cuts a gap short doesn't. A byte that's read as Windows-1252's `…` is a stop. Look-alikes such as `。` and `‼` aren't, and carriage returns, form feeds and U+2029 aren't line feeds.
+- With `--unbroken`, a broken find doesn't count for the closing line or the exit code, or in a digest, even as a giveaway. A phrase is shown, and its ties are settled, by its first unbroken find. The count of letters, and made-up prose that's printed, are the same as without it.
 - A word that's hyphenated at the end of a line counts as two words. A soft hyphen or another invisible character doesn't split a word.
 - Æ, œ, þ, ß and ligatures such as ﬁ count as the letters that spell them (ae, oe, th, ss, fi). Ø, ł, ð, đ, ħ and ı count as o, l, d, d, h and i.
 - The replacement character (U+FFFD) may stand for a lost letter, so it spoils a phrase as a digit does.

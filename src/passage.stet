@@ -4,6 +4,7 @@ part proofs/passage, proofs/history
 
 import ./alphabet { Role }
 import ./bits
+import ./pause { Pause }
 import ./place { Place }
 import ./reading {
   BookLetter, Reading, Spot, char_start, is_firm, spot_of, is_between_chars, is_gap, joint_in_gap,
@@ -23,6 +24,7 @@ pub const read_bytes = 1 << 16
 
 pub type Passage {
   pub readonly interest: Interest,
+  pub readonly minds_breaks: Bool,  // Whether it can be asked if a phrase is broken.
   pub readonly survey: Survey,
   buffer: List<u8> = [],
   pub readonly size: Size = 0,  // How much of the buffer is text.
@@ -32,8 +34,8 @@ pub type Passage {
   has_stray_byte: Bool = false,
   has_multibyte_char: Bool = false,
 
-  // Places are counted on from these. Text that may have been squeezed can't be counted, so each of
-  // its words has a mark, and so does its end.
+  // Places and pauses are worked out from these. Text that may have been squeezed can't be trusted
+  // for either, so each of its words has a mark, and so does its end.
   marks: List<Mark> = [Mark {}],
   last_asked: Mark = Mark {},
   history: ProofOnly<History> = proof_only(History {}),
@@ -51,13 +53,13 @@ pub spec fn Passage.forgotten(self) -> Int { @history.state(0).letters.size }
 // Where in the book an offset in the text is.
 pub spec fn Passage.spot_at(self, offset: Int) -> Spot { @history.state(offset).spot }
 
-// An offset in the text, and its place in the book.
-type Mark { offset: Size = 0, place: Place = Place {} }
+// An offset in the text, its place in the book, and the book's pause there if breaks are minded.
+type Mark { offset: Size = 0, place: Place = Place {}, pause: Pause = :slight }
 
-pub fn Passage.new(interest: Interest) -> Passage {
-  claim result.is_at_start(), result.interest == interest
+pub fn Passage.new(interest: Interest, minds_breaks: Bool = false) -> Passage {
+  claim result.is_at_start(), result.interest == interest, result.minds_breaks == minds_breaks
 
-  passage = Passage { interest, survey: Survey.new() }
+  passage = Passage { interest, minds_breaks, survey: Survey.new() }
   proof history_starts(passage)
   passage
 }
@@ -339,13 +341,7 @@ pub fn Passage.place(edit self, offset: Size) -> Place {
   claim @is_like(old self)
 
   proof marks_are_sorted(@history.states, @bytes(), @marks)
-  last_mark = @marks[@marks.size - 1]
-  mark = if last_mark.offset <= offset {
-    last_mark
-  } else {
-    @marks[@marks.partition_point(each => each.offset <= offset) - 1]
-  }
-
+  mark = @last_mark_by(offset)
   from = if mark.offset < @last_asked.offset <= offset { @last_asked } else { mark }
   lines = @survey.breaks.count(from.offset, offset)
   (start, column) = if lines == 0 {
@@ -364,6 +360,44 @@ pub fn Passage.place(edit self, offset: Size) -> Place {
   @last_asked.place
 }
 
+inline fn Passage.last_mark_by(self, offset: Size) -> Mark {
+  last = @marks[@marks.size - 1]
+  if last.offset <= offset { return last }
+  @marks[@marks.partition_point(each => each.offset <= offset) - 1]
+}
+
+// Whether the book has a stop or a paragraph break in the phrase `start..end`, which runs from a
+// letter through a letter.
+pub fn Passage.is_broken(self, start: Size, end: Size) -> Bool {
+  require @minds_breaks
+
+  var gap = @survey.letters.next_clear(start)
+  while gap < end {
+    next = @next_letter(gap)
+    if @pause_at(next) is :broken { return true }
+    gap = @survey.letters.next_clear(next)
+  }
+
+  false
+}
+
+// What the book has between this offset and the letter before it.
+fn Passage.pause_at(self, offset: Size) -> Pause {
+  mark = @last_mark_by(offset)
+  start = @survey.letters.after_last_set(mark.offset, offset)
+  var pause: Pause = if start == mark.offset { mark.pause } else { :slight }
+  for at in start..offset {
+    if not @survey.trailing.has(at) { pause = pause.after(alphabet.char_at(@text(), at).0) }
+  }
+
+  pause
+}
+
+// The mark for the offset `at`, once the text there has been moved to `offset`.
+fn Passage.moved_mark(edit self, at: Size, offset: Size) -> Mark {
+  Mark { offset, place: @place(at), pause: if @minds_breaks { @pause_at(at) } else { :slight } }
+}
+
 // Forgets the text before the letter at `first`, and returns what becomes of the later letter's
 // offset `held`. The passage can't be asked anything more until it's added to or finished.
 pub fn Passage.keep_from(edit self, first: Size, held: Size) -> Size {
@@ -374,9 +408,9 @@ pub fn Passage.keep_from(edit self, first: Size, held: Size) -> Size {
     return @squeeze_from(first, held)
   }
 
-  place = @place(first)
+  mark = @moved_mark(first, 0)
   @marks.truncate(1)
-  @marks[0] = Mark { place }
+  @marks[0] = mark
   @last_asked = Mark {}
   @buffer.copy_items(first, 0, @filled - first)
   (@size, @filled) = (@size - first, @filled - first)
@@ -404,7 +438,7 @@ fn Passage.squeeze_from(edit self, first: Size, held: Size) -> Size {
     next = @next_letter(gap)
     proof finds_gap(@bytes(), gap, next)
     spec (earlier, earlier_marks, earlier_held) = (kept, marks, new_held)
-    marks.push(Mark { offset: kept.size, place: @place(at) })
+    marks.push(@moved_mark(at, kept.size))
     if at <= held < gap { new_held = kept.size + (held - at) }
     kept.extend(@buffer[at..gap])
     spec var piece = was.bytes()[gap..next]
@@ -436,7 +470,7 @@ fn Passage.squeeze_from(edit self, first: Size, held: Size) -> Size {
   }
 
   spec earlier_marks = marks
-  marks.push(Mark { offset: kept.size, place: @place(@size) })
+  marks.push(@moved_mark(@size, kept.size))
   @marks = marks
   @last_asked = Mark {}
   @history = proof_only(History { ..@history, states: jumped(states, was.history.state(@size)) })

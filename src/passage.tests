@@ -45,3 +45,58 @@ test "a read's last bytes are held back just where std would trim them" {
     }
   }
 }
+
+// Whether the gap breaks a phrase of two letters. That can't depend on where the reads fall.
+fn is_break(gap: [u8]) -> Bool {
+  book = concat([".\n\nx", gap, "y.\n\n"])
+  verdicts = [1, 7, 150, book.size].map(size => {
+    var passage = Passage.new(Interest.new([0]), minds_breaks: true)
+    for piece in book.chunks(size) {
+      passage.add(piece)
+      first = passage.next_letter(0)
+      _ = passage.keep_from(first, first)
+    }
+
+    passage.finish()
+    passage.is_broken(0, passage.survey.letters.after_last_set(0, passage.size))
+  })
+
+  expect verdicts.all(verdict => verdict == verdicts[0])
+  verdicts[0]
+}
+
+test "only the six stops break a phrase by themselves" {
+  for char in ".!?;:…".chars { expect is_break("{char}") }
+  for char in " \n\r,-—'’\"“()[]*&¡¿·․‥‼。．\u{37e}\u{85}¦⅋".chars { expect not is_break("{char}") }
+
+  // In Windows-1252 this byte is "…", but it also ends "Å" in UTF-8.
+  expect is_break([0x85]) and not is_break("Å")
+}
+
+test is_break {
+  ""                 => false
+  "\n\n"             => true
+  "\r\n\r\n"         => true
+  "\n * * * \n"      => true
+  "\r\n  "           => false
+  "\r\r\u{c}"        => false
+  "\u{2029}\u{2028}" => false
+  "\nz\n"            => false
+  " z. z "           => true
+}
+
+test "a break counts wherever it is in a gap that's squeezed" {
+  long = each(" ", "-", "—", "\u{ad}", "\u{202e}").repeat(200)
+  for (first, second, is_broken) in [
+    ("", "", false),
+    ("\n", "", false),
+    ("", "\n", false),
+    (".", "", true),
+    ("", "…", true),
+    ("\n", "\n", true),
+    ("\n\n", "", true),
+  ] {
+    expect is_break("{first}{long}{second}") == is_broken
+    expect is_break("{long}{first}{long}{second}{long}") == is_broken
+  }
+}

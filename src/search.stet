@@ -48,15 +48,15 @@ spec fn are_reports_of(reports: [(Text, Place)], label: Str, finds: [Spot]) -> B
     and every i, spot in finds { reports[i].0 == label and spot_of(reports[i].1) == spot }
 }
 
-// The label names the book in each find.
-pub fn Search.new(packing: Packing, label: Str) -> Search {
+// The label names the book in each find. With `unbroken`, broken finds are left out.
+pub fn Search.new(packing: Packing, label: Str, unbroken: Bool = false) -> Search {
   claim result.is_on_track(), result.book().size == 0
   claim result.answer() == packing.answer, result.label == label
 
   search = Search {
     label,
     answer_size: packing.answer.size,
-    passage: Passage.new(Interest.new(packing.answer)),
+    passage: Passage.new(Interest.new(packing.answer), minds_breaks: unbroken),
     sieve: Sieve.new(packing),
   }
 
@@ -154,7 +154,8 @@ fn Search.search_up_to<E>(edit self, limit: Size, report: fn(Find) fails E) {
     proof skips_to(was, spans, i, limit)
     proof decides(was, spans, i, limit, next)
     spec earlier = self
-    if @passage.is_boundary(span.start) and @passage.is_boundary(next) {
+    is_whole = @passage.is_boundary(span.start) and @passage.is_boundary(next)
+    if is_whole and not (@passage.minds_breaks and @passage.is_broken(span.start, span.end)) {
       @report_find(span, report)
       proof reports_one_more(
         earlier,

@@ -4,26 +4,36 @@ import ./plain/search as plain
 import ./prose
 
 // Searches the book in reads of the given sizes, which repeat. After each read, the search has to
-// have printed and counted just what the plain version has, whose finds are returned.
+// have printed and counted just what the plain version has, whose finds are returned. A search for
+// unbroken finds has to have printed just those that the plain version doesn't call broken.
 fn finds_in_reads(book: [u8], answer: Str, sizes: [Int]) -> List<plain.Find> {
   packing = Packing.new(alphabet.letters_of(answer))
   var search = Search.new(packing, "book"), lines = List<Text>()
+  var unbroken = Search.new(packing, "book", unbroken: true), unbroken_lines = List<Text>()
   var model = plain.Search.new(packing), finds = List<plain.Find>()
   var at = 0, turn = 0
   while at < book.size {
     end = min(at + sizes[turn % sizes.size], book.size)
     search.add(book[at..end], found => lines.push(line_of(found)))
+    unbroken.add(book[at..end], found => unbroken_lines.push(line_of(found)))
     model.add(book[at..end], find => finds.push(find))
     expect (lines.size, search.letter_count) == (finds.size, model.letter_count())
+    expect unbroken_lines.size == finds.count(find => not find.is_broken)
     (at, turn) = (end, turn + 1)
   }
 
   search.finish(found => lines.push(line_of(found)))
+  unbroken.finish(found => unbroken_lines.push(line_of(found)))
   model.finish(find => finds.push(find))
   expect search.letter_count == model.letter_count()
-  expect lines
-    == finds.map(find => "book:{place_of(find)}: {find.before}[{find.phrase}]{find.after}\n")
+  expect lines == finds.map(line_for)
+  expect unbroken_lines == finds.filter(find => not find.is_broken).map(line_for)
+  expect (unbroken.find_count, unbroken.letter_count) == (unbroken_lines.size, search.letter_count)
   finds
+}
+
+fn line_for(find: plain.Find) -> Text {
+  "book:{place_of(find)}: {find.before}[{find.phrase}]{find.after}\n"
 }
 
 fn place_of(find: plain.Find) -> Text { "{find.place.line}:{find.place.column}" }
@@ -80,6 +90,28 @@ test "a cut at any byte changes nothing" {
   for size in 1..book.size { expect finds_in_reads(book, "a safe ce", [size]) == whole }
 }
 
+fn unbroken_phrases(book: Str, answer: Str) -> Text {
+  finds_in(book, answer).filter(find => not find.is_broken).map(find => find.phrase).join(" | ")
+}
+
+test unbroken_phrases {
+  "no. on, no", "noon"                    => "on, no"
+  "So.\n\nDirty room.\n\nSo", "dormitory" => "Dirty room"
+  "a\nt\ne", "eat"                        => "a t e"
+  "at\n\ne", "eat"                        => ""
+  "t.æ tæ. æ;t", "eat"                    => "tæ"
+}
+
+test "it's the book that breaks a find and not the quote, wherever a long gap is cut" {
+  filler = each("-", " ")
+  (first, second, is_broken) = each(("", "\n", false), ("", "…", true), ("\n", "\n", true))
+  gap = "{filler.repeat(140)}{first}{filler.repeat(140)}{second}{filler.repeat(140)}"
+  book = "So. Dirty{gap}room. {"And on it went. ".repeat(4)}"
+  for size in 1..book.size by 5 {
+    expect finds_in_reads(book, "dormitory", [size]).map(find => find.is_broken) == [is_broken]
+  }
+}
+
 // Generated books are made of these. There are few letters, so finds and overflows are common.
 table Token   | text: Str                        | spelled: Str {
   a           | "a"                              | "a"
@@ -91,6 +123,8 @@ table Token   | text: Str                        | spelled: Str {
   digit       | "7"                              | "7"
   space       | " "                              | " "
   comma       | ", "                             | " "
+  stop        | "."                              | " "
+  ellipsis    | "… "                             | " "
   newline     | "\n"                             | " "
   paragraph   | "\r\n\r\n"                       | " "
   dash        | "—"                              | " "
@@ -174,9 +208,9 @@ test "made-up prose gives the plain version's finds" {
 }
 
 // Each of these is treated in some way of its own, and the last few aren't UTF-8.
-const oddities: List<List<u8>> = "'’ʼ“—…\t\r\n\u{7f}\u{a0}\u{ad}\u{301}\u{2003}\u{200b}\u{2028}\u{202e}\u{10ff80}×éæﬃя7𐐀".char_list()
+const oddities: List<List<u8>> = "'’ʼ“—….?\t\r\n\u{7f}\u{a0}\u{ad}\u{301}\u{2003}\u{200b}\u{2028}\u{202e}\u{10ff80}×éæﬃя7𐐀".char_list()
     .map(char => copy "{char}".bytes)
-  + [[0x80], [0x92], [0x9c], [0xa0], [0xad], [0xd7], [0xe6], [0xe9], [0xe2, 0x80]]
+  + [[0x80], [0x85], [0x92], [0x9c], [0xa0], [0xad], [0xd7], [0xe6], [0xe9], [0xe2, 0x80]]
 
 test "odd characters, alone and in long runs, give the plain version's finds" (
   seed: u32,
@@ -225,6 +259,13 @@ test "a search that's used again remembers nothing of its last book" {
   search.restart("second")
   expect printed_by(edit search, "e, ate") == "second:1:4: e, [ate]\n"
   expect (search.find_count, search.letter_count) == (1, 4)
+}
+
+test "a search that's used again still leaves out broken finds, and only those" {
+  var search = Search.new(Packing.new(alphabet.letters_of("eat")), "first", unbroken: true)
+  _ = printed_by(edit search, "t.{"-".repeat(200)}")
+  search.restart("second")
+  expect printed_by(edit search, "e, at. E") == "second:1:1: [e, at]. E\n"
 }
 
 test "a phrase may have fewer bytes than letters, if its ligatures are in Windows-1252" {

@@ -13,7 +13,7 @@ import ../place { Place }
 const context_letters = 24
 
 // The three texts follow one another in the book. The place is that of the phrase's first letter.
-pub data Find { place: Place, before: Text, phrase: Text, after: Text }
+pub data Find { place: Place, before: Text, phrase: Text, after: Text, is_broken: Bool }
 
 pub type Search {
   packing: Packing,
@@ -21,6 +21,10 @@ pub type Search {
   next_start: Size = 0,      // The first letter of the passage that no window has started at.
   undecoded: List<u8> = [],  // The start of a character that the last read cut in two.
   forgotten: Int = 0,        // How many of the book's letters came before the passage.
+
+  // For each of the book's letters, whether there's a stop or a paragraph break just before it.
+  follows_break: List<Bool> = [],
+  gap: Text = "",  // All that the book has had since its last letter.
 }
 
 pub fn Search.new(packing: Packing) -> Search { Search { packing, passage: Passage.new() } }
@@ -52,6 +56,18 @@ fn Search.decode(edit self, size: Size) {
   alphabet.decode(@undecoded[..size], edit text)
   @undecoded.remove_range(0, size)
   @passage.add(text)
+
+  for char in text.chars {
+    if alphabet.role(char) is not :letter(_) | :ligature(_) { @gap.push_char(char) }
+    for _ in alphabet.letters_of("{char}") {
+      @follows_break.push(has_break(@gap))
+      @gap.clear()
+    }
+  }
+}
+
+fn has_break(gap: Str) -> Bool {
+  [".", "!", "?", ";", ":", "\u{2026}"].any(stop => gap.contains(stop)) or gap.count("\n") >= 2
 }
 
 // Tries each window that hasn't been tried, and that ends by the letter `limit`.
@@ -83,7 +99,8 @@ fn Search.find_at(edit self, start: Size, end: Size) -> Find {
   (words, last_gap) = cut_after_last_word(following)
   (closing, _) = last_gap.cut(' ')
   place = @passage.place(start)
-  Find { place, before: @passage.quote(first, start), phrase, after: "{words}{closing}" }
+  is_broken = @follows_break[@forgotten + start + 1..@forgotten + end].has(true)
+  Find { place, before: @passage.quote(first, start), phrase, after: "{words}{closing}", is_broken }
 }
 
 // Returns the text up to its last letter and any accents on that, and then the rest.

@@ -27,13 +27,13 @@ type Counter { answer: Answer, digest: Digest = Digest.new(), spelled: List<u8> 
 
 locked port SpareHunts = Spares<List<Hunt>> { take_one, put_back }
 
-pub fn search_all(books: [Book], chosen: Encoding?, answers: [Answer]) -> Results {
+pub fn search_all(books: [Book], chosen: Encoding?, answers: [Answer], unbroken: Bool) -> Results {
   require not answers.is_empty()
 
   with SpareHunts = Spares<List<Hunt>> {} {
     var results = Results { digests: answers.map(_ => Digest.new()) }
     if books is [only] {
-      take_turn(:to_search(only), chosen, answers, edit results)
+      take_turn(:to_search(only), chosen, answers, unbroken, edit results)
       return results
     }
 
@@ -42,15 +42,15 @@ pub fn search_all(books: [Book], chosen: Encoding?, answers: [Answer]) -> Result
       books,
       :in_order,
       results,
-      book => search_ahead(book, chosen, answers),
-      (edit so_far, take turn) => take_turn(turn, chosen, answers, edit so_far),
+      book => search_ahead(book, chosen, answers, unbroken),
+      (edit so_far, take turn) => take_turn(turn, chosen, answers, unbroken, edit so_far),
     )
   }
 }
 
-fn search_ahead(book: Book, chosen: Encoding?, answers: [Answer]) -> Turn {
+fn search_ahead(book: Book, chosen: Encoding?, answers: [Answer], unbroken: Bool) -> Turn {
   file = (book.open_ordinary(chosen) catch _ { none }) else return :to_search(book)
-  var hunts = start_hunts(answers, book.label())
+  var hunts = start_hunts(answers, unbroken, book.label())
   ending: Ending = search_file(file, edit hunts) catch problem { :unreadable(problem) }
   (digests, summary) = end_hunts(hunts, ending)
 
@@ -59,18 +59,29 @@ fn search_ahead(book: Book, chosen: Encoding?, answers: [Answer]) -> Turn {
   :searched(digests, summary)
 }
 
-fn take_turn(take turn: Turn, chosen: Encoding?, answers: [Answer], edit results: Results) {
+fn take_turn(
+  take turn: Turn,
+  chosen: Encoding?,
+  answers: [Answer],
+  unbroken: Bool,
+  edit results: Results,
+) {
   (digests, summary) = match take turn {
     :searched(digests, summary) => (digests, summary)
-    :to_search(book) => search_book(book, chosen, answers)
+    :to_search(book) => search_book(book, chosen, answers, unbroken)
   }
 
   for i, digest in digests { results.digests[i].add(digest) }
   shelf.wrap_up(summary, edit results.tally)
 }
 
-fn search_book(book: Book, chosen: Encoding?, answers: [Answer]) -> (List<Digest>, Summary) {
-  var hunts = start_hunts(answers, book.label())
+fn search_book(
+  book: Book,
+  chosen: Encoding?,
+  answers: [Answer],
+  unbroken: Bool,
+) -> (List<Digest>, Summary) {
+  var hunts = start_hunts(answers, unbroken, book.label())
   ending: Ending = {
     if book.open_ordinary(chosen) is some(file) {
       search_file(file, edit hunts)
@@ -92,11 +103,11 @@ spec fn are_complete(hunts: [Hunt]) -> Bool {
   every hunt in hunts { hunt.search.is_complete() }
 }
 
-fn start_hunts(answers: [Answer], label: Str) -> List<Hunt> {
+fn start_hunts(answers: [Answer], unbroken: Bool, label: Str) -> List<Hunt> {
   claim are_on_track(result)
 
   var hunts = SpareHunts.take_one() else answers.map(answer => {
-    Hunt { search: Search.new(answer.packing, ""), counter: Counter { answer } }
+    Hunt { search: Search.new(answer.packing, "", unbroken), counter: Counter { answer } }
   })
 
   for edit hunt in hunts { hunt.search.restart(label) }

@@ -20,6 +20,7 @@ data Options {
   books: List<cli.FileOrDash>,  // text files to search, or else standard input
   answers: cli.Setting?,        // give a digest for each answer in this file, with no ANSWER
   digest: Bool,                 // count the finds by phrase, in place of printing each one
+  unbroken: Bool,               // leave out phrases that run over a stop or a paragraph break
   encoding: Encoding?,          // what the books are written in: utf-8 or windows-1252
   invent: LetterCount?,         // search this much made-up prose, or print it if there's no answer
   seed: Int = 1,                // which prose to make up
@@ -107,13 +108,18 @@ fn main() -> u8 {
 fn run(options: Options) -> u8 {
   tally = if options.answers is some(list) {
     answers = read_answers(book_named(list)) else return Outcome.trouble.exit_code
-    print_digests(options.books_to_search(), options.encoding, answers)
+    print_digests(options, answers)
   } else if options.answer is some(typed) {
     answer = Answer.new(system.raw_name_bytes(typed.text()))
     if options.digest {
-      print_digests(options.books_to_search(), options.encoding, [answer])
+      print_digests(options, [answer])
     } else {
-      shelf.search_all(options.books_to_search(), options.encoding, answer.packing)
+      shelf.search_all(
+        options.books_to_search(),
+        options.encoding,
+        answer.packing,
+        options.unbroken,
+      )
     }
   } else {
     letters = options.invent else panic("the options have an answer or prose to invent")
@@ -142,8 +148,8 @@ fn read_answers(list: Book) -> List<Answer>? {
   if answers.size == entries.size { answers } else { none }
 }
 
-fn print_digests(books: [Book], chosen: Encoding?, answers: [Answer]) -> Tally {
-  results = grid.search_all(books, chosen, answers)
+fn print_digests(options: Options, answers: [Answer]) -> Tally {
+  results = grid.search_all(options.books_to_search(), options.encoding, answers, options.unbroken)
   io.with_stdout(
     print => for i, digest in results.digests {
       if i > 0 { print("\n") }

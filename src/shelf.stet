@@ -42,11 +42,11 @@ pub fn Spares.put_back(edit self, take item: T) { @items.push(item) }
 locked port SpareSearches = Spares<Search> { take_one, put_back }
 locked port SpareLines = Spares<List<u8>> { take_one, put_back }
 
-pub fn search_all(books: [Book], chosen: Encoding?, packing: Packing) -> Tally {
+pub fn search_all(books: [Book], chosen: Encoding?, packing: Packing, unbroken: Bool) -> Tally {
   with SpareSearches = Spares<Search> {}, SpareLines = Spares<List<u8>> {} {
     if books is [only] {
       var tally = Tally {}
-      take_turn(:to_search(only), chosen, packing, edit tally)
+      take_turn(:to_search(only), chosen, packing, unbroken, edit tally)
       return tally
     }
 
@@ -55,8 +55,8 @@ pub fn search_all(books: [Book], chosen: Encoding?, packing: Packing) -> Tally {
       books,
       :in_order,
       Tally {},
-      book => search_ahead(book, chosen, packing),
-      (edit tally, take turn) => take_turn(turn, chosen, packing, edit tally),
+      book => search_ahead(book, chosen, packing, unbroken),
+      (edit tally, take turn) => take_turn(turn, chosen, packing, unbroken, edit tally),
     )
   }
 }
@@ -73,17 +73,17 @@ fn cores_that_fit(free: Int) -> Int {
   max(free / 2 / descriptors_per_core, 1)
 }
 
-fn start_search(packing: Packing, label: Str) -> Search {
+fn start_search(packing: Packing, unbroken: Bool, label: Str) -> Search {
   claim result.is_on_track()
 
-  var search = SpareSearches.take_one() else Search.new(packing, "")
+  var search = SpareSearches.take_one() else Search.new(packing, "", unbroken)
   search.restart(label)
   search
 }
 
-fn search_ahead(book: Book, chosen: Encoding?, packing: Packing) -> Turn {
+fn search_ahead(book: Book, chosen: Encoding?, packing: Packing, unbroken: Bool) -> Turn {
   file = (book.open_ordinary(chosen) catch _ { none }) else return :to_search(book)
-  var search = start_search(packing, book.label())
+  var search = start_search(packing, unbroken, book.label())
   var lines = SpareLines.take_one() else List<u8>()
   lines.clear()
 
@@ -116,7 +116,13 @@ fn hold(line: [u8], edit lines: List<u8>) {
   lines.extend(line)
 }
 
-fn take_turn(take turn: Turn, chosen: Encoding?, packing: Packing, edit tally: Tally) {
+fn take_turn(
+  take turn: Turn,
+  chosen: Encoding?,
+  packing: Packing,
+  unbroken: Bool,
+  edit tally: Tally,
+) {
   match take turn {
     :searched(lines, summary) => {
       if summary.finds > 0 { io.with_stdout(print => print(lines)) }
@@ -124,7 +130,7 @@ fn take_turn(take turn: Turn, chosen: Encoding?, packing: Packing, edit tally: T
       SpareLines.put_back(lines)
     }
     :to_search(book) =>
-      io.with_stdout(print => search_book(book, chosen, packing, edit tally, print))
+      io.with_stdout(print => search_book(book, chosen, packing, unbroken, edit tally, print))
   }
 }
 
@@ -132,10 +138,11 @@ fn search_book(
   book: Book,
   chosen: Encoding?,
   packing: Packing,
+  unbroken: Bool,
   edit tally: Tally,
   print: fn([u8]) fails io.Error,
 ) {
-  var search = start_search(packing, book.label())
+  var search = start_search(packing, unbroken, book.label())
   ending: Ending = {
     if book.open_ordinary(chosen) is some(file) {
       search_file(file, edit search, print)

@@ -56,9 +56,9 @@ def ferret(arguments, cores=4):
     return run.returncode, run.stdout.decode(), run.stderr.decode()
 
 
-def expected_digest(typed, heading, names):
+def expected_digest(typed, heading, names, options):
     """Returns the digest, how many finds it lists, and the closing line from its letters on."""
-    _, output, closing = ferret([typed, *names])
+    _, output, closing = ferret([*options, typed, *names])
     answer = heading.split()
     counts, first_lines, giveaways = collections.Counter(), {}, 0
     for line in output.splitlines():
@@ -92,16 +92,18 @@ for name, text in BOOKS.items():
     pathlib.Path(name).write_bytes(text.encode())
     LINE_STARTS[name] = [0] + [match.end() for match in re.finditer("\n", text)]
 
-for names in [["long"], ["-"], ["long", "tiny", "empty", "-", "short", "long", *["tiny"] * 30]]:
-    expected = {answer: expected_digest(*answer, names) for answer in ANSWERS}
+SHELVES = [["long"], ["-"], ["long", "tiny", "empty", "-", "short", "long", *["tiny"] * 30]]
+for names, options in itertools.product(SHELVES, [[], ["--unbroken"]]):
+    expected = {answer: expected_digest(*answer, names, options) for answer in ANSWERS}
     assert [heading for (_, heading), found in expected.items() if found[1] == 0] == ["A", "XYZ"]
     for answer in ANSWERS:
-        assert ferret(["--digest", answer[0], *names]) == expected_run([expected[answer]]), answer
+        run = ferret([*options, "--digest", answer[0], *names])
+        assert run == expected_run([expected[answer]]), (options, answer)
 
     for cores in [1, 2, 4, 16]:
         answers = rng.sample(ANSWERS, len(ANSWERS))
         pathlib.Path("list").write_bytes("\n".join(typed for typed, _ in answers).encode())
-        run = ferret(["--answers", "list", *names], cores)
+        run = ferret([*options, "--answers", "list", *names], cores)
         assert run == expected_run([expected[answer] for answer in answers]), (cores, answers, names)
 
 # A very long answer changes how much is read at a time, wherever it is in the list.

@@ -156,6 +156,10 @@ for name, filler in FILLERS.items():
 for name, filler in {"a converted gap": b"\x85", "a converted word": b"\xf6"}.items():
     expect_steady(name, MOST_FOR_ONE_BOOK, lambda scale: one_book(filler, scale, WINDOWS_1252))
 
+UNBROKEN_FILLERS = {"a gap of stops": b".", "a gap of paragraphs": b"\n", "broken finds": b"dirty.room."}
+for name, filler in UNBROKEN_FILLERS.items():
+    expect_steady(name, MOST_FOR_ONE_BOOK, lambda scale: one_book(filler, scale, ["--unbroken"]))
+
 expect_steady("a converted shelf", MOST_FOR_A_SHELF, converted_shelf)
 expect_steady("a long file", MOST_FOR_A_SHELF, one_file)
 expect_steady("a long shelf", MOST_FOR_A_SHELF, long_shelf)

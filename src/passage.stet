@@ -1,10 +1,10 @@
 // The part of a book that the search has in hand: its bytes, their survey, and their places.
 
-part proofs/passage, proofs/history
+part proofs/passage, proofs/history, proofs/breaks
 
 import ./alphabet { Role }
 import ./bits
-import ./pause { Pause }
+import ./pause { Pause, pause_of }
 import ./place { Place }
 import ./reading {
   BookLetter, Reading, Spot, char_start, is_firm, spot_of, is_between_chars, is_gap, joint_in_gap,
@@ -340,7 +340,6 @@ pub fn Passage.place(edit self, offset: Size) -> Place {
   claim spot_of(result) == @spot_at(offset), @is_traced()
   claim @is_like(old self)
 
-  proof marks_are_sorted(@history.states, @bytes(), @marks)
   mark = @last_mark_by(offset)
   from = if mark.offset < @last_asked.offset <= offset { @last_asked } else { mark }
   lines = @survey.breaks.count(from.offset, offset)
@@ -361,6 +360,11 @@ pub fn Passage.place(edit self, offset: Size) -> Place {
 }
 
 inline fn Passage.last_mark_by(self, offset: Size) -> Mark {
+  proved require @is_traced()
+  claim @marks.has(result), is_true(result, @history.states)
+  claim result.offset <= offset, has_no_mark(@marks, result.offset, offset)
+
+  proof marks_are_sorted(@history.states, @bytes(), @marks)
   last = @marks[@marks.size - 1]
   if last.offset <= offset { return last }
   @marks[@marks.partition_point(each => each.offset <= offset) - 1]
@@ -369,13 +373,26 @@ inline fn Passage.last_mark_by(self, offset: Size) -> Mark {
 // Whether the book has a stop or a paragraph break in the phrase `start..end`, which runs from a
 // letter through a letter.
 pub fn Passage.is_broken(self, start: Size, end: Size) -> Bool {
-  require @minds_breaks
+  spec text = @bytes()
+  proved require @minds_breaks, @is_traced(), @is_surveyed()
+  proved require starts_letter(text, start), reading.ends_letter(text, end), start < end
+  claim result == reading.is_broken(
+    @book_letters(),
+    @forgotten() + rank(text, start),
+    @forgotten() + rank(text, end),
+  )
 
+  proof breaks_agree(self, start, end)
   var gap = @survey.letters.next_clear(start)
+  proof word_has_no_break(self, start, gap)
   while gap < end {
+    invariant start < gap and is_between_chars(text, gap) and not is_letter(text, gap)
+    invariant every at in start + 1..gap { not @follows_break(at) }
+
     next = @next_letter(gap)
     if @pause_at(next) is :broken { return true }
     gap = @survey.letters.next_clear(next)
+    proof word_has_no_break(self, next, gap)
   }
 
   false
@@ -383,10 +400,21 @@ pub fn Passage.is_broken(self, start: Size, end: Size) -> Bool {
 
 // What the book has between this offset and the letter before it.
 fn Passage.pause_at(self, offset: Size) -> Pause {
+  proved require @minds_breaks, @is_traced(), @is_surveyed(), offset <= @size
+  claim result == pause_of(@history.state(offset).gap)
+
   mark = @last_mark_by(offset)
   start = @survey.letters.after_last_set(mark.offset, offset)
   var pause: Pause = if start == mark.offset { mark.pause } else { :slight }
+  proof if start > mark.offset {
+    bits_at(@survey, @bytes(), start - 1)
+    letter_ends_gap(@history.states, @bytes(), @marks, start - 1)
+  }
+
   for at in start..offset {
+    invariant pause == pause_of(@history.state(at).gap)
+
+    proof gap_goes_on(self, at)
     if not @survey.trailing.has(at) { pause = pause.after(alphabet.char_at(@text(), at).0) }
   }
 
@@ -395,6 +423,11 @@ fn Passage.pause_at(self, offset: Size) -> Pause {
 
 // The mark for the offset `at`, once the text there has been moved to `offset`.
 fn Passage.moved_mark(edit self, at: Size, offset: Size) -> Mark {
+  proved require @is_traced(), @is_surveyed(), at <= @size
+  claim result.offset == offset, spot_of(result.place) == @spot_at(at)
+  claim if @minds_breaks { result.pause == pause_of(@history.state(at).gap) }
+  claim @is_traced(), @is_like(old self)
+
   Mark { offset, place: @place(at), pause: if @minds_breaks { @pause_at(at) } else { :slight } }
 }
 
@@ -431,6 +464,7 @@ fn Passage.squeeze_from(edit self, first: Size, held: Size) -> Size {
   while at < @size {
     invariant is_squeezed_to(was, first, at, states, kept, marks)
     invariant held >= at or is_kept_as(was, held, states, kept, new_held)
+    invariant if @minds_breaks { have_true_pauses(marks, states) }
     invariant held < at or new_held == 0
 
     gap = @survey.letters.next_clear(at)

@@ -9,17 +9,28 @@ import ./alphabet { Role }
 import ./packing { Letter }
 import ./place { Place }
 
-// The place of every find in the book, in order.
-pub spec fn finds_in(book: [u8], answer: [Letter]) -> [Spot] {
-  finds_before(letters_of(book), answer, letters_of(book).size)
+// The place of every find in the book, in order. With `unbroken`, that's less the broken ones.
+pub spec fn finds_in(book: [u8], answer: [Letter], unbroken: Bool) -> [Spot] {
+  finds_before(letters_of(book), answer, unbroken, letters_of(book).size)
 }
 
-// The place of every find that starts before the letter `end`.
-pub spec fn finds_before(letters: [BookLetter], answer: [Letter], end: Int) -> [Spot] {
+// The same, for those that start before the letter `end`.
+pub spec fn finds_before(
+  letters: [BookLetter],
+  answer: [Letter],
+  unbroken: Bool,
+  end: Int,
+) -> [Spot] {
   opaque
   if end <= 0 { return [] }
-  earlier = finds_before(letters, answer, end - 1)
-  if is_find(letters, answer, end - 1) { earlier + [letters[end - 1].spot] } else { earlier }
+  first = end - 1
+  earlier = finds_before(letters, answer, unbroken, first)
+  is_left_out = unbroken and is_broken(letters, first, first + answer.size)
+  if is_find(letters, answer, first) and not is_left_out {
+    earlier + [letters[first].spot]
+  } else {
+    earlier
+  }
 }
 
 // Whether the answer's letters, in some order, are a run of whole words from the letter `first` on.
@@ -35,7 +46,25 @@ pub spec fn is_find(letters: [BookLetter], answer: [Letter], first: Int) -> Bool
     and is_permutation(letters[first..end].map(each => each.letter), answer)
 }
 
-pub spec data BookLetter { letter: Letter, starts_word: Bool, spot: Spot }
+// Whether there's a stop or a paragraph break between any two of the letters `first..end`.
+pub spec fn is_broken(letters: [BookLetter], first: Int, end: Int) -> Bool {
+  opaque
+  any i in max(first + 1, 0)..min(end, letters.size) { letters[i].follows_break }
+}
+
+pub spec data BookLetter { letter: Letter, starts_word: Bool, follows_break: Bool, spot: Spot }
+
+// What there has been since the last letter.
+pub spec data Gap { has_stop: Bool = false, line_feeds: Int = 0 } where line_feeds >= 0
+
+pub spec fn Gap.after(self, char: Char) -> Gap {
+  Gap {
+    has_stop: @has_stop or char is '.' | '!' | '?' | ';' | ':' | '\u{2026}',
+    line_feeds: @line_feeds + if char == '\n' { 1 } else { 0 },
+  }
+}
+
+pub spec fn Gap.is_break(self) -> Bool { @has_stop or @line_feeds >= 2 }
 
 // A place, in a book of any size.
 pub spec data Spot { line: Int = 1, column: Int = 1 }
@@ -62,6 +91,7 @@ pub spec fn Joint.after(self, char: Char) -> Joint {
 pub spec data Reading {
   letters: List<BookLetter> = [],
   joint: Joint = :nothing,
+  gap: Gap = Gap {},
   spot: Spot = Spot {},
 }
 
@@ -80,24 +110,34 @@ pub spec fn Reading.after(self, chars: [Char?]) -> Reading {
 pub spec fn Reading.step(self, next: Char?) -> Reading {
   char = next else return self
   Reading {
-    letters: @letters + book_letters(char, @joint, @spot),
+    letters: @letters + book_letters(char, @joint, @gap, @spot),
     joint: @joint.after(char),
+    gap: if spelling(char).size > 0 { Gap {} } else { @gap.after(char) },
     spot: @spot.after(char),
   }
 }
 
-// A ligature's letters all have its place, and only the first can start a word.
-pub spec fn book_letters(char: Char, joint: Joint, spot: Spot) -> [BookLetter] {
+// A ligature's letters all have its place, and only the first can start a word or follow a break.
+pub spec fn book_letters(char: Char, joint: Joint, gap: Gap, spot: Spot) -> [BookLetter] {
   opaque
 
   claim result.size == spelling(char).size
   claim every k in 0..result.size {
-    result[k]
-      == BookLetter { letter: spelling(char)[k], starts_word: k == 0 and joint is :nothing, spot }
+    result[k] == BookLetter {
+      letter: spelling(char)[k],
+      starts_word: k == 0 and joint is :nothing,
+      follows_break: k == 0 and gap.is_break(),
+      spot,
+    }
   }
 
   range_list(0, spelling(char).size).map(k => {
-    BookLetter { letter: spelling(char)[k], starts_word: k == 0 and joint is :nothing, spot }
+    BookLetter {
+      letter: spelling(char)[k],
+      starts_word: k == 0 and joint is :nothing,
+      follows_break: k == 0 and gap.is_break(),
+      spot,
+    }
   })
 }
 

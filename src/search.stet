@@ -26,17 +26,22 @@ pub type Search {
 }
   claim @answer_size == @sieve.packing.answer.size
   claim @passage.interest.suits(@sieve.packing.answer)
+  claim every pub method { @is_unbroken_only() == (old self).is_unbroken_only() }
   claim every pub method except [restart] {
     @label == old @label and @answer() == (old self).answer()
   }
 
 pub spec fn Search.answer(self) -> [Letter] { @sieve.packing.answer }
 
+pub spec fn Search.is_unbroken_only(self) -> Bool { @passage.minds_breaks }
+
 // All the bytes that the search has been given since it started on this book.
 pub spec fn Search.book(self) -> [u8] { @passage.book() }
 
-// Whether it has reported each of the book's finds once, in order, and nothing else.
-pub spec fn Search.is_complete(self) -> Bool { @has_reported(reading.finds_in(@book(), @answer())) }
+// Whether it has reported each of the wanted finds once, in order, and nothing else.
+pub spec fn Search.is_complete(self) -> Bool {
+  @has_reported(reading.finds_in(@book(), @answer(), @is_unbroken_only()))
+}
 
 spec fn Search.has_reported(self, finds: [Spot]) -> Bool {
   @find_count == finds.size and are_reports_of(@reported, @label, finds)
@@ -51,7 +56,9 @@ spec fn are_reports_of(reports: [(Text, Place)], label: Str, finds: [Spot]) -> B
 // The label names the book in each find. With `unbroken`, broken finds are left out.
 pub fn Search.new(packing: Packing, label: Str, unbroken: Bool = false) -> Search {
   claim result.is_on_track(), result.book().size == 0
-  claim result.answer() == packing.answer, result.label == label
+  claim result.answer() == packing.answer,
+    result.label == label,
+    result.is_unbroken_only() == unbroken
 
   search = Search {
     label,

@@ -3,7 +3,7 @@
 //
 // Each offset in the text has a state, which is the reading of the whole book up to the place that
 // the offset stands for. Each state follows from the one before it by the text's own character. The
-// one exception is that the place may jump at a mark that follows a gap.
+// one exception is that the place, and what the gap has had, may jump at a mark that follows a gap.
 
 part of passage
 
@@ -24,6 +24,7 @@ pub spec fn Passage.is_traced(self) -> Bool {
     and is_trace(@history.states, @bytes(), @marks)
     and @marks.size > 0
     and @marks[0].offset == 0
+    and (not @minds_breaks or have_true_pauses(@marks, @history.states))
     and (@last_asked.offset == 0 or is_true(@last_asked, @history.states))
     and @history.state(@size) == reading.reading_of(@history.settled)
 }
@@ -89,11 +90,18 @@ spec fn follows(state: Reading, later: Reading, text: [u8], marks: [Mark], at: I
   next = state.step(reading.char_starting(text, at))
   later.letters == next.letters
     and later.joint == next.joint
-    and (later.spot == next.spot or not is_letter(text, at) and not has_no_mark(marks, at, at + 1))
+    and (later.spot == next.spot and later.gap == next.gap
+      or not is_letter(text, at) and not has_no_mark(marks, at, at + 1))
 }
 
 spec fn is_true(mark: Mark, states: [Reading]) -> Bool {
   mark.offset < states.size and states[mark.offset].spot == spot_of(mark.place)
+}
+
+spec fn have_true_pauses(marks: [Mark], states: [Reading]) -> Bool {
+  every mark in marks {
+    mark.offset < states.size and mark.pause == pause_of(states[mark.offset].gap)
+  }
 }
 
 // Whether no mark is after `start` and by `end`.
@@ -194,6 +202,9 @@ pub proof fn has_book_letter(passage: Passage, i: Int) {
 
   claim passage.book_letters().get(passage.forgotten() + i) is some(in_book)
     and in_book.letter == reading.letters_of(text)[i].letter
+    and in_book.follows_break
+      == (rank(text, reading.offset_of(text, i)) == i
+        and passage.follows_break(reading.offset_of(text, i)))
     and in_book.spot == passage.spot_at(reading.offset_of(text, i))
     and (i == 0 < passage.forgotten()
       or in_book.starts_word == reading.letters_of(text)[i].starts_word)
@@ -226,7 +237,9 @@ proof fn takes_in(was: Passage, now: Passage) {
   require now.history == was.history.with_bytes(more),
     now.buffer == was.buffer,
     now.filled == was.filled
-  require now.marks == was.marks, now.last_asked == was.last_asked
+  require now.marks == was.marks,
+    now.last_asked == was.last_asked,
+    now.minds_breaks == was.minds_breaks
 
   claim now.has_grown_from(was), now.book() == was.book()
   claim if is_firm(was.taken(), now.size) { now.is_open() }
@@ -327,6 +340,7 @@ proof fn keeps_suffix(was: Passage, now: Passage, first: Size, held: Size) {
   require now.marks.size == 1,
     now.marks[0].offset == 0,
     spot_of(now.marks[0].place) == was.spot_at(first)
+  require not now.minds_breaks or now.marks[0].pause == pause_of(was.history.state(first).gap)
 
   claim now.has_kept(was, first, held, held - first)
 
@@ -363,7 +377,7 @@ spec fn is_squeezed_to(
     and (at > first or kept.size == 0)
     and last.letters == state.letters
     and last.joint == state.joint
-    and (last.spot == state.spot or not is_letter(kept, kept.size - 1))
+    and (last.spot == state.spot and last.gap == state.gap or not is_letter(kept, kept.size - 1))
     and 0 <= at <= was.taken().size
     and is_firm(kept + was.taken()[at..], kept.size)
 }
@@ -411,7 +425,8 @@ proof fn trace_jumps(states: [Reading], text: [u8], marks: [Mark], last: Reading
   require is_trace(states, text, marks), every earlier in marks { earlier.offset < text.size }
   require mark.offset == text.size, spot_of(mark.place) == last.spot
   require last_of(states).letters == last.letters, last_of(states).joint == last.joint
-  require last_of(states).spot == last.spot or not is_letter(text, text.size - 1)
+  require last_of(states).spot == last.spot and last_of(states).gap == last.gap
+    or not is_letter(text, text.size - 1)
 
   spec later = jumped(states, last)
   claim is_trace(later, text, marks + [mark])
@@ -586,6 +601,7 @@ proof fn squeeze_ends(
   require now.marks == marks + [mark],
     mark.offset == kept.size,
     spot_of(mark.place) == was.spot_at(was.size)
+  require not now.minds_breaks or have_true_pauses(now.marks, now.history.states)
 
   claim now.has_kept(was, first, held, new_held)
 

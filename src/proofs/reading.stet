@@ -180,7 +180,8 @@ pub proof fn letter_at(text: [u8], at: Int) {
   claim rank(text, end) == rank(text, at + 1),
     rank(text, end) == rank(text, at) + spelling(char).size
   claim every i in rank(text, at)..rank(text, end) {
-    letters_of(text)[i] == book_letters(char, before.joint, before.spot)[i - rank(text, at)]
+    letters_of(text)[i]
+      == book_letters(char, before.joint, before.gap, before.spot)[i - rank(text, at)]
   }
 
   reads_on(text, at)

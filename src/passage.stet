@@ -60,7 +60,6 @@ pub fn Passage.new(interest: Interest, minds_breaks: Bool = false) -> Passage {
   claim result.is_at_start(), result.interest == interest, result.minds_breaks == minds_breaks
 
   passage = Passage { interest, minds_breaks, survey: Survey.new() }
-  proof history_starts(passage)
   passage
 }
 
@@ -72,7 +71,6 @@ pub fn Passage.clear(edit self) {
   (@has_stray_byte, @has_multibyte_char) = (false, false)
   (@marks, @last_asked) = ([Mark {}], Mark {})
   @history = proof_only(History {})
-  proof history_starts(self)
 }
 
 pub inline fn Passage.text(self) -> [u8] { @buffer[..@size] }
@@ -364,7 +362,6 @@ inline fn Passage.last_mark_by(self, offset: Size) -> Mark {
   claim @marks.has(result), is_true(result, @history.states)
   claim result.offset <= offset, has_no_mark(@marks, result.offset, offset)
 
-  proof marks_are_sorted(@history.states, @bytes(), @marks)
   last = @marks[@marks.size - 1]
   if last.offset <= offset { return last }
   @marks[@marks.partition_point(each => each.offset <= offset) - 1]
@@ -412,6 +409,7 @@ fn Passage.pause_at(self, offset: Size) -> Pause {
   }
 
   for at in start..offset {
+    // From the last mark or letter on, the text is the book's own.
     invariant pause == pause_of(@history.state(at).gap)
 
     proof gap_goes_on(self, at)

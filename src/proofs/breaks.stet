@@ -13,7 +13,6 @@ proof fn letter_ends_gap(states: [Reading], text: [u8], marks: [Mark], at: Int) 
   decreases at
   claim states[at + 1].gap == reading.Gap {}
 
-  steps(states, text, marks, at)
   reading.whole_char(text, at)
   if char_start(text, at) < at { letter_ends_gap(states, text, marks, at - 1) }
 }
@@ -33,7 +32,6 @@ proof fn gap_goes_on(passage: Passage, at: Size) {
   steps(passage.history.states, passage.bytes(), passage.marks, at)
   bits_at(passage.survey, passage.bytes(), at)
   reading.decodes(passage.bytes(), at)
-  reading.whole_char(passage.bytes(), at)
 }
 
 proof fn word_has_no_break(passage: Passage, start: Size, end: Size) {
@@ -46,8 +44,6 @@ proof fn word_has_no_break(passage: Passage, start: Size, end: Size) {
     finds_word(passage.survey, passage.bytes(), start, end)
     letter_ends_gap(passage.history.states, passage.bytes(), passage.marks, at - 1)
   }
-
-  finds_word(passage.survey, passage.bytes(), start, end)
 }
 
 // The book's letters have a break among them just when the text's offsets do.
@@ -74,8 +70,6 @@ proof fn breaks_agree(passage: Passage, start: Int, end: Int) {
       reading.first_letter(text, at)
       has_book_letter(passage, rank(text, at))
       reading.after_start_of_letter(text, at, start)
-      reading.after_start_of_letter(text, end, at)
-      prove book[forgotten + rank(text, at)].follows_break
     }
   }
 
@@ -84,11 +78,6 @@ proof fn breaks_agree(passage: Passage, start: Int, end: Int) {
       any at in start + 1..end { passage.follows_break(at) }
     }
   } by {
-    spec at = reading.offset_of(text, i - forgotten)
-    reading.letter_has_offset(text, i - forgotten)
     has_book_letter(passage, i - forgotten)
-    reading.after_start_of_letter(text, at, start)
-    reading.after_start_of_letter(text, end, at)
-    prove if book[i].follows_break { start < at < end and passage.follows_break(at) }
   }
 }

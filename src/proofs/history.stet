@@ -133,21 +133,6 @@ spec fn jumped(states: [Reading], last: Reading) -> [Reading] {
   states[..max(states.size - 1, 0)] + [last]
 }
 
-proof fn history_starts(passage: Passage) {
-  require passage.size == 0, passage.filled == 0, passage.last_asked.offset == 0
-  require passage.marks.size == 1, passage.marks[0] == Mark {}
-  require passage.history.settled.size == 0, passage.history.states.size == 1
-  require passage.history.states[0] == Reading {}
-  claim passage.is_at_start()
-}
-
-proof fn marks_are_sorted(states: [Reading], text: [u8], marks: [Mark]) {
-  require is_trace(states, text, marks)
-  claim every j, mark in marks {
-    is_true(mark, states) and every i in 0..j { marks[i].offset < mark.offset }
-  }
-}
-
 proof fn steps(states: [Reading], text: [u8], marks: [Mark], at: Int) {
   require is_trace(states, text, marks), 0 <= at < text.size
 

@@ -25,7 +25,6 @@ pub proof fn good_phrase_is_kept(book: [u8], start: Int, end: Int) {
 
   stays_unbroken(book, start, end)
   rank_grows(book, end, book.size)
-  reading_ends(book)
 }
 
 proof fn stays_unbroken(book: [u8], start: Int, end: Int) {
@@ -38,11 +37,10 @@ proof fn stays_unbroken(book: [u8], start: Int, end: Int) {
   claim every i in rank(book, start) + 1..rank(book, end) { not so_far.letters[i].follows_break }
 
   if start < end - 1 { stays_unbroken(book, start, end - 1) }
-  reads_on(book, end - 1)
   line_feeds(book, end - 1)
 }
 
-// A phrase with a stop or a blank line in it is never offered, however far that is from a letter.
+// A phrase with a stop or two line feeds in a row is broken, however far those are from a letter.
 pub proof fn stop_breaks_phrase(book: [u8], start: Int, at: Int, last: Int) {
   require starts_letter(book, start), starts_letter(book, last), start < at < last
   require is_stop_at(book, at) or book[at - 1] == '\n' and book[at] == '\n'
@@ -51,20 +49,10 @@ pub proof fn stop_breaks_phrase(book: [u8], start: Int, at: Int, last: Int) {
   reads_on(book, at)
   reads_on(book, at - 1)
   line_feeds(book, at)
-  line_feeds(book, at - 1)
-  stops_spell_nothing()
-  prove reading_to(book, at + 1).gap.is_break()
   break_is_remembered(book, at + 1, last + 1)
   reads_on(book, last)
   after_start_of_letter(book, at + 1, start)
   rank_grows(book, last + 1, book.size)
-  reading_ends(book)
-}
-
-proof fn stops_spell_nothing() {
-  claim every char: Char {
-    if char is '.' | '!' | '?' | ';' | ':' | '…' | '\n' { spelling(char).size == 0 }
-  }
 }
 
 // The next letter follows the break, if there has been one by `end`.
@@ -80,8 +68,5 @@ proof fn break_is_remembered(book: [u8], at: Int, end: Int) {
     so_far.letters[rank(book, at)].follows_break
   }
 
-  if at < end {
-    break_is_remembered(book, at, end - 1)
-    reads_on(book, end - 1)
-  }
+  if at < end { break_is_remembered(book, at, end - 1) }
 }

@@ -300,7 +300,6 @@ proof fn letters_take_room(survey: Survey, text: [u8], start: Size, end: Size) {
   if start < end {
     spec next = start + char_size(text, start)
     reading.whole_char(text, start)
-    bits_at(survey, text, start)
     if is_letter(text, start) {
       reading.letter_at(text, start)
     } else {

@@ -16,6 +16,20 @@ It can also make up its own prose:
     ./ferret astronomer --invent 100M     # searches a hundred million letters of it
     ./ferret --invent 2000 --seed 7       # with no answer, prints it
 
+## Leaving out broken phrases
+`--unbroken` leaves out any find that has a stop or a paragraph break between its first letter and its last:
+
+    $ printf 'The yard was dirty. Room was found.\nIt was a dirty room.\n' > yard.txt
+    $ ./ferret --unbroken dormitory yard.txt
+    yard.txt:2:10: dirty. Room was found. It was a [dirty room].
+    1 find in 42 letters
+
+The stops are `.` `!` `?` `;` `:` and `…`. A paragraph break is two or more line feeds between one word and the next. Commas, dashes, quotes, brackets and a single line break don't break a find, and stops in the answer are ignored.
+
+It doesn't know about abbreviations. Every full stop counts, so "St. Omer" is left out.
+
+A broken find doesn't count for the closing line or the exit code. With `--digest` or `--answers`, it counts neither under a phrase nor as a giveaway.
+
 ## Digests
 `--digest` counts an answer's finds by phrase, and shows each phrase's first find, commonest first:
 
@@ -35,6 +49,8 @@ Finds are the same phrase if they have the same words in the same order, whateve
     $ ./ferret --answers grid.txt novels/*.txt
 
 The list has one answer a line. Blank lines are ignored, and so is an enumeration at the end of a line. If any answer is refused, it's reported with its line's number, and nothing is searched.
+
+A digest counts just the finds that a plain search prints, with one exception. A plain search may print some finds from a pipe before it's refused as not plain text, and a digest counts none of them.
 
 ## Encodings and formats
 Books are read as UTF-8, and any bytes that aren't UTF-8 as Windows-1252. That can misread a book in Windows-1252, where an accented letter and the punctuation after it, as in “CAFÉ”, can pass for one character of UTF-8. So you can say what all the books of a run are written in:
@@ -61,7 +77,7 @@ Each read of a book goes through these steps:
 1. src/survey.stet sorts out its bytes with vectors, as a bit for each: which are letters, which aren't in the answer, and so on.
 2. src/sieve.stet uses those bits to drop the words that can't be in a find, which is nearly all of them.
 3. The window slides along the letters that are left, and decides what's an anagram.
-4. src/search.stet keeps those that are whole words, and src/quote.stet adds their context.
+4. src/search.stet keeps those that are whole words, less any broken ones with `--unbroken`, and src/quote.stet adds their context.
 
 src/shelf.stet searches several files at once, and prints their finds in the order that they were named. A book with more than 256 KB of finds to print is searched in its turn instead, on one core. However many finds there are, a core takes under 2 MB of memory for its searches and the finds that it holds. Each book that's named takes about half a kilobyte.
 
@@ -75,9 +91,12 @@ An answer is refused if its fields need more than 64 bits, if it has no letters,
 ## What's proved
 **A search reports every find in the bytes that it's given, once each and in order, and nothing else.** It reports each with the book's name and the line and column of its first letter, and a find's line starts with those. That holds for any bytes, UTF-8 or not, and any answer that's accepted, wherever the reads fall and however long the gaps are. It covers the survey, the sieve, the window, the edges of words, and all that's carried from one read to the next.
 
-src/reading.stet is the short definition that this is proved against. It reads a whole book a character at a time, and says that a find is a run of whole words whose letters are a rearrangement of the answer. The claims are on `Search.finish` and `Find.describe`, and the lemmas are in src/proofs.
+**With `--unbroken`, it reports just those finds that aren't broken,** in the same order and with the same places. That too holds wherever the reads fall and however long the gaps are. Passing the option to each search is only tested, and so is that the quotes stay the same.
+
+src/reading.stet is the short definition that this is proved against. It reads a whole book a character at a time, and says that a find is a run of whole words whose letters are a rearrangement of the answer, and which finds are broken. The claims are on `Search.finish` and `Find.describe`, and the lemmas are in src/proofs.
 
 Also:
+- A phrase with no stop and at most one line feed is never called broken, and one with a stop or two line feeds in a row always is.
 - The window reports exactly the stretches of a row that are rearrangements of the answer. So no overflow creates or hides a match, even one out of the top bit.
 - Given an answer's letters, it's refused in just the cases above, and is otherwise searched for whole. Every answer of 1 to 77 letters from A to Z is accepted. Getting those letters from what was typed is only tested.
 - Neither packing an answer nor sliding the window can panic, short of running out of memory.
@@ -100,13 +119,14 @@ That a ligature spells at least two letters, that no character spells more than 
 ## What's only tested
 - Reading the answer, opening a book, dropping its byte-order mark, passing each of its reads to the search, and printing the lines. A separate Python program checks the built program's finds by sorting the letters of every run of words, on a million letters of prose.
 - The quoted phrase, its context and the count of letters. They're compared with the plain search in src/plain, on made-up prose and on generated books with odd characters, long gaps and bytes that aren't UTF-8.
+- That `--unbroken` prints a plain search's lines, less those of broken finds. test/unbroken.py checks the built program on books with long gaps, in both encodings, from files, pipes and shelves. That searches without it are no slower was only timed by hand.
 - That books which are searched at once print just what they would one by one, even with 128 cores and as few as 4 free file descriptors.
 - That a book is either searched in full or reported, whichever calls on the disk fail, and that one in UTF-16, UTF-32 or an archive is reported.
 - That a book in Windows-1252 gives just what its text does in UTF-8, and which books get the warning. test/decoding.py checks both against Python's codecs, for files, pipes and shelves.
 - That a PDF, an RTF or a book that shrinks is reported, with the right reason.
 - That the file which the output is going to isn't searched, by any name.
 - That memory stays small and steady, in either encoding. test/memory.py reads the built program's peak on long gaps, words and lines, on a long shelf, with millions of finds behind a slow book, and on drawn shelves of 2,000 books with sixteen cores.
-- Reading a list, and sorting and printing the digests. test/digests.py works out digests from the lines of plain searches, and compares the built program's, for answers alone and in shuffled lists, from files and pipes, on 1 to 16 cores.
+- Reading a list, and sorting and printing the digests. test/digests.py works out digests from the lines of plain searches, and compares the built program's, for answers alone and in shuffled lists, from files and pipes, on 1 to 16 cores, with and without `--unbroken`.
 - That a digest counts just what a plain search prints of a book that fails partway.
 - That a digest's memory doesn't grow with repeated finds, giveaways or the length of the books, in test/digest_memory.py. That a list takes no longer than its separate runs was only timed by hand.
 - The messages, the other exit codes and the made-up prose.

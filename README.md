@@ -89,29 +89,30 @@ A window as long as the answer slides along the letters, with its counts side by
 An answer is refused if its fields need more than 64 bits, if it has no letters, or if it has a digit or a letter that can't be spelled in A to Z.
 
 ## What's proved
-**A search reports every find in the bytes that it's given, once each and in order, and nothing else.** It reports each with the book's name and the line and column of its first letter, and a find's line starts with those. That holds for any bytes, UTF-8 or not, and any answer that's accepted, wherever the reads fall and however long the gaps are. It covers the survey, the sieve, the window, the edges of words, and all that's carried from one read to the next.
+**A search reports every find in the bytes that it's given, once each and in order, and nothing else.** It reports each with the book's name and the line and column of its first letter, and a find's line starts with those. That holds for any bytes, UTF-8 or not, and any answer that's accepted, wherever the reads fall and however long the gaps between words are. It holds for the searches behind a digest or a list too.
 
-**With `--unbroken`, it reports just those finds that aren't broken,** in the same order and with the same places. That too holds wherever the reads fall and however long the gaps are. Passing the option to each search is only tested, and so is that the quotes stay the same.
+**With `--unbroken`, it reports just those finds that aren't broken,** in the same order and with the same places. That too holds wherever the reads fall and however long the gaps are.
 
-src/reading.stet is the short definition that this is proved against. It reads a whole book a character at a time, and says that a find is a run of whole words whose letters are a rearrangement of the answer, and which finds are broken. The claims are on `Search.finish` and `Find.describe`, and the lemmas are in src/proofs.
+src/reading.stet is the short definition that both are proved against. It reads a whole book a character at a time, and says that a find is a run of whole words whose letters are a rearrangement of the answer, and which finds are broken. The claims are on `Search.finish` and `Find.describe`, and the lemmas are in src/proofs.
 
 Also:
 - A phrase with no stop and at most one line feed is never called broken, and one with a stop or two line feeds in a row always is.
-- The window reports exactly the stretches of a row that are rearrangements of the answer. So no overflow creates or hides a match, even one out of the top bit.
-- Given an answer's letters, it's refused in just the cases above, and is otherwise searched for whole. Every answer of 1 to 77 letters from A to Z is accepted. Getting those letters from what was typed is only tested.
+- The window matches just where the letters under it are a rearrangement of the answer. So a count that overflows never creates or hides a match, even if it overflows the whole integer.
+- An answer is refused in just the cases under "The packing", and is otherwise searched for whole. Every answer of 1 to 77 letters from A to Z is accepted. Getting its letters from what was typed is only tested.
 - Neither packing an answer nor sliding the window can panic, short of running out of memory.
-- A read of an ordinary file gives its next bytes, as many as fit, and the file is only taken to have ended after its last byte. That's if the read succeeds and nothing changes the file meanwhile. The search takes in just the text that's put in its buffer.
+- Each read of an ordinary file that's named as a book gives its next bytes, and doesn't end the book early. That's if the read succeeds and nothing changes the file meanwhile. Reading standard input or a pipe is only tested.
 - Converting from Windows-1252 gives the UTF-8 of one character for each byte, in order, whatever is next to it. Which character that is, and which books are converted, are only tested.
 - Once a book has been counted as unreadable, the exit code that's chosen is 2. Counting it is only tested.
-- A find that's given to a digest is counted exactly once, under its own words or as a giveaway. No other phrase's count changes, and every phrase keeps its first find. A giveaway or a repeat adds no phrase. Spelling a find's words, and which words give an answer away, are only tested.
-- Adding a later book's digest adds up the giveaways and each phrase's finds, and keeps the earlier first finds.
-- With a list, every answer's search reports just the finds in the bytes that it's given, as a plain search does. Giving each the whole book, and passing its finds to the right digest, are only tested.
+- A find that's given to a digest is counted exactly once, under its own words or as a giveaway, and changes no other phrase's count. A giveaway or a repeat adds no phrase. Working out a find's words, and whether they give the answer away, is only tested.
+- When two books' digests are joined, their giveaways and each phrase's finds add up.
+- No later find or book replaces the line that a digest keeps for a phrase. That this line is the phrase's first find is only tested.
 
 Where the proofs stop:
-- The definition and the search share src/alphabet.stet, which decodes a character and says whether it's a letter, and which. For ASCII, which characters are letters and what they spell is proved. The rest of it is only tested, including which characters are apostrophes.
+- The search's proofs are about one answer and one book. It's only tested that every book is searched for every answer, and that each search is given the whole book, its name, the answer and `--unbroken`.
+- They end where a find is handed over to be printed or counted, in `Search.report_find`. Printing it, quoting it, passing it to the right digest, and joining every book's digest once are only tested.
+- The definition and the search share src/alphabet.stet, which decodes a character and says whether it's a letter, and which. For ASCII, which characters are letters and what they spell is proved. The rest of it is only tested, including accents and which characters join or part words.
 - "Any bytes" means that the search reads them as the definition does, which may not be how the book was written. "Encodings and formats" above says when a book in Windows-1252 is misread.
-- They're about a search that runs to its end. Outside src/packing.stet, nothing proves that it can't panic or hang.
-- The search's proofs end at `Search.report_find`, which notes each find for the proof as it hands it over to be printed or counted. They say nothing of the printing, or of the quote that follows a line's place.
+- The proofs are about a search that runs to its end. Outside src/packing.stet, nothing proves that it can't panic or hang.
 
 ## What's checked as it runs
 That a ligature spells at least two letters, that no character spells more than two for each of its bytes, and that the text in hand is under 4 GB. The proofs rely on those, and the program would panic if one failed. A test tries the first two on every character.

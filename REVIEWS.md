@@ -22,3 +22,27 @@ Each of these can give a wrong or missing find with no warning. All but the firs
 
 ### Noticed
 Latin letters from U+0530 up are slow. 84 million letters of Vietnamese take 6 seconds, where 100 million of English take 0.1.
+
+## 2027-01-07, at 9e6814e
+**No bug was found.** This review looked where the one above didn't.
+
+### What was tried
+- Whole lines, with their context, tidied gaps and count of letters, and whole digests, against a separate program written from NOTES.md. That was 1,560 books, a fifth of them real English and the rest drawn, with about 645,000 finds. 60 of them were run without AVX-512. All agreed.
+- Standard input that's closed, a terminal, a socket, non-blocking, partly read already, or reset partway. Output that's closed, non-blocking, a deleted file, or over the limit on a file's size. Signals during a search, and small stacks.
+- Pipes that stall for over six minutes, going in and coming out. Up to 50,000 complaints that wait two minutes to be read. Nothing was lost or out of order.
+- 1,410 runs of the built program with system calls made to fail. Each gave the right output, or an exit code of 2 or more.
+- 50 odd names and paths, each as a book, as a list, and as the first book after `--answers`. Odd arguments, odd lines in a list, and five kinds of compressed file.
+- Speed on 15 kinds of text. Lists of 1 to 3,927 answers against their separate runs. A list's memory on shelves of 1 to 800 books, where it levels off.
+
+### For the owner to decide
+Each of these can give a wrong or missing find with no warning. All but number 8 follow from rules in README.md or NOTES.md. They're numbered on from the six above.
+
+7. **Following the warning about an encoding can lose finds.** A book in UTF-8 with one stray byte, such as `a “dirty room”, in the caf\xe9`, gives its find and "try --encoding windows-1252". With that option, it has no find and no warning. Nor has any other book in the run that has `“dirty room”` in UTF-8 with no byte-order mark. Should the warning say that the option applies to every book, or that it suits only a book that's wholly in Windows-1252?
+8. **A second list replaces the first.** `ferret --answers across.txt --answers down.txt inn.txt` gives only the digests for down.txt. Should it be refused, or both be read?
+9. **Other old encodings are read as Windows-1252.** In Mac Roman, `“dirty room”` has no find for DORMITORY. In DOS's code page 437, `café` has none for FACE, and gives `[caf]` for FAC.
+10. **A book that isn't plain text is searched if it follows another in a pipe.** With over 4,096 bytes in a.txt, and "The listener" in UTF-16 in b.txt, `cat a.txt b.txt | ferret silent` gives `[l i s t e n] e r`. If b.txt is named as a book, it's refused.
+11. **A symbol that's read aloud is ignored, but a footnote's number isn't.** `dirty & room` is a find for DORMITORY, even with `--unbroken`, and the answer `rock & roll` is searched for as ROCKROLL. `dirty[1] room` isn't a find.
+
+### Noticed
+- A list of 70-letter answers only ties with its separate runs. Ten of them take 2.9 to 3.5 seconds on 100 million letters, against 3.0 to 3.6. In every other case the list was as fast or faster.
+- If a core's thread can't be started, a shelf's search stops with exit code 102 and "The program ran out of memory". It doesn't go on with fewer cores, as it does when few files may be open.

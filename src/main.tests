@@ -339,7 +339,8 @@ test "the encoding changes nothing about made-up prose, or which books are refus
 }
 
 fn warning(book: Str) -> Text {
-  "ferret: {book}: its encoding is unclear, so try --encoding windows-1252\n"
+  "ferret: {book}: its encoding is unclear; only if it's wholly in Windows-1252, "
+    + "search it by itself with --encoding windows-1252\n"
 }
 
 test "a book that may have been misread gets a warning, unless UTF-8 is named" with scenarios {
@@ -349,6 +350,17 @@ test "a book that may have been misread gets a warning, unless UTF-8 is named" w
       expect run.stderr.starts_with(warning("-"))
       expect run_command("--encoding UTF-8 qua", input: book)
         == CommandResult { ..run, stderr: run.stderr.trim_prefix(warning("-")) }
+    }
+  })
+}
+
+test "a book in UTF-8 with a stray byte is told when the option is safe" with scenarios {
+  with_books(() => {
+    write_file("a.txt", "a “dirty room”")
+    write_file("b.txt", concat(["a “dirty room” ", [0xe9]]))
+    expect run_command("dormitory a.txt b.txt") == CommandResult {
+      stdout: "a.txt:1:4: a “[dirty room]”\nb.txt:1:4: a “[dirty room]” é\n",
+      stderr: warning("b.txt") + "2 finds in 21 letters\n",
     }
   })
 }

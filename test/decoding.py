@@ -7,7 +7,10 @@ import random
 import subprocess
 
 PROGRAM = os.environ["PROGRAM"]
-WARNING = "ferret: {}: its encoding is unclear, so try --encoding windows-1252\n"
+WARNING = (
+    "ferret: {}: its encoding is unclear; only if it's wholly in Windows-1252, "
+    "search it by itself with --encoding windows-1252\n"
+)
 READ_BYTES = 1 << 16
 
 # Windows reads its five unassigned bytes as the control characters with the same numbers.

@@ -1,7 +1,9 @@
 // These tests run the real main on a simulated machine.
 import codec
+import random
 import sim
 import server/scenarios { CommandResult, run_command, main_host, start_command, write_file }
+import ./alphabet
 
 const inn = "The Inn\n\nShe was shown to a dirty\nroom, and left at once.\n"
 const inn_find = "3:20: The Inn She was shown to a [dirty room], and left at once.\n"
@@ -361,6 +363,62 @@ test "a book in UTF-8 with a stray byte is told when the option is safe" with sc
     expect run_command("dormitory a.txt b.txt") == CommandResult {
       stdout: "a.txt:1:4: a “[dirty room]”\nb.txt:1:4: a “[dirty room]” é\n",
       stderr: warning("b.txt") + "2 finds in 21 letters\n",
+    }
+  })
+}
+
+fn in_windows_1252(text: Str) -> List<u8> {
+  chars = List.filled_by(256, code => alphabet.from_windows_1252(u8(code)))
+  text.char_list().map(char => u8(chars.find(char) else panic("it isn't in Windows-1252")))
+}
+
+type Saving = utf8 | utf8_and_a_stray_byte | windows_1252
+
+fn saved(text: Str, saving: Saving) -> List<u8> {
+  match saving {
+    :utf8 => concat([text, " é"])
+    :utf8_and_a_stray_byte => concat([text, " ", [0xe9]])
+    :windows_1252 => in_windows_1252("{text} é")
+  }
+}
+
+// The arguments to search a book with next, for someone who does just what its warning says.
+fn following(advice: Str, book: Str, saving: Saving, arguments: Str) -> Text {
+  applies = saving is :windows_1252 or not advice.contains("only if it's wholly in Windows-1252")
+  if not applies { return arguments }
+  option = advice.cut_text(" --").1 else panic("the warning names no option")
+  "{if advice.contains("by itself") { book } else { arguments }} --{option}"
+}
+
+test "someone who does what the warnings say ends up with every book's finds" (
+  seed: u32,
+  savings: [Saving; 3],
+) with scenarios {
+  var rng = random.new(seed)
+  pieces = ["“face”", "“CAFÉ”", "café…”", "face", "caf", "é’s", "—", " ", " "]
+  books = ["a", "b", "c"]
+  texts = books.map(_ => List.filled_by(12, _ => pieces[rng.below(pieces.size)]).join(""))
+  with_books(() => {
+    for i, book in books { write_file(book, saved(texts[i], :utf8)) }
+    right = run_command("face a b c").stdout
+
+    for i, book in books { write_file(book, saved(texts[i], savings[i])) }
+    warnings = run_command("face a b c").stderr
+    for i, book in books {
+      advice = warnings.lines().first_where(line => line.starts_with("ferret: {book}: "))
+      arguments = if advice is some(line) {
+        following(line, book, savings[i], "a b c")
+      } else {
+        "a b c"
+      }
+
+      printed = run_command("face {arguments}").stdout
+      for searched in arguments.words() {
+        // Another book in Windows-1252 may still be waiting for its own warning to be followed.
+        other = books.find(searched) else continue
+        if other != i and savings[other] is :windows_1252 { continue }
+        expect lines_about(searched, printed) == lines_about(searched, right)
+      }
     }
   })
 }

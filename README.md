@@ -60,7 +60,7 @@ Books are read as UTF-8, and any bytes that aren't UTF-8 as Windows-1252. That c
 
 The output is always UTF-8. Without the option, a book that has both a byte that isn't UTF-8 and a UTF-8 character of several bytes gets a warning on standard error:
 
-    ferret: old.txt: its encoding is unclear, so try --encoding windows-1252
+    ferret: old.txt: its encoding is unclear; only if it's wholly in Windows-1252, search it by itself with --encoding windows-1252
 
 A book in Windows-1252 that passes wholly for UTF-8 gets no warning.
 

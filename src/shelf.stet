@@ -157,13 +157,17 @@ fn search_book(
   SpareSearches.put_back(search)
 }
 
+// The option applies to every book of a run, and misreads any UTF-8 in them.
+const encoding_advice =
+  "only if it's wholly in Windows-1252, search it by itself with --encoding windows-1252"
+
 // A book that can't be read is reported and counted, and doesn't stop the search of the others.
 pub fn wrap_up(summary: Summary, edit tally: Tally) {
   tally.finds += summary.finds
   tally.letters += summary.letters
   match summary.ending {
     :clear => {}
-    :unclear => complain("{summary.label}: its encoding is unclear, so try --encoding windows-1252")
+    :unclear => complain("{summary.label}: its encoding is unclear; {encoding_advice}")
     :unreadable(problem) => {
       complain("{summary.label}: {problem.reason}")
       tally.unread_books += 1

@@ -7,6 +7,8 @@ import ./alphabet
 
 const inn = "The Inn\n\nShe was shown to a dirty\nroom, and left at once.\n"
 const inn_find = "3:20: The Inn She was shown to a [dirty room], and left at once.\n"
+const short_inn = "She was shown to a dirty\nroom, and left.\n"
+const has_digit = "the answer has a digit, or a letter that can't be spelled in A to Z"
 
 fn with_books(scene: fn()) {
   files = [("inn", inn), ("first", "so dirty"), ("second", "room enough")]
@@ -39,8 +41,7 @@ test "a phrase doesn't run from one book into the next" with scenarios {
 test "an answer that can't be packed is refused" with scenarios {
   with_books(() => {
     expect run_command("'?!' inn") == refused("the answer has no letters")
-    expect run_command("Catch-22 inn")
-      == refused("the answer has a digit, or a letter that can't be spelled in A to Z")
+    expect run_command("Catch-22 inn") == refused(has_digit)
     expect run_command("{"abcdefghijklmnopqrstuvwxyz".repeat(4)} inn")
       == refused("the answer is too long: its counts take 78 bits, and only 64 fit")
     expect run_command("").exit_code == 2
@@ -534,16 +535,15 @@ test "a book that's named twice counts twice in each digest" with scenarios {
 
 test "each refused answer in a list is reported, and nothing is searched" with scenarios {
   with_books(() => {
-    digit = "the answer has a digit, or a letter that can't be spelled in A to Z"
     write_file("grid.txt", "dormitory\n\ncatch 22 (5,2)\nlisten\n")
-    expect run_command("--answers grid.txt inn") == refused("grid.txt:3: {digit}")
+    expect run_command("--answers grid.txt inn") == refused("grid.txt:3: {has_digit}")
 
     write_file("grid.txt", "(5)\ntea\n{"abcdefghijklmnopqrstuvwxyz".repeat(4)}\n1")
     expect run_command("--answers grid.txt lost") == CommandResult {
       exit_code: 2,
       stderr: "ferret: grid.txt:1: the answer has no letters\n"
         + "ferret: grid.txt:3: the answer is too long: its counts take 78 bits, and only 64 fit\n"
-        + "ferret: grid.txt:4: {digit}\n",
+        + "ferret: grid.txt:4: {has_digit}\n",
     }
   })
 }
@@ -567,6 +567,42 @@ test "a list that can't be used is refused by name" with scenarios {
       write_file("list", list)
       expect run_command("--answers list inn") == refused("list: {reason}")
     }
+  })
+}
+
+test "every list that's named gets its digests" with scenarios {
+  with_books(() => {
+    write_file("across.txt", "dormitory (9)")
+    write_file("down.txt", "\u{feff}felt (4)\nlisten (6)\n")
+    expect run_command("--answers across.txt --answers down.txt", input: short_inn)
+      == CommandResult {
+        stdout: "DORMITORY: 1 phrase, 0 giveaways\n"
+          + "  1 -:1:20: She was shown to a [dirty room], and left.\n\n"
+          + "FELT: 1 phrase, 0 giveaways\n"
+          + "  1 -:2:11: was shown to a dirty room, and [left].\n\n"
+          + "LISTEN: 0 phrases, 0 giveaways\n",
+        stderr: "2 finds in 30 letters\n",
+      }
+  })
+}
+
+test "an earlier list is checked as the last one is" with scenarios {
+  with_books(() => {
+    command = "--answers across.txt --answers down.txt inn"
+    write_file("down.txt", "felt\n")
+    expect run_command(command) == refused("across.txt: no such file or folder")
+
+    write_file("across.txt", "dormitory\ncatch 22\n")
+    expect run_command(command) == refused("across.txt:2: {has_digit}")
+  })
+}
+
+test "a second encoding is refused" with scenarios {
+  with_books(() => {
+    write_file("a.txt", "A “dirty room”.\n")
+    write_file("b.txt", "A dirty room.\n")
+    expect run_command("dormitory --encoding utf-8 a.txt --encoding windows-1252 b.txt")
+      == refused("--encoding was given twice (see --help)")
   })
 }
 

@@ -606,6 +606,69 @@ test "a second encoding is refused" with scenarios {
   })
 }
 
+// A list as it's saved, if it exists. It has answers that are all accepted, or else complaints,
+// each of which follows the list's name.
+table Sample | text: Str?                    | answers: Str = "" | complaints: Str = "" {
+  unended    | "dormitory (9)"               | "dormitory\n"
+  marked     | "\u{feff}felt\r\n\r\nteh\r\n" | "felt\nteh\n"
+  repeating  | "\nteh\nlisten\nteh\n"        | "teh\nlisten\nteh\n"
+  lost       | none                          | _                 | ": no such file or folder"
+  blank      | " \n"                         | _                 | ": it has no answers"
+  flawed     | "tea\n?\n\n(5)"               | _                 | ":2: the answer has no letters\n:4: the answer has no letters"
+}
+
+test "any lists give what one list of their answers would, or else all their refusals" (
+  first: Sample,
+  others: List<Sample>,
+  are_all_good: Bool,
+) with scenarios {
+  lists = [first] + others.filter(list => list.complaints == "" or not are_all_good)
+  with_books(() => {
+    var command = "inn", answers = "", complaints = ""
+    for list in lists {
+      if list.text is some(text) { write_file(list.name, text) }
+      command.add(" --answers {list.name}")
+      answers.add(list.answers)
+      for line in list.complaints.lines() { complaints.add("ferret: {list.name}{line}\n") }
+    }
+
+    write_file("all", answers)
+    expect run_command(command)
+      == if complaints == "" {
+        run_command("inn --answers all")
+      } else {
+        CommandResult { exit_code: 2, stderr: complaints }
+      }
+  })
+}
+
+// An option that's added later needs a row here before the next test passes.
+table sample_value(option: Str) -> Str {
+  "--answers"            => "list"
+  "--encoding"           => "utf-8"
+  "--invent" or "--seed" => "7"
+  else                   => panic("{option} has no sample value")
+}
+
+test "an option that takes a value never drops one in silence" with scenarios {
+  with_books(() => {
+    write_file("list", "felt")
+    help = run_command("--help").stdout
+    options = help.lines().filter_map(line => {
+      [option, value, ..] = line.words().list() else return none
+      if option.starts_with("--") and value == value.upper_ascii() { option } else { none }
+    })
+
+    expect options.size >= 4
+    for option in options {
+      given = "{option} {sample_value(option)}"
+      (once, twice) = (run_command("inn {given}"), run_command("{given} inn {given}"))
+      expect twice == refused("{option} was given twice (see --help)")
+        or once.exit_code == 0 and twice.stdout == "{once.stdout}\n{once.stdout}"
+    }
+  })
+}
+
 test "the encoding is that of the books, and never of a list" with scenarios {
   with_books(() => {
     write_file("list", concat(["façe\nfa", [0xe7], "e\n"]))

@@ -20,6 +20,7 @@ None.
 14. An answer's digest never depends on the other answers, where the reads fall, or how many cores there are.
 15. With `--unbroken`, a search prints exactly the lines that it prints without it, in the same order, less those of broken finds.
 16. `--unbroken` costs a search that doesn't use it nothing in speed.
+17. Every answer of every list that's named gets its own digest, or else nothing is searched and the reason is given.
 
 ## Other rules
 - An apostrophe between two letters doesn't split a word, so "don't" never offers "don" or "t". A hyphen does split one, so "ill-lit" offers "ill", "lit" and both. Only ', ’ and ʼ are apostrophes, so "M‘Gregor" offers "Gregor" and "don´t" offers "don", while the ʻ in "Hawaiʻi" is a letter of another alphabet.
@@ -51,5 +52,6 @@ None.
 - A digest's phrases come commonest first, and ties go by first find. A book that's named twice counts twice, and one that fails partway counts as far as it was read. The closing line and the exit code leave giveaways out, and each book's letters, warning or complaint come once, however many answers there are.
 - Every line of a list that isn't blank gets its own digest, in order, even if it repeats another. A blank line has only spaces and invisible characters. A carriage return is dropped wherever it is, so it neither ends a line nor parts two words.
 - One enumeration may end a line of a list, with or without spaces around it. It's round brackets that hold only 0 to 9, commas, `-` and ordinary spaces, so `(3–3)` with a dash is refused for its digits. A line that's only an enumeration is refused for having no letters. A typed answer can't have one.
-- If any answer in a list is refused, each is reported with its line's number, and nothing is searched. A list is itself refused if it can't be read, has no answers, is `-`, or isn't plain text by the rules for a book.
+- Several lists give what one list of all their answers would, and one that's named twice counts twice. Each is checked by itself, and its refusals are reported in order. A list is itself refused if it can't be read, has no answers, is `-`, or isn't plain text by the rules for a book.
+- An option other than `--answers` is refused if it's given twice, even with the same value.
 - A list takes no longer than its answers' separate runs.

@@ -18,14 +18,14 @@ import ./shelf { Tally }
 data Options {
   answer: cli.Setting?,         // the word or phrase to find anagrams of
   books: List<cli.FileOrDash>,  // text files to search, or else standard input
-  answers: cli.Setting?,        // give a digest for each answer in this file, with no ANSWER
+  answers: List<cli.Setting>,   // give a digest for each answer in this file, with no ANSWER
   digest: Bool,                 // count the finds by phrase, in place of printing each one
   unbroken: Bool,               // leave out phrases that run over a stop or a paragraph break
   encoding: Encoding?,          // what the books are written in: utf-8 or windows-1252
   invent: LetterCount?,         // search this much made-up prose, or print it if there's no answer
   seed: Int = 1,                // which prose to make up
 }
-  where answer is not none or answers is not none or (invent is not none and not digest),
+  where answer is not none or not answers.is_empty() or (invent is not none and not digest),
     "give an answer to search for"
 
 Options is cli.Cli {
@@ -63,7 +63,7 @@ fn Options.books_to_search(self) -> List<Book> {
   })
 
   // With a list of answers, the first argument is a book too.
-  if @answers is not none and @answer is some(first) { books.insert(0, book_named(first)) }
+  if not @answers.is_empty() and @answer is some(first) { books.insert(0, book_named(first)) }
   if @invent is some(letters) { books.push(:invented(letters.count, @seed)) }
   if books.is_empty() { books.push(:stdin) }
 
@@ -94,7 +94,7 @@ fn summary(tally: Tally) -> Text {
 }
 
 fn main() -> u8 {
-  options = cli.read<Options>("ferret") catch e { return cli.report(e) }
+  options = cli.read<Options>("ferret", reject_repeats: true) catch e { return cli.report(e) }
   run(options) catch e {
     match e {
       Refusal(refusal) => shelf.complain(explain(refusal))
@@ -106,8 +106,8 @@ fn main() -> u8 {
 }
 
 fn run(options: Options) -> u8 {
-  tally = if options.answers is some(list) {
-    answers = read_answers(book_named(list)) else return Outcome.trouble.exit_code
+  tally = if not options.answers.is_empty() {
+    answers = read_answers(options.answers.map(book_named)) else return Outcome.trouble.exit_code
     print_digests(options, answers)
   } else if options.answer is some(typed) {
     answer = Answer.new(system.raw_name_bytes(typed.text()))
@@ -131,21 +131,25 @@ fn run(options: Options) -> u8 {
   outcome(tally).exit_code
 }
 
-// Returns none if the list or any answer in it is refused, once it has reported them all.
-fn read_answers(list: Book) -> List<Answer>? {
-  entries = answer_list.read(list) catch Unreadable(problem) {
-    shelf.complain("{list.label()}: {problem.reason}")
-    return none
-  }
+// Returns none if any list or answer is refused, once it has reported them all.
+fn read_answers(lists: [Book]) -> List<Answer>? {
+  var answers = List<Answer>(), is_refused = false
+  for list in lists {
+    entries = answer_list.read(list) catch Unreadable(problem) {
+      shelf.complain("{list.label()}: {problem.reason}")
+      is_refused = true
+      continue
+    }
 
-  var answers = List<Answer>()
-  for entry in entries {
-    answers.push(Answer.new(entry.answer)) catch refusal {
-      shelf.complain("{list.label()}:{entry.line}: {explain(refusal)}")
+    for entry in entries {
+      answers.push(Answer.new(entry.answer)) catch refusal {
+        shelf.complain("{list.label()}:{entry.line}: {explain(refusal)}")
+        is_refused = true
+      }
     }
   }
 
-  if answers.size == entries.size { answers } else { none }
+  if is_refused { none } else { answers }
 }
 
 fn print_digests(options: Options, answers: [Answer]) -> Tally {

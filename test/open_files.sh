@@ -32,3 +32,8 @@ for limit in 7 16 256; do
   STET_CORES=128 timeout 40 \
     sh -c 'ulimit -n "$0" && exec "$@"' $limit "$PROGRAM" --answers list $books 2>&1 | cmp - expected
 done
+
+# Nor do many lists.
+lists=$(for _ in $(seq 200); do echo --answers list; done)
+"$PROGRAM" $lists book > expected 2>&1
+sh -c 'ulimit -n 7 && exec "$@"' - "$PROGRAM" $lists book 2>&1 | cmp - expected

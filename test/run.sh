@@ -58,6 +58,9 @@ for command in '--answers list book' 'book --answers=list' '--answers /dev/stdin
   diff digest out
 done
 
+expect_exit 0 sh -c 'cd here && cat list | "$PROGRAM" --answers list --answers /dev/stdin book'
+{ cat digest; echo; cat digest; } | diff - out
+
 expect_exit 2 sh -c '"$PROGRAM" --answers list finds.txt book > finds.txt'
 diff digest finds.txt
 expect_text err "ferret: finds.txt: it's where the output is going"

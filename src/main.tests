@@ -606,6 +606,26 @@ test "a second encoding is refused" with scenarios {
   })
 }
 
+test "a carriage return ends a list's line, and not a book's" with scenarios {
+  with_books(() => {
+    write_file("grid.txt", "dormitory (9)\rlisten\r\rfelt (4)\r\n")
+    write_file("inn.txt", short_inn)
+    expect run_command("--answers grid.txt inn.txt") == CommandResult {
+      stdout: "DORMITORY: 1 phrase, 0 giveaways\n"
+        + "  1 inn.txt:1:20: She was shown to a [dirty room], and left.\n\n"
+        + "LISTEN: 0 phrases, 0 giveaways\n\n"
+        + "FELT: 1 phrase, 0 giveaways\n"
+        + "  1 inn.txt:2:11: was shown to a dirty room, and [left].\n",
+      stderr: "2 finds in 30 letters\n",
+    }
+
+    write_file("grid.txt", "dormitory\rlisten\r")
+    expect run_command("--answers grid.txt", input: "A\rdirty\rroom").stdout
+      == "DORMITORY: 1 phrase, 0 giveaways\n  1 -:1:3: A [dirty room]\n\n"
+        + "LISTEN: 0 phrases, 0 giveaways\n"
+  })
+}
+
 // A list as it's saved, if it exists. It has answers that are all accepted, or else complaints,
 // each of which follows the list's name.
 table Sample | text: Str?                    | answers: Str = "" | complaints: Str = "" {

@@ -40,7 +40,7 @@ None.
 - The warning about a book's encoding comes after its finds, or before the digests, and doesn't change the exit code. A book that's reported as unreadable doesn't get it.
 - A book with a zero byte in its first 4,096 isn't plain text, and is refused. That catches EPUB, DOCX, archives and UTF-16 without its mark. A later zero byte counts as a space.
 - Nor is a book whose very first bytes are `%PDF-` or `{\rtf` plain text. Anywhere later, even just after a byte-order mark, those characters are ordinary text.
-- A line ends at a line feed. Columns count characters from 1, and a byte-order mark that starts the book takes none.
+- A book's line ends only at a line feed. Columns count characters from 1, and a byte-order mark that starts the book takes none.
 - The context is as many whole words as fit in 24 letters on each side. A run of spaces, line breaks or control characters is shown as one space, and a gap of more than 23 characters is cut short with "…".
 - A book that can't be read is reported, and the others are still searched. If it fails partway, the finds that were already printed stand.
 - An ordinary file may be read before the books ahead of it have been printed. Standard input and pipes are only read in their turn. A file is read up to the size that it had when it was opened, and is reported with "it got shorter while it was being read" if it ends sooner. That holds on a shelf too, and for a file that standard input comes from.
@@ -50,7 +50,7 @@ None.
 - Made-up prose is called `invented`, and is searched after any books. It stops at the end of the paragraph that brings it to enough letters, and a seed always gives the same prose. The seed is 1 unless it's given. The number of letters is written as a file's size is, so a billion is `1G` or `1GB`. A number that's followed by `B` or `b` alone, as in `1B` or `1 b`, is refused.
 - A digest splits an answer into words as a book is, so ILL-SET has two and IT'S has one. Words are compared by their letters alone. A giveaway has the answer's letters in their own order, or its words in any order. Other finds are the same phrase if they have the same words in the same order.
 - A digest's phrases come commonest first, and ties go by first find. A book that's named twice counts twice, and one that fails partway counts as far as it was read. The closing line and the exit code leave giveaways out, and each book's letters, warning or complaint come once, however many answers there are.
-- Every line of a list that isn't blank gets its own digest, in order, even if it repeats another. A blank line has only spaces and invisible characters. A carriage return is dropped wherever it is, so it neither ends a line nor parts two words.
+- Every line of a list that isn't blank gets its own digest, in order, even if it repeats another. A blank line has only spaces and invisible characters. A list's line ends at a line feed, a carriage return, or a carriage return and then a line feed, and at nothing else.
 - One enumeration may end a line of a list, with or without spaces around it. It's round brackets that hold only 0 to 9, commas, `-` and ordinary spaces, so `(3–3)` with a dash is refused for its digits. A line that's only an enumeration is refused for having no letters. A typed answer can't have one.
 - Several lists give what one list of all their answers would, and one that's named twice counts twice. Each is checked by itself, and its refusals are reported in order. A list is itself refused if it can't be read, has no answers, is `-`, or isn't plain text by the rules for a book.
 - An option other than `--answers` is refused if it's given twice, even with the same value.

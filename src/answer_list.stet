@@ -23,7 +23,7 @@ pub fn read(list: Book) -> List<Entry> fails Unreadable {
 
 fn entries_in(text: Str) -> List<Entry> {
   var entries = List<Entry>()
-  for index, line in text.replace("\r", "").lines() {
+  for index, line in text.replace("\r\n", "\n").replace("\r", "\n").lines() {
     (shown, _) =
       unicode.split_suffix_where(line, char => alphabet.role(char) is :space | :invisible)
     if shown.is_empty() { continue }

@@ -14,12 +14,13 @@ test without_enumeration {
   "tea (3é)"         => "tea (3é)"
 }
 
-test "blank lines are counted but left out, and so are carriage returns" {
+test "blank lines are counted but left out" {
   expect entries_in("\r\ntea (3) \u{a0}\r\r\n \t\n\u{feff}\nte\ra\n?\n\ntea") == [
     Entry { line: 2, answer: "tea " },
-    Entry { line: 5, answer: "tea" },
-    Entry { line: 6, answer: "?" },
-    Entry { line: 8, answer: "tea" },
+    Entry { line: 6, answer: "te" },
+    Entry { line: 7, answer: "a" },
+    Entry { line: 8, answer: "?" },
+    Entry { line: 10, answer: "tea" },
   ]
 }
 

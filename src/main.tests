@@ -928,3 +928,36 @@ test "--unbroken applies to made-up prose that's searched, and not printed" with
     }
   })
 }
+
+test "a word isn't split at a grave, an acute or an opening quote" with scenarios {
+  with_books(() => {
+    book = "I don´t, don`t, don‘t.\n‘Don’ said `don'.\n"
+    finds = CommandResult {
+      stdout: "a.txt:2:2: I don´t, don`t, don‘t. ‘[Don]’ said `don'.\n"
+        + "a.txt:2:13: I don´t, don`t, don‘t. ‘Don’ said `[don]'.\n",
+      stderr: "2 finds in 23 letters\n",
+    }
+
+    write_file("a.txt", book)
+    expect run_command("nod a.txt") == finds
+    write_file("a.txt", in_windows_1252(book))
+    expect run_command("nod a.txt") == finds
+    expect run_command("nod a.txt --encoding windows-1252") == finds
+
+    expect run_command("gregor", input: "M‘Gregor")
+      == CommandResult { exit_code: 1, stderr: "0 finds in 7 letters\n" }
+  })
+}
+
+test "a digest doesn't tell one kind of apostrophe from another" with scenarios {
+  with_books(() => {
+    write_file("grid.txt", "sit\nit´s\ndormitory\n")
+    write_file("a.txt", "It´s a dirty & room; it's so.\n")
+    expect run_command("--answers grid.txt a.txt") == CommandResult {
+      stdout: "SIT: 1 phrase, 0 giveaways\n  2 a.txt:1:1: [It´s] a dirty & room; it's so.\n\n"
+        + "ITS: 0 phrases, 2 giveaways\n\n"
+        + "DORMITORY: 1 phrase, 0 giveaways\n  1 a.txt:1:8: It´s a [dirty & room]; it's so.\n",
+      stderr: "3 finds in 18 letters\n",
+    }
+  })
+}

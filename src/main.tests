@@ -961,3 +961,40 @@ test "a digest doesn't tell one kind of apostrophe from another" with scenarios 
     }
   })
 }
+
+fn with_plain_apostrophes(text: Str) -> Text {
+  text.char_list().map(char => if "’ʼ‘`´".contains("{char}") { "'" } else { "{char}" }).join("")
+}
+
+test "any mix of apostrophes gives what plain ones do, in books and answers" (
+  seed: u32,
+  encoding: Encoding,
+  unbroken: Bool,
+) with scenarios {
+  var rng = random.new(seed)
+  apostrophes = (if encoding is :utf8 { "'’‘`´ʼ" } else { "'’‘`´" }).char_list()
+  pieces = ["t", "É", "a", "tea", "at", " ", " ", ".", "\n", "\u{ad}", "'", "'", "'"]
+  plain_book = List.filled_by(200, _ => pieces[rng.below(pieces.size)]).join("")
+  plain_list = "tea\nt'ea\n'at' e\na''te\n"
+  [book, list] = [plain_book, plain_list].map(text => {
+    text.char_list()
+      .map(char => "{if char == '\'' { apostrophes[rng.below(apostrophes.size)] } else { char }}")
+      .join("")
+  }) else panic("there are two texts")
+
+  with_books(() => {
+    for search in ["tea", "--answers list"] {
+      command = "{search} book --encoding {encoding}{if unbroken { " --unbroken" } else { "" }}"
+      runs = [(plain_book, plain_list), (book, list)].map(texts => {
+        for (name, text) in [("book", texts.0), ("list", texts.1)] {
+          write_file(name, if encoding is :utf8 { concat([text]) } else { in_windows_1252(text) })
+        }
+
+        run_command(command)
+      })
+
+      expect runs[0].exit_code != 2
+      expect CommandResult { ..runs[1], stdout: with_plain_apostrophes(runs[1].stdout) } == runs[0]
+    }
+  })
+}

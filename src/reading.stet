@@ -3,7 +3,7 @@
 // None of this is built into the program. It reads a whole book from its first byte to its last, a
 // character at a time, and shares nothing with the search but src/alphabet.stet.
 
-part proofs/reading, proofs/cuts, proofs/stops
+part proofs/reading, proofs/cuts, proofs/stops, proofs/apostrophes
 
 import ./alphabet { Role }
 import ./packing { Letter }

@@ -131,6 +131,9 @@ table Token   | text: Str                        | spelled: Str {
   rule        | "******************************" | " "
   apostrophe  | "'"                              | "'"
   curly       | "’"                              | "'"
+  opening     | "‘"                              | "'"
+  grave       | "`"                              | "'"
+  acute       | "´"                              | "'"
   soft_hyphen | "\u{ad}"                         | ""
 }
 
@@ -208,9 +211,22 @@ test "made-up prose gives the plain version's finds" {
 }
 
 // Each of these is treated in some way of its own, and the last few aren't UTF-8.
-const oddities: List<List<u8>> = "'’ʼ“—….?\t\r\n\u{7f}\u{a0}\u{ad}\u{301}\u{2003}\u{200b}\u{2028}\u{202e}\u{10ff80}×éæﬃя7𐐀".char_list()
+const oddities: List<List<u8>> = "'’ʼ‘`´“—….?\t\r\n\u{7f}\u{a0}\u{ad}\u{301}\u{2003}\u{200b}\u{2028}\u{202e}\u{10ff80}×éæﬃя7𐐀".char_list()
     .map(char => copy "{char}".bytes)
-  + [[0x80], [0x85], [0x92], [0x9c], [0xa0], [0xad], [0xd7], [0xe6], [0xe9], [0xe2, 0x80]]
+  + [
+    [0x80],
+    [0x85],
+    [0x91],
+    [0x92],
+    [0x9c],
+    [0xa0],
+    [0xad],
+    [0xb4],
+    [0xd7],
+    [0xe6],
+    [0xe9],
+    [0xe2, 0x80],
+  ]
 
 test "odd characters, alone and in long runs, give the plain version's finds" (
   seed: u32,

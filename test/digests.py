@@ -14,7 +14,7 @@ import subprocess
 import unicodedata
 
 PROGRAM = os.environ["PROGRAM"]
-WORDS = "a A t e É at ta tea Tea eat ate eta æt t'a t’e te\u00ada e\u0301at zzz 7 я".split()
+WORDS = "a A t e É at ta tea Tea eat ate eta æt t'a t’e t‘a t`e a´t te\u00ada e\u0301at zzz 7 я".split()
 GAPS = [" "] * 40 + [", ", "\n", "\r\n\r\n", "-", "—", "''", "' "] * 3
 
 # A quote cuts these short, and all but the last two part words.
@@ -31,7 +31,7 @@ ANSWERS = [
 def words_from(text, size):
     """Returns the words that the text starts with, which have this many letters in all."""
     kept = re.sub("[\u00ad\u0301]", "", unicodedata.normalize("NFD", text))
-    kept = re.sub(r"(?<=\w)['’](?=\w)", "", kept).upper().replace("Æ", "AE")
+    kept = re.sub(r"(?<=\w)['’‘`´](?=\w)", "", kept).upper().replace("Æ", "AE")
     words = []
     for word in re.finditer(r"\w+", kept):
         words.append(word[0])

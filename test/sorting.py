@@ -11,7 +11,7 @@ import unicodedata
 
 PROGRAM = os.environ["PROGRAM"]
 SIZE = sys.argv[1] if len(sys.argv) > 1 else "1M"
-WORD = re.compile(r"[^\W_]+(?:['’][^\W_]+)*")
+WORD = re.compile(r"[^\W_]+(?:['’‘`´][^\W_]+)*")
 FIND = re.compile(r"book:(\d+):(\d+): .*\[(.*)\].*")
 
 

@@ -21,9 +21,10 @@ None.
 15. With `--unbroken`, a search prints exactly the lines that it prints without it, in the same order, less those of broken finds.
 16. `--unbroken` costs a search that doesn't use it nothing in speed.
 17. Every answer of every list that's named gets its own digest, or else nothing is searched and the reason is given.
+18. In a book that's read in its right encoding, swapping one kind of apostrophe for another never changes which phrases are found, or their places.
 
 ## Other rules
-- An apostrophe between two letters doesn't split a word, so "don't" never offers "don" or "t". A hyphen does split one, so "ill-lit" offers "ill", "lit" and both. Only ', ’ and ʼ are apostrophes, so "M‘Gregor" offers "Gregor" and "don´t" offers "don", while the ʻ in "Hawaiʻi" is a letter of another alphabet.
+- An apostrophe between two letters doesn't split a word, so "don't" never offers "don" or "t". A hyphen does split one, so "ill-lit" offers "ill", "lit" and both. The apostrophes are ', ’, ʼ, ‘, ´ and the grave accent (U+0060), in books and answers. One that isn't between two letters, such as an opening quote, is no part of a word. The ʻ in "Hawaiʻi" is a letter of another alphabet.
 - A digit is part of a word, and spoils any phrase that has it: "dirty 2 room" isn't a find. The same goes for a letter of another alphabet. Symbols such as &, £, ½ and ² are ignored as punctuation is, so "dirty & room" is a find.
 - The answer itself is a find, so "listen" in a book is one for LISTEN. A digest counts it as a giveaway.
 - The window decides every find, but may skip the words that can't be in one.

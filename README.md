@@ -99,6 +99,7 @@ src/reading.stet is the short definition that both are proved against. It reads 
 
 Also:
 - A phrase with no stop and at most one line feed is never called broken, and one with a stop or two line feeds in a row always is.
+- No find starts or ends at an apostrophe that has a letter on each side. Swapping one kind for another, of ', ’, ʼ, ‘, ´ and the grave accent written in UTF-8, changes no find or place. Swapping them in Windows-1252 or in an answer, and that a digest's phrases stay the same, are only tested.
 - The window matches just where the letters under it are a rearrangement of the answer. So a count that overflows never creates or hides a match, even if it overflows the whole integer.
 - An answer is refused in just the cases under "The packing", and is otherwise searched for whole. Every answer of 1 to 77 letters from A to Z is accepted. Getting its letters from what was typed is only tested.
 - Neither packing an answer nor sliding the window can panic, short of running out of memory.
@@ -112,7 +113,7 @@ Also:
 Where the proofs stop:
 - The search's proofs are about one answer and one book. It's only tested that every book is searched for every answer, and that each search is given the whole book, its name, the answer and `--unbroken`.
 - They end where a find is handed over to be printed or counted, in `Search.report_find`. Printing it, quoting it, passing it to the right digest, and joining every book's digest once are only tested.
-- The definition and the search share src/alphabet.stet, which decodes a character and says whether it's a letter, and which. For ASCII, which characters are letters and what they spell is proved. The rest of it is only tested, including accents and which characters join or part words.
+- The definition and the search share src/alphabet.stet, which decodes a character and says whether it's a letter, and which. For ASCII, which characters are letters and what they spell is proved, and so is that the six apostrophes join words. The rest of it is only tested, including accents and which other characters join or part words.
 - "Any bytes" means that the search reads them as the definition does, which may not be how the book was written. "Encodings and formats" above says when a book in Windows-1252 is misread.
 - The proofs are about a search that runs to its end. Outside src/packing.stet, nothing proves that it can't panic or hang.
 

@@ -33,7 +33,7 @@ fn roles_from(first: Int, count: Size) -> List<Role> {
 }
 
 fn work_out_role(char: Char) -> Role {
-  if char is '\'' | '’' | 'ʼ' { return :apostrophe }
+  if char is '\'' | '’' | 'ʼ' | '‘' | '`' | '´' { return :apostrophe }
   if char == '\u{200b}' { return :space }  // This one has no width, but it does part two words.
   if char == '\u{fffd}' { return :letter(foreign) }  // It may stand for a letter that was lost.
   if unicode.is_default_ignorable(char) { return :invisible }

@@ -19,7 +19,10 @@ test spelled {
 test role {
   '\''       => :apostrophe
   '’'        => :apostrophe
-  '‘'        => :punctuation
+  '‘'        => :apostrophe
+  '`'        => :apostrophe
+  '´'        => :apostrophe
+  '“'        => :punctuation
   '-'        => :punctuation
   '\n'       => :space
   '\u{1b}'   => :space

@@ -14,7 +14,7 @@ import subprocess
 import unicodedata
 
 PROGRAM = os.environ["PROGRAM"]
-WORDS = "a A t e É at ta tea Tea eat ate eta æt t'a t’e t‘a t`e a´t te\u00ada e\u0301at zzz 7 я".split()
+WORDS = "a A t e É at ta tea Tea eat ate eta æt eæ t'a t’e t‘a t`e a´t te\u00ada e\u0301at zzz 7 я".split()
 GAPS = [" "] * 40 + [", ", "\n", "\r\n\r\n", "-", "—", "''", "' "] * 3
 
 # A quote cuts these short, and all but the last two part words.

@@ -998,3 +998,27 @@ test "any mix of apostrophes gives what plain ones do, in books and answers" (
     }
   })
 }
+
+test "an answer with an & is refused, typed or in a list" with scenarios {
+  with_books(() => {
+    reason = "the answer has an &, so spell it out"
+    for option in ["", "--digest"] {
+      expect run_command("{option} 'rock & roll'", input: "Watch the cork roll away.\n")
+        == refused(reason)
+    }
+
+    write_file("across.txt", "felt\n")
+    write_file("down.txt", "dormitory\r\rlisten\r\nrock & roll (4,3,4)\r")
+    expect run_command("--answers across.txt --answers down.txt inn")
+      == refused("down.txt:4: {reason}")
+  })
+}
+
+test "an answer that's refused for its letters says so, even with an &" with scenarios {
+  with_books(() => {
+    expect run_command("'&' inn") == refused("the answer has no letters")
+    expect run_command("'rock & roll (4,3,4)' inn") == refused(has_digit)
+    expect run_command("'&{"abcdefghijklmnopqrstuvwxyz".repeat(4)}' inn")
+      == refused("the answer is too long: its counts take 78 bits, and only 64 fit")
+  })
+}

@@ -11,6 +11,9 @@ pub type Answer { pub readonly packing: Packing, pub readonly words: List<u8> }
 
 // The answer is read as a book is, or an accented letter that isn't in UTF-8 would be left out.
 pub fn Answer.new(typed: [u8]) -> Answer fails Refusal {
+  // It's accepted just when its letters can be packed, and no & stands for more of them.
+  claim succeeds == (Packing.new returned _ and not typed.has('&'))
+
   var text = ""
   alphabet.decode(typed, edit text)
   packing = Packing.new(alphabet.letters_of(text))

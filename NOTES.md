@@ -25,7 +25,7 @@ None.
 
 ## Other rules
 - An apostrophe between two letters doesn't split a word, so "don't" never offers "don" or "t". A hyphen does split one, so "ill-lit" offers "ill", "lit" and both. The apostrophes are ', ’, ʼ, ‘, ´ and the grave accent (U+0060), in books and answers. One that isn't between two letters, such as an opening quote, is no part of a word. The ʻ in "Hawaiʻi" is a letter of another alphabet.
-- A digit is part of a word, and spoils any phrase that has it: "dirty 2 room" isn't a find. The same goes for a letter of another alphabet. Symbols such as &, £, ½ and ² are ignored as punctuation is, so "dirty & room" is a find.
+- A digit is part of a word, and spoils any phrase that has it: "dirty 2 room" isn't a find. The same goes for a letter of another alphabet. Symbols such as &, £, ½ and ² are ignored as punctuation is, so "dirty & room" is a find. That goes for an answer too, except that one with an & is refused.
 - The answer itself is a find, so "listen" in a book is one for LISTEN. A digest counts it as a giveaway.
 - The window decides every find, but may skip the words that can't be in one.
 - HTML is searched with its markup, and a book that's overwritten during the search needn't be noticed.

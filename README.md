@@ -88,7 +88,7 @@ src/grid.stet does the same for digests, and gives each read to a search for eve
 ## The packing
 A window as long as the answer slides along the letters, with its counts side by side in one 64-bit integer, so a step is one addition, one subtraction and a comparison. Each letter's field is only as wide as the answer's own count of it needs. Counts do overflow, but a carry trades several letters for one, so a window that has overflowed is too short of letters to reach the answer's total. src/packing.stet has the details.
 
-An answer is refused if its fields need more than 64 bits, if it has no letters, or if it has a digit or a letter that can't be spelled in A to Z.
+An answer is refused if its fields need more than 64 bits, if it has no letters, or if it has a digit or a letter that can't be spelled in A to Z. Failing those, it's refused if it has an `&`, so write "rock and roll". In a book, `&` is ignored.
 
 ## What's proved
 **A search reports every find in the bytes that it's given, once each and in order, and nothing else.** It reports each with the book's name and the line and column of its first letter, and a find's line starts with those. That holds for any bytes, UTF-8 or not, and any answer that's accepted, wherever the reads fall and however long the gaps between words are. It holds for the searches behind a digest or a list too.
@@ -101,7 +101,7 @@ Also:
 - A phrase with no stop and at most one line feed is never called broken, and one with a stop or two line feeds in a row always is.
 - No find starts or ends at an apostrophe that has a letter on each side. Swapping one kind for another, of ', ’, ʼ, ‘, ´ and the grave accent written in UTF-8, changes no find or place. Swapping them in Windows-1252 or in an answer, and that a digest's phrases stay the same, are only tested.
 - The window matches just where the letters under it are a rearrangement of the answer. So a count that overflows never creates or hides a match, even if it overflows the whole integer.
-- An answer is refused in just the cases under "The packing", and is otherwise searched for whole. Every answer of 1 to 77 letters from A to Z is accepted. Getting its letters from what was typed is only tested.
+- An answer is refused in just the cases under "The packing", and is otherwise searched for whole. Every answer of 1 to 77 letters from A to Z is accepted, unless it has an `&`. Getting its letters from what was typed is only tested.
 - Neither packing an answer nor sliding the window can panic, short of running out of memory.
 - Each read of an ordinary file that's named as a book gives its next bytes, and doesn't end the book early. That's if the read succeeds and nothing changes the file meanwhile. Reading standard input or a pipe is only tested.
 - Converting from Windows-1252 gives the UTF-8 of one character for each byte, in order, whatever is next to it. Which character that is, and which books are converted, are only tested.

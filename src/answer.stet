@@ -14,9 +14,13 @@ pub fn Answer.new(typed: [u8]) -> Answer fails Refusal {
   // It's accepted just when its letters can be packed, and no & stands for more of them.
   claim succeeds == (Packing.new returned _ and not typed.has('&'))
 
+  // Anything that's wrong with its letters is given as the reason first.
+  claim if fails :ampersand { Packing.new returned _ }
+
   var text = ""
   alphabet.decode(typed, edit text)
   packing = Packing.new(alphabet.letters_of(text))
+  if typed.has('&') { fail :ampersand }
 
   var passage = Passage.new(Interest.new(packing.answer)), spelled = List<u8>()
   passage.add(text)

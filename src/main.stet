@@ -170,5 +170,6 @@ fn explain(refusal: Refusal) -> Text {
     :foreign_letter => "the answer has a digit, or a letter that can't be spelled in A to Z"
     :too_wide(bits) =>
       "the answer is too long: its counts take {bits} bits, and only {packing.available_bits} fit"
+    :ampersand => "the answer has an &, so spell it out"
   }
 }

@@ -23,7 +23,8 @@ pub const foreign: u8 = 26
 
 pub const available_bits = 64
 
-pub type Refusal = no_letters | foreign_letter | too_wide(bits: Int)
+// Why an answer is refused. A packing sees only letters, so src/answer.stet looks for an ampersand.
+pub type Refusal = no_letters | foreign_letter | too_wide(bits: Int) | ampersand
 
 pub type Packing {
   pub readonly answer: List<Letter>,

@@ -106,6 +106,7 @@ Also:
 - Each read of an ordinary file that's named as a book gives its next bytes, and doesn't end the book early. That's if the read succeeds and nothing changes the file meanwhile. Reading standard input or a pipe is only tested.
 - Converting from Windows-1252 gives the UTF-8 of one character for each byte, in order, whatever is next to it. Which character that is, and which books are converted, are only tested.
 - Once a book has been counted as unreadable, the exit code that's chosen is 2. Counting it is only tested.
+- Each list that's handed over to be read is read once, in order. If a list or an answer is refused, there's a complaint and no answers come back, and otherwise as many come back as were found in the lists. Handing over the lists that were named, finding the answers in them, and giving each its digest are only tested.
 - A find that's given to a digest is counted exactly once, under its own words or as a giveaway, and changes no other phrase's count. A giveaway or a repeat adds no phrase. Working out a find's words, and whether they give the answer away, is only tested.
 - When two books' digests are joined, their giveaways and each phrase's finds add up.
 - No later find or book replaces the line that a digest keeps for a phrase. That this line is the phrase's first find is only tested.

@@ -133,15 +133,30 @@ fn run(options: Options) -> u8 {
 
 // Returns none if any list or answer is refused, once it has reported them all.
 fn read_answers(lists: [Book]) -> List<Answer>? {
+  // Every list is read in its turn, even after a refusal.
+  claim answer_list.read.calls.size == lists.size
+  claim before answer_list.read(list) {
+    lists.get(answer_list.read.calls.size) is some(next) and identical(list, next)
+  }
+
+  // No answer is dropped in silence, and nothing is refused without a reason.
+  claim (result is none) == (shelf.complain called)
+  claim (result is none) == (answer_list.read failed _ or Answer.new failed _)
+  claim if result is some(answers) { answers.size == entries_read() }
+
   var answers = List<Answer>(), is_refused = false
   for list in lists {
+    invariant is_refused or answers.size == entries_read()
+
     entries = answer_list.read(list) catch Unreadable(problem) {
       shelf.complain("{list.label()}: {problem.reason}")
       is_refused = true
       continue
     }
 
-    for entry in entries {
+    for done, entry in entries {
+      invariant is_refused or answers.size + entries.size - done == entries_read()
+
       answers.push(Answer.new(entry.answer)) catch refusal {
         shelf.complain("{list.label()}:{entry.line}: {explain(refusal)}")
         is_refused = true
@@ -151,6 +166,8 @@ fn read_answers(lists: [Book]) -> List<Answer>? {
 
   if is_refused { none } else { answers }
 }
+
+spec fn entries_read() -> Int { answer_list.read.calls.sum(call => call.result?.size else 0) }
 
 fn print_digests(options: Options, answers: [Answer]) -> Tally {
   results = grid.search_all(options.books_to_search(), options.encoding, answers, options.unbroken)

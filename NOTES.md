@@ -1,7 +1,8 @@
 # Notes
 
 ## Open questions
-None.
+- Should other symbols that are read aloud be refused in an answer, as `&` is? Today `+`, `@`, `%` and look-alikes such as `＆` are ignored, so `rock + roll` is searched for as ROCKROLL.
+- Should a form feed, U+0085, U+2028 or U+2029 end a list's line? Today each is a space, so the answers on either side of one are taken for a single answer of two words.
 
 ## Rules that must always hold
 1. Every find is a run of whole words with exactly the answer's letters.
@@ -13,7 +14,7 @@ None.
 7. A book that couldn't be read is never passed off as a book with no finds.
 8. Finds, warnings and complaints come in the order that the books were named, on any number of cores.
 9. A low limit on open files makes the search use fewer cores, and doesn't stop it partway.
-10. The program's own output is never searched as a book.
+10. Output that goes straight to a file is never searched as a book.
 11. With `--encoding windows-1252`, a book in that encoding gives exactly the finds, places, quotes and count of letters that the same text gives in UTF-8.
 12. Whether a book is warned about or refused never depends on where the reads fall, whether it's piped, or how many cores there are.
 13. Every find that a plain search for an answer prints is counted exactly once in its digest, under its phrase or as a giveaway, and nothing else is. That holds with `--unbroken` on both, too. The one exception is a pipe that's refused as not plain text: a plain search may have printed some of its finds by then, and a digest counts none of them.
@@ -33,7 +34,7 @@ None.
 - A find is broken if the book has a stop or a paragraph break between its first letter and its last. The stops are `.` `!` `?` `;` `:` and `…`, and a paragraph break is two or more line feeds between one word and the next, whatever else is there. Stops in the answer are ignored.
 - It's the book that breaks a find, and not its quote. A stop counts even in the part of a long gap that isn't shown, and the "…" that cuts a gap short doesn't. A byte that's read as Windows-1252's `…` is a stop. Look-alikes such as `。` and `‼` aren't, and carriage returns, form feeds and U+2029 aren't line feeds.
 - With `--unbroken`, a broken find doesn't count for the closing line or the exit code, or in a digest, even as a giveaway. A phrase is shown, and its ties are settled, by its first unbroken find. The count of letters, and made-up prose that's printed, are the same as without it.
-- A word that's hyphenated at the end of a line counts as two words. A soft hyphen or another invisible character doesn't split a word.
+- A soft hyphen or another invisible character doesn't split a word.
 - Æ, œ, þ, ß and ligatures such as ﬁ count as the letters that spell them (ae, oe, th, ss, fi). Ø, ł, ð, đ, ħ and ı count as o, l, d, d, h and i.
 - The replacement character (U+FFFD) may stand for a lost letter, so it spoils a phrase as a digit does.
 - Answers are read as UTF-8, and any bytes that aren't UTF-8 as Windows-1252, whatever `--encoding` says. Nor does that option change made-up prose, or which books are refused. Its name may be in any case, and any but the two is refused before the search.

@@ -11,6 +11,10 @@ Searches whole novels for runs of ordinary words that are exact anagrams of a cr
 
 Each find has its book, line and column, and the phrase is in brackets. The last line goes to standard error. Books have to be plain text. Name as many as you like, or none to search standard input, and put quotes around an answer of several words. The exit code is 0 if there are finds, 1 if there are none, and 2 for trouble, such as a refused answer or a book that can't be read.
 
+An apostrophe between two letters doesn't split a word, whether it's ', ’, ʼ, ‘, ´ or a grave accent. A word that's hyphenated at a line's end counts as two. A digit spoils a phrase, so a footnote's number hides a find, as in `dirty[1] room`.
+
+A book is refused if the output is going straight to it, as in `ferret listen *.txt > finds.txt`. Output that reaches a book through a pipe, as with `| tee finds.txt`, can be searched.
+
 It can also make up its own prose:
 
     ./ferret astronomer --invent 100M     # searches a hundred million letters of it
@@ -64,9 +68,9 @@ The output is always UTF-8. Without the option, a book that has both a byte that
 
     ferret: old.txt: its encoding is unclear; only if it's wholly in Windows-1252, search it by itself with --encoding windows-1252
 
-A book in Windows-1252 that passes wholly for UTF-8 gets no warning.
+A book in Windows-1252 that passes wholly for UTF-8 gets no warning. `--encoding windows-1252` misreads UTF-8 that has no byte-order mark. Other old encodings, such as Mac Roman, are misread with or without it.
 
-An EPUB, a PDF or an RTF is reported as not plain text. HTML is searched with its markup, which counts as words, so `dirty</p><p>room` isn't a find.
+An EPUB, a PDF or an RTF is reported as not plain text. Only the start of a book or a pipe is checked for that, so one that follows another book through `cat` can be searched. HTML is searched with its markup, which counts as words, so `dirty</p><p>room` isn't a find.
 
 A book that gets shorter while it's being read is reported. One that's overwritten by a book at least as long isn't noticed, and may give finds from both.
 
@@ -127,10 +131,11 @@ That a ligature spells at least two letters, that no character spells more than 
 - That `--unbroken` prints a plain search's lines, less those of broken finds. test/unbroken.py checks the built program on books with long gaps, in both encodings, from files, pipes and shelves. That searches without it are no slower was only timed by hand.
 - That books which are searched at once print just what they would one by one, even with 128 cores and as few as 4 free file descriptors.
 - That a book is either searched in full or reported, whichever calls on the disk fail, and that one in UTF-16, UTF-32 or an archive is reported.
-- That a book in Windows-1252 gives just what its text does in UTF-8, and which books get the warning. test/decoding.py checks both against Python's codecs, for files, pipes and shelves.
+- That a book in Windows-1252 gives just what its text does in UTF-8, and which books get the warning. test/decoding.py checks both against Python's codecs, for files, pipes and shelves. Following the warning is tried on drawn shelves in mixed encodings.
 - That a PDF, an RTF or a book that shrinks is reported, with the right reason.
-- That the file which the output is going to isn't searched, by any name.
+- That the file which the output is going straight to isn't searched, by any name.
 - That memory stays small and steady, in either encoding. test/memory.py reads the built program's peak on long gaps, words and lines, on a long shelf, with millions of finds behind a slow book, and on drawn shelves of 2,000 books with sixteen cores.
+- That several lists give what one list of their answers would, that any line end works in a list, and that any other option with a value is refused if it's given twice.
 - Reading a list, and sorting and printing the digests. test/digests.py works out digests from the lines of plain searches, and compares the built program's, for answers alone and in shuffled lists, from files and pipes, on 1 to 16 cores, with and without `--unbroken`.
 - That a digest counts just what a plain search prints of a book that fails partway.
 - That a digest's memory doesn't grow with repeated finds, giveaways or the length of the books, in test/digest_memory.py. That a list takes no longer than its separate runs was only timed by hand.

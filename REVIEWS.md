@@ -1,4 +1,5 @@
 # Reviews
+The owner has settled questions 1 to 11 below. README.md and NOTES.md say what holds today.
 
 ## 2027-01-07, at ba4b761
 **No bug was found.**

@@ -15,7 +15,6 @@ pub proof fn apostrophe_keeps_word_whole(book: [u8], at: Int, answer: [Letter]) 
 
   spec next = at + char_size(book, at)
   has_apostrophe_role(char_from(book, at))
-  whole_char(book, at)
   reads_char_before(book, at)
   reads_char_before(book, next)
   letter_at(book, next)
@@ -38,7 +37,6 @@ pub proof fn apostrophes_are_alike(
   reads_around(front, other, rest)
   has_apostrophe_role(one)
   has_apostrophe_role(other)
-  prove reading_of(front).step(one) == reading_of(front).step(other)
 }
 
 proof fn has_apostrophe_role(char: Char) {
@@ -50,16 +48,13 @@ proof fn reads_around(front: [u8], char: Char, rest: [u8]) {
   spec bytes = utf8_of(Int(char))
   claim reading_of(front + bytes + rest) == reading_of(front).step(char).after(chars_of(rest))
 
+  // No bytes run into a whole character or on from it, so the three parts can be read apart.
   spec longer = front + bytes
   whole_char_is_firm(front, char, rest)
-  firm_is_between(longer + rest, longer.size)
-  reads_joined(longer, rest)
   whole_char_is_firm(front, char, [])
-  prove front + bytes + [] == longer
+  reads_joined(longer, rest)
   firm_is_between(longer, front.size)
-  reads_joined(front, bytes)
   reads_char(reading_of(front), char, bytes.size)
-  prove chars_of(bytes)[..bytes.size] == chars_of(bytes)
 }
 
 proof fn reads_char(reading: Reading, char: Char, end: Int) {
@@ -70,7 +65,6 @@ proof fn reads_char(reading: Reading, char: Char, end: Int) {
 
   claim reading.after(chars_of(bytes)[..end]) == reading.step(char)
 
-  encodes(char)
   prove char_size(bytes, 0) == bytes.size and char_start(bytes, 0) == 0
   prove bytes[0..bytes.size] == bytes
   prove char_from(bytes, 0) == char

@@ -55,5 +55,5 @@
 - Every line of a list that isn't blank gets its own digest, in order, even if it repeats another. A blank line has only spaces and invisible characters. A list's line ends at a line feed, a carriage return, or a carriage return and then a line feed, and at nothing else.
 - One enumeration may end a line of a list, with or without spaces around it. It's round brackets that hold only 0 to 9, commas, `-` and ordinary spaces, so `(3–3)` with a dash is refused for its digits. A line that's only an enumeration is refused for having no letters. A typed answer can't have one.
 - Several lists give what one list of all their answers would, and one that's named twice counts twice. Each is checked by itself, and its refusals are reported in order. A list is itself refused if it can't be read, has no answers, is `-`, or isn't plain text by the rules for a book.
-- An option other than `--answers` is refused if it's given twice, even with the same value.
+- A second `--encoding`, `--invent` or `--seed` is refused even if it has the same value. A second `--digest` or `--unbroken` changes nothing.
 - A list takes no longer than its answers' separate runs.

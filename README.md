@@ -52,9 +52,9 @@ Finds are the same phrase if they have the same words in the same order, whateve
     $ printf 'dormitory (9)\nin order (2,5)\n' > grid.txt
     $ ./ferret --answers grid.txt novels/*.txt
 
-The list has one answer a line. Blank lines are ignored, and so is an enumeration at the end of a line.
+The list has one answer a line, and a line may end with a line feed, a carriage return or both. Blank lines are ignored, and so is an enumeration at the end of a line.
 
-Give `--answers` again for each further list, as in `--answers across.txt --answers down.txt`. The digests come in the order that the lists are named. If any list or answer is refused, each is reported with the list's name and any line's number, and nothing is searched. No other option may be given twice.
+Give `--answers` again for each further list, as in `--answers across.txt --answers down.txt`. The digests come in the order that the lists are named. If any list or answer is refused, each is reported with the list's name and any line's number, and nothing is searched. A second `--encoding`, `--invent` or `--seed` is refused.
 
 A digest counts just the finds that a plain search prints, with one exception. A plain search may print some finds from a pipe before it's refused as not plain text, and a digest counts none of them.
 

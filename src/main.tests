@@ -1022,3 +1022,99 @@ test "an answer that's refused for its letters says so, even with an &" with sce
       == refused("the answer is too long: its counts take 78 bits, and only 64 fit")
   })
 }
+
+test "books are searched in the order they're named, with standard input among them"
+    with scenarios {
+  with_books(() => {
+    write_file("a.txt", "Tea for two.\n")
+    write_file("b.txt", "She ate.\n")
+    expect run_command("eat b.txt lost.txt - a.txt", input: "The ETA is noon.\n") == CommandResult {
+      exit_code: 2,
+      stdout: "b.txt:1:5: She [ate].\n-:1:5: The [ETA] is noon.\na.txt:1:1: [Tea] for two.\n",
+      stderr: "ferret: lost.txt: no such file or folder\n"
+        + "3 finds in 27 letters, but 1 book couldn't be read\n",
+    }
+  })
+}
+
+test "a digit spoils a phrase, and part of a word isn't a find" with scenarios {
+  with_books(() => {
+    write_file("a.txt", "A dirty 2 room, a dirty[1] room, and so dirty")
+    write_file("b.txt", "room for undirty rooms.\n")
+    expect run_command("dormitory a.txt b.txt")
+      == CommandResult { exit_code: 1, stderr: "0 finds in 51 letters\n" }
+  })
+}
+
+test "counts that overflow neither make a find nor hide the next ones" with scenarios {
+  with_books(() => {
+    expect run_command("banana", input: "Aaaaaa, nnnnnn! Nab Ana, nab a naan.\n") == CommandResult {
+      stdout: "-:1:17: Aaaaaa, nnnnnn! [Nab Ana], nab a naan.\n"
+        + "-:1:21: Aaaaaa, nnnnnn! Nab [Ana, nab] a naan.\n",
+      stderr: "2 finds in 26 letters\n",
+    }
+  })
+}
+
+test "a find may have a ligature, a soft hyphen or a gap that's too long to quote" with scenarios {
+  with_books(() => {
+    write_file("a.txt", "\u{feff}Æsop read.\nA so\u{ad}ap{"-".repeat(40)}é.\n")
+    soap = "so\u{ad}ap{"-".repeat(23)}…é"
+    expect run_command("'a pose' a.txt") == CommandResult {
+      stdout: "a.txt:1:1: [Æsop] read. A {soap}.\na.txt:2:3: Æsop read. A [{soap}].\n",
+      stderr: "2 finds in 15 letters\n",
+    }
+  })
+}
+
+test "made-up prose is searched after the books" with scenarios {
+  with_books(() => {
+    write_file("a.txt", "No more stars, said the moon-starer.\n")
+    expect run_command("astronomer --invent 300 --seed 7 a.txt") == CommandResult {
+      stdout: "a.txt:1:25: No more stars, said the [moon-starer].\n"
+        + "invented:1:10: Let her [moon starer] spare the coat,” said the\n",
+      stderr: "2 finds in 355 letters\n",
+    }
+  })
+}
+
+test "other symbols than & are ignored in an answer, and other line ends are spaces"
+    with scenarios {
+  with_books(() => {
+    write_file("a.txt", "The cork roll was in a dormitory.\n")
+    for (symbol, space) in [
+      ("+", "\u{c}"),
+      ("@", "\u{85}"),
+      ("%", "\u{2028}"),
+      ("＆", "\u{2029}"),
+    ] {
+      write_file("grid.txt", "rock {symbol} roll\ndirty{space}room\n")
+      expect run_command("--answers grid.txt a.txt") == CommandResult {
+        stdout: "ROCK ROLL: 1 phrase, 0 giveaways\n"
+          + "  1 a.txt:1:5: The [cork roll] was in a dormitory.\n\n"
+          + "DIRTY ROOM: 1 phrase, 0 giveaways\n"
+          + "  1 a.txt:1:24: The cork roll was in a [dormitory].\n",
+        stderr: "2 finds in 26 letters\n",
+      }
+    }
+  })
+}
+
+test "a list's unbroken finds are joined from a pipe and a file, past a lost book" with scenarios {
+  with_books(() => {
+    write_file("grid.txt", "dormitory (9)\neat (3)\n")
+    write_file("a.txt", "Tea in a dirty room. More tea.\n")
+    book = "So dirty. Room to eat; I ate.\n"
+    expect run_command("--answers grid.txt --unbroken - lost.txt a.txt", input: book)
+      == CommandResult {
+        exit_code: 2,
+        stdout: "DORMITORY: 1 phrase, 0 giveaways\n"
+          + "  1 a.txt:1:10: Tea in a [dirty room]. More tea.\n\n"
+          + "EAT: 2 phrases, 1 giveaway\n"
+          + "  2 a.txt:1:1: [Tea] in a dirty room. More tea.\n"
+          + "  1 -:1:26: So dirty. Room to eat; I [ate].\n",
+        stderr: "ferret: lost.txt: no such file or folder\n"
+          + "4 finds in 42 letters, but 1 book couldn't be read\n",
+      }
+  })
+}

@@ -11,11 +11,13 @@ import ./digest { Digest }
 import ./encoding { Encoding }
 import ./find { Find }
 import ./search { Search }
-import ./shelf { Ending, Spares, Summary, Tally }
+import ./shelf
+import ./spares { Spares }
+import ./tally { Ending, Summary, Tally }
 import ./words
 
 // There's a digest for each answer, in order. The tally leaves out the giveaways.
-pub data Results { digests: List<Digest>, tally: Tally = Tally {} }
+pub data Results { digests: List<Digest>, tally: Tally = Tally.new() }
 
 type Turn = searched(digests: List<Digest>, summary: Summary) | to_search(Book)
 
@@ -72,7 +74,7 @@ fn take_turn(
   }
 
   for i, digest in digests { results.digests[i].add(digest) }
-  shelf.wrap_up(summary, edit results.tally)
+  results.tally.count_and_report(summary)
 }
 
 fn search_book(

@@ -7,12 +7,14 @@ import system
 import ./answer { Answer }
 import ./answer_list
 import ./book { Book, Unreadable }
+import ./complaints { complain }
 import ./descriptors
 import ./encoding { Encoding }
 import ./grid
 import ./packing { Refusal }
 import ./prose
-import ./shelf { Tally }
+import ./shelf
+import ./tally { Outcome, Tally }
 
 // Searches books for runs of whole words that are anagrams of a crossword answer.
 data Options {
@@ -71,34 +73,12 @@ fn Options.books_to_search(self) -> List<Book> {
   books.map(each => each.unless_among(outputs))
 }
 
-// These are grep's.
-table Outcome | exit_code: u8 {
-  found       | 0
-  not_found   | 1
-  trouble     | 2
-}
-
-fn outcome(tally: Tally) -> Outcome {
-  // A book that couldn't be read is never passed off as one with no finds, or hidden by others'.
-  claim (result.exit_code == 2) == (tally.unread_books > 0)
-  claim (result.exit_code == 1) == (tally.unread_books <= 0 and tally.finds <= 0)
-
-  if tally.unread_books > 0 { :trouble } else if tally.finds > 0 { :found } else { :not_found }
-}
-
-fn summary(tally: Tally) -> Text {
-  found =
-    "{tally.finds.with_noun("find", "finds")} in {tally.letters.with_noun("letter", "letters")}"
-  if tally.unread_books == 0 { return found }
-  "{found}, but {tally.unread_books.with_noun("book", "books")} couldn't be read"
-}
-
 fn main() -> u8 {
   options = cli.read<Options>("ferret", reject_repeats: true) catch e { return cli.report(e) }
   run(options) catch e {
     match e {
-      Refusal(refusal) => shelf.complain(explain(refusal))
-      io.Error(error) => shelf.complain("the output is incomplete: {error}")
+      Refusal(refusal) => complain(explain(refusal))
+      io.Error(error) => complain("the output is incomplete: {error}")
     }
 
     Outcome.trouble.exit_code
@@ -127,8 +107,8 @@ fn run(options: Options) -> u8 {
     return 0
   }
 
-  io.print_error(summary(tally))
-  outcome(tally).exit_code
+  io.print_error(tally.closing_line())
+  tally.outcome().exit_code
 }
 
 // Returns none if any list or answer is refused, once it has reported them all.
@@ -140,7 +120,7 @@ fn read_answers(lists: [Book]) -> List<Answer>? {
   }
 
   // No answer is dropped in silence, and nothing is refused without a reason.
-  claim (result is none) == (shelf.complain called)
+  claim (result is none) == (complain called)
   claim (result is none) == (answer_list.read failed _ or Answer.new failed _)
   claim if result is some(answers) { answers.size == entries_read() }
 
@@ -149,7 +129,7 @@ fn read_answers(lists: [Book]) -> List<Answer>? {
     invariant is_refused or answers.size == entries_read()
 
     entries = answer_list.read(list) catch Unreadable(problem) {
-      shelf.complain("{list.label()}: {problem.reason}")
+      complain("{list.label()}: {problem.reason}")
       is_refused = true
       continue
     }
@@ -158,7 +138,7 @@ fn read_answers(lists: [Book]) -> List<Answer>? {
       invariant is_refused or answers.size + entries.size - done == entries_read()
 
       answers.push(Answer.new(entry.answer)) catch refusal {
-        shelf.complain("{list.label()}:{entry.line}: {explain(refusal)}")
+        complain("{list.label()}:{entry.line}: {explain(refusal)}")
         is_refused = true
       }
     }

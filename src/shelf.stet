@@ -5,25 +5,20 @@
 
 import cores
 import io
-import system
 import ./book { Book, OrdinaryFile, Unreadable }
 import ./descriptors
 import ./encoding { Encoding }
 import ./find { Find }
 import ./packing { Packing }
 import ./search { Search }
+import ./spares { Spares }
+import ./tally { Ending, Summary, Tally }
 
 // The most that's held for one book. At most four books for each core are held at a time.
 const max_held_bytes = 256 << 10
 
 // A core has two file descriptors to wait with, one for its book, and one to follow a link.
 const descriptors_per_core = 4
-
-pub data Tally { finds: Int = 0, letters: Int = 0, unread_books: Int = 0 }
-
-// How a book's search ended. It's unclear if the book may have been read in the wrong encoding.
-pub type Ending = clear | unclear | unreadable(Unreadable)
-pub data Summary { label: Text, finds: Int, letters: Int, ending: Ending }
 
 fn summary_of(search: Search, take ending: Ending) -> Summary {
   Summary { label: search.label, finds: search.find_count, letters: search.letter_count, ending }
@@ -32,20 +27,13 @@ fn summary_of(search: Search, take ending: Ending) -> Summary {
 type Turn = searched(lines: List<u8>, summary: Summary) | to_search(Book)
 type TooManyFinds {}
 
-// Buffers that are free to be used again. Each core has its own heap, and keeps the memory that it
-// once needed. So buffers that were dropped and made afresh would come to take room in every heap.
-pub data Spares<T> { items: List<T> = [] }
-
-pub fn Spares.take_one(edit self) -> T? { @items.pop() }
-pub fn Spares.put_back(edit self, take item: T) { @items.push(item) }
-
 locked port SpareSearches = Spares<Search> { take_one, put_back }
 locked port SpareLines = Spares<List<u8>> { take_one, put_back }
 
 pub fn search_all(books: [Book], chosen: Encoding?, packing: Packing, unbroken: Bool) -> Tally {
   with SpareSearches = Spares<Search> {}, SpareLines = Spares<List<u8>> {} {
     if books is [only] {
-      var tally = Tally {}
+      var tally = Tally.new()
       take_turn(:to_search(only), chosen, packing, unbroken, edit tally)
       return tally
     }
@@ -54,7 +42,7 @@ pub fn search_all(books: [Book], chosen: Encoding?, packing: Packing, unbroken: 
     cores.fold(
       books,
       :in_order,
-      Tally {},
+      Tally.new(),
       book => search_ahead(book, chosen, packing, unbroken),
       (edit tally, take turn) => take_turn(turn, chosen, packing, unbroken, edit tally),
     )
@@ -126,7 +114,7 @@ fn take_turn(
   match take turn {
     :searched(lines, summary) => {
       if summary.finds > 0 { io.with_stdout(print => print(lines)) }
-      wrap_up(summary, edit tally)
+      tally.count_and_report(summary)
       SpareLines.put_back(lines)
     }
     :to_search(book) =>
@@ -153,26 +141,8 @@ fn search_book(
     :unreadable(problem)
   }
 
-  wrap_up(summary_of(search, ending), edit tally)
+  tally.count_and_report(summary_of(search, ending))
   SpareSearches.put_back(search)
-}
-
-// The option applies to every book of a run, and misreads any UTF-8 in them.
-const encoding_advice =
-  "only if it's wholly in Windows-1252, search it by itself with --encoding windows-1252"
-
-// A book that can't be read is reported and counted, and doesn't stop the search of the others.
-pub fn wrap_up(summary: Summary, edit tally: Tally) {
-  tally.finds += summary.finds
-  tally.letters += summary.letters
-  match summary.ending {
-    :clear => {}
-    :unclear => complain("{summary.label}: its encoding is unclear; {encoding_advice}")
-    :unreadable(problem) => {
-      complain("{summary.label}: {problem.reason}")
-      tally.unread_books += 1
-    }
-  }
 }
 
 fn search_stream<E>(
@@ -227,5 +197,3 @@ fn report_line<E>(found: Find, edit line: List<u8>, report: fn([u8]) fails E) {
 pub fn ending_of(search: Search, known: Encoding?) -> Ending {
   if known is none and search.mixes_encodings() { :unclear } else { :clear }
 }
-
-pub fn complain(message: Str) { Log.line("ferret: {system.unquoted_line(message)}") }

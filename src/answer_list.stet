@@ -2,13 +2,13 @@
 
 import unicode
 import ./alphabet
-import ./book { Book, Unreadable }
+import ./input { Input, Unreadable }
 
 // Lines count from 1. The answer is what's left of one without its enumeration.
 pub data Entry { line: Int, answer: Text }
 
 // A list has to be plain text, as a book does.
-pub fn read(list: Book) -> List<Entry> fails Unreadable {
+pub fn read(list: Input) -> List<Entry> fails Unreadable {
   if list is :stdin {
     fail Unreadable { reason: "a list of answers can't be standard input" }
   }

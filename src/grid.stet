@@ -6,10 +6,11 @@
 
 import cores
 import ./answer { Answer }
-import ./book { Book, OrdinaryFile, Unreadable }
+import ./book { Book }
 import ./digest { Digest }
 import ./encoding { Encoding }
 import ./find { Find }
+import ./input { OrdinaryFile, Unreadable }
 import ./search { Search }
 import ./shelf
 import ./spares { Spares }
@@ -29,13 +30,13 @@ type Counter { answer: Answer, digest: Digest = Digest.new(), spelled: List<u8> 
 
 locked port SpareHunts = Spares<List<Hunt>> { take_one, put_back }
 
-pub fn search_all(books: [Book], chosen: Encoding?, answers: [Answer], unbroken: Bool) -> Results {
+pub fn search_all(books: [Book], answers: [Answer], unbroken: Bool) -> Results {
   require not answers.is_empty()
 
   with SpareHunts = Spares<List<Hunt>> {} {
     var results = Results { digests: answers.map(_ => Digest.new()) }
     if books is [only] {
-      take_turn(:to_search(only), chosen, answers, unbroken, edit results)
+      take_turn(:to_search(only), answers, unbroken, edit results)
       return results
     }
 
@@ -44,14 +45,14 @@ pub fn search_all(books: [Book], chosen: Encoding?, answers: [Answer], unbroken:
       books,
       :in_order,
       results,
-      book => search_ahead(book, chosen, answers, unbroken),
-      (edit so_far, take turn) => take_turn(turn, chosen, answers, unbroken, edit so_far),
+      book => search_ahead(book, answers, unbroken),
+      (edit so_far, take turn) => take_turn(turn, answers, unbroken, edit so_far),
     )
   }
 }
 
-fn search_ahead(book: Book, chosen: Encoding?, answers: [Answer], unbroken: Bool) -> Turn {
-  file = (book.open_ordinary(chosen) catch _ { none }) else return :to_search(book)
+fn search_ahead(book: Book, answers: [Answer], unbroken: Bool) -> Turn {
+  file = (book.open_ordinary() catch _ { none }) else return :to_search(book)
   var hunts = start_hunts(answers, unbroken, book.label())
   ending: Ending = search_file(file, edit hunts) catch problem { :unreadable(problem) }
   (digests, summary) = end_hunts(hunts, ending)
@@ -61,34 +62,23 @@ fn search_ahead(book: Book, chosen: Encoding?, answers: [Answer], unbroken: Bool
   :searched(digests, summary)
 }
 
-fn take_turn(
-  take turn: Turn,
-  chosen: Encoding?,
-  answers: [Answer],
-  unbroken: Bool,
-  edit results: Results,
-) {
+fn take_turn(take turn: Turn, answers: [Answer], unbroken: Bool, edit results: Results) {
   (digests, summary) = match take turn {
     :searched(digests, summary) => (digests, summary)
-    :to_search(book) => search_book(book, chosen, answers, unbroken)
+    :to_search(book) => search_book(book, answers, unbroken)
   }
 
   for i, digest in digests { results.digests[i].add(digest) }
   results.tally.count_and_report(summary)
 }
 
-fn search_book(
-  book: Book,
-  chosen: Encoding?,
-  answers: [Answer],
-  unbroken: Bool,
-) -> (List<Digest>, Summary) {
+fn search_book(book: Book, answers: [Answer], unbroken: Bool) -> (List<Digest>, Summary) {
   var hunts = start_hunts(answers, unbroken, book.label())
   ending: Ending = {
-    if book.open_ordinary(chosen) is some(file) {
+    if book.open_ordinary() is some(file) {
       search_file(file, edit hunts)
     } else {
-      search_stream(book, chosen, edit hunts)
+      search_stream(book, edit hunts)
     }
   } catch Unreadable(problem) {
     :unreadable(problem)
@@ -133,11 +123,11 @@ fn end_hunts(take hunts: List<Hunt>, take ending: Ending) -> (List<Digest>, Summ
   (digests, summary)
 }
 
-fn search_stream(book: Book, chosen: Encoding?, edit hunts: [Hunt]) -> Ending {
+fn search_stream(book: Book, edit hunts: [Hunt]) -> Ending {
   proved require are_on_track(hunts)
   claim if succeeds { are_complete(hunts) }
 
-  known = book.read(chosen, text => add(text, edit hunts))
+  known = book.read(text => add(text, edit hunts))
   finish(known, edit hunts)
 }
 

@@ -6,11 +6,12 @@ import settings
 import system
 import ./answer { Answer }
 import ./answer_list
-import ./book { Book, Unreadable }
+import ./book { Book }
 import ./complaints { complain }
 import ./descriptors
 import ./encoding { Encoding }
 import ./grid
+import ./input { Input, Unreadable }
 import ./packing { Refusal }
 import ./prose
 import ./shelf
@@ -55,19 +56,17 @@ LetterCount is FromText {
   }
 }
 
-fn book_named(name: cli.Setting) -> Book {
-  if name.text() == "-" { :stdin } else { :file("{name.setting()}", name.text()) }
-}
-
 fn Options.books_to_search(self) -> List<Book> {
-  var books = @books.map(named => {
-    if named.path() is some(path) { Book.file(path, named.text()) } else { :stdin }
-  })
+  var inputs = @books.map(name => Input.named(name.file()?.setting()))
 
   // With a list of answers, the first argument is a book too.
-  if not @answers.is_empty() and @answer is some(first) { books.insert(0, book_named(first)) }
+  if not @answers.is_empty() and @answer is some(first) {
+    inputs.insert(0, Input.named(first.setting()))
+  }
+
+  if inputs.is_empty() and @invent is none { inputs.push(:stdin) }
+  var books = inputs.map(input => Book.named(input, @encoding))
   if @invent is some(letters) { books.push(:invented(letters.count, @seed)) }
-  if books.is_empty() { books.push(:stdin) }
 
   outputs = descriptors.output_files()
   books.map(each => each.unless_among(outputs))
@@ -87,19 +86,15 @@ fn main() -> u8 {
 
 fn run(options: Options) -> u8 {
   tally = if not options.answers.is_empty() {
-    answers = read_answers(options.answers.map(book_named)) else return Outcome.trouble.exit_code
+    lists = options.answers.map(name => Input.named(name.setting()))
+    answers = read_answers(lists) else return Outcome.trouble.exit_code
     print_digests(options, answers)
   } else if options.answer is some(typed) {
     answer = Answer.new(system.raw_name_bytes(typed.text()))
     if options.digest {
       print_digests(options, [answer])
     } else {
-      shelf.search_all(
-        options.books_to_search(),
-        options.encoding,
-        answer.packing,
-        options.unbroken,
-      )
+      shelf.search_all(options.books_to_search(), answer.packing, options.unbroken)
     }
   } else {
     letters = options.invent else panic("the options have an answer or prose to invent")
@@ -112,7 +107,7 @@ fn run(options: Options) -> u8 {
 }
 
 // Returns none if any list or answer is refused, once it has reported them all.
-fn read_answers(lists: [Book]) -> List<Answer>? {
+fn read_answers(lists: [Input]) -> List<Answer>? {
   // Every list is read in its turn, even after a refusal.
   claim answer_list.read.calls.size == lists.size
   claim before answer_list.read(list) {
@@ -150,7 +145,7 @@ fn read_answers(lists: [Book]) -> List<Answer>? {
 spec fn entries_read() -> Int { answer_list.read.calls.sum(call => call.result?.size else 0) }
 
 fn print_digests(options: Options, answers: [Answer]) -> Tally {
-  results = grid.search_all(options.books_to_search(), options.encoding, answers, options.unbroken)
+  results = grid.search_all(options.books_to_search(), answers, options.unbroken)
   io.with_stdout(
     print => for i, digest in results.digests {
       if i > 0 { print("\n") }

@@ -5,10 +5,11 @@
 
 import cores
 import io
-import ./book { Book, OrdinaryFile, Unreadable }
+import ./book { Book }
 import ./descriptors
 import ./encoding { Encoding }
 import ./find { Find }
+import ./input { OrdinaryFile, Unreadable }
 import ./packing { Packing }
 import ./search { Search }
 import ./spares { Spares }
@@ -30,11 +31,11 @@ type TooManyFinds {}
 locked port SpareSearches = Spares<Search> { take_one, put_back }
 locked port SpareLines = Spares<List<u8>> { take_one, put_back }
 
-pub fn search_all(books: [Book], chosen: Encoding?, packing: Packing, unbroken: Bool) -> Tally {
+pub fn search_all(books: [Book], packing: Packing, unbroken: Bool) -> Tally {
   with SpareSearches = Spares<Search> {}, SpareLines = Spares<List<u8>> {} {
     if books is [only] {
       var tally = Tally.new()
-      take_turn(:to_search(only), chosen, packing, unbroken, edit tally)
+      take_turn(:to_search(only), packing, unbroken, edit tally)
       return tally
     }
 
@@ -43,8 +44,8 @@ pub fn search_all(books: [Book], chosen: Encoding?, packing: Packing, unbroken: 
       books,
       :in_order,
       Tally.new(),
-      book => search_ahead(book, chosen, packing, unbroken),
-      (edit tally, take turn) => take_turn(turn, chosen, packing, unbroken, edit tally),
+      book => search_ahead(book, packing, unbroken),
+      (edit tally, take turn) => take_turn(turn, packing, unbroken, edit tally),
     )
   }
 }
@@ -69,8 +70,8 @@ fn start_search(packing: Packing, unbroken: Bool, label: Str) -> Search {
   search
 }
 
-fn search_ahead(book: Book, chosen: Encoding?, packing: Packing, unbroken: Bool) -> Turn {
-  file = (book.open_ordinary(chosen) catch _ { none }) else return :to_search(book)
+fn search_ahead(book: Book, packing: Packing, unbroken: Bool) -> Turn {
+  file = (book.open_ordinary() catch _ { none }) else return :to_search(book)
   var search = start_search(packing, unbroken, book.label())
   var lines = SpareLines.take_one() else List<u8>()
   lines.clear()
@@ -104,13 +105,7 @@ fn hold(line: [u8], edit lines: List<u8>) {
   lines.extend(line)
 }
 
-fn take_turn(
-  take turn: Turn,
-  chosen: Encoding?,
-  packing: Packing,
-  unbroken: Bool,
-  edit tally: Tally,
-) {
+fn take_turn(take turn: Turn, packing: Packing, unbroken: Bool, edit tally: Tally) {
   match take turn {
     :searched(lines, summary) => {
       if summary.finds > 0 { io.with_stdout(print => print(lines)) }
@@ -118,13 +113,12 @@ fn take_turn(
       SpareLines.put_back(lines)
     }
     :to_search(book) =>
-      io.with_stdout(print => search_book(book, chosen, packing, unbroken, edit tally, print))
+      io.with_stdout(print => search_book(book, packing, unbroken, edit tally, print))
   }
 }
 
 fn search_book(
   book: Book,
-  chosen: Encoding?,
   packing: Packing,
   unbroken: Bool,
   edit tally: Tally,
@@ -132,10 +126,10 @@ fn search_book(
 ) {
   var search = start_search(packing, unbroken, book.label())
   ending: Ending = {
-    if book.open_ordinary(chosen) is some(file) {
+    if book.open_ordinary() is some(file) {
       search_file(file, edit search, print)
     } else {
-      search_stream(book, chosen, edit search, print)
+      search_stream(book, edit search, print)
     }
   } catch Unreadable(problem) {
     :unreadable(problem)
@@ -145,17 +139,12 @@ fn search_book(
   SpareSearches.put_back(search)
 }
 
-fn search_stream<E>(
-  book: Book,
-  chosen: Encoding?,
-  edit search: Search,
-  report: fn([u8]) fails E,
-) -> Ending {
+fn search_stream<E>(book: Book, edit search: Search, report: fn([u8]) fails E) -> Ending {
   proved require search.is_on_track()
   claim if succeeds { search.is_complete() }
 
   var line = List<u8>()
-  known = book.read(chosen, bytes => {
+  known = book.read(bytes => {
     invariant search.is_on_track()
 
     search.add(bytes, found => report_line(found, edit line, report))

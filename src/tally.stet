@@ -1,7 +1,7 @@
 // What came of each book's search, and what those add up to: the closing line and the exit code.
 
-import ./book { Unreadable }
 import ./complaints { complain }
+import ./input { Unreadable }
 
 // How a book's search ended. It's unclear if the book may have been read in the wrong encoding.
 pub type Ending = clear | unclear | unreadable(Unreadable)

@@ -27,7 +27,7 @@ Trickle is Stdin {
 
 fn read_stdin() -> List<u8> {
   var all = List<u8>()
-  _ = Book.stdin.read(none, bytes => all.extend(bytes))
+  _ = Input.stdin.read(none, bytes => all.extend(bytes))
   all
 }
 

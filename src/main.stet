@@ -11,6 +11,7 @@ import ./complaints { complain }
 import ./descriptors
 import ./encoding { Encoding }
 import ./grid
+import ./hunt { Query }
 import ./input { Input, Unreadable }
 import ./packing { Refusal }
 import ./prose
@@ -94,7 +95,10 @@ fn run(options: Options) -> u8 {
     if options.digest {
       print_digests(options, [answer])
     } else {
-      shelf.search_all(options.books_to_search(), answer.packing, options.unbroken)
+      shelf.search_all(options.books_to_search(), Query {
+        answers: [answer],
+        unbroken: options.unbroken,
+      })
     }
   } else {
     letters = options.invent else panic("the options have an answer or prose to invent")
@@ -145,7 +149,8 @@ fn read_answers(lists: [Input]) -> List<Answer>? {
 spec fn entries_read() -> Int { answer_list.read.calls.sum(call => call.result?.size else 0) }
 
 fn print_digests(options: Options, answers: [Answer]) -> Tally {
-  results = grid.search_all(options.books_to_search(), answers, options.unbroken)
+  results =
+    grid.search_all(options.books_to_search(), Query { answers, unbroken: options.unbroken })
   io.with_stdout(
     print => for i, digest in results.digests {
       if i > 0 { print("\n") }

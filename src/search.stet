@@ -13,7 +13,7 @@ import ./survey { Interest }
 
 pub type Search {
   pub readonly label: Text,
-  answer_size: Size,
+  pub readonly answer_size: Size,
   passage: Passage,
   sieve: Sieve,
   done: Size = 0,  // Every find that ends by this offset in the passage has been reported.

@@ -7,10 +7,8 @@ import cores
 import io
 import ./book { Book }
 import ./descriptors
-import ./encoding { Encoding }
-import ./find { Find }
+import ./hunt { Hunt, Query }
 import ./input { OrdinaryFile, Unreadable }
-import ./packing { Packing }
 import ./search { Search }
 import ./spares { Spares }
 import ./tally { Ending, Summary, Tally }
@@ -21,21 +19,17 @@ const max_held_bytes = 256 << 10
 // A core has two file descriptors to wait with, one for its book, and one to follow a link.
 const descriptors_per_core = 4
 
-fn summary_of(search: Search, take ending: Ending) -> Summary {
-  Summary { label: search.label, finds: search.find_count, letters: search.letter_count, ending }
-}
-
 type Turn = searched(lines: List<u8>, summary: Summary) | to_search(Book)
 type TooManyFinds {}
 
-locked port SpareSearches = Spares<Search> { take_one, put_back }
+locked port SpareHunts = Spares<Hunt> { take_one, put_back }
 locked port SpareLines = Spares<List<u8>> { take_one, put_back }
 
-pub fn search_all(books: [Book], packing: Packing, unbroken: Bool) -> Tally {
-  with SpareSearches = Spares<Search> {}, SpareLines = Spares<List<u8>> {} {
+pub fn search_all(books: [Book], query: Query) -> Tally {
+  with SpareHunts = Spares<Hunt> {}, SpareLines = Spares<List<u8>> {} {
     if books is [only] {
       var tally = Tally.new()
-      take_turn(:to_search(only), packing, unbroken, edit tally)
+      take_turn(:to_search(only), query, edit tally)
       return tally
     }
 
@@ -44,8 +38,8 @@ pub fn search_all(books: [Book], packing: Packing, unbroken: Bool) -> Tally {
       books,
       :in_order,
       Tally.new(),
-      book => search_ahead(book, packing, unbroken),
-      (edit tally, take turn) => take_turn(turn, packing, unbroken, edit tally),
+      book => search_ahead(book, query),
+      (edit tally, take turn) => take_turn(turn, query, edit tally),
     )
   }
 }
@@ -62,38 +56,29 @@ fn cores_that_fit(free: Int) -> Int {
   max(free / 2 / descriptors_per_core, 1)
 }
 
-fn start_search(packing: Packing, unbroken: Bool, label: Str) -> Search {
-  claim result.is_on_track()
+// Every spare was made for this same query, since the spares last for only one call of search_all.
+fn spare_hunt(query: Query) -> Hunt { SpareHunts.take_one() else Hunt.new(query) }
 
-  var search = SpareSearches.take_one() else Search.new(packing, "", unbroken)
-  search.restart(label)
-  search
-}
-
-fn search_ahead(book: Book, packing: Packing, unbroken: Bool) -> Turn {
+fn search_ahead(book: Book, query: Query) -> Turn {
   file = (book.open_ordinary() catch _ { none }) else return :to_search(book)
-  var search = start_search(packing, unbroken, book.label())
-  var lines = SpareLines.take_one() else List<u8>()
+  var hunt = spare_hunt(query), lines = SpareLines.take_one() else List<u8>(), line = List<u8>()
   lines.clear()
 
   turn: Turn = {
-    ending = search_file(
-      file,
-      edit search,
-      line => hold(line, edit lines),
-    ) catch Unreadable(problem) {
-      // To try again would pass off what's left of the book as the whole of it.
-      if not problem.has_shrunk { fail problem }
-      Ending.unreadable(problem)
-    }
+    summary = hunt.search_file(book.label(), file, (_, found) => {
+      found.describe(edit line)
+      hold(line, edit lines)
+    })
 
-    :searched(lines, summary_of(search, ending))
+    // To try again would pass off what's left of the book as the whole of it.
+    if summary.ending is :unreadable(problem) and not problem.has_shrunk { fail problem }
+    :searched(lines, summary)
   } catch _ {
     SpareLines.put_back(lines)
     :to_search(book)
   }
 
-  SpareSearches.put_back(search)
+  SpareHunts.put_back(hunt)
   turn
 }
 
@@ -105,84 +90,22 @@ fn hold(line: [u8], edit lines: List<u8>) {
   lines.extend(line)
 }
 
-fn take_turn(take turn: Turn, packing: Packing, unbroken: Bool, edit tally: Tally) {
+fn take_turn(take turn: Turn, query: Query, edit tally: Tally) {
   match take turn {
     :searched(lines, summary) => {
       if summary.finds > 0 { io.with_stdout(print => print(lines)) }
       tally.count_and_report(summary)
       SpareLines.put_back(lines)
     }
-    :to_search(book) =>
-      io.with_stdout(print => search_book(book, packing, unbroken, edit tally, print))
+    :to_search(book) => io.with_stdout(print => {
+      var hunt = spare_hunt(query), line = List<u8>()
+      summary = hunt.search_book(book, (_, found) => {
+        found.describe(edit line)
+        print(line)
+      })
+
+      tally.count_and_report(summary)
+      SpareHunts.put_back(hunt)
+    })
   }
-}
-
-fn search_book(
-  book: Book,
-  packing: Packing,
-  unbroken: Bool,
-  edit tally: Tally,
-  print: fn([u8]) fails io.Error,
-) {
-  var search = start_search(packing, unbroken, book.label())
-  ending: Ending = {
-    if book.open_ordinary() is some(file) {
-      search_file(file, edit search, print)
-    } else {
-      search_stream(book, edit search, print)
-    }
-  } catch Unreadable(problem) {
-    :unreadable(problem)
-  }
-
-  tally.count_and_report(summary_of(search, ending))
-  SpareSearches.put_back(search)
-}
-
-fn search_stream<E>(book: Book, edit search: Search, report: fn([u8]) fails E) -> Ending {
-  proved require search.is_on_track()
-  claim if succeeds { search.is_complete() }
-
-  var line = List<u8>()
-  known = book.read(bytes => {
-    invariant search.is_on_track()
-
-    search.add(bytes, found => report_line(found, edit line, report))
-  })
-
-  search.finish(found => report_line(found, edit line, report))
-  ending_of(search, known)
-}
-
-fn search_file<E>(
-  take file: OrdinaryFile,
-  edit search: Search,
-  report: fn([u8]) fails E,
-) -> Ending {
-  proved require search.is_on_track()
-  claim if succeeds { search.is_complete() }
-
-  var line = List<u8>()
-  while file.has_more() {
-    // Every find has been reported, but for those that are waiting for more of the book.
-    invariant search.is_on_track()
-
-    search.read_from(
-      (edit room) => file.read_text_into(edit room),
-      found => report_line(found, edit line, report),
-    )
-  }
-
-  search.finish(found => report_line(found, edit line, report))
-  ending_of(search, file.encoding)
-}
-
-// The line is kept only for its room.
-fn report_line<E>(found: Find, edit line: List<u8>, report: fn([u8]) fails E) {
-  found.describe(edit line)
-  report(line)
-}
-
-pub fn ending_of(search: Search, known: Encoding?) -> Ending {
-  if known is none and search.mixes_encodings() { :unclear } else { :clear }
 }

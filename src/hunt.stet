@@ -12,7 +12,7 @@ import ./tally { Ending, Summary }
 // What a run looks for, in every book.
 pub data Query { answers: List<Answer>, unbroken: Bool } where not answers.is_empty()
 
-// There's a search for each of the query's answers, in order.
+// There's a search for each of the query's answers, in order. Each book starts them afresh.
 pub type Hunt { searches: List<Search> }
 
 pub fn Hunt.new(query: Query) -> Hunt {

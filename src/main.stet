@@ -13,9 +13,9 @@ import ./encoding { Encoding }
 import ./grid
 import ./hunt { Query }
 import ./input { Input, Unreadable }
+import ./listing
 import ./packing { Refusal }
 import ./prose
-import ./shelf
 import ./tally { Outcome, Tally }
 
 // Searches books for runs of whole words that are anagrams of a crossword answer.
@@ -89,16 +89,15 @@ fn run(options: Options) -> u8 {
   tally = if not options.answers.is_empty() {
     lists = options.answers.map(name => Input.named(name.setting()))
     answers = read_answers(lists) else return Outcome.trouble.exit_code
-    print_digests(options, answers)
+    grid.print_digests(options.books_to_search(), Query { answers, unbroken: options.unbroken })
   } else if options.answer is some(typed) {
     answer = Answer.new(system.raw_name_bytes(typed.text()))
+    (books, query) =
+      (options.books_to_search(), Query { answers: [answer], unbroken: options.unbroken })
     if options.digest {
-      print_digests(options, [answer])
+      grid.print_digests(books, query)
     } else {
-      shelf.search_all(options.books_to_search(), Query {
-        answers: [answer],
-        unbroken: options.unbroken,
-      })
+      listing.print_finds(books, query)
     }
   } else {
     letters = options.invent else panic("the options have an answer or prose to invent")
@@ -147,19 +146,6 @@ fn read_answers(lists: [Input]) -> List<Answer>? {
 }
 
 spec fn entries_read() -> Int { answer_list.read.calls.sum(call => call.result?.size else 0) }
-
-fn print_digests(options: Options, answers: [Answer]) -> Tally {
-  results =
-    grid.search_all(options.books_to_search(), Query { answers, unbroken: options.unbroken })
-  io.with_stdout(
-    print => for i, digest in results.digests {
-      if i > 0 { print("\n") }
-      digest.write(answers[i], print)
-    }
-  )
-
-  results.tally
-}
 
 fn explain(refusal: Refusal) -> Text {
   match refusal {

@@ -18,6 +18,7 @@ pub fn spell(passage: Passage, phrase: Span, edit words: List<u8>) {
       :apostrophe | :invisible | :space | :punctuation => panic("the survey found a letter here")
     }
 
+    if at + size == phrase.end { return }  // This saves looking for a letter after the phrase.
     next = passage.next_letter(at + size)
     if at + size < next < phrase.end and passage.is_boundary(next) { words.push(' ') }
     at = next

@@ -9,6 +9,12 @@ const inn = "The Inn\n\nShe was shown to a dirty\nroom, and left at once.\n"
 const inn_find = "3:20: The Inn She was shown to a [dirty room], and left at once.\n"
 const short_inn = "She was shown to a dirty\nroom, and left.\n"
 const has_digit = "the answer has a digit, or a letter that can't be spelled in A to Z"
+const no_letters = "the answer has no letters"
+const too_long_answer = "abcdefghijklmnopqrstuvwxyz".repeat(4)
+const too_long = "the answer is too long: its counts take 78 bits, and only 64 fit"
+const not_text = "it isn't plain text, so save it as text in UTF-8"
+const in_utf16 = "it's in UTF-16, so save it as UTF-8"
+const got_shorter = "it got shorter while it was being read"
 
 fn with_books(scene: fn()) {
   files = [("inn", inn), ("first", "so dirty"), ("second", "room enough")]
@@ -40,10 +46,9 @@ test "a phrase doesn't run from one book into the next" with scenarios {
 
 test "an answer that can't be packed is refused" with scenarios {
   with_books(() => {
-    expect run_command("'?!' inn") == refused("the answer has no letters")
+    expect run_command("'?!' inn") == refused(no_letters)
     expect run_command("Catch-22 inn") == refused(has_digit)
-    expect run_command("{"abcdefghijklmnopqrstuvwxyz".repeat(4)} inn")
-      == refused("the answer is too long: its counts take 78 bits, and only 64 fit")
+    expect run_command("{too_long_answer} inn") == refused(too_long)
     expect run_command("").exit_code == 2
   })
 }
@@ -55,10 +60,17 @@ test "a book that can't be read is reported, and the others are still searched" 
       exit_code: 2,
       stdout: "inn:{inn_find}",
       stderr: "ferret: lost: no such file or folder\n"
-        + "ferret: wide: it's in UTF-16, so save it as UTF-8\n"
+        + "ferret: wide: {in_utf16}\n"
         + "1 find in 42 letters, but 2 books couldn't be read\n",
     }
   })
+}
+
+fn refused_as_not_text(book: Str) -> CommandResult {
+  CommandResult {
+    exit_code: 2,
+    stderr: "ferret: {book}: {not_text}\n0 finds in 0 letters, but 1 book couldn't be read\n",
+  }
 }
 
 test "a book that isn't plain text is reported, and not searched as if it were" with scenarios {
@@ -69,11 +81,7 @@ test "a book that isn't plain text is reported, and not searched as if it were" 
     write_file("wide", "dirty room".bytes.flat_map(byte => [byte, 0].list()))
 
     for (answer, book) in [("dormitory", "packed"), ("rid", "wide")] {
-      expect run_command("{answer} {book}") == CommandResult {
-        exit_code: 2,
-        stderr: "ferret: {book}: it isn't plain text, so save it as text in UTF-8\n"
-          + "0 finds in 0 letters, but 1 book couldn't be read\n",
-      }
+      expect run_command("{answer} {book}") == refused_as_not_text(book)
     }
   })
 }
@@ -83,11 +91,7 @@ test "a PDF or an RTF is reported, but a book may mention one" with scenarios {
     for book in ["%PDF-1.4\n(dirty) Tj (room) Tj", `{\rtf1 dirty\par room}`] {
       write_file("book", book)
       for (name, option) in [("book", ""), ("-", "--encoding windows-1252")] {
-        expect run_command("dormitory {name} {option}", input: book) == CommandResult {
-          exit_code: 2,
-          stderr: "ferret: {name}: it isn't plain text, so save it as text in UTF-8\n"
-            + "0 finds in 0 letters, but 1 book couldn't be read\n",
-        }
+        expect run_command("dormitory {name} {option}", input: book) == refused_as_not_text(name)
       }
     }
 
@@ -223,6 +227,31 @@ fn lines_about(book: Str, output: Str) -> List<Str> {
   output.lines().filter(line => line.starts_with("{book}:"))
 }
 
+// The disk lets so many calls pass, and then fails so many in a row.
+fn run_on_failing_disk(command: Str, passing: Size, failing: Size) -> CommandResult {
+  main_host().edit_disk(disk => disk.failing_calls = [passing] + List.filled(failing - 1, 0))
+  run_command(command)
+}
+
+// Each run starts with this text as the book "long", which is cut down to `inn` at one of the run's
+// file operations. That comes one operation later each time.
+fn runs_as_book_shrinks(command: Str, long: Str) -> List<CommandResult> {
+  var runs = List<CommandResult>()
+  for operation in 1..=40 {
+    write_file("long", long)
+    (run, _) = sim.pause_at_file_operation(
+      operation,
+      1m,
+      () => run_command(command),
+      _ => write_file("long", inn),
+    )
+
+    runs.push(run)
+  }
+
+  runs
+}
+
 test "whichever calls on the disk fail, each book is searched in full or reported" with scenarios {
   names = each("long", "long inn")
   (books, command) = (names.words().list(), "dormitory {names}")
@@ -233,8 +262,7 @@ test "whichever calls on the disk fail, each book is searched in full or reporte
     for passing in 0..32 {
       // A book that fails once ahead of its turn is tried again, unless the disk stays broken.
       for failing in [1, 50] {
-        main_host().edit_disk(disk => disk.failing_calls = [passing] + List.filled(failing - 1, 0))
-        run = run_command(command)
+        run = run_on_failing_disk(command, passing, failing)
         unread = books.filter(book => run.stderr.contains("ferret: {book}: "))
         reported += unread.size
         if unread.is_empty() { expect run == whole } else { expect run.exit_code == 2 }
@@ -260,22 +288,14 @@ test "whenever a book shrinks during its search, that's reported, alone or on a 
     long_run = run_command(command)
 
     var outcomes = List<Str>()
-    for operation in 1..=40 {
-      write_file("long", long)
-      (run, _) = sim.pause_at_file_operation(
-        operation,
-        1m,
-        () => run_command(command),
-        _ => write_file("long", inn),
-      )
-
+    for run in runs_as_book_shrinks(command, long) {
       if run == short_run {
         outcomes.push("before")
       } else if run == long_run {
         outcomes.push("after")
       } else {
         expect run.exit_code == 2 and run.stdout.lines().all(line => long_run.stdout.contains(line))
-        expect run.stderr.lines()[0] == "ferret: long: it got shorter while it was being read"
+        expect run.stderr.lines()[0] == "ferret: long: {got_shorter}"
         outcomes.push("during")
       }
     }
@@ -465,7 +485,7 @@ test "a digest needs an answer that's accepted" with scenarios {
       expect run_command(command) == refused("give an answer to search for (see --help)")
     }
 
-    expect run_command("--digest '?!' inn") == refused("the answer has no letters")
+    expect run_command("--digest '?!' inn") == refused(no_letters)
     expect run_command("--digest 'dormitory (9)' inn") == run_command("'dormitory (9)' inn")
   })
 }
@@ -538,11 +558,11 @@ test "each refused answer in a list is reported, and nothing is searched" with s
     write_file("grid.txt", "dormitory\n\ncatch 22 (5,2)\nlisten\n")
     expect run_command("--answers grid.txt inn") == refused("grid.txt:3: {has_digit}")
 
-    write_file("grid.txt", "(5)\ntea\n{"abcdefghijklmnopqrstuvwxyz".repeat(4)}\n1")
+    write_file("grid.txt", "(5)\ntea\n{too_long_answer}\n1")
     expect run_command("--answers grid.txt lost") == CommandResult {
       exit_code: 2,
-      stderr: "ferret: grid.txt:1: the answer has no letters\n"
-        + "ferret: grid.txt:3: the answer is too long: its counts take 78 bits, and only 64 fit\n"
+      stderr: "ferret: grid.txt:1: {no_letters}\n"
+        + "ferret: grid.txt:3: {too_long}\n"
         + "ferret: grid.txt:4: {has_digit}\n",
     }
   })
@@ -554,13 +574,12 @@ test "a list that can't be used is refused by name" with scenarios {
     expect run_command("--answers - inn", input: "dormitory")
       == refused("-: a list of answers can't be standard input")
 
-    not_text = "it isn't plain text, so save it as text in UTF-8"
     lists: List<(List<u8>, Str)> = [
       ([], "it has no answers"),
       (concat(["\u{feff} \r\n\n"]), "it has no answers"),
       (concat(["%PDF-\ntea"]), not_text),
       (concat(["tea\n\u{0}"]), not_text),
-      ([0xff, 0xfe, 'a', 0], "it's in UTF-16, so save it as UTF-8"),
+      ([0xff, 0xfe, 'a', 0], in_utf16),
     ]
 
     for (list, reason) in lists {
@@ -634,7 +653,7 @@ table Sample | text: Str?                    | answers: Str = "" | complaints: S
   repeating  | "\nteh\nlisten\nteh\n"        | "teh\nlisten\nteh\n"
   lost       | none                          | _                 | ": no such file or folder"
   blank      | " \n"                         | _                 | ": it has no answers"
-  flawed     | "tea\n?\n\n(5)"               | _                 | ":2: the answer has no letters\n:4: the answer has no letters"
+  flawed     | "tea\n?\n\n(5)"               | _                 | ":2: {no_letters}\n:4: {no_letters}"
 }
 
 test "any lists give what one list of their answers would, or else all their refusals" (
@@ -709,7 +728,7 @@ test "a warning or a complaint comes once, and the digests still print" with sce
       exit_code: 2,
       stdout: "DORMITORY: 1 phrase, 0 giveaways\n  1 b.txt:1:10: Tea in a [dirty room].\n\n"
         + "EAT: 1 phrase, 0 giveaways\n  1 b.txt:1:1: [Tea] in a dirty room.\n",
-      stderr: "ferret: a.pdf: it isn't plain text, so save it as text in UTF-8\n"
+      stderr: "ferret: a.pdf: {not_text}\n"
         + warning("unclear")
         + "2 finds in 15 letters, but 1 book couldn't be read\n",
     }
@@ -747,9 +766,7 @@ test "whichever calls on the disk fail, a digest counts just what a plain search
       var expected = Map<Text, Set<Text>>(), digested = Map<Text, Set<Text>>()
       for passing in 0..40 {
         runs = ["dormitory", "eat", "--answers list"].map(start => {
-          main_host()
-            .edit_disk(disk => disk.failing_calls = [passing] + List.filled(failing - 1, 0))
-          run_command("{start} {books}")
+          run_on_failing_disk("{start} {books}", passing, failing)
         })
 
         expected.get_or_insert(closing_of(runs[0]), Set()).add(
@@ -787,16 +804,8 @@ test "whenever a book shrinks during a digest, that's reported, alone or on a sh
   command = each("--digest dormitory long", "--digest dormitory long first")
   with_books(() => {
     var outputs = List<Text>()
-    for operation in 1..=40 {
-      write_file("long", "{inn.repeat(3)}{" ".repeat(70_000)}{inn}")
-      (run, _) = sim.pause_at_file_operation(
-        operation,
-        1m,
-        () => run_command(command),
-        _ => write_file("long", inn),
-      )
-
-      has_shrunk = run.stderr.starts_with("ferret: long: it got shorter while it was being read\n")
+    for run in runs_as_book_shrinks(command, "{inn.repeat(3)}{" ".repeat(70_000)}{inn}") {
+      has_shrunk = run.stderr.starts_with("ferret: long: {got_shorter}\n")
       expect run.exit_code == if has_shrunk { 2 } else { 0 }
       finds = run.stdout.lines().get(1)?.first_bytes(3).trim() else "0"
       outputs.push(if has_shrunk { "{finds}, then shorter" } else { finds })
@@ -1016,10 +1025,9 @@ test "an answer with an & is refused, typed or in a list" with scenarios {
 
 test "an answer that's refused for its letters says so, even with an &" with scenarios {
   with_books(() => {
-    expect run_command("'&' inn") == refused("the answer has no letters")
+    expect run_command("'&' inn") == refused(no_letters)
     expect run_command("'rock & roll (4,3,4)' inn") == refused(has_digit)
-    expect run_command("'&{"abcdefghijklmnopqrstuvwxyz".repeat(4)}' inn")
-      == refused("the answer is too long: its counts take 78 bits, and only 64 fit")
+    expect run_command("'&{too_long_answer}' inn") == refused(too_long)
   })
 }
 

@@ -1,48 +1,46 @@
-// These tests run the real main on a simulated machine.
+// These tests run the real main on a simulated machine. Most are in src/command, with a file for
+// each subject, and what those share is here.
+
 import codec
 import random
 import sim
-import server/scenarios { CommandResult, run_command, main_host, start_command, write_file }
+import server/scenarios { CommandResult, main_host, run_command, start_command, write_file }
 import ./alphabet
 
-const inn = "The Inn\n\nShe was shown to a dirty\nroom, and left at once.\n"
-const inn_find = "3:20: The Inn She was shown to a [dirty room], and left at once.\n"
-const short_inn = "She was shown to a dirty\nroom, and left.\n"
-const has_digit = "the answer has a digit, or a letter that can't be spelled in A to Z"
-const no_letters = "the answer has no letters"
-const too_long_answer = "abcdefghijklmnopqrstuvwxyz".repeat(4)
-const too_long = "the answer is too long: its counts take 78 bits, and only 64 fit"
-const not_text = "it isn't plain text, so save it as text in UTF-8"
-const in_utf16 = "it's in UTF-16, so save it as UTF-8"
-const got_shorter = "it got shorter while it was being read"
+pub const inn = "The Inn\n\nShe was shown to a dirty\nroom, and left at once.\n"
+pub const inn_find = "3:20: The Inn She was shown to a [dirty room], and left at once.\n"
+pub const short_inn = "She was shown to a dirty\nroom, and left.\n"
+pub const no_letters = "the answer has no letters"
+pub const not_text = "it isn't plain text, so save it as text in UTF-8"
+pub const in_utf16 = "it's in UTF-16, so save it as UTF-8"
 
-fn with_books(scene: fn()) {
+pub fn with_books(scene: fn()) {
   files = [("inn", inn), ("first", "so dirty"), ("second", "room enough")]
   scenarios.run(main, autostart: false, files: files.map(x => (x.0, x.1.bytes)), scene)
 }
 
-fn refused(message: Str) -> CommandResult {
+pub fn refused(message: Str) -> CommandResult {
   CommandResult { exit_code: 2, stderr: "ferret: {message}\n" }
 }
 
-test "a find is printed with its place and context" with scenarios {
-  with_books(() => {
-    summary = "1 find in 42 letters\n"
-    expect run_command("DORMITORY inn")
-      == CommandResult { stdout: "inn:{inn_find}", stderr: summary }
-    for arguments in ["dormitory", "'Dor-mi tory!' -"] {
-      expect run_command(arguments, input: inn)
-        == CommandResult { stdout: "-:{inn_find}", stderr: summary }
-    }
-  })
+pub fn warning(book: Str) -> Text {
+  "ferret: {book}: its encoding is unclear; only if it's wholly in Windows-1252, "
+    + "search it by itself with --encoding windows-1252\n"
 }
 
-test "a phrase doesn't run from one book into the next" with scenarios {
-  with_books(() => {
-    expect run_command("dormitory first second")
-      == CommandResult { exit_code: 1, stderr: "0 finds in 17 letters\n" }
-  })
+pub fn lines_about(book: Str, output: Str) -> List<Str> {
+  output.lines().filter(line => line.starts_with("{book}:"))
 }
+
+pub fn in_windows_1252(text: Str) -> List<u8> {
+  chars = List.filled_by(256, code => alphabet.from_windows_1252(u8(code)))
+  text.char_list().map(char => u8(chars.find(char) else panic("it isn't in Windows-1252")))
+}
+
+const has_digit = "the answer has a digit, or a letter that can't be spelled in A to Z"
+const too_long_answer = "abcdefghijklmnopqrstuvwxyz".repeat(4)
+const too_long = "the answer is too long: its counts take 78 bits, and only 64 fit"
+const got_shorter = "it got shorter while it was being read"
 
 test "an answer that can't be packed is refused" with scenarios {
   with_books(() => {
@@ -50,19 +48,6 @@ test "an answer that can't be packed is refused" with scenarios {
     expect run_command("Catch-22 inn") == refused(has_digit)
     expect run_command("{too_long_answer} inn") == refused(too_long)
     expect run_command("").exit_code == 2
-  })
-}
-
-test "a book that can't be read is reported, and the others are still searched" with scenarios {
-  with_books(() => {
-    write_file("wide", [0xff, 0xfe, 'a', 0])
-    expect run_command("dormitory lost wide inn") == CommandResult {
-      exit_code: 2,
-      stdout: "inn:{inn_find}",
-      stderr: "ferret: lost: no such file or folder\n"
-        + "ferret: wide: {in_utf16}\n"
-        + "1 find in 42 letters, but 2 books couldn't be read\n",
-    }
   })
 }
 
@@ -144,14 +129,6 @@ test "only a zero byte in the first 4,096 has a book refused, as a file or not" 
   })
 }
 
-test "a byte-order mark takes no column" with scenarios {
-  with_books(() => {
-    expect run_command("eat", input: "\u{feff}Tea").stdout == "-:1:1: [Tea]\n"
-    write_file("marked", "\u{feff}Tea")
-    expect run_command("eat marked").stdout == "marked:1:1: [Tea]\n"
-  })
-}
-
 test "searching made-up prose gives the finds of the same prose, printed" with scenarios {
   with_books(() => {
     printed = run_command("--invent 20k --seed 7")
@@ -186,45 +163,6 @@ test "a unit makes a number of letters a thousand times larger or more, or is re
       expect LetterCount.read("{number}{unit}")?.count == value * factor
     }
   }
-}
-
-test "a reader that goes away ends the tool with 141" with scenarios {
-  with_books(() => {
-    process = start_command("dormitory inn")
-    process.close_output()
-    expect process.wait_for_exit(1m) == 141
-  })
-}
-
-test "a file gives the finds of the same bytes on standard input" with scenarios {
-  with_books(() => {
-    for book in ["", "\u{feff}", "a", "{"—".repeat(21_840)}{inn.repeat(9)}"] {
-      write_file("book", book)
-      piped = run_command("dormitory", input: book)
-      expect run_command("dormitory book")
-        == CommandResult { ..piped, stdout: piped.stdout.replace("-:", "book:") }
-    }
-  })
-}
-
-test "books that are searched at once are printed in the order they're named" with scenarios {
-  with_books(() => {
-    // This has more finds than are held for a book that's searched ahead of its turn.
-    write_file("crowded", "room dirty, ".repeat(2000))
-    names = ["inn", "crowded", "first", "-", "inn", "lost", "crowded", "inn"]
-    alone = names.map(name => run_command("dormitory {name}", input: inn).stdout)
-    expect alone[1].size > 256 << 10
-    expect run_command("dormitory {names.join(" ")}", input: inn) == CommandResult {
-      exit_code: 2,
-      stdout: alone.join(""),
-      stderr: "ferret: lost: no such file or folder\n"
-        + "8,002 finds in 36,175 letters, but 1 book couldn't be read\n",
-    }
-  })
-}
-
-fn lines_about(book: Str, output: Str) -> List<Str> {
-  output.lines().filter(line => line.starts_with("{book}:"))
 }
 
 // The disk lets so many calls pass, and then fails so many in a row.
@@ -361,11 +299,6 @@ test "the encoding changes nothing about made-up prose, or which books are refus
   })
 }
 
-fn warning(book: Str) -> Text {
-  "ferret: {book}: its encoding is unclear; only if it's wholly in Windows-1252, "
-    + "search it by itself with --encoding windows-1252\n"
-}
-
 test "a book that may have been misread gets a warning, unless UTF-8 is named" with scenarios {
   with_books(() => {
     for book in [sign, trailing_off, spanish] {
@@ -386,11 +319,6 @@ test "a book in UTF-8 with a stray byte is told when the option is safe" with sc
       stderr: warning("b.txt") + "2 finds in 21 letters\n",
     }
   })
-}
-
-fn in_windows_1252(text: Str) -> List<u8> {
-  chars = List.filled_by(256, code => alphabet.from_windows_1252(u8(code)))
-  text.char_list().map(char => u8(chars.find(char) else panic("it isn't in Windows-1252")))
 }
 
 type Saving = utf8 | utf8_and_a_stray_byte | windows_1252
@@ -718,23 +646,6 @@ test "the encoding is that of the books, and never of a list" with scenarios {
   })
 }
 
-test "a warning or a complaint comes once, and the digests still print" with scenarios {
-  with_books(() => {
-    write_file("grid.txt", "dormitory\neat\n")
-    write_file("a.pdf", "%PDF-1.4\n(dirty room) Tj\n")
-    write_file("b.txt", "Tea in a dirty room.\n")
-    write_file("unclear", concat(["… ", [0x85]]))
-    expect run_command("--answers grid.txt a.pdf unclear b.txt") == CommandResult {
-      exit_code: 2,
-      stdout: "DORMITORY: 1 phrase, 0 giveaways\n  1 b.txt:1:10: Tea in a [dirty room].\n\n"
-        + "EAT: 1 phrase, 0 giveaways\n  1 b.txt:1:1: [Tea] in a dirty room.\n",
-      stderr: "ferret: a.pdf: {not_text}\n"
-        + warning("unclear")
-        + "2 finds in 15 letters, but 1 book couldn't be read\n",
-    }
-  })
-}
-
 test "a list is searched for in made-up prose, as in the same prose printed" with scenarios {
   with_books(() => {
     write_file("list", "listen\neat\n")
@@ -938,76 +849,6 @@ test "--unbroken applies to made-up prose that's searched, and not printed" with
   })
 }
 
-test "a word isn't split at a grave, an acute or an opening quote" with scenarios {
-  with_books(() => {
-    book = "I don´t, don`t, don‘t.\n‘Don’ said `don'.\n"
-    finds = CommandResult {
-      stdout: "a.txt:2:2: I don´t, don`t, don‘t. ‘[Don]’ said `don'.\n"
-        + "a.txt:2:13: I don´t, don`t, don‘t. ‘Don’ said `[don]'.\n",
-      stderr: "2 finds in 23 letters\n",
-    }
-
-    write_file("a.txt", book)
-    expect run_command("nod a.txt") == finds
-    write_file("a.txt", in_windows_1252(book))
-    expect run_command("nod a.txt") == finds
-    expect run_command("nod a.txt --encoding windows-1252") == finds
-
-    expect run_command("gregor", input: "M‘Gregor")
-      == CommandResult { exit_code: 1, stderr: "0 finds in 7 letters\n" }
-  })
-}
-
-test "a digest doesn't tell one kind of apostrophe from another" with scenarios {
-  with_books(() => {
-    write_file("grid.txt", "sit\nit´s\ndormitory\n")
-    write_file("a.txt", "It´s a dirty & room; it's so.\n")
-    expect run_command("--answers grid.txt a.txt") == CommandResult {
-      stdout: "SIT: 1 phrase, 0 giveaways\n  2 a.txt:1:1: [It´s] a dirty & room; it's so.\n\n"
-        + "ITS: 0 phrases, 2 giveaways\n\n"
-        + "DORMITORY: 1 phrase, 0 giveaways\n  1 a.txt:1:8: It´s a [dirty & room]; it's so.\n",
-      stderr: "3 finds in 18 letters\n",
-    }
-  })
-}
-
-fn with_plain_apostrophes(text: Str) -> Text {
-  text.char_list().map(char => if "’ʼ‘`´".contains("{char}") { "'" } else { "{char}" }).join("")
-}
-
-test "any mix of apostrophes gives what plain ones do, in books and answers" (
-  seed: u32,
-  encoding: Encoding,
-  unbroken: Bool,
-) with scenarios {
-  var rng = random.new(seed)
-  apostrophes = (if encoding is :utf8 { "'’‘`´ʼ" } else { "'’‘`´" }).char_list()
-  pieces = ["t", "É", "a", "tea", "at", " ", " ", ".", "\n", "\u{ad}", "'", "'", "'"]
-  plain_book = List.filled_by(200, _ => pieces[rng.below(pieces.size)]).join("")
-  plain_list = "tea\nt'ea\n'at' e\na''te\n"
-  [book, list] = [plain_book, plain_list].map(text => {
-    text.char_list()
-      .map(char => "{if char == '\'' { apostrophes[rng.below(apostrophes.size)] } else { char }}")
-      .join("")
-  }) else panic("there are two texts")
-
-  with_books(() => {
-    for search in ["tea", "--answers list"] {
-      command = "{search} book --encoding {encoding}{if unbroken { " --unbroken" } else { "" }}"
-      runs = [(plain_book, plain_list), (book, list)].map(texts => {
-        for (name, text) in [("book", texts.0), ("list", texts.1)] {
-          write_file(name, if encoding is :utf8 { concat([text]) } else { in_windows_1252(text) })
-        }
-
-        run_command(command)
-      })
-
-      expect runs[0].exit_code != 2
-      expect CommandResult { ..runs[1], stdout: with_plain_apostrophes(runs[1].stdout) } == runs[0]
-    }
-  })
-}
-
 test "an answer with an & is refused, typed or in a list" with scenarios {
   with_books(() => {
     reason = "the answer has an &, so spell it out"
@@ -1028,50 +869,6 @@ test "an answer that's refused for its letters says so, even with an &" with sce
     expect run_command("'&' inn") == refused(no_letters)
     expect run_command("'rock & roll (4,3,4)' inn") == refused(has_digit)
     expect run_command("'&{too_long_answer}' inn") == refused(too_long)
-  })
-}
-
-test "books are searched in the order they're named, with standard input among them"
-    with scenarios {
-  with_books(() => {
-    write_file("a.txt", "Tea for two.\n")
-    write_file("b.txt", "She ate.\n")
-    expect run_command("eat b.txt lost.txt - a.txt", input: "The ETA is noon.\n") == CommandResult {
-      exit_code: 2,
-      stdout: "b.txt:1:5: She [ate].\n-:1:5: The [ETA] is noon.\na.txt:1:1: [Tea] for two.\n",
-      stderr: "ferret: lost.txt: no such file or folder\n"
-        + "3 finds in 27 letters, but 1 book couldn't be read\n",
-    }
-  })
-}
-
-test "a digit spoils a phrase, and part of a word isn't a find" with scenarios {
-  with_books(() => {
-    write_file("a.txt", "A dirty 2 room, a dirty[1] room, and so dirty")
-    write_file("b.txt", "room for undirty rooms.\n")
-    expect run_command("dormitory a.txt b.txt")
-      == CommandResult { exit_code: 1, stderr: "0 finds in 51 letters\n" }
-  })
-}
-
-test "counts that overflow neither make a find nor hide the next ones" with scenarios {
-  with_books(() => {
-    expect run_command("banana", input: "Aaaaaa, nnnnnn! Nab Ana, nab a naan.\n") == CommandResult {
-      stdout: "-:1:17: Aaaaaa, nnnnnn! [Nab Ana], nab a naan.\n"
-        + "-:1:21: Aaaaaa, nnnnnn! Nab [Ana, nab] a naan.\n",
-      stderr: "2 finds in 26 letters\n",
-    }
-  })
-}
-
-test "a find may have a ligature, a soft hyphen or a gap that's too long to quote" with scenarios {
-  with_books(() => {
-    write_file("a.txt", "\u{feff}Æsop read.\nA so\u{ad}ap{"-".repeat(40)}é.\n")
-    soap = "so\u{ad}ap{"-".repeat(23)}…é"
-    expect run_command("'a pose' a.txt") == CommandResult {
-      stdout: "a.txt:1:1: [Æsop] read. A {soap}.\na.txt:2:3: Æsop read. A [{soap}].\n",
-      stderr: "2 finds in 15 letters\n",
-    }
   })
 }
 

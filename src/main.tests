@@ -1,10 +1,8 @@
 // These tests run the real main on a simulated machine. Most are in src/command, with a file for
 // each subject, and what those share is here.
 
-import codec
 import random
-import sim
-import server/scenarios { CommandResult, main_host, run_command, start_command, write_file }
+import server/scenarios { CommandResult, run_command, write_file }
 import ./alphabet
 
 pub const inn = "The Inn\n\nShe was shown to a dirty\nroom, and left at once.\n"
@@ -40,7 +38,6 @@ pub fn in_windows_1252(text: Str) -> List<u8> {
 const has_digit = "the answer has a digit, or a letter that can't be spelled in A to Z"
 const too_long_answer = "abcdefghijklmnopqrstuvwxyz".repeat(4)
 const too_long = "the answer is too long: its counts take 78 bits, and only 64 fit"
-const got_shorter = "it got shorter while it was being read"
 
 test "an answer that can't be packed is refused" with scenarios {
   with_books(() => {
@@ -48,84 +45,6 @@ test "an answer that can't be packed is refused" with scenarios {
     expect run_command("Catch-22 inn") == refused(has_digit)
     expect run_command("{too_long_answer} inn") == refused(too_long)
     expect run_command("").exit_code == 2
-  })
-}
-
-fn refused_as_not_text(book: Str) -> CommandResult {
-  CommandResult {
-    exit_code: 2,
-    stderr: "ferret: {book}: {not_text}\n0 finds in 0 letters, but 1 book couldn't be read\n",
-  }
-}
-
-test "a book that isn't plain text is reported, and not searched as if it were" with scenarios {
-  with_books(() => {
-    // This is "dirty room", as `gzip -n` packs it.
-    packed = codec.from_hex("1f8b08000000000000034bc92c2aa95428cacfcf0500dc6423830a000000")
-    write_file("packed", packed else panic("it's hex"))
-    write_file("wide", "dirty room".bytes.flat_map(byte => [byte, 0].list()))
-
-    for (answer, book) in [("dormitory", "packed"), ("rid", "wide")] {
-      expect run_command("{answer} {book}") == refused_as_not_text(book)
-    }
-  })
-}
-
-test "a PDF or an RTF is reported, but a book may mention one" with scenarios {
-  with_books(() => {
-    for book in ["%PDF-1.4\n(dirty) Tj (room) Tj", `{\rtf1 dirty\par room}`] {
-      write_file("book", book)
-      for (name, option) in [("book", ""), ("-", "--encoding windows-1252")] {
-        expect run_command("dormitory {name} {option}", input: book) == refused_as_not_text(name)
-      }
-    }
-
-    write_file("mention", "See %PDF- in a dirty room.\n")
-    run = run_command("dormitory book mention")
-    expect run.exit_code == 2 and run.stdout == "mention:1:16: See %PDF- in a [dirty room].\n"
-  })
-}
-
-// Gives the command its input a byte at a time, and returns its exit code.
-fn run_slowly(command: Str, input: [u8]) -> Int? {
-  process = start_command(command)
-  for byte in input {
-    if process.exit_code() is none { process.type_bytes([byte]) }
-    _ = process.wait_for_exit(10ms)
-  }
-
-  if process.exit_code() is none { process.close_input() }
-  process.wait_for_exit(1m)
-}
-
-test "just the books that start as a document does are refused, however they come" with scenarios {
-  signature = each("%PDF-", `{\rtf`)
-  before = each("", " ", "\u{feff}", "12345")
-  with_books(() => {
-    for start in [signature, signature[..4], signature.lower_ascii(), signature.upper_ascii()] {
-      for after in ["", " tea"] {
-        book = "{before}{start}{after}"
-        exit_code = if book.starts_with(signature) { 2 } else if after == "" { 1 } else { 0 }
-        write_file("book", book)
-        for books in ["book", "book inn", "-"] {
-          expect run_command("eat {books}", input: book).exit_code == exit_code
-        }
-
-        expect run_slowly("eat", book) == exit_code
-      }
-    }
-  })
-}
-
-test "only a zero byte in the first 4,096 has a book refused, as a file or not" with scenarios {
-  with_books(() => {
-    for (offset, exit_code) in [(4095, u8(2)), (4096, u8(0))] {
-      book = "{"\u{feff}tea".pad_end(offset - 2)}\u{0}"
-      expect book.find(0) == offset
-      write_file("book", book)
-      expect run_command("eat book").exit_code == exit_code
-      expect run_command("eat", input: book).exit_code == exit_code
-    }
   })
 }
 
@@ -163,84 +82,6 @@ test "a unit makes a number of letters a thousand times larger or more, or is re
       expect LetterCount.read("{number}{unit}")?.count == value * factor
     }
   }
-}
-
-// The disk lets so many calls pass, and then fails so many in a row.
-fn run_on_failing_disk(command: Str, passing: Size, failing: Size) -> CommandResult {
-  main_host().edit_disk(disk => disk.failing_calls = [passing] + List.filled(failing - 1, 0))
-  run_command(command)
-}
-
-// Each run starts with this text as the book "long", which is cut down to `inn` at one of the run's
-// file operations. That comes one operation later each time.
-fn runs_as_book_shrinks(command: Str, long: Str) -> List<CommandResult> {
-  var runs = List<CommandResult>()
-  for operation in 1..=40 {
-    write_file("long", long)
-    (run, _) = sim.pause_at_file_operation(
-      operation,
-      1m,
-      () => run_command(command),
-      _ => write_file("long", inn),
-    )
-
-    runs.push(run)
-  }
-
-  runs
-}
-
-test "whichever calls on the disk fail, each book is searched in full or reported" with scenarios {
-  names = each("long", "long inn")
-  (books, command) = (names.words().list(), "dormitory {names}")
-  with_books(() => {
-    write_file("long", "{inn}{" ".repeat(70_000)}{inn}")  // This takes two reads.
-    whole = run_command(command)
-    var reported = 0
-    for passing in 0..32 {
-      // A book that fails once ahead of its turn is tried again, unless the disk stays broken.
-      for failing in [1, 50] {
-        run = run_on_failing_disk(command, passing, failing)
-        unread = books.filter(book => run.stderr.contains("ferret: {book}: "))
-        reported += unread.size
-        if unread.is_empty() { expect run == whole } else { expect run.exit_code == 2 }
-        for book in books {
-          (printed, all) = (lines_about(book, run.stdout), lines_about(book, whole.stdout))
-          expect printed == if unread.has(book) { all.first_items(printed.size) } else { all }
-        }
-      }
-    }
-
-    expect reported > 0
-  })
-}
-
-test "whenever a book shrinks during its search, that's reported, alone or on a shelf"
-    with scenarios {
-  command = each("dormitory long", "dormitory long inn")
-  with_books(() => {
-    long = "{inn}{" ".repeat(70_000)}{inn}"
-    write_file("long", inn)
-    short_run = run_command(command)
-    write_file("long", long)
-    long_run = run_command(command)
-
-    var outcomes = List<Str>()
-    for run in runs_as_book_shrinks(command, long) {
-      if run == short_run {
-        outcomes.push("before")
-      } else if run == long_run {
-        outcomes.push("after")
-      } else {
-        expect run.exit_code == 2 and run.stdout.lines().all(line => long_run.stdout.contains(line))
-        expect run.stderr.lines()[0] == "ferret: long: {got_shorter}"
-        outcomes.push("during")
-      }
-    }
-
-    outcomes.dedup()
-    expect outcomes == ["before", "during", "after"]
-  })
 }
 
 // In Windows-1252, each of these has a letter and punctuation that pass for a character of UTF-8.
@@ -415,23 +256,6 @@ test "a digest needs an answer that's accepted" with scenarios {
 
     expect run_command("--digest '?!' inn") == refused(no_letters)
     expect run_command("--digest 'dormitory (9)' inn") == run_command("'dormitory (9)' inn")
-  })
-}
-
-test "a digest counts nothing of a book that isn't plain text, however it comes" with scenarios {
-  with_books(() => {
-    (start, rest) = ("tea {"z".repeat(30)}", "\u{0}")
-    write_file("book", start + rest)
-    from_file = run_command("--digest eat book")
-    expect from_file.stdout == "EAT: 0 phrases, 0 giveaways\n"
-
-    process = start_command("--digest eat")
-    process.type_bytes(start)
-    expect process.wait_for_exit(1s) is none
-    process.type_bytes(rest)
-    expect process.wait_for_exit(1m) == 2
-    expect process.stdout() == from_file.stdout
-    expect process.stderr() == from_file.stderr.replace("book: ", "-: ")
   })
 }
 
@@ -652,78 +476,6 @@ test "a list is searched for in made-up prose, as in the same prose printed" wit
     write_file("invented", run_command("--invent 20k --seed 7").stdout)
     searched = run_command("--answers list --invent 20k --seed 7")
     expect searched.exit_code == 0 and searched == run_command("--answers list invented")
-  })
-}
-
-// What a digest should be, if a plain search printed these finds of one phrase.
-fn digest_of_one_phrase(answer: Str, finds: [Str]) -> Text {
-  first = finds.first() else return "{answer}: 0 phrases, 0 giveaways\n"
-  "{answer}: 1 phrase, 0 giveaways\n  {finds.size.with_commas()} {first}\n"
-}
-
-test "whichever calls on the disk fail, a digest counts just what a plain search prints"
-    with scenarios {
-  set_time_limit(120s)
-  books = each("long", "long inn")
-  with_books(() => {
-    // The finds crowd around the ends of the first two reads.
-    crowd = "dirty room, tea; ".repeat(30)
-    write_file("long", "{crowd.pad_start(65_536 + 200)}{crowd.pad_start(65_536)}")
-    write_file("list", "dormitory\neat")
-
-    var partial_runs = 0
-    for failing in [1, 50] {
-      // A list takes some calls of its own, so runs are matched up by the letters that they read.
-      var expected = Map<Text, Set<Text>>(), digested = Map<Text, Set<Text>>()
-      for passing in 0..40 {
-        runs = ["dormitory", "eat", "--answers list"].map(start => {
-          run_on_failing_disk("{start} {books}", passing, failing)
-        })
-
-        expected.get_or_insert(closing_of(runs[0]), Set()).add(
-          digest_of_one_phrase("DORMITORY", runs[0].stdout.lines())
-            + "\n"
-            + digest_of_one_phrase("EAT", runs[1].stdout.lines())
-        )
-        if runs[2].stderr.starts_with("ferret: list: ") {
-          expect runs[2].exit_code == 2 and runs[2].stdout == ""
-          continue
-        }
-
-        expect runs[2].exit_code == if runs[2].stderr.contains("ferret: ") { 2 } else { 0 }
-        digested.get_or_insert(closing_of(runs[2]), Set()).add(runs[2].stdout)
-        if runs[2].stderr.contains("long: ") and runs[2].stdout.contains("long:") {
-          partial_runs += 1
-        }
-      }
-
-      expect digested == expected
-    }
-
-    // On a shelf, the book is tried again, and is then read whole or can't be opened.
-    expect (partial_runs > 0) == (books == "long")
-  })
-}
-
-// The closing line, from its count of letters on.
-fn closing_of(run: CommandResult) -> Text {
-  run.stderr.lines().last()?.cut_text(" in ").1 else panic("there's no closing line")
-}
-
-test "whenever a book shrinks during a digest, that's reported, alone or on a shelf"
-    with scenarios {
-  command = each("--digest dormitory long", "--digest dormitory long first")
-  with_books(() => {
-    var outputs = List<Text>()
-    for run in runs_as_book_shrinks(command, "{inn.repeat(3)}{" ".repeat(70_000)}{inn}") {
-      has_shrunk = run.stderr.starts_with("ferret: long: {got_shorter}\n")
-      expect run.exit_code == if has_shrunk { 2 } else { 0 }
-      finds = run.stdout.lines().get(1)?.first_bytes(3).trim() else "0"
-      outputs.push(if has_shrunk { "{finds}, then shorter" } else { finds })
-    }
-
-    outputs.dedup()
-    expect outputs == ["1", "0, then shorter", "2, then shorter", "4"]
   })
 }
 

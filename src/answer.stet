@@ -1,13 +1,28 @@
-// An answer, as its letters to search for and as its words.
+// An answer, as its letters to search for and as its words, or why it's refused.
 
 import ./alphabet
-import ./packing { Packing, Refusal }
+import ./packing { Packing, Unpackable, available_bits }
 import ./passage { Passage }
 import ./sieve { Span }
 import ./survey { Interest }
 import ./words
 
 pub type Answer { pub readonly packing: Packing, pub readonly words: List<u8> }
+
+pub type Refusal = unpackable(Unpackable) | ampersand
+
+pub Refusal is Shown {
+  fn text(self) -> Text {
+    match self {
+      :unpackable(:no_letters) => "the answer has no letters"
+      :unpackable(:foreign_letter) =>
+        "the answer has a digit, or a letter that can't be spelled in A to Z"
+      :unpackable(:too_wide(bits)) =>
+        "the answer is too long: its counts take {bits} bits, and only {available_bits} fit"
+      :ampersand => "the answer has an &, so spell it out"
+    }
+  }
+}
 
 // The answer is read as a book is, or an accented letter that isn't in UTF-8 would be left out.
 pub fn Answer.new(typed: [u8]) -> Answer fails Refusal {
@@ -19,7 +34,7 @@ pub fn Answer.new(typed: [u8]) -> Answer fails Refusal {
 
   var text = ""
   alphabet.decode(typed, edit text)
-  packing = Packing.new(alphabet.letters_of(text))
+  packing = Packing.new(alphabet.letters_of(text)) catch why { fail :unpackable(why) }
   if typed.has('&') { fail :ampersand }
 
   var passage = Passage.new(Interest.new(packing.answer)), spelled = List<u8>()

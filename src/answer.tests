@@ -13,8 +13,8 @@ test words_of {
 }
 
 expect Answer.new(concat(["caf", [0xe9, 0x92], "s ", [0xe6]])).words == "CAFES AE".bytes
-expect Answer.new("?!") fails Refusal.no_letters
-expect Answer.new("catch 22") fails Refusal.foreign_letter
+expect Answer.new("?!") fails Refusal.unpackable(:no_letters)
+expect Answer.new("catch 22") fails Refusal.unpackable(:foreign_letter)
 
 fn gives_away(found: Str, typed: Str) -> Bool { Answer.new(typed).is_given_away_by(found) }
 

@@ -4,7 +4,7 @@ import cli
 import io
 import settings
 import system
-import ./answer { Answer }
+import ./answer { Answer, Refusal }
 import ./answer_list
 import ./book { Book }
 import ./complaints { complain }
@@ -14,7 +14,6 @@ import ./grid
 import ./hunt { Query }
 import ./input { Input, Unreadable }
 import ./listing
-import ./packing { Refusal }
 import ./prose
 import ./tally { Outcome, Tally }
 
@@ -77,7 +76,7 @@ fn main() -> u8 {
   options = cli.read<Options>("ferret", reject_repeats: true) catch e { return cli.report(e) }
   run(options) catch e {
     match e {
-      Refusal(refusal) => complain(explain(refusal))
+      Refusal(refusal) => complain("{refusal}")
       io.Error(error) => complain("the output is incomplete: {error}")
     }
 
@@ -136,7 +135,7 @@ fn read_answers(lists: [Input]) -> List<Answer>? {
       invariant is_refused or answers.size + entries.size - done == entries_read()
 
       answers.push(Answer.new(entry.answer)) catch refusal {
-        complain("{list.label()}:{entry.line}: {explain(refusal)}")
+        complain("{list.label()}:{entry.line}: {refusal}")
         is_refused = true
       }
     }
@@ -146,13 +145,3 @@ fn read_answers(lists: [Input]) -> List<Answer>? {
 }
 
 spec fn entries_read() -> Int { answer_list.read.calls.sum(call => call.result?.size else 0) }
-
-fn explain(refusal: Refusal) -> Text {
-  match refusal {
-    :no_letters => "the answer has no letters"
-    :foreign_letter => "the answer has a digit, or a letter that can't be spelled in A to Z"
-    :too_wide(bits) =>
-      "the answer is too long: its counts take {bits} bits, and only {packing.available_bits} fit"
-    :ampersand => "the answer has an &, so spell it out"
-  }
-}

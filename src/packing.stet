@@ -23,8 +23,8 @@ pub const foreign: u8 = 26
 
 pub const available_bits = 64
 
-// Why an answer is refused. A packing sees only letters, so src/answer.stet looks for an ampersand.
-pub type Refusal = no_letters | foreign_letter | too_wide(bits: Int) | ampersand
+// Why a row of letters can't be packed.
+pub type Unpackable = no_letters | foreign_letter | too_wide(bits: Int)
 
 pub type Packing {
   pub readonly answer: List<Letter>,
@@ -33,7 +33,7 @@ pub type Packing {
   claim can_hold(@answer)
   claim every letter in 0..=foreign { @weights[letter] == weight(@answer, letter) }
 
-pub fn Packing.new(answer: [Letter]) -> Packing fails Refusal {
+pub fn Packing.new(answer: [Letter]) -> Packing fails Unpackable {
   // An answer is refused exactly when it can't be held, and is otherwise kept whole.
   claim succeeds == can_hold(answer)
   claim if succeeds { result.answer == answer }

@@ -7,17 +7,28 @@ import ./input { Input, Unreadable }
 // Lines count from 1. The answer is what's left of one without its enumeration.
 pub data Entry { line: Int, answer: Text }
 
-// A list has to be plain text, as a book does.
-pub fn read(list: Input) -> List<Entry> fails Unreadable {
-  if list is :stdin {
-    fail Unreadable { reason: "a list of answers can't be standard input" }
+// Why a whole list is refused.
+pub type ListRefusal = unreadable(Unreadable) | stdin | no_answers
+
+pub ListRefusal is Shown {
+  fn text(self) -> Text {
+    match self {
+      :unreadable(problem) => "{problem}"
+      :stdin => "a list of answers can't be standard input"
+      :no_answers => "it has no answers"
+    }
   }
+}
+
+// A list has to be plain text, as a book does.
+pub fn read(list: Input) -> List<Entry> fails ListRefusal {
+  if list is :stdin { fail :stdin }
 
   var bytes = List<u8>(), text = ""
-  _ = list.read(none, more => bytes.extend(more))
+  _ = list.read(none, more => bytes.extend(more)) catch problem { fail :unreadable(problem) }
   alphabet.decode(bytes, edit text)
   entries = entries_in(text)
-  if entries.is_empty() { fail Unreadable { reason: "it has no answers" } }
+  if entries.is_empty() { fail :no_answers }
   entries
 }
 

@@ -36,7 +36,7 @@ pub fn Book.read<E>(self, handle: fn([u8]) fails E) -> Encoding? {
       prose.invent(letters, seed, handle)
       :utf8
     }
-    :own_output(_) => fail Unreadable { reason: "it's where the output is going" }
+    :own_output(_) => fail Unreadable.own_output
   }
 }
 

@@ -56,7 +56,7 @@ inline fn Counts.count(edit self, query: Query, answer: Size, found: Find) {
 
 fn Grid.add(edit self, counts: Counts, take summary: Summary) {
   // How much of a pipe is searched before it's refused depends on where the reads fall.
-  if summary.ending is :unreadable(problem) and problem.is_not_text {
+  if summary.ending is :unreadable(:not_text) {
     @tally.count_and_report(Summary { ..summary, finds: 0, letters: 0 })
     return
   }

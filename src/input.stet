@@ -2,16 +2,24 @@
 
 import io
 import printf
-import system { Setting, Stdin }
+import system { FsError, Setting, Stdin }
 import ./encoding { Encoding, max_growth }
 import ./passage { read_bytes }
 
 pub type Input = stdin | file(path: Path, name: Text)
 
-pub data Unreadable { reason: Text, has_shrunk: Bool = false, is_not_text: Bool = false }
+pub type Unreadable = failed(FsError) | shrunk | not_text | utf16 | own_output
 
-fn shrunk() -> Unreadable {
-  Unreadable { reason: "it got shorter while it was being read", has_shrunk: true }
+pub Unreadable is Shown {
+  fn text(self) -> Text {
+    match self {
+      :failed(reason) => "{reason}"
+      :shrunk => "it got shorter while it was being read"
+      :not_text => "it isn't plain text, so save it as text in UTF-8"
+      :utf16 => "it's in UTF-16, so save it as UTF-8"
+      :own_output => "it's where the output is going"
+    }
+  }
 }
 
 // Takes a name from the command line. `-`, which std/cli may pass on as none, is standard input.
@@ -41,7 +49,7 @@ fn Input.stat(self) -> io.Stat? {
 // Passes on the text, a read at a time. That's its bytes, unless they're converted. Returns its
 // encoding, if that's known.
 pub fn Input.read<E>(self, given_encoding: Encoding?, handle: fn([u8]) fails E) -> Encoding? {
-  var reader = @open() catch io.Error(e) { fail Unreadable { reason: "{e.reason}" } }
+  var reader = @open() catch io.Error(e) { fail Unreadable.failed(e.reason) }
   known = known_encoding(reader.position(), given_encoding)
   var converted = List<u8>()
   loop {
@@ -71,18 +79,15 @@ fn Input.open(self) -> io.Reader {
 fn fill(edit reader: io.Reader, size: Int) -> Int {
   reader.fill(size) catch e {
     // This is how a reader says that its file has shrunk. A pipe has no size.
-    if e.reason is :busy and reader.size() is not none { fail shrunk() }
-    fail Unreadable { reason: "{e.reason}" }
+    if e.reason is :busy and reader.size() is not none { fail Unreadable.shrunk }
+    fail Unreadable.failed(e.reason)
   }
 }
 
 // Takes an input's first three bytes or more, unless it has fewer.
 fn byte_order_mark_size(start: [u8]) -> Size {
   // UTF-16's zero bytes would make a word of every letter, and so give false finds.
-  if start is [0xff, 0xfe, ..] | [0xfe, 0xff, ..] {
-    fail Unreadable { reason: "it's in UTF-16, so save it as UTF-8" }
-  }
-
+  if start is [0xff, 0xfe, ..] | [0xfe, 0xff, ..] { fail Unreadable.utf16 }
   if start is [0xef, 0xbb, 0xbf, ..] { 3 } else { 0 }
 }
 
@@ -103,12 +108,7 @@ const signature_bytes = 5
 fn check_is_text(bytes: [u8], at: Int) {
   is_document = at == 0 and document_signatures.any(signature => bytes.starts_with(signature))
   has_early_zero = at < checked_bytes and bytes.first_items(checked_bytes - at).has(0)
-  if is_document or has_early_zero {
-    fail Unreadable {
-      reason: "it isn't plain text, so save it as text in UTF-8",
-      is_not_text: true,
-    }
-  }
+  if is_document or has_early_zero { fail Unreadable.not_text }
 }
 
 // An ordinary file, which can be read straight into the search's own buffer. As with an io.Reader,
@@ -139,7 +139,7 @@ pub fn Input.open_ordinary(self, given_encoding: Encoding?) -> OrdinaryFile? {
     check_is_text(start[..filled], 0)
     OrdinaryFile { file, size, at, encoding: known_encoding(at, given_encoding) }
   } catch io.Error(e) {
-    fail Unreadable { reason: "{e.reason}" }
+    fail Unreadable.failed(e.reason)
   }
 }
 
@@ -194,10 +194,10 @@ fn OrdinaryFile.read_into(edit self, edit room: [u8]) -> Size {
     size = @file.read_at(@at, edit room[..wanted])
 
     // A file in /sys ends sooner than it says, and hasn't shrunk.
-    if size < wanted and @file.size() < @size { fail shrunk() }
+    if size < wanted and @file.size() < @size { fail Unreadable.shrunk }
     @at = if size < wanted { @size } else { @at + size }
     size
   } catch io.Error(e) {
-    fail Unreadable { reason: "{e.reason}" }
+    fail Unreadable.failed(e.reason)
   }
 }

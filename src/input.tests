@@ -38,12 +38,12 @@ test "a byte-order mark is dropped even if it comes in pieces"
 
 test "a zero byte is noticed even if it isn't in the first read"
     with Stdin = Trickle { bytes: "dirty\u{0}room".bytes, breaks: false } {
-  expect read_stdin() fails Unreadable { .. }
+  expect read_stdin() fails Unreadable.not_text
 }
 
 test "a read that fails partway isn't taken for the book's end"
     with Stdin = Trickle { bytes: "dirty room".bytes, breaks: true } {
-  expect read_stdin() fails Unreadable { .. }
+  expect read_stdin() fails Unreadable.failed(:denied)
 }
 
 // Reads a file that holds `later` after the first read.
@@ -66,11 +66,7 @@ test "a file is read up to the size that it had, and one that shrinks isn't take
     with Fs, Disk, FileInfo, FileControl = FakeDisk.new() {
   expect read_changing("dirty room") == "dirty room"
   expect read_changing("dirty rooms") == "dirty room"
-  expect read_changing("dirty") fails Unreadable {
-    reason: "it got shorter while it was being read",
-    has_shrunk: true,
-    is_not_text: false,
-  }
+  expect read_changing("dirty") fails Unreadable.shrunk
 }
 
 test "a file that fails has been read equally far, whatever the room"
@@ -86,5 +82,5 @@ test "a file that fails has been read equally far, whatever the room"
     e
   }
 
-  expect problem == shrunk() and total == 3 * read_bytes
+  expect problem == Unreadable.shrunk and total == 3 * read_bytes
 }

@@ -12,7 +12,7 @@ import ./descriptors
 import ./encoding { Encoding }
 import ./grid
 import ./hunt { Query }
-import ./input { Input, Unreadable }
+import ./input { Input }
 import ./listing
 import ./prose
 import ./tally { Outcome, Tally }
@@ -125,8 +125,8 @@ fn read_answers(lists: [Input]) -> List<Answer>? {
   for list in lists {
     invariant is_refused or answers.size == entries_read()
 
-    entries = answer_list.read(list) catch Unreadable(problem) {
-      complain("{list.label()}: {problem.reason}")
+    entries = answer_list.read(list) catch refusal {
+      complain("{list.label()}: {refusal}")
       is_refused = true
       continue
     }

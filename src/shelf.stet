@@ -73,7 +73,7 @@ fn search_ahead<R: Results>(book: Book, query: Query) -> Turn<R.Held> {
 
 // To try a book that has shrunk again would pass off what's left of it as the whole.
 fn is_worth_retrying(ending: Ending) -> Bool {
-  ending is :unreadable(problem) and not problem.has_shrunk
+  ending is :unreadable(problem) and problem is not :shrunk
 }
 
 fn take_turn<R: Results>(take turn: Turn<R.Held>, query: Query, edit results: R) {

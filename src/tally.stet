@@ -24,7 +24,7 @@ pub fn Tally.count_and_report(edit self, summary: Summary) {
     :clear => {}
     :unclear => complain("{summary.label}: its encoding is unclear; {encoding_advice}")
     :unreadable(problem) => {
-      complain("{summary.label}: {problem.reason}")
+      complain("{summary.label}: {problem}")
       @unread_books += 1
     }
   }

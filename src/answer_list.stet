@@ -1,16 +1,18 @@
-// Reads a file of answers, one to a line.
+// Reads and checks lists of answers, which have one to a line.
 
 import unicode
 import ./alphabet
+import ./answer { Answer }
+import ./complaints { complain }
 import ./input { Input, Unreadable }
 
 // Lines count from 1. The answer is what's left of one without its enumeration.
-pub data Entry { line: Int, answer: Text }
+data Entry { line: Int, answer: Text }
 
 // Why a whole list is refused.
-pub type ListRefusal = unreadable(Unreadable) | stdin | no_answers
+type ListRefusal = unreadable(Unreadable) | stdin | no_answers
 
-pub ListRefusal is Shown {
+ListRefusal is Shown {
   fn text(self) -> Text {
     match self {
       :unreadable(problem) => "{problem}"
@@ -20,8 +22,46 @@ pub ListRefusal is Shown {
   }
 }
 
+// Returns none if any list or answer is refused, once it has reported them all.
+pub fn read_all(lists: [Input]) -> List<Answer>? {
+  // Every list is read in its turn, even after a refusal.
+  claim read.calls.size == lists.size
+  claim before read(list) {
+    lists.get(read.calls.size) is some(next) and identical(list, next)
+  }
+
+  // No answer is dropped in silence, and nothing is refused without a reason.
+  claim (result is none) == (complain called)
+  claim (result is none) == (read failed _ or Answer.new failed _)
+  claim if result is some(answers) { answers.size == entries_read() }
+
+  var answers = List<Answer>(), is_refused = false
+  for list in lists {
+    invariant is_refused or answers.size == entries_read()
+
+    entries = read(list) catch refusal {
+      complain("{list.label()}: {refusal}")
+      is_refused = true
+      continue
+    }
+
+    for done, entry in entries {
+      invariant is_refused or answers.size + entries.size - done == entries_read()
+
+      answers.push(Answer.new(entry.answer)) catch refusal {
+        complain("{list.label()}:{entry.line}: {refusal}")
+        is_refused = true
+      }
+    }
+  }
+
+  if is_refused { none } else { answers }
+}
+
+spec fn entries_read() -> Int { read.calls.sum(call => call.result?.size else 0) }
+
 // A list has to be plain text, as a book does.
-pub fn read(list: Input) -> List<Entry> fails ListRefusal {
+fn read(list: Input) -> List<Entry> fails ListRefusal {
   if list is :stdin { fail :stdin }
 
   var bytes = List<u8>(), text = ""

@@ -87,7 +87,7 @@ fn main() -> u8 {
 fn run(options: Options) -> u8 {
   tally = if not options.answers.is_empty() {
     lists = options.answers.map(name => Input.named(name.setting()))
-    answers = read_answers(lists) else return Outcome.trouble.exit_code
+    answers = answer_list.read_all(lists) else return Outcome.trouble.exit_code
     grid.print_digests(options.books_to_search(), Query { answers, unbroken: options.unbroken })
   } else if options.answer is some(typed) {
     answer = Answer.new(system.raw_name_bytes(typed.text()))
@@ -107,41 +107,3 @@ fn run(options: Options) -> u8 {
   io.print_error(tally.closing_line())
   tally.outcome().exit_code
 }
-
-// Returns none if any list or answer is refused, once it has reported them all.
-fn read_answers(lists: [Input]) -> List<Answer>? {
-  // Every list is read in its turn, even after a refusal.
-  claim answer_list.read.calls.size == lists.size
-  claim before answer_list.read(list) {
-    lists.get(answer_list.read.calls.size) is some(next) and identical(list, next)
-  }
-
-  // No answer is dropped in silence, and nothing is refused without a reason.
-  claim (result is none) == (complain called)
-  claim (result is none) == (answer_list.read failed _ or Answer.new failed _)
-  claim if result is some(answers) { answers.size == entries_read() }
-
-  var answers = List<Answer>(), is_refused = false
-  for list in lists {
-    invariant is_refused or answers.size == entries_read()
-
-    entries = answer_list.read(list) catch refusal {
-      complain("{list.label()}: {refusal}")
-      is_refused = true
-      continue
-    }
-
-    for done, entry in entries {
-      invariant is_refused or answers.size + entries.size - done == entries_read()
-
-      answers.push(Answer.new(entry.answer)) catch refusal {
-        complain("{list.label()}:{entry.line}: {refusal}")
-        is_refused = true
-      }
-    }
-  }
-
-  if is_refused { none } else { answers }
-}
-
-spec fn entries_read() -> Int { answer_list.read.calls.sum(call => call.result?.size else 0) }

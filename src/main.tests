@@ -1,7 +1,7 @@
-// These tests run the real main on a simulated machine. Most are in src/command, with a file for
-// each subject, and what those share is here.
+// What the tests in src/command share. Those run the real main on a simulated machine, and have a
+// file for each subject.
 
-import server/scenarios { CommandResult, run_command, write_file }
+import server/scenarios { CommandResult }
 import ./alphabet
 
 pub const inn = "The Inn\n\nShe was shown to a dirty\nroom, and left at once.\n"
@@ -32,48 +32,4 @@ pub fn lines_about(book: Str, output: Str) -> List<Str> {
 pub fn in_windows_1252(text: Str) -> List<u8> {
   chars = List.filled_by(256, code => alphabet.from_windows_1252(u8(code)))
   text.char_list().map(char => u8(chars.find(char) else panic("it isn't in Windows-1252")))
-}
-
-test "a unit makes a number of letters a thousand times larger or more, or is refused" {
-  letters = "abcdefghijklmnopqrstuvwxyzBEIKM".char_list().map(char => "{char}")
-  for (number, value) in [("1", 1), ("25 ", 25), ("3  ", 3), ("2.", 2), ("2.0", 2), ("1e2", 100)] {
-    for first in letters + [""] {
-      for second in letters {
-        if LetterCount.read("{number}{first}{second}") is some(read) {
-          expect read.count >= 1000 * value
-        }
-      }
-    }
-
-    for (unit, factor) in [("", 1), ("k", 1000), ("kB", 1000), ("KiB", 1024), ("mb", 1_000_000)] {
-      expect LetterCount.read("{number}{unit}")?.count == value * factor
-    }
-  }
-}
-
-// An option that's added later needs a row here before the next test passes.
-table sample_value(option: Str) -> Str {
-  "--answers"            => "list"
-  "--encoding"           => "utf-8"
-  "--invent" or "--seed" => "7"
-  else                   => panic("{option} has no sample value")
-}
-
-test "an option that takes a value never drops one in silence" with scenarios {
-  with_books(() => {
-    write_file("list", "felt")
-    help = run_command("--help").stdout
-    options = help.lines().filter_map(line => {
-      [option, value, ..] = line.words().list() else return none
-      if option.starts_with("--") and value == value.upper_ascii() { option } else { none }
-    })
-
-    expect options.size >= 4
-    for option in options {
-      given = "{option} {sample_value(option)}"
-      (once, twice) = (run_command("inn {given}"), run_command("{given} inn {given}"))
-      expect twice == refused("{option} was given twice (see --help)")
-        or once.exit_code == 0 and twice.stdout == "{once.stdout}\n{once.stdout}"
-    }
-  })
 }

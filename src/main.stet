@@ -5,11 +5,9 @@ import io
 import system
 import ./answer { Answer, Refusal }
 import ./answer_list
-import ./book { Book }
 import ./complaints { complain }
 import ./grid
 import ./hunt { Query }
-import ./input { Input }
 import ./listing
 import ./options { Options }
 import ./prose

@@ -10,13 +10,15 @@ import ./search { Search }
 import ./tally { Ending, Summary }
 
 // What a run looks for, in every book.
-pub data Query { answers: List<Answer>, unbroken: Bool } where not answers.is_empty()
+pub data Query { answers: List<Answer>, unbroken_only: Bool } where not answers.is_empty()
 
 // There's a search for each of the query's answers, in order. Each book starts them afresh.
 pub type Hunt { searches: List<Search> }
 
 pub fn Hunt.new(query: Query) -> Hunt {
-  Hunt { searches: query.answers.map(answer => Search.new(answer.packing, "", query.unbroken)) }
+  Hunt {
+    searches: query.answers.map(answer => Search.new(answer.packing, "", query.unbroken_only)),
+  }
 }
 
 // Reports each find with its answer's position in the query.

@@ -40,7 +40,7 @@ fn run(options: Options) -> u8 {
 
 fn search(options: Options, take answers: List<Answer>) -> u8 {
   books = options.books_to_search()
-  query = Query { answers, unbroken: options.unbroken }
+  query = Query { answers, unbroken_only: options.unbroken_only }
   tally = if options.digest or not options.lists.is_empty() {
     grid.print_digests(books, query)
   } else {

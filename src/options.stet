@@ -13,7 +13,7 @@ pub data Options {
   books: List<cli.FileOrDash>,  // text files to search, or else standard input
   lists: List<cli.Setting>,     // give a digest for each answer in this file, with no ANSWER
   digest: Bool,                 // count the finds by phrase, in place of printing each one
-  unbroken: Bool,               // leave out phrases that run over a stop or a paragraph break
+  unbroken_only: Bool,          // leave out phrases that run over a stop or a paragraph break
   encoding: Encoding?,          // what the books are written in: utf-8 or windows-1252
   invent: LetterCount?,         // search this much made-up prose, or print it if there's no answer
   seed: Int = 1,                // which prose to make up
@@ -25,6 +25,7 @@ pub Options is cli.Cli {
   answer as "ANSWER",
   books as "BOOK",
   lists as "--answers LIST",
+  unbroken_only as "--unbroken",
   encoding as "--encoding NAME",
   invent as "--invent LETTERS"
 }

@@ -24,7 +24,7 @@ pub const read_bytes = 1 << 16
 
 pub type Passage {
   pub readonly interest: Interest,
-  pub readonly minds_breaks: Bool,  // Whether it can be asked if a phrase is broken.
+  pub readonly unbroken_only: Bool,  // Only then can it be asked if a phrase is broken.
   pub readonly survey: Survey,
   buffer: List<u8> = [],
   pub readonly size: Size = 0,  // How much of the buffer is text.
@@ -53,13 +53,13 @@ pub spec fn Passage.forgotten(self) -> Int { @history.state(0).letters.size }
 // Where in the book an offset in the text is.
 pub spec fn Passage.spot_at(self, offset: Int) -> Spot { @history.state(offset).spot }
 
-// An offset in the text, its place in the book, and the book's pause there if breaks are minded.
+// An offset in the text, its place in the book, and with `unbroken_only` the book's pause there.
 type Mark { offset: Size = 0, place: Place = Place {}, pause: Pause = :slight }
 
-pub fn Passage.new(interest: Interest, minds_breaks: Bool = false) -> Passage {
-  claim result.is_at_start(), result.interest == interest, result.minds_breaks == minds_breaks
+pub fn Passage.new(interest: Interest, unbroken_only: Bool = false) -> Passage {
+  claim result.is_at_start(), result.interest == interest, result.unbroken_only == unbroken_only
 
-  passage = Passage { interest, minds_breaks, survey: Survey.new() }
+  passage = Passage { interest, unbroken_only, survey: Survey.new() }
   passage
 }
 
@@ -371,7 +371,7 @@ inline fn Passage.last_mark_by(self, offset: Size) -> Mark {
 // letter through a letter.
 pub fn Passage.is_broken(self, start: Size, end: Size) -> Bool {
   spec text = @bytes()
-  proved require @minds_breaks, @is_traced(), @is_surveyed()
+  proved require @unbroken_only, @is_traced(), @is_surveyed()
   proved require starts_letter(text, start), reading.ends_letter(text, end), start < end
   claim result == reading.is_broken(
     @book_letters(),
@@ -397,7 +397,7 @@ pub fn Passage.is_broken(self, start: Size, end: Size) -> Bool {
 
 // What the book has between this offset and the letter before it.
 fn Passage.pause_at(self, offset: Size) -> Pause {
-  proved require @minds_breaks, @is_traced(), @is_surveyed(), offset <= @size
+  proved require @unbroken_only, @is_traced(), @is_surveyed(), offset <= @size
   claim result == pause_of(@history.state(offset).gap)
 
   mark = @last_mark_by(offset)
@@ -423,10 +423,10 @@ fn Passage.pause_at(self, offset: Size) -> Pause {
 fn Passage.moved_mark(edit self, at: Size, offset: Size) -> Mark {
   proved require @is_traced(), @is_surveyed(), at <= @size
   claim result.offset == offset, spot_of(result.place) == @spot_at(at)
-  claim if @minds_breaks { result.pause == pause_of(@history.state(at).gap) }
+  claim if @unbroken_only { result.pause == pause_of(@history.state(at).gap) }
   claim @is_traced(), @is_like(old self)
 
-  Mark { offset, place: @place(at), pause: if @minds_breaks { @pause_at(at) } else { :slight } }
+  Mark { offset, place: @place(at), pause: if @unbroken_only { @pause_at(at) } else { :slight } }
 }
 
 // Forgets the text before the letter at `first`, and returns what becomes of the later letter's
@@ -462,7 +462,7 @@ fn Passage.squeeze_from(edit self, first: Size, held: Size) -> Size {
   while at < @size {
     invariant is_squeezed_to(was, first, at, states, kept, marks)
     invariant held >= at or is_kept_as(was, held, states, kept, new_held)
-    invariant if @minds_breaks { have_true_pauses(marks, states) }
+    invariant if @unbroken_only { have_true_pauses(marks, states) }
     invariant held < at or new_held == 0
 
     gap = @survey.letters.next_clear(at)

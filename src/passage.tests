@@ -50,7 +50,7 @@ test "a read's last bytes are held back just where std would trim them" {
 fn is_break(gap: [u8]) -> Bool {
   book = concat([".\n\nx", gap, "y.\n\n"])
   verdicts = [1, 7, 150, book.size].map(size => {
-    var passage = Passage.new(Interest.new([0]), minds_breaks: true)
+    var passage = Passage.new(Interest.new([0]), unbroken_only: true)
     for piece in book.chunks(size) {
       passage.add(piece)
       first = passage.next_letter(0)

@@ -9,23 +9,23 @@ import ./alphabet { Role }
 import ./packing { Letter }
 import ./place { Place }
 
-// The place of every find in the book, in order. With `unbroken`, that's less the broken ones.
-pub spec fn finds_in(book: [u8], answer: [Letter], unbroken: Bool) -> [Spot] {
-  finds_before(letters_of(book), answer, unbroken, letters_of(book).size)
+// The place of every find in the book, in order. With `unbroken_only`, that's less the broken ones.
+pub spec fn finds_in(book: [u8], answer: [Letter], unbroken_only: Bool) -> [Spot] {
+  finds_before(letters_of(book), answer, unbroken_only, letters_of(book).size)
 }
 
 // The same, for those that start before the letter `end`.
 pub spec fn finds_before(
   letters: [BookLetter],
   answer: [Letter],
-  unbroken: Bool,
+  unbroken_only: Bool,
   end: Int,
 ) -> [Spot] {
   opaque
   if end <= 0 { return [] }
   first = end - 1
-  earlier = finds_before(letters, answer, unbroken, first)
-  is_left_out = unbroken and is_broken(letters, first, first + answer.size)
+  earlier = finds_before(letters, answer, unbroken_only, first)
+  is_left_out = unbroken_only and is_broken(letters, first, first + answer.size)
   if is_find(letters, answer, first) and not is_left_out {
     earlier + [letters[first].spot]
   } else {

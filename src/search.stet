@@ -26,21 +26,21 @@ pub type Search {
 }
   claim @answer_size == @sieve.packing.answer.size
   claim @passage.interest.suits(@sieve.packing.answer)
-  claim every pub method { @is_unbroken_only() == (old self).is_unbroken_only() }
+  claim every pub method { @unbroken_only() == (old self).unbroken_only() }
   claim every pub method except [restart] {
     @label == old @label and @answer() == (old self).answer()
   }
 
 pub spec fn Search.answer(self) -> [Letter] { @sieve.packing.answer }
 
-pub spec fn Search.is_unbroken_only(self) -> Bool { @passage.minds_breaks }
+pub spec fn Search.unbroken_only(self) -> Bool { @passage.unbroken_only }
 
 // All the bytes that the search has been given since it started on this book.
 pub spec fn Search.book(self) -> [u8] { @passage.book() }
 
 // Whether it has reported each of the wanted finds once, in order, and nothing else.
 pub spec fn Search.is_complete(self) -> Bool {
-  @has_reported(reading.finds_in(@book(), @answer(), @is_unbroken_only()))
+  @has_reported(reading.finds_in(@book(), @answer(), @unbroken_only()))
 }
 
 spec fn Search.has_reported(self, finds: [Spot]) -> Bool {
@@ -53,17 +53,17 @@ spec fn are_reports_of(reports: [(Text, Place)], label: Str, finds: [Spot]) -> B
     and every i, spot in finds { reports[i].0 == label and spot_of(reports[i].1) == spot }
 }
 
-// The label names the book in each find. With `unbroken`, broken finds are left out.
-pub fn Search.new(packing: Packing, label: Str, unbroken: Bool = false) -> Search {
+// The label names the book in each find. With `unbroken_only`, broken finds are left out.
+pub fn Search.new(packing: Packing, label: Str, unbroken_only: Bool = false) -> Search {
   claim result.is_on_track(), result.book().size == 0
   claim result.answer() == packing.answer,
     result.label == label,
-    result.is_unbroken_only() == unbroken
+    result.unbroken_only() == unbroken_only
 
   search = Search {
     label,
     answer_size: packing.answer.size,
-    passage: Passage.new(Interest.new(packing.answer), minds_breaks: unbroken),
+    passage: Passage.new(Interest.new(packing.answer), unbroken_only),
     sieve: Sieve.new(packing),
   }
 
@@ -162,7 +162,7 @@ fn Search.search_up_to<E>(edit self, limit: Size, report: fn(Find) fails E) {
     proof decides(was, spans, i, limit, next)
     spec earlier = self
     is_whole = @passage.is_boundary(span.start) and @passage.is_boundary(next)
-    if is_whole and not (@passage.minds_breaks and @passage.is_broken(span.start, span.end)) {
+    if is_whole and not (@passage.unbroken_only and @passage.is_broken(span.start, span.end)) {
       @report_find(span, report)
       proof reports_one_more(
         earlier,

@@ -9,7 +9,7 @@ import ./prose
 fn finds_in_reads(book: [u8], answer: Str, sizes: [Int]) -> List<plain.Find> {
   packing = Packing.new(alphabet.letters_of(answer))
   var search = Search.new(packing, "book"), lines = List<Text>()
-  var unbroken = Search.new(packing, "book", unbroken: true), unbroken_lines = List<Text>()
+  var unbroken = Search.new(packing, "book", unbroken_only: true), unbroken_lines = List<Text>()
   var model = plain.Search.new(packing), finds = List<plain.Find>()
   var at = 0, turn = 0
   while at < book.size {
@@ -278,7 +278,7 @@ test "a search that's used again remembers nothing of its last book" {
 }
 
 test "a search that's used again still leaves out broken finds, and only those" {
-  var search = Search.new(Packing.new(alphabet.letters_of("eat")), "first", unbroken: true)
+  var search = Search.new(Packing.new(alphabet.letters_of("eat")), "first", unbroken_only: true)
   _ = printed_by(edit search, "t.{"-".repeat(200)}")
   search.restart("second")
   expect printed_by(edit search, "e, at. E") == "second:1:1: [e, at]. E\n"

@@ -27,11 +27,11 @@ pub proof fn apostrophes_are_alike(
   other: Char,
   rest: [u8],
   answer: [Letter],
-  unbroken: Bool,
+  unbroken_only: Bool,
 ) {
   require is_apostrophe(one), is_apostrophe(other)
-  claim finds_in(front + utf8_of(Int(one)) + rest, answer, unbroken)
-    == finds_in(front + utf8_of(Int(other)) + rest, answer, unbroken)
+  claim finds_in(front + utf8_of(Int(one)) + rest, answer, unbroken_only)
+    == finds_in(front + utf8_of(Int(other)) + rest, answer, unbroken_only)
 
   reads_around(front, one, rest)
   reads_around(front, other, rest)

@@ -24,7 +24,7 @@ pub spec fn Passage.is_traced(self) -> Bool {
     and is_trace(@history.states, @bytes(), @marks)
     and @marks.size > 0
     and @marks[0].offset == 0
-    and (not @minds_breaks or have_true_pauses(@marks, @history.states))
+    and (not @unbroken_only or have_true_pauses(@marks, @history.states))
     and (@last_asked.offset == 0 or is_true(@last_asked, @history.states))
     and @history.state(@size) == reading.reading_of(@history.settled)
 }
@@ -224,7 +224,7 @@ proof fn takes_in(was: Passage, now: Passage) {
     now.filled == was.filled
   require now.marks == was.marks,
     now.last_asked == was.last_asked,
-    now.minds_breaks == was.minds_breaks
+    now.unbroken_only == was.unbroken_only
 
   claim now.has_grown_from(was), now.book() == was.book()
   claim if is_firm(was.taken(), now.size) { now.is_open() }
@@ -325,7 +325,7 @@ proof fn keeps_suffix(was: Passage, now: Passage, first: Size, held: Size) {
   require now.marks.size == 1,
     now.marks[0].offset == 0,
     spot_of(now.marks[0].place) == was.spot_at(first)
-  require not now.minds_breaks or now.marks[0].pause == pause_of(was.history.state(first).gap)
+  require not now.unbroken_only or now.marks[0].pause == pause_of(was.history.state(first).gap)
 
   claim now.has_kept(was, first, held, held - first)
 
@@ -586,7 +586,7 @@ proof fn squeeze_ends(
   require now.marks == marks + [mark],
     mark.offset == kept.size,
     spot_of(mark.place) == was.spot_at(was.size)
-  require not now.minds_breaks or have_true_pauses(now.marks, now.history.states)
+  require not now.unbroken_only or have_true_pauses(now.marks, now.history.states)
 
   claim now.has_kept(was, first, held, new_held)
 

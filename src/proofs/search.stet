@@ -21,7 +21,7 @@ spec fn has_letters_waiting(text: [u8], at: Int) -> Bool {
 }
 
 spec fn Search.finds_before(self, end: Int) -> [Spot] {
-  finds_before(@passage.book_letters(), @answer(), @is_unbroken_only(), end)
+  finds_before(@passage.book_letters(), @answer(), @unbroken_only(), end)
 }
 
 spec fn Search.has_reported_before(self, end: Int) -> Bool { @has_reported(@finds_before(end)) }
@@ -80,35 +80,37 @@ proof fn finds_stay(
   letters: [BookLetter],
   more: [BookLetter],
   answer: [Letter],
-  unbroken: Bool,
+  unbroken_only: Bool,
   end: Int,
 ) {
   require letters.is_prefix_of(more), end <= 0 or end + answer.size <= letters.size
   decreases end
-  claim finds_before(letters, answer, unbroken, end) == finds_before(more, answer, unbroken, end)
+  claim finds_before(letters, answer, unbroken_only, end)
+    == finds_before(more, answer, unbroken_only, end)
 
-  if end > 0 { finds_stay(letters, more, answer, unbroken, end - 1) }
+  if end > 0 { finds_stay(letters, more, answer, unbroken_only, end - 1) }
 }
 
 proof fn no_more_finds(
   letters: [BookLetter],
   answer: [Letter],
-  unbroken: Bool,
+  unbroken_only: Bool,
   start: Int,
   end: Int,
 ) {
   require start <= end, every first in start..end { not is_find(letters, answer, first) }
   decreases end - start
-  claim finds_before(letters, answer, unbroken, start)
-    == finds_before(letters, answer, unbroken, end)
+  claim finds_before(letters, answer, unbroken_only, start)
+    == finds_before(letters, answer, unbroken_only, end)
 
-  if start < end { no_more_finds(letters, answer, unbroken, start, end - 1) }
+  if start < end {
+    no_more_finds(letters, answer, unbroken_only, start, end - 1)
+  }
 }
 
 proof fn stays_caught_up(was: Search, now: Search) {
   require was.is_on_track(), now.passage.has_grown_from(was.passage)
-  require now == Search { ..was, passage: now.passage },
-    now.is_unbroken_only() == was.is_unbroken_only()
+  require now == Search { ..was, passage: now.passage }, now.unbroken_only() == was.unbroken_only()
   claim now.is_caught_up()
 
   passage.has_the_last_letters(was.passage)
@@ -117,7 +119,7 @@ proof fn stays_caught_up(was: Search, now: Search) {
     was.passage.book_letters(),
     now.passage.book_letters(),
     was.answer(),
-    was.is_unbroken_only(),
+    was.unbroken_only(),
     was.first_ending_after(was.done),
   )
 }
@@ -143,7 +145,7 @@ proof fn keeps_enough(was: Search, now: Search, first: Size, limit: Size) {
   require rank(text, first) == 0 or rank(text, limit) - rank(text, first) >= was.answer_size
   require now.passage.has_kept(was.passage, first, limit, now.done)
   require now.answer() == was.answer(), now.label == was.label
-  require now.is_unbroken_only() == was.is_unbroken_only()
+  require now.unbroken_only() == was.unbroken_only()
   require now.reported == was.reported, now.find_count == was.find_count
 
   claim now.is_on_track()
@@ -163,7 +165,7 @@ proof fn reaches_the_end(search: Search) {
   no_more_finds(
     letters,
     search.answer(),
-    search.is_unbroken_only(),
+    search.unbroken_only(),
     letters.size - search.answer_size + 1,
     letters.size,
   )
@@ -263,7 +265,7 @@ proof fn skips_to(search: Search, spans: [Span], i: Int, limit: Int) {
     find_has_span(search, spans, limit, number)
   }
 
-  no_more_finds(search.passage.book_letters(), search.answer(), search.is_unbroken_only(), from, to)
+  no_more_finds(search.passage.book_letters(), search.answer(), search.unbroken_only(), from, to)
 }
 
 // A span is a find just when it has a word's edge at each end.
@@ -278,7 +280,7 @@ proof fn decides(search: Search, spans: [Span], i: Int, limit: Int, next: Int) {
   spec number = search.number(span.start)
   spec is_whole =
     reading.is_parted(text, span.start) and (next == text.size or reading.is_parted(text, next))
-  spec is_left_out = search.is_unbroken_only()
+  spec is_left_out = search.unbroken_only()
     and reading.is_broken(search.passage.book_letters(), number, search.number(span.end))
   claim search.finds_before(number + 1)
     == if is_whole and not is_left_out {

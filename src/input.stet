@@ -50,7 +50,7 @@ fn Input.stat(self) -> io.Stat? {
 // encoding, if that's known.
 pub fn Input.read<E>(self, given_encoding: Encoding?, handle: fn([u8]) fails E) -> Encoding? {
   var reader = @open() catch io.Error(e) { fail Unreadable.failed(e.reason) }
-  known = known_encoding(reader.position(), given_encoding)
+  known = known_encoding(reader.position() > 0, given_encoding)
   var converted = List<u8>()
   loop {
     size = fill(edit reader, 1)
@@ -92,8 +92,8 @@ fn byte_order_mark_size(start: [u8]) -> Size {
 }
 
 // A byte-order mark outranks the encoding that the user gave.
-fn known_encoding(mark_size: Int, given_encoding: Encoding?) -> Encoding? {
-  if mark_size > 0 { :utf8 } else { given_encoding }
+fn known_encoding(has_byte_order_mark: Bool, given_encoding: Encoding?) -> Encoding? {
+  if has_byte_order_mark { :utf8 } else { given_encoding }
 }
 
 // How much of an input's start has to look like text.
@@ -104,7 +104,8 @@ const document_signatures: List<Text> = ["%PDF-", `{\rtf`]
 const signature_bytes = 5
 
 // Takes the bytes from the offset `at` on. Text has no zero bytes, whereas an e-book, an archive or
-// UTF-16 without its mark soon has one. Searching those would miss finds and make up others.
+// UTF-16 without a byte-order mark soon has one. Searching those would miss finds and make up
+// others.
 fn check_is_text(bytes: [u8], at: Int) {
   is_document = at == 0 and document_signatures.any(signature => bytes.starts_with(signature))
   has_early_zero = at < checked_bytes and bytes.first_items(checked_bytes - at).has(0)
@@ -137,7 +138,7 @@ pub fn Input.open_ordinary(self, given_encoding: Encoding?) -> OrdinaryFile? {
     filled = file.read_at(0, edit start)
     at = byte_order_mark_size(start[..filled])
     check_is_text(start[..filled], 0)
-    OrdinaryFile { file, size, at, encoding: known_encoding(at, given_encoding) }
+    OrdinaryFile { file, size, at, encoding: known_encoding(at > 0, given_encoding) }
   } catch io.Error(e) {
     fail Unreadable.failed(e.reason)
   }

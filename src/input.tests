@@ -1,12 +1,12 @@
 import system { FakeDisk }
 
 // Gives one byte at each read, and then ends or fails.
-shared type Trickle { bytes: List<u8>, breaks: Bool }
+shared type Trickle { bytes: List<u8>, fails_at_end: Bool }
 
 Trickle is Stdin {
   fn read(edit self, _max_bytes: Int) -> Stdin.read {
     if @bytes.is_empty() {
-      return if @breaks { :failed(:denied) } else { :closed }
+      return if @fails_at_end { :failed(:denied) } else { :closed }
     }
 
     :ok([@bytes.remove(0)])
@@ -14,7 +14,7 @@ Trickle is Stdin {
 
   fn read_into(edit self, edit into: [u8]) -> Stdin.read_into {
     if @bytes.is_empty() {
-      return if @breaks { :failed(:denied) } else { :closed }
+      return if @fails_at_end { :failed(:denied) } else { :closed }
     }
 
     into[0] = @bytes.remove(0)
@@ -32,17 +32,17 @@ fn read_stdin() -> List<u8> {
 }
 
 test "a byte-order mark is dropped even if it comes in pieces"
-    with Stdin = Trickle { bytes: "\u{feff}tea".bytes, breaks: false } {
+    with Stdin = Trickle { bytes: "\u{feff}tea".bytes, fails_at_end: false } {
   expect read_stdin() == "tea".bytes
 }
 
 test "a zero byte is noticed even if it isn't in the first read"
-    with Stdin = Trickle { bytes: "dirty\u{0}room".bytes, breaks: false } {
+    with Stdin = Trickle { bytes: "dirty\u{0}room".bytes, fails_at_end: false } {
   expect read_stdin() fails Unreadable.not_text
 }
 
 test "a read that fails partway isn't taken for the book's end"
-    with Stdin = Trickle { bytes: "dirty room".bytes, breaks: true } {
+    with Stdin = Trickle { bytes: "dirty room".bytes, fails_at_end: true } {
   expect read_stdin() fails Unreadable.failed(:denied)
 }
 

@@ -340,11 +340,11 @@ pub fn Passage.place(edit self, offset: Size) -> Place {
 
   mark = @last_mark_by(offset)
   from = if mark.offset < @last_asked.offset <= offset { @last_asked } else { mark }
-  lines = @survey.breaks.count(from.offset, offset)
+  lines = @survey.line_feeds.count(from.offset, offset)
   (start, column) = if lines == 0 {
     (from.offset, from.place.column)
   } else {
-    (@survey.breaks.after_last_set(from.offset, offset), 1)
+    (@survey.line_feeds.after_last_set(from.offset, offset), 1)
   }
 
   proof counts_places(@history.states, @bytes(), @marks, @survey, from.offset, start, offset)

@@ -66,8 +66,8 @@ pub fn Sieve.anagrams(
   claim are_anagrams(result, text, answer, done, limit)
   claim has_every_lone_anagram(result, text, answer, done, limit)
 
-  @mark_ends(survey)
-  proof marks_every_end(@ends, survey, text, answer)
+  @pick_ends(survey)
+  proof picks_every_end(@ends, survey, text, answer)
   row = @gather(text, survey, done, limit)
 
   var spans = List<Span>()
@@ -123,7 +123,7 @@ pub spec fn has_every_lone_anagram(
 //
 // No sum carries from one lane to the next. Each half of a block is judged along with the 32 bytes
 // before it instead, and anything earlier is given the benefit of the doubt.
-simd fn Sieve.mark_ends(edit self, survey: Survey) {
+simd fn Sieve.pick_ends(edit self, survey: Survey) {
   claim @ends.blocks == survey.letters.blocks
   claim keeps_ends(@ends, survey, @packing.answer.size, @ends.blocks)
 
@@ -182,9 +182,9 @@ inline fn ends_in(letters: u64, unwanted: u64, rare: [u64; 3], shifts: [Shift; 5
 // Makes a row of the letters that lead up to each possible end.
 fn Sieve.gather(edit self, text: [u8], survey: Survey, done: Size, limit: Size) -> ProofOnly<Row> {
   spec answer = old @packing.answer
-  spec marked = old @ends
+  spec picked = old @ends
   proved require survey.is_of(text), survey.is_for(answer), limit <= text.size
-  proved require has_every_end(marked, text, answer)
+  proved require has_every_end(picked, text, answer)
   claim @is_finished_row(text, result.ranks, done, limit)
 
   @row.clear()
@@ -202,17 +202,17 @@ fn Sieve.gather(edit self, text: [u8], survey: Survey, done: Size, limit: Size) 
 
     block = @busy_blocks[i]
     var ends = @ends.words[block + 1]
-    proof { bits.clear_between_busy(marked, busy, i) }
+    proof { bits.clear_between_busy(picked, busy, i) }
 
     spec from = 64 * block
     while ends != 0 {
       invariant spells(@row, @offsets, text, row.ranks) and row.gathered == gathered
       invariant row.is_on_track(text, answer, done, limit, from)
-      invariant marked.are_left(ends, 64 * block, from, 64 * block + 64)
+      invariant picked.are_left(ends, 64 * block, from, 64 * block + 64)
 
       end = block * block_bytes + masks.first_set_bit(ends)
       ends = masks.clear_first_set_bit(ends)
-      proof passes_clear(row, marked, text, answer, done, limit, from, end)
+      proof passes_clear(row, picked, text, answer, done, limit, from, end)
       proof passes_end(row, text, answer, done, limit, end)
       spec from = end + 1
       if end <= done or end > limit { continue }
@@ -228,8 +228,8 @@ fn Sieve.gather(edit self, text: [u8], survey: Survey, done: Size, limit: Size) 
     spec from = 64 * block + 64
   }
 
-  proof bits.clear_between_busy(marked, busy, busy.size)
-  proof row_ends(row, text, answer, done, limit, max(from, 64 * marked.blocks))
+  proof bits.clear_between_busy(picked, busy, busy.size)
+  proof row_ends(row, text, answer, done, limit, max(from, 64 * picked.blocks))
   @add_parting()
   proof_only(Row { ..row, ranks: row.ranks + [parting] })
 }

@@ -78,9 +78,9 @@ pub type Survey {
   pub readonly strays_end: Size = 0,
 
   pub readonly letters: Bits = Bits {},
-  pub readonly unwanted: Bits = Bits {},  // It isn't in the answer.
+  pub readonly unwanted: Bits = Bits {},                                // It isn't in the answer.
   pub readonly rare: (Bits, Bits, Bits) = (Bits {}, Bits {}, Bits {}),  // The answer's rarest.
-  pub readonly breaks: Bits = Bits {},  // Line feeds.
+  pub readonly line_feeds: Bits = Bits {},
   pub readonly trailing: Bits = Bits {},  // A character's bytes after its first.
   pub readonly odd: Bits = Bits {},
   odd_blocks: List<Size> = [],
@@ -98,7 +98,7 @@ spec fn Survey.describes(self, text: [u8], interest: Interest) -> Bool {
   @letters.blocks == text.size / block_bytes + 1 and every at: Int {
     @is_right_at(text, interest, at)
       and @odd.bit(at) == is_odd(text, at)
-      and @breaks.bit(at) == (text.get(at) == '\n')
+      and @line_feeds.bit(at) == (text.get(at) == '\n')
   }
 }
 
@@ -136,7 +136,7 @@ pub fn Survey.redo(edit self, text: [u8], interest: Interest) {
   @rare.0.resize(blocks)
   @rare.1.resize(blocks)
   @rare.2.resize(blocks)
-  @breaks.resize(blocks)
+  @line_feeds.resize(blocks)
   @trailing.resize(blocks)
   @odd.resize(blocks)
 
@@ -145,8 +145,8 @@ pub fn Survey.redo(edit self, text: [u8], interest: Interest) {
   rest = text[whole * block_bytes..]
   var padded = [u8(0); 2 * block_bytes + lookahead]
   padded[..rest.size].copy_from(rest)
-  last_marks = @classify(text, 0, whole, interest, 0, proof_only(text))
-  _ = @classify(padded, whole, blocks - whole, interest, last_marks, proof_only(text))
+  last_typographic = @classify(text, 0, whole, interest, 0, proof_only(text))
+  _ = @classify(padded, whole, blocks - whole, interest, last_typographic, proof_only(text))
 
   @letter_count = @letters.count(0, text.size)
   @has_crowded_bytes = false
@@ -171,8 +171,8 @@ pub inline fn Survey.after_last_unwanted(self, start: Size, end: Size) -> Size {
   start
 }
 
-// A mark is one of U+2010 to U+2027, which are curly quotes, dashes and the like. Its first byte is
-// known by the two after it.
+// A typographic character is one of U+2010 to U+2027, which are curly quotes, dashes and the like.
+// Its first byte is known by the two after it.
 const lookahead = 2
 
 // A byte is an ASCII letter or digit if, read as signed, it's above the floor for its low six bits.
@@ -187,25 +187,25 @@ fn work_out_floors() -> [i8; 64] {
   lowest
 }
 
-// Fills in `count` blocks from the block `first` on, which is where `text` starts. A mark may run
-// on into the next block, so this takes where the block before has marks, and returns that for its
-// last.
+// Fills in `count` blocks from the block `first` on, which is where `text` starts. A typographic
+// character may run on into the next block, so this takes where the block before has those, and
+// returns that for its last.
 simd fn Survey.classify(
   edit self,
   text: [u8],
   first: Size,
   count: Size,
   interest: Interest,
-  earlier_marks: u64,
+  earlier_typographic: u64,
   whole_text: ProofOnly<[u8]>,
 ) -> u64 {
   require count == 0 or text.size >= count * block_bytes + lookahead
   proved require count == 0 or is_part_of(text, count, whole_text, first)
   proved require @has_blocks(whole_text.size / 64 + 1), first + count <= whole_text.size / 64 + 1
   proved require @is_classified(whole_text, interest, first)
-  proved require shows(earlier_marks, whole_text, interest, :mark, first - 1)
+  proved require shows(earlier_typographic, whole_text, interest, :typographic, first - 1)
   claim @has_blocks(whole_text.size / 64 + 1), @is_classified(whole_text, interest, first + count)
-  claim shows(result, whole_text, interest, :mark, first + count - 1)
+  claim shows(result, whole_text, interest, :typographic, first + count - 1)
 
   (start, end) = (first + 1, first + 1 + count)
   edit letters = @letters.words[start..end]
@@ -213,11 +213,11 @@ simd fn Survey.classify(
   edit rare0 = @rare.0.words[start..end]
   edit rare1 = @rare.1.words[start..end]
   edit rare2 = @rare.2.words[start..end]
-  edit breaks = @breaks.words[start..end]
+  edit line_feeds = @line_feeds.words[start..end]
   edit odd = @odd.words[start..end]
   edit trailing = @trailing.words[start..end]
   flags_of = interest.flags
-  var earlier = earlier_marks
+  var earlier = earlier_typographic
   for block in 0..count {
     at = block * block_bytes
     var row = [u8(0); 64], floor = [i8(0); 64], flags = [u8(0); 64], misfit = [u8(0); 64]
@@ -231,11 +231,11 @@ simd fn Survey.classify(
     rare0[block] = masks.bitmask_x64(k => flags[k] & rare_flags[0] != 0)
     rare1[block] = masks.bitmask_x64(k => flags[k] & rare_flags[1] != 0)
     rare2[block] = masks.bitmask_x64(k => flags[k] & rare_flags[2] != 0)
-    breaks[block] = masks.bitmask_x64(k => row[k] == '\n')
+    line_feeds[block] = masks.bitmask_x64(k => row[k] == '\n')
 
-    marks = masks.bitmask_x64(k => (misfit[k] == 0) & (text[at + k + 2] -% 0x90 < 0x18))
-    rest_of_marks = (marks *% 0b110) | ((earlier >> 62) | (earlier >> 63))
-    unknown = masks.bitmask_x64(k => i8.wrap(row[k]) < 0) & ~(marks | rest_of_marks)
+    typographic = masks.bitmask_x64(k => (misfit[k] == 0) & (text[at + k + 2] -% 0x90 < 0x18))
+    rest_of_typographic = (typographic *% 0b110) | ((earlier >> 62) | (earlier >> 63))
+    unknown = masks.bitmask_x64(k => i8.wrap(row[k]) < 0) & ~(typographic | rest_of_typographic)
     proof {
       b = first + block
       prove every k in 0..64 { row[k] == byte_at(whole_text, 64 * b + k) }
@@ -245,16 +245,18 @@ simd fn Survey.classify(
       prove shows(rare0[block], whole_text, interest, :flag(rare_flags[0]), b)
       prove shows(rare1[block], whole_text, interest, :flag(rare_flags[1]), b)
       prove shows(rare2[block], whole_text, interest, :flag(rare_flags[2]), b)
-      prove shows(breaks[block], whole_text, interest, :line_feed, b)
-      prove every k in 0..64 { has_bit(marks, k) == is_mark(whole_text, 64 * b + k) } by {
-        spots_a_mark(row[k], text[at + k + 1], text[at + k + 2])
+      prove shows(line_feeds[block], whole_text, interest, :line_feed, b)
+      prove every k in 0..64 {
+        has_bit(typographic, k) == is_typographic(whole_text, 64 * b + k)
+      } by {
+        spots_typographic(row[k], text[at + k + 1], text[at + k + 2])
       }
 
-      marks_run_on(marks, earlier, whole_text, interest, b)
+      typographic_runs_on(typographic, earlier, whole_text, interest, b)
       prove shows(unknown, whole_text, interest, :odd, b)
     }
 
-    (trailing[block], odd[block], earlier) = (rest_of_marks, unknown, marks)
+    (trailing[block], odd[block], earlier) = (rest_of_typographic, unknown, typographic)
   }
 
   earlier
@@ -327,7 +329,7 @@ inline fn Survey.look_up(
 fn Survey.add_letters(edit self, letters: [Letter], start: Size, end: Size, interest: Interest) {
   require letters.size <= 2 * (end - start)
   claim @has_added(old self, letters, start, end, interest), @trailing == old @trailing
-  claim @odd == old @odd, @breaks == old @breaks, @odd_blocks == old @odd_blocks
+  claim @odd == old @odd, @line_feeds == old @line_feeds, @odd_blocks == old @odd_blocks
 
   var flags = u8(0)
   for done, letter in letters {

@@ -15,13 +15,13 @@ fn expect_survey_of(text: [u8], answer: Str) {
   while start < text.size {
     (char, size) = alphabet.char_at(text, start)
     letters = alphabet.letters_of("{char}")
-    is_mark = size == 3 and char is '\u{2010}'..='\u{2027}'
-    if is_mark { expect alphabet.role(char) is :punctuation | :apostrophe }
+    is_typographic = size == 3 and char is '\u{2010}'..='\u{2027}'
+    if is_typographic { expect alphabet.role(char) is :punctuation | :apostrophe }
     for at in start..start + size {
       expect survey.letters.has(at) == not letters.is_empty()
-      expect survey.breaks.has(at) == (char == '\n')
+      expect survey.line_feeds.has(at) == (char == '\n')
       expect survey.trailing.has(at) == (at > start)
-      expect survey.odd.has(at) == (text[at] >= 0x80 and not is_mark)
+      expect survey.odd.has(at) == (text[at] >= 0x80 and not is_typographic)
       if letters.is_empty() or text[at].is_digit() { continue }
       expect survey.unwanted.has(at) == letters.any(letter => not wanted.has(letter))
       expect [survey.rare.0.has(at), survey.rare.1.has(at), survey.rare.2.has(at)]
@@ -32,7 +32,7 @@ fn expect_survey_of(text: [u8], answer: Str) {
   }
 
   expect survey.letter_count == count
-  for each in [survey.letters, survey.breaks, survey.trailing, survey.odd] {
+  for each in [survey.letters, survey.line_feeds, survey.trailing, survey.odd] {
     expect each.from(text.size) == 0
   }
 }

@@ -42,7 +42,7 @@ test "a book is read as Windows-1252 if that's named" with scenarios {
   })
 }
 
-test "a book that passes wholly for UTF-8 is read as it's named, unless it has a mark"
+test "a book that passes wholly for UTF-8 is read as it's named, unless it has a byte-order mark"
     with scenarios {
   with_books(() => {
     write_file("a", "Meet me at the caf\u{9154} she said.\n")

@@ -1,4 +1,4 @@
-// Why the sieve marks the end of every anagram that could be a find.
+// Why the sieve picks the end of every anagram that could be a find.
 
 part of sieve
 
@@ -281,7 +281,7 @@ spec fn is_no_end(text: [u8], answer: [Letter], end: Int) -> Bool {
   every start in 0..end { not is_lone_anagram(text, answer, start, end) }
 }
 
-proof fn marks_every_end(ends: Bits, survey: Survey, text: [u8], answer: [Letter]) {
+proof fn picks_every_end(ends: Bits, survey: Survey, text: [u8], answer: [Letter]) {
   require survey.is_of(text), survey.is_for(answer), text.size <= 1 << 48
   require ends.blocks == survey.letters.blocks, keeps_ends(ends, survey, answer.size, ends.blocks)
   claim has_every_end(ends, text, answer)

@@ -252,15 +252,15 @@ proof fn counts_on(
   require has_no_mark(marks, start, end)
   decreases end - start
 
-  spec lines = survey.breaks.bits_in(start, end)
+  spec lines = survey.line_feeds.bits_in(start, end)
   claim states[end].spot.line == states[start].spot.line + lines
-  claim (lines == 0) == survey.breaks.is_clear(start, end), lines >= 0
+  claim (lines == 0) == survey.line_feeds.is_clear(start, end), lines >= 0
   claim if lines == 0 {
     states[end].spot.column
       == states[start].spot.column + end - start - survey.trailing.bits_in(start, end)
   }
 
-  claim if start < end and survey.breaks.bit(end - 1) { states[end].spot.column == 1 }
+  claim if start < end and survey.line_feeds.bit(end - 1) { states[end].spot.column == 1 }
 
   if start < end {
     counts_on(states, text, marks, survey, start, end - 1)
@@ -282,12 +282,12 @@ proof fn counts_places(
   require is_trace(states, text, marks), survey.is_of(text), from <= start <= end <= text.size
   require has_no_mark(marks, from, end)
 
-  spec lines = survey.breaks.bits_in(from, end)
+  spec lines = survey.line_feeds.bits_in(from, end)
 
   require if lines == 0 {
     start == from
   } else {
-    survey.breaks.is_clear(start, end) and (start == from or survey.breaks.bit(start - 1))
+    survey.line_feeds.is_clear(start, end) and (start == from or survey.line_feeds.bit(start - 1))
   }
 
   claim states[end].spot.line == states[from].spot.line + lines

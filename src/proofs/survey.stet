@@ -3,7 +3,7 @@
 
 part of survey
 
-spec type Look = letter | flag(u8) | line_feed | mark | rest_of_mark | odd
+spec type Look = letter | flag(u8) | line_feed | typographic | rest_of_typographic | odd
 
 // What the vectors make of the byte at any offset, as if the text had zeros all around it.
 spec fn first_look(text: [u8], interest: Interest, look: Look, at: Int) -> Bool {
@@ -12,8 +12,8 @@ spec fn first_look(text: [u8], interest: Interest, look: Look, at: Int) -> Bool 
     :letter => is_ascii_letter(byte)
     :flag(flag) => interest.flags[byte & 31] & flag != 0
     :line_feed => byte == '\n'
-    :mark => is_mark(text, at)
-    :rest_of_mark => is_mark(text, at - 1) or is_mark(text, at - 2)
+    :typographic => is_typographic(text, at)
+    :rest_of_typographic => is_typographic(text, at - 1) or is_typographic(text, at - 2)
     :odd => is_odd(text, at)
   }
 }
@@ -22,7 +22,7 @@ spec fn byte_at(text: [u8], at: Int) -> u8 {
   if 0 <= at < text.size { text[at] } else { 0 }
 }
 
-spec fn is_mark(text: [u8], at: Int) -> Bool {
+spec fn is_typographic(text: [u8], at: Int) -> Bool {
   byte_at(text, at) == 0xe2
     and byte_at(text, at + 1) == 0x80
     and 0x90 <= byte_at(text, at + 2) < 0xa8
@@ -30,7 +30,9 @@ spec fn is_mark(text: [u8], at: Int) -> Bool {
 
 spec fn is_odd(text: [u8], at: Int) -> Bool {
   byte_at(text, at) >= 0x80
-    and not (is_mark(text, at) or is_mark(text, at - 1) or is_mark(text, at - 2))
+    and not (is_typographic(text, at)
+      or is_typographic(text, at - 1)
+      or is_typographic(text, at - 2))
 }
 
 // Whether the word has that look's bits for this block.
@@ -54,7 +56,7 @@ spec fn Survey.has_blocks(self, blocks: Int) -> Bool {
     and @rare.0.has_blocks(blocks)
     and @rare.1.has_blocks(blocks)
     and @rare.2.has_blocks(blocks)
-    and @breaks.has_blocks(blocks)
+    and @line_feeds.has_blocks(blocks)
     and @trailing.has_blocks(blocks)
     and @odd.has_blocks(blocks)
 }
@@ -65,8 +67,8 @@ spec fn Survey.is_classified(self, text: [u8], interest: Interest, blocks: Int) 
     and all_show(@rare.0, text, interest, :flag(rare_flags[0]), blocks)
     and all_show(@rare.1, text, interest, :flag(rare_flags[1]), blocks)
     and all_show(@rare.2, text, interest, :flag(rare_flags[2]), blocks)
-    and all_show(@breaks, text, interest, :line_feed, blocks)
-    and all_show(@trailing, text, interest, :rest_of_mark, blocks)
+    and all_show(@line_feeds, text, interest, :line_feed, blocks)
+    and all_show(@trailing, text, interest, :rest_of_typographic, blocks)
     and all_show(@odd, text, interest, :odd, blocks)
 }
 
@@ -85,7 +87,7 @@ proof fn top_bit_of_both(a: u64, b: u64) {
   claim has_bit(a, 63 - (a & b).leading_zeros()), has_bit(b, 63 - (a & b).leading_zeros())
 }
 
-proof fn spots_a_mark(a: u8, b: u8, c: u8) {
+proof fn spots_typographic(a: u8, b: u8, c: u8) {
   claim (((a ^ 0xe2) | (b ^ 0x80) == 0) & (c -% 0x90 < 0x18))
     == (a == 0xe2 and b == 0x80 and 0x90 <= c < 0xa8)
 }
@@ -96,26 +98,35 @@ proof fn floors_are_right() {
   }
 }
 
-// Marks can't overlap, so multiplying by 0b110 spreads each over the next two bits with no carry.
-proof fn marks_run_on(marks: u64, earlier: u64, text: [u8], interest: Interest, block: Int) {
-  require shows(marks, text, interest, :mark, block),
-    shows(earlier, text, interest, :mark, block - 1)
+// Typographic characters can't overlap, so multiplying by 0b110 spreads each over the next two bits
+// with no carry.
+proof fn typographic_runs_on(
+  typographic: u64,
+  earlier: u64,
+  text: [u8],
+  interest: Interest,
+  block: Int,
+) {
+  require shows(typographic, text, interest, :typographic, block),
+    shows(earlier, text, interest, :typographic, block - 1)
 
-  spec rest = (marks *% 0b110) | ((earlier >> 62) | (earlier >> 63))
-  claim shows(rest, text, interest, :rest_of_mark, block)
+  spec rest = (typographic *% 0b110) | ((earlier >> 62) | (earlier >> 63))
+  claim shows(rest, text, interest, :rest_of_typographic, block)
 
-  spreads(marks, earlier)
-  prove has_bit(earlier, 63) == is_mark(text, 64 * block - 1)
+  spreads(typographic, earlier)
+  prove has_bit(earlier, 63) == is_typographic(text, 64 * block - 1)
 }
 
-proof fn spreads(marks: u64, earlier: u64) {
-  require every k in 0..63 { not (has_bit(marks, k) and has_bit(marks, k + 1)) }
+proof fn spreads(typographic: u64, earlier: u64) {
+  require every k in 0..63 {
+    not (has_bit(typographic, k) and has_bit(typographic, k + 1))
+  }
 
-  spec rest = (marks *% 0b110) | ((earlier >> 62) | (earlier >> 63))
+  spec rest = (typographic *% 0b110) | ((earlier >> 62) | (earlier >> 63))
   claim has_bit(rest, 0) == (has_bit(earlier, 62) or has_bit(earlier, 63)) by bits
-  claim has_bit(rest, 1) == (has_bit(marks, 0) or has_bit(earlier, 63)) by bits
+  claim has_bit(rest, 1) == (has_bit(typographic, 0) or has_bit(earlier, 63)) by bits
   claim every k in 2..64 {
-    has_bit(rest, k) == (has_bit(marks, k - 1) or has_bit(marks, k - 2))
+    has_bit(rest, k) == (has_bit(typographic, k - 1) or has_bit(typographic, k - 2))
   } by bits
 }
 
@@ -129,7 +140,7 @@ spec fn Survey.is_settled_to(self, text: [u8], interest: Interest, done: Int) ->
 
 spec fn Survey.is_settled_at(self, text: [u8], interest: Interest, done: Int, at: Int) -> Bool {
   @odd.bit(at) == is_odd(text, at)
-    and @breaks.bit(at) == (text.get(at) == '\n')
+    and @line_feeds.bit(at) == (text.get(at) == '\n')
     and if at >= done and is_odd(text, at) {
       not @letters.bit(at) and not @trailing.bit(at)
     } else {
@@ -150,7 +161,7 @@ proof fn words_give_bits(survey: Survey, text: [u8], interest: Interest) {
 proof fn first_look_is_right(survey: Survey, text: [u8], interest: Interest, at: Int) {
   require not is_odd(text, at)
   require survey.letters.bit(at) == first_look(text, interest, :letter, at)
-  require survey.trailing.bit(at) == first_look(text, interest, :rest_of_mark, at)
+  require survey.trailing.bit(at) == first_look(text, interest, :rest_of_typographic, at)
   require if 0 <= at < text.size {
     survey.unwanted.bit(at) == first_look(text, interest, :flag(unwanted_flag), at)
       and survey.rare.0.bit(at) == first_look(text, interest, :flag(rare_flags[0]), at)
@@ -171,8 +182,8 @@ proof fn first_look_is_right(survey: Survey, text: [u8], interest: Interest, at:
   }
 }
 
-proof fn mark_is_no_letter(text: [u8], at: Int) {
-  require is_mark(text, at)
+proof fn typographic_is_no_letter(text: [u8], at: Int) {
+  require is_typographic(text, at)
   claim char_size(text, at) == 3, every byte in at..at + 3 { char_start(text, byte) == at }
   claim reading.spelling(reading.char_from(text, at)).size == 0
 }
@@ -210,7 +221,7 @@ proof fn settles(
   require is_odd(text, start),
     char_start(text, start) == start,
     end == start + char_size(text, start)
-  require now.odd == was.odd, now.breaks == was.breaks
+  require now.odd == was.odd, now.line_feeds == was.line_feeds
   require now.trailing.has_put(was.trailing, start + 1, end, true)
   require if letters.size > 0 {
     now.has_added(was, letters, start, end, interest)
@@ -232,14 +243,20 @@ pub proof fn bits_at(survey: Survey, text: [u8], at: Int) {
   require survey.is_of(text), Int.min_value() <= at <= Int.max_value()
   claim survey.letters.bit(at) == is_letter(text, at)
   claim survey.trailing.bit(at) == (char_start(text, at) != at)
-  claim survey.breaks.bit(at) == (text.get(at) == '\n')
+  claim survey.line_feeds.bit(at) == (text.get(at) == '\n')
   claim if is_letter(text, at) and not survey.odd.bit(at) { text[at] < 0x80 }
   claim survey.is_right_at(text, survey.interest, at)
 
   if 0 <= at < text.size and text[at] >= 0x80 and not is_odd(text, at) {
-    mark_is_no_letter(
+    typographic_is_no_letter(
       text,
-      if is_mark(text, at) { at } else if is_mark(text, at - 1) { at - 1 } else { at - 2 },
+      if is_typographic(text, at) {
+        at
+      } else if is_typographic(text, at - 1) {
+        at - 1
+      } else {
+        at - 2
+      },
     )
   }
 }

@@ -35,9 +35,9 @@ pub type Passage {
   has_multibyte_char: Bool = false,
 
   // Places and pauses are worked out from these. Text that may have been squeezed can't be trusted
-  // for either, so each of its words has a mark, and so does its end.
-  marks: List<Mark> = [Mark {}],
-  last_asked: Mark = Mark {},
+  // for either, so each of its words has a checkpoint, and so does its end.
+  checkpoints: List<Checkpoint> = [Checkpoint {}],
+  last_asked: Checkpoint = Checkpoint {},
   history: ProofOnly<History> = proof_only(History {}),
 }
 
@@ -54,7 +54,7 @@ pub spec fn Passage.forgotten(self) -> Int { @history.state(0).letters.size }
 pub spec fn Passage.spot_at(self, offset: Int) -> Spot { @history.state(offset).spot }
 
 // An offset in the text, its place in the book, and with `unbroken_only` the book's pause there.
-type Mark { offset: Size = 0, place: Place = Place {}, pause: Pause = :slight }
+type Checkpoint { offset: Size = 0, place: Place = Place {}, pause: Pause = :slight }
 
 pub fn Passage.new(interest: Interest, unbroken_only: Bool = false) -> Passage {
   claim result.is_at_start(), result.interest == interest, result.unbroken_only == unbroken_only
@@ -69,7 +69,7 @@ pub fn Passage.clear(edit self) {
 
   (@size, @filled) = (0, 0)
   (@has_stray_byte, @has_multibyte_char) = (false, false)
-  (@marks, @last_asked) = ([Mark {}], Mark {})
+  (@checkpoints, @last_asked) = ([Checkpoint {}], Checkpoint {})
   @history = proof_only(History {})
 }
 
@@ -338,8 +338,8 @@ pub fn Passage.place(edit self, offset: Size) -> Place {
   claim spot_of(result) == @spot_at(offset), @is_traced()
   claim @is_like(old self)
 
-  mark = @last_mark_by(offset)
-  from = if mark.offset < @last_asked.offset <= offset { @last_asked } else { mark }
+  checkpoint = @last_checkpoint_by(offset)
+  from = if checkpoint.offset < @last_asked.offset <= offset { @last_asked } else { checkpoint }
   lines = @survey.line_feeds.count(from.offset, offset)
   (start, column) = if lines == 0 {
     (from.offset, from.place.column)
@@ -347,9 +347,9 @@ pub fn Passage.place(edit self, offset: Size) -> Place {
     (@survey.line_feeds.after_last_set(from.offset, offset), 1)
   }
 
-  proof counts_places(@history.states, @bytes(), @marks, @survey, from.offset, start, offset)
+  proof counts_places(@history.states, @bytes(), @checkpoints, @survey, from.offset, start, offset)
   chars = offset - start - @survey.trailing.count(start, offset)
-  @last_asked = Mark {
+  @last_asked = Checkpoint {
     offset,
     place: Place { line: from.place.line + lines, column: column + chars },
   }
@@ -357,14 +357,14 @@ pub fn Passage.place(edit self, offset: Size) -> Place {
   @last_asked.place
 }
 
-inline fn Passage.last_mark_by(self, offset: Size) -> Mark {
+inline fn Passage.last_checkpoint_by(self, offset: Size) -> Checkpoint {
   proved require @is_traced()
-  claim @marks.has(result), is_true(result, @history.states)
-  claim result.offset <= offset, has_no_mark(@marks, result.offset, offset)
+  claim @checkpoints.has(result), is_true(result, @history.states)
+  claim result.offset <= offset, has_no_checkpoint(@checkpoints, result.offset, offset)
 
-  last = @marks[@marks.size - 1]
+  last = @checkpoints[@checkpoints.size - 1]
   if last.offset <= offset { return last }
-  @marks[@marks.partition_point(each => each.offset <= offset) - 1]
+  @checkpoints[@checkpoints.partition_point(each => each.offset <= offset) - 1]
 }
 
 // Whether the book has a stop or a paragraph break in the phrase `start..end`, which runs from a
@@ -400,16 +400,16 @@ fn Passage.pause_at(self, offset: Size) -> Pause {
   proved require @unbroken_only, @is_traced(), @is_surveyed(), offset <= @size
   claim result == pause_of(@history.state(offset).gap)
 
-  mark = @last_mark_by(offset)
-  start = @survey.letters.after_last_set(mark.offset, offset)
-  var pause: Pause = if start == mark.offset { mark.pause } else { :slight }
-  proof if start > mark.offset {
+  checkpoint = @last_checkpoint_by(offset)
+  start = @survey.letters.after_last_set(checkpoint.offset, offset)
+  var pause: Pause = if start == checkpoint.offset { checkpoint.pause } else { :slight }
+  proof if start > checkpoint.offset {
     bits_at(@survey, @bytes(), start - 1)
-    letter_ends_gap(@history.states, @bytes(), @marks, start - 1)
+    letter_ends_gap(@history.states, @bytes(), @checkpoints, start - 1)
   }
 
   for at in start..offset {
-    // From the last mark or letter on, the text is the book's own.
+    // From the last checkpoint or letter on, the text is the book's own.
     invariant pause == pause_of(@history.state(at).gap)
 
     proof gap_goes_on(self, at)
@@ -419,14 +419,18 @@ fn Passage.pause_at(self, offset: Size) -> Pause {
   pause
 }
 
-// The mark for the offset `at`, once the text there has been moved to `offset`.
-fn Passage.moved_mark(edit self, at: Size, offset: Size) -> Mark {
+// The checkpoint for the offset `at`, once the text there has been moved to `offset`.
+fn Passage.moved_checkpoint(edit self, at: Size, offset: Size) -> Checkpoint {
   proved require @is_traced(), @is_surveyed(), at <= @size
   claim result.offset == offset, spot_of(result.place) == @spot_at(at)
   claim if @unbroken_only { result.pause == pause_of(@history.state(at).gap) }
   claim @is_traced(), @is_like(old self)
 
-  Mark { offset, place: @place(at), pause: if @unbroken_only { @pause_at(at) } else { :slight } }
+  Checkpoint {
+    offset,
+    place: @place(at),
+    pause: if @unbroken_only { @pause_at(at) } else { :slight },
+  }
 }
 
 // Forgets the text before the letter at `first`, and returns what becomes of the later letter's
@@ -435,14 +439,14 @@ pub fn Passage.keep_from(edit self, first: Size, held: Size) -> Size {
   proved require @is_open(), @is_surveyed(), can_keep(@bytes(), first, held)
   claim @has_kept(old self, first, held, result)
 
-  if @size - first > max_gap_bytes or @marks[@marks.size - 1].offset > first {
+  if @size - first > max_gap_bytes or @checkpoints[@checkpoints.size - 1].offset > first {
     return @squeeze_from(first, held)
   }
 
-  mark = @moved_mark(first, 0)
-  @marks.truncate(1)
-  @marks[0] = mark
-  @last_asked = Mark {}
+  checkpoint = @moved_checkpoint(first, 0)
+  @checkpoints.truncate(1)
+  @checkpoints[0] = checkpoint
+  @last_asked = Checkpoint {}
   @buffer.copy_items(first, 0, @filled - first)
   (@size, @filled) = (@size - first, @filled - first)
   @history = proof_only(History { ..@history, states: @history.states[first..] })
@@ -456,21 +460,21 @@ fn Passage.squeeze_from(edit self, first: Size, held: Size) -> Size {
   proved require @is_open(), @is_surveyed(), can_keep(@bytes(), first, held)
   claim @has_kept(was, first, held, result)
 
-  var kept = List<u8>(), marks = List<Mark>(), at = first, new_held: Size = 0
+  var kept = List<u8>(), checkpoints = List<Checkpoint>(), at = first, new_held: Size = 0
   spec var states: List<Reading> = [was.history.state(first)]
   proof squeeze_starts(was, first, held)
   while at < @size {
-    invariant is_squeezed_to(was, first, at, states, kept, marks)
+    invariant is_squeezed_to(was, first, at, states, kept, checkpoints)
     invariant held >= at or is_kept_as(was, held, states, kept, new_held)
-    invariant if @unbroken_only { have_true_pauses(marks, states) }
+    invariant if @unbroken_only { have_true_pauses(checkpoints, states) }
     invariant held < at or new_held == 0
 
     gap = @survey.letters.next_clear(at)
     proof finds_word(@survey, @bytes(), at, gap)
     next = @next_letter(gap)
     proof finds_gap(@bytes(), gap, next)
-    spec (earlier, earlier_marks, earlier_held) = (kept, marks, new_held)
-    marks.push(@moved_mark(at, kept.size))
+    spec (earlier, earlier_checkpoints, earlier_held) = (kept, checkpoints, new_held)
+    checkpoints.push(@moved_checkpoint(at, kept.size))
     if at <= held < gap { new_held = kept.size + (held - at) }
     kept.extend(@buffer[at..gap])
     spec var piece = was.bytes()[gap..next]
@@ -491,8 +495,8 @@ fn Passage.squeeze_from(edit self, first: Size, held: Size) -> Size {
       piece,
       states,
       earlier,
-      earlier_marks,
-      marks[marks.size - 1],
+      earlier_checkpoints,
+      checkpoints[checkpoints.size - 1],
       held,
       earlier_held,
     )
@@ -501,17 +505,17 @@ fn Passage.squeeze_from(edit self, first: Size, held: Size) -> Size {
     at = next
   }
 
-  spec earlier_marks = marks
-  marks.push(@moved_mark(@size, kept.size))
-  @marks = marks
-  @last_asked = Mark {}
+  spec earlier_checkpoints = checkpoints
+  checkpoints.push(@moved_checkpoint(@size, kept.size))
+  @checkpoints = checkpoints
+  @last_asked = Checkpoint {}
   @history = proof_only(History { ..@history, states: jumped(states, was.history.state(@size)) })
 
   size = kept.size
   kept.extend(@buffer[@size..@filled])
   @buffer[..kept.size].copy_from(kept)
   (@size, @filled) = (size, kept.size)
-  proof squeeze_ends(was, self, first, held, new_held, states, earlier_marks)
+  proof squeeze_ends(was, self, first, held, new_held, states, earlier_checkpoints)
   new_held
 }
 

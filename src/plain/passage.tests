@@ -21,12 +21,12 @@ pub type Passage {
   // The text of letters that were kept from earlier reads has been tidied, so it can't be counted.
   // They have their places here, and the text after them is just as the book has it.
   kept_places: List<Place> = [],
-  untidied: Mark = Mark {},
-  last_asked: Mark = Mark {},
+  untidied: Checkpoint = Checkpoint {},
+  last_asked: Checkpoint = Checkpoint {},
 }
 
 // An offset in the text, and its place in the book.
-type Mark { offset: Size = 0, place: Place = Place {} }
+type Checkpoint { offset: Size = 0, place: Place = Place {} }
 
 // What the text so far ends with. A letter that comes next starts a word unless `is_in_word`.
 type Ending { is_letter: Bool = false, is_in_word: Bool = false }
@@ -119,7 +119,7 @@ pub fn Passage.place(edit self, at: Size) -> Place {
 
 fn Passage.place_of_offset(edit self, offset: Size) -> Place {
   from = if @last_asked.offset <= offset { @last_asked } else { @untidied }
-  @last_asked = Mark { offset, place: places.after(from.place, @text[from.offset..offset]) }
+  @last_asked = Checkpoint { offset, place: places.after(from.place, @text[from.offset..offset]) }
   @last_asked.place
 }
 
@@ -132,7 +132,7 @@ pub fn Passage.keep_from(edit self, first: Size) {
     add_tidied(@piece(at), edit text)
   }
 
-  @untidied = Mark { offset: text.size, place: @place_of_offset(@text.size) }
+  @untidied = Checkpoint { offset: text.size, place: @place_of_offset(@text.size) }
   @last_asked = @untidied
   @kept_places = kept_places
 

@@ -8,18 +8,18 @@ pub spec fn Passage.follows_break(self, offset: Int) -> Bool {
   starts_letter(@bytes(), offset) and @history.state(offset).gap.is_break()
 }
 
-proof fn letter_ends_gap(states: [Reading], text: [u8], marks: [Mark], at: Int) {
-  require is_trace(states, text, marks), is_letter(text, at)
+proof fn letter_ends_gap(states: [Reading], text: [u8], checkpoints: [Checkpoint], at: Int) {
+  require is_trace(states, text, checkpoints), is_letter(text, at)
   decreases at
   claim states[at + 1].gap == reading.Gap {}
 
   reading.whole_char(text, at)
-  if char_start(text, at) < at { letter_ends_gap(states, text, marks, at - 1) }
+  if char_start(text, at) < at { letter_ends_gap(states, text, checkpoints, at - 1) }
 }
 
 proof fn gap_goes_on(passage: Passage, at: Size) {
   require passage.is_traced(), passage.is_surveyed(), at < passage.size
-  require not passage.survey.letters.bit(at), has_no_mark(passage.marks, at, at + 1)
+  require not passage.survey.letters.bit(at), has_no_checkpoint(passage.checkpoints, at, at + 1)
 
   spec gap = passage.history.state(at).gap
   claim passage.history.state(at + 1).gap
@@ -29,7 +29,7 @@ proof fn gap_goes_on(passage: Passage, at: Size) {
       gap.after(alphabet.char_at(passage.bytes(), at).0)
     }
 
-  steps(passage.history.states, passage.bytes(), passage.marks, at)
+  steps(passage.history.states, passage.bytes(), passage.checkpoints, at)
   bits_at(passage.survey, passage.bytes(), at)
   reading.decodes(passage.bytes(), at)
 }
@@ -42,7 +42,7 @@ proof fn word_has_no_break(passage: Passage, start: Size, end: Size) {
   claim is_word(passage.bytes(), start, end)
   claim every at in start + 1..end { not passage.follows_break(at) } by {
     finds_word(passage.survey, passage.bytes(), start, end)
-    letter_ends_gap(passage.history.states, passage.bytes(), passage.marks, at - 1)
+    letter_ends_gap(passage.history.states, passage.bytes(), passage.checkpoints, at - 1)
   }
 }
 

@@ -3,7 +3,8 @@
 //
 // Each offset in the text has a state, which is the reading of the whole book up to the place that
 // the offset stands for. Each state follows from the one before it by the text's own character. The
-// one exception is that the place, and what the gap has had, may jump at a mark that follows a gap.
+// one exception is that the place, and what the gap has had, may jump at a checkpoint that follows
+// a gap.
 
 part of passage
 
@@ -21,10 +22,10 @@ spec fn Passage.unsettled(self) -> [u8] { @taken()[min(@size, @taken().size)..] 
 // Whether the states fit the text, and end where the book's settled bytes do.
 pub spec fn Passage.is_traced(self) -> Bool {
   @size <= @filled <= @buffer.size
-    and is_trace(@history.states, @bytes(), @marks)
-    and @marks.size > 0
-    and @marks[0].offset == 0
-    and (not @unbroken_only or have_true_pauses(@marks, @history.states))
+    and is_trace(@history.states, @bytes(), @checkpoints)
+    and @checkpoints.size > 0
+    and @checkpoints[0].offset == 0
+    and (not @unbroken_only or have_true_pauses(@checkpoints, @history.states))
     and (@last_asked.offset == 0 or is_true(@last_asked, @history.states))
     and @history.state(@size) == reading.reading_of(@history.settled)
 }
@@ -72,41 +73,47 @@ pub spec fn Passage.has_kept(self, was: Passage, first: Int, held: Int, new_held
     and rank(@bytes(), new_held) == rank(was.bytes(), held) - rank(was.bytes(), first)
 }
 
-spec fn is_trace(states: [Reading], text: [u8], marks: [Mark]) -> Bool {
+spec fn is_trace(states: [Reading], text: [u8], checkpoints: [Checkpoint]) -> Bool {
   opaque
 
   claim if result { states.size == text.size + 1 }
 
   states.size == text.size + 1
     and (states[0].letters.size > 0 or states[0].joint is :nothing)
-    and (every at in 0..text.size { follows(states[at], states[at + 1], text, marks, at) })
-    and every j, mark in marks {
-      is_true(mark, states) and every i in 0..j { marks[i].offset < mark.offset }
+    and (every at in 0..text.size { follows(states[at], states[at + 1], text, checkpoints, at) })
+    and every j, checkpoint in checkpoints {
+      is_true(checkpoint, states) and every i in 0..j { checkpoints[i].offset < checkpoint.offset }
     }
 }
 
-spec fn follows(state: Reading, later: Reading, text: [u8], marks: [Mark], at: Int) -> Bool {
+spec fn follows(
+  state: Reading,
+  later: Reading,
+  text: [u8],
+  checkpoints: [Checkpoint],
+  at: Int,
+) -> Bool {
   opaque
   next = state.step(reading.char_starting(text, at))
   later.letters == next.letters
     and later.joint == next.joint
     and (later.spot == next.spot and later.gap == next.gap
-      or not is_letter(text, at) and not has_no_mark(marks, at, at + 1))
+      or not is_letter(text, at) and not has_no_checkpoint(checkpoints, at, at + 1))
 }
 
-spec fn is_true(mark: Mark, states: [Reading]) -> Bool {
-  mark.offset < states.size and states[mark.offset].spot == spot_of(mark.place)
+spec fn is_true(checkpoint: Checkpoint, states: [Reading]) -> Bool {
+  checkpoint.offset < states.size and states[checkpoint.offset].spot == spot_of(checkpoint.place)
 }
 
-spec fn have_true_pauses(marks: [Mark], states: [Reading]) -> Bool {
-  every mark in marks {
-    mark.offset < states.size and mark.pause == pause_of(states[mark.offset].gap)
+spec fn have_true_pauses(checkpoints: [Checkpoint], states: [Reading]) -> Bool {
+  every checkpoint in checkpoints {
+    checkpoint.offset < states.size and checkpoint.pause == pause_of(states[checkpoint.offset].gap)
   }
 }
 
-// Whether no mark is after `start` and by `end`.
-spec fn has_no_mark(marks: [Mark], start: Int, end: Int) -> Bool {
-  every mark in marks { not (start < mark.offset <= end) }
+// Whether no checkpoint is after `start` and by `end`.
+spec fn has_no_checkpoint(checkpoints: [Checkpoint], start: Int, end: Int) -> Bool {
+  every checkpoint in checkpoints { not (start < checkpoint.offset <= end) }
 }
 
 spec fn last_of(states: [Reading]) -> Reading { states.last() else Reading {} }
@@ -133,20 +140,23 @@ spec fn jumped(states: [Reading], last: Reading) -> [Reading] {
   states[..max(states.size - 1, 0)] + [last]
 }
 
-proof fn steps(states: [Reading], text: [u8], marks: [Mark], at: Int) {
-  require is_trace(states, text, marks), 0 <= at < text.size
+proof fn steps(states: [Reading], text: [u8], checkpoints: [Checkpoint], at: Int) {
+  require is_trace(states, text, checkpoints), 0 <= at < text.size
 
   spec next = states[at].step(reading.char_starting(text, at))
   claim states[at + 1].letters == next.letters, states[at + 1].joint == next.joint
-  claim if is_letter(text, at) or has_no_mark(marks, at, at + 1) { states[at + 1] == next }
-  claim follows(states[at], states[at + 1], text, marks, at)
+  claim if is_letter(text, at) or has_no_checkpoint(checkpoints, at, at + 1) {
+    states[at + 1] == next
+  }
 
-  prove follows(states[at], states[at + 1], text, marks, at)
+  claim follows(states[at], states[at + 1], text, checkpoints, at)
+
+  prove follows(states[at], states[at + 1], text, checkpoints, at)
 }
 
 // The text by itself has the book's letters and words, though its first letter may not start one.
-proof fn states_agree(states: [Reading], text: [u8], marks: [Mark], at: Int) {
-  require is_trace(states, text, marks), 0 <= at <= text.size
+proof fn states_agree(states: [Reading], text: [u8], checkpoints: [Checkpoint], at: Int) {
+  require is_trace(states, text, checkpoints), 0 <= at <= text.size
   decreases at
   claim states[at].letters.size == states[0].letters.size + rank(text, at)
   claim if rank(text, at) > 0 or states[0].letters.size == 0 {
@@ -156,19 +166,27 @@ proof fn states_agree(states: [Reading], text: [u8], marks: [Mark], at: Int) {
   claim states[at].letters.size > 0 or states[at].joint is :nothing
 
   if at > 0 {
-    states_agree(states, text, marks, at - 1)
-    steps(states, text, marks, at - 1)
+    states_agree(states, text, checkpoints, at - 1)
+    steps(states, text, checkpoints, at - 1)
     reading.reads_on(text, at - 1)
   }
 }
 
-proof fn states_keep_letters(states: [Reading], text: [u8], marks: [Mark], start: Int, end: Int) {
-  require is_trace(states, text, marks), 0 <= start <= end <= text.size
+proof fn states_keep_letters(
+  states: [Reading],
+  text: [u8],
+  checkpoints: [Checkpoint],
+  start: Int,
+  end: Int,
+) {
+  require is_trace(states, text, checkpoints), 0 <= start <= end <= text.size
   decreases end - start
   claim states[start].letters.size <= states[end].letters.size
   claim every i, letter in states[start].letters { states[end].letters[i] == letter }
 
-  if start < end { states_keep_letters(states, text, marks, start, end - 1) }
+  if start < end {
+    states_keep_letters(states, text, checkpoints, start, end - 1)
+  }
 }
 
 pub proof fn has_the_last_letters(passage: Passage) {
@@ -177,7 +195,7 @@ pub proof fn has_the_last_letters(passage: Passage) {
     == passage.forgotten() + reading.letters_of(passage.bytes()).size
   claim rank(passage.bytes(), passage.size) == reading.letters_of(passage.bytes()).size
 
-  states_agree(passage.history.states, passage.bytes(), passage.marks, passage.size)
+  states_agree(passage.history.states, passage.bytes(), passage.checkpoints, passage.size)
 }
 
 pub proof fn has_book_letter(passage: Passage, i: Int) {
@@ -198,16 +216,16 @@ pub proof fn has_book_letter(passage: Passage, i: Int) {
   spec states = passage.history.states
   reading.letter_has_offset(text, i)
   reading.letter_at(text, at)
-  states_agree(states, text, passage.marks, at)
-  steps(states, text, passage.marks, at)
-  states_keep_letters(states, text, passage.marks, at + 1, text.size)
+  states_agree(states, text, passage.checkpoints, at)
+  steps(states, text, passage.checkpoints, at)
+  states_keep_letters(states, text, passage.checkpoints, at + 1, text.size)
 }
 
-proof fn trace_extends(states: [Reading], text: [u8], marks: [Mark], bytes: [u8]) {
-  require is_trace(states, text, marks), is_between_chars(text + bytes, text.size)
+proof fn trace_extends(states: [Reading], text: [u8], checkpoints: [Checkpoint], bytes: [u8]) {
+  require is_trace(states, text, checkpoints), is_between_chars(text + bytes, text.size)
 
   spec longer = extended(states, bytes)
-  claim is_trace(longer, text + bytes, marks)
+  claim is_trace(longer, text + bytes, checkpoints)
   claim last_of(longer) == last_of(states).after(reading.chars_of(bytes))
   claim goes_on_from(text + bytes, text)
 
@@ -222,7 +240,7 @@ proof fn takes_in(was: Passage, now: Passage) {
   require now.history == was.history.with_bytes(more),
     now.buffer == was.buffer,
     now.filled == was.filled
-  require now.marks == was.marks,
+  require now.checkpoints == was.checkpoints,
     now.last_asked == was.last_asked,
     now.unbroken_only == was.unbroken_only
 
@@ -233,23 +251,24 @@ proof fn takes_in(was: Passage, now: Passage) {
   prove was.taken() == was.bytes() + was.unsettled() and was.unsettled()[..more.size] == more
   prove now.bytes() == was.bytes() + more and was.unsettled() == more + now.unsettled()
   reading.cut_is_between(settled, was.unsettled(), more.size)
-  trace_extends(was.history.states, was.bytes(), was.marks, more)
+  trace_extends(was.history.states, was.bytes(), was.checkpoints, more)
   reading.reads_joined(settled, more)
   reading.letters_stay(reading.reading_of(settled), reading.chars_of(more))
   reading.firm_after(was.bytes(), was.unsettled(), more.size)
 }
 
-// With no mark in between, a place is counted on by the line feeds and the characters' first bytes.
+// With no checkpoint in between, a place is counted on by the line feeds and the characters' first
+// bytes.
 proof fn counts_on(
   states: [Reading],
   text: [u8],
-  marks: [Mark],
+  checkpoints: [Checkpoint],
   survey: Survey,
   start: Size,
   end: Size,
 ) {
-  require is_trace(states, text, marks), survey.is_of(text), start <= end <= text.size
-  require has_no_mark(marks, start, end)
+  require is_trace(states, text, checkpoints), survey.is_of(text), start <= end <= text.size
+  require has_no_checkpoint(checkpoints, start, end)
   decreases end - start
 
   spec lines = survey.line_feeds.bits_in(start, end)
@@ -263,8 +282,8 @@ proof fn counts_on(
   claim if start < end and survey.line_feeds.bit(end - 1) { states[end].spot.column == 1 }
 
   if start < end {
-    counts_on(states, text, marks, survey, start, end - 1)
-    steps(states, text, marks, end - 1)
+    counts_on(states, text, checkpoints, survey, start, end - 1)
+    steps(states, text, checkpoints, end - 1)
     bits_at(survey, text, end - 1)
     reading.line_feeds(text, end - 1)
   }
@@ -273,14 +292,14 @@ proof fn counts_on(
 proof fn counts_places(
   states: [Reading],
   text: [u8],
-  marks: [Mark],
+  checkpoints: [Checkpoint],
   survey: Survey,
   from: Size,
   start: Size,
   end: Size,
 ) {
-  require is_trace(states, text, marks), survey.is_of(text), from <= start <= end <= text.size
-  require has_no_mark(marks, from, end)
+  require is_trace(states, text, checkpoints), survey.is_of(text), from <= start <= end <= text.size
+  require has_no_checkpoint(checkpoints, from, end)
 
   spec lines = survey.line_feeds.bits_in(from, end)
 
@@ -297,8 +316,8 @@ proof fn counts_places(
       - start
       - survey.trailing.bits_in(start, end)
 
-  counts_on(states, text, marks, survey, from, start)
-  counts_on(states, text, marks, survey, start, end)
+  counts_on(states, text, checkpoints, survey, from, start)
+  counts_on(states, text, checkpoints, survey, start, end)
 }
 
 // What's left of the bytes from an offset between characters on reads, and ends, as it did.
@@ -316,32 +335,35 @@ proof fn keeps_suffix(was: Passage, now: Passage, first: Size, held: Size) {
   spec text = was.bytes()
   spec states = was.history.states
 
-  require was.is_open(), can_keep(text, first, held), was.marks[was.marks.size - 1].offset <= first
+  require was.is_open(),
+    can_keep(text, first, held),
+    was.checkpoints[was.checkpoints.size - 1].offset <= first
   require now.history == History { ..was.history, states: states[first..] }
   require now.size == was.size - first,
     now.filled == was.filled - first,
     now.filled <= now.buffer.size
   require now.taken() == was.taken()[first..], now.last_asked.offset == 0
-  require now.marks.size == 1,
-    now.marks[0].offset == 0,
-    spot_of(now.marks[0].place) == was.spot_at(first)
-  require not now.unbroken_only or now.marks[0].pause == pause_of(was.history.state(first).gap)
+  require now.checkpoints.size == 1,
+    now.checkpoints[0].offset == 0,
+    spot_of(now.checkpoints[0].place) == was.spot_at(first)
+  require not now.unbroken_only
+    or now.checkpoints[0].pause == pause_of(was.history.state(first).gap)
 
   claim now.has_kept(was, first, held, held - first)
 
   spec later = now.history.states
   prove now.bytes() == now.taken()[..now.size] and now.bytes() == text[first..text.size]
   reading.part_reads_alike(text, first, text.size)
-  states_agree(states, text, was.marks, first)
-  states_agree(states, text, was.marks, held)
+  states_agree(states, text, was.checkpoints, first)
+  states_agree(states, text, was.checkpoints, held)
   prove every at in 0..now.size {
-    follows(later[at], later[at + 1], now.bytes(), now.marks, at)
+    follows(later[at], later[at + 1], now.bytes(), now.checkpoints, at)
   }
 
-  states_agree(later, now.bytes(), now.marks, held - first)
+  states_agree(later, now.bytes(), now.checkpoints, held - first)
 }
 
-// Whether `kept` stands for the passage's text from `first` up to `at`, and only needs a mark
+// Whether `kept` stands for the passage's text from `first` up to `at`, and only needs a checkpoint
 // there.
 spec fn is_squeezed_to(
   was: Passage,
@@ -349,16 +371,16 @@ spec fn is_squeezed_to(
   at: Int,
   states: [Reading],
   kept: [u8],
-  marks: [Mark],
+  checkpoints: [Checkpoint],
 ) -> Bool {
   last = last_of(states)
   state = was.history.state(at)
   first <= at
     and (at == was.size or starts_letter(was.bytes(), at))
-    and is_trace(states, kept, marks)
+    and is_trace(states, kept, checkpoints)
     and states[0].letters == was.history.state(first).letters
-    and (every mark in marks { mark.offset < kept.size })
-    and (if marks.size == 0 { kept.size == 0 } else { marks[0].offset == 0 })
+    and (every checkpoint in checkpoints { checkpoint.offset < kept.size })
+    and (if checkpoints.size == 0 { kept.size == 0 } else { checkpoints[0].offset == 0 })
     and (at > first or kept.size == 0)
     and last.letters == state.letters
     and last.joint == state.joint
@@ -377,7 +399,7 @@ proof fn squeeze_starts(was: Passage, first: Size, held: Size) {
   require was.is_open(), can_keep(was.bytes(), first, held)
   claim is_squeezed_to(was, first, first, [was.history.state(first)], [], [])
 
-  states_agree(was.history.states, was.bytes(), was.marks, first)
+  states_agree(was.history.states, was.bytes(), was.checkpoints, first)
 }
 
 spec fn is_word(text: [u8], start: Int, end: Int) -> Bool {
@@ -406,29 +428,38 @@ proof fn finds_gap(text: [u8], start: Int, end: Int) {
   reading.part_reads_alike(text, start, end)
 }
 
-proof fn trace_jumps(states: [Reading], text: [u8], marks: [Mark], last: Reading, mark: Mark) {
-  require is_trace(states, text, marks), every earlier in marks { earlier.offset < text.size }
-  require mark.offset == text.size, spot_of(mark.place) == last.spot
+proof fn trace_jumps(
+  states: [Reading],
+  text: [u8],
+  checkpoints: [Checkpoint],
+  last: Reading,
+  checkpoint: Checkpoint,
+) {
+  require is_trace(states, text, checkpoints),
+    every earlier in checkpoints { earlier.offset < text.size }
+  require checkpoint.offset == text.size, spot_of(checkpoint.place) == last.spot
   require last_of(states).letters == last.letters, last_of(states).joint == last.joint
   require last_of(states).spot == last.spot and last_of(states).gap == last.gap
     or not is_letter(text, text.size - 1)
 
   spec later = jumped(states, last)
-  claim is_trace(later, text, marks + [mark])
+  claim is_trace(later, text, checkpoints + [checkpoint])
 
-  prove every at in 0..text.size { follows(later[at], later[at + 1], text, marks + [mark], at) }
+  prove every at in 0..text.size {
+    follows(later[at], later[at + 1], text, checkpoints + [checkpoint], at)
+  }
 }
 
 // Within a word, the states are those that reading it gives.
 proof fn word_states(
   states: [Reading],
   text: [u8],
-  marks: [Mark],
+  checkpoints: [Checkpoint],
   start: Int,
   word: [u8],
   size: Int,
 ) {
-  require is_trace(states, text, marks),
+  require is_trace(states, text, checkpoints),
     reading.reads_like(text, start, word),
     0 <= size <= word.size
   require every at in start..start + word.size { is_letter(text, at) }
@@ -436,28 +467,30 @@ proof fn word_states(
   claim states[start + size] == states[start].after(reading.chars_of(word)[..size])
 
   if size > 0 {
-    word_states(states, text, marks, start, word, size - 1)
-    steps(states, text, marks, start + size - 1)
+    word_states(states, text, checkpoints, start, word, size - 1)
+    steps(states, text, checkpoints, start + size - 1)
   }
 }
 
 proof fn gap_states(
   states: [Reading],
   text: [u8],
-  marks: [Mark],
+  checkpoints: [Checkpoint],
   start: Int,
   gap: [u8],
   size: Int,
 ) {
-  require is_trace(states, text, marks), reading.reads_like(text, start, gap), 0 <= size <= gap.size
+  require is_trace(states, text, checkpoints),
+    reading.reads_like(text, start, gap),
+    0 <= size <= gap.size
   require is_gap(gap), states[start].joint is :letter
   decreases size
   claim states[start + size].letters == states[start].letters
   claim states[start + size].joint == joint_in_gap(gap, size)
 
   if size > 0 {
-    gap_states(states, text, marks, start, gap, size - 1)
-    steps(states, text, marks, start + size - 1)
+    gap_states(states, text, checkpoints, start, gap, size - 1)
+    steps(states, text, checkpoints, start + size - 1)
   }
 }
 
@@ -502,26 +535,26 @@ proof fn keeps_word(
   piece: [u8],
   states: [Reading],
   kept: [u8],
-  marks: [Mark],
-  mark: Mark,
+  checkpoints: [Checkpoint],
+  checkpoint: Checkpoint,
   held: Int,
   new_held: Int,
 ) {
   spec text = was.bytes()
 
-  require was.is_open(), is_squeezed_to(was, first, at, states, kept, marks), at < was.size
+  require was.is_open(), is_squeezed_to(was, first, at, states, kept, checkpoints), at < was.size
   require is_word(text, at, gap),
     is_next_letter(text, gap, next),
     stands_for(piece, text[gap..next])
-  require mark.offset == kept.size, spot_of(mark.place) == was.spot_at(at)
+  require checkpoint.offset == kept.size, spot_of(checkpoint.place) == was.spot_at(at)
   require starts_letter(text, held), held >= at or is_kept_as(was, held, states, kept, new_held)
 
   spec word = text[at..gap]
-  spec marked = jumped(states, was.history.state(at))
-  spec after_word = extended(marked, word)
+  spec before_word = jumped(states, was.history.state(at))
+  spec after_word = extended(before_word, word)
   spec after_gap = extended(after_word, piece)
   spec longer = kept + word + piece
-  claim is_squeezed_to(was, first, next, after_gap, longer, marks + [mark])
+  claim is_squeezed_to(was, first, next, after_gap, longer, checkpoints + [checkpoint])
   claim held >= next
     or is_kept_as(
       was,
@@ -534,17 +567,17 @@ proof fn keeps_word(
   spec old_states = was.history.states
   finds_gap(text, gap, next)
   joins_firmly(was, at, gap, next, piece, kept)
-  trace_jumps(states, kept, marks, old_states[at], mark)
-  trace_extends(marked, kept, marks + [mark], word)
-  trace_extends(after_word, kept + word, marks + [mark], piece)
+  trace_jumps(states, kept, checkpoints, old_states[at], checkpoint)
+  trace_extends(before_word, kept, checkpoints + [checkpoint], word)
+  trace_extends(after_word, kept + word, checkpoints + [checkpoint], piece)
 
   reading.part_reads_alike(text, at, gap)
-  word_states(old_states, text, was.marks, at, word, word.size)
+  word_states(old_states, text, was.checkpoints, at, word, word.size)
   prove last_of(after_word) == old_states[gap]
 
   reading.reads_char_before(text, gap)
-  states_agree(old_states, text, was.marks, gap)
-  gap_states(old_states, text, was.marks, gap, text[gap..next], next - gap)
+  states_agree(old_states, text, was.checkpoints, gap)
+  gap_states(old_states, text, was.checkpoints, gap, text[gap..next], next - gap)
   reading.reads_gap(old_states[gap], piece, piece.size)
   prove reading.chars_of(piece)[..piece.size] == reading.chars_of(piece)
 
@@ -553,7 +586,7 @@ proof fn keeps_word(
   prove after_gap[0].letters == states[0].letters
   if at <= held < next {
     reading.joined_reads_alike(kept, word)
-    word_states(old_states, text, was.marks, at, word, held - at)
+    word_states(old_states, text, was.checkpoints, at, word, held - at)
   } else if held < at {}
 }
 
@@ -564,12 +597,12 @@ proof fn squeeze_ends(
   held: Size,
   new_held: Size,
   states: [Reading],
-  marks: [Mark],
+  checkpoints: [Checkpoint],
 ) {
   spec kept = now.bytes()
 
   require was.is_open(), can_keep(was.bytes(), first, held)
-  require is_squeezed_to(was, first, was.size, states, kept, marks)
+  require is_squeezed_to(was, first, was.size, states, kept, checkpoints)
   require if held < was.size {
     is_kept_as(was, held, states, kept, new_held)
   } else {
@@ -579,19 +612,19 @@ proof fn squeeze_ends(
   require now.history
     == History { ..was.history, states: jumped(states, was.history.state(was.size)) }
   require now.size <= now.filled <= now.buffer.size, now.taken() == kept + was.unsettled()
-  require now.marks.size > 0, now.last_asked.offset == 0
+  require now.checkpoints.size > 0, now.last_asked.offset == 0
 
-  spec mark = now.marks[now.marks.size - 1]
+  spec checkpoint = now.checkpoints[now.checkpoints.size - 1]
 
-  require now.marks == marks + [mark],
-    mark.offset == kept.size,
-    spot_of(mark.place) == was.spot_at(was.size)
-  require not now.unbroken_only or have_true_pauses(now.marks, now.history.states)
+  require now.checkpoints == checkpoints + [checkpoint],
+    checkpoint.offset == kept.size,
+    spot_of(checkpoint.place) == was.spot_at(was.size)
+  require not now.unbroken_only or have_true_pauses(now.checkpoints, now.history.states)
 
   claim now.has_kept(was, first, held, new_held)
 
-  trace_jumps(states, kept, marks, was.history.state(was.size), mark)
-  states_agree(was.history.states, was.bytes(), was.marks, first)
-  states_agree(was.history.states, was.bytes(), was.marks, held)
-  states_agree(now.history.states, kept, now.marks, new_held)
+  trace_jumps(states, kept, checkpoints, was.history.state(was.size), checkpoint)
+  states_agree(was.history.states, was.bytes(), was.checkpoints, first)
+  states_agree(was.history.states, was.bytes(), was.checkpoints, held)
+  states_agree(now.history.states, kept, now.checkpoints, new_held)
 }

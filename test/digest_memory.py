@@ -1,43 +1,22 @@
 #!/usr/bin/env python3
 """Checks that a digest's memory doesn't grow with repeated finds, giveaways or the books' length.
 
-Each case is run at two sizes, the second ten times the first. As in test/memory.py, standard input
-is the last book, and is held open until the program's peak memory has been read from /proc.
+Each case is run at two sizes, the second ten times the first.
 """
 import itertools
-import os
 import pathlib
 import subprocess
-import sys
-import threading
 
-PROGRAM = os.environ["PROGRAM"]
-MB = 1 << 20
+from helpers import MB, PROGRAM, measure, skip_unless_memory_can_be_read
+
 ALPHABET = "abcdefghijklmnopqrstuvwxyz"
 ANSWERS = ["eat", "listen", "dormitory", ALPHABET]
 
 
 def digest(books, pieces=()):
     """Returns the peak memory, and the digests."""
-    child = subprocess.Popen(
-        [PROGRAM, "--answers", "list", *books, "-"],
-        stdin=subprocess.PIPE,
-        stdout=subprocess.PIPE,
-        stderr=subprocess.DEVNULL,
-        env={**os.environ, "STET_CORES": "4"},
-    )
-    timer = threading.Timer(40, child.kill)
-    timer.daemon = True
-    timer.start()
-
-    # The last piece is more than a pipe holds, so it can't be written until its turn has come.
-    for piece in [*pieces, b" " * MB]:
-        child.stdin.write(piece)
-    child.stdin.flush()
-    status = pathlib.Path(f"/proc/{child.pid}/status").read_text()
-    output = child.communicate()[0].decode()
-    timer.cancel()
-    return int(status.split("VmHWM:")[1].split()[0]) << 10, output
+    peak, output, _ = measure(["--answers", "list", *books], pieces, keep_output=True)
+    return peak, output
 
 
 def repeated_finds(scale):
@@ -70,10 +49,7 @@ def long_shelf(scale):
     return digest(["prose"] * 200 * scale)[0]
 
 
-if not os.path.exists("/proc/self/status"):
-    pathlib.Path(os.environ["SKIP_FILE"]).write_text("there's no /proc to read the memory from")
-    sys.exit()
-
+skip_unless_memory_can_be_read()
 PROSE = subprocess.run([PROGRAM, "--invent", "30k"], capture_output=True, check=True).stdout
 pathlib.Path("prose").write_bytes(PROSE)
 pathlib.Path("list").write_text("\n".join(ANSWERS))

@@ -6,14 +6,13 @@ few letters, so they have many phrases, giveaways and ties, and most take severa
 """
 import collections
 import itertools
-import os
 import pathlib
 import random
 import re
-import subprocess
 import unicodedata
 
-PROGRAM = os.environ["PROGRAM"]
+from helpers import Shelf
+
 WORDS = "a A t e É at ta tea Tea eat ate eta æt eæ t'a t’e t‘a t`e a´t te\u00ada e\u0301at zzz 7 я".split()
 GAPS = [" "] * 40 + [", ", "\n", "\r\n\r\n", "-", "—", "''", "' "] * 3
 
@@ -45,26 +44,14 @@ def counted(number, noun):
     return f"{number:,} {noun}{'s' * (number != 1)}"
 
 
-def ferret(arguments, cores=4):
-    run = subprocess.run(
-        [PROGRAM, *arguments],
-        input=BOOKS["-"].encode(),
-        capture_output=True,
-        env={**os.environ, "STET_CORES": str(cores)},
-        timeout=40,
-    )
-    return run.returncode, run.stdout.decode(), run.stderr.decode()
-
-
 def expected_digest(typed, heading, names, options):
     """Returns the digest, how many finds it lists, and the closing line from its letters on."""
-    _, output, closing = ferret([*options, typed, *names])
+    _, output, closing = shelf.ferret([*options, typed, *names])
     answer = heading.split()
     counts, first_lines, giveaways = collections.Counter(), {}, 0
     for line in output.splitlines():
-        name, row, column, _ = line.split(":", 3)
-        start = LINE_STARTS[name][int(row) - 1] + int(column) - 1
-        words = words_from(BOOKS[name][start : start + 60 * len(heading) + 400], len("".join(answer)))
+        book, start = shelf.locate(line)
+        words = words_from(book[start : start + 60 * len(heading) + 400], len("".join(answer)))
         if "".join(words) == "".join(answer) or sorted(words) == sorted(answer):
             giveaways += 1
         else:
@@ -87,31 +74,28 @@ BOOKS = {
     name: "".join(rng.choice(WORDS) + rng.choice(GAPS) for _ in range(size))
     for name, size in {"long": 9000, "tiny": 9, "empty": 0, "short": 900, "-": 5000}.items()
 }
-LINE_STARTS = {}
-for name, text in BOOKS.items():
-    pathlib.Path(name).write_bytes(text.encode())
-    LINE_STARTS[name] = [0] + [match.end() for match in re.finditer("\n", text)]
+shelf = Shelf(BOOKS)
 
-SHELVES = [["long"], ["-"], ["long", "tiny", "empty", "-", "short", "long", *["tiny"] * 30]]
-for names, options in itertools.product(SHELVES, [[], ["--unbroken"]]):
+BOOKS_TO_NAME = [["long"], ["-"], ["long", "tiny", "empty", "-", "short", "long", *["tiny"] * 30]]
+for names, options in itertools.product(BOOKS_TO_NAME, [[], ["--unbroken"]]):
     expected = {answer: expected_digest(*answer, names, options) for answer in ANSWERS}
     assert [heading for (_, heading), found in expected.items() if found[1] == 0] == ["A", "XYZ"]
     for answer in ANSWERS:
-        run = ferret([*options, "--digest", answer[0], *names])
+        run = shelf.ferret([*options, "--digest", answer[0], *names])
         assert run == expected_run([expected[answer]]), (options, answer)
 
     for cores in [1, 2, 4, 16]:
         answers = rng.sample(ANSWERS, len(ANSWERS))
         pathlib.Path("list").write_bytes("\n".join(typed for typed, _ in answers).encode())
-        run = ferret([*options, "--answers", "list", *names], cores)
+        run = shelf.ferret([*options, "--answers", "list", *names], cores)
         assert run == expected_run([expected[answer] for answer in answers]), (cores, answers, names)
 
 # A very long answer changes how much is read at a time, wherever it is in the list.
 LONG = "ab" * 50_000
 pathlib.Path("wide").write_text(f"tea {'ba' * 50_000} eta, ate z " * 9)
-alone = {typed: ferret(["--digest", typed, "wide", "long"])[1] for typed in ["eat", LONG, "tea"]}
+alone = {typed: shelf.ferret(["--digest", typed, "wide", "long"])[1] for typed in ["eat", LONG, "tea"]}
 assert alone[LONG].startswith(f"{LONG.upper()}: 1 phrase, 0 giveaways\n  9 wide:1:5: tea [baba")
 for answers in itertools.permutations(alone):
     pathlib.Path("list").write_text("\n".join(answers))
-    output = ferret(["--answers", "list", "wide", "long"])[1]
+    output = shelf.ferret(["--answers", "list", "wide", "long"])[1]
     assert output == "\n".join(alone[typed] for typed in answers), list(map(len, answers))

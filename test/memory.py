@@ -1,20 +1,16 @@
 #!/usr/bin/env python3
 """Checks that the built program's memory stays small and steady, however much it's given.
 
-Most cases are run at two sizes, the second ten times the first. Standard input is always the last
-book, and is held open until the program's peak memory has been read from /proc.
+Most cases are run at two sizes, the second ten times the first.
 """
 import os
 import pathlib
 import random
 import re
 import subprocess
-import sys
-import threading
 import time
 
-PROGRAM = os.environ["PROGRAM"]
-MB = 1 << 20
+from helpers import MB, PROGRAM, measure, skip_unless_memory_can_be_read
 
 # Four cores may hold sixteen books' finds, of 256 KB each.
 MOST_FOR_ONE_BOOK = 8 * MB
@@ -29,34 +25,15 @@ MOST_FOR_MANY_CORES = MANY_CORES * 1.75 * MB + 4 * MB
 NEARLY_ALL_THAT_IS_HELD = 2500
 TOO_MANY_TO_HOLD = 4000
 
-# This is more than a pipe holds, so it can't be written until standard input's turn has come.
-LAST_BYTES = b" " * MB
-
 WINDOWS_1252 = ["--encoding", "windows-1252"]
 
 
 def search(answer, books, pieces=(), meanwhile=lambda: None, cores=4, options=()):
     """Returns the peak memory, and the number of finds."""
-    child = subprocess.Popen(
-        [PROGRAM, *options, answer, *books, "-"],
-        stdin=subprocess.PIPE,
-        stdout=subprocess.DEVNULL,
-        stderr=subprocess.PIPE,
-        env={**os.environ, "STET_CORES": str(cores)},
-    )
-    timer = threading.Timer(40, child.kill)
-    timer.daemon = True
-    timer.start()
-    meanwhile()
-    for piece in [*pieces, LAST_BYTES]:
-        child.stdin.write(piece)
-    child.stdin.flush()
-    status = pathlib.Path(f"/proc/{child.pid}/status").read_text()
-    summary = child.communicate()[1].decode()
-    timer.cancel()
+    peak, _, summary = measure([*options, answer, *books], pieces, meanwhile, cores)
     finds = re.fullmatch(r"([\d,]+) finds? in [\d,]+ letters\n", summary)
     assert finds, summary
-    return int(re.search(r"VmHWM:\s*(\d+) kB", status)[1]) << 10, int(finds[1].replace(",", ""))
+    return peak, int(finds[1].replace(",", ""))
 
 
 def expect_steady(name, most, run):
@@ -127,10 +104,7 @@ def drawn_shelf(seed):
     return draw.choices(counts, weights=[12, *(draw.randint(1, 4) for _ in range(3))], k=2000)
 
 
-if not os.path.exists("/proc/self/status"):
-    pathlib.Path(os.environ["SKIP_FILE"]).write_text("there's no /proc to read the memory from")
-    sys.exit()
-
+skip_unless_memory_can_be_read()
 PROSE = subprocess.run([PROGRAM, "--invent", "300k"], capture_output=True, check=True).stdout
 pathlib.Path("prose").write_bytes(PROSE)
 PROSE_FINDS = search("listen", ["prose"])[1]

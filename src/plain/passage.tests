@@ -79,8 +79,7 @@ pub fn Passage.add(edit self, text: Str) {
   @ending = ending
 }
 
-// Takes the run of ASCII that starts at this offset, and returns where it ends. Most of a search's
-// time is spent here, and it's a loop of its own so that its variables all fit in registers.
+// Takes the run of ASCII that starts at this offset, and returns where it ends.
 fn Passage.add_ascii(edit self, from: Size, edit count: Size, edit ending: Ending) -> Size {
   require @starts_word.size == @letters.size, @offsets.size == @letters.size
   require @text.size <= u32.max_value(), count + (@text.size - from) <= @letters.size

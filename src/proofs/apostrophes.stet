@@ -6,7 +6,8 @@ spec fn is_apostrophe(char: Char) -> Bool {
   char is '\u{27}' | '\u{60}' | '\u{b4}' | '\u{2bc}' | '\u{2018}' | '\u{2019}'
 }
 
-// No find starts or ends at an apostrophe that has a letter on each side.
+// Stands alone, for README.md: no find starts or ends at an apostrophe that has a letter on each
+// side.
 pub proof fn apostrophe_keeps_word_whole(book: [u8], at: Int, answer: [Letter]) {
   require is_apostrophe(char_from(book, at))
   require ends_letter(book, at), starts_letter(book, at + char_size(book, at))
@@ -20,7 +21,7 @@ pub proof fn apostrophe_keeps_word_whole(book: [u8], at: Int, answer: [Letter]) 
   letter_at(book, next)
 }
 
-// Swapping one kind for another changes no find, and no find's place.
+// Stands alone, for README.md: swapping one kind for another changes no find, and no find's place.
 pub proof fn apostrophes_are_alike(
   front: [u8],
   one: Char,

@@ -37,17 +37,6 @@ proof fn start_of_block_counts(bits: Bits, end: Size) {
   word_counts(bits, end / 64 * 64, end % 64, lowest(bits.words[end / 64 + 1], end % 64))
 }
 
-pub proof fn bits_of_block(bits: Bits, block: Int) {
-  require -1 <= block < bits.words.size - 1
-  claim every k in 0..64 {
-    has_bit(bits.words[block + 1], k) == bits.bit(64 * block + k)
-  }
-
-  claim every at in 64 * block..64 * block + 64 {
-    bits.bit(at) == has_bit(bits.words[block + 1], at - 64 * block)
-  }
-}
-
 pub proof fn counts_add_up(bits: Bits, start: Int, middle: Int, end: Int) {
   require start <= middle <= end
   claim bits.bits_in(start, end) == bits.bits_in(start, middle) + bits.bits_in(middle, end)
@@ -79,19 +68,6 @@ pub spec fn Bits.are_left(self, word: u64, base: Int, from: Int, end: Int) -> Bo
   base <= from <= end <= base + 64 and every k in 0..64 {
     has_bit(word, k) == (from <= base + k < end and @bit(base + k))
   }
-}
-
-pub proof fn next_left(bits: Bits, word: u64, base: Int, from: Int, end: Int) {
-  require bits.are_left(word, base, from, end), word != 0
-
-  spec at = base + masks.first_set_bit(word)
-  claim from <= at < end, bits.bit(at), bits.is_clear(from, at)
-  claim bits.are_left(masks.clear_first_set_bit(word), base, at + 1, end)
-}
-
-pub proof fn none_left(bits: Bits, base: Int, from: Int, end: Int) {
-  require bits.are_left(0, base, from, end)
-  claim bits.is_clear(from, end)
 }
 
 // No bit is set between the busy block `i` and the one before it.

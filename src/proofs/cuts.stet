@@ -38,21 +38,10 @@ pub proof fn firm_is_between(bytes: [u8], at: Int) {
   claim is_between_chars(bytes, at)
 }
 
-pub proof fn firm_stays(bytes: [u8], more: [u8], at: Int) {
-  require is_firm(bytes, at)
-  claim is_firm(bytes + more, at)
-}
-
 // What comes before a firm offset has no bearing on those after it.
 pub proof fn firm_after(front: [u8], rest: [u8], at: Int) {
   require is_firm(front + rest, front.size), 0 <= at
   claim is_firm(front + rest, front.size + at) == is_firm(rest, at)
-}
-
-// Before a firm offset, every offset between characters is firm too.
-pub proof fn firm_before(bytes: [u8], end: Int, at: Int) {
-  require is_firm(bytes, end), is_between_chars(bytes[..end], at)
-  claim is_firm(bytes, at)
 }
 
 // No character runs into a whole one, or on from it.
@@ -84,11 +73,6 @@ pub proof fn part_reads_alike(text: [u8], from: Int, to: Int) {
   claim reads_like(text, from, part), chars_of(part) == chars_of(text)[from..to]
 
   prove every at in from..to { char_size(text, at) == char_size(part, at - from) }
-}
-
-pub proof fn char_is_listed(text: [u8], at: Int) {
-  require 0 <= at < text.size
-  claim chars_of(text)[at] == char_starting(text, at)
 }
 
 pub proof fn joined_reads_alike(front: [u8], rest: [u8]) {
@@ -215,11 +199,6 @@ pub proof fn gap_grows(gap: [u8], char: Char) {
 pub spec fn is_sealed(bytes: [u8]) -> Bool {
   opaque
   bytes.size > 0 and not is_continuation_byte(bytes, 0) and is_firm(bytes, bytes.size)
-}
-
-pub proof fn seals(front: [u8], char: Char) {
-  require front.size == 0 or is_sealed(front)
-  claim is_sealed(front + utf8_of(Int(char)))
 }
 
 pub proof fn sealed_is_firm(front: [u8], sealed: [u8], rest: [u8]) {

@@ -29,6 +29,7 @@ pub spec fn ends_letter(text: [u8], end: Int) -> Bool {
   is_letter(text, end - 1) and char_start(text, end) == end
 }
 
+// Stands alone, as a check on the definition: the characters tile the text.
 pub proof fn chars_follow_on(text: [u8], at: Int) {
   require 0 <= at < text.size
 
@@ -86,6 +87,7 @@ pub spec fn ascii_letter(byte: u8) -> Letter {
   }
 }
 
+// Stands alone, for README.md: which ASCII characters are letters, and what they spell.
 pub proof fn ascii_spelling(byte: u8) {
   require byte < 0x80
   claim spelling(Char(byte)).size == if is_ascii_letter(byte) { 1 } else { 0 }

@@ -17,7 +17,8 @@ spec fn line_feeds_in(book: [u8], start: Int, end: Int) -> Int {
   }
 }
 
-// A phrase with no stop and at most one line feed is never lost, whatever is around it.
+// Stands alone, for README.md: a phrase with no stop and at most one line feed is never lost,
+// whatever is around it.
 pub proof fn good_phrase_is_kept(book: [u8], start: Int, end: Int) {
   require starts_letter(book, start), start < end <= book.size
   require line_feeds_in(book, start, end) <= 1, every at in start..end { not is_stop_at(book, at) }
@@ -40,7 +41,8 @@ proof fn stays_unbroken(book: [u8], start: Int, end: Int) {
   line_feeds(book, end - 1)
 }
 
-// A phrase with a stop or two line feeds in a row is broken, however far those are from a letter.
+// Stands alone, for README.md: a phrase with a stop or two line feeds in a row is broken, however
+// far those are from a letter.
 pub proof fn stop_breaks_phrase(book: [u8], start: Int, at: Int, last: Int) {
   require starts_letter(book, start), starts_letter(book, last), start < at < last
   require is_stop_at(book, at) or book[at - 1] == '\n' and book[at] == '\n'

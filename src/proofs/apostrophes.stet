@@ -50,9 +50,9 @@ proof fn reads_around(front: [u8], char: Char, rest: [u8]) {
   claim reading_of(front + bytes + rest) == reading_of(front).step(char).after(chars_of(rest))
 
   // No bytes run into a whole character or on from it, so the three parts can be read apart.
-  spec longer = front + bytes
   whole_char_is_firm(front, char, rest)
-  whole_char_is_firm(front, char, [])
+  whole_char_is_firm(front, char, [])  // The same goes with nothing after it.
+  spec longer = front + bytes
   reads_joined(longer, rest)
   firm_is_between(longer, front.size)
   reads_char(reading_of(front), char, bytes.size)
@@ -67,9 +67,7 @@ proof fn reads_char(reading: Reading, char: Char, end: Int) {
   claim reading.after(chars_of(bytes)[..end]) == reading.step(char)
 
   prove char_size(bytes, 0) == bytes.size and char_start(bytes, 0) == 0
-  prove bytes[0..bytes.size] == bytes
   prove char_from(bytes, 0) == char
-  whole_char(bytes, 0)
   reads_one_more(reading, bytes, end - 1)
   if end > 1 { reads_char(reading, char, end - 1) }
 }

@@ -13,7 +13,6 @@ proof fn letter_ends_gap(states: [Reading], text: [u8], checkpoints: [Checkpoint
   decreases at
   claim states[at + 1].gap == reading.Gap {}
 
-  reading.whole_char(text, at)
   if char_start(text, at) < at { letter_ends_gap(states, text, checkpoints, at - 1) }
 }
 
